@@ -1,0 +1,82 @@
+// The neighborhood: a grid of squares, with north at the top.
+
+pub data Spot { x: Int, y: Int }
+
+pub type Surface = asphalt | brick | concrete | dirt | grass
+
+// The map writes these as 1 to 9, and then a to z.
+pub type Storeys = Int where 1 <= it <= 35
+
+pub type Square =
+  | open(Surface)
+  | tree(Surface)
+  | water_stop
+  | home
+  | building(Storeys)
+  | fence
+  | blank
+
+pub fn Square.from_symbol(symbol: Char) -> Square? {
+  match symbol {
+    '#' => :open(:asphalt)
+    '%' => :open(:brick)
+    '.' => :open(:concrete)
+    '_' => :open(:dirt)
+    ',' => :open(:grass)
+    'T' => :tree(:concrete)
+    'Y' => :tree(:grass)
+    'W' => :water_stop
+    'H' => :home
+    '=' => :fence
+    ' ' => :blank
+    '1'..='9' | 'a'..='z' => :building(try Storeys.of(try symbol.to_digit(36)))
+    else => none
+  }
+}
+
+// What a dog would stand on here, or none if it can't.
+pub fn Square.surface(self) -> Surface? {
+  match self {
+    :open(surface) | :tree(surface) => surface
+    :water_stop | :home => :concrete
+    :building(_) | :fence | :blank => none
+  }
+}
+
+pub type Block {
+  pub readonly columns: Size,
+  pub readonly rows: Size,
+  pub readonly home: Spot,
+  squares: List<Square>,
+}
+
+pub type MapError = unknown_symbol(Spot, Char) | second_home(Spot) | no_home
+
+// A row that's shorter than the others ends in blank squares.
+pub fn Block.from_rows(rows: [Str]) -> Block {
+  columns = rows.map(row => row.char_count()).max() else fail MapError.no_home
+  var squares = List.filled(columns * rows.size, Square.blank), home: Spot? = none
+  for y, row in rows {
+    for x, symbol in row.char_list() {
+      spot = Spot { x, y }
+      square = Square.from_symbol(symbol) else fail MapError.unknown_symbol(spot, symbol)
+      if square is :home {
+        if home is not none { fail MapError.second_home(spot) }
+        home = spot
+      }
+
+      squares[y * columns + x] = square
+    }
+  }
+
+  Block { columns, rows: rows.size, home: home else fail MapError.no_home, squares }
+}
+
+pub fn Block.has(self, spot: Spot) -> Bool { 0 <= spot.x < @columns and 0 <= spot.y < @rows }
+
+// Everything beyond the map's edge is blank.
+pub fn Block.at(self, spot: Spot) -> Square {
+  if @has(spot) { @squares[spot.y * @columns + spot.x] } else { :blank }
+}
+
+pub fn Block.is_walkable(self, spot: Spot) -> Bool { @at(spot).surface() is not none }
