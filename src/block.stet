@@ -43,19 +43,38 @@ pub fn Square.surface(self) -> Surface? {
   }
 }
 
+const storey_meters = 3
+const tree_meters = 8
+
+// A tree's crown is taken to fill its square. Fences let the sun through.
+pub fn Square.height_meters(self) -> Int {
+  match self {
+    :building(storeys) => storeys * storey_meters
+    :tree(_) => tree_meters
+    :open(_) | :water_stop | :home | :fence | :blank => 0
+  }
+}
+
+// The length of a square's side.
+pub type SquareMeters = Int where 1 <= it <= 1000
+
 pub type Block {
   pub readonly columns: Size,
   pub readonly rows: Size,
   pub readonly home: Spot,
+  pub readonly square_meters: SquareMeters,
+  pub readonly tallest_meters: Int,
   squares: List<Square>,
 }
 
 pub type MapError = unknown_symbol(Spot, Char) | second_home(Spot) | no_home
 
 // A row that's shorter than the others ends in blank squares.
-pub fn Block.from_rows(rows: [Str]) -> Block {
+pub fn Block.from_rows(rows: [Str], square_meters: SquareMeters = 5) -> Block {
   columns = rows.map(row => row.char_count()).max() else fail MapError.no_home
-  var squares = List.filled(columns * rows.size, Square.blank), home: Spot? = none
+  var squares = List.filled(columns * rows.size, Square.blank)
+  var home: Spot? = none
+  var tallest_meters = 0
   for y, row in rows {
     for x, symbol in row.char_list() {
       spot = Spot { x, y }
@@ -66,10 +85,18 @@ pub fn Block.from_rows(rows: [Str]) -> Block {
       }
 
       squares[y * columns + x] = square
+      tallest_meters = max(tallest_meters, square.height_meters())
     }
   }
 
-  Block { columns, rows: rows.size, home: home else fail MapError.no_home, squares }
+  Block {
+    columns,
+    rows: rows.size,
+    home: home else fail MapError.no_home,
+    square_meters,
+    tallest_meters,
+    squares,
+  }
 }
 
 pub fn Block.has(self, spot: Spot) -> Bool { 0 <= spot.x < @columns and 0 <= spot.y < @rows }

@@ -1,0 +1,48 @@
+// Which squares the sun reaches. A square is judged at its center, on the ground.
+import ./block { Block, Spot }
+import ./sun { Sun }
+
+// A square on the line from some spot to the sun, and how high above the ground the line enters it.
+data Crossing { dx: Int, dy: Int, meters: F64 }
+
+// The line to the sun crosses the same squares, relative to its start, wherever it starts. So it's
+// traced once and used for the whole map.
+pub type Beam { is_day: Bool, crossings: List<Crossing> }
+
+pub fn Beam.toward(sun: Sun, block: Block) -> Beam {
+  if not sun.is_up() { return Beam { is_day: false, crossings: [] } }
+
+  // The meters that the line climbs as it crosses one column, and one row. One is infinite if the
+  // line runs straight along the other.
+  rise = F64(block.square_meters) * sun.up
+  per_column = rise / sun.east.abs()
+  per_row = rise / sun.north.abs()
+
+  var crossings: List<Crossing> = [Crossing { dx: 0, dy: 0, meters: 0.0 }], dx = 0, dy = 0
+  while dx.abs() < block.columns and dy.abs() < block.rows {
+    next_column = (F64(dx.abs()) + 0.5) * per_column
+    next_row = (F64(dy.abs()) + 0.5) * per_row
+    if next_column < next_row {
+      dx += if sun.east > 0.0 { 1 } else { -1 }
+    } else {
+      dy += if sun.north > 0.0 { -1 } else { 1 }
+    }
+
+    meters = next_column.min_ignoring_nan(next_row)
+    if meters >= F64(block.tallest_meters) { break }
+    crossings.push(Crossing { dx, dy, meters })
+  }
+
+  Beam { is_day: true, crossings }
+}
+
+pub fn Beam.reaches(self, block: Block, spot: Spot) -> Bool {
+  if not @is_day { return false }
+  for crossing in @crossings {
+    crossed = Spot { x: spot.x + crossing.dx, y: spot.y + crossing.dy }
+    if not block.has(crossed) { break }
+    if F64(block.at(crossed).height_meters()) > crossing.meters { return false }
+  }
+
+  true
+}
