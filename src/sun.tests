@@ -1,6 +1,4 @@
-fn almanac(date: Str, latitude: Latitude) -> Almanac {
-  Almanac { date: Date.parse(date) else panic("not a date"), latitude }
-}
+import ./helpers { almanac }
 
 test "the noon sun is as high as the season and the latitude make it" {
   expect almanac("2027-06-21", 40).sun(12 * hour).elevation().is_near(73.44, 0.1)

@@ -1,0 +1,72 @@
+// Estimates how hot the ground is, from the sunshine that each square has had lately.
+//
+// Ground is taken to drift toward a level that's set by the light on it, quickly or slowly by its
+// surface. So its heat is a weighted average of past light, in which older light counts for less.
+import ./block { Block, Spot, Surface }
+import ./shade { Beam }
+import ./sun { Almanac, Light, Time, minute }
+
+// Relative heat, and not a temperature. 0 is ground that has had no daylight for hours, and 1000 is
+// asphalt that has been under an overhead sun all that time.
+pub type Heat = Int where 0 <= it <= 1000
+
+// How hot a surface gets beside asphalt, and the minutes that it takes to lose 63% of its heat.
+table response(surface: Surface) -> (F64, F64) {
+  :asphalt  => (1.00, 50.0)
+  :brick    => (0.85, 55.0)
+  :concrete => (0.70, 60.0)
+  :dirt     => (0.55, 30.0)
+  :grass    => (0.25, 10.0)
+}
+
+// The past is cut into spans at these minutes ago, and the light is sampled in the middle of each.
+// The recent spans are short, since they count for most.
+const span_edges = [
+  0, 1, 2, 4, 6, 9, 12, 16, 20, 25, 30, 36, 43, 50, 60, 70, 85, 100, 120, 145, 175, 210, 250, 300,
+]
+
+const span_count = span_edges.size - 1
+
+// How much each span counts, in millionths, for each surface.
+const span_weights: List<List<Int>> = Surface.all.map(surface => weights_for(surface))
+
+fn weights_for(surface: Surface) -> List<Int> {
+  (gain, lag) = response(surface)
+  List.filled_by(span_count, span => {
+    share = (-F64(span_edges[span]) / lag).exp() - (-F64(span_edges[span + 1]) / lag).exp()
+    (gain * share * 1e6).to_int() else panic("a share is between 0 and 1")
+  })
+}
+
+// The light in the middle of one span.
+data Glimpse { beam: Beam, in_open: Light, in_shade: Light }
+
+// The sun at one moment and in the hours before it. It serves for every square of its block.
+pub type Sky { now: Beam, past: List<Glimpse> }
+
+pub fn Sky.at(block: Block, almanac: Almanac, time: Time) -> Sky {
+  past = List.filled_by(span_count, span => {
+    then = almanac.sun(time - (span_edges[span] + span_edges[span + 1]) * minute / 2)
+    Glimpse {
+      beam: Beam.toward(then, block),
+      in_open: then.light_in_open(),
+      in_shade: then.light_in_shade(),
+    }
+  })
+
+  Sky { now: Beam.toward(almanac.sun(time), block), past }
+}
+
+pub fn Sky.is_sunny(self, block: Block, spot: Spot) -> Bool { @now.reaches(block, spot) }
+
+pub fn Sky.heat(self, block: Block, spot: Spot) -> Heat {
+  surface = block.at(spot).surface() else panic("only walkable squares have ground heat")
+  weights = span_weights[Int(surface)]
+  var total = 0
+  for span, glimpse in @past {
+    light = if glimpse.beam.reaches(block, spot) { glimpse.in_open } else { glimpse.in_shade }
+    total += weights[span] * light
+  }
+
+  total / 1_000_000
+}

@@ -1,0 +1,76 @@
+import ./helpers { almanac }
+import ./sun { TimeOfDay, hour }
+
+fn heat_at(block: Block, x: Int, time: Time, when: Almanac = almanac()) -> Heat {
+  Sky.at(block, when, time).heat(block, Spot { x, y: 0 })
+}
+
+// At the equator on an equinox the sun runs along this row, and the wall hides it from the asphalt
+// beside it from 12:19 on.
+fn wall() -> Block { Block.from_rows(["a#H"]) }
+fn equinox() -> Almanac { almanac("2027-03-20", 0) }
+
+test "in the same sun, asphalt is hottest and grass is coolest" {
+  block = Block.from_rows(["#%._,H"])
+  x = each(0..4)
+  expect heat_at(block, x, 14 * hour) > heat_at(block, x + 1, 14 * hour)
+}
+
+test "pavement stays hot after the sun has left, and cools over hours" {
+  spot = Spot { x: 1, y: 0 }
+  expect Sky.at(wall(), equinox(), 12 * hour + 15 * minute).is_sunny(wall(), spot)
+  expect not Sky.at(wall(), equinox(), 12 * hour + 20 * minute).is_sunny(wall(), spot)
+
+  in_sun = heat_at(wall(), 1, 12 * hour + 15 * minute, equinox())
+  expect in_sun > 900
+  expect heat_at(wall(), 1, 12 * hour + 30 * minute, equinox()) > in_sun * 3 / 4
+  expect in_sun / 4 < heat_at(wall(), 1, 13 * hour + 20 * minute, equinox()) < in_sun / 2
+  expect heat_at(wall(), 1, 17 * hour, equinox()) < in_sun / 10
+}
+
+test "every surface is hotter for having been in the sun ten minutes ago" {
+  symbol = each("#", "%", ".", "_", ",")
+  time = 12 * hour + 30 * minute
+  just_shaded = heat_at(Block.from_rows(["a{symbol}H"]), 1, time, equinox())
+  long_shaded = heat_at(Block.from_rows(["a{symbol}zH"]), 1, time, equinox())
+  expect just_shaded > long_shaded
+}
+
+test "asphalt is still warm after sunset, when grass has cooled" {
+  block = Block.from_rows(["#,H"])
+  time = 18 * hour + 15 * minute
+  expect heat_at(block, 0, time, equinox()) > 100 and heat_at(block, 1, time, equinox()) < 5
+  expect heat_at(block, 0, 3 * hour, equinox()) == 0
+}
+
+test "the evening before counts in the small hours" {
+  block = Block.from_rows(["#H"])
+  expect heat_at(block, 0, 0, almanac("2027-06-21", 62)) > 0
+}
+
+test "no surface's weights can take its heat off the scale" {
+  weights = span_weights[Int(each(Surface.all))]
+  expect weights.all(weight => weight >= 0) and weights.sum() <= 1_000_000
+}
+
+test "building something never makes the ground hotter" (when: Almanac, time: TimeOfDay) {
+  open = Block.from_rows(["..#..", "....H"])
+  built = Block.from_rows(["4.#.T", ".2c.H"])
+  expect heat_at(built, 2, time, when) <= heat_at(open, 2, time, when)
+}
+
+// Warms and cools asphalt ten seconds at a time, from cold at midnight.
+test "the samples stay close to a simulation of the whole day" {
+  block = Block.from_rows(["a.#.4H", ".T.6.."])
+  spot = Spot { x: 2, y: 0 }
+  var simulated = 0.0
+  for time in 0..24 * hour by 10 {
+    now = almanac().sun(time)
+    is_lit = Beam.toward(now, block).reaches(block, spot)
+    light = if is_lit { now.light_in_open() } else { now.light_in_shade() }
+    simulated += (F64(light) - simulated) * 10.0 / (50.0 * 60.0)
+    if time % (5 * minute) == 0 {
+      expect (F64(heat_at(block, 2, time)) - simulated).abs() < 50.0
+    }
+  }
+}
