@@ -64,18 +64,18 @@ pub type Block {
   pub readonly home: Spot,
   pub readonly square_meters: SquareMeters,
   pub readonly tallest_meters: Int,
-  squares: List<Square>,
+  grid: List<List<Square>>,
 }
 
 pub type MapError = unknown_symbol(Spot, Char) | second_home(Spot) | no_home
 
-// A row that's shorter than the others ends in blank squares.
 pub fn Block.from_rows(rows: [Str], square_meters: SquareMeters = 5) -> Block {
   columns = rows.map(row => row.char_count()).max() else fail MapError.no_home
-  var squares = List.filled(columns * rows.size, Square.blank)
+  var grid = List<List<Square>>()
   var home: Spot? = none
   var tallest_meters = 0
   for y, row in rows {
+    var squares = List<Square>()
     for x, symbol in row.char_list() {
       spot = Spot { x, y }
       square = Square.from_symbol(symbol) else fail MapError.unknown_symbol(spot, symbol)
@@ -84,9 +84,11 @@ pub fn Block.from_rows(rows: [Str], square_meters: SquareMeters = 5) -> Block {
         home = spot
       }
 
-      squares[y * columns + x] = square
+      squares.push(square)
       tallest_meters = max(tallest_meters, square.height_meters())
     }
+
+    grid.push(squares)
   }
 
   Block {
@@ -95,15 +97,16 @@ pub fn Block.from_rows(rows: [Str], square_meters: SquareMeters = 5) -> Block {
     home: home else fail MapError.no_home,
     square_meters,
     tallest_meters,
-    squares,
+    grid,
   }
 }
 
 pub fn Block.has(self, spot: Spot) -> Bool { 0 <= spot.x < @columns and 0 <= spot.y < @rows }
 
-// Everything beyond the map's edge is blank.
+// Everything beyond the map's edge, or past the end of a short row, is blank.
 pub fn Block.at(self, spot: Spot) -> Square {
-  if @has(spot) { @squares[spot.y * @columns + spot.x] } else { :blank }
+  row = @grid.get(spot.y) else return :blank
+  row.get(spot.x) else :blank
 }
 
 pub fn Block.is_walkable(self, spot: Spot) -> Bool { @at(spot).surface() is not none }

@@ -1,14 +1,12 @@
-import ./helpers { almanac }
+import ./helpers { almanac, equinox }
 import ./sun { TimeOfDay, hour }
 
 fn heat_at(block: Block, x: Int, time: Time, when: Almanac = almanac()) -> Heat {
   Sky.at(block, when, time).heat(block, Spot { x, y: 0 })
 }
 
-// At the equator on an equinox the sun runs along this row, and the wall hides it from the asphalt
-// beside it from 12:19 on.
+// At the equinox, the wall hides the sun from the asphalt beside it from 12:19 on.
 fn wall() -> Block { Block.from_rows(["a#H"]) }
-fn equinox() -> Almanac { almanac("2027-03-20", 0) }
 
 test "in the same sun, asphalt is hottest and grass is coolest" {
   block = Block.from_rows(["#%._,H"])

@@ -1,7 +1,28 @@
 // What the tests of several modules share.
 import time { Date }
-import ./sun { Almanac, Latitude }
+import ./block { Block }
+import ./sun { Almanac, Latitude, Time }
+import ./walk { Move, Pace, Walk, World }
 
 pub fn almanac(date: Str = "2027-07-15", latitude: Latitude = 34) -> Almanac {
   Almanac { date: Date.parse(date) else panic("not a date"), latitude }
 }
+
+pub fn world_of(rows: [Str], when: Almanac = almanac(), pace: Pace = 10) -> World {
+  World { block: Frozen.of(Block.from_rows(rows)), almanac: when, pace }
+}
+
+// At the equator on an equinox, the sun runs along the map's rows.
+pub fn equinox() -> Almanac { almanac("2027-03-20", 0) }
+
+pub fn moves_of(letters: Str) -> List<Move> {
+  letters.char_list()
+    .map(letter => Move.all.first_where(move => move.letter == letter) else panic("not a move"))
+}
+
+pub fn walk_of(world: World, start: Time, letters: Str) -> Walk {
+  Walk.along(world, world.block.home, start, moves_of(letters))
+}
+
+// A small block with some of everything.
+pub fn corner() -> World { world_of(["4..T,,", ".##.Y,", ".#H.2W", "%%_=6.", "..#..."]) }

@@ -1,0 +1,103 @@
+// A walk: the dog's moves, and what it finds on each square when it gets there.
+import ./block { Block, Spot }
+import ./heat { Heat, Sky }
+import ./sun { Almanac, Time }
+
+pub table Move | dx: Int | dy: Int | letter: Char {
+  north        | 0       | -1      | 'N'
+  east         | 1       | 0       | 'E'
+  south        | 0       | 1       | 'S'
+  west         | -1      | 0       | 'W'
+  pause        | 0       | 0       | 'P'
+}
+
+pub fn Move.from(self, spot: Spot) -> Spot { Spot { x: spot.x + @dx, y: spot.y + @dy } }
+
+spec fn leads(move: Move, from: Spot, to: Spot) -> Bool {
+  to.x == from.x + move.dx and to.y == from.y + move.dy
+}
+
+const pause_seconds = 60
+
+// The seconds that the dog takes to cross a square.
+pub type Pace = Int where 1 <= it <= 3600
+
+// All that a walk depends on, apart from its moves and where and when it starts.
+pub data World { block: Frozen<Block>, almanac: Almanac, pace: Pace }
+
+pub fn World.seconds_for(self, move: Move) -> Int {
+  if move is :pause { pause_seconds } else { @pace }
+}
+
+pub fn World.sky(self, time: Time) -> Sky { Sky.at(@block, @almanac, time) }
+
+pub data Reading { is_sunny: Bool, heat: Heat }
+
+pub fn World.reading(self, spot: Spot, time: Time) -> Reading {
+  sky = @sky(time)
+  Reading { is_sunny: sky.is_sunny(@block, spot), heat: sky.heat(@block, spot) }
+}
+
+// Where and when a move ends, and what the dog finds there.
+pub data Visit { move: Move, spot: Spot, time: Time, reading: Reading }
+
+pub type Walk {
+  pub readonly world: World,
+  pub readonly origin: Spot,
+  pub readonly start: Time,
+  pub readonly visits: List<Visit>,
+}
+  // The dog moves a square at a time, and only over ground that it can walk on.
+  claim every i, visit in @visits {
+    leads(visit.move, if i == 0 { @origin } else { @visits[i - 1].spot }, visit.spot)
+      and @world.block.is_walkable(visit.spot)
+  }
+  // It reaches a square one pace after the last, and a pause takes a minute.
+  claim every i, visit in @visits {
+    visit.time
+      == (if i == 0 { @start } else { @visits[i - 1].time })
+        + (if visit.move is :pause { 60 } else { @world.pace })
+  }
+  // Each square is judged at the time that the dog reaches it.
+  claim every visit in @visits { visit.reading == @world.reading(visit.spot, visit.time) }
+
+pub fn Walk.new(world: World, origin: Spot, start: Time) -> Walk {
+  Walk { world, origin, start, visits: [] }
+}
+
+// Makes the moves in order, and stops short at the first that's blocked.
+pub fn Walk.along(world: World, origin: Spot, start: Time, moves: [Move]) -> Walk {
+  claim identical(result.world, world) and result.origin == origin and result.start == start
+  claim result.visits.size <= moves.size
+  claim every i, visit in result.visits { visit.move == moves[i] }
+  claim if moves.get(result.visits.size) is some(next) {
+    not world.block.is_walkable(next.from(result.spot()))
+  }
+
+  var walk = Walk.new(world, origin, start)
+  for move in moves {
+    if not walk.go(move) { break }
+  }
+
+  walk
+}
+
+pub fn Walk.spot(self) -> Spot { @visits.last()?.spot else @origin }
+
+pub fn Walk.time(self) -> Time { @visits.last()?.time else @start }
+
+pub fn Walk.moves(self) -> List<Move> { @visits.map(visit => visit.move) }
+
+// Returns false if something is in the way.
+pub fn Walk.go(edit self, move: Move) -> Bool {
+  claim result == @world.block.is_walkable(move.from((old self).spot()))
+  claim if result { @moves() == (old self).moves() + [move] } else { @visits == old @visits }
+
+  spot = move.from(@spot())
+  if not @world.block.is_walkable(spot) { return false }
+  time = @time() + @world.seconds_for(move)
+  @visits.push(Visit { move, spot, time, reading: @world.reading(spot, time) })
+  true
+}
+
+pub fn Walk.undo(edit self) { _ = @visits.pop() }
