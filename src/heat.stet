@@ -3,8 +3,9 @@
 // Ground is taken to drift toward a level that's set by the light on it, quickly or slowly by its
 // surface. So its heat is a weighted average of past light, in which older light counts for less.
 import ./block { Block, Spot, Surface }
+import ./daytime { Time, minute }
 import ./shade { Beam }
-import ./sun { Almanac, Light, Time, minute }
+import ./sun { Almanac, Light }
 
 // Relative heat, and not a temperature. 0 is ground that has had no daylight for hours, and 1000 is
 // asphalt that has been under an overhead sun all that time.

@@ -1,5 +1,5 @@
+import ./daytime { TimeOfDay, hour }
 import ./helpers { almanac, equinox }
-import ./sun { TimeOfDay, hour }
 
 fn heat_at(block: Block, x: Int, time: Time, when: Almanac = almanac()) -> Heat {
   Sky.at(block, when, time).heat(block, Spot { x, y: 0 })

@@ -1,7 +1,8 @@
 // What the tests of several modules share.
 import time { Date }
 import ./block { Block }
-import ./sun { Almanac, Latitude, Time }
+import ./daytime { Time }
+import ./sun { Almanac, Latitude }
 import ./walk { Move, Pace, Walk, World }
 
 pub fn almanac(date: Str = "2027-07-15", latitude: Latitude = 34) -> Almanac {

@@ -30,7 +30,7 @@ fn run_on_screen(edit app: App) -> ui.Ending {
 
 fn main() -> u8 {
   _ = cli.read<Options>("shady-walk") catch e { return cli.report(e) }
-  var app = App.new()
+  var app = App.new() catch _ { panic("the sample is valid") }
   ending = run_on_screen(edit app) catch e {
     return io.report(1, "shady-walk: can't use the terminal: {e}")
   }

@@ -1,3 +1,16 @@
+; A block for The Shady Dog Walk. North is up. Change it to look like yours.
+;
+;   H home      W water stop   T street tree   Y tree on grass   = fence
+;   # asphalt   % brick        . concrete      _ dirt            , grass
+;   1 to 9 are buildings with that many storeys, and a to z have 10 to 35.
+
+date: 2027-07-15
+latitude: 34      ; degrees north, or negative for south
+start: 15:30
+noon: 13:00       ; when the sun is highest by your clock
+square: 5         ; meters along a square's side
+pace: 10          ; seconds to cross a square, sniffing included
+
 33344.##.222,22.##.,,Y,,Y
 33344.##.222,22.##T,Y,,,,
 33344.##T,,,,,,.##.____,Y
@@ -16,3 +29,5 @@
 55599.##T44%%cc.##.=11111
 55599.##.44%%cc.##.,11111
 55599.##.44%%cc.##.Y11111
+
+route: SSSEEEEEEEEEEEEEEEEENNNEPPWSSSSSSWWWWWWWWWWWSSSPNNNWWWWWWNNNNNN

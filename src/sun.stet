@@ -1,19 +1,12 @@
 // Where the sun is, and how strongly it shines on level ground.
 import math { tau }
 import time { Date }
+import ./daytime { Time, TimeOfDay, day, hour }
 
-// Degrees north of the equator.
-pub type Latitude = Decimal(2) where -90 <= it <= 90
+pub type Degrees = Decimal(2)
 
-// Seconds since the midnight that began the chosen date. It's negative on the evening before, and
-// keeps counting past the next midnight.
-pub type Time = Int
-
-pub const minute = 60
-pub const hour = 3_600
-pub const day = 86_400
-
-pub type TimeOfDay = Int where 0 <= it < day
+// North of the equator is positive.
+pub type Latitude = Degrees where -90 <= it <= 90
 
 // `noon` is when the sun is highest by the owner's clock.
 pub data Almanac { date: Date, latitude: Latitude, noon: TimeOfDay = 12 * hour }

@@ -1,3 +1,4 @@
+import ./daytime { minute }
 import ./helpers { almanac }
 
 test "the noon sun is as high as the season and the latitude make it" {
@@ -15,6 +16,7 @@ test "the noon sun is south of New York and north of Sydney" {
 // when the sun was highest at 11:46:05.
 test "it agrees with a published position" {
   golden = Almanac { ..almanac("2003-10-17", 39.74), noon: 11 * hour + 46 * minute + 5 }
+
   sun = golden.sun(12 * hour + 30 * minute + 30)
   expect sun.elevation().is_near(39.89, 0.2) and sun.azimuth().is_near(194.34, 0.2)
 }

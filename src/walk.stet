@@ -1,7 +1,8 @@
 // A walk: the dog's moves, and what it finds on each square when it gets there.
 import ./block { Block, Spot }
+import ./daytime { Time }
 import ./heat { Heat, Sky }
-import ./sun { Almanac, Time }
+import ./sun { Almanac }
 
 pub table Move | dx: Int | dy: Int | letter: Char {
   north        | 0       | -1      | 'N'

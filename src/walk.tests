@@ -1,5 +1,5 @@
+import ./daytime { TimeOfDay, day, hour, minute }
 import ./helpers { corner, equinox, walk_of, world_of }
-import ./sun { TimeOfDay, day, hour, minute }
 
 test "a step takes one pace, and a pause takes a minute" {
   walk = walk_of(world_of(["H.."]), 9 * hour, "EPPE")

@@ -1,0 +1,127 @@
+// The owner's file. A line is a comment if it begins with a semicolon, a setting if it has a colon,
+// and otherwise a row of the map.
+import time { Date }
+import ./block { Block, SquareMeters }
+import ./daytime { TimeOfDay, hour }
+import ./sun { Degrees, Latitude }
+import ./walk { Move, Pace }
+
+// What she can change while the program runs. Any of them may be left out of the file.
+pub data Choices { date: Date? = none, latitude: Latitude? = none, start: TimeOfDay? = none }
+
+pub data Sketch {
+  block: Frozen<Block>,
+  choices: Choices,
+  noon: TimeOfDay,
+  pace: Pace,
+  // This begins at home. It may be blocked, if the map has changed since it was saved.
+  route: List<Move>,
+}
+
+pub type SketchError { pub message: Text }
+
+pub table Setting | expected: Str {
+  date            | "a date such as 2027-07-15"
+  latitude        | "degrees north, from -90 to 90"
+  start           | "a time from 00:00 to 23:59"
+  noon            | "a time from 00:00 to 23:59"
+  square          | "whole meters, from 1 to 1000"
+  pace            | "whole seconds, from 1 to 3600"
+  route           | "the letters N, E, S, W and P"
+}
+
+type Line = ignored | setting(Str, Str) | row(Str)
+
+fn classify(line: Str) -> Line {
+  text = line.trim_prefix("\u{feff}").trim_end()
+  if text.is_empty() or text.trim_start().starts_with(";") { return :ignored }
+  (name, some(rest)) = text.cut(':') else return :row(text)
+  :setting(name.trim(), rest.cut(';').0.trim())
+}
+
+// A latitude that's copied from an online map has more places than a shadow can show.
+pub fn parse_latitude(text: Str) -> Latitude? {
+  degrees = try text.to_float()
+  if degrees.abs() <= 90.0 {
+    Latitude.of(try Degrees.from_float(degrees, :half_even))
+  } else {
+    none
+  }
+}
+
+fn parse_route(text: Str) -> List<Move>? {
+  var moves = List<Move>()
+  for letter in text.chars {
+    moves.push(try Move.all.first_where(move => move.letter == letter))
+  }
+
+  moves
+}
+
+type Settings {
+  choices: Choices = Choices {},
+  noon: TimeOfDay = 12 * hour,
+  square: SquareMeters = 5,
+  pace: Pace = 10,
+  route: List<Move> = [],
+}
+
+// Returns false if the value isn't one that the setting can have.
+fn Settings.set(edit self, setting: Setting, value: Str) -> Bool {
+  match setting {
+    :date => @choices.date = Date.parse(value) else return false
+    :latitude => @choices.latitude = parse_latitude(value) else return false
+    :start => @choices.start = daytime.parse(value) else return false
+    :noon => @noon = daytime.parse(value) else return false
+    :square => @square = SquareMeters.of(value.to_int() else return false) else return false
+    :pace => @pace = Pace.of(value.to_int() else return false) else return false
+    :route => @route = parse_route(value) else return false
+  }
+
+  true
+}
+
+fn error_at(line_number: Int, problem: Str) -> SketchError {
+  SketchError { message: "line {line_number}: {problem}" }
+}
+
+pub fn Sketch.parse(text: Str) -> Sketch {
+  var settings = Settings {}, seen = Set<Setting>(), rows = List<Str>(), row_lines = List<Int>()
+  for index, line in text.lines() {
+    match classify(line) {
+      :ignored => {}
+      :row(row) => {
+        rows.push(row)
+        row_lines.push(index + 1)
+      }
+      :setting(name, value) => {
+        setting = Setting.from_name(name)
+          else fail error_at(index + 1, "there's no setting called \"{name}\"")
+        if seen.has(setting) { fail error_at(index + 1, "{name} is set twice") }
+        seen.add(setting)
+        if not settings.set(setting, value) {
+          fail error_at(index + 1, "{name} has to be {setting.expected}")
+        }
+      }
+    }
+  }
+
+  block = Block.from_rows(rows, settings.square) catch e {
+    fail match e {
+      :no_home => SketchError { message: "the map has no H for home" }
+      :second_home(spot) => error_at(row_lines[spot.y], "the map has a second H")
+      :unknown_symbol(spot, symbol) =>
+        error_at(row_lines[spot.y], "'{symbol}' in column {spot.x + 1} isn't a map symbol")
+    }
+  }
+
+  Sketch {
+    block: Frozen.of(block),
+    choices: settings.choices,
+    noon: settings.noon,
+    pace: settings.pace,
+    route: settings.route,
+  }
+}
+
+pub const sample: Str = embed "sample.txt"
