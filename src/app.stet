@@ -1,7 +1,32 @@
 // The state of the interface, and what the owner can do to it. It knows nothing about the screen.
-import ./block { Block }
-import ./sketch { Sketch }
+import time { Date }
+import ./daytime { hour }
+import ./sketch { Choices, Sketch }
+import ./sun { Almanac, Latitude }
+import ./walk { Walk, World }
 
-pub type App { pub readonly block: Frozen<Block> }
+const usual_latitude: Latitude = 40
+const usual_start = 15 * hour
 
-pub fn App.new() -> App { App { block: Sketch.parse(sketch.sample).block } }
+pub type App {
+  pub readonly walk: Walk,
+  // A line about what has just happened.
+  pub notice: Text = "",
+}
+
+// What's `chosen` on the command line comes before what the sketch says.
+pub fn App.new(sketch: Sketch, chosen: Choices, today: Date) -> App {
+  latitude = chosen.latitude else sketch.choices.latitude
+  almanac = Almanac {
+    date: chosen.date else sketch.choices.date else today,
+    latitude: latitude else usual_latitude,
+    noon: sketch.noon,
+  }
+
+  world = World { block: sketch.block, almanac, pace: sketch.pace }
+  start = chosen.start else sketch.choices.start else usual_start
+  App {
+    walk: Walk.new(world, sketch.block.home, start),
+    notice: if latitude is none { "The map gives no latitude, so this is 40°N." } else { "" },
+  }
+}

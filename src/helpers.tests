@@ -1,7 +1,9 @@
 // What the tests of several modules share.
 import time { Date }
+import ./app { App }
 import ./block { Block }
 import ./daytime { Time }
+import ./sketch { Choices, Sketch }
 import ./sun { Almanac, Latitude }
 import ./walk { Move, Pace, Walk, World }
 
@@ -27,3 +29,5 @@ pub fn walk_of(world: World, start: Time, letters: Str) -> Walk {
 
 // A small block with some of everything.
 pub fn corner() -> World { world_of(["4..T,,", ".##.Y,", ".#H.2W", "%%_=6.", "..#..."]) }
+
+pub fn app_of(text: Str) -> App { App.new(Sketch.parse(text), Choices {}, almanac().date) }

@@ -1,26 +1,81 @@
-// shady-walk
+// shady-walk [MAP] [--new] [--date DATE] [--latitude DEGREES] [--start TIME]
 //
 // Tries a dog walk through a sketched neighborhood, at any hour.
 import cli
 import io
 import screen_io { ScreenIo }
+import system
 import terminal
+import time { Date }
+import zone
 import extra/term_ui as ui
 import ./app { App }
+import ./daytime
+import ./sketch { Choices, Setting, Sketch }
 import ./view
 
 // Tries a dog walk through your own block, with moving shadows and pavement that stays hot.
-data Options is cli.Cli {}
+data Options {
+  map: cli.File?,   // your sketch; without one, a sample block opens
+  new: Bool,        // write the sample to MAP first, for you to change
+  date: Date?,      // such as 2027-07-15
+  latitude: Text?,  // degrees north, or negative for south
+  start: Text?,     // such as 15:30
+} where not new or map is not none, "--new needs a MAP to write"
+
+Options is cli.Cli {
+  map as "MAP", latitude as "--latitude DEGREES", start as "--start TIME"
+}
 
 // How long the program has to finish after a signal such as SIGTERM.
 const time_to_stop = 5s
 
+type Failure { message: Text }
+
+fn bad_option(setting: Setting) -> cli.Error {
+  cli.invalid("shady-walk", system.unquoted_line("--{setting.name} has to be {setting.expected}"))
+}
+
+fn Options.choices(self) -> Choices {
+  var choices = Choices { date: @date }
+  if @latitude is some(text) {
+    choices.latitude = sketch.parse_latitude(text) else fail bad_option(:latitude)
+  }
+
+  if @start is some(text) {
+    choices.start = daytime.parse(text) else fail bad_option(:start)
+  }
+
+  choices
+}
+
+fn load(map: cli.File?) -> Sketch {
+  text: Text = if map is some(file) {
+    io.read_text(file.path()) catch e {
+      hint = if e.reason is :missing { " (--new would create it)" } else { "" }
+      fail Failure { message: "{e.unquoted()}{hint}" }
+    }
+  } else {
+    sketch.sample
+  }
+
+  Sketch.parse(text) catch e { fail Failure { message: e.message } }
+}
+
+// The date is on the screen and can be changed there, so UTC will do if the zone is unknown.
+fn today() -> Date {
+  local = zone.local(system.time_zone()) catch _ { zone.Zone.new_utc() }
+  local.to_local(Clock.now()).date
+}
+
 // Takes over the terminal, runs the view until it ends, and then puts the terminal back.
 fn run_on_screen(edit app: App) -> ui.Ending {
   (ending, received) = terminal.full_screen(time_to_stop, screen => with ScreenIo = screen.io() {
-    ui.run(edit app, (edit draft, edit provider) => with ui.View = edit provider {
-      view.show(edit draft)
-    })
+    ui.run(
+      edit app,
+      ui.Options { uses_mouse: false, uses_alt: false },
+      (edit draft, edit provider) => with ui.View = edit provider { view.show(edit draft) },
+    )
   })
 
   // If a signal stopped the program, it exits by that signal once main has returned.
@@ -28,14 +83,22 @@ fn run_on_screen(edit app: App) -> ui.Ending {
   ending
 }
 
-fn main() -> u8 {
-  _ = cli.read<Options>("shady-walk") catch e { return cli.report(e) }
-  var app = App.new() catch _ { panic("the sample is valid") }
-  ending = run_on_screen(edit app) catch e {
-    return io.report(1, "shady-walk: can't use the terminal: {e}")
+fn run(options: Options, chosen: Choices) -> ui.Ending {
+  if options.new and options.map is some(file) {
+    io.save_new(file.path(), sketch.sample) catch e { fail Failure { message: "{e.unquoted()}" } }
   }
 
-  // Save the user's work however it ended, but act on what they chose only after a quit.
+  var app = App.new(load(options.map), chosen, today())
+  run_on_screen(edit app) catch e { fail Failure { message: "can't use the terminal: {e}" } }
+}
+
+fn main() -> u8 {
+  options = cli.read<Options>("shady-walk") catch e { return cli.report(e) }
+  chosen = options.choices() catch e { return cli.report(e) }
+  ending = run(options, chosen) catch e {
+    return io.report(1, "shady-walk: {system.unquoted_line(e.message)}")
+  }
+
   match ending {
     :quit => 0
     :interrupted => 130  // as a shell reports Ctrl-C

@@ -1,37 +1,84 @@
-// These tests run the real main on a fake terminal. Time is simulated, so waiting takes no time.
-import sockets { FakeSignals }
-import system { FakeEnv, FakeLog, FakeStdin, FakeStdout }
-import unix { FakeTerminal }
-
-with Env = FakeEnv.new(),
-  Log = FakeLog.new(),
-  Signals = FakeSignals.new(),
-  Stdin = FakeStdin { input: [], stays_open: true },
-  Stdout, Console = FakeStdout.new(),
-  Terminal = FakeTerminal.new()
-
-test "q quits, and the terminal is put back" {
-  // If the q were lost, the program would rightly keep running.
-  run_as_written()
-  Stdin.after(2s, "q")
-  expect main() == 0 and Terminal.mode is :normal
-  expect Stdout.out.contains("Shady Dog Walk")
+// These tests run the real main on a simulated machine, with a terminal and a disk.
+import extra/tui
+import server/scenarios {
+  HostProcess, becomes_true, read_file, run_command, start_command, write_file,
 }
 
-test "Ctrl-C isn't a success" {
-  run_as_written()
-  Stdin.after(1s, "\x03")
-  expect main() == 130
+fn screen(program: HostProcess) -> Text {
+  var pane = tui.Pane.new(80, 24, 0)
+  _ = pane.push(program.terminal_output().bytes)
+  pane.frame(0).text()
 }
 
-test "the terminal is put back after SIGTERM" {
-  run_as_written()  // If the signal were lost, the program would rightly keep running.
-  Signals.after(1s, :term)
-  _ = main()
-  expect Terminal.mode is :normal and Signals.exit_signal == :term
+// Types the keys, and waits for the screen to show the text.
+fn press(program: HostProcess, keys: Str, expected: Str) {
+  program.type_text(keys)
+  expect becomes_true(1s, () => screen(program).contains(expected))
 }
 
-test "it says so if there's no terminal" {
-  Terminal.attached = false
-  expect main() == 1 and Log.lines.any(line => line.contains("can't use the terminal"))
+fn open(arguments: Str) -> HostProcess {
+  program = start_command(arguments, has_terminal: true)
+  press(program, "", "Shady Dog Walk")
+  program
+}
+
+fn quit(program: HostProcess) {
+  program.type_text("q")
+  expect program.wait_for_exit(1s) == 0
+}
+
+test "the command line's choices come before the map's" with scenarios {
+  scenarios.run(main, autostart: false, () => {
+    write_file("block.txt", "date: 2027-03-01\nlatitude: 10\nstart: 8:00\nH.")
+    program = open("block.txt --latitude -33.9 --start 6:45")
+    press(program, "", "1 Mar 2027 · 33.9°S · start 06:45")
+    quit(program)
+  })
+}
+
+test "--new writes the sample, but never over a file" with scenarios {
+  scenarios.run(main, autostart: false, () => {
+    quit(open("--new block.txt"))
+    expect read_file("block.txt") == sketch.sample
+
+    write_file("block.txt", "H")
+    expect run_command("--new block.txt").exit_code == 1 and read_file("block.txt") == "H"
+  })
+}
+
+test "a bad map or option is reported before the screen opens" with scenarios {
+  scenarios.run(main, autostart: false, () => {
+    write_file("block.txt", "H.\n.?")
+    bad_map = run_command("block.txt")
+    expect bad_map.exit_code == 1 and bad_map.stderr.contains("line 2: '?' in column 2")
+    missing = run_command("other.txt")
+    expect missing.exit_code == 1 and missing.stderr.contains("--new would create it")
+    for option in ["--latitude 91", "--start 25:00", "--date 2027-02-30", "--new"] {
+      expect run_command(option).exit_code == 2
+    }
+  })
+}
+
+test "Ctrl-C isn't a success" with scenarios {
+  scenarios.run(main, autostart: false, () => {
+    program = open("")
+    program.type_text("\x03")
+    expect program.wait_for_exit(1s) == 130
+  })
+}
+
+test "it says so if there's no terminal" with scenarios {
+  scenarios.run(main, autostart: false, () => {
+    result = run_command("")
+    expect result.exit_code == 1 and result.stderr.contains("can't use the terminal")
+  })
+}
+
+test "the terminal is put back after SIGTERM" with scenarios {
+  scenarios.run(main, autostart: false, () => {
+    program = open("")
+    program.signal(:term)
+    expect program.wait_for_exit(1s) is not none
+    expect program.terminal_output().contains("\x1b[?1049l")  // This leaves the full screen.
+  })
 }

@@ -1,14 +1,24 @@
 // A Session runs the view with no terminal.
+import ./helpers { app_of }
+import ./sketch
 
-// Returns the text on the screen after these keys are typed.
-fn screen_after(keys: Str, size: (Int, Int) = (80, 24)) -> Text {
-  var app = App.new(), session = ui.Session.new(size)
-  session.send_keys(keys)
-  frame = session.render((edit provider) => with ui.View = edit provider { show(edit app) })
-  frame.text()
+fn render(edit session: ui.Session, edit app: App) -> Text {
+  session.render((edit provider) => with ui.View = edit provider { show(edit app) }).text()
 }
 
-test "the screen shows the map and the keys" {
-  expect screen_after("").contains(" 2 2 2 2 2H⌂")
-  expect screen_after("").contains("quit")
+// Returns the text on the screen after these keys are typed.
+fn screen_after(keys: Str, map: Str = sketch.sample, size: (Int, Int) = (80, 24)) -> Text {
+  var app = app_of(map), session = ui.Session.new(size)
+  session.send_keys(keys, uses_alt: false)
+  render(edit session, edit app)
+}
+
+test "the screen shows the map, the day and the keys" {
+  screen = screen_after("")
+  expect screen.contains(" 2 2 2 2 2") and screen.contains("quit")
+  expect screen.contains("15 Jul 2027 · 34°N · start 15:30 · sun 55° up in the W")
+}
+
+test "it says so if it has to assume a latitude" {
+  expect screen_after("", "H").contains("The map gives no latitude")
 }
