@@ -8,8 +8,12 @@ import ./walk { Walk, World }
 const usual_latitude: Latitude = 40
 const usual_start = 15 * hour
 
+// What the map shows of the ground.
+pub type Layer = light | heat
+
 pub type App {
   pub readonly walk: Walk,
+  pub readonly layer: Layer = :light,
   // A line about what has just happened.
   pub notice: Text = "",
 }
@@ -29,4 +33,8 @@ pub fn App.new(sketch: Sketch, chosen: Choices, today: Date) -> App {
     walk: Walk.new(world, sketch.block.home, start),
     notice: if latitude is none { "The map gives no latitude, so this is 40°N." } else { "" },
   }
+}
+
+pub fn App.switch_layer(edit self) {
+  @layer = if @layer is :light { :heat } else { :light }
 }

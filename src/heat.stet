@@ -71,3 +71,9 @@ pub fn Sky.heat(self, block: Block, spot: Spot) -> Heat {
 
   total / 1_000_000
 }
+
+pub data Reading { is_sunny: Bool, heat: Heat }
+
+pub fn Sky.reading(self, block: Block, spot: Spot) -> Reading {
+  Reading { is_sunny: @is_sunny(block, spot), heat: @heat(block, spot) }
+}

@@ -1,50 +1,56 @@
-// Draws the neighborhood. A square is two columns wide, so that it looks square.
-import extra/tui { Color, Frame, Style }
-import ./block { Block, Spot, Square, Surface }
-
-data Rgb { red: u8, green: u8, blue: u8 }
-
-fn rgb(red: u8, green: u8, blue: u8) -> Rgb { Rgb { red, green, blue } }
-
-fn Rgb.color(self) -> Color { :rgb(@red, @green, @blue) }
-
-fn Rgb.toward(self, other: Rgb, percent: Int) -> Rgb {
-  rgb(
-    mix(@red, other.red, percent),
-    mix(@green, other.green, percent),
-    mix(@blue, other.blue, percent),
-  )
-}
-
-fn mix(from: Int, to: Int, percent: Int) -> u8 { u8(from + (to - from) * percent / 100) }
-
-const black = rgb(0, 0, 0)
-const white = rgb(255, 255, 255)
-
-table surface_look(surface: Surface) -> (Str, Rgb) {
-  :asphalt  => ("  ", rgb(150, 144, 136))
-  :brick    => ("┴┬", rgb(214, 160, 120))
-  :concrete => ("· ", rgb(236, 226, 196))
-  :dirt     => ("_ ", rgb(208, 182, 124))
-  :grass    => (", ", rgb(150, 196, 92))
-}
+// Draws the neighborhood as it is at the dog's time. A square is two columns wide, so that it looks
+// square. Shade and heat have marks as well as colors, for terminals that have no color.
+import extra/tui { Frame, Style }
+import ./app { Layer }
+import ./block { Block, Spot, Surface }
+import ./heat { Reading, Sky }
+import ./palette { Rgb, black, rgb, white }
+import ./walk { Walk }
+import ./wording
 
 // The two characters that show a square, and their colors.
 data Tile { glyph: Text, ink: Rgb, paper: Rgb }
 
-fn tile(square: Square) -> Tile {
-  match square {
-    :open(surface) => {
-      (glyph, paper) = surface_look(surface)
-      Tile { glyph, ink: paper.toward(black, 20), paper }
-    }
+table sunlit_look(surface: Surface) -> (Str, Rgb) {
+  :asphalt  => ("  ", rgb(168, 160, 148))
+  :brick    => ("┴┬", rgb(222, 172, 128))
+  :concrete => ("· ", rgb(244, 234, 200))
+  :dirt     => ("_ ", rgb(214, 190, 128))
+  :grass    => (", ", rgb(156, 204, 92))
+}
+
+const shadow = rgb(18, 28, 70)
+const ember = rgb(235, 60, 20)
+
+// Hot ground glows, even once it's in shadow.
+fn lit_ground(surface: Surface, reading: Reading) -> Tile {
+  (glyph, sunlit) = sunlit_look(surface)
+  if reading.is_sunny {
+    paper = sunlit.toward(ember, reading.heat / 45)
+    Tile { glyph, ink: paper.toward(black, 20), paper }
+  } else {
+    paper = sunlit.toward(shadow, 66).toward(ember, reading.heat / 18)
+    Tile { glyph: "░░", ink: paper.toward(black, 25), paper }
+  }
+}
+
+fn heat_ground(reading: Reading) -> Tile {
+  paper = palette.of_heat(reading.heat)
+  ink = paper.toward(if reading.heat < 450 { white } else { black }, 45)
+  Tile { glyph: " {wording.heat_digit(reading.heat)}", ink, paper }
+}
+
+fn tile_at(block: Block, sky: Sky, spot: Spot, layer: Layer) -> Tile {
+  match block.at(spot) {
+    :open(_) | :tree(_) if layer is :heat => heat_ground(sky.reading(block, spot))
+    :open(surface) => lit_ground(surface, sky.reading(block, spot))
     :tree(_) => Tile { glyph: "♣♣", ink: rgb(110, 200, 110), paper: rgb(20, 78, 44) }
     :water_stop => Tile { glyph: "W≈", ink: white, paper: rgb(30, 120, 220) }
-    :home => Tile { glyph: "H⌂", ink: white, paper: rgb(150, 60, 170) }
+    :home => Tile { glyph: "H⌂", ink: white, paper: rgb(0, 140, 150) }
     :building(storeys) => Tile {
-      glyph: "{storeys}".pad_start(2),
+      glyph: if layer is :heat { "  " } else { "{storeys}".pad_start(2) },
       ink: rgb(120, 116, 130),
-      paper: rgb(16, 14, 20).toward(rgb(60, 54, 70), min(storeys * 6, 100)),
+      paper: rgb(16, 14, 20).toward(rgb(52, 46, 56), min(storeys * 6, 100)),
     }
     :fence => Tile { glyph: "╪╪", ink: rgb(170, 130, 90), paper: rgb(52, 40, 30) }
     :blank => Tile { glyph: "  ", ink: black, paper: black }
@@ -56,14 +62,18 @@ fn first_shown(focus: Int, map_size: Int, room: Int) -> Int {
   (focus - room / 2).clamp(0, max(map_size - room, 0))
 }
 
-pub fn draw(edit frame: Frame, block: Block) {
-  left = first_shown(block.home.x, block.columns, frame.columns / 2)
-  top = first_shown(block.home.y, block.rows, frame.rows)
+pub fn draw(edit frame: Frame, walk: Walk, layer: Layer) {
+  block = walk.world.block
+  sky = walk.world.sky(walk.time())
+  left = first_shown(walk.spot().x, block.columns, frame.columns / 2)
+  top = first_shown(walk.spot().y, block.rows, frame.rows)
   for row in 0..min(frame.rows, block.rows) {
     for column in 0..min(frame.columns / 2, block.columns) {
-      shown = tile(block.at(Spot { x: left + column, y: top + row }))
-      style = Style { color: shown.ink.color(), background: shown.paper.color() }
-      frame.put(column * 2, row, shown.glyph, style)
+      tile = tile_at(block, sky, Spot { x: left + column, y: top + row }, layer)
+      frame.put(column * 2, row, tile.glyph, Style {
+        color: tile.ink.color(),
+        background: tile.paper.color(),
+      })
     }
   }
 }

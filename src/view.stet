@@ -9,8 +9,9 @@ import ./wording
 
 pub fn show(edit app: App) {
   title_bar(app.walk)
-  ui.canvas((edit frame) => map_view.draw(edit frame, app.walk.world.block))
+  ui.canvas((edit frame) => map_view.draw(edit frame, app.walk, app.layer))
   ui.label(app.notice)
+  if ui.is_pressed(:char('v'), help: "heat map") { app.switch_layer() }
   if ui.is_pressed(:char('q'), help: "quit") { ui.quit() }
   ui.key_help()
 }

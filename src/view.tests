@@ -22,3 +22,12 @@ test "the screen shows the map, the day and the keys" {
 test "it says so if it has to assume a latitude" {
   expect screen_after("", "H").contains("The map gives no latitude")
 }
+
+// The shadow of this wall reaches its first three squares at 12:19, 12:56 and 13:30.
+const alley = "date: 2027-03-20\nlatitude: 0\nstart: 14:00\na#####H"
+
+test "the map marks shade, and its other layer shows that the shade is still hot" {
+  expect screen_after("", alley).contains("10░░░░░░    H⌂")
+  expect screen_after("v", alley).contains("   2 3 5 9 9H⌂")
+  expect screen_after("vv", alley) == screen_after("", alley)
+}

@@ -1,7 +1,7 @@
 // A walk: the dog's moves, and what it finds on each square when it gets there.
 import ./block { Block, Spot }
 import ./daytime { Time }
-import ./heat { Heat, Sky }
+import ./heat { Reading, Sky }
 import ./sun { Almanac }
 
 pub table Move | dx: Int | dy: Int | letter: Char {
@@ -32,12 +32,7 @@ pub fn World.seconds_for(self, move: Move) -> Int {
 
 pub fn World.sky(self, time: Time) -> Sky { Sky.at(@block, @almanac, time) }
 
-pub data Reading { is_sunny: Bool, heat: Heat }
-
-pub fn World.reading(self, spot: Spot, time: Time) -> Reading {
-  sky = @sky(time)
-  Reading { is_sunny: sky.is_sunny(@block, spot), heat: sky.heat(@block, spot) }
-}
+pub fn World.reading(self, spot: Spot, time: Time) -> Reading { @sky(time).reading(@block, spot) }
 
 // Where and when a move ends, and what the dog finds there.
 pub data Visit { move: Move, spot: Spot, time: Time, reading: Reading }
