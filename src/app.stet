@@ -3,7 +3,7 @@ import time { Date }
 import ./daytime { hour }
 import ./sketch { Choices, Sketch }
 import ./sun { Almanac, Latitude }
-import ./walk { Walk, World }
+import ./walk { Move, Walk, World }
 
 const usual_latitude: Latitude = 40
 const usual_start = 15 * hour
@@ -38,3 +38,18 @@ pub fn App.new(sketch: Sketch, chosen: Choices, today: Date) -> App {
 pub fn App.switch_layer(edit self) {
   @layer = if @layer is :light { :heat } else { :light }
 }
+
+pub fn App.go(edit self, move: Move) {
+  if @walk.go(move) { return }
+  @notice = match @walk.world.block.at(move.from(@walk.spot())) {
+    :building(_) => "There's a building in the way."
+    :fence => "There's a fence in the way."
+    else => "Your sketch ends there."
+  }
+}
+
+pub fn App.pause(edit self, minutes: Int) {
+  for _ in 0..minutes { @go(:pause) }
+}
+
+pub fn App.undo(edit self) { @walk.undo() }

@@ -25,6 +25,8 @@ pub fn format(time: Time) -> Text {
   "{(since_midnight / hour).zero_pad(2)}:{(since_midnight % hour / minute).zero_pad(2)}"
 }
 
+pub fn format_seconds(time: Time) -> Text { "{format(time)}:{time.floor_mod(minute).zero_pad(2)}" }
+
 expect parse("7:05") == 7 * hour + 5 * minute and parse("23:59") == day - minute
 expect ["24:00", "12:60", "12:5", "12", "-1:00", "3pm", ""].all(text => parse(text) is none)
 expect format(day + 9 * hour + 5 * minute + 59) == "09:05"

@@ -2,7 +2,7 @@
 // square. Shade and heat have marks as well as colors, for terminals that have no color.
 import extra/tui { Frame, Style }
 import ./app { Layer }
-import ./block { Block, Spot, Surface }
+import ./block { Block, Spot, Square, Surface }
 import ./heat { Reading, Sky }
 import ./palette { Rgb, black, rgb, white }
 import ./walk { Walk }
@@ -62,18 +62,30 @@ fn first_shown(focus: Int, map_size: Int, room: Int) -> Int {
   (focus - room / 2).clamp(0, max(map_size - room, 0))
 }
 
+// Turns a tile into the dog, or one of its tracks. Home and water stay in sight under the tracks.
+fn marked(tile: Tile, square: Square, is_dog: Bool, is_track: Bool) -> Tile {
+  if is_dog { return Tile { glyph: "🐕", ink: black, paper: white } }
+  if not is_track or square is :home | :water_stop { return tile }
+  Tile { ..tile, glyph: "•{tile.glyph.char_list()[1]}", ink: tile.paper.contrast() }
+}
+
 pub fn draw(edit frame: Frame, walk: Walk, layer: Layer) {
   block = walk.world.block
   sky = walk.world.sky(walk.time())
+  tracks = Set.of(walk.visits.map(visit => visit.spot))
   left = first_shown(walk.spot().x, block.columns, frame.columns / 2)
   top = first_shown(walk.spot().y, block.rows, frame.rows)
   for row in 0..min(frame.rows, block.rows) {
     for column in 0..min(frame.columns / 2, block.columns) {
-      tile = tile_at(block, sky, Spot { x: left + column, y: top + row }, layer)
-      frame.put(column * 2, row, tile.glyph, Style {
-        color: tile.ink.color(),
-        background: tile.paper.color(),
-      })
+      spot = Spot { x: left + column, y: top + row }
+      tile = marked(
+        tile_at(block, sky, spot, layer),
+        block.at(spot),
+        spot == walk.spot(),
+        tracks.has(spot),
+      )
+      style = Style { color: tile.ink.color(), background: tile.paper.color() }
+      frame.put(column * 2, row, tile.glyph, style)
     }
   }
 }

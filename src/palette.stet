@@ -21,6 +21,11 @@ fn mix(from: Int, to: Int, percent: Int) -> u8 { u8(from + (to - from) * percent
 pub const black = rgb(0, 0, 0)
 pub const white = rgb(255, 255, 255)
 
+// Black or white, whichever can be read on this color.
+pub fn Rgb.contrast(self) -> Rgb {
+  if 3 * Int(@red) + 6 * Int(@green) + Int(@blue) > 1300 { black } else { white }
+}
+
 // There's no green in this, since people would read that as "go ahead".
 const heat_stops = [
   rgb(56, 66, 130),

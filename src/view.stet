@@ -1,19 +1,61 @@
 // What the screen shows, and what each key does.
 import extra/term_ui as ui
-import extra/tui { Style }
+import extra/tui { Key, Style }
 import ./app { App }
 import ./daytime
 import ./map_view
+import ./report_view
 import ./walk { Walk }
 import ./wording
 
+const caution = " Estimates only rank routes. Any pavement can burn paws, so feel it first."
+const key_summary = " ←↑↓→ walk  space pause  u undo  v heat map  q quit"
+
+// This runs again after every key or timer, so it changes the state only inside a handler.
 pub fn show(edit app: App) {
+  ui.on_event(event => {
+    :key(key, :plain) = event else return false
+    app.notice.clear()
+    press(edit app, key)
+    true
+  })
+
   title_bar(app.walk)
-  ui.canvas((edit frame) => map_view.draw(edit frame, app.walk, app.layer))
-  ui.label(app.notice)
-  if ui.is_pressed(:char('v'), help: "heat map") { app.switch_layer() }
-  if ui.is_pressed(:char('q'), help: "quit") { ui.quit() }
-  ui.key_help()
+  ui.with_size((_, _) => walk_screen(app))
+  ui.label(" {app.notice}", style: Style { bold: true })
+  ui.label(key_summary, style: Style { dim: true })
+  ui.label(caution, style: Style { color: :yellow })
+}
+
+fn press(edit app: App, key: Key) {
+  match key {
+    :up => app.go(:north)
+    :right => app.go(:east)
+    :down => app.go(:south)
+    :left => app.go(:west)
+    :char(' ') => app.pause(1)
+    :char('p') => app.pause(10)
+    :char('u') | :backspace => app.undo()
+    :char('v') => app.switch_layer()
+    :char('q') => ui.quit()
+    else => {}
+  }
+}
+
+fn walk_screen(app: App) {
+  ui.row(height: :fill, gap: 1, () => {
+    map_width = app.walk.world.block.columns * 2
+    ui.canvas(
+      width: :at_most(map_width),
+      (edit frame) => map_view.draw(edit frame, app.walk, app.layer),
+    )
+    ui.column(width: :fixed(report_view.width), gap: 1, () => {
+      report_view.underfoot(app.walk)
+      report_view.totals(app.walk)
+    })
+  })
+
+  ui.canvas(height: :fixed(2), (edit frame) => report_view.draw_strip(edit frame, app.walk.visits))
 }
 
 fn title_bar(walk: Walk) {

@@ -2,8 +2,17 @@
 import ./helpers { app_of }
 import ./sketch
 
+const up = "\x1b[A"
+const right = "\x1b[C"
+const left = "\x1b[D"
+
 fn render(edit session: ui.Session, edit app: App) -> Text {
   session.render((edit provider) => with ui.View = edit provider { show(edit app) }).text()
+}
+
+// Whether a row has this text, however it's spaced.
+fn shows(screen: Str, text: Str) -> Bool {
+  screen.lines().any(line => line.words().list().join(" ").contains(text))
 }
 
 // Returns the text on the screen after these keys are typed.
@@ -23,11 +32,43 @@ test "it says so if it has to assume a latitude" {
   expect screen_after("", "H").contains("The map gives no latitude")
 }
 
-// The shadow of this wall reaches its first three squares at 12:19, 12:56 and 13:30.
+// The shadow of this wall reaches its first squares at 12:19, 12:56, 13:30 and 14:01.
 const alley = "date: 2027-03-20\nlatitude: 0\nstart: 14:00\na#####H"
 
 test "the map marks shade, and its other layer shows that the shade is still hot" {
-  expect screen_after("", alley).contains("10░░░░░░    H⌂")
-  expect screen_after("v", alley).contains("   2 3 5 9 9H⌂")
+  expect screen_after("", alley).contains("10░░░░░░    🐕")
+  expect screen_after("v", alley).contains("   2 3 5 9 9🐕")
   expect screen_after("vv", alley) == screen_after("", alley)
+}
+
+test "the arrows walk the dog, and the tally follows" {
+  screen = screen_after(left.repeat(4) + " ", alley)
+
+  // The fourth square is in shadow by now, but it was sunny when the dog crossed it.
+  expect screen.contains("10░░🐕•░•░• H⌂")
+  expect shows(screen, "Underfoot at 14:01:40") and shows(screen, "asphalt in shade heat 3")
+  expect shows(screen, "4 steps 20 m, 1m 40s") and shows(screen, "sunny + shaded 2 + 2")
+  expect shows(screen, "exposed stretches 1") and shows(screen, "longest stretch 2 steps")
+  expect shows(screen, "sun **░░p")
+}
+
+test "shadows move while the dog waits" {
+  expect screen_after("p", alley).contains("10░░░░░░░░  🐕")
+}
+
+test "a blocked step says why, until the next key" {
+  expect shows(screen_after(left.repeat(6), alley), "There's a building in the way.")
+  expect shows(screen_after(up, alley), "Your sketch ends there.")
+  expect screen_after(up + "vv", alley) == screen_after("", alley)
+}
+
+test "u takes back a move" {
+  expect screen_after(left + " uu", alley) == screen_after("", alley)
+}
+
+test "a wide map scrolls to keep the dog and the tally in sight" {
+  screen = screen_after(right.repeat(70), "H" + ".".repeat(70))
+  expect screen.contains("🐕")
+    and not screen.contains("H⌂")
+    and shows(screen, "70 steps 350 m, 11m 40s")
 }

@@ -1,7 +1,9 @@
 // How numbers are put into words on the screen.
 import time { Date }
+import ./daytime { hour, minute }
 import ./heat { Heat }
 import ./sun { Latitude, Sun }
+import ./tally { Load }
 
 pub fn date(day: Date) -> Text {
   "{day.day} {time.month_names[day.month - 1].first_bytes(3)} {day.year}"
@@ -19,8 +21,25 @@ pub fn sun_position(sun: Sun) -> Text {
   "sun {sun.elevation().to_fixed(0)}° up in the {compass_points[point % 8]}"
 }
 
-// The tens of a heat out of 100.
-pub fn heat_digit(level: Heat) -> Int { min(level / 100, 9) }
+pub fn duration(seconds: Int) -> Text {
+  if seconds < minute { return "{seconds}s" }
+  if seconds < hour {
+    return "{seconds / minute}m {(seconds % minute).zero_pad(2)}s"
+  }
 
+  "{seconds / hour}h {(seconds % hour / minute).zero_pad(2)}m"
+}
+
+// Heat is shown out of 100. It's rounded up here and in `load`, so that some never reads as none.
+pub fn heat_level(level: Heat) -> Int { level.ceil_div(10) }
+
+// A minute on ground of heat 50 is a load of 50.
+pub fn load(total: Load) -> Text { total.ceil_div(10 * minute).with_commas() }
+
+// The tens of a heat out of 100.
+pub fn heat_digit(level: Heat) -> Int { min(heat_level(level) / 10, 9) }
+
+expect duration(59) == "59s" and duration(65) == "1m 05s" and duration(3_725) == "1h 02m"
+expect load(500 * minute) == "50" and load(1) == "1"
 expect latitude(-33.8) == "33.8°S" and latitude(40) == "40°N"
 expect sun_position(Sun { east: -0.1, north: 0.7, up: 0.707 }) == "sun 45° up in the N"

@@ -1,0 +1,78 @@
+// The numbers beside the map, and the strip below it.
+import extra/term_ui as ui
+import extra/tui { Frame, Style }
+import ./daytime
+import ./palette
+import ./tally
+import ./walk { Visit, Walk }
+import ./wording
+
+pub const width = 29
+
+pub fn heading(title: Str) { ui.label(title, style: Style { bold: true, color: :cyan }) }
+
+pub fn fact(name: Str, value: Str) {
+  ui.row(() => {
+    ui.label(name, style: Style { dim: true })
+    ui.spacer()
+    ui.label(value)
+  })
+}
+
+pub fn underfoot(walk: Walk) {
+  reading = walk.world.reading(walk.spot(), walk.time())
+  surface = walk.world.block.at(walk.spot()).surface() else panic("the dog is on the ground")
+  ui.column(() => {
+    heading("Underfoot at {daytime.format_seconds(walk.time())}")
+    fact(
+      "{surface.name} in {if reading.is_sunny { "sun" } else { "shade" }}",
+      "heat {wording.heat_level(reading.heat)}",
+    )
+  })
+}
+
+pub fn totals(walk: Walk) {
+  exposure = tally.exposure_of(walk.visits)
+  water = tally.water_of(walk)
+  meters = exposure.steps() * walk.world.block.square_meters
+  ui.column(() => {
+    heading("This walk")
+    fact(
+      exposure.steps().with_noun("step", "steps"),
+      "{meters} m, {wording.duration(walk.time() - walk.start)}",
+    )
+    fact("sunny + shaded", "{exposure.sunny_steps} + {exposure.shaded_steps}")
+    fact("exposed stretches", "{exposure.stretches.size}")
+    fact("longest stretch", (exposure.stretches.max() else 0).with_noun("step", "steps"))
+    fact("water stops", "{water.stops}")
+    fact("longest dry", wording.duration(water.longest_dry_seconds))
+    fact(
+      "hottest ground",
+      if walk.visits.max_by(visit => visit.reading.heat) is some(hottest) {
+        "{wording.heat_level(hottest.reading.heat)} at {daytime.format(hottest.time)}"
+      } else {
+        "-"
+      },
+    )
+    fact("heat load", wording.load(tally.load_of(walk)))
+  })
+}
+
+const bars: [Str; 8] = ["▁", "▂", "▃", "▄", "▅", "▆", "▇", "█"]
+const caption_width = 6
+
+// A column for each of the latest moves: whether it was sunny, and how hot the ground was.
+pub fn draw_strip(edit frame: Frame, visits: [Visit]) {
+  shown = visits.last_items(max(frame.columns - caption_width, 0))
+  frame.put(0, 0, if shown.size < visits.size { " sun …" } else { " sun" }, Style { dim: true })
+  frame.put(0, 1, " heat", Style { dim: true })
+  for index, visit in shown {
+    mark = if visit.move is :pause { "p" } else if visit.reading.is_sunny { "*" } else { "░" }
+    color: tui.Color = if visit.reading.is_sunny { :yellow } else { :blue }
+    frame.put(caption_width + index, 0, mark, Style { color })
+    bar = bars[visit.reading.heat * bars.size / 1001]
+    frame.put(caption_width + index, 1, bar, Style {
+      color: palette.of_heat(visit.reading.heat).color(),
+    })
+  }
+}
