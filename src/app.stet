@@ -1,8 +1,8 @@
 // The state of the interface, and what the owner can do to it. It knows nothing about the screen.
 import time { Date }
-import ./daytime { hour }
+import ./daytime { Time, day, hour }
 import ./sketch { Choices, Sketch }
-import ./sun { Almanac, Latitude }
+import ./sun { Almanac, Degrees, Latitude }
 import ./walk { Move, Walk, World }
 
 const usual_latitude: Latitude = 40
@@ -14,6 +14,7 @@ pub type Layer = light | heat
 pub type App {
   pub readonly walk: Walk,
   pub readonly layer: Layer = :light,
+  pub is_time_lapse: Bool = false,
   // A line about what has just happened.
   pub notice: Text = "",
 }
@@ -53,3 +54,28 @@ pub fn App.pause(edit self, minutes: Int) {
 }
 
 pub fn App.undo(edit self) { @walk.undo() }
+
+// Takes the same moves again under another sun.
+fn App.rewalk(edit self, almanac: Almanac, start: Time) {
+  @walk = Walk.along(World { ..@walk.world, almanac }, @walk.origin, start, @walk.moves())
+}
+
+// The start goes round the clock, and stays on the same date.
+pub fn App.shift_start(edit self, seconds: Int) {
+  @rewalk(@walk.world.almanac, (@walk.start + seconds).floor_mod(day))
+}
+
+pub fn App.shift_date(edit self, months: Int = 0, days: Int = 0) {
+  date = @walk.world.almanac.date.plus_months(months)?.plus_days(days) else {
+    @notice = "The calendar ends there."
+    return
+  }
+
+  @rewalk(Almanac { ..@walk.world.almanac, date }, @walk.start)
+}
+
+// This stops at the poles.
+pub fn App.shift_latitude(edit self, degrees: Degrees) {
+  latitude = (@walk.world.almanac.latitude + degrees).clamp(-90, 90)
+  @rewalk(Almanac { ..@walk.world.almanac, latitude }, @walk.start)
+}

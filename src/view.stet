@@ -2,27 +2,29 @@
 import extra/term_ui as ui
 import extra/tui { Key, Style }
 import ./app { App }
-import ./daytime
+import ./daytime { hour, minute }
 import ./map_view
 import ./report_view
 import ./walk { Walk }
 import ./wording
 
 const caution = " Estimates only rank routes. Any pavement can burn paws, so feel it first."
-const key_summary = " ←↑↓→ walk  space pause  u undo  v heat map  q quit"
+const key_summary = " ←↑↓→ walk  space pause  u undo  , . time  t time-lapse  v heat map  q quit"
 
 // This runs again after every key or timer, so it changes the state only inside a handler.
 pub fn show(edit app: App) {
   ui.on_event(event => {
     :key(key, :plain) = event else return false
     app.notice.clear()
-    press(edit app, key)
+    if app.is_time_lapse { app.is_time_lapse = false } else { press(edit app, key) }
     true
   })
 
+  if app.is_time_lapse and ui.every("time-lapse", 100ms) { app.shift_start(5 * minute) }
+
   title_bar(app.walk)
   ui.with_size((_, _) => walk_screen(app))
-  ui.label(" {app.notice}", style: Style { bold: true })
+  ui.label(" {status(app)}", style: Style { bold: true })
   ui.label(key_summary, style: Style { dim: true })
   ui.label(caution, style: Style { color: :yellow })
 }
@@ -36,9 +38,28 @@ fn press(edit app: App, key: Key) {
     :char(' ') => app.pause(1)
     :char('p') => app.pause(10)
     :char('u') | :backspace => app.undo()
+    :char(',') => app.shift_start(-10 * minute)
+    :char('.') => app.shift_start(10 * minute)
+    :char('<') => app.shift_start(-hour)
+    :char('>') => app.shift_start(hour)
+    :char('[') => app.shift_date(days: -1)
+    :char(']') => app.shift_date(days: 1)
+    :char('{') => app.shift_date(months: -1)
+    :char('}') => app.shift_date(months: 1)
+    :char('-') => app.shift_latitude(-1)
+    :char('+') | :char('=') => app.shift_latitude(1)
+    :char('t') => app.is_time_lapse = true
     :char('v') => app.switch_layer()
     :char('q') => ui.quit()
     else => {}
+  }
+}
+
+fn status(app: App) -> Text {
+  if app.is_time_lapse {
+    "The day is going by. Press any key to stop at this time."
+  } else {
+    app.notice
   }
 }
 

@@ -72,3 +72,36 @@ test "a wide map scrolls to keep the dog and the tally in sight" {
     and not screen.contains("H⌂")
     and shows(screen, "70 steps 350 m, 11m 40s")
 }
+
+test "a new start judges the same walk again" {
+  steps = left.repeat(4)
+  expect shows(screen_after(steps + "<<", alley), "sunny + shaded 4 + 0")
+  expect shows(screen_after(steps + ">>", alley), "sunny + shaded 0 + 4")
+  expect screen_after(steps + "<,]+", alley) == screen_after("<,]+" + steps, alley)
+}
+
+test "keys change the start, the date and the latitude" {
+  expect shows(screen_after(".>]}+", alley), "21 Apr 2027 · 1°N · start 15:10")
+  expect shows(screen_after(",<[\{-", alley), "19 Feb 2027 · 1°S · start 12:50")
+}
+
+test "the start goes round the clock, and the date and latitude stop at their ends" {
+  edge = "date: 9999-12-31\nlatitude: 89.5\nstart: 23:55\nH"
+  expect shows(screen_after(".++]", edge), "31 Dec 9999 · 90°N · start 00:05")
+  expect shows(screen_after("}", edge), "The calendar ends there.")
+}
+
+test "a time-lapse runs until the next key" {
+  var app = app_of(alley), session = ui.Session.new((80, 24))
+  session.send_keys("t")
+  for _ in 0..6 {
+    _ = render(edit session, edit app)
+    session.advance(100ms)
+  }
+
+  expect shows(render(edit session, edit app), "start 14:30")
+  session.send_keys(" ")
+  _ = render(edit session, edit app)
+  session.advance(1s)
+  expect shows(render(edit session, edit app), "Underfoot at 14:30:00")
+}
