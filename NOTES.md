@@ -6,8 +6,8 @@
   summer time, leaving it out puts the shadows about an hour ahead.
 - **What is a water stop for?** The spec only puts it on the map. Here it is tallied, and she can
   ask the way to one. It never takes heat off a walk.
-- **How far may a cooler way home stray?** Here, up to 40 squares more than the shortest way, or
-  back the way she came.
+- **How far may a cooler way home stray?** Here, as far as lowers the heat load. Its length is shown
+  beside the shortest way's, and she chooses.
 
 ## Rules that must always hold
 1. Each square is judged at the time my dog would reach it, counting every pause before it.

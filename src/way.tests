@@ -1,0 +1,86 @@
+import ./daytime { TimeOfDay, hour, minute }
+import ./helpers { corner, equinox, moves_of, walk_of, world_of }
+import ./walk { World }
+
+fn advice_for(walk: Walk, goal: Goal = :home) -> Advice {
+  advise(walk, goal) else panic("there's no way")
+}
+
+const lane_and_trees: [Str; 3] = ["H####.", "T====T", "TTTTTT"]
+
+test "at noon it goes the long way round, under the trees" {
+  advice = advice_for(walk_of(world_of(lane_and_trees, equinox()), 12 * hour, "EEEEE"))
+  expect advice.shortest.moves() == moves_of("WWWWW")
+    and advice.cool.moves() == moves_of("SSWWWWWNN")
+}
+
+test "when no way is cooler, it takes the shortest" {
+  advice = advice_for(walk_of(world_of(lane_and_trees, equinox()), 3 * hour, "SSEEEEENN"))
+  expect advice.cool.moves() == moves_of("WWWWW")
+}
+
+test "it avoids asphalt that's shaded but still hot" {
+  world = world_of(["H###.", ",===,", ",,,,,"], equinox())
+  advice = advice_for(walk_of(world, 18 * hour + 10 * minute, "EEEE"))
+  expect advice.shortest.visits.all(visit => not visit.reading.is_sunny)
+  expect advice.cool.moves() == moves_of("SSWWWWNN")
+}
+
+test "it judges each way at the time that the dog would get there" {
+  // At an hour a step, the shadow swings from the west side to the east while the dog walks.
+  world = world_of(["#H#", "#z#", "#z#", "#z#", "###"], equinox(), pace: 3600)
+  from_south = Spot { x: 1, y: 4 }
+  expect advice_for(Walk.new(world, from_south, 7 * hour)).cool.moves()[0] is :west
+  expect advice_for(Walk.new(world, from_south, 11 * hour)).cool.moves()[0] is :east
+}
+
+test "at home the way is empty" {
+  expect advice_for(walk_of(corner(), 12 * hour, "NS")).cool.visits.is_empty()
+}
+
+test "it finds water only if the dog can get to it" {
+  expect advice_for(walk_of(world_of(["W..H.W"]), 0, ""), :water).cool.moves() == moves_of("EE")
+  expect advise(walk_of(world_of([each("H..", "H=W")]), 0, ""), :water) is none
+}
+
+// The steps and the load of every way home that doesn't cross itself.
+fn all_ways(way: Walk, edit found: List<(Int, Load)>) {
+  if way.spot() == way.world.block.home { return found.push((way.visits.size, load_of(way))) }
+  for move in moves_of("NESW") {
+    next = move.from(way.spot())
+    if next == way.origin or way.visits.any(visit => visit.spot == next) { continue }
+    var longer = way
+    if longer.go(move) { all_ways(longer, edit found) }
+  }
+}
+
+fn wander(world: World, start: TimeOfDay, moves: [Move]) -> Walk {
+  var walked = Walk.new(world, world.block.home, start)
+  for move in moves { _ = walked.go(move) }
+  walked
+}
+
+test "against every way home, the shortest is exact and the cool one is within 2% of the best" {
+  world = world_of(["H#.,", "#4#T", ",#_#"])
+  start = each(0..48) * 30 * minute
+  way = Walk.new(world, Spot { x: 3, y: 2 }, start)
+  var found = List<(Int, Load)>()
+  all_ways(way, edit found)
+  advice = advice_for(way)
+  expect (advice.shortest.visits.size, load_of(advice.shortest)) == found.min()
+  expect load_of(advice.cool) * 100 <= (found.map(each_way => each_way.1).min() else 0) * 102
+}
+
+test "there's always a way home, and it's no hotter than turning back" (
+  moves: List<Move>,
+  start: TimeOfDay,
+) {
+  out = wander(corner(), start, moves)
+  var back = Walk.new(out.world, out.spot(), out.time())
+  for visit in reverse out.visits {
+    if visit.move is not :pause { _ = back.go(opposite(visit.move)) }
+  }
+
+  advice = advice_for(out)
+  expect advice.cool.spot() == out.world.block.home and load_of(advice.cool) <= load_of(back)
+}
