@@ -5,7 +5,8 @@ import ./app { Layer }
 import ./block { Block, Spot, Square, Surface }
 import ./heat { Reading, Sky }
 import ./palette { Rgb, black, rgb, white }
-import ./walk { Walk }
+import ./walk { Move, Walk }
+import ./way { Advice }
 import ./wording
 
 // The two characters that show a square, and their colors.
@@ -62,28 +63,58 @@ fn first_shown(focus: Int, map_size: Int, room: Int) -> Int {
   (focus - room / 2).clamp(0, max(map_size - room, 0))
 }
 
-// Turns a tile into the dog, or one of its tracks. Home and water stay in sight under the tracks.
-fn marked(tile: Tile, square: Square, is_dog: Bool, is_track: Bool) -> Tile {
-  if is_dog { return Tile { glyph: "🐕", ink: black, paper: white } }
-  if not is_track or square is :home | :water_stop { return tile }
-  Tile { ..tile, glyph: "•{tile.glyph.char_list()[1]}", ink: tile.paper.contrast() }
+// What's drawn over a square. `arrow` is the suggested move from it.
+type Mark = dog | arrow(Move) | track
+
+fn marks(walk: Walk, advice: Advice?) -> Map<Spot, Mark> {
+  var found = Map.of(walk.visits, visit => (visit.spot, Mark.track))
+  if advice?.cool is some(way) {
+    for i in 1..way.visits.size { found[way.visits[i - 1].spot] = :arrow(way.visits[i].move) }
+  }
+
+  found[walk.spot()] = :dog
+  found
 }
 
-pub fn draw(edit frame: Frame, walk: Walk, layer: Layer) {
+table arrow_glyph(move: Move) -> Str {
+  :north => "↑"
+  :east  => "→"
+  :south => "↓"
+  :west  => "←"
+  :pause => "•"
+}
+
+// A mark covers half of its tile, so that the light or the heat there can still be read.
+fn marked(tile: Tile, square: Square, mark: Mark) -> Tile {
+  half = tile.glyph.char_list()[1]
+  match mark {
+    :dog => Tile { glyph: "🐕", ink: black, paper: white }
+    :arrow(move) => Tile {
+      glyph: "{arrow_glyph(move)}{half}",
+      ink: black,
+      paper: tile.paper.toward(rgb(90, 225, 255), 75),
+    }
+    :track if square is :home | :water_stop => tile
+    :track => Tile { ..tile, glyph: "•{half}", ink: tile.paper.contrast() }
+  }
+}
+
+pub fn draw(edit frame: Frame, walk: Walk, advice: Advice?, layer: Layer) {
   block = walk.world.block
   sky = walk.world.sky(walk.time())
-  tracks = Set.of(walk.visits.map(visit => visit.spot))
+  overlay = marks(walk, advice)
   left = first_shown(walk.spot().x, block.columns, frame.columns / 2)
   top = first_shown(walk.spot().y, block.rows, frame.rows)
   for row in 0..min(frame.rows, block.rows) {
     for column in 0..min(frame.columns / 2, block.columns) {
       spot = Spot { x: left + column, y: top + row }
-      tile = marked(
-        tile_at(block, sky, spot, layer),
-        block.at(spot),
-        spot == walk.spot(),
-        tracks.has(spot),
-      )
+      ground = tile_at(block, sky, spot, layer)
+      tile = if overlay.get(spot) is some(mark) {
+        marked(ground, block.at(spot), mark)
+      } else {
+        ground
+      }
+
       style = Style { color: tile.ink.color(), background: tile.paper.color() }
       frame.put(column * 2, row, tile.glyph, style)
     }

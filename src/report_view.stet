@@ -5,6 +5,7 @@ import ./daytime
 import ./palette
 import ./tally
 import ./walk { Visit, Walk }
+import ./way { Advice }
 import ./wording
 
 pub const width = 29
@@ -56,6 +57,25 @@ pub fn totals(walk: Walk) {
     )
     fact("heat load", wording.load(tally.load_of(walk)))
   })
+}
+
+pub fn suggestion(advice: Advice) {
+  ui.column(() => {
+    heading("Way {advice.goal.phrase}")
+    fact("suggested", length_and_load(advice.cool))
+    fact("shortest", length_and_load(advice.shortest))
+  })
+}
+
+fn length_and_load(way: Walk) -> Text {
+  "{way.visits.size.with_noun("step", "steps")}, load {wording.load(tally.load_of(way))}"
+}
+
+pub fn verdict(advice: Advice) -> Text {
+  (cool, shortest) = (tally.load_of(advice.cool), tally.load_of(advice.shortest))
+  if cool == shortest { return "No way was found that's cooler than the shortest." }
+  percent = (shortest - cool) * 100 / shortest
+  "This way has {if percent == 0 { "a little" } else { "{percent}%" }} less heat than the shortest."
 }
 
 const bars: [Str; 8] = ["▁", "▂", "▃", "▄", "▅", "▆", "▇", "█"]

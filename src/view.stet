@@ -9,7 +9,7 @@ import ./walk { Walk }
 import ./wording
 
 const caution = " Estimates only rank routes. Any pavement can burn paws, so feel it first."
-const key_summary = " ←↑↓→ walk  space pause  u undo  , . time  t time-lapse  v heat map  q quit"
+const key_summary = " ←↑↓→ walk  space pause  u undo  , . time  h way home  v heat map  q quit"
 
 // This runs again after every key or timer, so it changes the state only inside a handler.
 pub fn show(edit app: App) {
@@ -49,6 +49,10 @@ fn press(edit app: App, key: Key) {
     :char('-') => app.shift_latitude(-1)
     :char('+') | :char('=') => app.shift_latitude(1)
     :char('t') => app.is_time_lapse = true
+    :char('h') => app.toggle_advice(:home)
+    :char('w') => app.toggle_advice(:water)
+    :enter => app.follow_advice()
+    :escape => app.dismiss_advice()
     :char('v') => app.switch_layer()
     :char('q') => ui.quit()
     else => {}
@@ -56,11 +60,12 @@ fn press(edit app: App, key: Key) {
 }
 
 fn status(app: App) -> Text {
+  if not app.notice.is_empty() { return app.notice }
   if app.is_time_lapse {
-    "The day is going by. Press any key to stop at this time."
-  } else {
-    app.notice
+    return "The day is going by. Press any key to stop at this time."
   }
+
+  if app.advice is some(advice) { "{report_view.verdict(advice)} Enter walks it." } else { "" }
 }
 
 fn walk_screen(app: App) {
@@ -68,11 +73,12 @@ fn walk_screen(app: App) {
     map_width = app.walk.world.block.columns * 2
     ui.canvas(
       width: :at_most(map_width),
-      (edit frame) => map_view.draw(edit frame, app.walk, app.layer),
+      (edit frame) => map_view.draw(edit frame, app.walk, app.advice, app.layer),
     )
     ui.column(width: :fixed(report_view.width), gap: 1, () => {
       report_view.underfoot(app.walk)
       report_view.totals(app.walk)
+      if app.advice is some(advice) { report_view.suggestion(advice) }
     })
   })
 

@@ -105,3 +105,31 @@ test "a time-lapse runs until the next key" {
   session.advance(1s)
   expect shows(render(edit session, edit app), "Underfoot at 14:30:00")
 }
+
+const lane_and_trees = "date: 2027-03-20\nlatitude: 0\nstart: 12:00\nH####.\nT====T\nTTWTTT"
+
+test "h shows a cooler way home, and Enter walks it" {
+  screen = screen_after(right.repeat(5) + "h", lane_and_trees)
+  expect screen.contains("↑♣←♣←≈←♣←♣←♣") and shows(screen, "less heat than the shortest")
+  expect shows(screen, "suggested 9 steps") and shows(screen, "shortest 5 steps")
+
+  home = screen_after(right.repeat(5) + "h\r", lane_and_trees)
+  expect shows(home, "You're home.") and shows(home, "14 steps") and not shows(home, "Way home")
+}
+
+test "the suggestion keeps up with the dog and the clock" {
+  out = right.repeat(4)
+  change = each(right, " ", "p", "u", ">>>>>>>>>>>>", "}", "+")
+  expect screen_after(out + "h" + change, lane_and_trees)
+    == screen_after(out + change + "h", lane_and_trees)
+}
+
+test "h again or Esc puts the suggestion away" {
+  expect screen_after(right + each("hh", "h\x1b"), lane_and_trees)
+    == screen_after(right, lane_and_trees)
+}
+
+test "w shows the way to water, if there is one" {
+  expect shows(screen_after("w\r", lane_and_trees), "water stops 1")
+  expect shows(screen_after("w", alley), "There's no way to water from here.")
+}

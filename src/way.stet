@@ -4,9 +4,9 @@ import ./heat { Sky }
 import ./tally { Load, exact_load, load_of }
 import ./walk { Move, Walk }
 
-pub table Goal | square: Square | phrase: Str {
-  home         | :home          | "home"
-  water        | :water_stop    | "to water"
+pub table Goal | square: Square | phrase: Str | arrival: Str {
+  home         | :home          | "home"      | "You're home."
+  water        | :water_stop    | "to water"  | "You're at a water stop."
 }
 
 // Both walks begin where and when the dog's own has got to.
