@@ -1,6 +1,7 @@
 // The state of the interface, and what the owner can do to it. It knows nothing about the screen.
 import time { Date }
 import ./daytime { Time, day, hour }
+import ./hours { Outing }
 import ./sketch { Choices, Sketch }
 import ./sun { Almanac, Degrees, Latitude }
 import ./walk { Move, Walk, World }
@@ -12,8 +13,18 @@ const usual_start = 15 * hour
 // What the map shows of the ground.
 pub type Layer = light | heat
 
+// `selected` is one of the 24 hours.
+pub data Comparison { outings: List<Outing>, selected: Size }
+
+pub type Screen = map | hours(Comparison)
+
 pub type App {
   pub readonly walk: Walk,
+  // The saved route, under the same sun and from the same start as the walk.
+  pub readonly saved: Walk? = none,
+  // The moves that a new walk or the saved route has just replaced, for undo to bring back.
+  replaced: List<Move>? = none,
+  pub screen: Screen = :map,
   pub readonly layer: Layer = :light,
   // While this is shown, it keeps up with the walk.
   pub readonly advice: Advice? = none,
@@ -33,9 +44,29 @@ pub fn App.new(sketch: Sketch, chosen: Choices, today: Date) -> App {
 
   world = World { block: sketch.block, almanac, pace: sketch.pace }
   start = chosen.start else sketch.choices.start else usual_start
-  App {
+  var app = App {
     walk: Walk.new(world, sketch.block.home, start),
     notice: if latitude is none { "The map gives no latitude, so this is 40°N." } else { "" },
+  }
+
+  app.adopt_route(sketch.route)
+  app
+}
+
+// Other moves, from the walk's start and under its sun.
+fn App.walk_along(self, moves: [Move]) -> Walk {
+  Walk.along(@walk.world, @walk.origin, @walk.start, moves)
+}
+
+// Part of a route would rank as cooler than the whole, so one that's blocked isn't used at all.
+fn App.adopt_route(edit self, moves: [Move]) {
+  route = @walk_along(moves)
+  @saved = none
+  if route.visits.size < moves.size {
+    @notice =
+      "The saved route is blocked at move {route.visits.size + 1} on this map, so it's left out."
+  } else if not moves.is_empty() {
+    @saved = route
   }
 }
 
@@ -43,14 +74,18 @@ pub fn App.switch_layer(edit self) {
   @layer = if @layer is :light { :heat } else { :light }
 }
 
-// Every change to the walk ends with this.
+fn App.moves_changed(edit self) {
+  @replaced = none
+  @refresh_advice()
+}
+
 fn App.refresh_advice(edit self) {
   goal = @advice?.goal else return
   @advise(goal)
 }
 
 pub fn App.go(edit self, move: Move) {
-  if @walk.go(move) { return @refresh_advice() }
+  if @walk.go(move) { return @moves_changed() }
   @notice = match @walk.world.block.at(move.from(@walk.spot())) {
     :building(_) => "There's a building in the way."
     :fence => "There's a fence in the way."
@@ -60,17 +95,34 @@ pub fn App.go(edit self, move: Move) {
 
 pub fn App.pause(edit self, minutes: Int) {
   for _ in 0..minutes { _ = @walk.go(:pause) }
-  @refresh_advice()
+  @moves_changed()
 }
 
 pub fn App.undo(edit self) {
-  @walk.undo()
+  if @replaced is some(moves) { @walk = @walk_along(moves) } else { @walk.undo() }
+  @moves_changed()
+}
+
+fn App.replace_moves(edit self, moves: [Move]) {
+  before = @walk.moves()
+  if before == moves { return }
+  @walk = @walk_along(moves)
+  @replaced = before
   @refresh_advice()
+}
+
+pub fn App.start_over(edit self) { @replace_moves([]) }
+
+const no_saved_route = "There's no saved route yet. Walk one, and press s."
+
+pub fn App.open_saved(edit self) {
+  if @saved is some(route) { @replace_moves(route.moves()) } else { @notice = no_saved_route }
 }
 
 // Takes the same moves again under another sun.
 fn App.rewalk(edit self, almanac: Almanac, start: Time) {
   @walk = Walk.along(World { ..@walk.world, almanac }, @walk.origin, start, @walk.moves())
+  if @saved is some(route) { @saved = @walk_along(route.moves()) }
   @refresh_advice()
 }
 
@@ -113,5 +165,26 @@ pub fn App.dismiss_advice(edit self) { @advice = none }
 pub fn App.follow_advice(edit self) {
   advice = @advice else return
   for move in advice.cool.moves() { _ = @walk.go(move) }
-  @refresh_advice()
+  @moves_changed()
+}
+
+pub fn App.compare_hours(edit self) {
+  if @saved is some(route) {
+    @screen = :hours(Comparison { outings: hours.compare(route), selected: route.start / hour })
+  } else {
+    @notice = no_saved_route
+  }
+}
+
+pub fn App.select_hour(edit self, by_hours: Int) {
+  :hours(comparison) = edit @screen else return
+  comparison.selected = (comparison.selected + by_hours).floor_mod(24)
+}
+
+// Puts the saved route on the map, at the hour that's selected.
+pub fn App.try_hour(edit self) {
+  :hours(comparison) = @screen else return
+  @rewalk(@walk.world.almanac, comparison.outings[comparison.selected].start)
+  @open_saved()
+  @screen = :map
 }

@@ -32,7 +32,7 @@ pub fn underfoot(walk: Walk) {
   })
 }
 
-pub fn totals(walk: Walk) {
+pub fn totals(walk: Walk, saved: Walk?) {
   exposure = tally.exposure_of(walk.visits)
   water = tally.water_of(walk)
   meters = exposure.steps() * walk.world.block.square_meters
@@ -56,6 +56,9 @@ pub fn totals(walk: Walk) {
       },
     )
     fact("heat load", wording.load(tally.load_of(walk)))
+    if saved is some(route) {
+      fact("saved route's load", wording.load(tally.load_of(route)))
+    }
   })
 }
 

@@ -1,15 +1,20 @@
 // What the screen shows, and what each key does.
 import extra/term_ui as ui
 import extra/tui { Key, Style }
-import ./app { App }
+import ./app { App, Screen }
 import ./daytime { hour, minute }
+import ./hours_view
 import ./map_view
 import ./report_view
 import ./walk { Walk }
 import ./wording
 
 const caution = " Estimates only rank routes. Any pavement can burn paws, so feel it first."
-const key_summary = " ←↑↓→ walk  space pause  u undo  , . time  h way home  v heat map  q quit"
+
+table key_summary(screen: Screen) -> Str {
+  :map      => " ←↑↓→ walk  space pause  , . time  h way home  c compare  v heat map  q quit"
+  :hours(_) => " ←↑↓→ choose an hour  enter see it on the map  esc back"
+}
 
 // This runs again after every key or timer, so it changes the state only inside a handler.
 pub fn show(edit app: App) {
@@ -23,13 +28,35 @@ pub fn show(edit app: App) {
   if app.is_time_lapse and ui.every("time-lapse", 100ms) { app.shift_start(5 * minute) }
 
   title_bar(app.walk)
-  ui.with_size((_, _) => walk_screen(app))
+  ui.column(height: :fill, () => match app.screen {
+    :map => walk_screen(app)
+    :hours(comparison) => hours_view.show(comparison.outings, comparison.selected)
+  })
+
   ui.label(" {status(app)}", style: Style { bold: true })
-  ui.label(key_summary, style: Style { dim: true })
+  ui.label(key_summary(app.screen), style: Style { dim: true })
   ui.label(caution, style: Style { color: :yellow })
 }
 
 fn press(edit app: App, key: Key) {
+  match app.screen {
+    :map => press_on_map(edit app, key)
+    :hours(_) => press_on_hours(edit app, key)
+  }
+}
+
+fn press_on_hours(edit app: App, key: Key) {
+  match key {
+    :up => app.select_hour(-1)
+    :down => app.select_hour(1)
+    :left | :right => app.select_hour(12)
+    :enter => app.try_hour()
+    :escape | :char('c') | :char('q') => app.screen = :map
+    else => {}
+  }
+}
+
+fn press_on_map(edit app: App, key: Key) {
   match key {
     :up => app.go(:north)
     :right => app.go(:east)
@@ -53,6 +80,9 @@ fn press(edit app: App, key: Key) {
     :char('w') => app.toggle_advice(:water)
     :enter => app.follow_advice()
     :escape => app.dismiss_advice()
+    :char('n') => app.start_over()
+    :char('o') => app.open_saved()
+    :char('c') => app.compare_hours()
     :char('v') => app.switch_layer()
     :char('q') => ui.quit()
     else => {}
@@ -63,6 +93,15 @@ fn status(app: App) -> Text {
   if not app.notice.is_empty() { return app.notice }
   if app.is_time_lapse {
     return "The day is going by. Press any key to stop at this time."
+  }
+
+  if app.screen is :hours(_) {
+    is_other_walk = not app.walk.visits.is_empty() and app.saved?.moves() != app.walk.moves()
+    return if is_other_walk {
+      "The walk on the map is a different one. Save it to compare it."
+    } else {
+      ""
+    }
   }
 
   if app.advice is some(advice) { "{report_view.verdict(advice)} Enter walks it." } else { "" }
@@ -77,7 +116,7 @@ fn walk_screen(app: App) {
     )
     ui.column(width: :fixed(report_view.width), gap: 1, () => {
       report_view.underfoot(app.walk)
-      report_view.totals(app.walk)
+      report_view.totals(app.walk, app.saved)
       if app.advice is some(advice) { report_view.suggestion(advice) }
     })
   })

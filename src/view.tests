@@ -133,3 +133,43 @@ test "w shows the way to water, if there is one" {
   expect shows(screen_after("w\r", lane_and_trees), "water stops 1")
   expect shows(screen_after("w", alley), "There's no way to water from here.")
 }
+
+const alley_with_route = alley + "\nroute: WWWEEE"
+
+test "c ranks the saved route at every hour" {
+  screen = screen_after("c", alley_with_route)
+  expect shows(screen, "Your saved route of 6 steps") and shows(screen, "04:00 1 0 0")
+  expect shows(screen, "At 14:00: 5 sunny + 1 shaded steps, 2 exposed stretches, the longest 3.")
+  expect shows(screen_after("c" + up, alley_with_route), ">13:00 24 6")
+  expect shows(
+    screen_after(left + "c", alley_with_route),
+    "The walk on the map is a different one.",
+  )
+}
+
+test "Enter puts the saved route on the map at the chosen hour" {
+  expect screen_after("c" + up + up + "\r", alley_with_route)
+    == screen_after("<<o", alley_with_route)
+}
+
+test "the saved route's load is for the hour on the screen" {
+  expect shows(screen_after("<".repeat(10), alley_with_route), "saved route's load 0")
+  expect not shows(screen_after("", alley_with_route), "saved route's load 0")
+}
+
+test "there's nothing to compare or open without a saved route that fits the map" {
+  expect shows(screen_after(each("c", "o"), alley), "There's no saved route yet.")
+  blocked = alley + "\nroute: WWN"
+  expect shows(screen_after("", blocked), "The saved route is blocked at move 3")
+  expect shows(screen_after("c", blocked), "There's no saved route yet.")
+}
+
+test "u brings back a walk that n or o replaced" {
+  walked = left + " " + left
+  expect screen_after(walked + each("nu", "nnu", "ou"), alley_with_route)
+    == screen_after(walked, alley_with_route)
+}
+
+test "the sample's route ends at home" {
+  expect app_of(sketch.sample).saved?.spot() == app_of(sketch.sample).walk.spot()
+}
