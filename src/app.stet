@@ -16,7 +16,7 @@ pub type Layer = light | heat
 // `selected` is one of the 24 hours.
 pub data Comparison { outings: List<Outing>, selected: Size }
 
-pub type Screen = map | hours(Comparison)
+pub type Screen = map | hours(Comparison) | confirm_quit
 
 pub type App {
   pub readonly walk: Walk,
@@ -167,6 +167,12 @@ pub fn App.follow_advice(edit self) {
   for move in advice.cool.moves() { _ = @walk.go(move) }
   @moves_changed()
 }
+
+pub fn App.has_unsaved_walk(self) -> Bool {
+  not @walk.visits.is_empty() and @saved?.moves() != @walk.moves()
+}
+
+pub fn App.mark_saved(edit self) { @saved = @walk }
 
 pub fn App.compare_hours(edit self) {
   if @saved is some(route) {

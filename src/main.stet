@@ -13,6 +13,7 @@ import ./app { App }
 import ./daytime
 import ./sketch { Choices, Setting, Sketch }
 import ./view
+import ./walk { Walk }
 
 // Tries a dog walk through your own block, with moving shadows and pavement that stays hot.
 data Options {
@@ -68,13 +69,40 @@ fn today() -> Date {
   local.to_local(Clock.now()).date
 }
 
+// The file is read again here, so that whatever she has changed in her editor is kept.
+fn save(path: Path, walk: Walk) {
+  io.update(path, wait: 2s, contents => {
+    bytes = contents else fail io.error(path, :missing)
+    text = bytes.utf8() else fail io.error(path, :not_utf8)
+    sketch.with_walk(text, walk).into_bytes()
+  })
+}
+
+fn serve(edit app: App, request: view.Request, map: Path?) {
+  path = map else {
+    app.mark_saved()
+    app.notice = "Kept until you quit. To keep routes for good, start with --new MAP."
+    return
+  }
+
+  match request {
+    :save => {
+      save(path, app.walk) catch e { return app.notice.add("Couldn't save: {e.unquoted()}") }
+      app.mark_saved()
+      app.notice = "Saved. Press c to compare this route at other hours."
+    }
+  }
+}
+
 // Takes over the terminal, runs the view until it ends, and then puts the terminal back.
-fn run_on_screen(edit app: App) -> ui.Ending {
+fn run_on_screen(edit app: App, path: Path?) -> ui.Ending {
   (ending, received) = terminal.full_screen(time_to_stop, screen => with ScreenIo = screen.io() {
     ui.run(
       edit app,
       ui.Options { uses_mouse: false, uses_alt: false },
-      (edit draft, edit provider) => with ui.View = edit provider { view.show(edit draft) },
+      (edit draft, edit provider) => with ui.View = edit provider {
+        view.show(edit draft, (edit current, request) => serve(edit current, request, path))
+      },
     )
   })
 
@@ -89,7 +117,9 @@ fn run(options: Options, chosen: Choices) -> ui.Ending {
   }
 
   var app = App.new(load(options.map), chosen, today())
-  run_on_screen(edit app) catch e { fail Failure { message: "can't use the terminal: {e}" } }
+  run_on_screen(edit app, options.map?.path()) catch e {
+    fail Failure { message: "can't use the terminal: {e}" }
+  }
 }
 
 fn main() -> u8 {

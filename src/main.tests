@@ -1,7 +1,7 @@
 // These tests run the real main on a simulated machine, with a terminal and a disk.
 import extra/tui
 import server/scenarios {
-  HostProcess, becomes_true, read_file, run_command, start_command, write_file,
+  HostProcess, becomes_true, read_file, run_command, set_disk_fault, start_command, write_file,
 }
 
 fn screen(program: HostProcess) -> Text {
@@ -80,5 +80,66 @@ test "the terminal is put back after SIGTERM" with scenarios {
     program.signal(:term)
     expect program.wait_for_exit(1s) is not none
     expect program.terminal_output().contains("\x1b[?1049l")  // This leaves the full screen.
+  })
+}
+
+const right = "\x1b[C"
+const lane = "date: 2027-07-15\nlatitude: 34\nstart: 15:00\nH..\n"
+
+test "a saved route is there next time, and her edits in the meantime are kept" with scenarios {
+  scenarios.run(main, autostart: false, () => {
+    write_file("block.txt", lane)
+    first = open("block.txt")
+    write_file("block.txt", lane + "TTT\n")
+    press(first, "{right} {right}>s", "Saved.")
+    quit(first)
+    expect read_file("block.txt") == lane.replace("15:00", "16:00") + "TTT\nroute: EPE\n"
+
+    second = open("block.txt")
+    press(second, "o", "Underfoot at 16:01:20")
+    quit(second)
+  })
+}
+
+test "a save that fails says so, leaves the sketch alone and doesn't quit" with scenarios {
+  scenarios.run(main, autostart: false, () => {
+    write_file("block.txt", lane)
+    program = open("block.txt")
+    set_disk_fault(:full)
+    press(program, "{right}qs", "Couldn't save")
+    expect read_file("block.txt") == lane
+
+    set_disk_fault(:ok)
+    press(program, "s", "Saved.")
+    quit(program)
+  })
+}
+
+test "two copies that save at once leave the sketch with one whole walk" with scenarios {
+  scenarios.run(main, autostart: false, () => {
+    write_file("block.txt", lane)
+    (first, second) = (open("block.txt"), open("block.txt"))
+    first.type_text("{right}s")
+    second.type_text(" >s")
+    press(first, "", "Saved.")
+    press(second, "", "Saved.")
+    saved = read_file("block.txt")
+    expect saved == lane + "route: E\n" or saved == lane.replace("15:00", "16:00") + "route: P\n"
+    quit(first)
+    quit(second)
+  })
+}
+
+test "a crash during a save leaves the old sketch or the new one" with scenarios {
+  scenarios.run(main, autostart: false, () => {
+    write_file("block.txt", lane)
+    program = open("block.txt")
+    set_disk_fault(:slow(10ms))
+    program.type_text("{right}s")
+    scenarios.wait(each(1..=30) * 5ms)
+    program.signal(:kill)
+    set_disk_fault(:ok)
+    saved = read_file("block.txt")
+    expect saved == lane or saved == lane + "route: E\n"
   })
 }

@@ -4,7 +4,7 @@ import time { Date }
 import ./block { Block, SquareMeters }
 import ./daytime { TimeOfDay, hour }
 import ./sun { Degrees, Latitude }
-import ./walk { Move, Pace }
+import ./walk { Move, Pace, Walk }
 
 // What she can change while the program runs. Any of them may be left out of the file.
 pub data Choices { date: Date? = none, latitude: Latitude? = none, start: TimeOfDay? = none }
@@ -122,6 +122,38 @@ pub fn Sketch.parse(text: Str) -> Sketch {
     pace: settings.pace,
     route: settings.route,
   }
+}
+
+// Returns the file's text with the walk saved in it: its route, and the date, latitude and start
+// that it was tried with. Every other line is kept exactly.
+pub fn with_walk(text: Str, walk: Walk) -> Text {
+  var route = ""
+  for move in walk.moves() { route.push_char(move.letter) }
+
+  var saved = with_setting(text, :date, "{walk.world.almanac.date}")
+  saved =
+    with_setting(saved, :latitude, walk.world.almanac.latitude.text().without_trailing_zeros())
+  saved = with_setting(saved, :start, daytime.format(walk.start))
+  with_setting(saved, :route, route)
+}
+
+fn with_setting(text: Str, setting: Setting, value: Str) -> Text {
+  var lines = text.split('\n').map(line => copy line)
+  if lines.find_where(line => classify(line) is :setting(name, _) and name == setting.name)
+      is some(at) {
+    lines[at] = with_value(lines[at], value)
+    return lines.join("\n")
+  }
+
+  newline = if text.contains("\r\n") { "\r\n" } else { "\n" }
+  "{text}{if text.ends_with("\n") { "" } else { newline }}{setting.name}: {value}{newline}"
+}
+
+// Changes the value on a setting's line, and keeps the comment after it.
+fn with_value(line: Str, value: Str) -> Text {
+  (name, some(rest)) = line.cut(':') else panic("a setting has a colon")
+  after_value = rest[rest.cut(';').0.trim_end().size..]
+  "{name}: {value}{after_value}"
 }
 
 pub const sample: Str = embed "sample.txt"

@@ -1,4 +1,4 @@
-import ./helpers { moves_of }
+import ./helpers { moves_of, walk_of, world_of }
 
 fn problem(text: Str) -> Text {
   _ = Sketch.parse(text) catch e { return e.message }
@@ -60,3 +60,43 @@ test "a value that's out of range is refused" {
 test "no text makes it panic" (text: Text) { _ = problem("H\n{text}") }
 
 expect problem(sample) == "none"
+
+fn short_walk() -> Walk { walk_of(world_of(["H."]), 9 * hour, "EPW") }
+
+test "saving adds its settings to a bare map, in the file's own line endings" {
+  expect with_walk("H.", short_walk())
+    == "H.\ndate: 2027-07-15\nlatitude: 34\nstart: 09:00\nroute: EPW\n"
+  expect with_walk("H.\r\n", short_walk())
+    == "H.\r\ndate: 2027-07-15\r\nlatitude: 34\r\nstart: 09:00\r\nroute: EPW\r\n"
+}
+
+test "saving changes only the values of settings that are there" {
+  before = "\u{feff}route:\r\n; date: never\r\nH.  \r\n start : 7:00  ; early\r\nlatitude: 1\r\ndate: 2020-01-01"
+  after = "\u{feff}route: EPW\r\n; date: never\r\nH.  \r\n start : 09:00  ; early\r\nlatitude: 34\r\ndate: 2027-07-15"
+  expect with_walk(before, short_walk()) == after
+}
+
+test "saving keeps every other line of any text" (lines: List<Text>) {
+  before = lines.join("\n") + "\nH."
+  expect other_lines(with_walk(before, short_walk())) == other_lines(before)
+}
+
+fn other_lines(text: Str) -> List<Str> {
+  saved_names = ["date", "latitude", "start", "route"]
+  text.lines().filter(line => not saved_names.has(line.cut(':').0.trim_prefix("\u{feff}").trim()))
+}
+
+type Minute = Int where 0 <= it < 1440
+
+test "a saved walk reads back the same" (
+  date: Date,
+  latitude: Latitude,
+  minutes: Minute,
+  moves: List<Move>,
+) {
+  world = world_of(["...", ".H.", "..."], sun.Almanac { date, latitude })
+  walked = Walk.along(world, world.block.home, minutes * 60, moves)
+  read_back = Sketch.parse(with_walk(each(sample, "H"), walked))
+  expect read_back.route == walked.moves()
+  expect read_back.choices == Choices { date, latitude, start: minutes * 60 }
+}

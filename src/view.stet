@@ -12,16 +12,20 @@ import ./wording
 const caution = " Estimates only rank routes. Any pavement can burn paws, so feel it first."
 
 table key_summary(screen: Screen) -> Str {
-  :map      => " ←↑↓→ walk  space pause  , . time  h way home  c compare  v heat map  q quit"
-  :hours(_) => " ←↑↓→ choose an hour  enter see it on the map  esc back"
+  :map          => " ←↑↓→ walk  space pause  , . time  h way home  c compare  v heat map  q quit"
+  :hours(_)     => " ←↑↓→ choose an hour  enter see it on the map  esc back"
+  :confirm_quit => " s save and quit  q quit anyway  esc keep walking"
 }
 
+// What the view asks main to do with the sketch's file.
+pub type Request = save
+
 // This runs again after every key or timer, so it changes the state only inside a handler.
-pub fn show(edit app: App) {
+pub fn show(edit app: App, serve: fn(edit App, Request)) {
   ui.on_event(event => {
     :key(key, :plain) = event else return false
     app.notice.clear()
-    if app.is_time_lapse { app.is_time_lapse = false } else { press(edit app, key) }
+    if app.is_time_lapse { app.is_time_lapse = false } else { press(edit app, key, serve) }
     true
   })
 
@@ -29,7 +33,7 @@ pub fn show(edit app: App) {
 
   title_bar(app.walk)
   ui.column(height: :fill, () => match app.screen {
-    :map => walk_screen(app)
+    :map | :confirm_quit => walk_screen(app)
     :hours(comparison) => hours_view.show(comparison.outings, comparison.selected)
   })
 
@@ -38,10 +42,15 @@ pub fn show(edit app: App) {
   ui.label(caution, style: Style { color: :yellow })
 }
 
-fn press(edit app: App, key: Key) {
+fn press(edit app: App, key: Key, serve: fn(edit App, Request)) {
   match app.screen {
-    :map => press_on_map(edit app, key)
+    :map => press_on_map(edit app, key, serve)
     :hours(_) => press_on_hours(edit app, key)
+    :confirm_quit => {
+      app.screen = :map
+      if key is :char('s') { serve(edit app, :save) }
+      if key is :char('q') or (key is :char('s') and not app.has_unsaved_walk()) { ui.quit() }
+    }
   }
 }
 
@@ -56,7 +65,7 @@ fn press_on_hours(edit app: App, key: Key) {
   }
 }
 
-fn press_on_map(edit app: App, key: Key) {
+fn press_on_map(edit app: App, key: Key, serve: fn(edit App, Request)) {
   match key {
     :up => app.go(:north)
     :right => app.go(:east)
@@ -84,6 +93,9 @@ fn press_on_map(edit app: App, key: Key) {
     :char('o') => app.open_saved()
     :char('c') => app.compare_hours()
     :char('v') => app.switch_layer()
+    :char('s') if app.walk.visits.is_empty() => app.notice = "Walk a route first, and then save it."
+    :char('s') => serve(edit app, :save)
+    :char('q') if app.has_unsaved_walk() => app.screen = :confirm_quit
     :char('q') => ui.quit()
     else => {}
   }
@@ -91,13 +103,13 @@ fn press_on_map(edit app: App, key: Key) {
 
 fn status(app: App) -> Text {
   if not app.notice.is_empty() { return app.notice }
+  if app.screen is :confirm_quit { return "This walk isn't saved." }
   if app.is_time_lapse {
     return "The day is going by. Press any key to stop at this time."
   }
 
   if app.screen is :hours(_) {
-    is_other_walk = not app.walk.visits.is_empty() and app.saved?.moves() != app.walk.moves()
-    return if is_other_walk {
+    return if app.has_unsaved_walk() {
       "The walk on the map is a different one. Save it to compare it."
     } else {
       ""

@@ -7,7 +7,11 @@ const right = "\x1b[C"
 const left = "\x1b[D"
 
 fn render(edit session: ui.Session, edit app: App) -> Text {
-  session.render((edit provider) => with ui.View = edit provider { show(edit app) }).text()
+  session
+    .render((edit provider) => with ui.View = edit provider {
+      show(edit app, (edit current, _) => current.mark_saved())
+    })
+    .text()
 }
 
 // Whether a row has this text, however it's spaced.
@@ -172,4 +176,18 @@ test "u brings back a walk that n or o replaced" {
 
 test "the sample's route ends at home" {
   expect app_of(sketch.sample).saved?.spot() == app_of(sketch.sample).walk.spot()
+}
+
+test "s makes the walk the route that's compared" {
+  expect shows(screen_after(left + "sc", alley_with_route), "Your saved route of 1 step,")
+  expect shows(screen_after("s", alley_with_route), "Walk a route first")
+}
+
+test "q asks first if the walk isn't saved" {
+  (keys, quits) =
+    each(("q", true), (" q", false), (" qq", true), (" qs", true), (" q\x1b", false), (" sq", true))
+  var app = app_of(alley), session = ui.Session.new((80, 24))
+  session.send_keys(keys)
+  _ = render(edit session, edit app)
+  expect session.has_quit() == quits
 }
