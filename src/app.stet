@@ -19,6 +19,8 @@ pub data Comparison { outings: List<Outing>, selected: Size }
 pub type Screen = map | hours(Comparison) | confirm_quit
 
 pub type App {
+  // What the file said when it was last read or written.
+  on_file: Choices,
   pub readonly walk: Walk,
   // The saved route, under the same sun and from the same start as the walk.
   pub readonly saved: Walk? = none,
@@ -45,6 +47,7 @@ pub fn App.new(sketch: Sketch, chosen: Choices, today: Date) -> App {
   world = World { block: sketch.block, almanac, pace: sketch.pace }
   start = chosen.start else sketch.choices.start else usual_start
   var app = App {
+    on_file: sketch.choices,
     walk: Walk.new(world, sketch.block.home, start),
     notice: if latitude is none { "The map gives no latitude, so this is 40°N." } else { "" },
   }
@@ -172,7 +175,41 @@ pub fn App.has_unsaved_walk(self) -> Bool {
   not @walk.visits.is_empty() and @saved?.moves() != @walk.moves()
 }
 
-pub fn App.mark_saved(edit self) { @saved = @walk }
+pub fn App.mark_saved(edit self) {
+  @saved = @walk
+  @on_file = @choices()
+}
+
+fn App.choices(self) -> Choices {
+  almanac = @walk.world.almanac
+  Choices { date: almanac.date, latitude: almanac.latitude, start: @walk.start }
+}
+
+// Takes in a sketch that she has edited. The date, latitude and start stay as they are on the
+// screen, unless she changed them in the file, so that a new tree is seen under the same sun.
+pub fn App.reload(edit self, sketch: Sketch) {
+  (now, was, edited) = (@choices(), @on_file, sketch.choices)
+  chosen = Choices {
+    date: if edited.date == was.date { now.date } else { edited.date else now.date },
+    latitude: if edited.latitude == was.latitude {
+      now.latitude
+    } else {
+      edited.latitude else now.latitude
+    },
+    start: if edited.start == was.start { now.start } else { edited.start else now.start },
+  }
+
+  moves = @walk.moves()
+  self = App { ..App.new(sketch, chosen, @walk.world.almanac.date), layer: @layer, advice: @advice }
+  @walk = @walk_along(moves)
+  if @walk.visits.size < moves.size {
+    @notice = "The new map blocks your walk at move {@walk.visits.size + 1}, so it stops there."
+  } else if @notice.is_empty() {
+    @notice = "The map has been read again."
+  }
+
+  @refresh_advice()
+}
 
 pub fn App.compare_hours(edit self) {
   if @saved is some(route) {

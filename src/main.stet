@@ -50,9 +50,9 @@ fn Options.choices(self) -> Choices {
   choices
 }
 
-fn load(map: cli.File?) -> Sketch {
-  text: Text = if map is some(file) {
-    io.read_text(file.path()) catch e {
+fn load(map: Path?) -> Sketch {
+  text: Text = if map is some(path) {
+    io.read_text(path) catch e {
       hint = if e.reason is :missing { " (--new would create it)" } else { "" }
       fail Failure { message: "{e.unquoted()}{hint}" }
     }
@@ -79,18 +79,21 @@ fn save(path: Path, walk: Walk) {
 }
 
 fn serve(edit app: App, request: view.Request, map: Path?) {
-  path = map else {
-    app.mark_saved()
-    app.notice = "Kept until you quit. To keep routes for good, start with --new MAP."
-    return
-  }
-
-  match request {
-    :save => {
+  match (request, map) {
+    (:save, some(path)) => {
       save(path, app.walk) catch e { return app.notice.add("Couldn't save: {e.unquoted()}") }
       app.mark_saved()
       app.notice = "Saved. Press c to compare this route at other hours."
     }
+    (:save, none) => {
+      app.mark_saved()
+      app.notice = "Kept until you quit. To keep routes for good, start with --new MAP."
+    }
+    (:reload, some(path)) => {
+      edited = load(path) catch e { return app.notice.add("Couldn't read it: {e.message}") }
+      app.reload(edited)
+    }
+    (:reload, none) => app.notice = "This is the sample. To change it, start with --new MAP."
   }
 }
 
@@ -112,14 +115,13 @@ fn run_on_screen(edit app: App, path: Path?) -> ui.Ending {
 }
 
 fn run(options: Options, chosen: Choices) -> ui.Ending {
-  if options.new and options.map is some(file) {
-    io.save_new(file.path(), sketch.sample) catch e { fail Failure { message: "{e.unquoted()}" } }
+  map = options.map?.path()
+  if options.new and map is some(path) {
+    io.save_new(path, sketch.sample) catch e { fail Failure { message: "{e.unquoted()}" } }
   }
 
-  var app = App.new(load(options.map), chosen, today())
-  run_on_screen(edit app, options.map?.path()) catch e {
-    fail Failure { message: "can't use the terminal: {e}" }
-  }
+  var app = App.new(load(map), chosen, today())
+  run_on_screen(edit app, map) catch e { fail Failure { message: "can't use the terminal: {e}" } }
 }
 
 fn main() -> u8 {

@@ -143,3 +143,24 @@ test "a crash during a save leaves the old sketch or the new one" with scenarios
     expect saved == lane or saved == lane + "route: E\n"
   })
 }
+
+test "r reads her edits, and keeps the walk and the hour that she's trying" with scenarios {
+  scenarios.run(main, autostart: false, () => {
+    write_file("block.txt", lane)
+    program = open("block.txt")
+    press(program, "{right}{right}<<", "2 + 0")
+
+    write_file("block.txt", lane.replace("H..", "HT.").replace("34", "20"))
+    press(program, "r", "20°N · start 13:00")
+    press(program, "", "1 + 1")
+
+    write_file("block.txt", lane.replace("H..", "H?."))
+    press(program, "r", "Couldn't read it: line 4")
+    press(program, "", "1 + 1")
+
+    write_file("block.txt", lane.replace("H..", "H.3"))
+    press(program, "r", "The new map blocks your walk at move 2")
+    program.type_text("q")
+    quit(program)
+  })
+}

@@ -18,7 +18,7 @@ table key_summary(screen: Screen) -> Str {
 }
 
 // What the view asks main to do with the sketch's file.
-pub type Request = save
+pub type Request = save | reload
 
 // This runs again after every key or timer, so it changes the state only inside a handler.
 pub fn show(edit app: App, serve: fn(edit App, Request)) {
@@ -92,6 +92,7 @@ fn press_on_map(edit app: App, key: Key, serve: fn(edit App, Request)) {
     :char('n') => app.start_over()
     :char('o') => app.open_saved()
     :char('c') => app.compare_hours()
+    :char('r') => serve(edit app, :reload)
     :char('v') => app.switch_layer()
     :char('s') if app.walk.visits.is_empty() => app.notice = "Walk a route first, and then save it."
     :char('s') => serve(edit app, :save)
