@@ -16,7 +16,7 @@ pub type Layer = light | heat
 // `selected` is one of the 24 hours.
 pub data Comparison { outings: List<Outing>, selected: Size }
 
-pub type Screen = map | hours(Comparison) | confirm_quit
+pub type Screen = map | hours(Comparison) | help | confirm_quit
 
 pub type App {
   // What the file said when it was last read or written.

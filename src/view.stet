@@ -3,17 +3,19 @@ import extra/term_ui as ui
 import extra/tui { Key, Style }
 import ./app { App, Screen }
 import ./daytime { hour, minute }
+import ./help_view
 import ./hours_view
 import ./map_view
 import ./report_view
 import ./walk { Walk }
 import ./wording
 
-const caution = " Estimates only rank routes. Any pavement can burn paws, so feel it first."
+const caution = "Estimates only rank routes. Any pavement can burn paws, so feel it first."
 
 table key_summary(screen: Screen) -> Str {
-  :map          => " ←↑↓→ walk  space pause  , . time  h way home  c compare  v heat map  q quit"
+  :map          => " ←↑↓→ walk  space pause  < > hour  h way home  c compare  v heat  ? keys  q quit"
   :hours(_)     => " ←↑↓→ choose an hour  enter see it on the map  esc back"
+  :help         => " any key goes back"
   :confirm_quit => " s save and quit  q quit anyway  esc keep walking"
 }
 
@@ -35,17 +37,19 @@ pub fn show(edit app: App, serve: fn(edit App, Request)) {
   ui.column(height: :fill, () => match app.screen {
     :map | :confirm_quit => walk_screen(app)
     :hours(comparison) => hours_view.show(comparison.outings, comparison.selected)
+    :help => help_view.show()
   })
 
   ui.label(" {status(app)}", style: Style { bold: true })
   ui.label(key_summary(app.screen), style: Style { dim: true })
-  ui.label(caution, style: Style { color: :yellow })
+  ui.column(padding: (1, 0), () => ui.text(caution, style: Style { color: :yellow }))
 }
 
 fn press(edit app: App, key: Key, serve: fn(edit App, Request)) {
   match app.screen {
     :map => press_on_map(edit app, key, serve)
     :hours(_) => press_on_hours(edit app, key)
+    :help => app.screen = :map
     :confirm_quit => {
       app.screen = :map
       if key is :char('s') { serve(edit app, :save) }
@@ -93,6 +97,7 @@ fn press_on_map(edit app: App, key: Key, serve: fn(edit App, Request)) {
     :char('o') => app.open_saved()
     :char('c') => app.compare_hours()
     :char('r') => serve(edit app, :reload)
+    :char('?') => app.screen = :help
     :char('v') => app.switch_layer()
     :char('s') if app.walk.visits.is_empty() => app.notice = "Walk a route first, and then save it."
     :char('s') => serve(edit app, :save)
@@ -104,20 +109,14 @@ fn press_on_map(edit app: App, key: Key, serve: fn(edit App, Request)) {
 
 fn status(app: App) -> Text {
   if not app.notice.is_empty() { return app.notice }
-  if app.screen is :confirm_quit { return "This walk isn't saved." }
-  if app.is_time_lapse {
-    return "The day is going by. Press any key to stop at this time."
-  }
-
-  if app.screen is :hours(_) {
-    return if app.has_unsaved_walk() {
+  match app.screen {
+    :map if app.is_time_lapse => "The day is going by. Press any key to stop at this time."
+    :map if app.advice is some(advice) => "{report_view.verdict(advice)} Enter walks it."
+    :hours(_) if app.has_unsaved_walk() =>
       "The walk on the map is a different one. Save it to compare it."
-    } else {
-      ""
-    }
+    :confirm_quit => "This walk isn't saved."
+    :map | :hours(_) | :help => ""
   }
-
-  if app.advice is some(advice) { "{report_view.verdict(advice)} Enter walks it." } else { "" }
 }
 
 fn walk_screen(app: App) {

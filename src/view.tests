@@ -1,6 +1,7 @@
 // A Session runs the view with no terminal.
 import ./helpers { app_of }
 import ./sketch
+import ./way
 
 const up = "\x1b[A"
 const right = "\x1b[C"
@@ -190,4 +191,70 @@ test "q asks first if the walk isn't saved" {
   session.send_keys(keys)
   _ = render(edit session, edit app)
   expect session.has_quit() == quits
+}
+
+test "? explains the keys and the numbers, and fits the screen" {
+  screen = screen_after("?")
+  expect shows(screen, "pause 1 or 10 minutes")
+    and shows(screen, "added up.")
+    and not screen.contains("…")
+  expect screen_after("?x") == screen_after("")
+}
+
+const every_key: List<Str> = [
+  up,
+  right,
+  left,
+  "\x1b[B",
+  "\r",
+  "\x1b",
+  " ",
+  "p",
+  "u",
+  "n",
+  "h",
+  "w",
+  ",",
+  ".",
+  "<",
+  ">",
+  "[",
+  "]",
+  "\{",
+  "}",
+  "-",
+  "+",
+  "t",
+  "v",
+  "s",
+  "o",
+  "c",
+  "?",
+]
+
+test "whatever is pressed, the caution stays and nothing is called safe" (choices: List<u8>) {
+  var app = app_of(lane_and_trees), session = ui.Session.new((80, 24))
+  for choice in choices.first_items(40) {
+    session.send_keys(every_key[choice % every_key.size])
+    session.advance(100ms)
+    screen = render(edit session, edit app)
+    expect screen.contains(caution) and not screen.lower_ascii().contains("safe")
+
+    // Nothing on the screen was worked out for an earlier walk or an earlier sun.
+    if app.advice is some(advice) {
+      expect way.advise(app.walk, advice.goal)?.cool.visits == advice.cool.visits
+    }
+
+    if app.saved is some(route) {
+      expect route.start == app.walk.start and route.world.almanac == app.walk.world.almanac
+    }
+  }
+}
+
+test "a screen of any size can be drawn" (columns: u8, rows: u8) {
+  _ = screen_after(each("oh", "owv", "c", "?"), size: (Int(columns), Int(rows)))
+}
+
+test "a narrow screen still has all of the caution" {
+  expect screen_after("", size: (50, 16)).contains("feel it first.")
 }
