@@ -84,19 +84,19 @@ table arrow_glyph(move: Move) -> Str {
   :pause => "•"
 }
 
-// A mark covers half of its tile, so that the light or the heat there can still be read.
-fn marked(tile: Tile, square: Square, mark: Mark) -> Tile {
-  half = tile.glyph.char_list()[1]
+// The tile to draw over the ground's. Only the dog's covers both of its columns, so that the light
+// or the heat along a route can still be read.
+fn mark_tile(mark: Mark, square: Square, ground: Tile) -> Tile {
   match mark {
     :dog => Tile { glyph: "🐕", ink: black, paper: white }
-    :arrow(move) => Tile {
-      glyph: "{arrow_glyph(move)}{half}",
-      ink: black,
-      paper: tile.paper.toward(rgb(90, 225, 255), 75),
-    }
-    :track if square is :home | :water_stop => tile
-    :track => Tile { ..tile, glyph: "•{half}", ink: tile.paper.contrast() }
+    :arrow(move) => Tile { glyph: arrow_glyph(move), ink: black, paper: rgb(90, 225, 255) }
+    :track if square is :home | :water_stop => ground
+    :track => Tile { glyph: "•", ink: ground.paper.contrast(), paper: ground.paper }
   }
+}
+
+fn Tile.put(self, edit frame: Frame, column: Int, row: Int) {
+  frame.put(column * 2, row, @glyph, Style { color: @ink.color(), background: @paper.color() })
 }
 
 pub fn draw(edit frame: Frame, walk: Walk, advice: Advice?, layer: Layer) {
@@ -109,14 +109,10 @@ pub fn draw(edit frame: Frame, walk: Walk, advice: Advice?, layer: Layer) {
     for column in 0..min(frame.columns / 2, block.columns) {
       spot = Spot { x: left + column, y: top + row }
       ground = tile_at(block, sky, spot, layer)
-      tile = if overlay.get(spot) is some(mark) {
-        marked(ground, block.at(spot), mark)
-      } else {
-        ground
+      ground.put(edit frame, column, row)
+      if overlay.get(spot) is some(mark) {
+        mark_tile(mark, block.at(spot), ground).put(edit frame, column, row)
       }
-
-      style = Style { color: tile.ink.color(), background: tile.paper.color() }
-      frame.put(column * 2, row, tile.glyph, style)
     }
   }
 }
