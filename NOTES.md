@@ -18,3 +18,27 @@
 5. A cooler hour always ranks ahead of a hotter one.
 6. I'm never told that pavement is safe.
 7. Saving a route never damages my sketch.
+
+## Other rules
+- A step is judged when it ends. A pause is judged at the end of each of its minutes.
+- A pause adds time and load. It isn't a step, and doesn't split an exposed stretch.
+- Steps after sunset count as shaded.
+- A square is sunny or shaded as its center is. A tree always shades its own square.
+- Nothing beyond the map's edge casts a shadow.
+- Shade still gets some light from the sky, so shaded ground has some heat by day.
+- The map shows the dog's present time. The tally and the strip show each square as it was reached.
+- Heat and load are rounded up on the screen. Ranks use the exact load, and equal loads share one.
+- The compared hours are all on the chosen date, and keep the start's minutes past the hour.
+- Changing the start, date or latitude judges the whole walk again. The start goes round the clock
+  without changing the date, but a walk that passes midnight goes on into the next day.
+- Of several shortest ways, the coolest that's found is the one shown.
+- The dog drinks whenever it's at a water stop or at home. Each step onto a `W` counts as a stop.
+- A sketch has one saved route, which needn't end at home. Saving replaces it, and also writes the
+  date, latitude and start. With no file, the route is kept until she quits.
+- A saved route that the map now blocks isn't used, and stays in the file until she saves another.
+- Reading the map again keeps the walk as far as it still fits. It keeps the date, latitude and start
+  too, apart from any that she changed in the file.
+- `u` straight after `n` or `o` brings back the walk that was replaced.
+- `q` asks first if the walk isn't saved. Ctrl-C doesn't.
+- Blank lines in a sketch are skipped, and a short row ends in undrawn land.
+- A square is 1 to 1,000 m, and a pace is 1 to 3,600 s. A latitude is kept to two places.
