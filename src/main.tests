@@ -3,6 +3,8 @@ import extra/tui
 import server/scenarios {
   HostProcess, becomes_true, read_file, run_command, set_disk_fault, start_command, write_file,
 }
+import ./helpers { app_of }
+import ./model { Model, actions, keys_for }
 
 fn screen(program: HostProcess) -> Text {
   var pane = tui.Pane.new(80, 24, 0)
@@ -163,4 +165,39 @@ test "r reads her edits, and keeps the walk and the hour that she's trying" with
     program.type_text("q")
     quit(program)
   })
+}
+
+// Returns the screen's rows, with one space between words and one at each end.
+fn rows_after(keys: Str, edit session: ui.Session, edit app: App) -> List<Text> {
+  session.send_keys(keys, uses_alt: false)
+  frame = session.render((edit provider) => with ui.View = edit provider {
+    view.show(edit app, (edit current, request) => serve(edit current, request, none))
+  })
+
+  frame.text().lines().map(line => " {line.words().list().join(" ")} ")
+}
+
+fn missing_from(rows: [Text], wanted: [Text]) -> List<Text> {
+  wanted.filter(text => not rows.any(row => row.ends_with(" {text.trim()} ")))
+}
+
+fn check_against_model(script: Str) {
+  var model = Model.new()
+  var app = app_of(model.file_text()), session = ui.Session.new((80, 24))
+  for action in script.chars {
+    model.act(action)
+    rows = rows_after(keys_for(action), edit session, edit app)
+    expect missing_from(rows, model.map_rows()) == []
+  }
+}
+
+type Action = Int where 0 <= it < actions.size
+type Script = List<Action> where it.size <= 24
+
+test "whatever she does, the numbers on the screen are the model's" (script: Script) {
+  check_against_model(script.map(at => actions[at..at + 1]).join(""))
+}
+
+test "on a walk round the whole block, the numbers on the screen are the model's" {
+  check_against_model("WNpEEES  SWNWu<,]}+WWSpWW>.[\{-NEE")
 }
