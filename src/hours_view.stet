@@ -31,8 +31,9 @@ fn summary(outing: Outing) -> Text {
 
 fn draw_table(edit frame: Frame, outings: [Outing], selected: Size) {
   hottest = outings.map(outing => outing.load).max() else return
+  load_width = max(wording.load(hottest).size, 6)
   for left in [0, column_width] {
-    frame.put(left, 0, " start rank sunny   load", Style { dim: true })
+    frame.put(left, 0, " start rank sunny {"load".pad_start(load_width)}", Style { dim: true })
   }
 
   for index, outing in outings {
@@ -41,10 +42,13 @@ fn draw_table(edit frame: Frame, outings: [Outing], selected: Size) {
       "{if index == selected { ">" } else { " " }}{daytime.format(outing.start)}",
       "{outing.rank}".pad_start(4),
       "{outing.exposure.sunny_steps}".pad_start(5),
-      wording.load(outing.load).pad_start(6),
+      wording.load(outing.load).pad_start(load_width),
     ]
-    frame.put(left, row, cells.join(" "), Style { reverse: index == selected })
-    if hottest > 0 { draw_bar(edit frame, left + 25, row, outing.load, hottest) }
+    numbers = cells.join(" ")
+    frame.put(left, row, numbers, Style { reverse: index == selected })
+    if hottest > 0 {
+      draw_bar(edit frame, left + numbers.size + 1, row, outing.load, hottest)
+    }
   }
 }
 

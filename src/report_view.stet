@@ -12,10 +12,10 @@ pub const width = 29
 
 pub fn heading(title: Str) { ui.label(title, style: Style { bold: true, color: :cyan }) }
 
+// If they don't both fit, it's the name that's cut short.
 pub fn fact(name: Str, value: Str) {
-  ui.row(() => {
-    ui.label(name, style: Style { dim: true })
-    ui.spacer()
+  ui.row(gap: 1, () => {
+    ui.label(name, style: Style { dim: true }, width: :fill)
     ui.label(value)
   })
 }
@@ -64,14 +64,19 @@ pub fn totals(walk: Walk, saved: Walk?) {
 
 pub fn suggestion(advice: Advice) {
   ui.column(() => {
-    heading("Way {advice.goal.phrase}")
-    fact("suggested", length_and_load(advice.cool))
-    fact("shortest", length_and_load(advice.shortest))
+    ui.row(() => {
+      heading("Way {advice.goal.phrase}")
+      ui.spacer()
+      heading("load")
+    })
+
+    length_and_load("suggested", advice.cool)
+    length_and_load("shortest", advice.shortest)
   })
 }
 
-fn length_and_load(way: Walk) -> Text {
-  "{way.visits.size.with_noun("step", "steps")}, load {wording.load(tally.load_of(way))}"
+fn length_and_load(name: Str, way: Walk) {
+  fact("{name} {way.visits.size.with_noun("step", "steps")}", wording.load(tally.load_of(way)))
 }
 
 pub fn verdict(advice: Advice) -> Text {

@@ -129,6 +129,20 @@ test "the suggestion keeps up with the dog and the clock" {
     == screen_after(out + change + "h", lane_and_trees)
 }
 
+fn highway(steps: Int, pace: Int) -> Text {
+  "latitude: 34\nstart: 13:00\npace: {pace}\nroute: {"E".repeat(steps)}\nH{"#".repeat(steps)}"
+}
+
+test "a long way's load is shown in full" {
+  screen = screen_after("oh", highway(120, 10))
+  expect shows(screen, "suggested 120 steps 1,862") and shows(screen, "shortest 120 steps 1,862")
+}
+
+test "a load in the millions is shown in full" {
+  expect shows(screen_after("oh", highway(700, 3600)), "suggested 700 steps 1,155,276")
+  expect shows(screen_after("c", highway(700, 3600)), ">13:00 19 387 1,324,782 █")
+}
+
 test "h again or Esc puts the suggestion away" {
   expect screen_after(right + each("hh", "h\x1b"), lane_and_trees)
     == screen_after(right, lane_and_trees)
