@@ -1,9 +1,10 @@
 // These tests run the real main on a simulated machine, with a terminal and a disk.
+import system { FakeDisk }
 import extra/tui
 import server/scenarios {
   HostProcess, becomes_true, read_file, run_command, set_disk_fault, start_command, write_file,
 }
-import ./helpers { app_of }
+import ./helpers
 import ./model { Model, actions, keys_for }
 
 fn screen(program: HostProcess) -> Text {
@@ -167,27 +168,37 @@ test "r reads her edits, and keeps the walk and the hour that she's trying" with
   })
 }
 
+const map_file: Path = "block.txt"
+
 // Returns the screen's rows, with one space between words and one at each end.
 fn rows_after(keys: Str, edit session: ui.Session, edit app: App) -> List<Text> {
   session.send_keys(keys, uses_alt: false)
   frame = session.render((edit provider) => with ui.View = edit provider {
-    view.show(edit app, (edit current, request) => serve(edit current, request, none))
+    view.show(edit app, (edit current, request) => serve(edit current, request, map_file))
   })
 
   frame.text().lines().map(line => " {line.words().list().join(" ")} ")
 }
 
-fn missing_from(rows: [Text], wanted: [Text]) -> List<Text> {
-  wanted.filter(text => not rows.any(row => row.ends_with(" {text.trim()} ")))
-}
-
+// Compares the map's screen and her file after each action, and the screen of hours at the end.
 fn check_against_model(script: Str) {
-  var model = Model.new()
-  var app = app_of(model.file_text()), session = ui.Session.new((80, 24))
-  for action in script.chars {
-    model.act(action)
-    rows = rows_after(keys_for(action), edit session, edit app)
-    expect missing_from(rows, model.map_rows()) == []
+  with Fs, Disk, FileInfo, FileControl = FakeDisk.new() {
+    var model = Model.new()
+    io.save(map_file, model.file_text())
+    var app = App.new(load(map_file), Choices {}, helpers.almanac().date)
+    var session = ui.Session.new((80, 24))
+    for action in script.chars {
+      model.act(action)
+      if action.is_digit() { io.save(map_file, model.file_text()) }
+      rows = rows_after(keys_for(action), edit session, edit app)
+      expect model.map_rows().filter(text => not rows.any(row => row.ends_with(" {text.trim()} ")))
+        == []
+      expect io.read_text(map_file) == model.file_text()
+    }
+
+    hours = rows_after("c", edit session, edit app).join("")
+    cells = model.hour_cells() else ["There's no saved route yet."]
+    expect cells.filter(text => not hours.contains(" {text} ")) == []
   }
 }
 
@@ -195,9 +206,17 @@ type Action = Int where 0 <= it < actions.size
 type Script = List<Action> where it.size <= 24
 
 test "whatever she does, the numbers on the screen are the model's" (script: Script) {
-  check_against_model(script.map(at => actions[at..at + 1]).join(""))
+  check_against_model(each("", "WNEE s") + script.map(at => actions[at..at + 1]).join(""))
 }
 
-test "on a walk round the whole block, the numbers on the screen are the model's" {
-  check_against_model("WNpEEES  SWNWu<,]}+WWSpWW>.[\{-NEE")
+test "in longer sittings, the numbers on the screen are the model's" {
+  check_against_model(
+    each(
+      "WNpEEES  SWNWu<,]}+WWSpWW>.[\{-NEEs",
+      "EE Ws nuWoWuunou,",
+      "EEs>]+1rWs2r3r1ro",
+      "W>]+s4r5r6rs<<[-rN456sr",
+      "NEs2<s<r>}+4s4r",
+    )
+  )
 }

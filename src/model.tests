@@ -6,8 +6,9 @@ import ./daytime
 import ./heat { Sky }
 import ./sun { Almanac, Latitude }
 
-// What she can do: press a key, with N, E, S and W for the arrows.
-pub const actions = "NESW pu,.<>[]\{}-+"
+// What she can do: press a key, with N, E, S and W for the arrows, or edit her file, with a digit.
+// The arrows come twice, so that a random script gets away from home.
+pub const actions = "NESWNESW puno,.<>[]\{}-+sr123456"
 
 pub fn keys_for(action: Char) -> Text {
   match action {
@@ -15,11 +16,17 @@ pub fn keys_for(action: Char) -> Text {
     'E' => "\x1b[C"
     'S' => "\x1b[B"
     'W' => "\x1b[D"
+    '1'..='6' => ""
     else => "{action}"
   }
 }
 
-const streets: List<List<Str>> = [["4%#T,", ".#H#W", "T_#3."]]
+// Her edits plant trees and put up a wall, and then move home.
+const streets: List<List<Str>> = [
+  ["4%#T,", ".#H#W", "T_#3."],
+  ["4TTT,", ".#H2W", "T##3."],
+  ["4H#T,", ".###W", "T_,,."],
+]
 
 // What her file says. Nothing in it is a default, so that a setting that's ignored is noticed.
 data File {
@@ -30,14 +37,18 @@ data File {
   noon: Int = 13 * 3600 + 10 * 60,
   square: Int = 4,
   pace: Int = 170,
+  route: Text = "",
 }
 
 pub type Model {
+  on_disk: File = File {},
+  // The file as the program last read it, with what it has saved since.
   file: File = File {},
   date: Date = File {}.date,
   latitude: Int = File {}.latitude,
   start: Int = File {}.start,
   letters: Text = "",
+  replaced: Text? = none,
 }
 
 pub fn Model.new() -> Model { Model {} }
@@ -45,14 +56,15 @@ pub fn Model.new() -> Model { Model {} }
 pub fn Model.file_text(self) -> Text {
   """
     ; Her own words: these stay.
-    date: {@file.date}
-    latitude: {@file.latitude}  ; north
-    start: {daytime.format(@file.start)}
-    noon: {daytime.format(@file.noon)}
-    square: {@file.square}
-    pace: {@file.pace}
+    date: {@on_disk.date}
+    latitude: {@on_disk.latitude}  ; north
+    start: {daytime.format(@on_disk.start)}
+    noon: {daytime.format(@on_disk.noon)}
+    square: {@on_disk.square}
+    pace: {@on_disk.pace}
+    {"route: {@on_disk.route}".trim_end()}
 
-    {streets[@file.street].join("\n")}
+    {streets[@on_disk.street].join("\n")}
     """
 }
 
@@ -93,8 +105,46 @@ fn Model.stops(self, letters: Str, start: Int) -> List<Stop> {
   List.filled_by(letters.size, i => @stop_after(letters[..i + 1], start))
 }
 
-fn Model.step(edit self, letter: Str) {
-  if @block().is_walkable(@spot_after(@letters + letter)) { @letters.add(letter) }
+// The moves before the first that's blocked.
+fn Model.fitting(self, letters: Str) -> Text {
+  for count in 0..letters.size {
+    if not @block().is_walkable(@spot_after(letters[..count + 1])) { return letters[..count] }
+  }
+
+  letters
+}
+
+fn Model.saved(self) -> Text? {
+  if not @file.route.is_empty() and @fitting(@file.route) == @file.route {
+    @file.route
+  } else {
+    none
+  }
+}
+
+fn Model.walk_on(edit self, more: Str) {
+  if @fitting(@letters + more) != @letters + more { return }
+  @letters.add(more)
+  @replaced = none
+}
+
+fn Model.replace_walk(edit self, letters: Str) {
+  if letters != @letters { @replaced = replace(edit @letters, letters) }
+}
+
+fn Model.save(edit self) {
+  if @letters.is_empty() { return }
+  @on_disk = File { ..@on_disk, date: @date, latitude: @latitude, start: @start, route: @letters }
+  @file = File { ..@file, date: @date, latitude: @latitude, start: @start, route: @letters }
+}
+
+fn Model.read_again(edit self) {
+  if @on_disk.date != @file.date { @date = @on_disk.date }
+  if @on_disk.latitude != @file.latitude { @latitude = @on_disk.latitude }
+  if @on_disk.start != @file.start { @start = @on_disk.start }
+  @file = @on_disk
+  @letters = @fitting(@letters)
+  @replaced = none
 }
 
 fn Model.shift_start(edit self, minutes: Int) { @start = (@start + minutes * 60).floor_mod(86_400) }
@@ -105,10 +155,14 @@ fn Model.shift_date(edit self, months: Int, days: Int) {
 
 pub fn Model.act(edit self, action: Char) {
   match action {
-    'N' | 'E' | 'S' | 'W' => @step("{action}")
-    ' ' => @letters.add("P")
-    'p' => @letters.add("PPPPPPPPPP")
-    'u' => _ = @letters.pop()
+    'N' | 'E' | 'S' | 'W' => @walk_on("{action}")
+    ' ' => @walk_on("P")
+    'p' => @walk_on("PPPPPPPPPP")
+    'u' => @letters = @replaced.take() else @letters[..max(@letters.size - 1, 0)]
+    'n' => @replace_walk("")
+    'o' => if @saved() is some(route) { @replace_walk(route) }
+    's' => @save()
+    'r' => @read_again()
     ',' => @shift_start(-10)
     '.' => @shift_start(10)
     '<' => @shift_start(-60)
@@ -119,6 +173,12 @@ pub fn Model.act(edit self, action: Char) {
     '}' => @shift_date(1, 0)
     '-' => @latitude = max(@latitude - 1, -90)
     '+' => @latitude = min(@latitude + 1, 90)
+    '1' => @on_disk.street = (@on_disk.street + 1) % streets.size
+    '2' => @on_disk.pace += 45
+    '3' => (@on_disk.noon, @on_disk.square) = (11 * 3600 + 40 * 60, 7)
+    '4' => @on_disk.date = Date.of(2028, 2, 29) else panic("not a date")
+    '5' => @on_disk.latitude = -@on_disk.latitude
+    '6' => @on_disk.start = 23 * 3600 + 55 * 60
     else => panic("not an action")
   }
 }
@@ -168,7 +228,7 @@ pub fn Model.map_rows(self) -> List<Text> {
   length = @letters.size - @letters.count("P")
   surface = @block().at(now.spot).surface() else panic("the dog is off the ground")
   hottest = stops.first_where(stop => stops.all(other => other.heat <= stop.heat))
-  [
+  var rows: List<Text> = [
     "Underfoot at {daytime.format(now.time)}:{(now.time % 60).zero_pad(2)}",
     "{surface.name} in {if now.is_sunny { "sun" } else { "shade" }} heat {shown_heat(now)}",
     "{steps(length)} {length * @file.square} m, {shown_time(now.time - @start)}",
@@ -181,4 +241,30 @@ pub fn Model.map_rows(self) -> List<Text> {
     "heat load {shown_load(stops)}",
     if stops.size <= 74 { "sun {marks(stops)}" } else { "sun …{marks(stops.last_items(74))}" },
   ]
+
+  if @saved() is some(route) {
+    rows.push("saved route's load {shown_load(@stops(route, @start))}")
+  }
+
+  rows
+}
+
+// What the screen of hours says, apart from its bars, or none if there's no route to compare.
+pub fn Model.hour_cells(self) -> List<Text>? {
+  route = try @saved()
+  starts = List.filled_by(24, hour => hour * 3600 + @start % 3600)
+  walks = starts.map(start => @stops(route, start))
+  coolest_first = walks.map(stops => load(stops)).sorted()
+  var cells: List<Text> = ["Your saved route of {steps(route.size - route.count("P"))},"]
+  for hour, stops in walks {
+    (clock, sunny) = (daytime.format(starts[hour]), marks(stops).count("*"))
+    rank = 1 + (coolest_first.find(load(stops)) else panic("it was sorted with the rest"))
+    is_chosen = starts[hour] == @start
+    cells.push("{if is_chosen { ">" } else { "" }}{clock} {rank} {sunny} {shown_load(stops)}")
+    if is_chosen {
+      cells.push("At {clock}: {sunny} sunny + {marks(stops).count("░")} shaded steps,")
+    }
+  }
+
+  cells
 }
