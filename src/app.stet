@@ -124,8 +124,8 @@ pub fn App.open_saved(edit self) {
 
 // Takes the same moves again under another sun.
 fn App.rewalk(edit self, almanac: Almanac, start: Time) {
-  @walk = Walk.along(World { ..@walk.world, almanac }, @walk.origin, start, @walk.moves())
-  if @saved is some(route) { @saved = @walk_along(route.moves()) }
+  @walk = @walk.again(almanac, start)
+  @saved = @saved?.again(almanac, start)
   @refresh_advice()
 }
 

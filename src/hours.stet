@@ -1,6 +1,6 @@
 // Compares one route at each hour of its day.
 import ./daytime { Time, hour }
-import ./tally { Exposure, Load, exposure_of, load_of }
+import ./tally { Exposure, Load, exact_load, exposure_of, load_of }
 import ./walk { Walk }
 
 // Rank 1 is the coolest.
@@ -9,12 +9,22 @@ pub data Outing { start: Time, load: Load, exposure: Exposure, rank: Size }
 // The starts keep the route's minutes past the hour, so that its own start is one of them.
 pub fn compare(route: Walk) -> List<Outing> {
   claim result.size == 24
+  claim every index, outing in result { outing.start == index * 3600 + route.start.floor_mod(3600) }
+
+  // Each hour's numbers are those of the whole route, walked from that start on the same day.
+  claim every outing in result {
+    walked = route.again(route.world.almanac, outing.start)
+    outing.load == exact_load(walked) and outing.exposure == exposure_of(walked.visits)
+  }
+
+  // An hour's rank counts the hours that are cooler, so a cooler one always ranks ahead.
+  claim every a in result { a.rank == 1 + result.count(b => b.load < a.load) }
   claim every a in result {
     every b in result { (a.rank < b.rank) == (a.load < b.load) }
   }
 
   walks = List.filled_by(24, index => {
-    Walk.along(route.world, route.origin, index * hour + route.start.floor_mod(hour), route.moves())
+    route.again(route.world.almanac, index * hour + route.start.floor_mod(hour))
   })
 
   loads = walks.map(walk => load_of(walk))

@@ -78,6 +78,32 @@ pub fn Walk.along(world: World, origin: Spot, start: Time, moves: [Move]) -> Wal
   walk
 }
 
+// Whether `repeat` is the whole of `route`: the same moves onto the same squares, each as long
+// after the start.
+pub spec fn is_repeat(repeat: Walk, route: Walk) -> Bool {
+  repeat.origin == route.origin
+    and repeat.visits.size == route.visits.size
+    and every i, visit in repeat.visits {
+      visit.move == route.visits[i].move
+        and visit.spot == route.visits[i].spot
+        and visit.time - repeat.start == route.visits[i].time - route.start
+    }
+}
+
+// The same walk on the same map, under another sun.
+pub fn Walk.again(self, almanac: Almanac, start: Time) -> Walk {
+  claim identical(result.world, World { ..@world, almanac }) and result.start == start
+  claim is_repeat(result, self)
+
+  world = World { ..@world, almanac }
+  visits = @visits.map(visit => {
+    time = start + (visit.time - @start)
+    Visit { ..visit, time, reading: world.reading(visit.spot, time) }
+  })
+
+  Walk { world, origin: @origin, start, visits }
+}
+
 pub fn Walk.spot(self) -> Spot { @visits.last()?.spot else @origin }
 
 pub fn Walk.time(self) -> Time { @visits.last()?.time else @start }

@@ -54,3 +54,13 @@ test "each visit is at the start, plus every step and pause so far" (
     expect visit.reading.is_sunny == sky.is_sunny(world.block, walk.spot())
   }
 }
+
+test "a walk under another sun is what walking its moves then would give" (
+  moves: List<Move>,
+  almanac: Almanac,
+  start: TimeOfDay,
+) {
+  first = Walk.along(corner(), corner().block.home, 9 * hour, moves)
+  afresh = Walk.along(World { ..corner(), almanac }, first.origin, start, first.moves())
+  expect first.again(almanac, start).visits == afresh.visits
+}
