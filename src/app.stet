@@ -34,9 +34,25 @@ pub type App {
   // A line about what has just happened.
   pub notice: Text = "",
 }
+  // A suggestion is for this map and this sun, and starts where and when the dog stands.
+  claim if @advice is some(advice) { way.suits(advice, @walk) }
+  // The walk and the saved route both leave home at the same time, on the same map and day.
+  claim @walk.origin == @walk.world.block.home
+  claim if @saved is some(route) { set_out_alike(route, @walk) }
+
+spec fn set_out_alike(a: Walk, b: Walk) -> Bool {
+  identical(a.world, b.world) and a.origin == b.origin and a.start == b.start
+}
 
 // What's `chosen` on the command line comes before what the sketch says.
 pub fn App.new(sketch: Sketch, chosen: Choices, today: Date) -> App {
+  // The walk is on the sketch's map, at its pace and by its clock.
+  claim identical(result.walk.world.block, sketch.block)
+  claim result.walk.world.pace == sketch.pace and result.walk.world.almanac.noon == sketch.noon
+
+  // A saved route is all of the sketch's, and never a part of it.
+  claim if result.saved is some(route) { route.moves() == sketch.route }
+
   latitude = chosen.latitude else sketch.choices.latitude
   almanac = Almanac {
     date: chosen.date else sketch.choices.date else today,
@@ -77,19 +93,27 @@ pub fn App.switch_layer(edit self) {
   @layer = if @layer is :light { :heat } else { :light }
 }
 
-fn App.moves_changed(edit self) {
-  @replaced = none
-  @refresh_advice()
+// Every change to the walk comes through here, so that a suggestion keeps up with it.
+fn App.set_walk(edit self, take walk: Walk, take saved: Walk?) {
+  proved require walk.origin == walk.world.block.home
+  proved require if saved is some(route) { set_out_alike(route, walk) }
+
+  goal = @advice.take()?.goal
+  (@walk, @saved) = (walk, saved)
+  if goal is some(same_goal) { @advise(same_goal) }
 }
 
-fn App.refresh_advice(edit self) {
-  goal = @advice?.goal else return
-  @advise(goal)
+fn App.change_moves(edit self, take walk: Walk) {
+  proved require set_out_alike(walk, @walk)
+
+  @replaced = none
+  @set_walk(walk, @saved)
 }
 
 pub fn App.go(edit self, move: Move) {
-  if @walk.go(move) { return @moves_changed() }
-  @notice = match @walk.world.block.at(move.from(@walk.spot())) {
+  var walk = @walk
+  if walk.go(move) { return @change_moves(walk) }
+  @notice = match walk.world.block.at(move.from(walk.spot())) {
     :building(_) => "There's a building in the way."
     :fence => "There's a fence in the way."
     else => "Your sketch ends there."
@@ -97,21 +121,22 @@ pub fn App.go(edit self, move: Move) {
 }
 
 pub fn App.pause(edit self, minutes: Int) {
-  for _ in 0..minutes { _ = @walk.go(:pause) }
-  @moves_changed()
+  var walk = @walk
+  for _ in 0..minutes { _ = walk.go(:pause) }
+  @change_moves(walk)
 }
 
 pub fn App.undo(edit self) {
-  if @replaced is some(moves) { @walk = @walk_along(moves) } else { @walk.undo() }
-  @moves_changed()
+  var walk = @walk
+  if @replaced is some(moves) { walk = @walk_along(moves) } else { walk.undo() }
+  @change_moves(walk)
 }
 
 fn App.replace_moves(edit self, moves: [Move]) {
   before = @walk.moves()
   if before == moves { return }
-  @walk = @walk_along(moves)
+  @change_moves(@walk_along(moves))
   @replaced = before
-  @refresh_advice()
 }
 
 pub fn App.start_over(edit self) { @replace_moves([]) }
@@ -124,9 +149,7 @@ pub fn App.open_saved(edit self) {
 
 // Takes the same moves again under another sun.
 fn App.rewalk(edit self, almanac: Almanac, start: Time) {
-  @walk = @walk.again(almanac, start)
-  @saved = @saved?.again(almanac, start)
-  @refresh_advice()
+  @set_walk(@walk.again(almanac, start), @saved?.again(almanac, start))
 }
 
 // The start goes round the clock, and stays on the same date.
@@ -167,8 +190,9 @@ pub fn App.dismiss_advice(edit self) { @advice = none }
 
 pub fn App.follow_advice(edit self) {
   advice = @advice else return
-  for move in advice.cool.moves() { _ = @walk.go(move) }
-  @moves_changed()
+  var walk = @walk
+  for move in advice.cool.moves() { _ = walk.go(move) }
+  @change_moves(walk)
 }
 
 pub fn App.has_unsaved_walk(self) -> Bool {
@@ -200,18 +224,21 @@ pub fn App.reload(edit self, sketch: Sketch) {
   }
 
   moves = @walk.moves()
-  self = App { ..App.new(sketch, chosen, @walk.world.almanac.date), layer: @layer, advice: @advice }
-  @walk = @walk_along(moves)
+  fresh = App.new(sketch, chosen, @walk.world.almanac.date)
+  (@on_file, @replaced, @notice) = (fresh.on_file, none, fresh.notice)
+  @set_walk(fresh.walk_along(moves), fresh.saved)
   if @walk.visits.size < moves.size {
     @notice = "The new map blocks your walk at move {@walk.visits.size + 1}, so it stops there."
   } else if @notice.is_empty() {
     @notice = "The map has been read again."
   }
-
-  @refresh_advice()
 }
 
 pub fn App.compare_hours(edit self) {
+  claim if @saved is some(route) {
+    @screen is :hours(comparison) and comparison.outings == hours.compare(route)
+  }
+
   if @saved is some(route) {
     @screen = :hours(Comparison { outings: hours.compare(route), selected: route.start / hour })
   } else {

@@ -19,13 +19,16 @@ spec fn leads_on(way: Walk, walk: Walk, goal: Goal) -> Bool {
     and walk.world.block.at(way.spot()) == goal.square
 }
 
+// Both ways lead on from the walk to the goal, and the suggested one is no hotter.
+pub spec fn suits(advice: Advice, walk: Walk) -> Bool {
+  leads_on(advice.cool, walk, advice.goal)
+    and leads_on(advice.shortest, walk, advice.goal)
+    and exact_load(advice.cool) <= exact_load(advice.shortest)
+}
+
 // Returns none if the goal can't be reached.
 pub fn advise(walk: Walk, goal: Goal) -> Advice? {
-  claim if result is some(advice) {
-    leads_on(advice.cool, walk, goal) and leads_on(advice.shortest, walk, goal)
-  }
-
-  claim if result is some(advice) { exact_load(advice.cool) <= exact_load(advice.shortest) }
+  claim if result is some(advice) { advice.goal == goal and suits(advice, walk) }
 
   shortest = follow(walk, goal, try search(walk, goal, :fewest_steps))
   var cool = shortest
