@@ -193,6 +193,7 @@ fn check_against_model(script: Str) {
       rows = rows_after(keys_for(action), edit session, edit app)
       expect model.map_rows().filter(text => not rows.any(row => row.ends_with(" {text.trim()} ")))
         == []
+      expect rows.any(row => row.contains(" suggested ")) == model.shows_a_way()
       expect io.read_text(map_file) == model.file_text()
     }
 
@@ -206,7 +207,7 @@ type Action = Int where 0 <= it < actions.size
 type Script = List<Action> where it.size <= 24
 
 test "whatever she does, the numbers on the screen are the model's" (script: Script) {
-  check_against_model(each("", "WNEE s") + script.map(at => actions[at..at + 1]).join(""))
+  check_against_model(each("", "WNEE sh") + script.map(at => actions[at..at + 1]).join(""))
 }
 
 test "in longer sittings, the numbers on the screen are the model's" {
@@ -217,6 +218,8 @@ test "in longer sittings, the numbers on the screen are the model's" {
       "EEs>]+1rWs2r3r1ro",
       "W>]+s4r5r6rs<<[-rN456sr",
       "NEs2<s<r>}+4s4r",
+      "EEsh1rnwu2rp>1r\r",
+      "WSsNwo]<n\x1bWhh h\r",
     )
   )
 }

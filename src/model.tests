@@ -1,14 +1,19 @@
 // A plain model of a sitting with the program, written from README.md and NOTES.md. It keeps only
-// what the owner has chosen, and works out every number afresh from the sun and the map.
+// what the owner has chosen, and works out every number afresh from the sun and the map. It
+// asks the real search which moves a way has, and then judges them itself.
 import time { Date }
 import ./block { Block, Spot }
 import ./daytime
 import ./heat { Sky }
+import ./helpers { walk_of }
 import ./sun { Almanac, Latitude }
+import ./walk { Walk, World }
+import ./way { Goal }
+import ./wording
 
 // What she can do: press a key, with N, E, S and W for the arrows, or edit her file, with a digit.
 // The arrows come twice, so that a random script gets away from home.
-pub const actions = "NESWNESW puno,.<>[]\{}-+sr123456"
+pub const actions = "NESWNESW puno,.<>[]\{}-+hw\r\x1bsr123456"
 
 pub fn keys_for(action: Char) -> Text {
   match action {
@@ -49,6 +54,7 @@ pub type Model {
   start: Int = File {}.start,
   letters: Text = "",
   replaced: Text? = none,
+  goal: Goal? = none,
 }
 
 pub fn Model.new() -> Model { Model {} }
@@ -70,6 +76,10 @@ pub fn Model.file_text(self) -> Text {
 
 fn Model.block(self) -> Block { Block.from_rows(streets[@file.street], @file.square) }
 
+fn Model.almanac(self) -> Almanac {
+  Almanac { date: @date, latitude: Latitude(@latitude), noon: @file.noon }
+}
+
 // A step or a minute's pause, and what the dog finds when it ends.
 data Stop { spot: Spot, time: Int, seconds: Int, is_step: Bool, is_sunny: Bool, heat: Int }
 
@@ -85,11 +95,7 @@ fn Model.stop_after(self, letters: Str, start: Int) -> Stop {
   pauses = letters.count("P")
   time = start + (letters.size - pauses) * @file.pace + pauses * 60
   (block, spot) = (@block(), @spot_after(letters))
-  sky = Sky.at(
-    block,
-    Almanac { date: @date, latitude: Latitude(@latitude), noon: @file.noon },
-    time,
-  )
+  sky = Sky.at(block, @almanac(), time)
   is_step = not letters.ends_with("P")
   Stop {
     spot,
@@ -147,6 +153,20 @@ fn Model.read_again(edit self) {
   @replaced = none
 }
 
+// The letters of the suggested way and of the shortest, if there's a way to show.
+fn Model.ways(self) -> (Text, Text)? {
+  world = World { block: Frozen.of(@block()), almanac: @almanac(), pace: @file.pace }
+  advice = try way.advise(walk_of(world, @start, @letters), try @goal)
+  if advice.cool.visits.is_empty() { return none }
+  (letters_of(advice.cool), letters_of(advice.shortest))
+}
+
+fn letters_of(walk: Walk) -> Text { walk.moves().map(move => "{move.letter}").join("") }
+
+fn Model.toggle(edit self, goal: Goal) {
+  @goal = if @goal == goal { none } else { goal }
+}
+
 fn Model.shift_start(edit self, minutes: Int) { @start = (@start + minutes * 60).floor_mod(86_400) }
 
 fn Model.shift_date(edit self, months: Int, days: Int) {
@@ -161,6 +181,10 @@ pub fn Model.act(edit self, action: Char) {
     'u' => @letters = @replaced.take() else @letters[..max(@letters.size - 1, 0)]
     'n' => @replace_walk("")
     'o' => if @saved() is some(route) { @replace_walk(route) }
+    'h' => @toggle(:home)
+    'w' => @toggle(:water)
+    '\r' => if @ways() is some((suggested, _)) { @walk_on(suggested) }
+    '\x1b' => @goal = none
     's' => @save()
     'r' => @read_again()
     ',' => @shift_start(-10)
@@ -181,6 +205,8 @@ pub fn Model.act(edit self, action: Char) {
     '6' => @on_disk.start = 23 * 3600 + 55 * 60
     else => panic("not an action")
   }
+
+  if @ways() is none { @goal = none }
 }
 
 fn load(stops: [Stop]) -> Int { stops.sum(stop => stop.heat * stop.seconds) }
@@ -203,6 +229,11 @@ fn steps(count: Int) -> Text { count.with_noun("step", "steps") }
 // The strip's mark for each move.
 fn marks(stops: [Stop]) -> Text {
   stops.map(stop => if not stop.is_step { "p" } else if stop.is_sunny { "*" } else { "░" }).join("")
+}
+
+// The strip's bar for each move, in eighths of the scale.
+fn bars(stops: [Stop]) -> Text {
+  stops.map(stop => "{"▁▂▃▄▅▆▇█".char_list()[max(stop.heat - 1, 0) / 125]}").join("")
 }
 
 fn stretches(stops: [Stop]) -> List<Int> {
@@ -229,6 +260,7 @@ pub fn Model.map_rows(self) -> List<Text> {
   surface = @block().at(now.spot).surface() else panic("the dog is off the ground")
   hottest = stops.first_where(stop => stops.all(other => other.heat <= stop.heat))
   var rows: List<Text> = [
+    "start {daytime.format(@start)} · {wording.sun_position(@almanac().sun(now.time))}",
     "Underfoot at {daytime.format(now.time)}:{(now.time % 60).zero_pad(2)}",
     "{surface.name} in {if now.is_sunny { "sun" } else { "shade" }} heat {shown_heat(now)}",
     "{steps(length)} {length * @file.square} m, {shown_time(now.time - @start)}",
@@ -240,14 +272,24 @@ pub fn Model.map_rows(self) -> List<Text> {
     "hottest ground {hottest.map(stop => "{shown_heat(stop)} at {daytime.format(stop.time)}") else "-"}",
     "heat load {shown_load(stops)}",
     if stops.size <= 74 { "sun {marks(stops)}" } else { "sun …{marks(stops.last_items(74))}" },
+    "heat {bars(stops.last_items(74))}",
   ]
 
   if @saved() is some(route) {
     rows.push("saved route's load {shown_load(@stops(route, @start))}")
   }
 
+  if @ways() is some((suggested, shortest)) {
+    for (name, more) in [("suggested", suggested), ("shortest", shortest)] {
+      onward = @stops(@letters + more, @start)[@letters.size..]
+      rows.push("{name} {steps(more.size)} {shown_load(onward)}")
+    }
+  }
+
   rows
 }
+
+pub fn Model.shows_a_way(self) -> Bool { @goal is not none }
 
 // What the screen of hours says, apart from its bars, or none if there's no route to compare.
 pub fn Model.hour_cells(self) -> List<Text>? {

@@ -1,9 +1,11 @@
 // A Session runs the view with no terminal.
+import ./block
 import ./helpers { app_of }
 import ./sketch
 import ./way
 
 const up = "\x1b[A"
+const down = "\x1b[B"
 const right = "\x1b[C"
 const left = "\x1b[D"
 
@@ -59,6 +61,17 @@ test "the arrows walk the dog, and the tally follows" {
 
 test "shadows move while the dog waits" {
   expect screen_after("p", alley).contains("10░░░░░░░░  🐕")
+}
+
+test "the map's shadows are those of the second that the dog has reached" {
+  start = app_of(alley).walk
+  is_sunny = List.filled_by(120, seconds => {
+    start.world.reading(block.Spot { x: 4, y: 0 }, start.start + seconds).is_sunny
+  })
+
+  shaded_from = is_sunny.find(false) else panic("the shadow comes at 14:01")
+  expect screen_after(left, alley + "\npace: {shaded_from - 1}").contains("10░░░░░░  🐕")
+  expect screen_after(left, alley + "\npace: {shaded_from}").contains("10░░░░░░░░🐕")
 }
 
 test "a blocked step says why, until the next key" {
@@ -122,6 +135,17 @@ test "h shows a cooler way home, and Enter walks it" {
   expect shows(home, "You're home.") and shows(home, "14 steps") and not shows(home, "Way home")
 }
 
+test "each arrow points to the way's next square" {
+  screen = screen_after("w", "latitude: 34\nH..\n==.\nW=.\n...")
+  for row in ["🐕→ ↓", "╪╪╪╪↓", "W≈╪╪↓", "↑ ← ←"] { expect screen.contains(row) }
+}
+
+test "the saving is a share of the shortest way's load" {
+  screen = screen_after(right.repeat(5) + "h", lane_and_trees)
+  expect shows(screen, "suggested 9 steps 29") and shows(screen, "shortest 5 steps 74")
+  expect shows(screen, "This way has 61% less heat than the shortest.")
+}
+
 test "the suggestion keeps up with the dog and the clock" {
   out = right.repeat(4)
   change = each(right, " ", "p", "u", ">>>>>>>>>>>>", "}", "+")
@@ -164,6 +188,13 @@ test "c ranks the saved route at every hour" {
     screen_after(left + "c", alley_with_route),
     "The walk on the map is a different one.",
   )
+}
+
+test "the arrows choose an hour, and go round the clock" {
+  (keys, chosen) =
+    each((down, "15"), (up, "13"), (left, "02"), (right, "02"), (down.repeat(10), "00"))
+  screen = screen_after("c" + keys, alley_with_route)
+  expect shows(screen, ">{chosen}:00") and shows(screen, "At {chosen}:00:")
 }
 
 test "Enter puts the saved route on the map at the chosen hour" {
@@ -219,7 +250,7 @@ const every_key: List<Str> = [
   up,
   right,
   left,
-  "\x1b[B",
+  down,
   "\r",
   "\x1b",
   " ",
