@@ -1,6 +1,6 @@
 import ./daytime { TimeOfDay, hour, minute }
 import ./helpers { corner, equinox, moves_of, walk_of, world_of }
-import ./walk { World }
+import ./walk { Pace, World }
 
 fn advice_for(walk: Walk, goal: Goal = :home) -> Advice {
   advise(walk, goal) else panic("there's no way")
@@ -83,4 +83,67 @@ test "there's always a way home, and it's no hotter than turning back" (
 
   advice = advice_for(out)
   expect advice.cool.spot() == out.world.block.home and load_of(advice.cool) <= load_of(back)
+}
+
+table Ground | symbol: Str {
+  asphalt    | "#"
+  concrete   | "."
+  grass      | ","
+  tree       | "T"
+  tower      | "9"
+}
+
+// The dog has waited in the far corner from home. After a long wait, or at a slow pace, it matters
+// what time each square is judged at.
+fn astray(between: Str, pace: Pace, start: TimeOfDay, pauses: Int) -> Walk {
+  squares = "H{between}#"
+  world = world_of([squares[..4], squares[4..8], squares[8..]], pace: pace)
+  Walk.along(world, Spot { x: 3, y: 2 }, start, moves_of("P".repeat(pauses)))
+}
+
+fn onward(walk: Walk) -> Walk { Walk.new(walk.world, walk.spot(), walk.time()) }
+
+// Carries on with the coolest way so far, until one is home. Only the first way onto a square is
+// carried on.
+fn plain_cool_way(walk: Walk) -> Walk? {
+  var ways: List<Walk> = [onward(walk)], reached = Set<Spot>()
+  loop {
+    way = ways.remove(try ways.find_min_by(way => (load_of(way), way.visits.size)))
+    if way.spot() == walk.world.block.home { return way }
+    if reached.has(way.spot()) { continue }
+    reached.add(way.spot())
+    for move in moves_of("NESW") {
+      var longer = way
+      if longer.go(move) { ways.push(longer) }
+    }
+  }
+}
+
+fn check_against_plain_searches(walk: Walk) {
+  var found = List<(Int, Load)>()
+  all_ways(onward(walk), edit found)
+  advice = advise(walk, :home)
+  expect advice.map(ways => (ways.shortest.visits.size, load_of(ways.shortest))) == found.min()
+  expect advice.map(ways => load_of(ways.cool))
+    == plain_cool_way(walk).map(way => min(load_of(way), found.min()?.1 else panic("no way")))
+}
+
+test "on any small block, the ways are those that plain searches find" (
+  ground: [Ground; 10],
+  pace: Pace,
+  start: TimeOfDay,
+) {
+  between = ground.map(square => square.symbol).join("")
+  check_against_plain_searches(astray(between, pace, start, pauses: each(0, 45)))
+}
+
+test "all day and after a long wait, the ways are those that plain searches find" {
+  start = each(8..=36) * 30 * minute
+  check_against_plain_searches(astray("####99####", each(10, 900, 3600), start, each(0, 90)))
+}
+
+test "it turns back if that's cooler than any way that the search finds" {
+  // At an hour a step, the ground by the door cools while the dog retraces its steps.
+  out = walk_of(world_of(["H##T", ",#9#"], equinox(), pace: 3600), 16 * hour, "SEW")
+  expect advice_for(out).cool.moves() == moves_of("EWN")
 }
