@@ -1,7 +1,7 @@
 // A walk: the dog's moves, and what it finds on each square when it gets there.
 import ./block { Block, Spot }
 import ./daytime { Time }
-import ./heat { Reading, Sky }
+import ./heat { Heat, Reading, Sky }
 import ./sun { Almanac }
 
 pub table Move | dx: Int | dy: Int | letter: Char {
@@ -14,7 +14,7 @@ pub table Move | dx: Int | dy: Int | letter: Char {
 
 pub fn Move.from(self, spot: Spot) -> Spot { Spot { x: spot.x + @dx, y: spot.y + @dy } }
 
-spec fn leads(move: Move, from: Spot, to: Spot) -> Bool {
+pub spec fn leads(move: Move, from: Spot, to: Spot) -> Bool {
   to.x == from.x + move.dx and to.y == from.y + move.dy
 }
 
@@ -33,6 +33,9 @@ pub fn World.seconds_for(self, move: Move) -> Int {
 pub fn World.sky(self, time: Time) -> Sky { Sky.at(@block, @almanac, time) }
 
 pub fn World.reading(self, spot: Spot, time: Time) -> Reading { @sky(time).reading(@block, spot) }
+
+// For claims, to which this is none if the heat can't be worked out.
+pub fn World.known_heat(self, spot: Spot, time: Time) -> Heat? { @sky(time).heat(@block, spot) }
 
 // Where and when a move ends, and what the dog finds there.
 pub data Visit { move: Move, spot: Spot, time: Time, reading: Reading }
@@ -56,6 +59,9 @@ pub type Walk {
   }
   // Each square is judged at the time that the dog reaches it.
   claim every visit in @visits { visit.reading == @world.reading(visit.spot, visit.time) }
+  claim every visit in @visits {
+    @world.known_heat(visit.spot, visit.time) == visit.reading.heat
+  }
 
 pub fn Walk.new(world: World, origin: Spot, start: Time) -> Walk {
   Walk { world, origin, start, visits: [] }

@@ -1,8 +1,10 @@
 // Finds a cool way from where the dog stands to home, or to water.
+part proofs/way
+
 import ./block { Spot, Square }
-import ./heat { Sky }
+import ./heat { Heat, Sky }
 import ./tally { Load, exact_load, load_of }
-import ./walk { Move, Walk }
+import ./walk { Move, Walk, leads }
 
 pub table Goal | square: Square | phrase: Str | arrival: Str {
   home         | :home          | "home"      | "You're home."
@@ -26,15 +28,28 @@ pub spec fn suits(advice: Advice, walk: Walk) -> Bool {
     and exact_load(advice.cool) <= exact_load(advice.shortest)
 }
 
+// It has fewer moves than the other, or as many and no more heat.
+spec fn is_as_short(way: Walk, other: Walk) -> Bool {
+  way.visits.size < other.visits.size
+    or (way.visits.size == other.visits.size and exact_load(way) <= exact_load(other))
+}
+
 // Returns none if the goal can't be reached.
 pub fn advise(walk: Walk, goal: Goal) -> Advice? {
   claim if result is some(advice) { advice.goal == goal and suits(advice, walk) }
 
-  shortest = follow(walk, goal, try search(walk, goal, :fewest_steps))
+  // If there's any way, one is found, and the "shortest" is the coolest of the shortest.
+  claim every other: Walk {
+    if leads_on(other, walk, goal) {
+      result is some(advice) and is_as_short(advice.shortest, other)
+    }
+  }
+
+  shortest = try search(walk, goal, :fewest_steps)
   var cool = shortest
-  for proposal in [search(walk, goal, :least_heat), retrace(walk, goal)] {
-    other = follow(walk, goal, proposal else continue)
-    if load_of(other) < load_of(cool) { cool = other }
+  turning_back = retrace(walk, goal).map(moves => follow(walk, goal, moves))
+  for proposal in [search(walk, goal, :least_heat), turning_back] {
+    if proposal is some(other) and load_of(other) < load_of(cool) { cool = other }
   }
 
   Advice { goal, cool, shortest }
@@ -71,8 +86,18 @@ fn retrace(walk: Walk, goal: Goal) -> List<Move>? {
 // Each breaks its ties by the other.
 type Priority = fewest_steps | least_heat
 
-// One way of getting to a square, and the last move of it.
-data Arrival { spot: Spot, move: Move, steps: Size, load: Load }
+// One way of getting to a square, and the last move of it. Only proofs keep the rest.
+data Arrival {
+  spot: Spot,
+  move: Move,
+  steps: Size,
+  load: Load,
+  from: ProofOnly<Spot>,
+  moves: ProofOnly<List<Move>>,
+}
+
+// The best arrival at a square. Only its move is stored, which is enough to trace the way back.
+data Entry { move: Move, arrival: ProofOnly<Arrival> }
 
 fn Priority.prefers(self, a: Arrival, b: Arrival) -> Bool {
   match self {
@@ -87,39 +112,121 @@ const directions: [Move; 4] = [:north, :east, :south, :west]
 //
 // Only the best arrival at each square is kept. That can miss a way which gains by getting there
 // later, but a search that allowed those would have her pace up and down while the street cools.
-fn search(walk: Walk, goal: Goal, priority: Priority) -> List<Move>? {
-  world = walk.world
-  var entered_by = Map<Spot, Move>()
-  var skies = List<Sky>()  // For the first step, the second, and so on.
-  var frontier = Heap<Arrival>()
-  frontier.push(
-    Arrival { spot: walk.spot(), move: :pause, steps: 0, load: 0 },
-    (a, b) => priority.prefers(a, b),
-  )
-
-  while frontier.pop((a, b) => priority.prefers(a, b)) is some(here) {
-    if entered_by.has(here.spot) { continue }
-    entered_by[here.spot] = here.move
-    if world.block.at(here.spot) == goal.square { return moves_to(here, entered_by) }
-
-    steps = here.steps + 1
-    if skies.size < steps { skies.push(world.sky(walk.time() + steps * world.pace)) }
-    for move in directions {
-      spot = move.from(here.spot)
-      if not world.block.is_walkable(spot) or entered_by.has(spot) { continue }
-      load = here.load + skies[here.steps].heat(world.block, spot) * world.pace
-      frontier.push(Arrival { spot, move, steps, load }, (a, b) => priority.prefers(a, b))
+fn search(walk: Walk, goal: Goal, priority: Priority) -> Walk? {
+  claim if result is some(way) { leads_on(way, walk, goal) }
+  claim every other: Walk {
+    if priority is :fewest_steps and leads_on(other, walk, goal) {
+      result is some(way) and is_as_short(way, other)
     }
   }
 
-  none
+  world = walk.world
+  var reached = Map<Spot, Entry>()
+  var skies = List<Sky>()  // For the first step, the second, and so on.
+  var frontier = Heap<Arrival>()
+  first = Arrival {
+    spot: walk.spot(),
+    move: :pause,
+    steps: 0,
+    load: 0,
+    from: proof_only(walk.spot()),
+    moves: proof_only([]),
+  }
+
+  frontier.push(first, (a, b) => priority.prefers(a, b))
+
+  loop {
+    invariant are_skies_of(skies, walk)
+    invariant is_tree(reached, walk)
+    invariant every arrival in frontier.items() { is_traced(arrival, reached, walk) }
+    invariant is_heap(frontier.items(), (a, b) => priority.prefers(a, b))
+    invariant every spot, _ in reached { world.block.at(spot) != goal.square }
+    invariant if priority is :fewest_steps { is_fringe(frontier.items(), reached, walk) }
+
+    spec waiting = frontier.items()
+    spec earlier = reached
+    prove every other: Walk {
+      if priority is :fewest_steps and leads_on(other, walk, goal) {
+        any arrival in waiting { keeps_up(arrival, other, other.visits.size) }
+      }
+    } by {
+      none_gets_past(waiting, reached, walk, other, other.visits.size)
+    }
+
+    here = frontier.pop((a, b) => priority.prefers(a, b)) else return none
+    prove if priority is :fewest_steps { is_first_of(here, waiting, frontier.items()) }
+    if reached.has(here.spot) {
+      prove if priority is :fewest_steps { is_fringe(frontier.items(), reached, walk) } by {
+        drops_a_late_arrival(here, waiting, frontier.items(), reached, walk)
+      }
+
+      continue
+    }
+
+    reached[here.spot] = Entry { move: here.move, arrival: proof_only(here) }
+    if world.block.at(here.spot) == goal.square {
+      moves = moves_to(here, reached, walk)
+      way = Walk.along(world, walk.spot(), walk.time(), moves)
+      proof walks_as_traced(here, reached, walk, way, moves)
+      prove way.visits.size == here.steps and exact_load(way) == here.load
+      return way
+    }
+
+    steps = here.steps + 1
+    if skies.size < steps {
+      skies.push(world.sky(walk.time() + (skies.size + 1) * world.pace))
+    }
+
+    spec rest = frontier.items()
+    for at, move in directions {
+      invariant every arrival in frontier.items() { is_traced(arrival, reached, walk) }
+      invariant is_heap(frontier.items(), (a, b) => priority.prefers(a, b))
+      invariant every arrival in rest { is_among(arrival, frontier.items()) }
+      invariant if priority is :fewest_steps {
+        every arrival in frontier.items() { is_no_later(here, arrival) }
+      }
+
+      invariant every i in 0..at {
+        has_tried(directions[i], here, frontier.items(), reached, walk)
+      }
+
+      spot = move.from(here.spot)
+      if not world.block.is_walkable(spot) or reached.has(spot) { continue }
+      heat = skies[here.steps].heat(world.block, spot)
+      load = here.load + heat * world.pace
+      next = Arrival {
+        spot,
+        move,
+        steps,
+        load,
+        from: proof_only(here.spot),
+        moves: proof_only(here.moves + [move]),
+      }
+
+      prove heat_of_step(walk, spot, steps) == heat
+      prove is_traced(next, reached, walk)
+      frontier.push(next, (a, b) => priority.prefers(a, b))
+    }
+
+    prove if priority is :fewest_steps { is_fringe(frontier.items(), reached, walk) } by {
+      moves_the_fringe(here, waiting, rest, frontier.items(), earlier, reached, walk)
+    }
+  }
 }
 
-fn moves_to(end: Arrival, entered_by: Map<Spot, Move>) -> List<Move> {
+fn moves_to(end: Arrival, reached: Map<Spot, Entry>, walk: Walk) -> List<Move> {
+  proved require is_tree(reached, walk)
+  proved require reached.get(end.spot) is some(entry) and identical(entry.arrival, end)
+  claim result == end.moves
+
   var moves = List<Move>(), spot = end.spot
-  for _ in 0..end.steps {
-    moves.push(entered_by[spot])
-    spot = opposite(entered_by[spot]).from(spot)
+  for done in 0..end.steps {
+    invariant reached.get(spot) is some(entry)
+      and entry.arrival.steps == end.steps - done
+      and entry.arrival.moves + moves.reversed() == end.moves
+
+    moves.push(reached[spot].move)
+    spot = opposite(reached[spot].move).from(spot)
   }
 
   moves.reversed()
