@@ -47,21 +47,11 @@ pub fn advise(walk: Walk, goal: Goal) -> Advice? {
 
   shortest = try search(walk, goal, :fewest_steps)
   var cool = shortest
-  turning_back = retrace(walk, goal).map(moves => follow(walk, goal, moves))
-  for proposal in [search(walk, goal, :least_heat), turning_back] {
+  for proposal in [search(walk, goal, :least_heat), retrace(walk, goal)] {
     if proposal is some(other) and load_of(other) < load_of(cool) { cool = other }
   }
 
   Advice { goal, cool, shortest }
-}
-
-// Judges proposed moves as any other walk is judged, so a search's own sums are never shown.
-fn follow(walk: Walk, goal: Goal, moves: [Move]) -> Walk {
-  claim leads_on(result, walk, goal)
-
-  way = Walk.along(walk.world, walk.spot(), walk.time(), moves)
-  if walk.world.block.at(way.spot()) != goal.square { panic("a proposed way misses its goal") }
-  way
 }
 
 table opposite(move: Move) -> Move {
@@ -73,14 +63,21 @@ table opposite(move: Move) -> Move {
 }
 
 // The way that the dog came, as far back as the goal, without its pauses.
-fn retrace(walk: Walk, goal: Goal) -> List<Move>? {
-  var moves = List<Move>()
-  for visit in reverse walk.visits {
-    if walk.world.block.at(visit.spot) == goal.square { return moves }
-    if visit.move is not :pause { moves.push(opposite(visit.move)) }
+fn retrace(walk: Walk, goal: Goal) -> Walk? {
+  claim if result is some(way) { leads_on(way, walk, goal) }
+  claim if walk.world.block.at(walk.origin) == goal.square { result is not none }
+
+  block = walk.world.block
+  var way = Walk.new(walk.world, walk.spot(), walk.time())
+  for at, visit in reverse walk.visits {
+    invariant starts_on(way, walk)
+    invariant if block.at(walk.origin) == goal.square { way.spot() == spot_after(walk, at) }
+
+    if block.at(way.spot()) == goal.square { return way }
+    if visit.move is not :pause { _ = way.go(opposite(visit.move)) }
   }
 
-  if walk.world.block.at(walk.origin) == goal.square { moves } else { none }
+  if block.at(way.spot()) == goal.square { way } else { none }
 }
 
 // Each breaks its ties by the other.
@@ -166,6 +163,8 @@ fn search(walk: Walk, goal: Goal, priority: Priority) -> Walk? {
     reached[here.spot] = Entry { move: here.move, arrival: proof_only(here) }
     if world.block.at(here.spot) == goal.square {
       moves = moves_to(here, reached, walk)
+
+      // The way is judged as any other walk is, so the search's own sums are never shown.
       way = Walk.along(world, walk.spot(), walk.time(), moves)
       proof walks_as_traced(here, reached, walk, way, moves)
       prove way.visits.size == here.steps and exact_load(way) == here.load
