@@ -31,3 +31,20 @@ pub fn walk_of(world: World, start: Time, letters: Str) -> Walk {
 pub fn corner() -> World { world_of(["4..T,,", ".##.Y,", ".#H.2W", "%%_=6.", "..#..."]) }
 
 pub fn app_of(text: Str) -> App { App.new(Sketch.parse(text), Choices {}, almanac().date) }
+
+// This is written out again here, so that it can't be softened unnoticed.
+pub const caution = "Estimates only rank routes. Any pavement can burn paws, so feel it first."
+
+const reassuring_words: List<Str> = [
+  "ok", "okay", "fine", "harmless", "comfortable", "risk", "danger", "worry", "enough",
+]
+
+// The words in this text that could tell her that pavement is safe, or that it can't burn.
+pub fn reassurances(text: Str) -> List<Text> {
+  letters = text.replace(caution, "").lower_ascii()
+  letters.split_in(ascii_set_where(c => c is not 'a'..='z'))
+    .filter(word => word.contains("safe") or word.contains("burn") or reassuring_words.has(word))
+    .map(word => copy word)
+}
+
+expect reassurances("{caution} Saved. It's SAFE, and won't burn. OK?") == ["safe", "burn", "ok"]

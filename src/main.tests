@@ -4,7 +4,7 @@ import extra/tui
 import server/scenarios {
   HostProcess, becomes_true, read_file, run_command, set_disk_fault, start_command, write_file,
 }
-import ./helpers
+import ./helpers { caution, reassurances }
 import ./model { Model, actions, keys_for }
 
 fn screen(program: HostProcess) -> Text {
@@ -17,6 +17,7 @@ fn screen(program: HostProcess) -> Text {
 fn press(program: HostProcess, keys: Str, expected: Str) {
   program.type_text(keys)
   expect becomes_true(1s, () => screen(program).contains(expected))
+  expect screen(program).contains(caution) and reassurances(screen(program)) == []
 }
 
 fn open(arguments: Str) -> HostProcess {
@@ -59,6 +60,22 @@ test "a bad map or option is reported before the screen opens" with scenarios {
     for option in ["--latitude 91", "--start 25:00", "--date 2027-02-30", "--new"] {
       expect run_command(option).exit_code == 2
     }
+  })
+}
+
+test "--help calls nothing safe" with scenarios {
+  scenarios.run(main, autostart: false, () => {
+    help = run_command("--help").stdout
+    expect help.contains("dog walk") and reassurances(help) == []
+  })
+}
+
+test "with no file, a route is kept until she quits" with scenarios {
+  scenarios.run(main, autostart: false, () => {
+    program = open("")
+    press(program, " s", "Kept until you quit.")
+    press(program, "r", "This is the sample.")
+    press(program, "c", "Your saved route of 0 steps")
   })
 }
 
@@ -177,6 +194,7 @@ fn rows_after(keys: Str, edit session: ui.Session, edit app: App) -> List<Text> 
     view.show(edit app, (edit current, request) => serve(edit current, request, map_file))
   })
 
+  expect frame.text().contains(caution) and reassurances(frame.text()) == []
   frame.text().lines().map(line => " {line.words().list().join(" ")} ")
 }
 

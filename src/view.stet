@@ -24,6 +24,9 @@ pub type Request = save | reload
 
 // This runs again after every key or timer, so it changes the state only inside a handler.
 pub fn show(edit app: App, serve: fn(edit App, Request)) {
+  // Every screen has the caution.
+  claim ui.text(content: caution) called
+
   ui.on_event(event => {
     :key(key, :plain) = event else return false
     app.notice.clear()

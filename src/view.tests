@@ -1,6 +1,6 @@
 // A Session runs the view with no terminal.
 import ./block
-import ./helpers { app_of }
+import ./helpers { app_of, reassurances }
 import ./sketch
 import ./way
 
@@ -275,6 +275,7 @@ const every_key: List<Str> = [
   "o",
   "c",
   "?",
+  "q",
 ]
 
 test "whatever is pressed, the caution stays and nothing is called safe" (choices: List<u8>) {
@@ -283,7 +284,7 @@ test "whatever is pressed, the caution stays and nothing is called safe" (choice
     session.send_keys(every_key[choice % every_key.size])
     session.advance(100ms)
     screen = render(edit session, edit app)
-    expect screen.contains(caution) and not screen.lower_ascii().contains("safe")
+    expect screen.contains(helpers.caution) and reassurances(screen) == []
 
     // Nothing on the screen was worked out for an earlier walk or an earlier sun.
     if app.advice is some(advice) {
