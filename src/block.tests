@@ -22,6 +22,9 @@ test "each symbol is read as its square" {
   }
 }
 
+expect Square.home.surface() == :concrete and Square.water_stop.surface() == :concrete
+expect Square.tree(:grass).height_meters() == 8 and Square.building(35).height_meters() == 105
+
 test "short rows and everything off the map are blank" {
   block = Block.from_rows([".", "..H"])
   expect block.columns == 3 and block.rows == 2 and block.home == Spot { x: 2, y: 1 }

@@ -1,5 +1,7 @@
+import random
 import ./daytime { TimeOfDay, hour }
 import ./helpers { almanac, equinox }
+import ./sun { Latitude }
 
 fn heat_at(block: Block, x: Int, time: Time, when: Almanac = almanac()) -> Heat {
   Sky.at(block, when, time).heat(block, Spot { x, y: 0 })
@@ -24,6 +26,45 @@ test "pavement stays hot after the sun has left, and cools over hours" {
   expect heat_at(wall(), 1, 12 * hour + 30 * minute, equinox()) > in_sun * 3 / 4
   expect in_sun / 4 < heat_at(wall(), 1, 13 * hour + 20 * minute, equinox()) < in_sun / 2
   expect heat_at(wall(), 1, 17 * hour, equinox()) < in_sun / 10
+}
+
+// A square of this pavement, among random buildings and trees.
+fn random_street(pavement: Str, edit rng: random.Rng) -> Block {
+  var squares = "H"
+  for at in 1..25 {
+    squares.add(if at == 12 { pavement } else { "{"........T1359z".char_list()[rng.below(14)]}" })
+  }
+
+  Block.from_rows(List.filled_by(5, row => squares[row * 5..row * 5 + 5]))
+}
+
+test "wherever and whenever the sun leaves pavement, it keeps most of its heat" {
+  var rng = random.new(1), partings = 0
+  (pavement, spot) = (each("#", "%", "."), Spot { x: 2, y: 2 })
+  for _ in 0..100 {
+    block = random_street(pavement, edit rng)
+    when = almanac("2027-{(1 + rng.below(12)).zero_pad(2)}-10", Latitude(rng.below(141) - 70))
+    is_lit =
+      List.filled_by(24 * 60, at => Beam.toward(when.sun(at * minute), block).reaches(block, spot))
+    for at in 1..is_lit.size {
+      if is_lit[at] or not is_lit[at - 1] { continue }
+      partings += 1
+      heats = [at - 1, at, at + 9].map(then => Sky.at(block, when, then * minute).heat(block, spot))
+
+      // The 1 is for rounding.
+      expect heats[1] + 1 >= heats[0] * 9 / 10 and heats[2] + 1 >= heats[0] * 2 / 3
+    }
+  }
+
+  expect partings > 100
+}
+
+test "a square turns shady in the second that the shadow reaches it" {
+  spot = Spot { x: 1, y: 0 }
+  for time in 12 * hour + 15 * minute..12 * hour + 20 * minute {
+    expect Sky.at(wall(), equinox(), time).is_sunny(wall(), spot)
+      == Beam.toward(equinox().sun(time), wall()).reaches(wall(), spot)
+  }
 }
 
 test "every surface is hotter for having been in the sun ten minutes ago" {
@@ -57,18 +98,27 @@ test "building something never makes the ground hotter" (when: Almanac, time: Ti
   expect heat_at(built, 2, time, when) <= heat_at(open, 2, time, when)
 }
 
-// Warms and cools asphalt ten seconds at a time, from cold at midnight.
+// Warms and cools the ground ten seconds at a time, from cold at midnight.
 test "the samples stay close to a simulation of the whole day" {
-  block = Block.from_rows(["a.#.4H", ".T.6.."])
+  // The margin is 5% of the surface's own scale. Grass's is 8%, since it forgets so soon that a
+  // sample of two minutes is a sixth of its heat, and a shadow can arrive halfway through one.
+  (symbol, gain, lag_minutes, margin) = each(
+    ("#", 1.00, 50.0, 50.0),
+    ("%", 0.85, 55.0, 42.5),
+    (".", 0.70, 60.0, 35.0),
+    ("_", 0.55, 30.0, 27.5),
+    (",", 0.25, 10.0, 20.0),
+  )
+  block = Block.from_rows(["a.{symbol}.4H", ".T.6.."])
   spot = Spot { x: 2, y: 0 }
   var simulated = 0.0
   for time in 0..24 * hour by 10 {
     now = almanac().sun(time)
     is_lit = Beam.toward(now, block).reaches(block, spot)
     light = if is_lit { now.light_in_open() } else { now.light_in_shade() }
-    simulated += (F64(light) - simulated) * 10.0 / (50.0 * 60.0)
+    simulated += (gain * F64(light) - simulated) * 10.0 / (lag_minutes * 60.0)
     if time % (5 * minute) == 0 {
-      expect (F64(heat_at(block, 2, time)) - simulated).abs() < 50.0
+      expect (F64(heat_at(block, 2, time)) - simulated).abs() < margin
     }
   }
 }

@@ -47,3 +47,9 @@ test "shade never gets more light than open ground, and night gets none" (any: A
 }
 
 expect Sun { east: 0.0, north: 0.0, up: 1.0 }.light_in_open() == 1000
+
+// At 30° up, the beam crosses twice the air, and Meinel's formula leaves 80.7% of it.
+test "a lower sun is dimmed by the air, and shade has 12% of the light before that" {
+  low = Sun { east: 0.866, north: 0.0, up: 0.5 }
+  expect low.light_in_open() == 415 and low.light_in_shade() == 60
+}
