@@ -15,6 +15,11 @@ import ./sketch { Choices, Setting, Sketch }
 import ./view
 import ./walk { Walk }
 
+// Her file is never written in place, removed or renamed. `save` replaces it whole, and --new only
+// writes where there's no file.
+claim never uses files except [files.read, io.update, io.save_new]
+claim never uses io.update except [save]
+
 // Tries a dog walk through your own block, with moving shadows and pavement that stays hot.
 data Options {
   map: cli.File?,   // your sketch; without one, a sample block opens

@@ -164,6 +164,38 @@ test "a crash during a save leaves the old sketch or the new one" with scenarios
   })
 }
 
+test "whatever fails in a save, the sketch is whole, and if it said Saved, it's the new one"
+    with scenarios {
+  scenarios.run(main, autostart: false, () => {
+    write_file("block.txt", lane)
+    program = open("block.txt")
+    said_saved = simulate(() => {
+      program.type_text("{right}s")
+      becomes_true(5s, () => screen(program).contains("Saved."))
+    })
+
+    scenarios.power_loss()
+    saved = read_file("block.txt")
+    expect saved == lane + "route: E\n" or (saved == lane and not said_saved)
+  })
+}
+
+test "a save leaves alone a file that has gone, or that it can't read" {
+  with Fs, Disk, FileInfo, FileControl = FakeDisk.new() {
+    var app = helpers.app_of(lane)
+    app.go(:east)
+    serve(edit app, :save, map_file)
+    expect app.notice.starts_with("Couldn't save") and not io.exists(map_file)
+
+    in_latin_1 = concat([lane, "; caf", [0xe9]])
+    io.save(map_file, in_latin_1)
+    app.notice.clear()
+    serve(edit app, :save, map_file)
+    expect app.notice.starts_with("Couldn't save") and io.read(map_file) == in_latin_1
+    expect app.has_unsaved_walk()
+  }
+}
+
 test "r reads her edits, and keeps the walk and the hour that she's trying" with scenarios {
   scenarios.run(main, autostart: false, () => {
     write_file("block.txt", lane)

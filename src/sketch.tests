@@ -86,6 +86,47 @@ fn other_lines(text: Str) -> List<Str> {
   text.lines().filter(line => not saved_names.has(line.cut(':').0.trim_prefix("\u{feff}").trim()))
 }
 
+// Lines that a sketch might have, and what a save makes of each. Some only look like its settings.
+const lines_before_and_after: List<(Str, Str)> = [
+  ("route: NN ; start: early", "route: EPW ; start: early"),
+  ("\tstart:7:00;date: soon", "\tstart: 09:00;date: soon"),
+  ("latitude : -1  ", "latitude : 34  "),
+  ("date: 2020-01-01", "date: 2027-07-15"),
+  ("noon: 13:00 ; route: N", "noon: 13:00 ; route: N"),
+  ("pace:  7", "pace:  7"),
+  ("square: 3", "square: 3"),
+  ("; route: N, café", "; route: N, café"),
+  ("date", "date"),
+  ("  route  ", "  route  "),
+  ("H.T", "H.T"),
+  ("", ""),
+]
+
+const home_row = 10
+
+type LineNumber = Int where 0 <= it < lines_before_and_after.size
+
+test "in any order of lines, saving changes its four values and adds those that are missing" (
+  order: List<LineNumber>,
+) {
+  var chosen = List<LineNumber>()
+  for number in order + [home_row] { chosen.push_unique(number) }
+  newline = each("\n", "\r\n")
+  before = chosen.map(number => lines_before_and_after[number].0 + newline).join("")
+  var after = chosen.map(number => lines_before_and_after[number].1 + newline).join("")
+  for (number, line) in [
+    (3, "date: 2027-07-15"),
+    (2, "latitude: 34"),
+    (1, "start: 09:00"),
+    (0, "route: EPW"),
+  ] {
+    if not chosen.has(number) { after.add(line + newline) }
+  }
+
+  expect with_walk(before, short_walk()) == after
+  expect with_walk(after, short_walk()) == after
+}
+
 type Minute = Int where 0 <= it < 1440
 
 test "a saved walk reads back the same" (
