@@ -37,6 +37,10 @@ test "the command line's choices come before the map's" with scenarios {
     program = open("block.txt --latitude -33.9 --start 6:45")
     press(program, "", "1 Mar 2027 · 33.9°S · start 06:45")
     quit(program)
+
+    dated = open("block.txt --date 2027-12-25")
+    press(dated, "", "25 Dec 2027 · 10°N · start 08:00")
+    quit(dated)
   })
 }
 
@@ -268,6 +272,7 @@ test "in longer sittings, the numbers on the screen are the model's" {
       "EEs>]+1rWs2r3r1ro",
       "W>]+s4r5r6rs<<[-rN456sr",
       "NEs2<s<r>}+4s4r",
+      "456r]+<r",
       "EEsh1rnwu2rp>1r\r",
       "WSsNwo]<n\x1bWhh h\r",
     )

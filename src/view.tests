@@ -37,6 +37,7 @@ test "the screen shows the map, the day and the keys" {
 
 test "it says so if it has to assume a latitude" {
   expect screen_after("", "H").contains("The map gives no latitude")
+  expect screen_after("", "H").contains("15 Jul 2027 · 40°N · start 15:00")
 }
 
 // The shadow of this wall reaches its first squares at 12:19, 12:56, 13:30 and 14:01.
@@ -89,6 +90,15 @@ test "a wide map scrolls to keep the dog and the tally in sight" {
   expect screen.contains("🐕")
     and not screen.contains("H⌂")
     and shows(screen, "70 steps 350 m, 11m 40s")
+}
+
+test "a tall map scrolls too" {
+  screen = screen_after(down.repeat(40), "H" + "\n.".repeat(40))
+  expect screen.contains("🐕") and not screen.contains("H⌂")
+}
+
+test "the heat layer shows the ground under a tree" {
+  expect screen_after("", "H#T").contains("♣♣") and not screen_after("v", "H#T").contains("♣♣")
 }
 
 test "a new start judges the same walk again" {
@@ -200,6 +210,7 @@ test "the arrows choose an hour, and go round the clock" {
 test "Enter puts the saved route on the map at the chosen hour" {
   expect screen_after("c" + up + up + "\r", alley_with_route)
     == screen_after("<<o", alley_with_route)
+  expect screen_after(".c" + up + "\r", alley_with_route) == screen_after(".<o", alley_with_route)
 }
 
 test "the saved route's load is for the hour on the screen" {

@@ -19,6 +19,11 @@ test "when no way is cooler, it takes the shortest" {
   expect advice.cool.moves() == moves_of("WWWWW")
 }
 
+test "it goes the long way round for even a little less heat" {
+  advice = advice_for(walk_of(world_of(["H###.", ",===,", ",,,,,"], equinox()), 20 * hour, "EEEE"))
+  expect advice.cool.moves() == moves_of("SSWWWWNN")
+}
+
 test "it avoids asphalt that's shaded but still hot" {
   world = world_of(["H###.", ",===,", ",,,,,"], equinox())
   advice = advice_for(walk_of(world, 18 * hour + 10 * minute, "EEEE"))
@@ -138,8 +143,8 @@ test "on any small block, the ways are those that plain searches find" (
 }
 
 test "all day and after a long wait, the ways are those that plain searches find" {
-  start = each(8..=36) * 30 * minute
-  check_against_plain_searches(astray("####99####", each(10, 900, 3600), start, each(0, 90)))
+  (between, start) = (each("####99####", "##,,9,,,,,"), each(8..=44) * 30 * minute)
+  check_against_plain_searches(astray(between, each(10, 900, 3600), start, each(0, 90)))
 }
 
 test "it turns back if that's cooler than any way that the search finds" {

@@ -1,0 +1,15 @@
+import ./daytime { hour }
+import ./helpers { equinox, walk_of, world_of }
+
+// At noon, a walk of this many steps on asphalt.
+fn on_asphalt(steps: Int) -> Walk {
+  walk_of(world_of(["H" + "#".repeat(steps)], equinox(), pace: 1), 12 * hour, "E".repeat(steps))
+}
+
+test "the verdict tells a small saving from none" {
+  shortest = on_asphalt(200)
+  expect verdict(Advice { goal: :home, cool: shortest, shortest })
+    == "No way was found that's cooler than the shortest."
+  expect verdict(Advice { goal: :home, cool: on_asphalt(199), shortest })
+    == "This way has a little less heat than the shortest."
+}
