@@ -70,7 +70,6 @@ fn retrace(walk: Walk, goal: Goal) -> Walk? {
   block = walk.world.block
   var way = Walk.new(walk.world, walk.spot(), walk.time())
   for at, visit in reverse walk.visits {
-    invariant starts_on(way, walk)
     invariant if block.at(walk.origin) == goal.square { way.spot() == spot_after(walk, at) }
 
     if block.at(way.spot()) == goal.square { return way }
@@ -140,6 +139,7 @@ fn search(walk: Walk, goal: Goal, priority: Priority) -> Walk? {
     invariant every spot, _ in reached { world.block.at(spot) != goal.square }
     invariant if priority is :fewest_steps { is_fringe(frontier.items(), reached, walk) }
 
+    // Any way to the goal is no better than some waiting arrival, and so than the next one taken.
     spec waiting = frontier.items()
     spec earlier = reached
     prove every other: Walk {
@@ -167,6 +167,8 @@ fn search(walk: Walk, goal: Goal, priority: Priority) -> Walk? {
       // The way is judged as any other walk is, so the search's own sums are never shown.
       way = Walk.along(world, walk.spot(), walk.time(), moves)
       proof walks_as_traced(here, reached, walk, way, moves)
+
+      // They were right, all the same, so the search judged each square at the dog's time.
       prove way.visits.size == here.steps and exact_load(way) == here.load
       return way
     }

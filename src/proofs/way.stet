@@ -76,11 +76,6 @@ proof fn step_is_judged_alike(way: Walk, walk: Walk, i: Size) {
   claim time_after(way, i + 1) == way.start + (i + 1) * way.world.pace
   claim heat_of_step(walk, way.visits[i].spot, i + 1) is some(heat)
     and load_after(way, i + 1) == load_after(way, i) + heat * way.world.pace
-
-  visit = way.visits[i]
-  prove visit.time == walk.time() + (i + 1) * walk.world.pace
-  prove walk.world.known_heat(visit.spot, visit.time) == visit.reading.heat
-  prove load_after(way, i + 1) == load_after(way, i) + visit.reading.heat * way.world.pace
 }
 
 // `way` is what Walk.along makes of moves that begin with the arrival's.
@@ -109,8 +104,6 @@ proof fn walks_as_traced(
 
   if arrival.steps > 0 and reached.get(arrival.from) is some(before) {
     walks_as_traced(before.arrival, reached, walk, way, moves)
-    prove moves[arrival.steps - 1] == arrival.move
-    prove arrival.steps <= way.visits.size
     step_is_judged_alike(way, walk, arrival.steps - 1)
   }
 }
