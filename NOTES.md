@@ -32,7 +32,7 @@
 - Changing the start, date or latitude judges the whole walk again. The start goes round the clock
   without changing the date, but a walk that passes midnight goes on into the next day.
 - Of several shortest ways, the coolest is the one shown.
-- Turning back is suggested if it beats the ways that are found, even where the walk doubled back on itself.
+- Turning back is suggested if it beats the ways that are found, even if the walk doubled back.
 - The dog drinks whenever it's at a water stop or at home. Each step onto a `W` counts as a stop.
 - A sketch has one saved route, which needn't end at home. Saving replaces it, and also writes the
   date, latitude and start. With no file, the route is kept until she quits.
