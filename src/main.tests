@@ -125,6 +125,21 @@ test "a saved route is there next time, and her edits in the meantime are kept" 
   })
 }
 
+test "a save doesn't undo the latitude that she has just typed into the file" with scenarios {
+  scenarios.run(main, autostart: false, () => {
+    write_file("block.txt", lane)
+    program = open("block.txt")
+    hers = lane.replace("34", "51.5")
+    write_file("block.txt", hers)
+    press(program, "{right}s", "the file's latitude has changed. Press r to read it first.")
+    expect read_file("block.txt") == hers
+
+    press(program, "rs", "Saved.")
+    expect read_file("block.txt") == hers + "route: E\n"
+    quit(program)
+  })
+}
+
 test "a save that fails says so, leaves the sketch alone and doesn't quit" with scenarios {
   scenarios.run(main, autostart: false, () => {
     write_file("block.txt", lane)
