@@ -279,6 +279,37 @@ test "whatever she does, the numbers on the screen are the model's" (script: Scr
   check_against_model(each("", "WNEE sh") + script.map(at => actions[at..at + 1]).join(""))
 }
 
+// What she might type into her file, well formed or not. None of it is in `lane`.
+const typed_lines: List<Str> = [
+  "date: 2027-08-02",
+  "date: tomorrow",
+  "latitude: 51.5",
+  "latitude: 51.5N",
+  "start: 7:00",
+  "start:",
+  "noon: 13:00",
+  "pace: 4",
+  "square: 8",
+  "TT,",
+  "; start: earlier?",
+]
+
+test "whatever she presses, a line that the program hasn't read stays as she typed it" (
+  script: Script,
+) {
+  typed = typed_lines[each(0..typed_lines.size)]
+  original = each(lane, "H..\n")
+  others = original.lines().filter(line => line.cut(':').0 != typed.cut(':').0)
+  keys = script.map(at => keys_for(actions.char_list()[at])).join("").replace("r", "")
+  with Fs, Disk, FileInfo, FileControl = FakeDisk.new() {
+    io.save(map_file, original)
+    var app = helpers.app_of(original), session = ui.Session.new((80, 24))
+    io.save(map_file, "{others.join("\n")}\n{typed}\n")
+    _ = rows_after("{keys} ss", edit session, edit app)
+    expect io.read_text(map_file).lines().has(typed)
+  }
+}
+
 test "in longer sittings, the numbers on the screen are the model's" {
   check_against_model(
     each(
@@ -288,6 +319,7 @@ test "in longer sittings, the numbers on the screen are the model's" {
       "W>]+s4r5r6rs<<[-rN456sr",
       "NEs2<s<r>}+4s4r",
       "456r]+<r",
+      "E4srsE5srsE6srs",
       "EEsh1rnwu2rp>1r\r",
       "WSsNwo]<n\x1bWhh h\r",
     )

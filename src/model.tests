@@ -140,6 +140,12 @@ fn Model.replace_walk(edit self, letters: Str) {
 
 fn Model.save(edit self) {
   if @letters.is_empty() { return }
+  if @on_disk.date != @file.date
+      or @on_disk.latitude != @file.latitude
+      or @on_disk.start != @file.start {
+    return
+  }
+
   @on_disk = File { ..@on_disk, date: @date, latitude: @latitude, start: @start, route: @letters }
   @file = File { ..@file, date: @date, latitude: @latitude, start: @start, route: @letters }
 }
