@@ -36,6 +36,8 @@
 - The dog drinks whenever it's at a water stop or at home. Each step onto a `W` counts as a stop.
 - A sketch has one saved route, which needn't end at home. Saving replaces it, and also writes the
   date, latitude and start. With no file, the route is kept until she quits.
+- A save is refused if the file's date, latitude or start has changed since it was last read. She
+  presses `r` to take in the change, and then saves.
 - A saved route that the map now blocks isn't used, and stays in the file until she saves another.
 - Reading the map again keeps the walk as far as it still fits. It keeps the date, latitude and start
   too, apart from any that she changed in the file.

@@ -20,7 +20,7 @@ pub type Screen = map | hours(Comparison) | help | confirm_quit
 
 pub type App {
   // What the file said when it was last read or written.
-  on_file: Choices,
+  pub readonly on_file: Choices,
   pub readonly walk: Walk,
   // The saved route, under the same sun and from the same start as the walk.
   pub readonly saved: Walk? = none,

@@ -13,7 +13,6 @@ import ./app { App }
 import ./daytime
 import ./sketch { Choices, Setting, Sketch }
 import ./view
-import ./walk { Walk }
 
 // Her file is never written in place, removed or renamed. `save` replaces it whole, and --new only
 // writes where there's no file.
@@ -74,19 +73,26 @@ fn today() -> Date {
   local.to_local(Clock.now()).date
 }
 
-// The file is read again here, so that whatever she has changed in her editor is kept.
-fn save(path: Path, walk: Walk) {
+// The file is read again here, so that whatever she has changed in her editor is kept. If
+// that's a setting which the save would write over, nothing is saved.
+fn save(path: Path, app: App) {
   io.update(path, wait: 2s, contents => {
     bytes = contents else fail io.error(path, :missing)
     text = bytes.utf8() else fail io.error(path, :not_utf8)
-    sketch.with_walk(text, walk).into_bytes()
-  })
+    if sketch.changed_choice(text, app.on_file) is some(setting) {
+      fail Failure { message: "the file's {setting.name} has changed. Press r to read it first." }
+    }
+
+    sketch.with_walk(text, app.walk).into_bytes()
+  }) catch io.Error(e) {
+    fail Failure { message: "{e.unquoted()}" }
+  }
 }
 
 fn serve(edit app: App, request: view.Request, map: Path?) {
   match (request, map) {
     (:save, some(path)) => {
-      save(path, app.walk) catch e { return app.notice.add("Couldn't save: {e.unquoted()}") }
+      save(path, app) catch e { return app.notice.add("Couldn't save: {e.message}") }
       app.mark_saved()
       app.notice = "Saved. Press c to compare this route at other hours."
     }

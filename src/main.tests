@@ -160,10 +160,16 @@ test "two copies that save at once leave the sketch with one whole walk" with sc
     (first, second) = (open("block.txt"), open("block.txt"))
     first.type_text("{right}s")
     second.type_text(" >s")
-    press(first, "", "Saved.")
     press(second, "", "Saved.")
-    saved = read_file("block.txt")
-    expect saved == lane + "route: E\n" or saved == lane.replace("15:00", "16:00") + "route: P\n"
+
+    // If the first copy's turn came last, it found a start that it hadn't read.
+    expect becomes_true(1s, () => {
+      screen(first).contains("Saved.") or screen(first).contains("the file's start has changed")
+    })
+
+    expect read_file("block.txt") == lane.replace("15:00", "16:00") + "route: P\n"
+    press(first, "rs", "Saved.")
+    expect read_file("block.txt") == lane.replace("15:00", "16:00") + "route: E\n"
     quit(first)
     quit(second)
   })
