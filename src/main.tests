@@ -83,6 +83,16 @@ test "with no file, a route is kept until she quits" with scenarios {
   })
 }
 
+test "with no file, quitting doesn't offer to save the walk" with scenarios {
+  scenarios.run(main, autostart: false, () => {
+    program = open("")
+    press(program, " q", "This walk isn't saved")
+    expect not screen(program).contains("save and quit")
+    press(program, "s", "space pause")
+    expect program.wait_for_exit(1s) is none
+  })
+}
+
 test "Ctrl-C isn't a success" with scenarios {
   scenarios.run(main, autostart: false, () => {
     program = open("")
