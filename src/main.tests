@@ -164,6 +164,27 @@ test "a save that fails says so, leaves the sketch alone and doesn't quit" with 
   })
 }
 
+type Storage = usual | no_file | full_disk | start_edited
+
+test "asked about an unsaved walk, she only leaves with it in her file, or by q" with scenarios {
+  (storage, answer) = (each(Storage.all), each("s", "S", "y", "n", "\r", " ", "o"))
+  scenarios.run(main, autostart: false, () => {
+    write_file("block.txt", lane)
+    program = open(if storage is :no_file { "" } else { "block.txt" })
+    match storage {
+      :usual | :no_file => {}
+      :full_disk => set_disk_fault(:full)
+      :start_edited => write_file("block.txt", lane.replace("15:00", "9:00"))
+    }
+
+    press(program, "  q", "q quit anyway")
+    program.type_text(answer)
+    has_left = program.wait_for_exit(1s) is not none
+    expect has_left == (read_file("block.txt")?.contains("route: PP\n") == true)
+    if storage is :usual { expect has_left == (answer == "s") }
+  })
+}
+
 test "two copies that save at once leave the sketch with one whole walk" with scenarios {
   scenarios.run(main, autostart: false, () => {
     write_file("block.txt", lane)
