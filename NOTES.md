@@ -42,6 +42,6 @@
 - Reading the map again keeps the walk as far as it still fits. It keeps the date, latitude and start
   too, apart from any that she changed in the file.
 - `u` straight after `n` or `o` brings back the walk that was replaced.
-- `q` asks first if the walk isn't saved. Ctrl-C doesn't.
+- `q` asks first if the walk isn't saved, and offers to save it if there's a file. Ctrl-C doesn't ask.
 - Blank lines in a sketch are skipped, and a short row ends in undrawn land.
 - A square is 1 to 1,000 m, and a pace is 1 to 3,600 s. A latitude is kept to two places.

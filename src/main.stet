@@ -115,7 +115,11 @@ fn run_on_screen(edit app: App, path: Path?) -> ui.Ending {
       edit app,
       ui.Options { uses_mouse: false, uses_alt: false },
       (edit draft, edit provider) => with ui.View = edit provider {
-        view.show(edit draft, (edit current, request) => serve(edit current, request, path))
+        view.show(
+          edit draft,
+          has_file: path is not none,
+          (edit current, request) => serve(edit current, request, path),
+        )
       },
     )
   })

@@ -173,7 +173,7 @@ test "asked about an unsaved walk, she only leaves with it in her file, or by q"
     program = open(if storage is :no_file { "" } else { "block.txt" })
     match storage {
       :usual | :no_file => {}
-      :full_disk => set_disk_fault(:full)
+      :full_disk => set_disk_fault(:full, optional: answer != "s")
       :start_edited => write_file("block.txt", lane.replace("15:00", "9:00"))
     }
 
@@ -279,7 +279,11 @@ const map_file: Path = "block.txt"
 fn rows_after(keys: Str, edit session: ui.Session, edit app: App) -> List<Text> {
   session.send_keys(keys, uses_alt: false)
   frame = session.render((edit provider) => with ui.View = edit provider {
-    view.show(edit app, (edit current, request) => serve(edit current, request, map_file))
+    view.show(
+      edit app,
+      has_file: true,
+      (edit current, request) => serve(edit current, request, map_file),
+    )
   })
 
   expect frame.text().contains(caution) and reassurances(frame.text()) == []

@@ -12,25 +12,31 @@ import ./wording
 
 const caution = "Estimates only rank routes. Any pavement can burn paws, so feel it first."
 
-table key_summary(screen: Screen) -> Str {
-  :map          => " ←↑↓→ walk  space pause  < > hour  h way home  c compare  v heat  ? keys  q quit"
-  :hours(_)     => " ←↑↓→ choose an hour  enter see it on the map  esc back"
-  :help         => " any key goes back"
-  :confirm_quit => " s save and quit  q quit anyway  esc keep walking"
+table key_summary(screen: Screen, has_file: Bool) -> Str {
+  :map          | _     => " ←↑↓→ walk  space pause  < > hour  h way home  c compare  v heat  ? keys  q quit"
+  :hours(_)     | _     => " ←↑↓→ choose an hour  enter see it on the map  esc back"
+  :help         | _     => " any key goes back"
+  :confirm_quit | true  => " s save and quit  q quit anyway  esc keep walking"
+  :confirm_quit | false => " q quit anyway  esc keep walking"
 }
 
 // What the view asks main to do with the sketch's file.
 pub type Request = save | reload
 
 // This runs again after every key or timer, so it changes the state only inside a handler.
-pub fn show(edit app: App, serve: fn(edit App, Request)) {
+pub fn show(edit app: App, has_file: Bool, serve: fn(edit App, Request)) {
   // Every screen has the caution.
   claim ui.text(content: caution) called
 
   ui.on_event(event => {
     :key(key, :plain) = event else return false
     app.notice.clear()
-    if app.is_time_lapse { app.is_time_lapse = false } else { press(edit app, key, serve) }
+    if app.is_time_lapse {
+      app.is_time_lapse = false
+    } else {
+      press(edit app, key, has_file, serve)
+    }
+
     true
   })
 
@@ -44,19 +50,22 @@ pub fn show(edit app: App, serve: fn(edit App, Request)) {
   })
 
   ui.label(" {status(app)}", style: Style { bold: true })
-  ui.label(key_summary(app.screen), style: Style { dim: true })
+  ui.label(key_summary(app.screen, has_file), style: Style { dim: true })
   ui.column(padding: (1, 0), () => ui.text(caution, style: Style { color: :yellow }))
 }
 
-fn press(edit app: App, key: Key, serve: fn(edit App, Request)) {
+fn press(edit app: App, key: Key, has_file: Bool, serve: fn(edit App, Request)) {
   match app.screen {
     :map => press_on_map(edit app, key, serve)
     :hours(_) => press_on_hours(edit app, key)
     :help => app.screen = :map
     :confirm_quit => {
       app.screen = :map
-      if key is :char('s') { serve(edit app, :save) }
-      if key is :char('q') or (key is :char('s') and not app.has_unsaved_walk()) { ui.quit() }
+      if key is :char('q') { ui.quit() }
+      if key is :char('s') and has_file {
+        serve(edit app, :save)
+        if not app.has_unsaved_walk() { ui.quit() }
+      }
     }
   }
 }
