@@ -40,6 +40,10 @@ test "a mistake is reported with its line" {
   expect problem("H\ndate: 2027-02-30") == "line 2: date has to be a date such as 2027-07-15"
 }
 
+test "a setting without its colon isn't drawn as a row of towers" {
+  expect problem("H###\npace 5") == "line 2: pace needs a colon after it"
+}
+
 test "a value that's out of range is refused" {
   line = each(
     "latitude: 90.01",
