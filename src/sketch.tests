@@ -44,6 +44,28 @@ test "a setting without its colon isn't drawn as a row of towers" {
   expect problem("H###\npace 5") == "line 2: pace needs a colon after it"
 }
 
+table good_value(setting: Setting) -> Str {
+  :date           => "2027-11-15"
+  :latitude       => "51.5"
+  :start or :noon => "9:15"
+  :square         => "3"
+  :pace           => "4"
+  :route          => "E"
+}
+
+type Separator = List<Mark> where it.size <= 3
+type Mark = Int where 0 <= it < separators.size
+
+const separators = " :=;.,_\t"
+
+test "however a setting is punctuated, it's never part of the map" (between: Separator) {
+  (setting, indent) = (each(Setting.all), each("", "  "))
+  separator = between.map(at => separators[at..at + 1]).join("")
+  text = "H.\n{indent}{setting.name}{separator}{good_value(setting)}"
+  if problem(text).starts_with("line 2: ") { return }
+  expect Sketch.parse(text).block.rows == 1
+}
+
 test "a value that's out of range is refused" {
   line = each(
     "latitude: 90.01",
