@@ -44,4 +44,5 @@
 - `u` straight after `n` or `o` brings back the walk that was replaced.
 - `q` asks first if the walk isn't saved, and offers to save it if there's a file. Ctrl-C doesn't ask.
 - Blank lines in a sketch are skipped, and a short row ends in undrawn land.
+- A row of the map can't begin with a setting's name. That's reported as a missing colon.
 - A square is 1 to 1,000 m, and a pace is 1 to 3,600 s. A latitude is kept to two places.

@@ -91,6 +91,12 @@ pub fn Sketch.parse(text: Str) -> Sketch {
     match classify(line) {
       :ignored => {}
       :row(row) => {
+        // Letters are buildings, so "pace 5" would pass for a row of towers.
+        if Setting.all.first_where(setting => row.trim_start().starts_with(setting.name))
+            is some(meant) {
+          fail error_at(index + 1, "{meant.name} needs a colon after it")
+        }
+
         rows.push(row)
         row_lines.push(index + 1)
       }
