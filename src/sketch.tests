@@ -31,6 +31,11 @@ test "a bare map is enough, even as Notepad saves it" {
   expect sketch.block.columns == 2 and sketch.block.rows == 2
 }
 
+test "a comment can follow a row of the map" {
+  expect problem("H.. ; my house") == "none"
+  expect problem("H.. ; note: the gate sticks") == "none"
+}
+
 test "a mistake is reported with its line" {
   expect problem("") == "the map has no H for home"
   expect problem("; two\nH\n\n.H") == "line 4: the map has a second H"
