@@ -36,6 +36,14 @@ test "a comment can follow a row of the map" {
   expect problem("H.. ; note: the gate sticks") == "none"
 }
 
+test "a comment after any line changes nothing, and outlasts a save" (words: Text) {
+  comment = each(";", " ; ", "; route: ") + words.replace("\n", "").replace("\r", "")
+  commented = sample.lines().map(line => "{line}{comment}\n").join("")
+  expect Sketch.parse(commented) == Sketch.parse(sample)
+  expect with_walk(commented, short_walk())
+    == with_walk(sample, short_walk()).lines().map(line => "{line}{comment}\n").join("")
+}
+
 test "a mistake is reported with its line" {
   expect problem("") == "the map has no H for home"
   expect problem("; two\nH\n\n.H") == "line 4: the map has a second H"
