@@ -1,5 +1,5 @@
-// The owner's file. A line is a comment if it begins with a semicolon, a setting if it has a colon,
-// and otherwise a row of the map.
+// The owner's file. A semicolon begins a comment. What comes before that on a line is a setting if
+// it has a colon, and otherwise a row of the map.
 import time { Date }
 import ./block { Block, SquareMeters }
 import ./daytime { TimeOfDay, hour }
@@ -33,10 +33,10 @@ pub table Setting | expected: Str {
 type Line = ignored | setting(Str, Str) | row(Str)
 
 fn classify(line: Str) -> Line {
-  text = line.trim_prefix("\u{feff}").trim_end()
-  if text.is_empty() or text.trim_start().starts_with(";") { return :ignored }
-  (name, some(rest)) = text.cut(':') else return :row(text)
-  :setting(name.trim(), rest.cut(';').0.trim())
+  text = line.trim_prefix("\u{feff}").cut(';').0.trim_end()
+  if text.is_empty() { return :ignored }
+  (name, some(value)) = text.cut(':') else return :row(text)
+  :setting(name.trim(), value.trim())
 }
 
 // A latitude that's copied from an online map has more places than a shadow can show.
