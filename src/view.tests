@@ -150,6 +150,13 @@ test "each arrow points to the way's next square" {
   for row in ["🐕→ ↓", "╪╪╪╪↓", "W≈╪╪↓", "↑ ← ←"] { expect screen.contains(row) }
 }
 
+test "three steps from home, she isn't sent back through all of her wandering" {
+  wandering =
+    "NWWWEEWEWEWWEWWEWWEEEEWWEEWEW".replace("N", up).replace("E", right).replace("W", left)
+  screen = screen_after(wandering + "h", sketch.sample.replace("15:30", "21:10"))
+  expect shows(screen, "suggested 3 steps") and shows(screen, "shortest 3 steps")
+}
+
 test "the saving is a share of the shortest way's load" {
   screen = screen_after(right.repeat(5) + "h", lane_and_trees)
   expect shows(screen, "suggested 9 steps 29") and shows(screen, "shortest 5 steps 74")
