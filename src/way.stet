@@ -21,11 +21,19 @@ spec fn leads_on(way: Walk, walk: Walk, goal: Goal) -> Bool {
     and walk.world.block.at(way.spot()) == goal.square
 }
 
-// Both ways lead on from the walk to the goal, and the suggested one is no hotter.
+// It's never on the same square twice, so one arrow on each square shows all of it.
+spec fn never_doubles_back(way: Walk) -> Bool {
+  every i, visit in way.visits {
+    visit.spot != way.origin and every j in 0..i { way.visits[j].spot != visit.spot }
+  }
+}
+
+// Both ways lead on from the walk to the goal. The suggested one is no hotter, and can be drawn.
 pub spec fn suits(advice: Advice, walk: Walk) -> Bool {
   leads_on(advice.cool, walk, advice.goal)
     and leads_on(advice.shortest, walk, advice.goal)
     and exact_load(advice.cool) <= exact_load(advice.shortest)
+    and never_doubles_back(advice.cool)
 }
 
 // It has fewer moves than the other, or as many and no more heat.
