@@ -13,8 +13,8 @@
 1. Each square is judged at the time my dog would reach it, counting every pause before it.
 2. My sunny and shaded steps add up exactly to the length of my route.
 3. Pavement that the sun has just left still counts as hot.
-4. A suggested way home starts where I stand, can be walked, ends at home, and is never hotter than
-   the shortest way that it's shown beside.
+4. A suggested way home starts where I stand, can be walked, never doubles back, ends at home, and
+   is never hotter than the shortest way that it's shown beside.
 5. A cooler hour always ranks ahead of a hotter one.
 6. I'm never told that pavement is safe.
 7. Saving a route never damages my sketch.
@@ -32,7 +32,7 @@
 - Changing the start, date or latitude judges the whole walk again. The start goes round the clock
   without changing the date, but a walk that passes midnight goes on into the next day.
 - Of several shortest ways, the coolest is the one shown.
-- Turning back is suggested if it beats the ways that are found, even if the walk doubled back.
+- Turning back, without the walk's pauses and loops, is suggested if it beats the ways that are found.
 - The dog drinks whenever it's at a water stop or at home. Each step onto a `W` counts as a stop.
 - A sketch has one saved route, which needn't end at home. Saving replaces it, and also writes the
   date, latitude and start. With no file, the route is kept until she quits.

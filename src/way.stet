@@ -70,18 +70,31 @@ table opposite(move: Move) -> Move {
   :pause => :pause
 }
 
-// The way that the dog came, as far back as the goal, without its pauses.
+// The way that the dog came, as far back as the goal, without its pauses or its loops.
 fn retrace(walk: Walk, goal: Goal) -> Walk? {
-  claim if result is some(way) { leads_on(way, walk, goal) }
+  claim if result is some(way) { leads_on(way, walk, goal) and never_doubles_back(way) }
   claim if walk.world.block.at(walk.origin) == goal.square { result is not none }
 
   block = walk.world.block
   var way = Walk.new(walk.world, walk.spot(), walk.time())
   for at, visit in reverse walk.visits {
     invariant if block.at(walk.origin) == goal.square { way.spot() == spot_after(walk, at) }
+    invariant never_doubles_back(way)
 
     if block.at(way.spot()) == goal.square { return way }
-    if visit.move is not :pause { _ = way.go(opposite(visit.move)) }
+
+    // Coming back to a square, as a pause does too, drops the moves made since it was first there.
+    back = opposite(visit.move)
+    spot = back.from(way.spot())
+    if spot == way.origin or way.visits.any(earlier => earlier.spot == spot) {
+      while way.spot() != spot {
+        invariant never_doubles_back(way)
+
+        way.undo()
+      }
+    } else {
+      _ = way.go(back)
+    }
   }
 
   if block.at(way.spot()) == goal.square { way } else { none }
@@ -117,7 +130,7 @@ const directions: [Move; 4] = [:north, :east, :south, :west]
 // Only the best arrival at each square is kept. That can miss a way which gains by getting there
 // later, but a search that allowed those would have her pace up and down while the street cools.
 fn search(walk: Walk, goal: Goal, priority: Priority) -> Walk? {
-  claim if result is some(way) { leads_on(way, walk, goal) }
+  claim if result is some(way) { leads_on(way, walk, goal) and never_doubles_back(way) }
   claim every other: Walk {
     if priority is :fewest_steps and leads_on(other, walk, goal) {
       result is some(way) and is_as_short(way, other)
@@ -178,6 +191,7 @@ fn search(walk: Walk, goal: Goal, priority: Priority) -> Walk? {
 
       // They were right, all the same, so the search judged each square at the dog's time.
       prove way.visits.size == here.steps and exact_load(way) == here.load
+      proof visits_each_once(way, reached)
       return way
     }
 

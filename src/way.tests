@@ -76,18 +76,28 @@ test "against every way home, the shortest is exact and the cool one is within 2
   expect load_of(advice.cool) * 100 <= (found.map(each_way => each_way.1).min() else 0) * 102
 }
 
+// Leaves each square by the side that the dog first came in at, since it was last at home.
+fn turning_back(out: Walk) -> Walk {
+  home = out.world.block.home
+  outing = out.visits[(out.visits.find_last_where(visit => visit.spot == home) else 0)..]
+  var back = onward(out)
+  while back.spot() != home {
+    first = outing.first_where(visit => visit.spot == back.spot()) else panic("it has been there")
+    _ = back.go(opposite(first.move))
+  }
+
+  back
+}
+
 test "there's always a way home, and it's no hotter than turning back" (
   moves: List<Move>,
   start: TimeOfDay,
 ) {
   out = wander(corner(), start, moves)
-  var back = Walk.new(out.world, out.spot(), out.time())
-  for visit in reverse out.visits {
-    if visit.move is not :pause { _ = back.go(opposite(visit.move)) }
-  }
-
   advice = advice_for(out)
-  expect advice.cool.spot() == out.world.block.home and load_of(advice.cool) <= load_of(back)
+  expect advice.cool.spot() == out.world.block.home
+  expect load_of(advice.cool) <= load_of(turning_back(out))
+  expect retrace(out, :home)?.moves() == turning_back(out).moves()
 }
 
 table Ground | symbol: Str {
@@ -149,6 +159,12 @@ test "all day and after a long wait, the ways are those that plain searches find
 
 test "it turns back if that's cooler than any way that the search finds" {
   // At an hour a step, the ground by the door cools while the dog retraces its steps.
+  out = walk_of(world_of(["H#,#", "##,,", "#9#,"], equinox(), pace: 3600), 8 * hour, "EEESSW")
+  expect advice_for(out).cool.moves() == moves_of("ENNWWW")
+  expect search(out, :home, :least_heat)?.moves() != moves_of("ENNWWW")
+}
+
+test "it doesn't pace up and down while the ground cools" {
   out = walk_of(world_of(["H##T", ",#9#"], equinox(), pace: 3600), 16 * hour, "SEW")
-  expect advice_for(out).cool.moves() == moves_of("EWN")
+  expect advice_for(out).cool.moves() == moves_of("N")
 }

@@ -78,6 +78,24 @@ proof fn step_is_judged_alike(way: Walk, walk: Walk, i: Size) {
     and load_after(way, i + 1) == load_after(way, i) + heat * way.world.pace
 }
 
+spec fn was_reached_in(steps: Int, spot: Spot, reached: Map<Spot, Entry>) -> Bool {
+  reached.get(spot) is some(entry) and entry.arrival.steps == steps
+}
+
+// A square is only reached in one number of steps, so no two of the way's squares are the same.
+proof fn visits_each_once(way: Walk, reached: Map<Spot, Entry>) {
+  require every count in 0..=way.visits.size {
+    was_reached_in(count, spot_after(way, count), reached)
+  }
+
+  claim never_doubles_back(way)
+
+  prove was_reached_in(0, way.origin, reached)
+  prove every i, visit in way.visits { was_reached_in(i + 1, visit.spot, reached) } by {
+    prove was_reached_in(i + 1, spot_after(way, i + 1), reached)
+  }
+}
+
 // `way` is what Walk.along makes of moves that begin with the arrival's.
 proof fn walks_as_traced(
   arrival: Arrival,
@@ -100,6 +118,8 @@ proof fn walks_as_traced(
   claim spot_after(way, arrival.steps) == arrival.spot
   claim time_after(way, arrival.steps) == way.start + arrival.steps * way.world.pace
   claim load_after(way, arrival.steps) == arrival.load
+  claim every count in 0..arrival.steps { was_reached_in(count, spot_after(way, count), reached) }
+
   decreases arrival.steps
 
   if arrival.steps > 0 and reached.get(arrival.from) is some(before) {
