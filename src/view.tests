@@ -40,6 +40,10 @@ test "it says so if it has to assume a latitude" {
   expect screen_after("", "H").contains("15 Jul 2027 · 40°N · start 15:00")
 }
 
+test "it still says so if the saved route is blocked too" {
+  expect screen_after("", "H\nroute: N").contains("The map gives no latitude")
+}
+
 // The shadow of this wall reaches its first squares at 12:19, 12:56, 13:30 and 14:01.
 const alley = "date: 2027-03-20\nlatitude: 0\nstart: 14:00\na#####H"
 
