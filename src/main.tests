@@ -290,6 +290,43 @@ fn rows_after(keys: Str, edit session: ui.Session, edit app: App) -> List<Text> 
   frame.text().lines().map(line => " {line.words().list().join(" ")} ")
 }
 
+fn says(rows: [Text], news: Str) -> Bool { rows.map(row => row.trim()).join(" ").contains(news) }
+
+test "each piece of news reaches the screen, whatever else there is to tell" {
+  (has_latitude, blocks_route) = (each(true, false), each(true, false))
+  (blocks_walk, has_water) = (each(true, false), each(true, false))
+  edited = """
+    {if has_latitude { "latitude: 34" } else { "" }}
+    H{if blocks_route { "3" } else { "." }}
+    {if blocks_walk { "3" } else { "." }}.
+    .{if has_water { "W" } else { "." }}
+    route: E
+    """
+  with Fs, Disk, FileInfo, FileControl = FakeDisk.new() {
+    var opened = helpers.app_of(edited), session = ui.Session.new((80, 24))
+    at_start = rows_after("", edit session, edit opened)
+    expect says(at_start, "so this is 40°N.") == not has_latitude
+    expect says(at_start, "The saved route is blocked at move 1") == blocks_route
+
+    var app = helpers.app_of("latitude: 34\nH.\n..\n.W\nroute: E")
+    io.save(map_file, edited)
+    after_r = rows_after("\x1b[Bwr", edit session, edit app)
+    expect says(after_r, "blocks your walk at move 1, so it stops there.") == blocks_walk
+    expect says(after_r, "blocked at move 1 on this map, so it's left out.") == blocks_route
+    expect says(after_r, "There's no way to water from here.")
+      == (not has_water or (blocks_walk and blocks_route))
+  }
+}
+
+test "a long file name doesn't push the reason for a failure off the screen" {
+  name = "block".repeat(each(1..=20))
+  with Fs, Disk, FileInfo, FileControl = FakeDisk.new() {
+    var app = helpers.app_of(lane), session = ui.Session.new((80, 24))
+    serve(edit app, each(:save, :reload), "./{name}.txt")
+    expect says(rows_after("", edit session, edit app), "no such file or folder")
+  }
+}
+
 // Compares the map's screen and her file after each action, and the screen of hours at the end.
 fn check_against_model(script: Str) {
   with Fs, Disk, FileInfo, FileControl = FakeDisk.new() {
