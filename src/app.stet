@@ -31,8 +31,8 @@ pub type App {
   // While this is shown, it keeps up with the walk.
   pub readonly advice: Advice? = none,
   pub is_time_lapse: Bool = false,
-  // A line about what has just happened.
-  pub notice: Text = "",
+  // All that has happened since the last key.
+  pub readonly notice: Text = "",
 }
   // A suggestion is for this map and this sun, and starts where and when the dog stands.
   claim if @advice is some(advice) { way.suits(advice, @walk) }
@@ -62,15 +62,16 @@ pub fn App.new(sketch: Sketch, chosen: Choices, today: Date) -> App {
 
   world = World { block: sketch.block, almanac, pace: sketch.pace }
   start = chosen.start else sketch.choices.start else usual_start
-  var app = App {
-    on_file: sketch.choices,
-    walk: Walk.new(world, sketch.block.home, start),
-    notice: if latitude is none { "The map gives no latitude, so this is 40°N." } else { "" },
-  }
-
+  var app = App { on_file: sketch.choices, walk: Walk.new(world, sketch.block.home, start) }
+  if latitude is none { app.tell("The map gives no latitude, so this is 40°N.") }
   app.adopt_route(sketch.route)
   app
 }
+
+// One key can bring several pieces of news, and none may hide another.
+pub fn App.tell(edit self, news: Str) { @notice = "{@notice} {news}".trim() }
+
+pub fn App.clear_notice(edit self) { @notice.clear() }
 
 // Other moves, from the walk's start and under its sun.
 fn App.walk_along(self, moves: [Move]) -> Walk {
@@ -82,8 +83,9 @@ fn App.adopt_route(edit self, moves: [Move]) {
   route = @walk_along(moves)
   @saved = none
   if route.visits.size < moves.size {
-    @notice =
+    @tell(
       "The saved route is blocked at move {route.visits.size + 1} on this map, so it's left out."
+    )
   } else if not moves.is_empty() {
     @saved = route
   }
@@ -113,11 +115,11 @@ fn App.change_moves(edit self, take walk: Walk) {
 pub fn App.go(edit self, move: Move) {
   var walk = @walk
   if walk.go(move) { return @change_moves(walk) }
-  @notice = match walk.world.block.at(move.from(walk.spot())) {
+  @tell(match walk.world.block.at(move.from(walk.spot())) {
     :building(_) => "There's a building in the way."
     :fence => "There's a fence in the way."
     else => "Your sketch ends there."
-  }
+  })
 }
 
 pub fn App.pause(edit self, minutes: Int) {
@@ -144,7 +146,7 @@ pub fn App.start_over(edit self) { @replace_moves([]) }
 const no_saved_route = "There's no saved route yet. Walk one, and press s."
 
 pub fn App.open_saved(edit self) {
-  if @saved is some(route) { @replace_moves(route.moves()) } else { @notice = no_saved_route }
+  if @saved is some(route) { @replace_moves(route.moves()) } else { @tell(no_saved_route) }
 }
 
 // Takes the same moves again under another sun.
@@ -159,7 +161,7 @@ pub fn App.shift_start(edit self, seconds: Int) {
 
 pub fn App.shift_date(edit self, months: Int = 0, days: Int = 0) {
   date = @walk.world.almanac.date.plus_months(months)?.plus_days(days) else {
-    @notice = "The calendar ends there."
+    @tell("The calendar ends there.")
     return
   }
 
@@ -175,11 +177,11 @@ pub fn App.shift_latitude(edit self, degrees: Degrees) {
 fn App.advise(edit self, goal: Goal) {
   @advice = none
   advice = way.advise(@walk, goal) else {
-    @notice = "There's no way {goal.phrase} from here."
+    @tell("There's no way {goal.phrase} from here.")
     return
   }
 
-  if advice.cool.visits.is_empty() { @notice = goal.arrival } else { @advice = advice }
+  if advice.cool.visits.is_empty() { @tell(goal.arrival) } else { @advice = advice }
 }
 
 pub fn App.toggle_advice(edit self, goal: Goal) {
@@ -225,13 +227,15 @@ pub fn App.reload(edit self, sketch: Sketch) {
 
   moves = @walk.moves()
   fresh = App.new(sketch, chosen, @walk.world.almanac.date)
-  (@on_file, @replaced, @notice) = (fresh.on_file, none, fresh.notice)
-  @set_walk(fresh.walk_along(moves), fresh.saved)
-  if @walk.visits.size < moves.size {
-    @notice = "The new map blocks your walk at move {@walk.visits.size + 1}, so it stops there."
-  } else if @notice.is_empty() {
-    @notice = "The map has been read again."
+  walk = fresh.walk_along(moves)
+  if walk.visits.size < moves.size {
+    @tell("The new map blocks your walk at move {walk.visits.size + 1}, so it stops there.")
   }
+
+  @tell(fresh.notice)
+  (@on_file, @replaced) = (fresh.on_file, none)
+  @set_walk(walk, fresh.saved)
+  if @notice.is_empty() { @tell("The map has been read again.") }
 }
 
 pub fn App.compare_hours(edit self) {
@@ -242,7 +246,7 @@ pub fn App.compare_hours(edit self) {
   if @saved is some(route) {
     @screen = :hours(Comparison { outings: hours.compare(route), selected: route.start / hour })
   } else {
-    @notice = no_saved_route
+    @tell(no_saved_route)
   }
 }
 

@@ -19,5 +19,5 @@ test "she's told that the new map cuts her walk short, even if that leaves her a
   var app = advised()
   app.reload(Sketch.parse("latitude: 34\nH3#.\nTTTT"))
   expect app.advice is none
-  expect app.notice == "The new map blocks your walk at move 1, so it stops there."
+  expect app.notice == "The new map blocks your walk at move 1, so it stops there. You're home."
 }

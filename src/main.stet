@@ -92,19 +92,19 @@ fn save(path: Path, app: App) {
 fn serve(edit app: App, request: view.Request, map: Path?) {
   match (request, map) {
     (:save, some(path)) => {
-      save(path, app) catch e { return app.notice.add("Couldn't save: {e.message}") }
+      save(path, app) catch e { return app.tell("Couldn't save: {e.message}") }
       app.mark_saved()
-      app.notice = "Saved. Press c to compare this route at other hours."
+      app.tell("Saved. Press c to compare this route at other hours.")
     }
     (:save, none) => {
       app.mark_saved()
-      app.notice = "Kept until you quit. To keep routes for good, start with --new MAP."
+      app.tell("Kept until you quit. To keep routes for good, start with --new MAP.")
     }
     (:reload, some(path)) => {
-      edited = load(path) catch e { return app.notice.add("Couldn't read it: {e.message}") }
+      edited = load(path) catch e { return app.tell("Couldn't read it: {e.message}") }
       app.reload(edited)
     }
-    (:reload, none) => app.notice = "This is the sample. To change it, start with --new MAP."
+    (:reload, none) => app.tell("This is the sample. To change it, start with --new MAP.")
   }
 }
 

@@ -245,7 +245,7 @@ test "a save leaves alone a file that has gone, or that it can't read" {
 
     in_latin_1 = concat([lane, "; caf", [0xe9]])
     io.save(map_file, in_latin_1)
-    app.notice.clear()
+    app.clear_notice()
     serve(edit app, :save, map_file)
     expect app.notice.starts_with("Couldn't save") and io.read(map_file) == in_latin_1
     expect app.has_unsaved_walk()

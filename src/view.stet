@@ -30,7 +30,7 @@ pub fn show(edit app: App, has_file: Bool, serve: fn(edit App, Request)) {
 
   ui.on_event(event => {
     :key(key, :plain) = event else return false
-    app.notice.clear()
+    app.clear_notice()
     if app.is_time_lapse {
       app.is_time_lapse = false
     } else {
@@ -49,7 +49,7 @@ pub fn show(edit app: App, has_file: Bool, serve: fn(edit App, Request)) {
     :help => help_view.show()
   })
 
-  ui.label(" {status(app)}", style: Style { bold: true })
+  ui.column(padding: (1, 0), () => ui.text(status(app), style: Style { bold: true }))
   ui.label(key_summary(app.screen, has_file), style: Style { dim: true })
   ui.column(padding: (1, 0), () => ui.text(caution, style: Style { color: :yellow }))
 }
@@ -111,7 +111,7 @@ fn press_on_map(edit app: App, key: Key, serve: fn(edit App, Request)) {
     :char('r') => serve(edit app, :reload)
     :char('?') => app.screen = :help
     :char('v') => app.switch_layer()
-    :char('s') if app.walk.visits.is_empty() => app.notice = "Walk a route first, and then save it."
+    :char('s') if app.walk.visits.is_empty() => app.tell("Walk a route first, and then save it.")
     :char('s') => serve(edit app, :save)
     :char('q') if app.has_unsaved_walk() => app.screen = :confirm_quit
     :char('q') => ui.quit()
