@@ -233,7 +233,7 @@ test "there's nothing to compare or open without a saved route that fits the map
   expect shows(screen_after(each("c", "o"), alley), "There's no saved route yet.")
   blocked = alley + "\nroute: WWN"
   expect shows(screen_after("", blocked), "The saved route is blocked at move 3")
-  expect shows(screen_after("c", blocked), "There's no saved route yet.")
+  expect shows(screen_after(each("c", "o"), blocked), "The saved route is blocked at move 3")
 }
 
 test "u brings back a walk that n or o replaced" {
