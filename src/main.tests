@@ -345,7 +345,7 @@ fn check_against_model(script: Str) {
     }
 
     hours = rows_after("c", edit session, edit app).join("")
-    cells = model.hour_cells() else ["There's no saved route yet."]
+    cells = model.hour_cells() else [model.why_no_hours()]
     expect cells.filter(text => not hours.contains(" {text} ")) == []
   }
 }
@@ -398,6 +398,7 @@ test "in longer sittings, the numbers on the screen are the model's" {
       "NEs2<s<r>}+4s4r",
       "456r]+<r",
       "E4srsE5srsE6srs",
+      "EEs1r",
       "EEsh1rnwu2rp>1r\r",
       "WSsNwo]<n\x1bWhh h\r",
     )

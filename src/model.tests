@@ -297,6 +297,12 @@ pub fn Model.map_rows(self) -> List<Text> {
 
 pub fn Model.shows_a_way(self) -> Bool { @goal is not none }
 
+// What she's told when there's no route to compare.
+pub fn Model.why_no_hours(self) -> Text {
+  if @file.route.is_empty() { return "There's no saved route yet." }
+  "The saved route is blocked at move {@fitting(@file.route).size + 1}"
+}
+
 // What the screen of hours says, apart from its bars, or none if there's no route to compare.
 pub fn Model.hour_cells(self) -> List<Text>? {
   route = try @saved()
