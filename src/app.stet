@@ -24,6 +24,8 @@ pub type App {
   pub readonly walk: Walk,
   // The saved route, under the same sun and from the same start as the walk.
   pub readonly saved: Walk? = none,
+  // What she's told if she asks for the saved route when it's none.
+  why_no_route: Text = "There's no saved route yet. Walk one, and press s.",
   // The moves that a new walk or the saved route has just replaced, for undo to bring back.
   replaced: List<Move>? = none,
   pub screen: Screen = :map,
@@ -83,9 +85,9 @@ fn App.adopt_route(edit self, moves: [Move]) {
   route = @walk_along(moves)
   @saved = none
   if route.visits.size < moves.size {
-    @tell(
+    @why_no_route =
       "The saved route is blocked at move {route.visits.size + 1} on this map, so it's left out."
-    )
+    @tell(@why_no_route)
   } else if not moves.is_empty() {
     @saved = route
   }
@@ -143,10 +145,8 @@ fn App.replace_moves(edit self, moves: [Move]) {
 
 pub fn App.start_over(edit self) { @replace_moves([]) }
 
-const no_saved_route = "There's no saved route yet. Walk one, and press s."
-
 pub fn App.open_saved(edit self) {
-  if @saved is some(route) { @replace_moves(route.moves()) } else { @tell(no_saved_route) }
+  if @saved is some(route) { @replace_moves(route.moves()) } else { @tell(@why_no_route) }
 }
 
 // Takes the same moves again under another sun.
@@ -233,7 +233,7 @@ pub fn App.reload(edit self, sketch: Sketch) {
   }
 
   @tell(fresh.notice)
-  (@on_file, @replaced) = (fresh.on_file, none)
+  (@on_file, @why_no_route, @replaced) = (fresh.on_file, fresh.why_no_route, none)
   @set_walk(walk, fresh.saved)
   if @notice.is_empty() { @tell("The map has been read again.") }
 }
@@ -246,7 +246,7 @@ pub fn App.compare_hours(edit self) {
   if @saved is some(route) {
     @screen = :hours(Comparison { outings: hours.compare(route), selected: route.start / hour })
   } else {
-    @tell(no_saved_route)
+    @tell(@why_no_route)
   }
 }
 
