@@ -211,6 +211,13 @@ test "c ranks the saved route at every hour" {
   )
 }
 
+test "a long route's longest stretch is shown in full" {
+  avenue = "H" + "############T".repeat(110)
+  screen = screen_after("c", "latitude: 34\nstart: 12:00\nroute: {"E".repeat(1430)}\n{avenue}")
+  expect screen.words().list().join(" ").contains("110 exposed stretches, the longest 12.")
+  expect shows(screen, "11:00 24") and not screen.contains("…")
+}
+
 test "the arrows choose an hour, and go round the clock" {
   (keys, chosen) =
     each((down, "15"), (up, "13"), (left, "02"), (right, "02"), (down.repeat(10), "00"))
