@@ -18,7 +18,7 @@ pub fn show(outings: [Outing], selected: Size) {
       "Your saved route of {chosen.exposure.steps().with_noun("step", "steps")}, ranked from least heat to most"
     )
     ui.canvas(height: :at_most(13), (edit frame) => draw_table(edit frame, outings, selected))
-    ui.label(summary(chosen))
+    ui.text(summary(chosen))
   })
 }
 
