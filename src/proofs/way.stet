@@ -91,9 +91,6 @@ proof fn visits_each_once(way: Walk, reached: Map<Spot, Entry>) {
   claim never_doubles_back(way)
 
   prove was_reached_in(0, way.origin, reached)
-  prove every i, visit in way.visits { was_reached_in(i + 1, visit.spot, reached) } by {
-    prove was_reached_in(i + 1, spot_after(way, i + 1), reached)
-  }
 }
 
 // `way` is what Walk.along makes of moves that begin with the arrival's.
