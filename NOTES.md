@@ -8,6 +8,18 @@
   ask the way to one. It never takes heat off a walk.
 - **How far may a cooler way home stray?** Here, as far as lowers the heat load. Its length is shown
   beside the shortest way's, and she chooses.
+- **Is the heat steady enough?** Past light is sampled at 23 moments, so between tall buildings a
+  shaded square can read 42 and a minute later 52. Finer sampling would slow every search.
+- **Should a save keep a guess?** If the sketch has no latitude or date, a save writes 40°N and that
+  day's date into it. The warning about the latitude then stops, and the date no longer follows today.
+  The alternative is to write only what she chose.
+- **Is a line of words a row of buildings?** Here it is, unless it begins with a setting's name. So
+  `main street` without a semicolon, or `lattitude 34`, is drawn as towers that cast shade. Ruling
+  that out would take a mark for where the map begins.
+- **Is a row of spaces undrawn land?** Here it's a blank line, so the rows above and below it join,
+  and a way can lead straight across.
+- **Should `u` undo `r`?** If the edited map blocks an unsaved walk, she's told, but the rest of the
+  walk is gone, even if she then mends the map.
 
 ## Rules that must always hold
 1. Each square is judged at the time my dog would reach it, counting every pause before it.
