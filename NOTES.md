@@ -1,23 +1,9 @@
 # Notes
 
 ## Open questions
-- **Which clock?** The spec gives a date, a latitude and a time, but no longitude or time zone. So
-  the sun is highest at 12:00, unless the map's `noon` line says when that is by her clock. On
-  summer time, leaving it out puts the shadows about an hour ahead.
-- **What is a water stop for?** The spec only puts it on the map. Here it is tallied, and she can
-  ask the way to one. It never takes heat off a walk.
-- **How far may a cooler way home stray?** Here, as far as lowers the heat load. Its length is shown
-  beside the shortest way's, and she chooses.
-- **Is the heat steady enough?** Past light is sampled at 23 moments, so between tall buildings a
-  shaded square can read 42 and a minute later 52. Finer sampling would slow every search.
 - **Should a save keep a guess?** If the sketch has no latitude or date, a save writes 40°N and that
   day's date into it. The warning about the latitude then stops, and the date no longer follows today.
   The alternative is to write only what she chose.
-- **Is a line of words a row of buildings?** Here it is, unless it begins with a setting's name. So
-  `main street` without a semicolon, or `lattitude 34`, is drawn as towers that cast shade. Ruling
-  that out would take a mark for where the map begins.
-- **Is a row of spaces undrawn land?** Here it's a blank line, so the rows above and below it join,
-  and a way can lead straight across.
 - **Should `u` undo `r`?** If the edited map blocks an unsaved walk, she's told, but the rest of the
   walk is gone, even if she then mends the map.
 
@@ -34,18 +20,22 @@
 ## Other rules
 - A step is judged when it ends. A pause is judged at the end of each of its minutes.
 - A pause adds time and load. It isn't a step, and doesn't split an exposed stretch.
+- The sun is highest at 12:00, unless the sketch's `noon` says otherwise. There's no time zone.
 - Steps after sunset count as shaded.
 - A square is sunny or shaded as its center is. A tree always shades its own square.
 - Nothing beyond the map's edge casts a shadow.
 - Shade still gets some light from the sky, so shaded ground has some heat by day.
+- Past light is sampled at 23 moments, so between tall buildings heat can jump from minute to minute.
 - The map shows the dog's present time. The tally and the strip show each square as it was reached.
 - Heat and load are rounded up on the screen. Ranks use the exact load, and equal loads share one.
 - The compared hours are all on the chosen date, and keep the start's minutes past the hour.
 - Changing the start, date or latitude judges the whole walk again. The start goes round the clock
   without changing the date, but a walk that passes midnight goes on into the next day.
+- A cooler way may be of any length. Its length is shown beside the shortest way's, and she chooses.
 - Of several shortest ways, the coolest is the one shown.
 - Turning back, without the walk's pauses and loops, is suggested if it beats the ways that are found.
 - The dog drinks whenever it's at a water stop or at home. Each step onto a `W` counts as a stop.
+- Water takes no heat off a walk.
 - A sketch has one saved route, which needn't end at home. Saving replaces it, and also writes the
   date, latitude and start. With no file, the route is kept until she quits.
 - A save is refused if the file's date, latitude or start has changed since it was last read. She
@@ -55,6 +45,8 @@
   too, apart from any that she changed in the file.
 - `u` straight after `n` or `o` brings back the walk that was replaced.
 - `q` asks first if the walk isn't saved, and offers to save it if there's a file. Ctrl-C doesn't ask.
-- Blank lines in a sketch are skipped, and a short row ends in undrawn land.
-- A row of the map can't begin with a setting's name. That's reported as a missing colon.
+- A line that's empty or has only spaces is skipped, so the rows above and below it join.
+- A short row ends in undrawn land.
+- A line of words is a row of buildings, unless it begins with a setting's name. That's reported as
+  a missing colon.
 - A square is 1 to 1,000 m, and a pace is 1 to 3,600 s. A latitude is kept to two places.

@@ -57,6 +57,18 @@ test "a setting without its colon isn't drawn as a row of towers" {
   expect problem("H###\npace 5") == "line 2: pace needs a colon after it"
 }
 
+test "a line of words is a row of buildings, unless a semicolon makes it a note" {
+  expect Sketch.parse("H.\nmain street").block.at(block.Spot { x: 0, y: 1 }) == :building(22)
+  expect Sketch.parse("H.\n; main street") == Sketch.parse("H.")
+}
+
+test "a line of spaces is skipped, and a row of fences keeps its neighbors apart" {
+  expect Sketch.parse("H.\n  \n..") == Sketch.parse("H.\n..")
+  expect not Sketch.parse("H.\n==\n..").block.is_walkable(block.Spot { x: 0, y: 1 })
+}
+
+expect Sketch.parse("H").noon == 12 * hour
+
 table good_value(setting: Setting) -> Str {
   :date           => "2027-11-15"
   :latitude       => "51.5"

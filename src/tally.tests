@@ -27,6 +27,10 @@ test "steps at night are shaded" {
   expect exposure_of(walk_of(world_of(["H.."]), 0, "EE").visits).shaded_steps == 2
 }
 
+test "water takes no heat off a walk" {
+  expect load_of(at_noon("H#W#", "EEPE")) == load_of(at_noon("H#.#", "EEPE"))
+}
+
 test "a water stop ends a dry spell" {
   expect water_of(at_noon("H.W...", "EEPEEE")) == Water { stops: 1, longest_dry_seconds: 30 }
   expect water_of(at_noon("H.W...", "EEEEEWWW")) == Water { stops: 2, longest_dry_seconds: 60 }
