@@ -6,6 +6,7 @@ import server/scenarios {
 }
 import ./helpers { caution, reassurances }
 import ./model { Model, actions, keys_for }
+import ./wording
 
 fn screen(program: HostProcess) -> Text {
   var pane = tui.Pane.new(80, 24, 0)
@@ -146,6 +147,80 @@ test "a save doesn't undo the latitude that she has just typed into the file" wi
 
     press(program, "rs", "Saved.")
     expect read_file("block.txt") == hers + "route: E\n"
+    quit(program)
+  })
+}
+
+const bare = "H..T\n.3..\n"
+
+test "a sketch with no date or latitude still has none after a save" with scenarios {
+  scenarios.run(main, autostart: false, () => {
+    write_file("block.txt", bare)
+    first = open("block.txt")
+    press(first, "{right}{right}s", "Saved.")
+    quit(first)
+    expect read_file("block.txt") == bare + "start: 15:00\nroute: EE\n"
+
+    first_day = today()
+    scenarios.move_clock(187 * 24h)
+    expect today() != first_day
+    later = open("block.txt")
+    press(later, "", "{wording.date(today())} · 40°N")
+    press(later, "", "The map gives no latitude")
+    quit(later)
+  })
+}
+
+test "reading the map chooses nothing, and a date that she adds has to be read" with scenarios {
+  scenarios.run(main, autostart: false, () => {
+    write_file("block.txt", bare)
+    program = open("block.txt")
+    press(program, "{right}rs", "Saved.")
+    press(program, right, "2 steps")
+    press(program, "s", "Saved.")
+    saved = bare + "start: 15:00\nroute: EE\n"
+    expect read_file("block.txt") == saved
+
+    write_file("block.txt", saved + "date: 2027-08-01\n")
+    press(program, "s", "the file's date has changed")
+    press(program, "r", "1 Aug 2027")
+    press(program, "s", "Saved.")
+    expect read_file("block.txt") == saved + "date: 2027-08-01\n"
+    quit(program)
+  })
+}
+
+test "a save adds a latitude that she chose, but never a date" with scenarios {
+  scenarios.run(main, autostart: false, () => {
+    write_file("block.txt", bare)
+    by_keys = open("block.txt --date 2027-08-01")
+    press(by_keys, "++]{right}s", "Saved.")
+    press(by_keys, "r", "The map has been read again.")
+    press(by_keys, "", "2 Aug 2027 · 42°N")
+    expect read_file("block.txt") == bare + "latitude: 42\nstart: 15:00\nroute: E\n"
+    quit(by_keys)
+
+    write_file("block.txt", bare)
+    by_option = open("block.txt --latitude 51.5")
+    press(by_option, "{right}s", "Saved.")
+    expect read_file("block.txt") == bare + "latitude: 51.5\nstart: 15:00\nroute: E\n"
+    quit(by_option)
+  })
+}
+
+test "a save updates her date line, and doesn't bring it back once she deletes it" with scenarios {
+  scenarios.run(main, autostart: false, () => {
+    write_file("block.txt", "date: 2027-07-15 ; summer\n" + bare)
+    program = open("block.txt")
+    press(program, "]{right}s", "Saved.")
+    undated = bare + "start: 15:00\nroute: E\n"
+    expect read_file("block.txt") == "date: 2027-07-16 ; summer\n" + undated
+
+    write_file("block.txt", undated)
+    press(program, right, "2 steps")
+    press(program, "s", "Saved.")
+    press(program, "", "16 Jul 2027")
+    expect read_file("block.txt") == undated.replace("route: E", "route: EE")
     quit(program)
   })
 }
