@@ -405,7 +405,7 @@ test "a long file name doesn't push the reason for a failure off the screen" {
 // Compares the map's screen and her file after each action, and the screen of hours at the end.
 fn check_against_model(script: Str) {
   with Fs, Disk, FileInfo, FileControl = FakeDisk.new() {
-    var model = Model.new()
+    var model = Model.new(is_unplaced: each(false, true))
     io.save(map_file, model.file_text())
     var app = App.new(load(map_file), Choices {}, helpers.almanac().date)
     var session = ui.Session.new((80, 24))
@@ -463,6 +463,53 @@ test "whatever she presses, a line that the program hasn't read stays as she typ
   }
 }
 
+type Deed = press(Action) | save | read | type_line(TypedLine) | delete_date | delete_latitude
+type TypedLine = Int where 0 <= it < typed_lines.size
+type Deeds = List<Deed> where it.size <= 16
+
+fn without(text: Str, setting: Str) -> Text {
+  text.lines().filter(line => not line.starts_with(setting)).map(line => "{line}\n").join("")
+}
+
+// Returns her file after she opens it on the given day, pauses, does these things and saves.
+fn file_after(deeds: [Deed], original: Str, chosen: Choices, day: Str) -> Text {
+  with Fs, Disk, FileInfo, FileControl = FakeDisk.new() {
+    io.save(map_file, original)
+    var app = App.new(load(map_file), chosen, helpers.almanac(day).date)
+    var session = ui.Session.new((80, 24))
+    app.pause(1)
+    for deed in deeds + [Deed.save] {
+      text = io.read_text(map_file)
+      match deed {
+        :press(at) => _ = rows_after(keys_for(actions.char_list()[at]), edit session, edit app)
+        :save => _ = rows_after("s", edit session, edit app)
+        :read => _ = rows_after("r", edit session, edit app)
+        :type_line(at) => io.save(map_file, "{text}{typed_lines[at]}\n")
+        :delete_date => io.save(map_file, without(text, "date"))
+        :delete_latitude => io.save(map_file, without(text, "latitude"))
+      }
+    }
+
+    io.read_text(map_file)
+  }
+}
+
+test "whatever she does, her file doesn't depend on the day that she did it" (deeds: Deeds) {
+  // Enter is left out, since the way that it walks rightly depends on the sun.
+  unaided = deeds.filter(deed => not (deed is :press(at) and actions[at] == '\r'))
+  original = each(bare, lane)
+  expect file_after(unaided, original, Choices {}, "2027-01-09")
+    == file_after(unaided, original, Choices {}, "2027-08-02")
+}
+
+test "unless she moves the latitude, her file only has one that she typed" (deeds: Deeds) {
+  unmoved = deeds.filter(deed => not (deed is :press(at) and actions[at] is '+' | '-'))
+  chosen = each(Choices {}, Choices { date: Date.of(2027, 8, 1), start: 0 })
+  for line in file_after(unmoved, bare, chosen, "2027-01-09").lines() {
+    if line.starts_with("latitude") { expect typed_lines.has(line) }
+  }
+}
+
 test "in longer sittings, the numbers on the screen are the model's" {
   check_against_model(
     each(
@@ -474,6 +521,8 @@ test "in longer sittings, the numbers on the screen are the model's" {
       "456r]+<r",
       "E4srsE5srsE6srs",
       "EEs1r",
+      "Es7srs7s7srs8srs8s8srs",
+      "E78r]s+-s8ss78r>s",
       "EEsh1rnwu2rp>1r\r",
       "WSsNwo]<n\x1bWhh h\r",
     )

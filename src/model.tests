@@ -13,7 +13,7 @@ import ./wording
 
 // What she can do: press a key, with N, E, S and W for the arrows, or edit her file, with a digit.
 // The arrows come twice, so that a random script gets away from home.
-pub const actions = "NESWNESW puno,.<>[]\{}-+hw\r\x1bsr123456"
+pub const actions = "NESWNESW puno,.<>[]\{}-+hw\r\x1bsr12345678"
 
 pub fn keys_for(action: Char) -> Text {
   match action {
@@ -21,7 +21,7 @@ pub fn keys_for(action: Char) -> Text {
     'E' => "\x1b[C"
     'S' => "\x1b[B"
     'W' => "\x1b[D"
-    '1'..='6' => ""
+    '1'..='8' => ""
     else => "{action}"
   }
 }
@@ -36,8 +36,10 @@ const streets: List<List<Str>> = [
 // What her file says. Nothing in it is a default, so that a setting that's ignored is noticed.
 data File {
   street: Size = 0,
-  date: Date = Date.of(2027, 6, 30) else panic("not a date"),
-  latitude: Int = 41,
+  date: Date? = Date.of(2027, 6, 30),
+  latitude: Int? = 41,
+  // A line that a save adds goes at the end.
+  is_latitude_added: Bool = false,
   start: Int = 16 * 3600 + 20 * 60,
   noon: Int = 13 * 3600 + 10 * 60,
   square: Int = 4,
@@ -46,24 +48,40 @@ data File {
 }
 
 pub type Model {
-  on_disk: File = File {},
+  on_disk: File,
   // The file as the program last read it, with what it has saved since.
-  file: File = File {},
-  date: Date = File {}.date,
-  latitude: Int = File {}.latitude,
+  file: File,
+  date: Date,
+  latitude: Int,
+  has_chosen_latitude: Bool = false,
   start: Int = File {}.start,
   letters: Text = "",
   replaced: Text? = none,
   goal: Goal? = none,
 }
 
-pub fn Model.new() -> Model { Model {} }
+fn today() -> Date { helpers.almanac().date }
+
+// An unplaced sketch gives no date and no latitude.
+pub fn Model.new(is_unplaced: Bool) -> Model {
+  file = if is_unplaced { File { date: none, latitude: none } } else { File {} }
+  Model { on_disk: file, file, date: file.date else today(), latitude: file.latitude else 40 }
+}
 
 pub fn Model.file_text(self) -> Text {
+  var typed = "", added = ""
+  if @on_disk.date is some(date) { typed.add("date: {date}\n") }
+  if @on_disk.latitude is some(latitude) {
+    if @on_disk.is_latitude_added {
+      added.add("latitude: {latitude}\n")
+    } else {
+      typed.add("latitude: {latitude}  ; north\n")
+    }
+  }
+
   """
     ; Her own words: these stay.
-    date: {@on_disk.date}
-    latitude: {@on_disk.latitude}  ; north
+    {typed}
     start: {daytime.format(@on_disk.start)}
     noon: {daytime.format(@on_disk.noon)}
     square: {@on_disk.square}
@@ -71,6 +89,7 @@ pub fn Model.file_text(self) -> Text {
     {"route: {@on_disk.route}".trim_end()}
 
     {streets[@on_disk.street].join("\n")}
+    {added}
     """
 }
 
@@ -140,19 +159,32 @@ fn Model.replace_walk(edit self, letters: Str) {
 
 fn Model.save(edit self) {
   if @letters.is_empty() { return }
-  if @on_disk.date != @file.date
-      or @on_disk.latitude != @file.latitude
+  if (@on_disk.date is not none and @on_disk.date != @file.date)
+      or (@on_disk.latitude is not none and @on_disk.latitude != @file.latitude)
       or @on_disk.start != @file.start {
     return
   }
 
-  @on_disk = File { ..@on_disk, date: @date, latitude: @latitude, start: @start, route: @letters }
-  @file = File { ..@file, date: @date, latitude: @latitude, start: @start, route: @letters }
+  if @on_disk.date is not none { @on_disk.date = @date }
+  if @on_disk.latitude is not none {
+    @on_disk.latitude = @latitude
+  } else if @has_chosen_latitude {
+    (@on_disk.latitude, @on_disk.is_latitude_added) = (@latitude, true)
+  }
+
+  (@on_disk.start, @on_disk.route) = (@start, @letters)
+  @file = File {
+    ..@file,
+    date: @on_disk.date,
+    latitude: @on_disk.latitude,
+    start: @start,
+    route: @letters,
+  }
 }
 
 fn Model.read_again(edit self) {
-  if @on_disk.date != @file.date { @date = @on_disk.date }
-  if @on_disk.latitude != @file.latitude { @latitude = @on_disk.latitude }
+  if @on_disk.date != @file.date { @date = @on_disk.date else @date }
+  if @on_disk.latitude != @file.latitude { @latitude = @on_disk.latitude else @latitude }
   if @on_disk.start != @file.start { @start = @on_disk.start }
   @file = @on_disk
   @letters = @fitting(@letters)
@@ -179,6 +211,12 @@ fn Model.shift_date(edit self, months: Int, days: Int) {
   @date = @date.plus_months(months)?.plus_days(days) else panic("the calendar ends")
 }
 
+fn Model.shift_latitude(edit self, degrees: Int) {
+  if (@latitude + degrees).abs() > 90 { return }
+  @latitude += degrees
+  @has_chosen_latitude = true
+}
+
 pub fn Model.act(edit self, action: Char) {
   match action {
     'N' | 'E' | 'S' | 'W' => @walk_on("{action}")
@@ -201,14 +239,17 @@ pub fn Model.act(edit self, action: Char) {
     ']' => @shift_date(0, 1)
     '{' => @shift_date(-1, 0)
     '}' => @shift_date(1, 0)
-    '-' => @latitude = max(@latitude - 1, -90)
-    '+' => @latitude = min(@latitude + 1, 90)
+    '-' => @shift_latitude(-1)
+    '+' => @shift_latitude(1)
     '1' => @on_disk.street = (@on_disk.street + 1) % streets.size
     '2' => @on_disk.pace += 45
     '3' => (@on_disk.noon, @on_disk.square) = (11 * 3600 + 40 * 60, 7)
-    '4' => @on_disk.date = Date.of(2028, 2, 29) else panic("not a date")
-    '5' => @on_disk.latitude = -@on_disk.latitude
+    '4' => @on_disk.date = Date.of(2028, 2, 29)
+    '5' => @on_disk.latitude = -(@on_disk.latitude else 41)
     '6' => @on_disk.start = 23 * 3600 + 55 * 60
+    // She deletes a line, or types one that happens to say what's on the screen.
+    '7' => @on_disk.date = if @on_disk.date is none { @date } else { none }
+    '8' => @on_disk.latitude = if @on_disk.latitude is none { @latitude } else { none }
     else => panic("not an action")
   }
 
@@ -266,7 +307,8 @@ pub fn Model.map_rows(self) -> List<Text> {
   surface = @block().at(now.spot).surface() else panic("the dog is off the ground")
   hottest = stops.first_where(stop => stops.all(other => other.heat <= stop.heat))
   var rows: List<Text> = [
-    "start {daytime.format(@start)} · {wording.sun_position(@almanac().sun(now.time))}",
+    "{wording.date(@date)} · {wording.latitude(Latitude(@latitude))} · start {daytime.format(@start)}"
+      + " · {wording.sun_position(@almanac().sun(now.time))}",
     "Underfoot at {daytime.format(now.time)}:{(now.time % 60).zero_pad(2)}",
     "{surface.name} in {if now.is_sunny { "sun" } else { "shade" }} heat {shown_heat(now)}",
     "{steps(length)} {length * @file.square} m, {shown_time(now.time - @start)}",
