@@ -1,9 +1,6 @@
 # Notes
 
 ## Open questions
-- **Should a save keep a guess?** If the sketch has no latitude or date, a save writes 40°N and that
-  day's date into it. The warning about the latitude then stops, and the date no longer follows today.
-  The alternative is to write only what she chose.
 - **Should `u` undo `r`?** If the edited map blocks an unsaved walk, she's told, but the rest of the
   walk is gone, even if she then mends the map.
 
@@ -16,6 +13,7 @@
 5. A cooler hour always ranks ahead of a hotter one.
 6. I'm never told that pavement is safe.
 7. Saving a route never damages my sketch.
+8. A save never puts into my sketch a date or a latitude that the program guessed.
 
 ## Other rules
 - A step is judged when it ends. A pause is judged at the end of each of its minutes.
@@ -37,9 +35,14 @@
 - The dog drinks whenever it's at a water stop or at home. Each step onto a `W` counts as a stop.
 - Water takes no heat off a walk.
 - A sketch has one saved route, which needn't end at home. Saving replaces it, and also writes the
-  date, latitude and start. With no file, the route is kept until she quits.
-- A save is refused if the file's date, latitude or start has changed since it was last read. She
-  presses `r` to take in the change, and then saves.
+  start. With no file, the route is kept until she quits.
+- A save updates a `date` or `latitude` line that's in the file. It never adds a `date` line. It adds
+  a `latitude` line only if, in this run, she gave `--latitude` or moved the latitude by a key. `r`
+  isn't choosing one, and nor is a key that can't move it past a pole.
+- Saving never changes the date or latitude on the screen.
+- A save is refused if she has added or changed a date, latitude or start in the file since it was
+  last read or saved. She presses `r` to take in the change, and then saves. Deleting a line doesn't
+  stop a save, and one save of hers never causes the next to be refused.
 - A saved route that the map now blocks isn't used, and stays in the file until she saves another.
 - Reading the map again keeps the walk as far as it still fits. It keeps the date, latitude and start
   too, apart from any that she changed in the file.

@@ -21,6 +21,8 @@ pub type Screen = map | hours(Comparison) | help | confirm_quit
 pub type App {
   // What the file said when it was last read or written.
   pub readonly on_file: Choices,
+  // Whether she has given a latitude on the command line, or moved it by a key.
+  has_chosen_latitude: Bool,
   pub readonly walk: Walk,
   // The saved route, under the same sun and from the same start as the walk.
   pub readonly saved: Walk? = none,
@@ -64,7 +66,12 @@ pub fn App.new(sketch: Sketch, chosen: Choices, today: Date) -> App {
 
   world = World { block: sketch.block, almanac, pace: sketch.pace }
   start = chosen.start else sketch.choices.start else usual_start
-  var app = App { on_file: sketch.choices, walk: Walk.new(world, sketch.block.home, start) }
+  var app = App {
+    on_file: sketch.choices,
+    has_chosen_latitude: chosen.latitude is not none,
+    walk: Walk.new(world, sketch.block.home, start),
+  }
+
   if latitude is none { app.tell("The map gives no latitude, so this is 40°N.") }
   app.adopt_route(sketch.route)
   app
@@ -171,6 +178,7 @@ pub fn App.shift_date(edit self, months: Int = 0, days: Int = 0) {
 // This stops at the poles.
 pub fn App.shift_latitude(edit self, degrees: Degrees) {
   latitude = (@walk.world.almanac.latitude + degrees).clamp(-90, 90)
+  if latitude != @walk.world.almanac.latitude { @has_chosen_latitude = true }
   @rewalk(Almanac { ..@walk.world.almanac, latitude }, @walk.start)
 }
 
@@ -201,14 +209,25 @@ pub fn App.has_unsaved_walk(self) -> Bool {
   not @walk.visits.is_empty() and @saved?.moves() != @walk.moves()
 }
 
-pub fn App.mark_saved(edit self) {
-  @saved = @walk
-  @on_file = @choices()
-}
+pub fn App.mark_saved(edit self) { @saved = @walk }
+
+pub fn App.mark_written(edit self, choices: Choices) { @on_file = choices }
 
 fn App.choices(self) -> Choices {
   almanac = @walk.world.almanac
   Choices { date: almanac.date, latitude: almanac.latitude, start: @walk.start }
+}
+
+// What a save writes into a file that has this text. Where she has no line for the date or the
+// latitude, the one on the screen may be a guess.
+pub fn App.choices_to_save(self, text: Str) -> Choices {
+  var choices = @choices()
+  if not sketch.has_setting(text, :date) { choices.date = none }
+  if not sketch.has_setting(text, :latitude) and not @has_chosen_latitude {
+    choices.latitude = none
+  }
+
+  choices
 }
 
 // Takes in a sketch that she has edited. The date, latitude and start stay as they are on the

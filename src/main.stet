@@ -75,7 +75,8 @@ fn today() -> Date {
 
 // The file is read again here, so that whatever she has changed in her editor is kept. If
 // that's a setting which the save would write over, nothing is saved.
-fn save(path: Path, app: App) {
+fn save(path: Path, edit app: App) {
+  var written = Choices {}
   io.update(path, wait: 2s, contents => {
     bytes = contents else fail io.error(path, :missing)
     text = bytes.utf8() else fail io.error(path, :not_utf8)
@@ -83,16 +84,19 @@ fn save(path: Path, app: App) {
       fail Failure { message: "the file's {setting.name} has changed. Press r to read it first." }
     }
 
-    sketch.with_walk(text, app.walk).into_bytes()
+    written = app.choices_to_save(text)
+    sketch.with_walk(text, app.walk.moves(), written).into_bytes()
   }) catch io.Error(e) {
     fail Failure { message: "{e.unquoted()}" }
   }
+
+  app.mark_written(written)
 }
 
 fn serve(edit app: App, request: view.Request, map: Path?) {
   match (request, map) {
     (:save, some(path)) => {
-      save(path, app) catch e { return app.tell("Couldn't save: {e.message}") }
+      save(path, edit app) catch e { return app.tell("Couldn't save: {e.message}") }
       app.mark_saved()
       app.tell("Saved. Press c to compare this route at other hours.")
     }

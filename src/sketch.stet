@@ -4,7 +4,7 @@ import time { Date }
 import ./block { Block, SquareMeters }
 import ./daytime { TimeOfDay, hour }
 import ./sun { Degrees, Latitude }
-import ./walk { Move, Pace, Walk }
+import ./walk { Move, Pace }
 
 // What she can change while the program runs. Any of them may be left out of the file.
 pub data Choices { date: Date? = none, latitude: Latitude? = none, start: TimeOfDay? = none }
@@ -144,23 +144,33 @@ pub fn changed_choice(text: Str, last_read: Choices) -> Setting? {
   none
 }
 
-// Returns the file's text with the walk saved in it: its route, and the date, latitude and start
-// that it was tried with. Every other line is kept exactly.
-pub fn with_walk(text: Str, walk: Walk) -> Text {
-  var route = ""
-  for move in walk.moves() { route.push_char(move.letter) }
+fn sets(line: Str, setting: Setting) -> Bool {
+  classify(line) is :setting(name, _) and name == setting.name
+}
 
-  var saved = with_setting(text, :date, "{walk.world.almanac.date}")
-  saved =
-    with_setting(saved, :latitude, walk.world.almanac.latitude.text().without_trailing_zeros())
-  saved = with_setting(saved, :start, daytime.format(walk.start))
+pub fn has_setting(text: Str, setting: Setting) -> Bool {
+  text.lines().any(line => sets(line, setting))
+}
+
+// Returns the file's text with a walk saved in it: its moves, and whichever choices are given.
+// Every other line is kept exactly.
+pub fn with_walk(text: Str, moves: [Move], choices: Choices) -> Text {
+  var saved = copy text
+  if choices.date is some(date) { saved = with_setting(saved, :date, "{date}") }
+  if choices.latitude is some(latitude) {
+    saved = with_setting(saved, :latitude, latitude.text().without_trailing_zeros())
+  }
+
+  if choices.start is some(start) { saved = with_setting(saved, :start, daytime.format(start)) }
+
+  var route = ""
+  for move in moves { route.push_char(move.letter) }
   with_setting(saved, :route, route)
 }
 
 fn with_setting(text: Str, setting: Setting, value: Str) -> Text {
   var lines = text.split('\n').map(line => copy line)
-  if lines.find_where(line => classify(line) is :setting(name, _) and name == setting.name)
-      is some(at) {
+  if lines.find_where(line => sets(line, setting)) is some(at) {
     lines[at] = with_value(lines[at], value)
     return lines.join("\n")
   }

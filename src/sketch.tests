@@ -1,4 +1,4 @@
-import ./helpers { moves_of, walk_of, world_of }
+import ./helpers { moves_of }
 
 fn problem(text: Str) -> Text {
   _ = Sketch.parse(text) catch e { return e.message }
@@ -40,8 +40,8 @@ test "a comment after any line changes nothing, and outlasts a save" (words: Tex
   comment = each(";", " ; ", "; route: ") + words.replace("\n", "").replace("\r", "")
   commented = sample.lines().map(line => "{line}{comment}\n").join("")
   expect Sketch.parse(commented) == Sketch.parse(sample)
-  expect with_walk(commented, short_walk())
-    == with_walk(sample, short_walk()).lines().map(line => "{line}{comment}\n").join("")
+  expect with_short_walk(commented)
+    == with_short_walk(sample).lines().map(line => "{line}{comment}\n").join("")
 }
 
 test "a mistake is reported with its line" {
@@ -112,24 +112,26 @@ test "no text makes it panic" (text: Text) { _ = problem("H\n{text}") }
 
 expect problem(sample) == "none"
 
-fn short_walk() -> Walk { walk_of(world_of(["H."]), 9 * hour, "EPW") }
+fn with_short_walk(text: Str) -> Text {
+  choices = Choices { date: Date.of(2027, 7, 15), latitude: 34, start: 9 * hour }
+  with_walk(text, moves_of("EPW"), choices)
+}
 
 test "saving adds its settings to a bare map, in the file's own line endings" {
-  expect with_walk("H.", short_walk())
-    == "H.\ndate: 2027-07-15\nlatitude: 34\nstart: 09:00\nroute: EPW\n"
-  expect with_walk("H.\r\n", short_walk())
+  expect with_short_walk("H.") == "H.\ndate: 2027-07-15\nlatitude: 34\nstart: 09:00\nroute: EPW\n"
+  expect with_short_walk("H.\r\n")
     == "H.\r\ndate: 2027-07-15\r\nlatitude: 34\r\nstart: 09:00\r\nroute: EPW\r\n"
 }
 
 test "saving changes only the values of settings that are there" {
   before = "\u{feff}route:\r\n; date: never\r\nH.  \r\n start : 7:00  ; early\r\nlatitude: 1\r\ndate: 2020-01-01"
   after = "\u{feff}route: EPW\r\n; date: never\r\nH.  \r\n start : 09:00  ; early\r\nlatitude: 34\r\ndate: 2027-07-15"
-  expect with_walk(before, short_walk()) == after
+  expect with_short_walk(before) == after
 }
 
 test "saving keeps every other line of any text" (lines: List<Text>) {
   before = lines.join("\n") + "\nH."
-  expect other_lines(with_walk(before, short_walk())) == other_lines(before)
+  expect other_lines(with_short_walk(before)) == other_lines(before)
 }
 
 fn other_lines(text: Str) -> List<Str> {
@@ -174,8 +176,8 @@ test "in any order of lines, saving changes its four values and adds those that 
     if not chosen.has(number) { after.add(line + newline) }
   }
 
-  expect with_walk(before, short_walk()) == after
-  expect with_walk(after, short_walk()) == after
+  expect with_short_walk(before) == after
+  expect with_short_walk(after) == after
 }
 
 type Minute = Int where 0 <= it < 1440
@@ -186,9 +188,7 @@ test "a saved walk reads back the same" (
   minutes: Minute,
   moves: List<Move>,
 ) {
-  world = world_of(["...", ".H.", "..."], sun.Almanac { date, latitude })
-  walked = Walk.along(world, world.block.home, minutes * 60, moves)
-  read_back = Sketch.parse(with_walk(each(sample, "H"), walked))
-  expect read_back.route == walked.moves()
-  expect read_back.choices == Choices { date, latitude, start: minutes * 60 }
+  choices = Choices { date, latitude, start: minutes * 60 }
+  read_back = Sketch.parse(with_walk(each(sample, "H"), moves, choices))
+  expect read_back.route == moves and read_back.choices == choices
 }
