@@ -311,6 +311,31 @@ test "whatever fails in a save, the sketch is whole, and if it said Saved, it's 
   })
 }
 
+test "a save that fails doesn't get the next one refused" with scenarios {
+  scenarios.run(main, autostart: false, () => {
+    write_file("block.txt", bare)
+    program = open("block.txt")
+    set_disk_fault(:error_after(each(0..16)), optional: true)
+    program.type_text("{right}s")
+    scenarios.wait(5s)
+    set_disk_fault(:ok)
+    press(program, ">", "start 16:00")
+    press(program, "s", "Saved.")
+    expect read_file("block.txt") == bare + "start: 16:00\nroute: E\n"
+  })
+}
+
+test "a second start line that she has added has to be read first, even if it's the same"
+    with scenarios {
+  scenarios.run(main, autostart: false, () => {
+    write_file("block.txt", lane)
+    program = open("block.txt")
+    write_file("block.txt", lane + "start: 15:00\n")
+    press(program, "{right}>s", "the file's start has changed")
+    expect read_file("block.txt") == lane + "start: 15:00\n"
+  })
+}
+
 test "a save leaves alone a file that has gone, or that it can't read" {
   with Fs, Disk, FileInfo, FileControl = FakeDisk.new() {
     var app = helpers.app_of(lane)
