@@ -488,7 +488,15 @@ test "whatever she presses, a line that the program hasn't read stays as she typ
   }
 }
 
-type Deed = press(Action) | save | read | type_line(TypedLine) | delete_date | delete_latitude
+type Deed =
+  | press(Action)
+  | save
+  | read
+  | type_line(TypedLine)
+  | repeat_line(u8)
+  | delete_date
+  | delete_latitude
+
 type TypedLine = Int where 0 <= it < typed_lines.size
 type Deeds = List<Deed> where it.size <= 16
 
@@ -496,25 +504,31 @@ fn without(text: Str, setting: Str) -> Text {
   text.lines().filter(line => not line.starts_with(setting)).map(line => "{line}\n").join("")
 }
 
-// Returns her file after she opens it on the given day, pauses, does these things and saves.
+// She opens the sketch on the given day, pauses, does these things and saves.
+fn app_after(deeds: [Deed], original: Str, chosen: Choices, day: Str) -> App {
+  io.save(map_file, original)
+  var app = App.new(load(map_file), chosen, helpers.almanac(day).date)
+  var session = ui.Session.new((80, 24))
+  app.pause(1)
+  for deed in deeds + [Deed.save] {
+    text = io.read_text(map_file)
+    match deed {
+      :press(at) => _ = rows_after(keys_for(actions.char_list()[at]), edit session, edit app)
+      :save => _ = rows_after("s", edit session, edit app)
+      :read => _ = rows_after("r", edit session, edit app)
+      :type_line(at) => io.save(map_file, "{text}{typed_lines[at]}\n")
+      :repeat_line(at) => io.save(map_file, "{text}{text.lines()[at % text.lines().size]}\n")
+      :delete_date => io.save(map_file, without(text, "date"))
+      :delete_latitude => io.save(map_file, without(text, "latitude"))
+    }
+  }
+
+  app
+}
+
 fn file_after(deeds: [Deed], original: Str, chosen: Choices, day: Str) -> Text {
   with Fs, Disk, FileInfo, FileControl = FakeDisk.new() {
-    io.save(map_file, original)
-    var app = App.new(load(map_file), chosen, helpers.almanac(day).date)
-    var session = ui.Session.new((80, 24))
-    app.pause(1)
-    for deed in deeds + [Deed.save] {
-      text = io.read_text(map_file)
-      match deed {
-        :press(at) => _ = rows_after(keys_for(actions.char_list()[at]), edit session, edit app)
-        :save => _ = rows_after("s", edit session, edit app)
-        :read => _ = rows_after("r", edit session, edit app)
-        :type_line(at) => io.save(map_file, "{text}{typed_lines[at]}\n")
-        :delete_date => io.save(map_file, without(text, "date"))
-        :delete_latitude => io.save(map_file, without(text, "latitude"))
-      }
-    }
-
+    _ = app_after(deeds, original, chosen, day)
     io.read_text(map_file)
   }
 }
@@ -532,6 +546,27 @@ test "unless she moves the latitude, her file only has one that she typed" (deed
   chosen = each(Choices {}, Choices { date: Date.of(2027, 8, 1), start: 0 })
   for line in file_after(unmoved, bare, chosen, "2027-01-09").lines() {
     if line.starts_with("latitude") { expect typed_lines.has(line) }
+  }
+}
+
+test "whatever came before a save, the saves after it go through" (deeds: Deeds) {
+  with Fs, Disk, FileInfo, FileControl = FakeDisk.new() {
+    var app = app_after(deeds, each(bare, lane), Choices {}, "2027-01-09")
+    if not app.notice.starts_with("Saved.") { return }
+    var session = ui.Session.new((80, 24))
+    for keys in ["s", ">]+s", "s"] {
+      expect says(rows_after(keys, edit session, edit app), "Saved.")
+    }
+  }
+}
+
+test "whichever call fails in a save, the next goes through" {
+  with Fs, Disk, FileInfo, FileControl = FakeDisk.new() {
+    var app = app_after([], each(bare, lane), Choices {}, "2027-01-09")
+    var session = ui.Session.new((80, 24))
+    _ = rows_after(">]+", edit session, edit app)
+    simulate(() => serve(edit app, :save, map_file))
+    expect says(rows_after(">]+s", edit session, edit app), "Saved.")
   }
 }
 
