@@ -43,6 +43,8 @@
 - A save is refused if she has added or changed a date, latitude or start in the file since it was
   last read or saved. She presses `r` to take in the change, and then saves. Deleting a line doesn't
   stop a save, and one save of hers never causes the next to be refused.
+- A save that reports a failure may have reached the file. If she then edits the file, she may be
+  asked to press `r` before the next.
 - A saved route that the map now blocks isn't used, and stays in the file until she saves another.
 - Reading the map again keeps the walk as far as it still fits. It keeps the date, latitude and start
   too, apart from any that she changed in the file.

@@ -18,9 +18,14 @@ pub data Comparison { outings: List<Outing>, selected: Size }
 
 pub type Screen = map | hours(Comparison) | help | confirm_quit
 
+// What a save is putting into the file.
+data Draft { text: Text, choices: Choices }
+
 pub type App {
   // What the file said when it was last read or written.
   pub readonly on_file: Choices,
+  // A save that isn't known to have reached the file.
+  draft: Draft? = none,
   // Whether she has given a latitude on the command line, or moved it by a key.
   has_chosen_latitude: Bool,
   pub readonly walk: Walk,
@@ -209,10 +214,6 @@ pub fn App.has_unsaved_walk(self) -> Bool {
   not @walk.visits.is_empty() and @saved?.moves() != @walk.moves()
 }
 
-pub fn App.mark_saved(edit self) { @saved = @walk }
-
-pub fn App.mark_written(edit self, choices: Choices) { @on_file = choices }
-
 fn App.choices(self) -> Choices {
   almanac = @walk.world.almanac
   Choices { date: almanac.date, latitude: almanac.latitude, start: @walk.start }
@@ -220,7 +221,7 @@ fn App.choices(self) -> Choices {
 
 // What a save writes into a file that has this text. Where she has no line for the date or the
 // latitude, the one on the screen may be a guess.
-pub fn App.choices_to_save(self, text: Str) -> Choices {
+fn App.choices_to_save(self, text: Str) -> Choices {
   var choices = @choices()
   if not sketch.has_setting(text, :date) { choices.date = none }
   if not sketch.has_setting(text, :latitude) and not @has_chosen_latitude {
@@ -228,6 +229,24 @@ pub fn App.choices_to_save(self, text: Str) -> Choices {
   }
 
   choices
+}
+
+// Returns the file's text with the walk saved in it.
+pub fn App.begin_save(edit self, text: Str) -> Text {
+  choices = @choices_to_save(text)
+  new_text = sketch.with_walk(text, @walk.moves(), choices)
+  @draft = Draft { text: new_text, choices }
+  new_text
+}
+
+pub fn App.mark_saved(edit self) {
+  @saved = @walk
+  if @draft.take() is some(draft) { @on_file = draft.choices }
+}
+
+// A save can fail once its text is in the file, and that mustn't pass for an edit of hers.
+pub fn App.recognize_own_save(edit self, text: Str) {
+  if @draft.take() is some(draft) and draft.text == text { @on_file = draft.choices }
 }
 
 // Takes in a sketch that she has edited. The date, latitude and start stay as they are on the

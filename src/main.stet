@@ -54,17 +54,24 @@ fn Options.choices(self) -> Choices {
   choices
 }
 
-fn load(map: Path?) -> Sketch {
-  text: Text = if map is some(path) {
-    io.read_text(path) catch e {
-      hint = if e.reason is :missing { " (--new would create it)" } else { "" }
-      fail Failure { message: "{e.unquoted()}{hint}" }
-    }
-  } else {
-    sketch.sample
+fn read_map(map: Path?) -> Text {
+  path = map else return sketch.sample
+  io.read_text(path) catch e {
+    hint = if e.reason is :missing { " (--new would create it)" } else { "" }
+    fail Failure { message: "{e.unquoted()}{hint}" }
   }
+}
 
+fn parse(text: Str) -> Sketch {
   Sketch.parse(text) catch e { fail Failure { message: e.message } }
+}
+
+fn load(map: Path?) -> Sketch { parse(read_map(map)) }
+
+fn reload(path: Path, edit app: App) {
+  text = read_map(path)
+  app.recognize_own_save(text)
+  app.reload(parse(text))
 }
 
 // The date is on the screen and can be changed there, so UTC will do if the zone is unknown.
@@ -76,21 +83,18 @@ fn today() -> Date {
 // The file is read again here, so that whatever she has changed in her editor is kept. If
 // that's a setting which the save would write over, nothing is saved.
 fn save(path: Path, edit app: App) {
-  var written = Choices {}
   io.update(path, wait: 2s, contents => {
     bytes = contents else fail io.error(path, :missing)
     text = bytes.utf8() else fail io.error(path, :not_utf8)
+    app.recognize_own_save(text)
     if sketch.changed_choice(text, app.on_file) is some(setting) {
       fail Failure { message: "the file's {setting.name} has changed. Press r to read it first." }
     }
 
-    written = app.choices_to_save(text)
-    sketch.with_walk(text, app.walk.moves(), written).into_bytes()
+    app.begin_save(text).into_bytes()
   }) catch io.Error(e) {
     fail Failure { message: "{e.unquoted()}" }
   }
-
-  app.mark_written(written)
 }
 
 fn serve(edit app: App, request: view.Request, map: Path?) {
@@ -104,9 +108,8 @@ fn serve(edit app: App, request: view.Request, map: Path?) {
       app.mark_saved()
       app.tell("Kept until you quit. To keep routes for good, start with --new MAP.")
     }
-    (:reload, some(path)) => {
-      edited = load(path) catch e { return app.tell("Couldn't read it: {e.message}") }
-      app.reload(edited)
+    (:reload, some(path)) => reload(path, edit app) catch e {
+      app.tell("Couldn't read it: {e.message}")
     }
     (:reload, none) => app.tell("This is the sample. To change it, start with --new MAP.")
   }

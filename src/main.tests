@@ -560,13 +560,14 @@ test "whatever came before a save, the saves after it go through" (deeds: Deeds)
   }
 }
 
-test "whichever call fails in a save, the next goes through" {
+test "whatever fails in a save, it isn't taken for an edit of hers" {
   with Fs, Disk, FileInfo, FileControl = FakeDisk.new() {
     var app = app_after([], each(bare, lane), Choices {}, "2027-01-09")
     var session = ui.Session.new((80, 24))
     _ = rows_after(">]+", edit session, edit app)
     simulate(() => serve(edit app, :save, map_file))
-    expect says(rows_after(">]+s", edit session, edit app), "Saved.")
+    rows = rows_after(each(">]+s", ">]+rs"), edit session, edit app)
+    expect says(rows, "Saved.") and says(rows, "start 17:00")
   }
 }
 

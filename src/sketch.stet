@@ -131,12 +131,16 @@ pub fn Sketch.parse(text: Str) -> Sketch {
 }
 
 // The first of the date, latitude and start that the text no longer gives as it did when it was
-// `last_read`. The rest of the text needn't make sense, since she may be halfway through an edit.
+// `last_read`, or gives twice. The rest of the text needn't make sense, since she may be halfway
+// through an edit.
 pub fn changed_choice(text: Str, last_read: Choices) -> Setting? {
+  var seen = Set<Setting>()
   for line in text.lines() {
     :setting(name, value) = classify(line) else continue
     setting = Setting.from_name(name) else continue
     if setting is not (:date | :latitude | :start) { continue }
+    if seen.has(setting) { return setting }
+    seen.add(setting)
     var settings = Settings { choices: last_read }
     if not settings.set(setting, value) or settings.choices != last_read { return setting }
   }
