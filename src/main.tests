@@ -373,6 +373,83 @@ test "r reads her edits, and keeps the walk and the hour that she's trying" with
   })
 }
 
+const straight = "H.....\n"
+
+// She walks five steps with a pause after the second.
+fn open_and_walk() -> HostProcess {
+  write_file("block.txt", straight)
+  program = open("block.txt")
+  press(program, "{right.repeat(2)} {right.repeat(3)}", "25 m, 1m 50s")
+  program
+}
+
+fn mistype_the_map(program: HostProcess) {
+  write_file("block.txt", "H.=...\n")
+  press(program, "r", "The new map blocks your walk at move 2")
+  press(program, "", " 5 m, 10s")
+}
+
+test "each r tries the whole of a walk that r cut short" with scenarios {
+  scenarios.run(main, autostart: false, () => {
+    program = open_and_walk()
+    at_first = screen(program)
+    mistype_the_map(program)
+
+    write_file("block.txt", "H...=.\n")
+    press(program, "r", "The new map blocks your walk at move 5")
+    press(program, "", "15 m, 1m 30s")
+
+    write_file("block.txt", straight)
+    press(program, "r", "The map has been read again.")
+    press(program, "", "25 m, 1m 50s")
+    press(
+      program,
+      "",
+      at_first.lines().first_where(row => row.contains("heat load")) else panic("no load"),
+    )
+  })
+}
+
+test "a blocked step, a new start or an unreadable map doesn't lose the rest" with scenarios {
+  scenarios.run(main, autostart: false, () => {
+    program = open_and_walk()
+    mistype_the_map(program)
+    press(program, right, "There's a fence in the way.")
+    write_file("block.txt", "H.?...\n")
+    press(program, ">r", "Couldn't read it")
+
+    write_file("block.txt", straight)
+    press(program, "r", "25 m, 1m 50s")
+    press(program, "", "start 16:00")
+  })
+}
+
+test "once she walks on from a walk that was cut short, that's her walk" with scenarios {
+  scenarios.run(main, autostart: false, () => {
+    program = open_and_walk()
+    mistype_the_map(program)
+    press(program, "\x1b[D", "10 m, 20s")
+
+    write_file("block.txt", straight)
+    press(program, "rs", "Saved.")
+    expect read_file("block.txt") == straight + "start: 15:00\nroute: EW\n"
+  })
+}
+
+test "a save has only the part of the walk that fits, and doesn't lose the rest" with scenarios {
+  scenarios.run(main, autostart: false, () => {
+    program = open_and_walk()
+    mistype_the_map(program)
+    press(program, "s", "Saved.")
+    expect read_file("block.txt") == "H.=...\nstart: 15:00\nroute: E\n"
+
+    write_file("block.txt", straight + "start: 15:00\nroute: E\n")
+    press(program, "r", "25 m, 1m 50s")
+    press(program, "c", "Your saved route of 1 step,")
+    press(program, "cq", "This walk isn't saved.")
+  })
+}
+
 const map_file: Path = "block.txt"
 
 // Returns the screen's rows, with one space between words and one at each end.
