@@ -1,4 +1,6 @@
 // The state of the interface, and what the owner can do to it. It knows nothing about the screen.
+part proofs/app
+
 import time { Date }
 import ./daytime { Time, day, hour }
 import ./hours { Outing }

@@ -6,6 +6,7 @@ import server/scenarios {
 }
 import ./helpers { caution, reassurances }
 import ./model { Model, actions, keys_for }
+import ./walk { Move }
 import ./wording
 
 fn screen(program: HostProcess) -> Text {
@@ -648,6 +649,44 @@ test "whatever fails in a save, it isn't taken for an edit of hers" {
   }
 }
 
+test "only a change to its moves ends the retrying of a walk that was cut short" {
+  // On the second street these stop at once, or after a step, which may be the saved route.
+  walked = each("E E1r", "NsSEE1r", "SsEN 1rw")
+  at = each(0..actions.size)
+  check_against_model("{walked}{actions[at..at + 1]}11r")
+}
+
+type Slip { row: Third, column: Third, keys: Keys }
+type Third = Int where 0 <= it < 3
+type Keys = List<Action> where it.size <= 3
+type Slips = List<Slip> where it.size <= 4
+
+test "after any slips in the map, and keys that leave the moves alone, she has her whole walk" (
+  moves: List<Move>,
+  slips: Slips,
+) {
+  yard = "...\n.H.\n..W\n"
+  with Fs, Disk, FileInfo, FileControl = FakeDisk.new() {
+    var app = helpers.app_of(yard), session = ui.Session.new((80, 24))
+    for move in moves { app.go(move) }
+    whole = app.walk.moves()
+    for slip in slips {
+      at = slip.row * 4 + slip.column
+      io.save(map_file, "{yard[..at]}={yard[at + 1..]}")
+      _ = rows_after("r", edit session, edit app)
+      fitting = app.walk.moves()
+      for key in slip.keys {
+        _ = rows_after(keys_for(actions.char_list()[key]), edit session, edit app)
+        if app.walk.moves() != fitting { return }
+      }
+    }
+
+    io.save(map_file, yard)
+    _ = rows_after("r", edit session, edit app)
+    expect app.walk.moves() == whole
+  }
+}
+
 test "in longer sittings, the numbers on the screen are the model's" {
   check_against_model(
     each(
@@ -659,6 +698,8 @@ test "in longer sittings, the numbers on the screen are the model's" {
       "456r]+<r",
       "E4srsE5srsE6srs",
       "EEs1r",
+      "WNE E1r1r1r",
+      "EE1rnu>h11r1rNnu11r",
       "Es7srs7s7srs8srs8s8srs",
       "E78r]s+-s8ss78r>s",
       "EEsh1rnwu2rp>1r\r",

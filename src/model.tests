@@ -56,6 +56,8 @@ pub type Model {
   has_chosen_latitude: Bool = false,
   start: Int = File {}.start,
   letters: Text = "",
+  // The whole of a walk that r has tried, until she changes the moves herself.
+  tried: Text? = none,
   replaced: Text? = none,
   goal: Goal? = none,
 }
@@ -187,7 +189,8 @@ fn Model.read_again(edit self) {
   if @on_disk.latitude != @file.latitude { @latitude = @on_disk.latitude else @latitude }
   if @on_disk.start != @file.start { @start = @on_disk.start }
   @file = @on_disk
-  @letters = @fitting(@letters)
+  whole = @tried else @letters
+  (@letters, @tried) = (@fitting(whole), whole)
   @replaced = none
 }
 
@@ -218,6 +221,7 @@ fn Model.shift_latitude(edit self, degrees: Int) {
 }
 
 pub fn Model.act(edit self, action: Char) {
+  before = @letters
   match action {
     'N' | 'E' | 'S' | 'W' => @walk_on("{action}")
     ' ' => @walk_on("P")
@@ -253,6 +257,7 @@ pub fn Model.act(edit self, action: Char) {
     else => panic("not an action")
   }
 
+  if action != 'r' and @letters != before { @tried = none }
   if @ways() is none { @goal = none }
 }
 
