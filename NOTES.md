@@ -1,8 +1,7 @@
 # Notes
 
 ## Open questions
-- **Should `u` undo `r`?** If the edited map blocks an unsaved walk, she's told, but the rest of the
-  walk is gone, even if she then mends the map.
+None.
 
 ## Rules that must always hold
 1. Each square is judged at the time my dog would reach it, counting every pause before it.
@@ -14,6 +13,8 @@
 6. I'm never told that pavement is safe.
 7. Saving a route never damages my sketch.
 8. A save never puts into my sketch a date or a latitude that the program guessed.
+9. If I spoil the map, read it, put it back and read it again, without changing my walk's moves, I
+   have my whole walk.
 
 ## Other rules
 - A step is judged when it ends. A pause is judged at the end of each of its minutes.
@@ -48,6 +49,12 @@
 - A saved route that the map now blocks isn't used, and stays in the file until she saves another.
 - Reading the map again keeps the walk as far as it still fits. It keeps the date, latitude and start
   too, apart from any that she changed in the file.
+- When `r` cuts the walk short, each later `r` tries the whole of it again, pauses included, and says
+  at which move it's still blocked.
+- That lasts until she changes the walk's moves: by a step, a pause, `u`, `n`, `o`, or Enter on a
+  suggestion or an hour. A key that leaves them as they are doesn't end it, even `u` or `n` on a walk
+  that was cut to nothing. Nor does a file that can't be read.
+- The tally, the suggestions, a save, `u` and the question on quitting see only the part that fits.
 - `u` straight after `n` or `o` brings back the walk that was replaced.
 - `q` asks first if the walk isn't saved, and offers to save it if there's a file. Ctrl-C doesn't ask.
 - A line that's empty or has only spaces is skipped, so the rows above and below it join.

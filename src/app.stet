@@ -31,6 +31,8 @@ pub type App {
   // Whether she has given a latitude on the command line, or moved it by a key.
   has_chosen_latitude: Bool,
   pub readonly walk: Walk,
+  // The rest of the walk, if a new map has cut it short. Reading the map again tries it again.
+  cut_off: List<Move> = [],
   // The saved route, under the same sun and from the same start as the walk.
   pub readonly saved: Walk? = none,
   // What she's told if she asks for the saved route when it's none.
@@ -50,9 +52,19 @@ pub type App {
   // The walk and the saved route both leave home at the same time, on the same map and day.
   claim @walk.origin == @walk.world.block.home
   claim if @saved is some(route) { set_out_alike(route, @walk) }
+  // The walk goes as far as the map lets it.
+  claim stops_at(@walk, @cut_off)
+  // What was cut off is forgotten when she changes the walk's moves, and only then.
+  claim every method except [reload, set_walk] {
+    @cut_off == if @walk.moves() == old @walk.moves() { old @cut_off } else { [] }
+  }
 
 spec fn set_out_alike(a: Walk, b: Walk) -> Bool {
   identical(a.world, b.world) and a.origin == b.origin and a.start == b.start
+}
+
+spec fn stops_at(walk: Walk, rest: [Move]) -> Bool {
+  if rest.first() is some(next) { not walk.world.block.is_walkable(next.from(walk.spot())) }
 }
 
 // What's `chosen` on the command line comes before what the sketch says.
@@ -112,12 +124,13 @@ pub fn App.switch_layer(edit self) {
 }
 
 // Every change to the walk comes through here, so that a suggestion keeps up with it.
-fn App.set_walk(edit self, take walk: Walk, take saved: Walk?) {
+fn App.set_walk(edit self, take walk: Walk, take saved: Walk?, take cut_off: List<Move>) {
   proved require walk.origin == walk.world.block.home
   proved require if saved is some(route) { set_out_alike(route, walk) }
+  proved require stops_at(walk, cut_off)
 
   goal = @advice.take()?.goal
-  (@walk, @saved) = (walk, saved)
+  (@walk, @saved, @cut_off) = (walk, saved, cut_off)
   if goal is some(same_goal) { @advise(same_goal) }
 }
 
@@ -125,7 +138,9 @@ fn App.change_moves(edit self, take walk: Walk) {
   proved require set_out_alike(walk, @walk)
 
   @replaced = none
-  @set_walk(walk, @saved)
+  proof same_moves_end_alike(walk, @walk)
+  cut_off: List<Move> = if walk.moves() == @walk.moves() { @cut_off } else { [] }
+  @set_walk(walk, @saved, cut_off)
 }
 
 pub fn App.go(edit self, move: Move) {
@@ -165,7 +180,7 @@ pub fn App.open_saved(edit self) {
 
 // Takes the same moves again under another sun.
 fn App.rewalk(edit self, almanac: Almanac, start: Time) {
-  @set_walk(@walk.again(almanac, start), @saved?.again(almanac, start))
+  @set_walk(@walk.again(almanac, start), @saved?.again(almanac, start), @cut_off)
 }
 
 // The start goes round the clock, and stays on the same date.
@@ -254,6 +269,10 @@ pub fn App.recognize_own_save(edit self, text: Str) {
 // Takes in a sketch that she has edited. The date, latitude and start stay as they are on the
 // screen, unless she changed them in the file, so that a new tree is seen under the same sun.
 pub fn App.reload(edit self, sketch: Sketch) {
+  // Her whole walk is tried on the new map, and none of it is lost.
+  claim identical(@walk.world.block, sketch.block)
+  claim @walk.moves() + @cut_off == old @walk.moves() + old @cut_off
+
   (now, was, edited) = (@choices(), @on_file, sketch.choices)
   chosen = Choices {
     date: if edited.date == was.date { now.date } else { edited.date else now.date },
@@ -265,7 +284,7 @@ pub fn App.reload(edit self, sketch: Sketch) {
     start: if edited.start == was.start { now.start } else { edited.start else now.start },
   }
 
-  moves = @walk.moves()
+  moves = @walk.moves() + @cut_off
   fresh = App.new(sketch, chosen, @walk.world.almanac.date)
   walk = fresh.walk_along(moves)
   if walk.visits.size < moves.size {
@@ -274,7 +293,7 @@ pub fn App.reload(edit self, sketch: Sketch) {
 
   @tell(fresh.notice)
   (@on_file, @why_no_route, @replaced) = (fresh.on_file, fresh.why_no_route, none)
-  @set_walk(walk, fresh.saved)
+  @set_walk(walk, fresh.saved, moves[walk.visits.size..])
   if @notice.is_empty() { @tell("The map has been read again.") }
 }
 
