@@ -29,6 +29,10 @@ fn main() {
   io.save("block.txt", town())
   var session = Session.start(200, 60)
   session.press("o", "{(2 * side - 18).with_commas()} steps")
+  io.save("block.txt", town().replace("H#", "H="))
+  session.press("r", "blocks your walk at move 1")
+  io.save("block.txt", town())
+  session.press("r", "{(2 * side - 18).with_commas()} steps")
   session.press(">", "start 16:00")
   session.press("c", "ranked")
   session.press("cw", "no way to water")
