@@ -15,6 +15,10 @@ None.
 8. A save never puts into my sketch a date or a latitude that the program guessed.
 9. If I spoil the map, read it, put it back and read it again, without changing my walk's moves, I
    have my whole walk.
+10. A plan starts where and when my dog stands, can be walked, ends at home, and adds exactly the
+    load that's shown for it, apart from rounding.
+11. A plan has the full length, or I'm told that it's short. It never paces up and down.
+12. A fresh plan is never hotter than a plain walk of the full length.
 
 ## Other rules
 - A step is judged when it ends. A pause is judged at the end of each of its minutes.
@@ -52,9 +56,10 @@ None.
 - When `r` cuts the walk short, each later `r` tries the whole of it again, pauses included, and says
   at which move it's still blocked.
 - That lasts until she changes the walk's moves: by a step, a pause, `u`, `n`, `o`, or Enter on a
-  suggestion or an hour. A key that leaves them as they are doesn't end it, even `u` or `n` on a walk
-  that was cut to nothing. Nor does a file that can't be read.
-- The tally, the suggestions, a save, `u` and the question on quitting see only the part that fits.
+  suggestion, a plan or an hour. A key that leaves them as they are doesn't end it, even `u` or `n` on
+  a walk that was cut to nothing. Nor does a file that can't be read.
+- The tally, the suggestions, a plan, a save, `u` and the question on quitting see only the part that
+  fits.
 - `u` straight after `n` or `o` brings back the walk that was replaced.
 - `q` asks first if the walk isn't saved, and offers to save it if there's a file. Ctrl-C doesn't ask.
 - A line that's empty or has only spaces is skipped, so the rows above and below it join.
@@ -62,3 +67,32 @@ None.
 - A line of words is a row of buildings, unless it begins with a setting's name. That's reported as
   a missing colon.
 - A square is 1 to 1,000 m, and a pace is 1 to 3,600 s. A latitude is kept to two places.
+
+### Minutes and plans
+- `minutes` is a whole number from 5 to 120, and 20 if it's left out. `--minutes` overrides it. `(`
+  and `)` move it by 5, and stop at those limits.
+- A save never writes `minutes`, and isn't refused because of it. `r` takes it in only if she has
+  added or changed it in the file since that was last read. A save isn't a reading.
+- `l` plans the rest of the walk, to home, in steps and no pauses. It may pass home on the way.
+- The **full length** is the fewest steps that bring the whole walk, pauses included, to at least her
+  minutes, or one more if home can't be reached in exactly that many.
+- A plan **paces up and down** if it steps onto a square more than twice, or turns straight back more
+  than once. Only its own steps count.
+- A **plain walk** goes to some square by a shortest way, and then home by a shortest way. If there's
+  one of the full length, the plan is that long too. A plan needn't be the very coolest walk.
+- If none of the full length is found, she gets the longest that's found. For as long as it's on the
+  map, she's told how far it falls short of her minutes.
+- If the shortest way home would use up her minutes, she's told that it's time to go home, however
+  far that is. What she gets is `h`'s suggestion, and from then on the keys treat it as that.
+- Otherwise, if there's no walk at all, or the full length is over 1,000 steps, she's told why
+  there's no plan. One that was on the map is put away, until she presses `l` again.
+- The same map, settings and walk, planned afresh, always give the same plan.
+- A square that a plan leaves twice shows the earlier arrow, and looks different even without color.
+  The dog hides the arrow on its own square, as it does for a suggestion.
+- Enter walks the plan and puts it away. `u` straight afterwards takes all of its steps back.
+- A step that follows the plan leaves the rest as it was, and the last one puts it away. Any other
+  change to the moves, start, date, latitude, minutes or map plans afresh. The map includes its
+  `noon`, `square` and `pace`. A key that changes none of those, even `r`, leaves the plan as it was.
+- Esc, `l` and `t` put the plan away. `h` and `w` replace it, and `l` replaces them, even if the new
+  key has nothing to show.
+- Until it's walked, a plan is no part of the tally or of a save.
