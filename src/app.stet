@@ -6,11 +6,12 @@ import ./daytime { Time, day, hour }
 import ./hours { Outing }
 import ./sketch { Choices, Sketch }
 import ./sun { Almanac, Degrees, Latitude }
-import ./walk { Move, Walk, World }
+import ./walk { Minutes, Move, Walk, World, fewest_minutes, most_minutes }
 import ./way { Advice, Goal }
 
 const usual_latitude: Latitude = 40
 const usual_start = 15 * hour
+const usual_minutes: Minutes = 20
 
 // What the map shows of the ground.
 pub type Layer = light | heat
@@ -30,6 +31,9 @@ pub type App {
   draft: Draft? = none,
   // Whether she has given a latitude on the command line, or moved it by a key.
   has_chosen_latitude: Bool,
+  pub readonly minutes: Minutes,
+  // The file's minutes when it was last read. A save neither reads nor writes them.
+  minutes_on_file: Minutes?,
   pub readonly walk: Walk,
   // The rest of the walk, if a new map has cut it short. Reading the map again tries it again.
   cut_off: List<Move> = [],
@@ -67,8 +71,8 @@ spec fn stops_at(walk: Walk, rest: [Move]) -> Bool {
   if rest.first() is some(next) { not walk.world.block.is_walkable(next.from(walk.spot())) }
 }
 
-// What's `chosen` on the command line comes before what the sketch says.
-pub fn App.new(sketch: Sketch, chosen: Choices, today: Date) -> App {
+// What's `chosen` on the command line, and its `minutes`, come before what the sketch says.
+pub fn App.new(sketch: Sketch, chosen: Choices, today: Date, minutes: Minutes? = none) -> App {
   // The walk is on the sketch's map, at its pace and by its clock.
   claim identical(result.walk.world.block, sketch.block)
   claim result.walk.world.pace == sketch.pace and result.walk.world.almanac.noon == sketch.noon
@@ -88,6 +92,8 @@ pub fn App.new(sketch: Sketch, chosen: Choices, today: Date) -> App {
   var app = App {
     on_file: sketch.choices,
     has_chosen_latitude: chosen.latitude is not none,
+    minutes: minutes else sketch.minutes else usual_minutes,
+    minutes_on_file: sketch.minutes,
     walk: Walk.new(world, sketch.block.home, start),
   }
 
@@ -204,6 +210,10 @@ pub fn App.shift_latitude(edit self, degrees: Degrees) {
   @rewalk(Almanac { ..@walk.world.almanac, latitude }, @walk.start)
 }
 
+pub fn App.shift_minutes(edit self, minutes: Int) {
+  @minutes = (@minutes + minutes).clamp(fewest_minutes, most_minutes)
+}
+
 fn App.advise(edit self, goal: Goal) {
   @advice = none
   advice = way.advise(@walk, goal) else {
@@ -266,8 +276,8 @@ pub fn App.recognize_own_save(edit self, text: Str) {
   if @draft.take() is some(draft) and draft.text == text { @on_file = draft.choices }
 }
 
-// Takes in a sketch that she has edited. The date, latitude and start stay as they are on the
-// screen, unless she changed them in the file, so that a new tree is seen under the same sun.
+// Takes in a sketch that she has edited. The date, latitude, start and minutes stay as they are on
+// the screen, unless she changed them in the file, so that a new tree is seen under the same sun.
 pub fn App.reload(edit self, sketch: Sketch) {
   // Her whole walk is tried on the new map, and none of it is lost.
   claim identical(@walk.world.block, sketch.block)
@@ -283,6 +293,9 @@ pub fn App.reload(edit self, sketch: Sketch) {
     },
     start: if edited.start == was.start { now.start } else { edited.start else now.start },
   }
+
+  if sketch.minutes != @minutes_on_file { @minutes = sketch.minutes else @minutes }
+  @minutes_on_file = sketch.minutes
 
   moves = @walk.moves() + @cut_off
   fresh = App.new(sketch, chosen, @walk.world.almanac.date)

@@ -8,6 +8,7 @@ const keys: List<(Str, Str)> = [
   ("space p", "pause 1 or 10 minutes"),
   ("u  n", "undo, or start a new walk"),
   ("h  w", "a cooler way home, to water"),
+  ("( )", "aim for 5 minutes less, more"),
   (", .", "start 10 min earlier, later"),
   ("< >", "start an hour earlier, later"),
   ("[ ] \{ }", "change the day, the month"),

@@ -1,4 +1,4 @@
-// shady-walk [MAP] [--new] [--date DATE] [--latitude DEGREES] [--start TIME]
+// shady-walk [MAP] [--new] [--date DATE] [--latitude DEGREES] [--start TIME] [--minutes MINUTES]
 //
 // Tries a dog walk through a sketched neighborhood, at any hour.
 import cli
@@ -13,6 +13,7 @@ import ./app { App }
 import ./daytime
 import ./sketch { Choices, Setting, Sketch }
 import ./view
+import ./walk { Minutes }
 
 // Her file is never written in place, removed or renamed. `save` replaces it whole, and --new only
 // writes where there's no file.
@@ -26,10 +27,14 @@ data Options {
   date: Date?,      // such as 2027-07-15
   latitude: Text?,  // degrees north, or negative for south
   start: Text?,     // such as 15:30
+  minutes: Text?,   // how long your dog needs, from 5 to 120
 } where not new or map is not none, "--new needs a MAP to write"
 
 Options is cli.Cli {
-  map as "MAP", latitude as "--latitude DEGREES", start as "--start TIME"
+  map as "MAP",
+  latitude as "--latitude DEGREES",
+  start as "--start TIME",
+  minutes as "--minutes MINUTES"
 }
 
 // How long the program has to finish after a signal such as SIGTERM.
@@ -52,6 +57,11 @@ fn Options.choices(self) -> Choices {
   }
 
   choices
+}
+
+fn Options.chosen_minutes(self) -> Minutes? {
+  text = try @minutes
+  sketch.parse_minutes(text) else fail bad_option(:minutes)
 }
 
 fn read_map(map: Path?) -> Text {
@@ -136,20 +146,21 @@ fn run_on_screen(edit app: App, path: Path?) -> ui.Ending {
   ending
 }
 
-fn run(options: Options, chosen: Choices) -> ui.Ending {
+fn run(options: Options, chosen: Choices, minutes: Minutes?) -> ui.Ending {
   map = options.map?.path()
   if options.new and map is some(path) {
     io.save_new(path, sketch.sample) catch e { fail Failure { message: "{e.unquoted()}" } }
   }
 
-  var app = App.new(load(map), chosen, today())
+  var app = App.new(load(map), chosen, today(), minutes)
   run_on_screen(edit app, map) catch e { fail Failure { message: "can't use the terminal: {e}" } }
 }
 
 fn main() -> u8 {
   options = cli.read<Options>("shady-walk") catch e { return cli.report(e) }
   chosen = options.choices() catch e { return cli.report(e) }
-  ending = run(options, chosen) catch e {
+  minutes = options.chosen_minutes() catch e { return cli.report(e) }
+  ending = run(options, chosen, minutes) catch e {
     return io.report(1, "shady-walk: {system.unquoted_line(e.message)}")
   }
 

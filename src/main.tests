@@ -63,7 +63,7 @@ test "a bad map or option is reported before the screen opens" with scenarios {
     expect bad_map.exit_code == 1 and bad_map.stderr.contains("line 2: '?' in column 2")
     missing = run_command("other.txt")
     expect missing.exit_code == 1 and missing.stderr.contains("--new would create it")
-    for option in ["--latitude 91", "--start 25:00", "--date 2027-02-30", "--new"] {
+    for option in ["--latitude 91", "--start 25:00", "--date 2027-02-30", "--minutes 0", "--new"] {
       expect run_command(option).exit_code == 2
     }
   })
@@ -223,6 +223,50 @@ test "a save updates her date line, and doesn't bring it back once she deletes i
     press(program, "", "16 Jul 2027")
     expect read_file("block.txt") == undated.replace("route: E", "route: EE")
     quit(program)
+  })
+}
+
+const grass_and_asphalt = "date: 2027-07-15\nlatitude: 34\npace: 60\nstart: 15:00\n,,,H###\n"
+
+test "--minutes comes before the file's, even after r, and a save doesn't write it" with scenarios {
+  typed = each("", "minutes: 45\n")
+  scenarios.run(main, autostart: false, () => {
+    write_file("block.txt", lane + typed)
+    program = open("block.txt --minutes 10")
+    press(program, "r", "The map has been read again.")
+    press(program, "", "aim 10 minutes")
+    press(program, "){right}s", "Saved.")
+    expect read_file("block.txt") == lane + typed + "route: E\n"
+    quit(program)
+  })
+}
+
+test "r takes in minutes that she has changed, even if she has saved since" with scenarios {
+  scenarios.run(main, autostart: false, () => {
+    write_file("block.txt", grass_and_asphalt + "minutes: 7\n")
+    program = open("block.txt")
+    press(program, "(", "aim 5 minutes")
+    press(program, "(r", "The map has been read again.")
+    press(program, "", "aim 5 minutes")
+
+    write_file("block.txt", grass_and_asphalt + "minutes: 118\n")
+    press(program, "{right}s", "Saved.")
+    press(program, "", "aim 5 minutes")
+    expect read_file("block.txt") == grass_and_asphalt + "minutes: 118\nroute: E\n"
+    press(program, "r", "aim 118 minutes")
+    press(program, ")", "aim 120 minutes")
+    quit(program)
+  })
+}
+
+test "no minutes line gets a save refused, even a bad one or a second one" with scenarios {
+  typed = each("minutes: lots\n", "minutes: 8\nminutes: 9\n")
+  scenarios.run(main, autostart: false, () => {
+    write_file("block.txt", lane)
+    program = open("block.txt")
+    write_file("block.txt", lane + typed)
+    press(program, "{right}s", "Saved.")
+    expect read_file("block.txt") == lane + typed + "route: E\n"
   })
 }
 
@@ -546,6 +590,8 @@ const typed_lines: List<Str> = [
   "noon: 13:00",
   "pace: 4",
   "square: 8",
+  "minutes: 45",
+  "minutes: lots",
   "TT,",
   "; start: earlier?",
 ]
@@ -698,6 +744,7 @@ test "in longer sittings, the numbers on the screen are the model's" {
       "456r]+<r",
       "E4srsE5srsE6srs",
       "EEs1r",
+      ")r9r)9r(r0Esr((r00sr0r))",
       "WNE E1r1r1r",
       "EE1rnu>h11r1rNnu11r",
       "Es7srs7s7srs8srs8s8srs",

@@ -13,7 +13,7 @@ import ./wording
 
 // What she can do: press a key, with N, E, S and W for the arrows, or edit her file, with a digit.
 // The arrows come twice, so that a random script gets away from home.
-pub const actions = "NESWNESW puno,.<>[]\{}-+hw\r\x1bsr12345678"
+pub const actions = "NESWNESW puno,.<>[]\{}-+()hw\r\x1bsr1234567890"
 
 pub fn keys_for(action: Char) -> Text {
   match action {
@@ -21,7 +21,7 @@ pub fn keys_for(action: Char) -> Text {
     'E' => "\x1b[C"
     'S' => "\x1b[B"
     'W' => "\x1b[D"
-    '1'..='8' => ""
+    '0'..='9' => ""
     else => "{action}"
   }
 }
@@ -44,6 +44,7 @@ data File {
   noon: Int = 13 * 3600 + 10 * 60,
   square: Int = 4,
   pace: Int = 170,
+  minutes: Int? = 23,
   route: Text = "",
 }
 
@@ -55,6 +56,7 @@ pub type Model {
   latitude: Int,
   has_chosen_latitude: Bool = false,
   start: Int = File {}.start,
+  minutes: Int,
   letters: Text = "",
   // The whole of a walk that r has tried, until she changes the moves herself.
   tried: Text? = none,
@@ -64,15 +66,22 @@ pub type Model {
 
 fn today() -> Date { helpers.almanac().date }
 
-// An unplaced sketch gives no date and no latitude.
+// An unplaced sketch gives no date, latitude or minutes.
 pub fn Model.new(is_unplaced: Bool) -> Model {
-  file = if is_unplaced { File { date: none, latitude: none } } else { File {} }
-  Model { on_disk: file, file, date: file.date else today(), latitude: file.latitude else 40 }
+  file = if is_unplaced { File { date: none, latitude: none, minutes: none } } else { File {} }
+  Model {
+    on_disk: file,
+    file,
+    date: file.date else today(),
+    latitude: file.latitude else 40,
+    minutes: file.minutes else 20,
+  }
 }
 
 pub fn Model.file_text(self) -> Text {
   var typed = "", added = ""
   if @on_disk.date is some(date) { typed.add("date: {date}\n") }
+  if @on_disk.minutes is some(minutes) { typed.add("minutes: {minutes}\n") }
   if @on_disk.latitude is some(latitude) {
     if @on_disk.is_latitude_added {
       added.add("latitude: {latitude}\n")
@@ -188,6 +197,7 @@ fn Model.read_again(edit self) {
   if @on_disk.date != @file.date { @date = @on_disk.date else @date }
   if @on_disk.latitude != @file.latitude { @latitude = @on_disk.latitude else @latitude }
   if @on_disk.start != @file.start { @start = @on_disk.start }
+  if @on_disk.minutes != @file.minutes { @minutes = @on_disk.minutes else @minutes }
   @file = @on_disk
   whole = @tried else @letters
   (@letters, @tried) = (@fitting(whole), whole)
@@ -245,6 +255,8 @@ pub fn Model.act(edit self, action: Char) {
     '}' => @shift_date(1, 0)
     '-' => @shift_latitude(-1)
     '+' => @shift_latitude(1)
+    '(' => @minutes = max(@minutes - 5, 5)
+    ')' => @minutes = min(@minutes + 5, 120)
     '1' => @on_disk.street = (@on_disk.street + 1) % streets.size
     '2' => @on_disk.pace += 45
     '3' => (@on_disk.noon, @on_disk.square) = (11 * 3600 + 40 * 60, 7)
@@ -254,6 +266,8 @@ pub fn Model.act(edit self, action: Char) {
     // She deletes a line, or types one that happens to say what's on the screen.
     '7' => @on_disk.date = if @on_disk.date is none { @date } else { none }
     '8' => @on_disk.latitude = if @on_disk.latitude is none { @latitude } else { none }
+    '9' => @on_disk.minutes = if @on_disk.minutes is none { 20 } else { none }
+    '0' => @on_disk.minutes = if @on_disk.minutes == 7 { 118 } else { 7 }
     else => panic("not an action")
   }
 
@@ -317,6 +331,7 @@ pub fn Model.map_rows(self) -> List<Text> {
     "Underfoot at {daytime.format(now.time)}:{(now.time % 60).zero_pad(2)}",
     "{surface.name} in {if now.is_sunny { "sun" } else { "shade" }} heat {shown_heat(now)}",
     "{steps(length)} {length * @file.square} m, {shown_time(now.time - @start)}",
+    "This walk aim {@minutes} minutes",
     "sunny + shaded {sunny} + {shaded}",
     "exposed stretches {stretches(stops).size}",
     "longest stretch {steps(stretches(stops).max() else 0)}",

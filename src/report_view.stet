@@ -4,13 +4,21 @@ import extra/tui { Frame, Style }
 import ./daytime
 import ./palette
 import ./tally
-import ./walk { Visit, Walk }
+import ./walk { Minutes, Visit, Walk }
 import ./way { Advice }
 import ./wording
 
 pub const width = 29
 
 pub fn heading(title: Str) { ui.label(title, style: Style { bold: true, color: :cyan }) }
+
+fn headings(left: Str, right: Str) {
+  ui.row(() => {
+    heading(left)
+    ui.spacer()
+    heading(right)
+  })
+}
 
 // If they don't both fit, it's the name that's cut short.
 pub fn fact(name: Str, value: Str) {
@@ -32,12 +40,12 @@ pub fn underfoot(walk: Walk) {
   })
 }
 
-pub fn totals(walk: Walk, saved: Walk?) {
+pub fn totals(walk: Walk, saved: Walk?, minutes: Minutes) {
   exposure = tally.exposure_of(walk.visits)
   water = tally.water_of(walk)
   meters = exposure.steps() * walk.world.block.square_meters
   ui.column(() => {
-    heading("This walk")
+    headings("This walk", "aim {minutes} minutes")
     fact(
       exposure.steps().with_noun("step", "steps"),
       "{meters} m, {wording.duration(walk.time() - walk.start)}",
@@ -64,12 +72,7 @@ pub fn totals(walk: Walk, saved: Walk?) {
 
 pub fn suggestion(advice: Advice) {
   ui.column(() => {
-    ui.row(() => {
-      heading("Way {advice.goal.phrase}")
-      ui.spacer()
-      heading("load")
-    })
-
+    headings("Way {advice.goal.phrase}", "load")
     length_and_load("suggested", advice.cool)
     length_and_load("shortest", advice.shortest)
   })

@@ -4,9 +4,9 @@ import time { Date }
 import ./block { Block, SquareMeters }
 import ./daytime { TimeOfDay, hour }
 import ./sun { Degrees, Latitude }
-import ./walk { Move, Pace }
+import ./walk { Minutes, Move, Pace }
 
-// What she can change while the program runs. Any of them may be left out of the file.
+// What she can change while the program runs, and a save writes. The file may leave any out.
 pub data Choices { date: Date? = none, latitude: Latitude? = none, start: TimeOfDay? = none }
 
 pub data Sketch {
@@ -14,6 +14,7 @@ pub data Sketch {
   choices: Choices,
   noon: TimeOfDay,
   pace: Pace,
+  minutes: Minutes?,
   // This begins at home. It may be blocked, if the map has changed since it was saved.
   route: List<Move>,
 }
@@ -27,6 +28,7 @@ pub table Setting | expected: Str {
   noon            | "a time from 00:00 to 23:59"
   square          | "whole meters, from 1 to 1000"
   pace            | "whole seconds, from 1 to 3600"
+  minutes         | "a whole number from 5 to 120"
   route           | "the letters N, E, S, W and P"
 }
 
@@ -49,6 +51,8 @@ pub fn parse_latitude(text: Str) -> Latitude? {
   }
 }
 
+pub fn parse_minutes(text: Str) -> Minutes? { Minutes.of(try text.to_int()) }
+
 fn parse_route(text: Str) -> List<Move>? {
   var moves = List<Move>()
   for letter in text.chars {
@@ -63,6 +67,7 @@ type Settings {
   noon: TimeOfDay = 12 * hour,
   square: SquareMeters = 5,
   pace: Pace = 10,
+  minutes: Minutes? = none,
   route: List<Move> = [],
 }
 
@@ -75,6 +80,7 @@ fn Settings.set(edit self, setting: Setting, value: Str) -> Bool {
     :noon => @noon = daytime.parse(value) else return false
     :square => @square = SquareMeters.of(value.to_int() else return false) else return false
     :pace => @pace = Pace.of(value.to_int() else return false) else return false
+    :minutes => @minutes = parse_minutes(value) else return false
     :route => @route = parse_route(value) else return false
   }
 
@@ -126,6 +132,7 @@ pub fn Sketch.parse(text: Str) -> Sketch {
     choices: settings.choices,
     noon: settings.noon,
     pace: settings.pace,
+    minutes: settings.minutes,
     route: settings.route,
   }
 }

@@ -68,6 +68,8 @@ test "a line of spaces is skipped, and a row of fences keeps its neighbors apart
 }
 
 expect Sketch.parse("H").noon == 12 * hour
+expect Sketch.parse("H").minutes is none
+expect [5, 120].all(minutes => Sketch.parse("H\nminutes: {minutes}").minutes == minutes)
 
 table good_value(setting: Setting) -> Str {
   :date           => "2027-11-15"
@@ -75,6 +77,7 @@ table good_value(setting: Setting) -> Str {
   :start or :noon => "9:15"
   :square         => "3"
   :pace           => "4"
+  :minutes        => "30"
   :route          => "E"
 }
 
@@ -103,6 +106,9 @@ test "a value that's out of range is refused" {
     "pace: 0",
     "pace: 3601",
     "pace:",
+    "minutes: 4",
+    "minutes: 121",
+    "minutes: 7.5",
     "route: NX",
   )
   expect problem("H\n{line}").contains("has to be")
@@ -153,6 +159,7 @@ const lines_before_and_after: List<(Str, Str)> = [
   ("  route  ", "  route  "),
   ("H.T", "H.T"),
   ("", ""),
+  ("minutes:07", "minutes:07"),
 ]
 
 const home_row = 10

@@ -100,6 +100,8 @@ fn press_on_map(edit app: App, key: Key, serve: fn(edit App, Request)) {
     :char('}') => app.shift_date(months: 1)
     :char('-') => app.shift_latitude(-1)
     :char('+') | :char('=') => app.shift_latitude(1)
+    :char('(') => app.shift_minutes(-5)
+    :char(')') => app.shift_minutes(5)
     :char('t') => app.is_time_lapse = true
     :char('h') => app.toggle_advice(:home)
     :char('w') => app.toggle_advice(:water)
@@ -140,7 +142,7 @@ fn walk_screen(app: App) {
     )
     ui.column(width: :fixed(report_view.width), gap: 1, () => {
       report_view.underfoot(app.walk)
-      report_view.totals(app.walk, app.saved)
+      report_view.totals(app.walk, app.saved, app.minutes)
       if app.advice is some(advice) { report_view.suggestion(advice) }
     })
   })

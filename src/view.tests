@@ -298,6 +298,8 @@ const every_key: List<Str> = [
   "}",
   "-",
   "+",
+  "(",
+  ")",
   "t",
   "v",
   "s",

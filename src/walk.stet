@@ -23,6 +23,12 @@ const pause_seconds = 60
 // The seconds that the dog takes to cross a square.
 pub type Pace = Int where 1 <= it <= 3600
 
+pub const fewest_minutes = 5
+pub const most_minutes = 120
+
+// How long the dog needs to be out.
+pub type Minutes = Int where fewest_minutes <= it <= most_minutes
+
 // All that a walk depends on, apart from its moves and where and when it starts.
 pub data World { block: Frozen<Block>, almanac: Almanac, pace: Pace }
 
