@@ -2,6 +2,16 @@
 
 pub data Spot { x: Int, y: Int }
 
+// To the north, east, south and west.
+pub fn Spot.neighbors(self) -> [Spot; 4] {
+  [
+    Spot { x: @x, y: @y - 1 },
+    Spot { x: @x + 1, y: @y },
+    Spot { x: @x, y: @y + 1 },
+    Spot { x: @x - 1, y: @y },
+  ]
+}
+
 pub type Surface = asphalt | brick | concrete | dirt | grass
 
 // The map writes these as 1 to 9, and then a to z.

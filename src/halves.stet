@@ -1,0 +1,115 @@
+// Finds a cool walk of a given length, as two halves that meet: one that leaves the dog, and one
+// that's traced back from home.
+//
+// Neither half steps onto a square twice or turns straight back. So a walk that's made of two can
+// only pace up and down where they meet, and each can be searched for without knowing the other.
+import ./block { Spot }
+import ./heat { Sky }
+import ./reach
+import ./walk { Walk }
+
+// A way from the root of a half to `spot`. `before` is the trail that it adds a move to, and `heat`
+// adds up the squares that the dog steps onto.
+data Trail { spot: Spot, moves: Int, heat: Int, before: Size? }
+
+type Side = outward | homeward
+
+// Returns the squares of a walk on from this one to home, beginning with the dog's own. It has
+// `length` steps, or else as many as were found. It's none if the dog can't take a step.
+pub fn coolest_path(walk: Walk, length: Int) -> List<Spot>? {
+  path = try longest_path(walk, length)
+  if path.size - 1 == length { return path }
+
+  // The way home was judged as if it ended later than it does.
+  if longest_path(walk, path.size - 1) is some(timed) and timed.size == path.size {
+    timed
+  } else {
+    path
+  }
+}
+
+fn longest_path(walk: Walk, length: Int) -> List<Spot>? {
+  block = walk.world.block
+  from_dog = reach.steps_from(walk.spot(), block, length)
+  from_home = reach.steps_from(block.home, block, length)
+  outward = trails(walk, length, :outward, from_dog, from_home)
+  homeward = trails(walk, length, :homeward, from_home, from_dog)
+  (last_out, first_back) = try best_meeting(outward, homeward, length)
+  spots_back(outward, last_out).reversed() + spots_back(homeward, first_back)
+}
+
+// The coolest trail to each square by a shortest way, with the shorter trails first. Every plain
+// walk is made of two shortest ways, and those of one length reach a square at the same time.
+fn trails(
+  walk: Walk,
+  length: Int,
+  side: Side,
+  from_root: Map<Spot, Int>,
+  to_other_end: Map<Spot, Int>,
+) -> List<Trail> {
+  block = walk.world.block
+  root = if side is :outward { walk.spot() } else { block.home }
+  var found: List<Trail> = [Trail { spot: root, moves: 0, heat: 0, before: none }], done = 0
+
+  // A plain walk turns no farther than this from either end.
+  for moves in 1..=(length + to_other_end[root]) / 2 {
+    var coolest_before = Map<Spot, Size>()
+    for at in replace(edit done, found.size)..found.size {
+      for spot in found[at].spot.neighbors() {
+        steps_left = to_other_end.get(spot) else continue
+        if moves + steps_left > length or from_root[spot] != moves { continue }
+        edit before = coolest_before.get_or_insert(spot, at)
+        if found[at].heat < found[before].heat { before = at }
+      }
+    }
+
+    if coolest_before.is_empty() { break }
+    sky = sky_of_step(walk, if side is :outward { moves } else { length - moves })
+    for spot, before in coolest_before {
+      found.push(Trail { spot, moves, heat: found[before].heat + sky.heat(block, spot), before })
+    }
+  }
+
+  found
+}
+
+fn sky_of_step(walk: Walk, step: Int) -> Sky {
+  walk.world.sky(walk.time() + step * walk.world.pace)
+}
+
+// Two trails whose ends are a step apart: the longest pair that fits, and of those the coolest.
+fn best_meeting(outward: [Trail], homeward: [Trail], length: Int) -> (Size, Size)? {
+  var ending_at = Map<Spot, List<Size>>()
+  for at, trail in homeward { ending_at.get_or_insert(trail.spot, []).push(at) }
+
+  var best: (Size, Size)? = none, best_steps = 0, best_heat = 0
+  for out_at, out in outward {
+    for spot in out.spot.neighbors() {
+      ending_here = ending_at.get(spot) else continue
+      fitting = ending_here.partition_point(at => out.moves + 1 + homeward[at].moves <= length)
+      for back_at in reverse ending_here[..fitting] {
+        back = homeward[back_at]
+        (steps, heat) = (out.moves + 1 + back.moves, out.heat + back.heat)
+        if steps < best_steps { break }
+        turns_back_twice = out.before.map(at => outward[at].spot) == back.spot
+          and back.before.map(at => homeward[at].spot) == out.spot
+        if not turns_back_twice and (steps > best_steps or heat < best_heat) {
+          (best, best_steps, best_heat) = ((out_at, back_at), steps, heat)
+        }
+      }
+    }
+  }
+
+  best
+}
+
+// The squares of a trail, from its end back to its root.
+fn spots_back(found: [Trail], end: Size) -> List<Spot> {
+  var spots = List<Spot>(), next: Size? = end
+  while next is some(at) {
+    spots.push(found[at].spot)
+    next = found[at].before
+  }
+
+  spots
+}

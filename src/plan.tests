@@ -1,0 +1,180 @@
+import ./daytime { TimeOfDay, hour }
+import ./helpers { moves_of, walk_of, world_of }
+import ./sun { Almanac }
+import ./tally { Load, load_of }
+import ./walk { Pace, World }
+import ./wording
+
+fn lane() -> World { world_of([",,,H###"], pace: 60) }
+
+fn tower() -> World { world_of([".9.", ".9.", ".9.", ".H."], pace: 60) }
+
+test "five steps can't end at home, so the plan has six" {
+  plan = plan_rest(walk_of(lane(), 15 * hour, ""), 5)
+  expect plan.moves() == moves_of("WWWEEE") and wording.load(load_of(plan)) == "146"
+}
+
+test "if the full length doesn't fit, the plan is the coolest of the longest" {
+  (walk, minutes) = (walk_of(lane(), 15 * hour, ""), each(7, 20, 120))
+  plan = plan_rest(walk, minutes)
+  expect plan.moves() == moves_of("WWWEEE")
+  expect shortfall(plan, walk, minutes) == (minutes - 6) * 60 and shortfall(plan, walk, 6) is none
+}
+
+test "pauses count toward the minutes, and a plan may pass home" {
+  expect plan_rest(walk_of(lane(), 15 * hour, "EP"), 8).moves() == moves_of("WWWWEEE")
+}
+
+test "the plan keeps to the tower's shady side" {
+  (start, letters, load) = each((9, "WNNNSSSE", "137"), (16, "ENNNSSSW", "177"))
+  plan = plan_rest(walk_of(tower(), start * hour, ""), 8)
+  expect plan.moves() == moves_of(letters) and wording.load(load_of(plan)) == load
+}
+
+test "it's time to go home once the shortest way would use up the minutes" {
+  expect plan_rest(
+    walk_of(lane(), 15 * hour, each("EEE", "EEEP", "EEEWWW", "PPPPPPP")),
+    6,
+  ) fails :time_to_go_home
+  expect plan_rest(walk_of(lane(), 15 * hour, "EEE"), 7).moves() == moves_of("WWWWE")
+}
+
+test "it's time to go home even if that's over 1,000 steps" {
+  road = world_of(["H" + ".".repeat(1100)], pace: 1)
+  expect plan_rest(Walk.new(road, Spot { x: 1100, y: 0 }, 0), 18) fails :time_to_go_home
+  expect plan_rest(Walk.new(road, Spot { x: 1100, y: 0 }, 0), 19) fails :too_long
+}
+
+test "a plan can have 1,000 steps, and no more" {
+  road = world_of(["H" + ".".repeat(600)], pace: 1)
+  expect plan_rest(walk_of(road, 0, "EW".repeat(10)), 17).visits.size == 1000
+  expect plan_rest(walk_of(road, 0, "EW".repeat(9) + "E"), 17) fails :too_long
+}
+
+expect plan_rest(walk_of(world_of(["H=."]), 0, ""), 20) fails :no_walk
+
+test "the check refuses a walk that breaks any one rule" {
+  yard = world_of(["H..", "..."])
+  expect keeps_the_rules(walk_of(yard, 0, each("EW", "ESWNESWN", "ESWNEW")), 8)
+  expect not keeps_the_rules(walk_of(yard, 0, each("", "E", "EPW", "EWEW", "EESWNESWNW")), 12)
+  expect not keeps_the_rules(walk_of(yard, 0, "ESWN"), 3)
+}
+
+// What follows is a slow model, written from the ticket's words.
+
+// The squares that the dog can be on after exactly this many steps.
+fn squares_after(steps: Int, from: Spot, world: World) -> Set<Spot> {
+  var squares = Set.of([from])
+  for _ in 0..steps {
+    next = squares.keys().flat_map(spot => moves_of("NESW").map(move => move.from(spot)))
+    squares = Set.of(next.filter(spot => world.block.is_walkable(spot)))
+  }
+
+  squares
+}
+
+fn fewest_steps(from: Spot, to: Spot, world: World) -> Int {
+  var steps = 0
+  while not squares_after(steps, from, world).has(to) { steps += 1 }
+  steps
+}
+
+// Every way of carrying this one on to the square in so many steps.
+fn ways_to(end: Spot, steps: Int, way: Walk) -> List<Walk> {
+  if not squares_after(steps, way.spot(), way.world).has(end) { return [] }
+  if steps == 0 { return [way] }
+  moves_of("NESW").flat_map(move => {
+    var longer = way
+    if longer.go(move) { ways_to(end, steps - 1, longer) } else { List<Walk>() }
+  })
+}
+
+fn plain_loads(walk: Walk, length: Int) -> List<Load> {
+  (world, home) = (walk.world, walk.world.block.home)
+  var loads = List<Load>()
+  for steps_out in 0..=length {
+    for turn in squares_after(steps_out, walk.spot(), world) {
+      if fewest_steps(walk.spot(), turn, world) != steps_out { continue }
+      if fewest_steps(turn, home, world) != length - steps_out { continue }
+      for out in ways_to(turn, steps_out, Walk.new(world, walk.spot(), walk.time())) {
+        loads.append(ways_to(home, length - steps_out, out).map(way => load_of(way)))
+      }
+    }
+  }
+
+  loads
+}
+
+fn paces(plan: Walk) -> Bool {
+  var times = Map<Spot, Int>()
+  for visit in plan.visits { times.increment(visit.spot) }
+  spots = [plan.origin] + plan.visits.map(visit => visit.spot)
+  turns = List.filled_by(spots.size - 2, at => spots[at] == spots[at + 2])
+  times.any((_, count) => count > 2) or turns.count(is_turn => is_turn) > 1
+}
+
+fn check_against_model(walk: Walk, minutes: Minutes) {
+  (world, home) = (walk.world, walk.world.block.home)
+  var length = 0
+  while walk.time() + length * world.pace - walk.start < minutes * 60 { length += 1 }
+  if fewest_steps(walk.spot(), home, world) >= length {
+    expect plan_rest(walk, minutes) fails :time_to_go_home
+    return
+  }
+
+  if squares_after(1, walk.spot(), world).is_empty() {
+    expect plan_rest(walk, minutes) fails :no_walk
+    return
+  }
+
+  if not squares_after(length, walk.spot(), world).has(home) { length += 1 }
+  plan = plan_rest(walk, minutes)
+  expect plan.origin == walk.spot() and plan.start == walk.time() and plan.spot() == home
+  expect not plan.moves().has(:pause) and not paces(plan) and plan.visits.size <= length
+  expect (shortfall(plan, walk, minutes) is none) == (plan.visits.size == length)
+  if plain_loads(walk, length).min() is some(coolest_plain) {
+    expect plan.visits.size == length and load_of(plan) <= coolest_plain
+  }
+}
+
+table Ground | symbol: Str {
+  asphalt    | "#"
+  concrete   | "."
+  grass      | ","
+  tree       | "T"
+  tower      | "9"
+}
+
+type Square = Int where 0 <= it < 20
+type Moves = List<Move> where it.size <= 6
+
+// At these paces the shadows move a long way between the first step and the last.
+type SlowPace = Int where 240 <= it <= 1200
+
+test "on any small block, a plan keeps the rules and is no hotter than any plain walk" (
+  ground: [Ground; 20],
+  home: Square,
+  moves: Moves,
+  pace: SlowPace,
+  minutes: Minutes,
+) {
+  squares = List.filled_by(20, at => if at == home { "H" } else { ground[at].symbol }).join("")
+  world = world_of(List.filled_by(4, row => squares[row * 5..row * 5 + 5]), pace: pace)
+  var walk = walk_of(world, each(8, 11, 16) * hour, "")
+  for move in moves { _ = walk.go(move) }
+  check_against_model(walk, minutes)
+}
+
+test "all day, from home and away, a plan is no hotter than any plain walk" {
+  world = world_of(["#,#.T", "#9H9#", "#.#_#", ",#4##"], pace: 600)
+  walk = walk_of(world, each(3..=11) * 2 * hour, each("", "NP", "SEE"))
+  check_against_model(walk, each(5, 45, 80, 100, 120))
+}
+
+test "at any pace, date and start, a plan keeps the rules" (
+  pace: Pace,
+  when: Almanac,
+  start: TimeOfDay,
+) {
+  check_against_model(walk_of(world_of(["H#,", "T9#", "..."], when, pace), start, "P"), 16)
+}
