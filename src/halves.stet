@@ -14,35 +14,39 @@ data Trail { spot: Spot, moves: Int, heat: Int, before: Size? }
 
 type Side = outward | homeward
 
+// Trails that wander only compete with those in the same band of distance from the root, so that
+// one that has crossed hot ground to a park has time to gain by it.
+const band_count = 16
+
 // Returns the squares of a walk on from this one to home, beginning with the dog's own. It has
 // `length` steps, or else as many as were found. It's none if the dog can't take a step.
-pub fn coolest_path(walk: Walk, length: Int) -> List<Spot>? {
-  path = try longest_path(walk, length)
+//
+// `wanderers` is how many trails each band may keep, over all of a half's moves.
+pub fn coolest_path(walk: Walk, length: Int, wanderers: Int = 4000) -> List<Spot>? {
+  path = try longest_path(walk, length, wanderers)
   if path.size - 1 == length { return path }
 
   // The way home was judged as if it ended later than it does.
-  if longest_path(walk, path.size - 1) is some(timed) and timed.size == path.size {
-    timed
-  } else {
-    path
-  }
+  timed = longest_path(walk, path.size - 1, wanderers) else return path
+  if timed.size == path.size { timed } else { path }
 }
 
-fn longest_path(walk: Walk, length: Int) -> List<Spot>? {
+fn longest_path(walk: Walk, length: Int, wanderers: Int) -> List<Spot>? {
   block = walk.world.block
   from_dog = reach.steps_from(walk.spot(), block, length)
   from_home = reach.steps_from(block.home, block, length)
-  outward = trails(walk, length, :outward, from_dog, from_home)
-  homeward = trails(walk, length, :homeward, from_home, from_dog)
+  outward = trails(walk, length, wanderers, :outward, from_dog, from_home)
+  homeward = trails(walk, length, wanderers, :homeward, from_home, from_dog)
   (last_out, first_back) = try best_meeting(outward, homeward, length)
   spots_back(outward, last_out).reversed() + spots_back(homeward, first_back)
 }
 
-// The coolest trail to each square by a shortest way, with the shorter trails first. Every plain
-// walk is made of two shortest ways, and those of one length reach a square at the same time.
+// The trails of one half, with the shorter ones first. Those that reach a square in the same number
+// of moves reach it at the same time, so only the coolest of them is kept.
 fn trails(
   walk: Walk,
   length: Int,
+  wanderers: Int,
   side: Side,
   from_root: Map<Spot, Int>,
   to_other_end: Map<Spot, Int>,
@@ -52,25 +56,67 @@ fn trails(
   var found: List<Trail> = [Trail { spot: root, moves: 0, heat: 0, before: none }], done = 0
 
   // A plain walk turns no farther than this from either end.
-  for moves in 1..=(length + to_other_end[root]) / 2 {
+  most_moves = (length + to_other_end[root]) / 2
+  for moves in 1..=most_moves {
     var coolest_before = Map<Spot, Size>()
     for at in replace(edit done, found.size)..found.size {
       for spot in found[at].spot.neighbors() {
         steps_left = to_other_end.get(spot) else continue
-        if moves + steps_left > length or from_root[spot] != moves { continue }
-        edit before = coolest_before.get_or_insert(spot, at)
-        if found[at].heat < found[before].heat { before = at }
+        if moves + steps_left > length { continue }
+        if coolest_before.get(spot) is some(rival) and found[rival].heat <= found[at].heat {
+          continue
+        }
+
+        if not doubles_back(found, at, spot, from_root[spot], side) { coolest_before[spot] = at }
       }
     }
 
     if coolest_before.is_empty() { break }
     sky = sky_of_step(walk, if side is :outward { moves } else { length - moves })
-    for spot, before in coolest_before {
-      found.push(Trail { spot, moves, heat: found[before].heat + sky.heat(block, spot), before })
-    }
+    longer = coolest_before.map((spot, before) => {
+      Trail { spot, moves, heat: found[before].heat + sky.heat(block, spot), before }
+    })
+
+    found.append(thinned(longer, from_root, wanderers / most_moves))
   }
 
   found
+}
+
+// Whether going on to this square would turn straight back, or step onto it a second time. The
+// trail can't have been there in fewer moves than the square's `distance` from the root.
+fn doubles_back(found: [Trail], end: Size, spot: Spot, distance: Int, side: Side) -> Bool {
+  var at = end
+  while found[at].moves > distance {
+    at = found[at].before else panic("only the root has no trail before it")
+    if found[at].spot == spot {
+      // The dog hasn't stepped onto the square that it starts from.
+      is_start = side is :outward and found[at].moves == 0
+      return not is_start or found[end].moves == 1
+    }
+  }
+
+  false
+}
+
+// Keeps the coolest few wanderers in each band, and every trail by a shortest way. A plain walk is
+// made of two of those, which is why none is cooler than the best meeting.
+fn thinned(take layer: List<Trail>, from_root: Map<Spot, Int>, room: Int) -> List<Trail> {
+  farthest = layer.map(trail => from_root[trail.spot]).max() else return []
+  var kept = List<Trail>(), kept_in_band = [0; band_count]
+  layer.sort_by_int(trail => trail.heat)
+  for trail in layer {
+    distance = from_root[trail.spot]
+    if distance < trail.moves {
+      band = distance * band_count / (farthest + 1)
+      if kept_in_band[band] == room { continue }
+      kept_in_band[band] += 1
+    }
+
+    kept.push(trail)
+  }
+
+  kept
 }
 
 fn sky_of_step(walk: Walk, step: Int) -> Sky {

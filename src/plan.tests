@@ -1,5 +1,6 @@
 import ./daytime { TimeOfDay, hour }
-import ./helpers { moves_of, walk_of, world_of }
+import ./helpers { app_of, moves_of, walk_of, world_of }
+import ./sketch
 import ./sun { Almanac }
 import ./tally { Load, load_of }
 import ./walk { Pace, World }
@@ -29,6 +30,22 @@ test "the plan keeps to the tower's shady side" {
   (start, letters, load) = each((9, "WNNNSSSE", "137"), (16, "ENNNSSSW", "177"))
   plan = plan_rest(walk_of(tower(), start * hour, ""), 8)
   expect plan.moves() == moves_of(letters) and wording.load(load_of(plan)) == load
+}
+
+test "ten minutes on the sample have a load of 255 at most" {
+  plan = plan_rest(app_of(sketch.sample).walk, 10)
+  expect plan.visits.size == 60 and load_of(plan) <= 255 * 600
+}
+
+test "a plan goes twice round a block, which no plain walk does" {
+  ring = world_of(["H...", ".99.", "...."], pace: 60)
+  expect plan_rest(walk_of(ring, 15 * hour, ""), each(20, 30)).visits.size == 20
+}
+
+test "a plan crosses asphalt to wander in a park" {
+  world = world_of([",,,,=======", ",,,,###H###", ",,,,======="], pace: 60)
+  plan = plan_rest(walk_of(world, 13 * hour, ""), 24)
+  expect plan.visits.count(visit => world.block.at(visit.spot) == :open(:grass)) == 17
 }
 
 test "it's time to go home once the shortest way would use up the minutes" {
@@ -134,6 +151,13 @@ fn check_against_model(walk: Walk, minutes: Minutes) {
   expect (shortfall(plan, walk, minutes) is none) == (plan.visits.size == length)
   if plain_loads(walk, length).min() is some(coolest_plain) {
     expect plan.visits.size == length and load_of(plan) <= coolest_plain
+
+    // That holds however many wandering trails a large map crowds out.
+    for wanderers in [0, length] {
+      path = halves.coolest_path(walk, length, wanderers) else panic("there's a plain walk")
+      crowded = Walk.along(world, walk.spot(), walk.time(), moves_along(path))
+      expect crowded.visits.size == length and load_of(crowded) <= coolest_plain
+    }
   }
 }
 
