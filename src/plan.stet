@@ -1,8 +1,10 @@
 // Plans the rest of a walk, so that it's as long as the dog needs.
 import ./block { Spot }
 import ./daytime { minute }
+import ./detours
 import ./halves
 import ./reach
+import ./tally { load_of }
 import ./walk { Minutes, Move, Walk }
 
 pub const most_steps = 1000
@@ -23,16 +25,26 @@ pub fn plan_rest(walk: Walk, minutes: Minutes) -> Walk {
   if full_length > most_steps { fail NoPlan.too_long }
 
   path = halves.coolest_path(walk, full_length) else panic("a dog that can step has a walk")
-  plan = Walk.along(walk.world, walk.spot(), walk.time(), moves_along(path))
+  first = walk_along(path, walk)
+  second = walk_along(detours.improved(path, walk, full_length), walk)
+  plan = if is_better(second, first) { second } else { first }
   if not keeps_the_rules(plan, full_length) { panic("the search broke a rule") }
   plan
 }
 
-fn moves_along(path: [Spot]) -> List<Move> {
-  List.filled_by(path.size - 1, at => {
+// It's longer, or as long and cooler.
+fn is_better(plan: Walk, other: Walk) -> Bool {
+  (-plan.visits.size, load_of(plan)) < (-other.visits.size, load_of(other))
+}
+
+// A path is judged as any other walk is, so the search's own sums are never shown.
+fn walk_along(path: [Spot], walk: Walk) -> Walk {
+  moves = List.filled_by(path.size - 1, at => {
     Move.all.first_where(move => move.from(path[at]) == path[at + 1])
       else panic("a path has no gaps")
   })
+
+  Walk.along(walk.world, walk.spot(), walk.time(), moves)
 }
 
 fn keeps_the_rules(plan: Walk, full_length: Int) -> Bool {

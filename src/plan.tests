@@ -2,7 +2,7 @@ import ./daytime { TimeOfDay, hour }
 import ./helpers { app_of, moves_of, walk_of, world_of }
 import ./sketch
 import ./sun { Almanac }
-import ./tally { Load, load_of }
+import ./tally { Load }
 import ./walk { Pace, World }
 import ./wording
 
@@ -35,6 +35,16 @@ test "the plan keeps to the tower's shady side" {
 test "ten minutes on the sample have a load of 255 at most" {
   plan = plan_rest(app_of(sketch.sample).walk, 10)
   expect plan.visits.size == 60 and load_of(plan) <= 255 * 600
+}
+
+test "twenty minutes on the sample have a load of 445 at most" {
+  plan = plan_rest(app_of(sketch.sample).walk, 20)
+  expect plan.visits.size == 120 and load_of(plan) <= 445 * 600
+}
+
+test "a plan turns round in a yard at each end of a lane, without turning straight back" {
+  yards = world_of(["..=====..", "....H....", "=======.."], pace: 60)
+  expect plan_rest(walk_of(yards, 15 * hour, ""), 24).visits.size == 24
 }
 
 test "a plan goes twice round a block, which no plain walk does" {
@@ -109,7 +119,7 @@ fn ways_to(end: Spot, steps: Int, way: Walk) -> List<Walk> {
 fn plain_loads(walk: Walk, length: Int) -> List<Load> {
   (world, home) = (walk.world, walk.world.block.home)
   var loads = List<Load>()
-  for steps_out in 0..=length {
+  for steps_out in 0..=min(length, world.block.columns * world.block.rows) {
     for turn in squares_after(steps_out, walk.spot(), world) {
       if fewest_steps(walk.spot(), turn, world) != steps_out { continue }
       if fewest_steps(turn, home, world) != length - steps_out { continue }
@@ -155,7 +165,7 @@ fn check_against_model(walk: Walk, minutes: Minutes) {
     // That holds however many wandering trails a large map crowds out.
     for wanderers in [0, length] {
       path = halves.coolest_path(walk, length, wanderers) else panic("there's a plain walk")
-      crowded = Walk.along(world, walk.spot(), walk.time(), moves_along(path))
+      crowded = walk_along(path, walk)
       expect crowded.visits.size == length and load_of(crowded) <= coolest_plain
     }
   }
@@ -201,4 +211,33 @@ test "at any pace, date and start, a plan keeps the rules" (
   start: TimeOfDay,
 ) {
   check_against_model(walk_of(world_of(["H#,", "T9#", "..."], when, pace), start, "P"), 16)
+}
+
+// The most steps, up to `length`, of any way home that carries this one on and doesn't pace.
+fn longest_home(spots: [Spot], length: Int, world: World) -> Int {
+  turns = List.filled_by(max(spots.size - 2, 0), at => spots[at] == spots[at + 2])
+  here = spots[spots.size - 1]
+  if spots[1..].count(spot => spot == here) > 2 or turns.count(is_turn => is_turn) > 1 { return 0 }
+  var longest = if here == world.block.home { spots.size - 1 } else { 0 }
+  for move in moves_of("NESW") {
+    if spots.size <= length and longest < length and world.block.is_walkable(move.from(here)) {
+      longest = max(longest, longest_home(spots + [move.from(here)], length, world))
+    }
+  }
+
+  longest
+}
+
+test "on every map of three by three, a plan of up to 12 steps is as long as any walk can be" {
+  (fences, home) = (each(0..512), each(0, 1, 4))
+  if (fences >> home) % 2 == 1 { return }
+  squares = List
+    .filled_by(9, at => {
+      if at == home { "H" } else if (fences >> at) % 2 == 1 { "=" } else { "." }
+    })
+    .join("")
+
+  world = world_of(List.filled_by(3, row => squares[row * 3..row * 3 + 3]), pace: 60)
+  steps = plan_rest(walk_of(world, 15 * hour, ""), 12).visits.size catch :no_walk { 0 }
+  expect steps == longest_home([world.block.home], 12, world)
 }
