@@ -68,6 +68,8 @@ pub fn Square.height_meters(self) -> Int {
 // The length of a square's side.
 pub type SquareMeters = Int where 1 <= it <= 1000
 
+const tile_side = 32
+
 pub type Block {
   pub readonly columns: Size,
   pub readonly rows: Size,
@@ -75,6 +77,8 @@ pub type Block {
   pub readonly square_meters: SquareMeters,
   pub readonly tallest_meters: Int,
   grid: List<List<Square>>,
+  // The height of the tallest thing in each tile of squares, by rows of tiles.
+  skyline: List<List<Int>>,
 }
 
 pub type MapError = unknown_symbol(Spot, Char) | second_home(Spot) | no_home
@@ -107,8 +111,35 @@ pub fn Block.from_rows(rows: [Str], square_meters: SquareMeters = 5) -> Block {
     home: home else fail MapError.no_home,
     square_meters,
     tallest_meters,
+    skyline: skyline_of(grid),
     grid,
   }
+}
+
+fn skyline_of(grid: [List<Square>]) -> List<List<Int>> {
+  var skyline = List.filled(grid.size.ceil_div(tile_side), List<Int>())
+  for y, row in grid {
+    edit tiles = skyline[y / tile_side]
+    tiles.grow_to(row.size.ceil_div(tile_side), 0)
+    for x, square in row {
+      tiles[x / tile_side] = max(tiles[x / tile_side], square.height_meters())
+    }
+  }
+
+  skyline
+}
+
+// Nothing is taller than this in the rectangle that has these two corners.
+pub fn Block.height_limit(self, a: Spot, b: Spot) -> Int {
+  var meters = 0
+  for y in min(a.y, b.y) / tile_side..=max(a.y, b.y) / tile_side {
+    tiles = @skyline.get(y) else continue
+    for x in min(a.x, b.x) / tile_side..=max(a.x, b.x) / tile_side {
+      meters = max(meters, tiles.get(x) else continue)
+    }
+  }
+
+  meters
 }
 
 pub fn Block.has(self, spot: Spot) -> Bool { 0 <= spot.x < @columns and 0 <= spot.y < @rows }

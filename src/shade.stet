@@ -36,12 +36,25 @@ pub fn Beam.toward(sun: Sun, block: Block) -> Beam {
   Beam { is_day: true, crossings }
 }
 
+fn Crossing.from(self, spot: Spot) -> Spot { Spot { x: spot.x + @dx, y: spot.y + @dy } }
+
+const stretch_size = 32
+
+// Most shade is cast from close by. Farther on, the line only climbs, so a stretch of it that
+// begins above all that's around it can be passed over.
 pub fn Beam.reaches(self, block: Block, spot: Spot) -> Bool {
   if not @is_day { return false }
-  for crossing in @crossings {
-    crossed = Spot { x: spot.x + crossing.dx, y: spot.y + crossing.dy }
-    if not block.has(crossed) { break }
-    if F64(block.at(crossed).height_meters()) > crossing.meters { return false }
+  for start in 0..@crossings.size by stretch_size {
+    stretch = @crossings[start..].first_items(stretch_size)
+    if start > 0 {
+      (first, last) = (stretch[0].from(spot), stretch[stretch.size - 1].from(spot))
+      if not block.has(first) { break }
+      if F64(block.height_limit(first, last)) <= stretch[0].meters { continue }
+    }
+
+    for crossing in stretch {
+      if F64(block.at(crossing.from(spot)).height_meters()) > crossing.meters { return false }
+    }
   }
 
   true

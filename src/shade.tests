@@ -93,3 +93,33 @@ test "shadows agree with testing the line to the sun against every building" (
     }
   }
 }
+
+type FarIndex = Int where 0 <= it < 100
+type LowElevation = Int where 0 <= it < 20
+type Towers = List<(FarIndex, FarIndex, Storeys)> where it.size <= 4
+
+// These lines are long enough to be passed over in stretches. The rows end at their last building.
+test "long shadows agree with testing the line to the sun against every building" (
+  buildings: Towers,
+  azimuth: Azimuth,
+  elevation: LowElevation,
+) {
+  var storeys = Map<(Int, Int), Int>()
+  for (x, y, count) in buildings { storeys[(x, y)] = count }
+  rows = List.filled_by(100, y => {
+    List.filled_by(100, x => storeys.get((x, y))?.to_radix(36, 1) else " ").join("")
+  })
+
+  block = Block.from_rows(rows.map(row => row.trim_end()) + ["H{" ".repeat(99)}"[..]], 5)
+  sun = sun_at(F64(azimuth) + 0.37, F64(elevation) + 0.37)
+  beam = Beam.toward(sun, block)
+  for y in 0..100 by 3 {
+    for x in 0..100 {
+      is_blocked = storeys.any((at, count) => {
+        hits_box(sun.east / sun.up, -sun.north / sun.up, at.0 - x, at.1 - y, F64(count) * 3.0)
+      })
+
+      expect beam.reaches(block, Spot { x, y }) == not is_blocked
+    }
+  }
+}
