@@ -4,6 +4,7 @@ part proofs/app
 import time { Date }
 import ./daytime { Time, day, hour }
 import ./hours { Outing }
+import ./plan { plan_rest }
 import ./sketch { Choices, Sketch }
 import ./sun { Almanac, Degrees, Latitude }
 import ./walk { Minutes, Move, Walk, World, fewest_minutes, most_minutes }
@@ -47,9 +48,13 @@ pub type App {
   pub readonly layer: Layer = :light,
   // While this is shown, it keeps up with the walk.
   pub readonly advice: Advice? = none,
+  // The rest of the walk, as planned. It keeps up too, and is never shown along with advice.
+  pub readonly plan: Walk? = none,
   pub is_time_lapse: Bool = false,
   // All that has happened since the last key.
   pub readonly notice: Text = "",
+  // Whether the notice tells her to go home, by the way that's suggested.
+  pub readonly is_sent_home: Bool = false,
 }
   // A suggestion is for this map and this sun, and starts where and when the dog stands.
   claim if @advice is some(advice) { way.suits(advice, @walk) }
@@ -105,7 +110,7 @@ pub fn App.new(sketch: Sketch, chosen: Choices, today: Date, minutes: Minutes? =
 // One key can bring several pieces of news, and none may hide another.
 pub fn App.tell(edit self, news: Str) { @notice = "{@notice} {news}".trim() }
 
-pub fn App.clear_notice(edit self) { @notice.clear() }
+pub fn App.clear_notice(edit self) { (@notice, @is_sent_home) = ("", false) }
 
 // Other moves, from the walk's start and under its sun.
 fn App.walk_along(self, moves: [Move]) -> Walk {
@@ -129,15 +134,23 @@ pub fn App.switch_layer(edit self) {
   @layer = if @layer is :light { :heat } else { :light }
 }
 
-// Every change to the walk comes through here, so that a suggestion keeps up with it.
-fn App.set_walk(edit self, take walk: Walk, take saved: Walk?, take cut_off: List<Move>) {
+// Every change to the walk comes through here, so that a suggestion or a plan keeps up with it.
+fn App.set_walk(
+  edit self,
+  take walk: Walk,
+  take saved: Walk?,
+  take cut_off: List<Move>,
+  minutes: Minutes,
+) {
   proved require walk.origin == walk.world.block.home
   proved require if saved is some(route) { set_out_alike(route, walk) }
   proved require stops_at(walk, cut_off)
 
   goal = @advice.take()?.goal
-  (@walk, @saved, @cut_off) = (walk, saved, cut_off)
+  is_plan_stale = @plan is not none and (walk != @walk or minutes != @minutes)
+  (@walk, @saved, @cut_off, @minutes) = (walk, saved, cut_off, minutes)
   if goal is some(same_goal) { @advise(same_goal) }
+  if is_plan_stale { @make_plan() }
 }
 
 fn App.change_moves(edit self, take walk: Walk) {
@@ -146,7 +159,7 @@ fn App.change_moves(edit self, take walk: Walk) {
   @replaced = none
   proof same_moves_end_alike(walk, @walk)
   cut_off: List<Move> = if walk.moves() == @walk.moves() { @cut_off } else { [] }
-  @set_walk(walk, @saved, cut_off)
+  @set_walk(walk, @saved, cut_off, @minutes)
 }
 
 pub fn App.go(edit self, move: Move) {
@@ -186,7 +199,7 @@ pub fn App.open_saved(edit self) {
 
 // Takes the same moves again under another sun.
 fn App.rewalk(edit self, almanac: Almanac, start: Time) {
-  @set_walk(@walk.again(almanac, start), @saved?.again(almanac, start), @cut_off)
+  @set_walk(@walk.again(almanac, start), @saved?.again(almanac, start), @cut_off, @minutes)
 }
 
 // The start goes round the clock, and stays on the same date.
@@ -210,12 +223,16 @@ pub fn App.shift_latitude(edit self, degrees: Degrees) {
   @rewalk(Almanac { ..@walk.world.almanac, latitude }, @walk.start)
 }
 
-pub fn App.shift_minutes(edit self, minutes: Int) {
-  @minutes = (@minutes + minutes).clamp(fewest_minutes, most_minutes)
+pub fn App.shift_minutes(edit self, by_minutes: Int) {
+  minutes = (@minutes + by_minutes).clamp(fewest_minutes, most_minutes)
+  if minutes == @minutes { return }
+  had_plan = @plan.take() is not none
+  @minutes = minutes
+  if had_plan { @make_plan() }
 }
 
 fn App.advise(edit self, goal: Goal) {
-  @advice = none
+  @put_away()
   advice = way.advise(@walk, goal) else {
     @tell("There's no way {goal.phrase} from here.")
     return
@@ -225,10 +242,10 @@ fn App.advise(edit self, goal: Goal) {
 }
 
 pub fn App.toggle_advice(edit self, goal: Goal) {
-  if @advice?.goal == goal { @dismiss_advice() } else { @advise(goal) }
+  if @advice?.goal == goal { @put_away() } else { @advise(goal) }
 }
 
-pub fn App.dismiss_advice(edit self) { @advice = none }
+pub fn App.put_away(edit self) { (@advice, @plan) = (none, none) }
 
 pub fn App.follow_advice(edit self) {
   advice = @advice else return
@@ -236,6 +253,31 @@ pub fn App.follow_advice(edit self) {
   for move in advice.cool.moves() { _ = walk.go(move) }
   @change_moves(walk)
 }
+
+fn App.make_plan(edit self) {
+  @put_away()
+  @plan = plan_rest(@walk, @minutes) catch reason {
+    return match reason {
+      :time_to_go_home => @send_home()
+      :no_walk => @tell("There's no walk to take, since no square beside home can be walked on.")
+      :too_long => @tell(
+        "The plan would be over {plan.most_steps.with_commas()} steps. Aim for fewer minutes."
+      )
+    }
+  }
+}
+
+fn App.send_home(edit self) {
+  @is_sent_home = @walk.spot() != @walk.world.block.home
+  @tell(if @is_sent_home { "It's time to go home." } else { "Your {@minutes} minutes are up." })
+  @advise(:home)
+}
+
+pub fn App.toggle_plan(edit self) {
+  if @plan is none { @make_plan() } else { @put_away() }
+}
+
+pub fn App.start_time_lapse(edit self) { (@plan, @is_time_lapse) = (none, true) }
 
 pub fn App.has_unsaved_walk(self) -> Bool {
   not @walk.visits.is_empty() and @saved?.moves() != @walk.moves()
@@ -294,7 +336,7 @@ pub fn App.reload(edit self, sketch: Sketch) {
     start: if edited.start == was.start { now.start } else { edited.start else now.start },
   }
 
-  if sketch.minutes != @minutes_on_file { @minutes = sketch.minutes else @minutes }
+  minutes = if sketch.minutes == @minutes_on_file { @minutes } else { sketch.minutes else @minutes }
   @minutes_on_file = sketch.minutes
 
   moves = @walk.moves() + @cut_off
@@ -306,7 +348,7 @@ pub fn App.reload(edit self, sketch: Sketch) {
 
   @tell(fresh.notice)
   (@on_file, @why_no_route, @replaced) = (fresh.on_file, fresh.why_no_route, none)
-  @set_walk(walk, fresh.saved, moves[walk.visits.size..])
+  @set_walk(walk, fresh.saved, moves[walk.visits.size..], minutes)
   if @notice.is_empty() { @tell("The map has been read again.") }
 }
 
@@ -330,7 +372,10 @@ pub fn App.select_hour(edit self, by_hours: Int) {
 // Puts the saved route on the map, at the hour that's selected.
 pub fn App.try_hour(edit self) {
   :hours(comparison) = @screen else return
-  @rewalk(@walk.world.almanac, comparison.outings[comparison.selected].start)
+  start = comparison.outings[comparison.selected].start
+
+  // The moves come first, so that the walk which is being replaced can't put a plan away.
   @open_saved()
+  @rewalk(@walk.world.almanac, start)
   @screen = :map
 }

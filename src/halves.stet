@@ -3,7 +3,6 @@
 //
 // Neither half steps onto a square twice or turns straight back. So a walk that's made of two can
 // only pace up and down where they meet, and each can be searched for without knowing the other.
-import parallel
 import ./block { Spot }
 import ./heat { Sky }
 import ./reach
@@ -74,8 +73,7 @@ fn trails(
 
     if coolest_before.is_empty() { break }
     sky = sky_of_step(walk, if side is :outward { moves } else { length - moves })
-    longer = parallel.map(coolest_before.entry_list(), entry => {
-      (spot, before) = (entry.key, entry.value)
+    longer = coolest_before.map((spot, before) => {
       Trail { spot, moves, heat: found[before].heat + sky.heat(block, spot), before }
     })
 

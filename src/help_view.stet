@@ -8,6 +8,7 @@ const keys: List<(Str, Str)> = [
   ("space p", "pause 1 or 10 minutes"),
   ("u  n", "undo, or start a new walk"),
   ("h  w", "a cooler way home, to water"),
+  ("l", "plan the rest of the walk"),
   ("( )", "aim for 5 minutes less, more"),
   (", .", "start 10 min earlier, later"),
   ("< >", "start an hour earlier, later"),
@@ -23,6 +24,7 @@ const keys: List<(Str, Str)> = [
 
 const legend: List<(Str, Str)> = [
   ("🐕 •", "the dog and its tracks"),
+  ("↑ ⇑", "go this way; the first of two"),
   ("H⌂ W≈", "home, a water stop"),
   ("░░", "shade; redder ground is hotter"),
   ("♣♣ ╪╪", "a tree, a fence"),

@@ -259,6 +259,16 @@ test "r takes in minutes that she has changed, even if she has saved since" with
   })
 }
 
+test "960 steps don't fit on the sample, so she's told how short the plan is" with scenarios {
+  set_time_limit(120s)
+  scenarios.run(main, autostart: false, () => {
+    write_file("block.txt", sketch.sample.replace("pace: 10", "pace: 1"))
+    program = open("block.txt --minutes 16")
+    press(program, "l", "The longest plan found is 5 minutes")
+    press(program, "", "home at 15:40")
+  })
+}
+
 test "no minutes line gets a save refused, even a bad one or a second one" with scenarios {
   typed = each("minutes: lots\n", "minutes: 8\nminutes: 9\n")
   scenarios.run(main, autostart: false, () => {

@@ -6,7 +6,6 @@ import ./block { Block, Spot, Square, Surface }
 import ./heat { Reading, Sky }
 import ./palette { Rgb, black, rgb, white }
 import ./walk { Move, Walk }
-import ./way { Advice }
 import ./wording
 
 // The two characters that show a square, and their colors.
@@ -63,25 +62,34 @@ fn first_shown(focus: Int, map_size: Int, room: Int) -> Int {
   (focus - room / 2).clamp(0, max(map_size - room, 0))
 }
 
-// What's drawn over a square. `arrow` is the suggested move from it.
-type Mark = dog | arrow(Move) | track
+// What's drawn over a square. `arrow` is the suggested move from it, and `double_arrow` the first
+// of two.
+type Mark = dog | arrow(Move) | double_arrow(Move) | track
 
-fn marks(walk: Walk, advice: Advice?) -> Map<Spot, Mark> {
+fn marks(walk: Walk, ahead: Walk?) -> Map<Spot, Mark> {
   var found = Map.of(walk.visits, visit => (visit.spot, Mark.track))
-  if advice?.cool is some(way) {
-    for i in 1..way.visits.size { found[way.visits[i - 1].spot] = :arrow(way.visits[i].move) }
+  if ahead is some(way) {
+    for i in 1..way.visits.size {
+      edit mark = found.get_or_insert(way.visits[i - 1].spot, :track)
+      mark = if mark is :arrow(earlier) {
+        :double_arrow(earlier)
+      } else {
+        :arrow(way.visits[i].move)
+      }
+    }
   }
 
   found[walk.spot()] = :dog
   found
 }
 
-table arrow_glyph(move: Move) -> Str {
-  :north => "↑"
-  :east  => "→"
-  :south => "↓"
-  :west  => "←"
-  :pause => "•"
+// The single arrow and the double.
+table arrow_glyphs(move: Move) -> (Str, Str) {
+  :north => ("↑", "⇑")
+  :east  => ("→", "⇒")
+  :south => ("↓", "⇓")
+  :west  => ("←", "⇐")
+  :pause => ("•", "•")
 }
 
 // The tile to draw over the ground's. Only the dog's covers both of its columns, so that the light
@@ -89,7 +97,12 @@ table arrow_glyph(move: Move) -> Str {
 fn mark_tile(mark: Mark, square: Square, ground: Tile) -> Tile {
   match mark {
     :dog => Tile { glyph: "🐕", ink: black, paper: white }
-    :arrow(move) => Tile { glyph: arrow_glyph(move), ink: black, paper: rgb(90, 225, 255) }
+    :arrow(move) => Tile { glyph: arrow_glyphs(move).0, ink: black, paper: rgb(90, 225, 255) }
+    :double_arrow(move) => Tile {
+      glyph: arrow_glyphs(move).1,
+      ink: black,
+      paper: rgb(215, 175, 255),
+    }
     :track if square is :home | :water_stop => ground
     :track => Tile { glyph: "•", ink: ground.paper.contrast(), paper: ground.paper }
   }
@@ -99,10 +112,11 @@ fn Tile.put(self, edit frame: Frame, column: Int, row: Int) {
   frame.put(column * 2, row, @glyph, Style { color: @ink.color(), background: @paper.color() })
 }
 
-pub fn draw(edit frame: Frame, walk: Walk, advice: Advice?, layer: Layer) {
+// `ahead` is a suggested way or a plan.
+pub fn draw(edit frame: Frame, walk: Walk, ahead: Walk?, layer: Layer) {
   block = walk.world.block
   sky = walk.world.sky(walk.time())
-  overlay = marks(walk, advice)
+  overlay = marks(walk, ahead)
   left = first_shown(walk.spot().x, block.columns, frame.columns / 2)
   top = first_shown(walk.spot().y, block.rows, frame.rows)
   for row in 0..min(frame.rows, block.rows) {

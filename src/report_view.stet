@@ -55,18 +55,30 @@ pub fn totals(walk: Walk, saved: Walk?, minutes: Minutes) {
     fact("longest stretch", (exposure.stretches.max() else 0).with_noun("step", "steps"))
     fact("water stops", "{water.stops}")
     fact("longest dry", wording.duration(water.longest_dry_seconds))
-    fact(
-      "hottest ground",
-      if walk.visits.max_by(visit => visit.reading.heat) is some(hottest) {
-        "{wording.heat_level(hottest.reading.heat)} at {daytime.format(hottest.time)}"
-      } else {
-        "-"
-      },
-    )
+    hottest_ground(walk)
     fact("heat load", wording.load(tally.load_of(walk)))
     if saved is some(route) {
       fact("saved route's load", wording.load(tally.load_of(route)))
     }
+  })
+}
+
+fn hottest_ground(walk: Walk) {
+  fact(
+    "hottest ground",
+    if walk.visits.max_by(visit => visit.reading.heat) is some(hottest) {
+      "{wording.heat_level(hottest.reading.heat)} at {daytime.format(hottest.time)}"
+    } else {
+      "-"
+    },
+  )
+}
+
+pub fn plan_totals(plan: Walk) {
+  ui.column(() => {
+    headings("Plan", "home at {daytime.format(plan.time())}")
+    fact(plan.visits.size.with_noun("step", "steps"), "load {wording.load(tally.load_of(plan))}")
+    hottest_ground(plan)
   })
 }
 

@@ -6,6 +6,7 @@ import ./daytime { hour, minute }
 import ./help_view
 import ./hours_view
 import ./map_view
+import ./plan { shortfall }
 import ./report_view
 import ./walk { Walk }
 import ./wording
@@ -102,11 +103,12 @@ fn press_on_map(edit app: App, key: Key, serve: fn(edit App, Request)) {
     :char('+') | :char('=') => app.shift_latitude(1)
     :char('(') => app.shift_minutes(-5)
     :char(')') => app.shift_minutes(5)
-    :char('t') => app.is_time_lapse = true
+    :char('t') => app.start_time_lapse()
     :char('h') => app.toggle_advice(:home)
     :char('w') => app.toggle_advice(:water)
+    :char('l') => app.toggle_plan()
     :enter => app.follow_advice()
-    :escape => app.dismiss_advice()
+    :escape => app.put_away()
     :char('n') => app.start_over()
     :char('o') => app.open_saved()
     :char('c') => app.compare_hours()
@@ -121,11 +123,24 @@ fn press_on_map(edit app: App, key: Key, serve: fn(edit App, Request)) {
   }
 }
 
+// News hides the hint, but never that a plan is short.
 fn status(app: App) -> Text {
-  if not app.notice.is_empty() { return app.notice }
+  var parts: List<Text> = [app.notice]
+  if app.screen is :map
+      and app.plan is some(plan)
+      and shortfall(plan, app.walk, app.minutes) is some(seconds) {
+    parts.push("The longest plan found is {wording.minutes_and_seconds(seconds)} short.")
+  }
+
+  if app.notice.is_empty() or app.is_sent_home { parts.push(hint(app)) }
+  parts.join(" ").trim()
+}
+
+fn hint(app: App) -> Text {
   match app.screen {
     :map if app.is_time_lapse => "The day is going by. Press any key to stop at this time."
     :map if app.advice is some(advice) => "{report_view.verdict(advice)} Enter walks it."
+    :map if app.plan is some(plan) => "The next step is {plan.visits[0].move.name}."
     :hours(_) if app.has_unsaved_walk() =>
       "The walk on the map is a different one. Save it to compare it."
     :confirm_quit => "This walk isn't saved."
@@ -138,12 +153,18 @@ fn walk_screen(app: App) {
     map_width = app.walk.world.block.columns * 2
     ui.canvas(
       width: :at_most(map_width),
-      (edit frame) => map_view.draw(edit frame, app.walk, app.advice, app.layer),
+      (edit frame) => map_view.draw(
+        edit frame,
+        app.walk,
+        app.advice?.cool else app.plan,
+        app.layer,
+      ),
     )
     ui.column(width: :fixed(report_view.width), gap: 1, () => {
       report_view.underfoot(app.walk)
       report_view.totals(app.walk, app.saved, app.minutes)
       if app.advice is some(advice) { report_view.suggestion(advice) }
+      if app.plan is some(plan) { report_view.plan_totals(plan) }
     })
   })
 

@@ -22,6 +22,9 @@ fn shows(screen: Str, text: Str) -> Bool {
   screen.lines().any(line => line.words().list().join(" ").contains(text))
 }
 
+// The screen's words in one line, so that it doesn't matter where they wrap.
+fn unwrapped(screen: Str) -> Text { screen.words().list().join(" ") }
+
 // Returns the text on the screen after these keys are typed.
 fn screen_after(keys: Str, map: Str = sketch.sample, size: (Int, Int) = (80, 24)) -> Text {
   var app = app_of(map), session = ui.Session.new(size)
@@ -198,6 +201,72 @@ test "w shows the way to water, if there is one" {
   expect shows(screen_after("w", alley), "There's no way to water from here.")
 }
 
+const in_july = "date: 2027-07-15\nlatitude: 34\npace: 60\n"
+
+fn lane(minutes: Int) -> Text { "{in_july}minutes: {minutes}\n,,,H###" }
+
+const tower = in_july + "minutes: 8\nstart: 09:00\n.9.\n.9.\n.9.\n.H."
+
+test "l shows a plan beside the map, and it's no part of the tally" {
+  screen = screen_after("l", lane(5))
+  expect shows(screen, "Plan home at 15:06") and shows(screen, "6 steps load 146")
+  expect shows(screen, "hottest ground 57 at 15:06") and not shows(screen, "short")
+  expect screen.contains("→ ⇐ ⇐ 🐕") and shows(screen, "The next step is west.")
+  expect shows(screen, "0 steps 0 m, 0s") and shows(screen, "heat load 0")
+  expect shows(screen_after("ls", lane(5)), "Walk a route first")
+}
+
+test "she's told that a plan is short, whatever other news there is" {
+  screen = screen_after("l)))" + each("", up, "c", "v"), lane(5))
+  expect shows(screen, "6 steps load 146") and unwrapped(screen).contains("is 14 minutes short.")
+}
+
+test "a square that's left twice has a double arrow, and a new start plans afresh" {
+  morning = screen_after("l", tower)
+  expect morning.contains("⇑ 🐕") and shows(morning, "8 steps load 137")
+  afternoon = screen_after("l>>>>>>>", tower)
+  expect afternoon.contains("🐕⇑") and shows(afternoon, "8 steps load 177")
+  expect not shows(screen_after("l>>>>>>>t", tower), "Plan")
+}
+
+test "any change plans afresh" {
+  change = each(right, " ", "u", "n", "o", ".", "}", "+", "(", ")", "c" + up + "\r")
+  map = lane(11) + "\nroute: W"
+  expect screen_after(right + "l" + change, map) == screen_after(right + change + "l", map)
+}
+
+test "Esc, l and t put a plan away, h and w replace it, and l replaces them" {
+  (keys, same) =
+    each(("l\x1b", ""), ("ll", ""), ("lt ", ""), ("lh", "h"), ("lw", "w"), ("hl", "l"), ("wl", "l"))
+  map = lane(8) + each("", "W")
+  expect screen_after(right + keys, map) == screen_after(right + same, map)
+}
+
+test "when it's time to go home, she gets what h gives" {
+  out = right.repeat(3)
+  (told, by_h) = (screen_after(out + "l", lane(6)), screen_after(out + "h", lane(6)))
+  expect shows(told, "suggested 3 steps") and shows(by_h, "No way was found")
+  expect unwrapped(told).replace("It's time to go home. ", "") == unwrapped(by_h)
+  expect shows(told, "It's time to go home.") and screen_after("l" + out, lane(6)) == told
+
+  home = screen_after(out + "l\rl", lane(6))
+  expect shows(home, "Your 6 minutes are up. You're home.") and not shows(home, "Plan")
+}
+
+test "she's told why there's no plan" {
+  expect shows(screen_after("l", "H=."), "There's no walk to take")
+  quick = sketch.sample.replace("pace: 10", "pace: 1")
+  expect shows(screen_after("l", quick), "The plan would be over 1,000 steps.")
+}
+
+test "the longest plan and its warning fit the screen, along with a saved route and news" {
+  road = "latitude: 34\npace: 7\nminutes: 116\nroute: E\nH" + "#".repeat(50)
+  screen = screen_after("l" + up, road)
+  expect shows(screen, "saved route's load") and shows(screen, "Your sketch ends there.")
+  expect screen.count("hottest ground") == 2 and not screen.contains("…")
+  expect unwrapped(screen).contains("104 minutes 20 seconds short.")
+}
+
 const alley_with_route = alley + "\nroute: WWWEEE"
 
 test "c ranks the saved route at every hour" {
@@ -270,6 +339,9 @@ test "q asks first if the walk isn't saved" {
 test "? explains the keys and the numbers, and fits the screen" {
   screen = screen_after("?")
   expect shows(screen, "pause 1 or 10 minutes")
+    and shows(screen, "l plan the rest of the walk")
+    and shows(screen, "( ) aim for 5 minutes less, more")
+    and shows(screen, "q quit")
     and shows(screen, "added up.")
     and not screen.contains("…")
   expect screen_after("?x") == screen_after("")
@@ -288,6 +360,7 @@ const every_key: List<Str> = [
   "n",
   "h",
   "w",
+  "l",
   ",",
   ".",
   "<",
@@ -329,7 +402,7 @@ test "whatever is pressed, the caution stays and nothing is called safe" (choice
 }
 
 test "a screen of any size can be drawn" (columns: u8, rows: u8) {
-  _ = screen_after(each("oh", "owv", "c", "?"), size: (Int(columns), Int(rows)))
+  _ = screen_after(each("oh", "owv", "c", "?", "(((l"), size: (Int(columns), Int(rows)))
 }
 
 test "a narrow screen still has all of the caution" {

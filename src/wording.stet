@@ -30,6 +30,12 @@ pub fn duration(seconds: Int) -> Text {
   "{seconds / hour}h {(seconds % hour / minute).zero_pad(2)}m"
 }
 
+pub fn minutes_and_seconds(seconds: Int) -> Text {
+  whole = (seconds / minute).with_noun("minute", "minutes")
+  rest = (seconds % minute).with_noun("second", "seconds")
+  if seconds < minute { rest } else if seconds % minute == 0 { whole } else { "{whole} {rest}" }
+}
+
 // Heat is shown out of 100. It's rounded up here and in `load`, so that some never reads as none.
 pub fn heat_level(level: Heat) -> Int { level.ceil_div(10) }
 
@@ -40,6 +46,10 @@ pub fn load(total: Load) -> Text { total.ceil_div(10 * minute).with_commas() }
 pub fn heat_digit(level: Heat) -> Int { min(heat_level(level) / 10, 9) }
 
 expect duration(59) == "59s" and duration(65) == "1m 05s" and duration(3_725) == "1h 02m"
+
+expect [59, 60, 841].map(seconds => minutes_and_seconds(seconds))
+  == ["59 seconds", "1 minute", "14 minutes 1 second"]
+
 expect load(500 * minute) == "50" and load(1) == "1"
 expect latitude(-33.8) == "33.8°S" and latitude(40) == "40°N"
 expect sun_position(Sun { east: -0.1, north: 0.7, up: 0.707 }) == "sun 45° up in the N"
