@@ -42,7 +42,7 @@ pub type App {
   pub readonly saved: Walk? = none,
   // What she's told if she asks for the saved route when it's none.
   why_no_route: Text = "There's no saved route yet. Walk one, and press s.",
-  // The moves that a new walk or the saved route has just replaced, for undo to bring back.
+  // The moves that a new walk, the saved route or a plan has just replaced, for undo to bring back.
   replaced: List<Move>? = none,
   pub screen: Screen = :map,
   pub readonly layer: Layer = :light,
@@ -164,12 +164,26 @@ fn App.change_moves(edit self, take walk: Walk) {
 
 pub fn App.go(edit self, move: Move) {
   var walk = @walk
-  if walk.go(move) { return @change_moves(walk) }
+  if walk.go(move) {
+    if @plan is some(plan) and plan.visits[0].move == move {
+      return @step_along(walk, plan.after_first())
+    }
+
+    return @change_moves(walk)
+  }
+
   @tell(match walk.world.block.at(move.from(walk.spot())) {
     :building(_) => "There's a building in the way."
     :fence => "There's a fence in the way."
     else => "Your sketch ends there."
   })
+}
+
+// A step that follows the plan leaves the rest of it as it was.
+fn App.step_along(edit self, take walk: Walk, take rest: Walk) {
+  @put_away()
+  @change_moves(walk)
+  if not rest.visits.is_empty() { @plan = rest }
 }
 
 pub fn App.pause(edit self, minutes: Int) {
@@ -275,6 +289,13 @@ fn App.send_home(edit self) {
 
 pub fn App.toggle_plan(edit self) {
   if @plan is none { @make_plan() } else { @put_away() }
+}
+
+pub fn App.follow_plan(edit self) {
+  plan = @plan.take() else return
+  before = @walk.moves()
+  @change_moves(@walk.then(plan))
+  @replaced = before
 }
 
 pub fn App.start_time_lapse(edit self) { (@plan, @is_time_lapse) = (none, true) }

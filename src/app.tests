@@ -29,3 +29,60 @@ test "she's told that the new map cuts her walk short, even if that leaves her a
   expect app.advice is none
   expect app.notice == "The new map blocks your walk at move 1, so it stops there. You're home."
 }
+
+const lane = "date: 2027-07-15\nlatitude: 90\npace: 60\nminutes: 5\n,,,H###"
+
+// The dog has followed its plan to the lane's end, where a fresh one would send it home.
+fn halfway() -> App {
+  var app = app_of(lane)
+  app.toggle_plan()
+  for move in moves_of("WWW") { app.go(move) }
+  app
+}
+
+test "what changes nothing leaves the rest of a plan as it was" {
+  var app = halfway()
+  app.go(:west)
+  app.shift_minutes(-5)
+  app.shift_latitude(1)
+  app.reload(Sketch.parse(lane + "\n; a comment\nroute: WWW"))
+  app.open_saved()
+  app.compare_hours()
+  app.try_hour()
+  expect app.plan?.moves() == moves_of("EEE")
+}
+
+test "reading any change to the map or its settings plans afresh" {
+  var app = halfway()
+  (before, after) = each(
+    ("###", "##."),
+    ("60", "61"),
+    ("5\n", "6\n"),
+    ("90", "89"),
+    ("\n,", "\nnoon: 9:00\n,"),
+    ("\n,", "\nsquare: 4\n,"),
+  )
+  app.reload(Sketch.parse(lane.replace(before, after)))
+  expect app.plan is none and app.is_sent_home
+}
+
+test "trying the saved route at an hour plans from there, whatever the walk was before" {
+  var app = halfway()
+  app.reload(Sketch.parse(lane + "\nroute: W"))
+  app.compare_hours()
+  app.select_hour(1)
+  app.try_hour()
+  expect app.plan?.moves() == moves_of("WWEEE")
+}
+
+test "twenty minutes on the sample are kept while she follows them, and planned afresh on a pause" {
+  set_time_limit(120s)
+  var app = app_of(sketch.sample)
+  app.toggle_plan()
+  whole = app.plan else panic("there's no plan")
+  expect whole.visits.size == 120 and daytime.format(whole.time()) == "15:50"
+  for move in whole.moves()[..3] { app.go(move) }
+  expect app.plan?.visits == whole.visits[3..]
+  app.pause(1)
+  expect app.plan?.visits.size == 111
+}

@@ -259,6 +259,40 @@ test "r takes in minutes that she has changed, even if she has saved since" with
   })
 }
 
+// What follows this name on the last row that has it.
+fn last_fact(program: HostProcess, name: Str) -> Text {
+  rows =
+    screen(program).lines().filter_map(row => row.cut_text(name).1.map(rest => copy rest.trim()))
+  rows.last() else panic("no row has {name}")
+}
+
+test "Enter adds the load and the hottest ground that were shown for the plan" with scenarios {
+  scenarios.run(main, autostart: false, () => {
+    program = open("--minutes 10")
+    press(program, "l", "home at 15:40")
+    press(program, "", " 0 m, 0s")
+    (load, hottest) = (last_fact(program, "60 steps"), last_fact(program, "hottest ground"))
+    press(program, "\r", "300 m, 10m 00s")
+    expect "load {last_fact(program, "heat load")}" == load
+    expect last_fact(program, "hottest ground") == hottest
+    press(program, "u", " 0 m, 0s")
+  })
+}
+
+test "a plan is only saved once it's walked" with scenarios {
+  scenarios.run(main, autostart: false, () => {
+    write_file("block.txt", grass_and_asphalt + "minutes: 8\n")
+    program = open("block.txt")
+    press(program, "{right} ls", "Saved.")
+    press(program, "", "home at 15:09")
+    expect read_file("block.txt") == grass_and_asphalt + "minutes: 8\nroute: EP\n"
+    press(program, "\r", "8 steps")
+    press(program, "s", "Saved.")
+    expect read_file("block.txt") == grass_and_asphalt + "minutes: 8\nroute: EPWWWWEEE\n"
+    quit(program)
+  })
+}
+
 test "960 steps don't fit on the sample, so she's told how short the plan is" with scenarios {
   set_time_limit(120s)
   scenarios.run(main, autostart: false, () => {

@@ -107,6 +107,7 @@ fn press_on_map(edit app: App, key: Key, serve: fn(edit App, Request)) {
     :char('h') => app.toggle_advice(:home)
     :char('w') => app.toggle_advice(:water)
     :char('l') => app.toggle_plan()
+    :enter if app.plan is not none => app.follow_plan()
     :enter => app.follow_advice()
     :escape => app.put_away()
     :char('n') => app.start_over()
@@ -140,7 +141,8 @@ fn hint(app: App) -> Text {
   match app.screen {
     :map if app.is_time_lapse => "The day is going by. Press any key to stop at this time."
     :map if app.advice is some(advice) => "{report_view.verdict(advice)} Enter walks it."
-    :map if app.plan is some(plan) => "The next step is {plan.visits[0].move.name}."
+    :map if app.plan is some(plan) =>
+      "The next step is {plan.visits[0].move.name}. Enter walks it all."
     :hours(_) if app.has_unsaved_walk() =>
       "The walk on the map is a different one. Save it to compare it."
     :confirm_quit => "This walk isn't saved."

@@ -229,7 +229,24 @@ test "a square that's left twice has a double arrow, and a new start plans afres
   expect not shows(screen_after("l>>>>>>>t", tower), "Plan")
 }
 
-test "any change plans afresh" {
+test "Enter walks the plan and puts it away, and u takes all of it back" {
+  walked = screen_after(right + " l\r", lane(8))
+  expect shows(walked, "8 steps 40 m, 9m 00s") and shows(walked, "heat load 362")
+  expect walked == screen_after(right + " " + left.repeat(4) + right.repeat(3), lane(8))
+  expect screen_after(right + " l\ru", lane(8)) == screen_after(right + " ", lane(8))
+  expect screen_after(right + " l\ruu", lane(8)) == screen_after(right, lane(8))
+}
+
+test "steps that follow the plan leave the rest of it, and the last puts it away" {
+  // Planned afresh from the lane's end, it would be time to go home.
+  expect shows(screen_after("l" + left.repeat(3), lane(5)), "Plan home at 15:06")
+  steps = left.repeat(3) + right.repeat(3)
+  expect screen_after("l" + steps, lane(each(5, 20))).replace("aim 20", " aim 5")
+    == screen_after(steps, lane(5))
+  expect shows(screen_after("l" + left.repeat(3), lane(20)), "is 14 minutes short.")
+}
+
+test "any other change plans afresh" {
   change = each(right, " ", "u", "n", "o", ".", "}", "+", "(", ")", "c" + up + "\r")
   map = lane(11) + "\nroute: W"
   expect screen_after(right + "l" + change, map) == screen_after(right + change + "l", map)

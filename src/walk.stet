@@ -134,4 +134,18 @@ pub fn Walk.go(edit self, move: Move) -> Bool {
   true
 }
 
+// The rest of this walk, from where and when its first move ends.
+pub fn Walk.after_first(self) -> Walk {
+  require not @visits.is_empty()
+
+  Walk { world: @world, origin: @visits[0].spot, start: @visits[0].time, visits: @visits[1..] }
+}
+
+// This walk, and then another that begins where and when it ends.
+pub fn Walk.then(self, next: Walk) -> Walk {
+  proved require identical(next.world, @world) and next.origin == @spot() and next.start == @time()
+
+  Walk { ..self, visits: @visits + next.visits }
+}
+
 pub fn Walk.undo(edit self) { _ = @visits.pop() }
