@@ -607,6 +607,10 @@ fn check_against_model(script: Str) {
       expect model.map_rows().filter(text => not rows.any(row => row.ends_with(" {text.trim()} ")))
         == []
       expect rows.any(row => row.contains(" suggested ")) == model.shows_a_way()
+      expect rows.any(row => row.contains(" Plan home at ")) == model.shows_a_plan()
+      expect says(rows, " is {wording.minutes_and_seconds(model.shortfall())} short.")
+        == (model.shortfall() > 0)
+      expect says(rows, " short.") == (model.shortfall() > 0)
       expect io.read_text(map_file) == model.file_text()
     }
 
@@ -620,7 +624,7 @@ type Action = Int where 0 <= it < actions.size
 type Script = List<Action> where it.size <= 24
 
 test "whatever she does, the numbers on the screen are the model's" (script: Script) {
-  check_against_model(each("", "WNEE sh") + script.map(at => actions[at..at + 1]).join(""))
+  check_against_model(each("", "WNEE sh", "Esl") + script.map(at => actions[at..at + 1]).join(""))
 }
 
 // What she might type into her file, well formed or not. None of it is in `lane`.
@@ -788,6 +792,10 @@ test "in longer sittings, the numbers on the screen are the model's" {
       "456r]+<r",
       "E4srsE5srsE6srs",
       "EEs1r",
+      "lNESW u>]+)(r1r2r3r\rul",
+      "0r0rlNr4rEs7srnou\r>u",
+      "EEl(((( lulhlwl\x1bl\rl",
+      "WNE El1r1r\r1r",
       ")r9r)9r(r0Esr((r00sr0r))",
       "WNE E1r1r1r",
       "EE1rnu>h11r1rNnu11r",

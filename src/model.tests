@@ -1,11 +1,12 @@
 // A plain model of a sitting with the program, written from README.md and NOTES.md. It keeps only
 // what the owner has chosen, and works out every number afresh from the sun and the map. It
-// asks the real search which moves a way has, and then judges them itself.
+// asks the real search which moves a way or a plan has, and then judges them itself.
 import time { Date }
 import ./block { Block, Spot }
 import ./daytime
 import ./heat { Sky }
 import ./helpers { walk_of }
+import ./plan { plan_rest }
 import ./sun { Almanac, Latitude }
 import ./walk { Walk, World }
 import ./way { Goal }
@@ -13,7 +14,7 @@ import ./wording
 
 // What she can do: press a key, with N, E, S and W for the arrows, or edit her file, with a digit.
 // The arrows come twice, so that a random script gets away from home.
-pub const actions = "NESWNESW puno,.<>[]\{}-+()hw\r\x1bsr1234567890"
+pub const actions = "NESWNESW puno,.<>[]\{}-+()hwl\r\x1bsr1234567890"
 
 pub fn keys_for(action: Char) -> Text {
   match action {
@@ -62,6 +63,7 @@ pub type Model {
   tried: Text? = none,
   replaced: Text? = none,
   goal: Goal? = none,
+  plan: Text? = none,
 }
 
 fn today() -> Date { helpers.almanac().date }
@@ -204,10 +206,14 @@ fn Model.read_again(edit self) {
   @replaced = none
 }
 
+fn Model.walk(self) -> Walk {
+  world = World { block: Frozen.of(@block()), almanac: @almanac(), pace: @file.pace }
+  walk_of(world, @start, @letters)
+}
+
 // The letters of the suggested way and of the shortest, if there's a way to show.
 fn Model.ways(self) -> (Text, Text)? {
-  world = World { block: Frozen.of(@block()), almanac: @almanac(), pace: @file.pace }
-  advice = try way.advise(walk_of(world, @start, @letters), try @goal)
+  advice = try way.advise(@walk(), try @goal)
   if advice.cool.visits.is_empty() { return none }
   (letters_of(advice.cool), letters_of(advice.shortest))
 }
@@ -215,7 +221,33 @@ fn Model.ways(self) -> (Text, Text)? {
 fn letters_of(walk: Walk) -> Text { walk.moves().map(move => "{move.letter}").join("") }
 
 fn Model.toggle(edit self, goal: Goal) {
-  @goal = if @goal == goal { none } else { goal }
+  (@goal, @plan) = (if @goal == goal { none } else { goal }, none)
+}
+
+fn Model.plan_afresh(edit self) {
+  (@goal, @plan) = (none, none)
+  plan = plan_rest(@walk(), @minutes) catch reason {
+    if reason is :time_to_go_home { @goal = :home }
+    return
+  }
+
+  @plan = letters_of(plan)
+}
+
+fn Model.enter(edit self) {
+  if @ways() is some((suggested, _)) { @walk_on(suggested) }
+  if @plan.take() is some(plan) { @replace_walk(@letters + plan) }
+}
+
+// All that a plan depends on.
+fn Model.situation(self) -> Text {
+  "{@letters} {@start} {@date} {@latitude} {@minutes} {@file.street} {@file.noon} {@file.square} {@file.pace}"
+}
+
+// The seconds by which the walk and its plan fall short of her minutes.
+pub fn Model.shortfall(self) -> Int {
+  plan = @plan else return 0
+  max(@start + @minutes * 60 - @stop_after(@letters + plan, @start).time, 0)
 }
 
 fn Model.shift_start(edit self, minutes: Int) { @start = (@start + minutes * 60).floor_mod(86_400) }
@@ -231,7 +263,7 @@ fn Model.shift_latitude(edit self, degrees: Int) {
 }
 
 pub fn Model.act(edit self, action: Char) {
-  before = @letters
+  (before, situation) = (@letters, @situation())
   match action {
     'N' | 'E' | 'S' | 'W' => @walk_on("{action}")
     ' ' => @walk_on("P")
@@ -241,8 +273,9 @@ pub fn Model.act(edit self, action: Char) {
     'o' => if @saved() is some(route) { @replace_walk(route) }
     'h' => @toggle(:home)
     'w' => @toggle(:water)
-    '\r' => if @ways() is some((suggested, _)) { @walk_on(suggested) }
-    '\x1b' => @goal = none
+    'l' => if @plan.take() is none { @plan_afresh() }
+    '\r' => @enter()
+    '\x1b' => (@goal, @plan) = (none, none)
     's' => @save()
     'r' => @read_again()
     ',' => @shift_start(-10)
@@ -272,6 +305,14 @@ pub fn Model.act(edit self, action: Char) {
   }
 
   if action != 'r' and @letters != before { @tried = none }
+  if @plan is some(plan) and @situation() != situation {
+    if plan.strip_prefix("{action}") is some(rest) {
+      @plan = if rest.is_empty() { none } else { rest }
+    } else {
+      @plan_afresh()
+    }
+  }
+
   if @ways() is none { @goal = none }
 }
 
@@ -281,6 +322,11 @@ fn load(stops: [Stop]) -> Int { stops.sum(stop => stop.heat * stop.seconds) }
 fn shown_load(stops: [Stop]) -> Text { ((load(stops) + 599) / 600).with_commas() }
 
 fn shown_heat(stop: Stop) -> Int { (stop.heat + 9) / 10 }
+
+fn hottest_ground(stops: [Stop]) -> Text {
+  hottest = stops.first_where(stop => stops.all(other => other.heat <= stop.heat))
+  "hottest ground {hottest.map(stop => "{shown_heat(stop)} at {daytime.format(stop.time)}") else "-"}"
+}
 
 fn shown_time(seconds: Int) -> Text {
   match seconds {
@@ -324,7 +370,6 @@ pub fn Model.map_rows(self) -> List<Text> {
   (sunny, shaded) = (marks(stops).count("*"), marks(stops).count("░"))
   length = @letters.size - @letters.count("P")
   surface = @block().at(now.spot).surface() else panic("the dog is off the ground")
-  hottest = stops.first_where(stop => stops.all(other => other.heat <= stop.heat))
   var rows: List<Text> = [
     "{wording.date(@date)} · {wording.latitude(Latitude(@latitude))} · start {daytime.format(@start)}"
       + " · {wording.sun_position(@almanac().sun(now.time))}",
@@ -337,7 +382,7 @@ pub fn Model.map_rows(self) -> List<Text> {
     "longest stretch {steps(stretches(stops).max() else 0)}",
     "water stops {stops.count(stop => stop.is_step and @block().at(stop.spot) is :water_stop)}",
     "longest dry {shown_time(@longest_dry(stops))}",
-    "hottest ground {hottest.map(stop => "{shown_heat(stop)} at {daytime.format(stop.time)}") else "-"}",
+    hottest_ground(stops),
     "heat load {shown_load(stops)}",
     if stops.size <= 74 { "sun {marks(stops)}" } else { "sun …{marks(stops.last_items(74))}" },
     "heat {bars(stops.last_items(74))}",
@@ -354,10 +399,19 @@ pub fn Model.map_rows(self) -> List<Text> {
     }
   }
 
+  if @plan is some(plan) {
+    onward = @stops(@letters + plan, @start)[@letters.size..]
+    rows.push("Plan home at {daytime.format(onward[onward.size - 1].time)}")
+    rows.push("{steps(plan.size)} load {shown_load(onward)}")
+    rows.push(hottest_ground(onward))
+  }
+
   rows
 }
 
 pub fn Model.shows_a_way(self) -> Bool { @goal is not none }
+
+pub fn Model.shows_a_plan(self) -> Bool { @plan is not none }
 
 // What she's told when there's no route to compare.
 pub fn Model.why_no_hours(self) -> Text {

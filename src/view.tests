@@ -412,6 +412,11 @@ test "whatever is pressed, the caution stays and nothing is called safe" (choice
       expect way.advise(app.walk, advice.goal)?.cool.visits == advice.cool.visits
     }
 
+    if app.plan is some(plan) {
+      walked = Walk.along(app.walk.world, app.walk.spot(), app.walk.time(), plan.moves())
+      expect walked == plan and plan.spot() == app.walk.origin and app.advice is none
+    }
+
     if app.saved is some(route) {
       expect route.start == app.walk.start and route.world.almanac == app.walk.world.almanac
     }
