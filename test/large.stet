@@ -1,4 +1,5 @@
-// Runs the built program, PROGRAM, on a town of 500 by 500 squares and a route across all of it.
+// Runs the built program, PROGRAM, on a town of 500 by 500 squares with a route across all of it
+// and with plans.
 import io
 import ./session { Session }
 
@@ -25,7 +26,30 @@ fn town() -> List<u8> {
   text
 }
 
+fn plan_within(limit: Duration, edit session: Session, keys: Str, text: Str) {
+  start = Clock.monotonic()
+  session.press(keys, text)
+  if Clock.monotonic() - start > limit { panic("{text} took over {limit}") }
+}
+
+// From the middle of the town, the longest plan has nearly all of it within reach.
+fn plan_from_the_middle() {
+  var central = town().replace("H#", "##")
+  central[central.size - (side / 2) * (side + 1) + side / 2] = 'H'
+  io.save("block.txt", central)
+  var session = Session.start(80, 24)
+  plan_within(2s, edit session, "l", "home at 15:20")
+
+  io.save("block.txt", concat([central, "pace: 6\nminutes: 100\n"]))
+  session.press("lr", "aim 100 minutes")
+  plan_within(10s, edit session, "l", "1,000 steps")
+  session.press("\r", "5000 m, 1h 40m")
+  session.press("u", " 0 m, 0s")
+  session.quit()
+}
+
 fn main() {
+  plan_from_the_middle()
   io.save("block.txt", town())
   var session = Session.start(200, 60)
   session.press("o", "{(2 * side - 18).with_commas()} steps")
