@@ -4,9 +4,10 @@ part proofs/app
 import time { Date }
 import ./daytime { Time, day, hour }
 import ./hours { Outing }
-import ./plan { plan_rest }
+import ./plan { after_step, completes, plan_rest }
 import ./sketch { Choices, Sketch }
 import ./sun { Almanac, Degrees, Latitude }
+import ./tally { exact_load }
 import ./walk { Minutes, Move, Walk, World, fewest_minutes, most_minutes }
 import ./way { Advice, Goal }
 
@@ -58,6 +59,8 @@ pub type App {
 }
   // A suggestion is for this map and this sun, and starts where and when the dog stands.
   claim if @advice is some(advice) { way.suits(advice, @walk) }
+  // So is a plan, which also ends at home, doesn't overrun her minutes and never paces up and down.
+  claim if @plan is some(rest) { completes(rest, @walk, @minutes) and @advice is none }
   // The walk and the saved route both leave home at the same time, on the same map and day.
   claim @walk.origin == @walk.world.block.home
   claim if @saved is some(route) { set_out_alike(route, @walk) }
@@ -148,6 +151,7 @@ fn App.set_walk(
 
   goal = @advice.take()?.goal
   is_plan_stale = @plan is not none and (walk != @walk or minutes != @minutes)
+  if is_plan_stale { @plan = none }
   (@walk, @saved, @cut_off, @minutes) = (walk, saved, cut_off, minutes)
   if goal is some(same_goal) { @advise(same_goal) }
   if is_plan_stale { @make_plan() }
@@ -166,7 +170,7 @@ pub fn App.go(edit self, move: Move) {
   var walk = @walk
   if walk.go(move) {
     if @plan is some(plan) and plan.visits[0].move == move {
-      return @step_along(walk, plan.after_first())
+      return @step_along(walk, after_step(plan))
     }
 
     return @change_moves(walk)
@@ -180,10 +184,13 @@ pub fn App.go(edit self, move: Move) {
 }
 
 // A step that follows the plan leaves the rest of it as it was.
-fn App.step_along(edit self, take walk: Walk, take rest: Walk) {
+fn App.step_along(edit self, take walk: Walk, take rest: Walk?) {
+  proved require set_out_alike(walk, @walk)
+  proved require if rest is some(plan) { completes(plan, walk, @minutes) }
+
   @put_away()
   @change_moves(walk)
-  if not rest.visits.is_empty() { @plan = rest }
+  @plan = rest
 }
 
 pub fn App.pause(edit self, minutes: Int) {
@@ -292,6 +299,12 @@ pub fn App.toggle_plan(edit self) {
 }
 
 pub fn App.follow_plan(edit self) {
+  // The whole plan is walked, and adds exactly its own load.
+  claim if old @plan is some(rest) {
+    @walk.visits == old @walk.visits + rest.visits
+      and exact_load(@walk) == exact_load(old @walk) + exact_load(rest)
+  }
+
   plan = @plan.take() else return
   before = @walk.moves()
   @change_moves(@walk.then(plan))

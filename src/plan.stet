@@ -1,20 +1,53 @@
 // Plans the rest of a walk, so that it's as long as the dog needs.
 import ./block { Spot }
-import ./daytime { minute }
+import ./daytime { Time, minute }
 import ./detours
 import ./halves
 import ./reach
 import ./tally { load_of }
-import ./walk { Minutes, Move, Walk }
+import ./walk { Minutes, Move, Visit, Walk }
 
 pub const most_steps = 1000
 
 pub type NoPlan = time_to_go_home | no_walk | too_long
 
-// The plan begins where and when the dog's own walk has got to.
+spec fn turns_back(visits: [Visit], at: Int) -> Bool {
+  0 < at < visits.size
+    and visits[at].move.dx == -visits[at - 1].move.dx
+    and visits[at].move.dy == -visits[at - 1].move.dy
+}
+
+spec fn never_paces(visits: [Visit]) -> Bool {
+  (every visit in visits { visits.count(other => other.spot == visit.spot) <= 2 })
+    and every i in 1..visits.size {
+      every j in 1..i { not (turns_back(visits, i) and turns_back(visits, j)) }
+    }
+}
+
+// It has steps and no pauses, and ends at home with at most one step more than it takes to be
+// `due`.
+spec fn is_timely_way_home(plan: Walk, due: Int) -> Bool {
+  plan.visits.size > 0
+    and plan.spot() == plan.world.block.home
+    and plan.time() - 2 * plan.world.pace < due
+    and every visit in plan.visits { visit.move is not :pause }
+}
+
+// The plan begins where and when the dog's own walk has got to, and keeps the rules.
+pub spec fn completes(plan: Walk, walk: Walk, minutes: Int) -> Bool {
+  identical(plan.world, walk.world)
+    and plan.origin == walk.spot()
+    and plan.start == walk.time()
+    and is_timely_way_home(plan, walk.start + minutes * 60)
+    and never_paces(plan.visits)
+}
+
 pub fn plan_rest(walk: Walk, minutes: Minutes) -> Walk {
+  claim if succeeds { completes(result, walk, minutes) }
+
   block = walk.world.block
-  needed = (walk.start + minutes * minute - walk.time()).ceil_div(walk.world.pace)
+  due = walk.start + minutes * minute
+  needed = (due - walk.time()).ceil_div(walk.world.pace)
   steps_home =
     reach.steps_from(block.home, block, needed).get(walk.spot()) else fail NoPlan.time_to_go_home
   if steps_home >= needed { fail NoPlan.time_to_go_home }
@@ -28,7 +61,7 @@ pub fn plan_rest(walk: Walk, minutes: Minutes) -> Walk {
   first = walk_along(path, walk)
   second = walk_along(detours.improved(path, walk, full_length), walk)
   plan = if is_better(second, first) { second } else { first }
-  if not keeps_the_rules(plan, full_length) { panic("the search broke a rule") }
+  if not keeps_the_rules(plan, due) { panic("the search broke a rule") }
   plan
 }
 
@@ -47,23 +80,60 @@ fn walk_along(path: [Spot], walk: Walk) -> Walk {
   Walk.along(walk.world, walk.spot(), walk.time(), moves)
 }
 
-fn keeps_the_rules(plan: Walk, full_length: Int) -> Bool {
-  visits = plan.visits
-  var turns_back = 0
-  for at in 1..visits.size {
-    (before, move) = (visits[at - 1].move, visits[at].move)
-    if before.dx + move.dx == 0 and before.dy + move.dy == 0 { turns_back += 1 }
-  }
+// The searches aren't proved, so each plan is checked. `due` is when her minutes are up.
+fn keeps_the_rules(plan: Walk, due: Time) -> Bool {
+  claim result == (is_timely_way_home(plan, due) and never_paces(plan.visits))
 
-  0 < visits.size <= full_length
+  visits = plan.visits
+  not visits.is_empty()
     and plan.spot() == plan.world.block.home
+    and plan.time() - 2 * plan.world.pace < due
     and visits.all(visit => visit.move is not :pause)
     and visits.all(visit => visits.count(other => other.spot == visit.spot) <= 2)
-    and turns_back <= 1
+    and turns_back_once_at_most(visits)
+}
+
+fn turns_back_once_at_most(visits: [Visit]) -> Bool {
+  var has_turned = false
+  for at in 1..visits.size {
+    invariant has_turned == any i in 1..at { turns_back(visits, i) }
+    invariant every i in 1..at {
+      every j in 1..i { not (turns_back(visits, i) and turns_back(visits, j)) }
+    }
+
+    (before, move) = (visits[at - 1].move, visits[at].move)
+    if before.dx + move.dx == 0 and before.dy + move.dy == 0 {
+      if has_turned { return false }
+      has_turned = true
+    }
+  }
+
+  true
+}
+
+// What's left of the plan once its first step has been taken, unless that was its last.
+pub fn after_step(plan: Walk) -> Walk? {
+  proved require plan.visits.size > 0
+
+  claim if result is some(rest) and never_paces(plan.visits) { never_paces(rest.visits) }
+
+  if plan.visits.size == 1 { return none }
+  rest = plan.after_first()
+  prove every at in 1..rest.visits.size {
+    turns_back(rest.visits, at) == turns_back(plan.visits, at + 1)
+  }
+
+  rest
 }
 
 // The seconds by which the walk and its plan fall short of her minutes, if they do.
 pub fn shortfall(plan: Walk, walk: Walk, minutes: Minutes) -> Int? {
+  // Unless she's told by how much it's short, the whole walk lasts at least her minutes.
+  claim plan.time() - walk.start + (result else 0) >= minutes * 60
+  claim if result is some(missing) {
+    missing > 0 and plan.time() - walk.start + missing == minutes * 60
+  }
+
   seconds = walk.start + minutes * minute - plan.time()
   if seconds > 0 { seconds } else { none }
 }

@@ -82,9 +82,9 @@ expect plan_rest(walk_of(world_of(["H=."]), 0, ""), 20) fails :no_walk
 
 test "the check refuses a walk that breaks any one rule" {
   yard = world_of(["H..", "..."])
-  expect keeps_the_rules(walk_of(yard, 0, each("EW", "ESWNESWN", "ESWNEW")), 8)
-  expect not keeps_the_rules(walk_of(yard, 0, each("", "E", "EPW", "EWEW", "EESWNESWNW")), 12)
-  expect not keeps_the_rules(walk_of(yard, 0, "ESWN"), 3)
+  expect keeps_the_rules(walk_of(yard, 0, each("EW", "ESWNESWN", "ESWNEW")), 61)
+  expect not keeps_the_rules(walk_of(yard, 0, each("", "E", "EPW", "EWEW", "EESWNESWNW")), 120)
+  expect not keeps_the_rules(walk_of(yard, 0, "ESWN"), 20)
 }
 
 // What follows is a slow model, written from the ticket's words.
