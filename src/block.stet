@@ -68,7 +68,7 @@ pub fn Square.height_meters(self) -> Int {
 // The length of a square's side.
 pub type SquareMeters = Int where 1 <= it <= 1000
 
-const tile_side = 32
+pub const tile_side = 16
 
 pub type Block {
   pub readonly columns: Size,
@@ -77,7 +77,7 @@ pub type Block {
   pub readonly square_meters: SquareMeters,
   pub readonly tallest_meters: Int,
   grid: List<List<Square>>,
-  // The height of the tallest thing in each tile of squares, by rows of tiles.
+  // The height of the tallest thing in each tile of squares and the eight around it, by rows.
   skyline: List<List<Int>>,
 }
 
@@ -117,29 +117,25 @@ pub fn Block.from_rows(rows: [Str], square_meters: SquareMeters = 5) -> Block {
 }
 
 fn skyline_of(grid: [List<Square>]) -> List<List<Int>> {
-  var skyline = List.filled(grid.size.ceil_div(tile_side), List<Int>())
+  // The last row of tiles is spare, so that every row of squares has one below it.
+  var skyline = List.filled(grid.size / tile_side + 2, List<Int>())
   for y, row in grid {
-    edit tiles = skyline[y / tile_side]
-    tiles.grow_to(row.size.ceil_div(tile_side), 0)
-    for x, square in row {
-      tiles[x / tile_side] = max(tiles[x / tile_side], square.height_meters())
+    for x in 0..row.size by tile_side {
+      meters = row[x..].first_items(tile_side).map(square => square.height_meters()).max() else 0
+      (tile_x, tile_y) = (x / tile_side, y / tile_side)
+      for edit tiles in skyline[max(tile_y - 1, 0)..tile_y + 2] {
+        tiles.grow_to(tile_x + 2, 0)
+        for edit tallest in tiles[max(tile_x - 1, 0)..tile_x + 2] { tallest = max(tallest, meters) }
+      }
     }
   }
 
   skyline
 }
 
-// Nothing is taller than this in the rectangle that has these two corners.
-pub fn Block.height_limit(self, a: Spot, b: Spot) -> Int {
-  var meters = 0
-  for y in min(a.y, b.y) / tile_side..=max(a.y, b.y) / tile_side {
-    tiles = @skyline.get(y) else continue
-    for x in min(a.x, b.x) / tile_side..=max(a.x, b.x) / tile_side {
-      meters = max(meters, tiles.get(x) else continue)
-    }
-  }
-
-  meters
+// Nothing within `tile_side` squares of this one, which is on the map, is taller than this.
+pub fn Block.tallest_near(self, spot: Spot) -> Int {
+  @skyline[spot.y / tile_side].get(spot.x / tile_side) else 0
 }
 
 pub fn Block.has(self, spot: Spot) -> Bool { 0 <= spot.x < @columns and 0 <= spot.y < @rows }

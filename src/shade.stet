@@ -1,5 +1,5 @@
 // Which squares the sun reaches. A square is judged at its center, on the ground.
-import ./block { Block, Spot }
+import ./block { Block, Spot, tile_side }
 import ./sun { Sun }
 
 // A square on the line from some spot to the sun, and how high above the ground the line enters it.
@@ -38,21 +38,14 @@ pub fn Beam.toward(sun: Sun, block: Block) -> Beam {
 
 fn Crossing.from(self, spot: Spot) -> Spot { Spot { x: spot.x + @dx, y: spot.y + @dy } }
 
-const stretch_size = 32
-
-// Most shade is cast from close by. Farther on, the line only climbs, so a stretch of it that
-// begins above all that's around it can be passed over.
+// The line only climbs, so a stretch of it that begins above all that's near can be passed over.
 pub fn Beam.reaches(self, block: Block, spot: Spot) -> Bool {
   if not @is_day { return false }
-  for start in 0..@crossings.size by stretch_size {
-    stretch = @crossings[start..].first_items(stretch_size)
-    if start > 0 {
-      (first, last) = (stretch[0].from(spot), stretch[stretch.size - 1].from(spot))
-      if not block.has(first) { break }
-      if F64(block.height_limit(first, last)) <= stretch[0].meters { continue }
-    }
-
-    for crossing in stretch {
+  for start in 0..@crossings.size by tile_side {
+    first = @crossings[start].from(spot)
+    if not block.has(first) { break }
+    if F64(block.tallest_near(first)) <= @crossings[start].meters { continue }
+    for crossing in @crossings[start..].first_items(tile_side) {
       if F64(block.at(crossing.from(spot)).height_meters()) > crossing.meters { return false }
     }
   }
