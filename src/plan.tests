@@ -58,6 +58,15 @@ test "a plan crosses asphalt to wander in a park" {
   expect plan.visits.count(visit => world.block.at(visit.spot) == :open(:grass)) == 17
 }
 
+test "detours that only seem cooler by their estimate aren't taken" {
+  // At 08:30 the detours that are found are 2% hotter.
+  world = world_of(["#########", "9999H9999", "#########"], pace: 400)
+  walk = walk_of(world, each(16..=18) * hour / 2, "")
+  path = halves.coolest_path(walk, 18) else panic("there's a walk")
+  (plan, first) = (plan_rest(walk, 120), walk_along(path, walk))
+  expect plan.visits.size == first.visits.size and load_of(plan) <= load_of(first)
+}
+
 test "it's time to go home once the shortest way would use up the minutes" {
   expect plan_rest(
     walk_of(lane(), 15 * hour, each("EEE", "EEEP", "EEEWWW", "PPPPPPP")),
