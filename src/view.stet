@@ -127,7 +127,7 @@ fn press_on_map(edit app: App, key: Key, serve: fn(edit App, Request)) {
 // News hides the hint, but never that a plan is short.
 fn status(app: App) -> Text {
   var parts: List<Text> = [app.notice]
-  if app.screen is :map
+  if app.screen is :map | :confirm_quit
       and app.plan is some(plan)
       and shortfall(plan, app.walk, app.minutes) is some(seconds) {
     parts.push("The longest plan found is {wording.minutes_and_seconds(seconds)} short.")

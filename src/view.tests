@@ -219,6 +219,7 @@ test "l shows a plan beside the map, and it's no part of the tally" {
 test "she's told that a plan is short, whatever other news there is" {
   screen = screen_after("l)))" + each("", up, "c", "v"), lane(5))
   expect shows(screen, "6 steps load 146") and unwrapped(screen).contains("is 14 minutes short.")
+  expect shows(screen_after(" lq", lane(20)), "is 13 minutes short. This walk isn't saved.")
 }
 
 test "a square that's left twice has a double arrow, and a new start plans afresh" {
