@@ -89,6 +89,7 @@ None.
 - The same map, settings and walk, planned afresh, always give the same plan.
 - A square that a plan leaves twice shows the earlier arrow, and looks different even without color.
   The dog hides the arrow on its own square, as it does for a suggestion.
+- The line below the map says which way the plan's next step goes.
 - Enter walks the plan and puts it away. `u` straight afterwards takes all of its steps back.
 - A step that follows the plan leaves the rest as it was, and the last one puts it away. Any other
   change to the moves, start, date, latitude, minutes or map plans afresh. The map includes its
