@@ -1,7 +1,12 @@
 # Notes
 
 ## Open questions
-None.
+1. **May a way with fewer hot steps have more load than the shortest way?** The ticket for `avoid`
+   asks for the fewest hot steps "even if it's longer", but doesn't name rule 4, and none of its cases
+   breaks it. So rule 4 stands, for `w` as for `h`. Where the way round has more load than the
+   shortest, it isn't suggested, and she's told so. That happens at 15:00 on 15 July at 34°N, with
+   `avoid: 70`, on the two rows `H#W` and `...`: `w` crosses the asphalt. If she'd go round at any
+   load, rule 4 has to say "without `avoid`".
 
 ## Rules that must always hold
 1. Each square is judged at the time my dog would reach it, counting every pause before it.
@@ -19,6 +24,9 @@ None.
     load that's shown for it, apart from rounding.
 11. A plan has the full length, or I'm told that it's short. It never paces up and down.
 12. A fresh plan is never hotter than a plain walk of the full length.
+13. The hot steps that I'm shown for a way or a plan are exactly those that walking it takes.
+14. A suggestion never has more hot steps than the shortest way beside it.
+15. Without `avoid`, no way or plan takes any account of hot steps.
 
 ## Other rules
 - A step is judged when it ends. A pause is judged at the end of each of its minutes.
@@ -97,3 +105,18 @@ None.
 - Esc, `l` and `t` put the plan away. `h` and `w` replace it, and `l` replaces them, even if the new
   key has nothing to show.
 - Until it's walked, a plan is no part of the tally or of a save.
+
+### Hot steps
+- `avoid` is a whole number from 1 to 100, and may be left out. It has no key and no option.
+- `r` takes `avoid` in as the file has it, so deleting the line turns it off. A save never reads or
+  writes it, and isn't refused because of it.
+- A **hot step** is a step onto a square whose heat, as the screen would show it when the dog gets
+  there, is `avoid` or more. Home and water stops count. The square that the dog stands on doesn't.
+- With `avoid`, `h` and `w` suggest the way with the fewest hot steps that's found, however long,
+  among those that keep rule 4. Of ways with equally few, it's the one with the least load.
+- The shortest way is still the coolest of the shortest, whatever its hot steps.
+- The screen shows `avoid`, and the hot steps of the suggested way and of the shortest. Without
+  `avoid`, nothing is said of hot steps.
+- For as long as a suggestion or a plan with hot steps is on the map, the line below the map says how
+  many are left, beside any other news.
+- A plan is chosen without regard to `avoid`, so a change to that alone doesn't plan afresh.
