@@ -14,7 +14,7 @@ import ./wording
 const caution = "Estimates only rank routes. Any pavement can burn paws, so feel it first."
 
 table key_summary(screen: Screen, has_file: Bool) -> Str {
-  :map          | _     => " ←↑↓→ walk  space pause  < > hour  h way home  c compare  v heat  ? keys  q quit"
+  :map          | _     => " ←↑↓→ walk  space pause  < > hour  h way home  c compare  l plan  ? keys  q quit"
   :hours(_)     | _     => " ←↑↓→ choose an hour  enter see it on the map  esc back"
   :help         | _     => " any key goes back"
   :confirm_quit | true  => " s save and quit  q quit anyway  esc keep walking"

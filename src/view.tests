@@ -38,6 +38,11 @@ test "the screen shows the map, the day and the keys" {
   expect screen.contains("15 Jul 2027 · 34°N · start 15:30 · sun 55° up in the W")
 }
 
+test "the bottom line of keys has l in place of v" {
+  screen = screen_after("")
+  expect shows(screen, "c compare l plan ? keys q quit") and not shows(screen, "v heat")
+}
+
 test "it says so if it has to assume a latitude" {
   expect screen_after("", "H").contains("The map gives no latitude")
   expect screen_after("", "H").contains("15 Jul 2027 · 40°N · start 15:00")
