@@ -3,6 +3,7 @@ part proofs/app
 
 import time { Date }
 import ./daytime { Time, day, hour }
+import ./heat { Avoid }
 import ./hours { Outing }
 import ./plan { after_step, completes, plan_rest }
 import ./sketch { Choices, Sketch }
@@ -36,6 +37,8 @@ pub type App {
   pub readonly minutes: Minutes,
   // The file's minutes when it was last read. A save neither reads nor writes them.
   minutes_on_file: Minutes?,
+  // Only the file sets this.
+  pub readonly avoid: Avoid?,
   pub readonly walk: Walk,
   // The rest of the walk, if a new map has cut it short. Reading the map again tries it again.
   cut_off: List<Move> = [],
@@ -84,6 +87,7 @@ pub fn App.new(sketch: Sketch, chosen: Choices, today: Date, minutes: Minutes? =
   // The walk is on the sketch's map, at its pace and by its clock.
   claim identical(result.walk.world.block, sketch.block)
   claim result.walk.world.pace == sketch.pace and result.walk.world.almanac.noon == sketch.noon
+  claim result.avoid == sketch.avoid
 
   // A saved route is all of the sketch's, and never a part of it.
   claim if result.saved is some(route) { route.moves() == sketch.route }
@@ -102,6 +106,7 @@ pub fn App.new(sketch: Sketch, chosen: Choices, today: Date, minutes: Minutes? =
     has_chosen_latitude: chosen.latitude is not none,
     minutes: minutes else sketch.minutes else usual_minutes,
     minutes_on_file: sketch.minutes,
+    avoid: sketch.avoid,
     walk: Walk.new(world, sketch.block.home, start),
   }
 
@@ -359,6 +364,9 @@ pub fn App.reload(edit self, sketch: Sketch) {
   claim identical(@walk.world.block, sketch.block)
   claim @walk.moves() + @cut_off == old @walk.moves() + old @cut_off
 
+  // Her `avoid` is as the file has it, so deleting the line turns it off.
+  claim @avoid == sketch.avoid
+
   (now, was, edited) = (@choices(), @on_file, sketch.choices)
   chosen = Choices {
     date: if edited.date == was.date { now.date } else { edited.date else now.date },
@@ -371,7 +379,7 @@ pub fn App.reload(edit self, sketch: Sketch) {
   }
 
   minutes = if sketch.minutes == @minutes_on_file { @minutes } else { sketch.minutes else @minutes }
-  @minutes_on_file = sketch.minutes
+  (@minutes_on_file, @avoid) = (sketch.minutes, sketch.avoid)
 
   moves = @walk.moves() + @cut_off
   fresh = App.new(sketch, chosen, @walk.world.almanac.date)

@@ -11,6 +11,9 @@ import ./sun { Almanac, Light }
 // asphalt that has been under an overhead sun all that time.
 pub type Heat = Int where 0 <= it <= 1000
 
+// The least heat that she wants to keep off. It's out of 100, as heat is on the screen.
+pub type Avoid = Int where 1 <= it <= 100
+
 // How hot a surface gets beside asphalt, and the minutes that it takes to lose 63% of its heat.
 table response(surface: Surface) -> (F64, F64) {
   :asphalt  => (1.00, 50.0)

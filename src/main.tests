@@ -5,7 +5,7 @@ import server/scenarios {
   HostProcess, becomes_true, read_file, run_command, set_disk_fault, start_command, write_file,
 }
 import ./helpers { caution, reassurances }
-import ./model { Model, actions, keys_for }
+import ./model { Model, actions, is_edit, keys_for }
 import ./walk { Move }
 import ./wording
 
@@ -303,8 +303,9 @@ test "960 steps don't fit on the sample, so she's told how short the plan is" wi
   })
 }
 
-test "no minutes line gets a save refused, even a bad one or a second one" with scenarios {
-  typed = each("minutes: lots\n", "minutes: 8\nminutes: 9\n")
+test "no minutes or avoid line gets a save refused, even a bad one or a second one" with scenarios {
+  name = each("minutes", "avoid")
+  typed = each("{name}: lots\n", "{name}: 8\n{name}: 9\n")
   scenarios.run(main, autostart: false, () => {
     write_file("block.txt", lane)
     program = open("block.txt")
@@ -602,7 +603,7 @@ fn check_against_model(script: Str) {
     var session = ui.Session.new((80, 24))
     for action in script.chars {
       model.act(action)
-      if action.is_digit() { io.save(map_file, model.file_text()) }
+      if is_edit(action) { io.save(map_file, model.file_text()) }
       rows = rows_after(keys_for(action), edit session, edit app)
       expect model.map_rows().filter(text => not rows.any(row => row.ends_with(" {text.trim()} ")))
         == []
@@ -611,6 +612,7 @@ fn check_against_model(script: Str) {
       expect says(rows, " is {wording.minutes_and_seconds(model.shortfall())} short.")
         == (model.shortfall() > 0)
       expect says(rows, " short.") == (model.shortfall() > 0)
+      expect says(rows, "avoid") == model.has_avoid()
       expect io.read_text(map_file) == model.file_text()
     }
 
@@ -640,6 +642,8 @@ const typed_lines: List<Str> = [
   "square: 8",
   "minutes: 45",
   "minutes: lots",
+  "avoid: 70",
+  "avoid: asphalt",
   "TT,",
   "; start: earlier?",
 ]
@@ -792,6 +796,7 @@ test "in longer sittings, the numbers on the screen are the model's" {
       "456r]+<r",
       "E4srsE5srsE6srs",
       "EEs1r",
+      "EEhArAsrAr\rAwrlArAr",
       "lNESW u>]+)(r1r2r3r\rul",
       "0r0rlNr4rEs7srnou\r>u",
       "EEl(((( lulhlwl\x1bl\rl",

@@ -12,9 +12,11 @@ import ./walk { Walk, World }
 import ./way { Goal }
 import ./wording
 
-// What she can do: press a key, with N, E, S and W for the arrows, or edit her file, with a digit.
-// The arrows come twice, so that a random script gets away from home.
-pub const actions = "NESWNESW puno,.<>[]\{}-+()hwl\r\x1bsr1234567890"
+// What she can do: press a key, with N, E, S and W for the arrows, or edit her file, with a digit
+// or A. The arrows come twice, so that a random script gets away from home.
+pub const actions = "NESWNESW puno,.<>[]\{}-+()hwl\r\x1bsr1234567890A"
+
+pub fn is_edit(action: Char) -> Bool { action is '0'..='9' | 'A' }
 
 pub fn keys_for(action: Char) -> Text {
   match action {
@@ -22,7 +24,7 @@ pub fn keys_for(action: Char) -> Text {
     'E' => "\x1b[C"
     'S' => "\x1b[B"
     'W' => "\x1b[D"
-    '0'..='9' => ""
+    _ if is_edit(action) => ""
     else => "{action}"
   }
 }
@@ -46,6 +48,7 @@ data File {
   square: Int = 4,
   pace: Int = 170,
   minutes: Int? = 23,
+  avoid: Int? = 45,
   route: Text = "",
 }
 
@@ -68,9 +71,14 @@ pub type Model {
 
 fn today() -> Date { helpers.almanac().date }
 
-// An unplaced sketch gives no date, latitude or minutes.
+// An unplaced sketch gives no date, latitude, minutes or avoid.
 pub fn Model.new(is_unplaced: Bool) -> Model {
-  file = if is_unplaced { File { date: none, latitude: none, minutes: none } } else { File {} }
+  file = if is_unplaced {
+    File { date: none, latitude: none, minutes: none, avoid: none }
+  } else {
+    File {}
+  }
+
   Model {
     on_disk: file,
     file,
@@ -84,6 +92,7 @@ pub fn Model.file_text(self) -> Text {
   var typed = "", added = ""
   if @on_disk.date is some(date) { typed.add("date: {date}\n") }
   if @on_disk.minutes is some(minutes) { typed.add("minutes: {minutes}\n") }
+  if @on_disk.avoid is some(avoid) { typed.add("avoid: {avoid}\n") }
   if @on_disk.latitude is some(latitude) {
     if @on_disk.is_latitude_added {
       added.add("latitude: {latitude}\n")
@@ -301,6 +310,11 @@ pub fn Model.act(edit self, action: Char) {
     '8' => @on_disk.latitude = if @on_disk.latitude is none { @latitude } else { none }
     '9' => @on_disk.minutes = if @on_disk.minutes is none { 20 } else { none }
     '0' => @on_disk.minutes = if @on_disk.minutes == 7 { 118 } else { 7 }
+    'A' => @on_disk.avoid = match @on_disk.avoid {
+      none => 45
+      some(45) => 25
+      some(_) => none
+    }
     else => panic("not an action")
   }
 
@@ -388,6 +402,7 @@ pub fn Model.map_rows(self) -> List<Text> {
     "heat {bars(stops.last_items(74))}",
   ]
 
+  if @file.avoid is some(avoid) { rows.push("avoid {avoid} and hotter") }
   if @saved() is some(route) {
     rows.push("saved route's load {shown_load(@stops(route, @start))}")
   }
@@ -408,6 +423,8 @@ pub fn Model.map_rows(self) -> List<Text> {
 
   rows
 }
+
+pub fn Model.has_avoid(self) -> Bool { @file.avoid is not none }
 
 pub fn Model.shows_a_way(self) -> Bool { @goal is not none }
 

@@ -2,6 +2,7 @@
 import extra/term_ui as ui
 import extra/tui { Frame, Style }
 import ./daytime
+import ./heat { Avoid }
 import ./palette
 import ./tally
 import ./walk { Minutes, Visit, Walk }
@@ -28,7 +29,7 @@ pub fn fact(name: Str, value: Str) {
   })
 }
 
-pub fn underfoot(walk: Walk) {
+pub fn underfoot(walk: Walk, avoid: Avoid?) {
   reading = walk.world.reading(walk.spot(), walk.time())
   surface = walk.world.block.at(walk.spot()).surface() else panic("the dog is on the ground")
   ui.column(() => {
@@ -37,6 +38,7 @@ pub fn underfoot(walk: Walk) {
       "{surface.name} in {if reading.is_sunny { "sun" } else { "shade" }}",
       "heat {wording.heat_level(reading.heat)}",
     )
+    if avoid is some(level) { fact("avoid", "{level} and hotter") }
   })
 }
 

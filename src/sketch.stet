@@ -3,6 +3,7 @@
 import time { Date }
 import ./block { Block, SquareMeters }
 import ./daytime { TimeOfDay, hour }
+import ./heat { Avoid }
 import ./sun { Degrees, Latitude }
 import ./walk { Minutes, Move, Pace }
 
@@ -15,6 +16,7 @@ pub data Sketch {
   noon: TimeOfDay,
   pace: Pace,
   minutes: Minutes?,
+  avoid: Avoid?,
   // This begins at home. It may be blocked, if the map has changed since it was saved.
   route: List<Move>,
 }
@@ -29,6 +31,7 @@ pub table Setting | expected: Str {
   square          | "whole meters, from 1 to 1000"
   pace            | "whole seconds, from 1 to 3600"
   minutes         | "a whole number from 5 to 120"
+  avoid           | "a whole number from 1 to 100"
   route           | "the letters N, E, S, W and P"
 }
 
@@ -68,6 +71,7 @@ type Settings {
   square: SquareMeters = 5,
   pace: Pace = 10,
   minutes: Minutes? = none,
+  avoid: Avoid? = none,
   route: List<Move> = [],
 }
 
@@ -81,6 +85,7 @@ fn Settings.set(edit self, setting: Setting, value: Str) -> Bool {
     :square => @square = SquareMeters.of(value.to_int() else return false) else return false
     :pace => @pace = Pace.of(value.to_int() else return false) else return false
     :minutes => @minutes = parse_minutes(value) else return false
+    :avoid => @avoid = Avoid.of(value.to_int() else return false) else return false
     :route => @route = parse_route(value) else return false
   }
 
@@ -133,6 +138,7 @@ pub fn Sketch.parse(text: Str) -> Sketch {
     noon: settings.noon,
     pace: settings.pace,
     minutes: settings.minutes,
+    avoid: settings.avoid,
     route: settings.route,
   }
 }

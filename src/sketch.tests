@@ -70,6 +70,9 @@ test "a line of spaces is skipped, and a row of fences keeps its neighbors apart
 expect Sketch.parse("H").noon == 12 * hour
 expect Sketch.parse("H").minutes is none
 expect [5, 120].all(minutes => Sketch.parse("H\nminutes: {minutes}").minutes == minutes)
+expect Sketch.parse("H").avoid is none
+expect [1, 100].all(avoid => Sketch.parse("H\navoid: {avoid}").avoid == avoid)
+expect problem("H\navoid: 0") == "line 2: avoid has to be a whole number from 1 to 100"
 
 table good_value(setting: Setting) -> Str {
   :date           => "2027-11-15"
@@ -78,6 +81,7 @@ table good_value(setting: Setting) -> Str {
   :square         => "3"
   :pace           => "4"
   :minutes        => "30"
+  :avoid          => "70"
   :route          => "E"
 }
 
@@ -109,6 +113,10 @@ test "a value that's out of range is refused" {
     "minutes: 4",
     "minutes: 121",
     "minutes: 7.5",
+    "avoid: 0",
+    "avoid: 101",
+    "avoid: 70.5",
+    "avoid:",
     "route: NX",
   )
   expect problem("H\n{line}").contains("has to be")
@@ -160,6 +168,7 @@ const lines_before_and_after: List<(Str, Str)> = [
   ("H.T", "H.T"),
   ("", ""),
   ("minutes:07", "minutes:07"),
+  ("avoid:070", "avoid:070"),
 ]
 
 const home_row = 10
