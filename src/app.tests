@@ -52,6 +52,12 @@ test "what changes nothing leaves the rest of a plan as it was" {
   expect app.plan?.moves() == moves_of("EEE")
 }
 
+test "reading a new avoid leaves the rest of a plan as it was" {
+  var app = halfway()
+  app.reload(Sketch.parse(lane + "\navoid: 10"))
+  expect app.avoid == 10 and app.plan?.moves() == moves_of("EEE")
+}
+
 test "reading any change to the map or its settings plans afresh" {
   var app = halfway()
   (before, after) = each(

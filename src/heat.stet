@@ -14,6 +14,11 @@ pub type Heat = Int where 0 <= it <= 1000
 // The least heat that she wants to keep off. It's out of 100, as heat is on the screen.
 pub type Avoid = Int where 1 <= it <= 100
 
+// The screen rounds heat up, so 691 is shown as 70, and is hot if she avoids 70.
+pub fn is_hot(level: Heat, avoid: Avoid?) -> Bool {
+  avoid is some(least) and level > (least - 1) * 10
+}
+
 // How hot a surface gets beside asphalt, and the minutes that it takes to lose 63% of its heat.
 table response(surface: Surface) -> (F64, F64) {
   :asphalt  => (1.00, 50.0)

@@ -613,6 +613,10 @@ fn check_against_model(script: Str) {
         == (model.shortfall() > 0)
       expect says(rows, " short.") == (model.shortfall() > 0)
       expect says(rows, "avoid") == model.has_avoid()
+      if not model.has_avoid() { expect not says(rows, "hot step") }
+      hot_steps = model.hot_steps_ahead()
+      expect says(rows, " has {hot_steps.with_noun("hot step", "hot steps")}.") == (hot_steps > 0)
+      expect (says(rows, "hot step.") or says(rows, "hot steps.")) == (hot_steps > 0)
       expect io.read_text(map_file) == model.file_text()
     }
 

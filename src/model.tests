@@ -378,6 +378,15 @@ fn Model.longest_dry(self, stops: [Stop]) -> Int {
   longest
 }
 
+// The hot steps that walking on by these moves would take.
+fn Model.hot_steps(self, more: Str) -> Int {
+  avoid = @file.avoid else return 0
+  @stops(@letters + more, @start)[@letters.size..].count(stop => shown_heat(stop) >= avoid)
+}
+
+// Those of the way or the plan that's on the map.
+pub fn Model.hot_steps_ahead(self) -> Int { @hot_steps(@ways()?.0 else @plan else "") }
+
 // Each of these ends a row of the map's screen.
 pub fn Model.map_rows(self) -> List<Text> {
   (stops, now) = (@stops(@letters, @start), @stop_after(@letters, @start))
@@ -411,6 +420,10 @@ pub fn Model.map_rows(self) -> List<Text> {
     for (name, more) in [("suggested", suggested), ("shortest", shortest)] {
       onward = @stops(@letters + more, @start)[@letters.size..]
       rows.push("{name} {steps(more.size)} {shown_load(onward)}")
+    }
+
+    if @has_avoid() {
+      rows.push("hot steps {@hot_steps(suggested)}, shortest {@hot_steps(shortest)}")
     }
   }
 

@@ -84,11 +84,16 @@ pub fn plan_totals(plan: Walk) {
   })
 }
 
-pub fn suggestion(advice: Advice) {
+pub fn suggestion(advice: Advice, avoid: Avoid?) {
   ui.column(() => {
     headings("Way {advice.goal.phrase}", "load")
     length_and_load("suggested", advice.cool)
     length_and_load("shortest", advice.shortest)
+    if avoid is not none {
+      (cool, shortest) =
+        (tally.hot_steps_of(advice.cool, avoid), tally.hot_steps_of(advice.shortest, avoid))
+      fact("hot steps", "{cool}, shortest {shortest}")
+    }
   })
 }
 

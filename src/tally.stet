@@ -1,4 +1,5 @@
 // Adds up a walk.
+import ./heat { Avoid, is_hot }
 import ./walk { Visit, Walk }
 
 // Each square's heat, times the seconds that the dog spends on it. Routes are ranked by this.
@@ -14,6 +15,18 @@ pub fn load_of(walk: Walk) -> Load {
   claim result == exact_load(walk)
 
   walk.visits.sum(visit => visit.reading.heat * walk.world.seconds_for(visit.move))
+}
+
+// The steps onto ground that's shown as `avoid` or more, when the dog gets there.
+pub spec fn exact_hot_steps(walk: Walk, avoid: Avoid?) -> Int {
+  level = avoid else return 0
+  walk.visits.count(visit => visit.move is not :pause and visit.reading.heat.ceil_div(10) >= level)
+}
+
+pub fn hot_steps_of(walk: Walk, avoid: Avoid?) -> Size {
+  claim result == exact_hot_steps(walk, avoid)
+
+  walk.visits.count(visit => visit.move is not :pause and is_hot(visit.reading.heat, avoid))
 }
 
 // A pause isn't a step. `stretches` has the length of each run of sunny steps.

@@ -44,3 +44,18 @@ test "the stretches are what's left when the route is cut at its shaded steps" (
   marks = steps.map(visit => if visit.reading.is_sunny { "*" } else { " " }).join("")
   expect exposure_of(visits).stretches == marks.words().map(run => run.size)
 }
+
+test "a step is hot from the heat that the screen shows, rounded up" {
+  // The screen shows these as 81, 80, 80 and 57.
+  walk = walk_of(world_of(["H###W"], pace: 60), 15 * hour, "EEEE")
+  (avoid, hot_steps) = each((1, 4), (57, 4), (58, 3), (80, 3), (81, 1), (82, 0), (100, 0))
+  expect hot_steps_of(walk, avoid) == hot_steps and hot_steps_of(walk, none) == 0
+}
+
+test "a pause isn't a hot step, nor is the first square, but a step back onto it is" {
+  expect hot_steps_of(at_noon("H#", "PP"), 1) == 0 and hot_steps_of(at_noon("H#", "EPW"), 1) == 2
+}
+
+test "ground that has had no daylight for hours is never hot" {
+  expect hot_steps_of(walk_of(world_of(["H#"]), 3 * hour, "E"), 1) == 0
+}

@@ -8,6 +8,7 @@ import ./hours_view
 import ./map_view
 import ./plan { shortfall }
 import ./report_view
+import ./tally { hot_steps_of }
 import ./walk { Walk }
 import ./wording
 
@@ -124,17 +125,29 @@ fn press_on_map(edit app: App, key: Key, serve: fn(edit App, Request)) {
   }
 }
 
-// News hides the hint, but never that a plan is short.
+// News hides the hint, but never a warning.
 fn status(app: App) -> Text {
   var parts: List<Text> = [app.notice]
-  if app.screen is :map | :confirm_quit
-      and app.plan is some(plan)
-      and shortfall(plan, app.walk, app.minutes) is some(seconds) {
+  if app.screen is :map | :confirm_quit { parts.append(warnings(app)) }
+  if app.notice.is_empty() or app.is_sent_home { parts.push(hint(app)) }
+  parts.join(" ").trim()
+}
+
+// What she has to know about the plan or the suggestion that's on the map.
+fn warnings(app: App) -> List<Text> {
+  way = app.advice?.cool else app.plan else return []
+  var parts = List<Text>()
+  if app.plan is some(plan) and shortfall(plan, app.walk, app.minutes) is some(seconds) {
     parts.push("The longest plan found is {wording.minutes_and_seconds(seconds)} short.")
   }
 
-  if app.notice.is_empty() or app.is_sent_home { parts.push(hint(app)) }
-  parts.join(" ").trim()
+  hot_steps = hot_steps_of(way, app.avoid)
+  if hot_steps > 0 {
+    name = if app.plan is none { "way" } else { "plan" }
+    parts.push("The {name} has {hot_steps.with_noun("hot step", "hot steps")}.")
+  }
+
+  parts
 }
 
 fn hint(app: App) -> Text {
@@ -167,7 +180,7 @@ fn walk_screen(app: App) {
     ui.column(width: :fixed(report_view.width), gap: if app.avoid is none { 1 } else { 0 }, () => {
       report_view.underfoot(app.walk, app.avoid)
       report_view.totals(app.walk, app.saved, app.minutes)
-      if app.advice is some(advice) { report_view.suggestion(advice) }
+      if app.advice is some(advice) { report_view.suggestion(advice, app.avoid) }
       if app.plan is some(plan) { report_view.plan_totals(plan) }
     })
   })

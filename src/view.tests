@@ -290,6 +290,46 @@ test "the longest plan and its warning fit the screen, along with a saved route 
   expect unwrapped(screen).contains("104 minutes 20 seconds short.")
 }
 
+test "she's told of the hot steps that are left on a way" {
+  road = in_july + "avoid: 70\nH#W"
+  screen = screen_after("w", road)
+  expect screen.contains("🐕→ W≈") and shows(screen, "avoid 70 and hotter")
+  expect shows(screen, "hot steps 1, shortest 1") and shows(screen, "The way has 1 hot step.")
+
+  later = screen_after("w" + right, road)
+  expect shows(later, "hot steps 0, shortest 0") and not shows(later, "The way has")
+}
+
+test "she's told of a plan's hot steps, and of those on the way when it's time to go home" {
+  map = lane(5) + "\navoid: 50"
+  screen = screen_after("l", map)
+  expect screen.contains("→ ⇐ ⇐ 🐕") and shows(screen, "6 steps load 146")
+  expect shows(screen, "The plan has 1 hot step.")
+  expect unwrapped(screen_after("l)", map)).contains("is 4 minutes short. The plan has 1 hot step.")
+  expect shows(
+    screen_after("l)\x1b" + "(" + right.repeat(3) + "l", map),
+    "It's time to go home. The way has 3 hot steps.",
+  )
+  expect not screen_after("l", lane(5) + "\navoid: 58").contains("hot step")
+}
+
+test "no news hides the hot steps, and it all fits the screen along with a saved route" {
+  map = highway(1200, 3) + "\navoid: 1"
+  screen = screen_after("oh" + each("", up, "s", "t", " q", "l"), map)
+  expect unwrapped(screen).contains("The way has 1,200 hot steps.")
+    and not screen.contains("hot s…")
+  expect shows(screen, "avoid 1 and hotter") and shows(screen, "saved route's load")
+  expect shows(screen, "shortest 1,200 steps") and shows(screen, "hot steps 1200, shortest 1200")
+}
+
+test "a plan's hot steps fit the screen, along with its shortfall, a saved route and news" {
+  road = "latitude: 34\npace: 7\nminutes: 116\navoid: 1\nroute: E\nH" + "#".repeat(50)
+  screen = screen_after("l" + up, road)
+  expect shows(screen, "saved route's load") and shows(screen, "Your sketch ends there.")
+  expect screen.count("hottest ground") == 2 and not screen.contains("…")
+  expect unwrapped(screen).contains("104 minutes 20 seconds short. The plan has 100 hot steps.")
+}
+
 const alley_with_route = alley + "\nroute: WWWEEE"
 
 test "c ranks the saved route at every hour" {

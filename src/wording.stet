@@ -1,7 +1,7 @@
 // How numbers are put into words on the screen.
 import time { Date }
 import ./daytime { hour, minute }
-import ./heat { Heat }
+import ./heat { Avoid, Heat, is_hot }
 import ./sun { Latitude, Sun }
 import ./tally { Load }
 
@@ -38,6 +38,9 @@ pub fn minutes_and_seconds(seconds: Int) -> Text {
 
 // Heat is shown out of 100. It's rounded up here and in `load`, so that some never reads as none.
 pub fn heat_level(level: Heat) -> Int { level.ceil_div(10) }
+
+// Ground is hot exactly when the screen would show her `avoid`, or more.
+claim every level: Heat, avoid: Avoid { is_hot(level, avoid) == (heat_level(level) >= avoid) }
 
 // A minute on ground of heat 50 is a load of 50.
 pub fn load(total: Load) -> Text { total.ceil_div(10 * minute).with_commas() }
