@@ -60,8 +60,9 @@ pub type App {
   // Whether the notice tells her to go home, by the way that's suggested.
   pub readonly is_sent_home: Bool = false,
 }
-  // A suggestion is for this map and this sun, and starts where and when the dog stands.
-  claim if @advice is some(advice) { way.suits(advice, @walk) }
+  // A suggestion is for this map, this sun and her `avoid`, and starts where and when the dog
+  // stands.
+  claim if @advice is some(advice) { way.suits(advice, @walk, @avoid) }
   // So is a plan, which also ends at home, doesn't overrun her minutes and never paces up and down.
   claim if @plan is some(rest) { completes(rest, @walk, @minutes) and @advice is none }
   // The walk and the saved route both leave home at the same time, on the same map and day.
@@ -149,6 +150,7 @@ fn App.set_walk(
   take saved: Walk?,
   take cut_off: List<Move>,
   minutes: Minutes,
+  avoid: Avoid?,
 ) {
   proved require walk.origin == walk.world.block.home
   proved require if saved is some(route) { set_out_alike(route, walk) }
@@ -157,7 +159,7 @@ fn App.set_walk(
   goal = @advice.take()?.goal
   is_plan_stale = @plan is not none and (walk != @walk or minutes != @minutes)
   if is_plan_stale { @plan = none }
-  (@walk, @saved, @cut_off, @minutes) = (walk, saved, cut_off, minutes)
+  (@walk, @saved, @cut_off, @minutes, @avoid) = (walk, saved, cut_off, minutes, avoid)
   if goal is some(same_goal) { @advise(same_goal) }
   if is_plan_stale { @make_plan() }
 }
@@ -168,7 +170,7 @@ fn App.change_moves(edit self, take walk: Walk) {
   @replaced = none
   proof same_moves_end_alike(walk, @walk)
   cut_off: List<Move> = if walk.moves() == @walk.moves() { @cut_off } else { [] }
-  @set_walk(walk, @saved, cut_off, @minutes)
+  @set_walk(walk, @saved, cut_off, @minutes, @avoid)
 }
 
 pub fn App.go(edit self, move: Move) {
@@ -225,7 +227,7 @@ pub fn App.open_saved(edit self) {
 
 // Takes the same moves again under another sun.
 fn App.rewalk(edit self, almanac: Almanac, start: Time) {
-  @set_walk(@walk.again(almanac, start), @saved?.again(almanac, start), @cut_off, @minutes)
+  @set_walk(@walk.again(almanac, start), @saved?.again(almanac, start), @cut_off, @minutes, @avoid)
 }
 
 // The start goes round the clock, and stays on the same date.
@@ -259,7 +261,7 @@ pub fn App.shift_minutes(edit self, by_minutes: Int) {
 
 fn App.advise(edit self, goal: Goal) {
   @put_away()
-  advice = way.advise(@walk, goal) else {
+  advice = way.advise(@walk, goal, @avoid) else {
     @tell("There's no way {goal.phrase} from here.")
     return
   }
@@ -379,7 +381,7 @@ pub fn App.reload(edit self, sketch: Sketch) {
   }
 
   minutes = if sketch.minutes == @minutes_on_file { @minutes } else { sketch.minutes else @minutes }
-  (@minutes_on_file, @avoid) = (sketch.minutes, sketch.avoid)
+  @minutes_on_file = sketch.minutes
 
   moves = @walk.moves() + @cut_off
   fresh = App.new(sketch, chosen, @walk.world.almanac.date)
@@ -390,7 +392,7 @@ pub fn App.reload(edit self, sketch: Sketch) {
 
   @tell(fresh.notice)
   (@on_file, @why_no_route, @replaced) = (fresh.on_file, fresh.why_no_route, none)
-  @set_walk(walk, fresh.saved, moves[walk.visits.size..], minutes)
+  @set_walk(walk, fresh.saved, moves[walk.visits.size..], minutes, sketch.avoid)
   if @notice.is_empty() { @tell("The map has been read again.") }
 }
 

@@ -315,6 +315,25 @@ test "no minutes or avoid line gets a save refused, even a bad one or a second o
   })
 }
 
+test "r takes avoid in as the file has it, and a save leaves it alone" with scenarios {
+  crossing = grass_and_asphalt.replace(",,,H###", ",,#,,\nH###W\n,___,")
+  scenarios.run(main, autostart: false, () => {
+    write_file("block.txt", crossing)
+    program = open("block.txt")
+    press(program, "w", "suggested")
+    for (line, load) in [("avoid: 70\n", "219"), ("", "208")] {
+      write_file("block.txt", crossing + line)
+      press(program, "r", load)
+      expect last_fact(program, "suggested 6 steps") == load
+    }
+
+    write_file("block.txt", crossing + "avoid: 70\n")
+    press(program, "\rs", "Saved.")
+    expect read_file("block.txt") == crossing + "avoid: 70\nroute: NEEEES\n"
+    quit(program)
+  })
+}
+
 test "a save that fails says so, leaves the sketch alone and doesn't quit" with scenarios {
   scenarios.run(main, autostart: false, () => {
     write_file("block.txt", lane)

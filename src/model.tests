@@ -4,7 +4,7 @@
 import time { Date }
 import ./block { Block, Spot }
 import ./daytime
-import ./heat { Sky }
+import ./heat { Avoid, Sky }
 import ./helpers { walk_of }
 import ./plan { plan_rest }
 import ./sun { Almanac, Latitude }
@@ -222,7 +222,7 @@ fn Model.walk(self) -> Walk {
 
 // The letters of the suggested way and of the shortest, if there's a way to show.
 fn Model.ways(self) -> (Text, Text)? {
-  advice = try way.advise(@walk(), try @goal)
+  advice = try way.advise(@walk(), try @goal, @file.avoid.map(level => Avoid(level)))
   if advice.cool.visits.is_empty() { return none }
   (letters_of(advice.cool), letters_of(advice.shortest))
 }

@@ -101,9 +101,14 @@ fn length_and_load(name: Str, way: Walk) {
   fact("{name} {way.visits.size.with_noun("step", "steps")}", wording.load(tally.load_of(way)))
 }
 
-pub fn verdict(advice: Advice) -> Text {
+pub fn verdict(advice: Advice, avoid: Avoid? = none) -> Text {
   (cool, shortest) = (tally.load_of(advice.cool), tally.load_of(advice.shortest))
-  if cool == shortest { return "No way was found that's cooler than the shortest." }
+  if cool == shortest {
+    // With `avoid`, a cooler way may have been found, and passed over for its hot steps.
+    if avoid is not none { return "This way has as much heat as the shortest." }
+    return "No way was found that's cooler than the shortest."
+  }
+
   percent = (shortest - cool) * 100 / shortest
   "This way has {if percent == 0 { "a little" } else { "{percent}%" }} less heat than the shortest."
 }

@@ -153,7 +153,7 @@ fn warnings(app: App) -> List<Text> {
 fn hint(app: App) -> Text {
   match app.screen {
     :map if app.is_time_lapse => "The day is going by. Press any key to stop at this time."
-    :map if app.advice is some(advice) => "{report_view.verdict(advice)} Enter walks it."
+    :map if app.advice is some(advice) => "{report_view.verdict(advice, app.avoid)} Enter walks it."
     :map if app.plan is some(plan) =>
       "The next step is {plan.visits[0].move.name}. Enter walks it all."
     :hours(_) if app.has_unsaved_walk() =>

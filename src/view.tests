@@ -1,7 +1,8 @@
 // A Session runs the view with no terminal.
 import ./block
-import ./helpers { app_of, reassurances }
+import ./helpers { app_of, moves_of, reassurances }
 import ./sketch
+import ./walk
 import ./way
 
 const up = "\x1b[A"
@@ -290,6 +291,57 @@ test "the longest plan and its warning fit the screen, along with a saved route 
   expect unwrapped(screen).contains("104 minutes 20 seconds short.")
 }
 
+const crossing = in_july + ",,#,,\nH###W\n,___,\n"
+
+fn suggested_after(keys: Str, map: Str) -> List<walk.Move>? {
+  var app = app_of(map), session = ui.Session.new((80, 24))
+  session.send_keys(keys, uses_alt: false)
+  _ = render(edit session, edit app)
+  app.advice?.cool.moves()
+}
+
+test "without avoid, the way has the least load, and nothing is said of hot steps" {
+  screen = screen_after("w", crossing)
+  expect suggested_after("w", crossing) == moves_of("NEEEES")
+  expect shows(screen, "suggested 6 steps 208") and shows(screen, "shortest 4 steps 297")
+  expect not screen.contains("hot step") and not screen.contains("avoid")
+}
+
+test "with avoid, the way keeps off the asphalt, there and back" {
+  map = crossing + "avoid: 70"
+  expect suggested_after("w", map) == moves_of("SEEEEN")
+  expect shows(screen_after("w", map), "suggested 6 steps 219")
+  expect suggested_after("w\rh", map) == moves_of("SWWWWN")
+  screen = screen_after(each("w", "w\rh"), map)
+  expect shows(screen, "hot steps 0, shortest 3") and not shows(screen, "The way has")
+}
+
+test "ground that's shown as exactly her avoid is hot" {
+  (avoid, letters, on_shortest) = each((80, "SEEEEN", 3), (81, "NEEEES", 1))
+  map = crossing + "avoid: {avoid}"
+  expect suggested_after("w", map) == moves_of(letters)
+  expect shows(screen_after("w", map), "hot steps 0, shortest {on_shortest}")
+}
+
+test "as the ground cools, the way and its hot steps keep up" {
+  (keys, letters, load, hot_steps, told) = each(
+    ("w", "NEEEES", 208, "2, shortest 4", "The way has 2 hot steps."),
+    ("w>", "SEEEEN", 172, "1, shortest 4", "The way has 1 hot step."),
+    ("w>>", "SEEEEN", 117, "0, shortest 3", "less heat than the shortest."),
+  )
+  screen = screen_after(keys, crossing + "avoid: 40")
+  expect suggested_after(keys, crossing + "avoid: 40") == moves_of(letters)
+  expect shows(screen, "suggested 6 steps {load}") and shows(screen, "hot steps {hot_steps}")
+  expect shows(screen, told)
+}
+
+test "if a cooler way is passed over for its hot step, she isn't told that there's none" {
+  map = in_july + "H......W\n,======,\n,,,#,,,,\n"
+  expect shows(screen_after("w", map), "suggested 11 steps")
+  screen = screen_after("w", map + "avoid: 70")
+  expect shows(screen, "suggested 7 steps") and shows(screen, "as much heat as the shortest.")
+}
+
 test "she's told of the hot steps that are left on a way" {
   road = in_july + "avoid: 70\nH#W"
   screen = screen_after("w", road)
@@ -446,7 +498,7 @@ const every_key: List<Str> = [
 ]
 
 test "whatever is pressed, the caution stays and nothing is called safe" (choices: List<u8>) {
-  var app = app_of(lane_and_trees), session = ui.Session.new((80, 24))
+  var app = app_of(lane_and_trees + each("", "\navoid: 40")), session = ui.Session.new((80, 24))
   for choice in choices.first_items(40) {
     session.send_keys(every_key[choice % every_key.size])
     session.advance(100ms)
@@ -455,7 +507,7 @@ test "whatever is pressed, the caution stays and nothing is called safe" (choice
 
     // Nothing on the screen was worked out for an earlier walk or an earlier sun.
     if app.advice is some(advice) {
-      expect way.advise(app.walk, advice.goal)?.cool.visits == advice.cool.visits
+      expect way.advise(app.walk, advice.goal, app.avoid)?.cool.visits == advice.cool.visits
     }
 
     if app.plan is some(plan) {

@@ -2,8 +2,8 @@
 part proofs/way
 
 import ./block { Spot, Square }
-import ./heat { Heat, Sky }
-import ./tally { Load, exact_load, load_of }
+import ./heat { Avoid, Heat, Sky, is_hot }
+import ./tally { Load, exact_hot_steps, exact_load, hot_steps_of, load_of }
 import ./walk { Move, Walk, leads }
 
 pub table Goal | square: Square | phrase: Str | arrival: Str {
@@ -28,11 +28,13 @@ spec fn never_doubles_back(way: Walk) -> Bool {
   }
 }
 
-// Both ways lead on from the walk to the goal. The suggested one is no hotter, and can be drawn.
-pub spec fn suits(advice: Advice, walk: Walk) -> Bool {
+// Both ways lead on from the walk to the goal. The suggested one is no hotter, has no more hot
+// steps, and can be drawn.
+pub spec fn suits(advice: Advice, walk: Walk, avoid: Avoid?) -> Bool {
   leads_on(advice.cool, walk, advice.goal)
     and leads_on(advice.shortest, walk, advice.goal)
     and exact_load(advice.cool) <= exact_load(advice.shortest)
+    and exact_hot_steps(advice.cool, avoid) <= exact_hot_steps(advice.shortest, avoid)
     and never_doubles_back(advice.cool)
 }
 
@@ -43,8 +45,8 @@ spec fn is_as_short(way: Walk, other: Walk) -> Bool {
 }
 
 // Returns none if the goal can't be reached.
-pub fn advise(walk: Walk, goal: Goal) -> Advice? {
-  claim if result is some(advice) { advice.goal == goal and suits(advice, walk) }
+pub fn advise(walk: Walk, goal: Goal, avoid: Avoid? = none) -> Advice? {
+  claim if result is some(advice) { advice.goal == goal and suits(advice, walk, avoid) }
 
   // If there's any way, one is found, and the "shortest" is the coolest of the shortest.
   claim every other: Walk {
@@ -54,13 +56,22 @@ pub fn advise(walk: Walk, goal: Goal) -> Advice? {
   }
 
   shortest = try search(walk, goal, :fewest_steps)
+  coolest = search(walk, goal, :least_heat)
+  way_round = if avoid is none { none } else { search(walk, goal, :fewest_hot_steps, avoid) }
   var cool = shortest
-  for proposal in [search(walk, goal, :least_heat), retrace(walk, goal)] {
-    if proposal is some(other) and load_of(other) < load_of(cool) { cool = other }
+  for proposal in [coolest, retrace(walk, goal), way_round] {
+    if proposal is some(other)
+        and load_of(other) <= load_of(shortest)
+        and rank(other, avoid) < rank(cool, avoid) {
+      cool = other
+    }
   }
 
   Advice { goal, cool, shortest }
 }
+
+// Fewer hot steps come first, and then less load.
+fn rank(way: Walk, avoid: Avoid?) -> (Size, Load) { (hot_steps_of(way, avoid), load_of(way)) }
 
 table opposite(move: Move) -> Move {
   :north => :south
@@ -100,14 +111,15 @@ fn retrace(walk: Walk, goal: Goal) -> Walk? {
   if block.at(way.spot()) == goal.square { way } else { none }
 }
 
-// Each breaks its ties by the other.
-type Priority = fewest_steps | least_heat
+// What a search puts first.
+type Priority = fewest_steps | least_heat | fewest_hot_steps
 
 // One way of getting to a square, and the last move of it. Only proofs keep the rest.
 data Arrival {
   spot: Spot,
   move: Move,
   steps: Size,
+  hot_steps: Size,
   load: Load,
   from: ProofOnly<Spot>,
   moves: ProofOnly<List<Move>>,
@@ -120,6 +132,7 @@ fn Priority.prefers(self, a: Arrival, b: Arrival) -> Bool {
   match self {
     :fewest_steps => (a.steps, a.load) < (b.steps, b.load)
     :least_heat => (a.load, a.steps) < (b.load, b.steps)
+    :fewest_hot_steps => (a.hot_steps, a.load, a.steps) < (b.hot_steps, b.load, b.steps)
   }
 }
 
@@ -129,7 +142,7 @@ const directions: [Move; 4] = [:north, :east, :south, :west]
 //
 // Only the best arrival at each square is kept. That can miss a way which gains by getting there
 // later, but a search that allowed those would have her pace up and down while the street cools.
-fn search(walk: Walk, goal: Goal, priority: Priority) -> Walk? {
+fn search(walk: Walk, goal: Goal, priority: Priority, avoid: Avoid? = none) -> Walk? {
   claim if result is some(way) { leads_on(way, walk, goal) and never_doubles_back(way) }
   claim every other: Walk {
     if priority is :fewest_steps and leads_on(other, walk, goal) {
@@ -145,6 +158,7 @@ fn search(walk: Walk, goal: Goal, priority: Priority) -> Walk? {
     spot: walk.spot(),
     move: :pause,
     steps: 0,
+    hot_steps: 0,
     load: 0,
     from: proof_only(walk.spot()),
     moves: proof_only([]),
@@ -221,6 +235,7 @@ fn search(walk: Walk, goal: Goal, priority: Priority) -> Walk? {
         spot,
         move,
         steps,
+        hot_steps: here.hot_steps + if is_hot(heat, avoid) { 1 } else { 0 },
         load,
         from: proof_only(here.spot),
         moves: proof_only(here.moves + [move]),

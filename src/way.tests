@@ -168,3 +168,9 @@ test "it doesn't pace up and down while the ground cools" {
   out = walk_of(world_of(["H##T", ",#9#"], equinox(), pace: 3600), 16 * hour, "SEW")
   expect advice_for(out).cool.moves() == moves_of("N")
 }
+
+test "a way round that has more load than the shortest isn't suggested" {
+  out = walk_of(world_of(["H#W", "..."], pace: 60), 15 * hour, "")
+  expect search(out, :water, :fewest_hot_steps, 70)?.moves() == moves_of("SEEN")
+  expect advise(out, :water, 70)?.cool.moves() == moves_of("EE")
+}
