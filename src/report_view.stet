@@ -102,6 +102,7 @@ fn length_and_load(name: Str, way: Walk) {
 }
 
 pub fn verdict(advice: Advice, avoid: Avoid? = none) -> Text {
+  if advice.has_hotter_way_round { return "A way with fewer has more load than the shortest." }
   (cool, shortest) = (tally.load_of(advice.cool), tally.load_of(advice.shortest))
   if cool == shortest {
     // With `avoid`, a cooler way may have been found, and passed over for its hot steps.

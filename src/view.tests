@@ -342,6 +342,13 @@ test "if a cooler way is passed over for its hot step, she isn't told that there
   expect shows(screen, "suggested 7 steps") and shows(screen, "as much heat as the shortest.")
 }
 
+test "she's told if the way round has too much load to be suggested" {
+  screen = screen_after("w", in_july + "avoid: 70\nH#W\n...")
+  expect shows(screen, "suggested 2 steps") and shows(screen, "hot steps 1, shortest 1")
+  expect shows(screen, "The way has 1 hot step. A way with fewer has more load than the shortest.")
+  expect not shows(screen_after("w", in_july + "avoid: 70\nH#W"), "A way with fewer")
+}
+
 test "she's told of the hot steps that are left on a way" {
   road = in_july + "avoid: 70\nH#W"
   screen = screen_after("w", road)

@@ -11,8 +11,14 @@ pub table Goal | square: Square | phrase: Str | arrival: Str {
   water        | :water_stop    | "to water"  | "You're at a water stop."
 }
 
-// Both walks begin where and when the dog's own has got to.
-pub data Advice { goal: Goal, cool: Walk, shortest: Walk }
+pub data Advice {
+  goal: Goal,
+  // Both walks begin where and when the dog's own has got to.
+  cool: Walk,
+  shortest: Walk,
+  // Whether a way with fewer hot steps was passed over, for having more load than the shortest.
+  has_hotter_way_round: Bool = false,
+}
 
 spec fn leads_on(way: Walk, walk: Walk, goal: Goal) -> Bool {
   identical(way.world, walk.world)
@@ -58,8 +64,15 @@ pub fn advise(walk: Walk, goal: Goal, avoid: Avoid? = none) -> Advice? {
   shortest = try search(walk, goal, :fewest_steps)
   coolest = search(walk, goal, :least_heat)
   way_round = if avoid is none { none } else { search(walk, goal, :fewest_hot_steps, avoid) }
+  middle = if coolest is some(low) and way_round is some(high) {
+    compromise(low, high, load_of(shortest), walk, goal, avoid)
+  } else {
+    none
+  }
+
+  proposals = [coolest, retrace(walk, goal), way_round, middle]
   var cool = shortest
-  for proposal in [coolest, retrace(walk, goal), way_round] {
+  for proposal in proposals {
     if proposal is some(other)
         and load_of(other) <= load_of(shortest)
         and rank(other, avoid) < rank(cool, avoid) {
@@ -67,11 +80,49 @@ pub fn advise(walk: Walk, goal: Goal, avoid: Avoid? = none) -> Advice? {
     }
   }
 
-  Advice { goal, cool, shortest }
+  has_hotter_way_round = proposals.any(proposal => {
+    proposal is some(other) and hot_steps_of(other, avoid) < hot_steps_of(cool, avoid)
+  })
+
+  Advice { goal, cool, shortest, has_hotter_way_round }
 }
 
 // Fewer hot steps come first, and then less load.
 fn rank(way: Walk, avoid: Avoid?) -> (Size, Load) { (hot_steps_of(way, avoid), load_of(way)) }
+
+// If the way round has over `most_load`, this looks for one that goes round only some of the hot
+// ground. It puts a toll on each hot step, at which the two ways cost the same. Any way that costs
+// less lies between them, and takes the place of the one on its own side of `most_load`.
+fn compromise(
+  coolest: Walk,
+  way_round: Walk,
+  most_load: Load,
+  walk: Walk,
+  goal: Goal,
+  avoid: Avoid?,
+) -> Walk? {
+  claim if result is some(way) { leads_on(way, walk, goal) and never_doubles_back(way) }
+
+  var found: Walk? = none
+  var (more_hot, less_load) = rank(coolest, avoid)
+  var (fewer_hot, more_load) = rank(way_round, avoid)
+  while less_load <= most_load < more_load and fewer_hot + 1 < more_hot {
+    invariant if found is some(way) { leads_on(way, walk, goal) and never_doubles_back(way) }
+
+    toll = (more_load - less_load) / (more_hot - fewer_hot)
+    way = search(walk, goal, :least_with_toll(toll), avoid) else break
+    (hot_steps, load) = rank(way, avoid)
+    if load <= most_load and hot_steps < more_hot {
+      (more_hot, less_load, found) = (hot_steps, load, way)
+    } else if load > most_load and hot_steps > fewer_hot {
+      (fewer_hot, more_load) = (hot_steps, load)
+    } else {
+      break
+    }
+  }
+
+  found
+}
 
 table opposite(move: Move) -> Move {
   :north => :south
@@ -112,7 +163,7 @@ fn retrace(walk: Walk, goal: Goal) -> Walk? {
 }
 
 // What a search puts first.
-type Priority = fewest_steps | least_heat | fewest_hot_steps
+type Priority = fewest_steps | least_heat | fewest_hot_steps | least_with_toll(Load)
 
 // One way of getting to a square, and the last move of it. Only proofs keep the rest.
 data Arrival {
@@ -133,6 +184,7 @@ fn Priority.prefers(self, a: Arrival, b: Arrival) -> Bool {
     :fewest_steps => (a.steps, a.load) < (b.steps, b.load)
     :least_heat => (a.load, a.steps) < (b.load, b.steps)
     :fewest_hot_steps => (a.hot_steps, a.load, a.steps) < (b.hot_steps, b.load, b.steps)
+    :least_with_toll(toll) => a.load + toll * a.hot_steps < b.load + toll * b.hot_steps
   }
 }
 

@@ -1,6 +1,7 @@
 import ./daytime { TimeOfDay, hour, minute }
 import ./helpers { corner, equinox, moves_of, walk_of, world_of }
 import ./walk { Pace, World }
+import ./wording
 
 fn advice_for(walk: Walk, goal: Goal = :home) -> Advice {
   advise(walk, goal) else panic("there's no way")
@@ -48,15 +49,23 @@ test "it finds water only if the dog can get to it" {
   expect advise(walk_of(world_of([each("H..", "H=W")]), 0, ""), :water) is none
 }
 
-// The steps and the load of every way home that doesn't cross itself.
-fn all_ways(way: Walk, edit found: List<(Int, Load)>) {
-  if way.spot() == way.world.block.home { return found.push((way.visits.size, load_of(way))) }
+// Every way home that doesn't cross itself.
+fn every_way_home(way: Walk) -> List<Walk> {
+  if way.spot() == way.world.block.home { return [way] }
+  var found = List<Walk>()
   for move in moves_of("NESW") {
     next = move.from(way.spot())
     if next == way.origin or way.visits.any(visit => visit.spot == next) { continue }
     var longer = way
-    if longer.go(move) { all_ways(longer, edit found) }
+    if longer.go(move) { found.append(every_way_home(longer)) }
   }
+
+  found
+}
+
+// The steps and the load of each.
+fn all_ways(way: Walk) -> List<(Int, Load)> {
+  every_way_home(way).map(whole => (whole.visits.size, load_of(whole)))
 }
 
 fn wander(world: World, start: TimeOfDay, moves: [Move]) -> Walk {
@@ -69,8 +78,7 @@ test "against every way home, the shortest is exact and the cool one is within 2
   world = world_of(["H#.,", "#4#T", ",#_#"])
   start = each(0..48) * 30 * minute
   way = Walk.new(world, Spot { x: 3, y: 2 }, start)
-  var found = List<(Int, Load)>()
-  all_ways(way, edit found)
+  found = all_ways(way)
   advice = advice_for(way)
   expect (advice.shortest.visits.size, load_of(advice.shortest)) == found.min()
   expect load_of(advice.cool) * 100 <= (found.map(each_way => each_way.1).min() else 0) * 102
@@ -118,12 +126,12 @@ fn astray(between: Str, pace: Pace, start: TimeOfDay, pauses: Int) -> Walk {
 
 fn onward(walk: Walk) -> Walk { Walk.new(walk.world, walk.spot(), walk.time()) }
 
-// Carries on with the coolest way so far, until one is home. Only the first way onto a square is
-// carried on.
-fn plain_cool_way(walk: Walk) -> Walk? {
+// Carries on with the way that scores least so far, until one is home. Only the first way onto a
+// square is carried on.
+fn plain_way(walk: Walk, score: fn(Walk) -> (Int, Load)) -> Walk? {
   var ways: List<Walk> = [onward(walk)], reached = Set<Spot>()
   loop {
-    way = ways.remove(try ways.find_min_by(way => (load_of(way), way.visits.size)))
+    way = ways.remove(try ways.find_min_by(way => (score(way), way.visits.size)))
     if way.spot() == walk.world.block.home { return way }
     if reached.has(way.spot()) { continue }
     reached.add(way.spot())
@@ -134,9 +142,10 @@ fn plain_cool_way(walk: Walk) -> Walk? {
   }
 }
 
+fn plain_cool_way(walk: Walk) -> Walk? { plain_way(walk, way => (0, load_of(way))) }
+
 fn check_against_plain_searches(walk: Walk) {
-  var found = List<(Int, Load)>()
-  all_ways(onward(walk), edit found)
+  found = all_ways(onward(walk))
   advice = advise(walk, :home)
   expect advice.map(ways => (ways.shortest.visits.size, load_of(ways.shortest))) == found.min()
   expect advice.map(ways => load_of(ways.cool))
@@ -173,4 +182,53 @@ test "a way round that has more load than the shortest isn't suggested" {
   out = walk_of(world_of(["H#W", "..."], pace: 60), 15 * hour, "")
   expect search(out, :water, :fewest_hot_steps, 70)?.moves() == moves_of("SEEN")
   expect advise(out, :water, 70)?.cool.moves() == moves_of("EE")
+}
+
+test "if going round all of the hot ground has too much load, it goes round some" {
+  // The coolest way crosses asphalt twice, and the second way round is long.
+  rows = ["======....=", "=___==.==.=", "=_=_==.==.=", ",,#,,,,##,,", ",=========,", "H#########W"]
+  out = walk_of(world_of(rows, pace: 60), 15 * hour, "")
+  expect advice_for(out, :water).cool.moves() == moves_of("NNEEEEEEEEEESS")
+  advice = advise(out, :water, 70) else panic("there's no way")
+  expect advice.cool.moves() == moves_of("NNENNEESSEEEEEEESS") and advice.has_hotter_way_round
+}
+
+// The hot steps by the screen's figures, and then the load.
+fn plain_rank(way: Walk, avoid: Avoid) -> (Int, Load) {
+  (way.visits.count(visit => wording.heat_level(visit.reading.heat) >= avoid), load_of(way))
+}
+
+test "against every way home with no more load than the shortest, it's the best" {
+  world = world_of(["H#.,", "%,#T", ",#_#"])
+  (start, avoid) = (each(8..=20) * hour, each(20, 40, 55, 70, 85))
+  out = Walk.new(world, Spot { x: 3, y: 2 }, start)
+  advice = advise(out, :home, avoid) else panic("there's no way")
+  ways = every_way_home(out)
+  allowed = ways.filter(way => load_of(way) <= load_of(advice.shortest))
+  best = allowed.map(way => plain_rank(way, avoid)).min() else panic("the shortest is allowed")
+  expect plain_rank(advice.cool, avoid) == best
+  expect advice.has_hotter_way_round == ways.any(way => plain_rank(way, avoid).0 < best.0)
+}
+
+test "on any small block, avoid gives a way that's as good as plain searches find" (
+  ground: [Ground; 10],
+  pace: Pace,
+  start: TimeOfDay,
+  avoid: Avoid,
+) {
+  out = astray(ground.map(square => square.symbol).join(""), pace, start, pauses: each(0, 45))
+  advice = advise(out, :home, avoid)
+  expect advice?.shortest == advise(out, :home)?.shortest
+  some(ways) = advice else return
+  expect load_of(ways.cool) <= load_of(ways.shortest)
+  for other in [
+    advice_for(out).cool,
+    plain_way(out, way => plain_rank(way, avoid)) else panic("no way"),
+  ] {
+    if load_of(other) <= load_of(ways.shortest) {
+      expect plain_rank(ways.cool, avoid) <= plain_rank(other, avoid)
+    } else if plain_rank(other, avoid).0 < plain_rank(ways.cool, avoid).0 {
+      expect ways.has_hotter_way_round
+    }
+  }
 }
