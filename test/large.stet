@@ -48,8 +48,20 @@ fn plan_from_the_middle() {
   session.quit()
 }
 
+// She turns for home near noon, when the way round has more load than the shortest. That takes the
+// most searching.
+fn go_home_off_hot_ground() {
+  io.save("block.txt", concat([town().replace("start: 15:00", "start: 09:00"), "avoid: 50\n"]))
+  var session = Session.start(80, 24)
+  session.press("oh", "A way with fewer has more load")
+  session.press("\r", "You're home")
+  session.press("s", "Saved.")
+  session.quit()
+}
+
 fn main() {
   plan_from_the_middle()
+  go_home_off_hot_ground()
   io.save("block.txt", town())
   var session = Session.start(200, 60)
   session.press("o", "{(2 * side - 18).with_commas()} steps")
