@@ -8,7 +8,7 @@ import ./hours { Outing }
 import ./plan { after_step, completes, plan_rest }
 import ./sketch { Choices, Sketch }
 import ./sun { Almanac, Degrees, Latitude }
-import ./tally { exact_load }
+import ./tally { exact_hot_steps, exact_load }
 import ./walk { Minutes, Move, Walk, World, fewest_minutes, most_minutes }
 import ./way { Advice, Goal }
 
@@ -276,10 +276,15 @@ pub fn App.toggle_advice(edit self, goal: Goal) {
 pub fn App.put_away(edit self) { (@advice, @plan) = (none, none) }
 
 pub fn App.follow_advice(edit self) {
+  // The whole way is walked, and takes exactly its own hot steps.
+  claim if old @advice is some(followed) {
+    @walk.visits == old @walk.visits + followed.cool.visits
+      and exact_hot_steps(@walk, @avoid)
+        == exact_hot_steps(old @walk, @avoid) + exact_hot_steps(followed.cool, old @avoid)
+  }
+
   advice = @advice else return
-  var walk = @walk
-  for move in advice.cool.moves() { _ = walk.go(move) }
-  @change_moves(walk)
+  @change_moves(@walk.then(advice.cool))
 }
 
 fn App.make_plan(edit self) {
@@ -306,10 +311,12 @@ pub fn App.toggle_plan(edit self) {
 }
 
 pub fn App.follow_plan(edit self) {
-  // The whole plan is walked, and adds exactly its own load.
+  // The whole plan is walked, and adds exactly its own load and hot steps.
   claim if old @plan is some(rest) {
     @walk.visits == old @walk.visits + rest.visits
       and exact_load(@walk) == exact_load(old @walk) + exact_load(rest)
+      and exact_hot_steps(@walk, @avoid)
+        == exact_hot_steps(old @walk, @avoid) + exact_hot_steps(rest, old @avoid)
   }
 
   plan = @plan.take() else return

@@ -170,8 +170,8 @@ data Arrival {
   spot: Spot,
   move: Move,
   steps: Size,
-  hot_steps: Size,
   load: Load,
+  cost: Int,
   from: ProofOnly<Spot>,
   moves: ProofOnly<List<Move>>,
 }
@@ -179,12 +179,18 @@ data Arrival {
 // The best arrival at a square. Only its move is stored, which is enough to trace the way back.
 data Entry { move: Move, arrival: ProofOnly<Arrival> }
 
+// What a step adds to an arrival's cost, which is compared before its load.
+table cost_of_step(priority: Priority, load: Load, is_hot_step: Bool) -> Int {
+  :fewest_hot_steps      | _ | true  => 1
+  :least_with_toll(toll) | _ | true  => load + toll
+  :least_with_toll(_)    | _ | false => load
+  _                      | _ | _     => 0
+}
+
 fn Priority.prefers(self, a: Arrival, b: Arrival) -> Bool {
   match self {
     :fewest_steps => (a.steps, a.load) < (b.steps, b.load)
-    :least_heat => (a.load, a.steps) < (b.load, b.steps)
-    :fewest_hot_steps => (a.hot_steps, a.load, a.steps) < (b.hot_steps, b.load, b.steps)
-    :least_with_toll(toll) => a.load + toll * a.hot_steps < b.load + toll * b.hot_steps
+    else => (a.cost, a.load, a.steps) < (b.cost, b.load, b.steps)
   }
 }
 
@@ -210,8 +216,8 @@ fn search(walk: Walk, goal: Goal, priority: Priority, avoid: Avoid? = none) -> W
     spot: walk.spot(),
     move: :pause,
     steps: 0,
-    hot_steps: 0,
     load: 0,
+    cost: 0,
     from: proof_only(walk.spot()),
     moves: proof_only([]),
   }
@@ -287,8 +293,8 @@ fn search(walk: Walk, goal: Goal, priority: Priority, avoid: Avoid? = none) -> W
         spot,
         move,
         steps,
-        hot_steps: here.hot_steps + if is_hot(heat, avoid) { 1 } else { 0 },
         load,
+        cost: here.cost + cost_of_step(priority, heat * world.pace, is_hot(heat, avoid)),
         from: proof_only(here.spot),
         moves: proof_only(here.moves + [move]),
       }

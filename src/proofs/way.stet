@@ -248,6 +248,44 @@ proof fn moves_the_fringe(
   require every arrival in now { is_no_later(here, arrival) }
   require every i in 0..4 { has_tried(directions[i], here, now, reached, walk) }
   claim is_fringe(now, reached, walk)
+
+  prove has_begun(now, reached, walk)
+  prove is_in_order(now, reached)
+  prove every from, other in reached {
+    every spot: Spot {
+      if is_beside(from, spot) and walk.world.block.is_walkable(spot) {
+        is_covered(spot, other.arrival, now, reached, walk)
+      }
+    }
+  } by {
+    if from == here.spot {
+      prove any i in 0..4 { leads(directions[i], here.spot, spot) }
+      prove is_covered(spot, here, now, reached, walk)
+    } else {
+      stays_covered(spot, other.arrival, here, waiting, rest, now, earlier, reached, walk)
+    }
+  }
+}
+
+// Whatever covered the square is still waiting, or has been reached.
+proof fn stays_covered(
+  spot: Spot,
+  before: Arrival,
+  here: Arrival,
+  waiting: [Arrival],
+  rest: [Arrival],
+  now: [Arrival],
+  earlier: Map<Spot, Entry>,
+  reached: Map<Spot, Entry>,
+  walk: Walk,
+) {
+  require is_covered(spot, before, waiting, earlier, walk) and is_first_of(here, waiting, rest)
+  require not earlier.has(here.spot)
+    and reached.get(here.spot) is some(entry)
+    and identical(entry.arrival, here)
+  require spot == here.spot or identical(reached.get(spot), earlier.get(spot))
+  require every arrival in rest { is_among(arrival, now) }
+  claim is_covered(spot, before, now, reached, walk)
 }
 
 // The arrival is as good as the first `count` moves of the way.
