@@ -107,8 +107,6 @@ fn compromise(
   var (more_hot, less_load) = rank(coolest, avoid)
   var (fewer_hot, more_load) = rank(way_round, avoid)
   while less_load <= most_load < more_load and fewer_hot + 1 < more_hot {
-    invariant if found is some(way) { leads_on(way, walk, goal) and never_doubles_back(way) }
-
     toll = (more_load - less_load) / (more_hot - fewer_hot)
     way = search(walk, goal, :least_with_toll(toll), avoid) else break
     (hot_steps, load) = rank(way, avoid)

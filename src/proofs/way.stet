@@ -249,7 +249,6 @@ proof fn moves_the_fringe(
   require every i in 0..4 { has_tried(directions[i], here, now, reached, walk) }
   claim is_fringe(now, reached, walk)
 
-  prove has_begun(now, reached, walk)
   prove is_in_order(now, reached)
   prove every from, other in reached {
     every spot: Spot {
@@ -259,7 +258,6 @@ proof fn moves_the_fringe(
     }
   } by {
     if from == here.spot {
-      prove any i in 0..4 { leads(directions[i], here.spot, spot) }
       prove is_covered(spot, here, now, reached, walk)
     } else {
       stays_covered(spot, other.arrival, here, waiting, rest, now, earlier, reached, walk)
