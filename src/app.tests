@@ -30,6 +30,43 @@ test "she's told that the new map cuts her walk short, even if that leaves her a
   expect app.notice == "The new map blocks your walk at move 1, so it stops there. You're home."
 }
 
+const grove =
+  "date: 2027-07-15\nlatitude: 34\nstart: 16:00\navoid: 50\n.T.TT,\n,,TT,,\nH#,_#3\n,#..W="
+
+// The dog has taken the first step of a way, to where a fresh one would be EEEESS.
+fn in_the_grove() -> App {
+  var app = app_of(grove)
+  app.toggle_advice(:water)
+  app.go(:north)
+  app
+}
+
+test "what changes nothing leaves the rest of a suggestion as it was" {
+  var app = in_the_grove()
+  app.reload(Sketch.parse(grove))
+  app.reload(Sketch.parse(grove + "\n; a comment\nminutes: 30\nroute: N"))
+  app.open_saved()
+  app.compare_hours()
+  app.try_hour()
+  expect app.advice?.cool.moves() == moves_of("EEESSE")
+}
+
+test "reading any change to the map, the sun or avoid suggests afresh" {
+  var app = in_the_grove()
+  (before, after) = each(
+    (",#..W", "##..W"),
+    ("avoid: 50", "avoid: 51"),
+    ("avoid: 50", ""),
+    ("07-15", "07-16"),
+    ("34", "35"),
+    ("16:00", "16:01"),
+    ("\n.T", "\nnoon: 12:01\n.T"),
+    ("\n.T", "\npace: 11\n.T"),
+  )
+  app.reload(Sketch.parse(grove.replace(before, after)))
+  expect app.advice == way.advise(app.walk, :water, app.avoid)
+}
+
 const lane = "date: 2027-07-15\nlatitude: 90\npace: 60\nminutes: 5\n,,,H###"
 
 // The dog has followed its plan to the lane's end, where a fresh one would send it home.

@@ -389,6 +389,49 @@ test "a plan's hot steps fit the screen, along with its shortfall, a saved route
   expect unwrapped(screen).contains("104 minutes 20 seconds short. The plan has 100 hot steps.")
 }
 
+const on_15_july = "date: 2027-07-15\nlatitude: 34\n"
+const corner = on_15_july + "start: 10:00\navoid: 70\n,=,,,T\n###.#W\n=,=,,3\nH,.#.."
+const grove = on_15_july + "start: 16:00\navoid: 50\n.T.TT,\n,,TT,,\nH#,_#3\n,#..W="
+
+fn arrows(letters: Str) -> Text {
+  letters.replace("N", up).replace("E", right).replace("S", down).replace("W", left)
+}
+
+test "following the way round the corner leads to the water, with the load that was shown" {
+  way = "ENNENEEES"
+  at_first = screen_after("w", corner)
+  expect shows(at_first, "suggested 9 steps 48") and shows(at_first, "hot steps 2,")
+  for taken in 0..way.size {
+    expect suggested_after("w" + arrows(way[..taken]), corner) == moves_of(way[taken..])
+  }
+
+  arrived = screen_after("w" + arrows(way), corner)
+  expect shows(arrived, "heat load 48") and not shows(arrived, "suggested")
+  expect arrived == screen_after("w\r", corner)
+}
+
+test "the way through the grove gains no hot step, and she's told that it now has more heat" {
+  expect suggested_after("w", grove) == moves_of("NEEESSE")
+  at_first = screen_after("w", grove)
+  expect shows(at_first, "suggested 7 steps 28") and shows(at_first, "hot steps 0,")
+  expect not shows(at_first, "more heat")
+
+  keys = "w" + up + each("", "v", left, ")", "s", "?x", "q")
+  expect suggested_after(keys, grove) == moves_of("EEESSE")
+  screen = screen_after(keys, grove)
+  expect shows(screen, "suggested 6 steps 26") and shows(screen, "shortest 6 steps 24")
+  expect shows(screen, "hot steps 0, shortest 1")
+  expect unwrapped(screen).contains("This way has more heat than the shortest.")
+}
+
+test "Esc and w suggest afresh" {
+  keys = "w{up}\x1bw"
+  expect suggested_after(keys, grove) == moves_of("EEEESS")
+  screen = screen_after(keys, grove)
+  expect shows(screen, "suggested 6 steps 24") and shows(screen, "hot steps 1, shortest 1")
+  expect not shows(screen, "more heat")
+}
+
 const alley_with_route = alley + "\nroute: WWWEEE"
 
 test "c ranks the saved route at every hour" {
