@@ -9,7 +9,7 @@ import ./plan { after_step, completes, plan_rest }
 import ./sketch { Choices, Sketch }
 import ./sun { Almanac, Degrees, Latitude }
 import ./tally { exact_hot_steps, exact_load }
-import ./walk { Minutes, Move, Walk, World, fewest_minutes, most_minutes }
+import ./walk { Minutes, Move, Visit, Walk, World, fewest_minutes, most_minutes }
 import ./way { Advice, Goal }
 
 const usual_latitude: Latitude = 40
@@ -74,6 +74,18 @@ pub type App {
   claim every method except [reload, set_walk] {
     @cut_off == if @walk.moves() == old @walk.moves() { old @cut_off } else { [] }
   }
+  // Unless she asks for something else, a suggestion stays as it is for as long as the walk, its
+  // map, its sun and her `avoid` do.
+  claim every method except [advise, toggle_advice, make_plan, toggle_plan, send_home, put_away] {
+    if old @advice is not none and @walk == old @walk and @avoid == old @avoid {
+      @advice == old @advice
+    }
+  }
+
+// The whole walk, as it will be once she has followed the suggestion to its end.
+spec fn as_suggested(walk: Walk, advice: Advice?) -> [Visit] {
+  if advice is some(ahead) { walk.visits + ahead.cool.visits } else { walk.visits }
+}
 
 spec fn set_out_alike(a: Walk, b: Walk) -> Bool {
   identical(a.world, b.world) and a.origin == b.origin and a.start == b.start
@@ -174,6 +186,12 @@ fn App.change_moves(edit self, take walk: Walk) {
 }
 
 pub fn App.go(edit self, move: Move) {
+  // A step along a suggestion leaves the rest of it, so the arrows give the walk that Enter would.
+  claim if old @advice is some(followed) and followed.cool.visits.first()?.move == move {
+    @walk.visits.size == old @walk.visits.size + 1
+      and as_suggested(@walk, @advice) == old @walk.visits + followed.cool.visits
+  }
+
   var walk = @walk
   if walk.go(move) {
     if @plan is some(plan) and plan.visits[0].move == move {
