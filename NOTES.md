@@ -1,19 +1,14 @@
 # Notes
 
 ## Open questions
-1. **May a way with fewer hot steps have more load than the shortest way?** The ticket for `avoid`
-   asks for the fewest hot steps "even if it's longer", but doesn't name rule 4, and none of its cases
-   breaks it. So rule 4 stands, for `w` as for `h`. Where the way round has more load than the
-   shortest, it isn't suggested, and she's told so. That happens at 15:00 on 15 July at 34°N, with
-   `avoid: 70`, on the two rows `H#W` and `...`: `w` crosses the asphalt. If she'd go round at any
-   load, rule 4 has to say "without `avoid`".
+None.
 
 ## Rules that must always hold
 1. Each square is judged at the time my dog would reach it, counting every pause before it.
 2. My sunny and shaded steps add up exactly to the length of my route.
 3. Pavement that the sun has just left still counts as hot.
-4. A suggested way home starts where I stand, can be walked, never doubles back, ends at home, and
-   is never hotter than the shortest way that it's shown beside.
+4. A suggested way home starts where I stand, can be walked, never doubles back, and ends at home.
+   A fresh one is never hotter than the shortest way that it's shown beside, even with `avoid`.
 5. A cooler hour always ranks ahead of a hotter one.
 6. I'm never told that pavement is safe.
 7. Saving a route never damages my sketch.
@@ -25,8 +20,10 @@
 11. A plan has the full length, or I'm told that it's short. It never paces up and down.
 12. A fresh plan is never hotter than a plain walk of the full length.
 13. The hot steps that I'm shown for a way or a plan are exactly those that walking it takes.
-14. A suggestion never has more hot steps than the shortest way beside it.
+14. A fresh suggestion never has more hot steps than the shortest way beside it.
 15. Without `avoid`, no way or plan takes any account of hot steps.
+16. Following a suggestion by the arrow keys gives exactly the walk that Enter would have, with the
+    load and hot steps that I was shown.
 
 ## Other rules
 - A step is judged when it ends. A pause is judged at the end of each of its minutes.
@@ -45,6 +42,11 @@
 - A cooler way may be of any length. Its length is shown beside the shortest way's, and she chooses.
 - Of several shortest ways, the coolest is the one shown.
 - Turning back, without the walk's pauses and loops, is suggested if it beats the ways that are found.
+- A step along a suggestion leaves the rest as it was, and the last one puts it away. Any other change
+  to the moves, start, date, latitude, map or `avoid` suggests afresh. The map includes its `noon`,
+  `square` and `pace`. A key that changes none of those, even `r`, leaves the suggestion as it was.
+- The shortest way is always from where the dog now stands. For as long as what's left of a suggestion
+  has more load than that, by however little, the line below the map says so, beside any other news.
 - The dog drinks whenever it's at a water stop or at home. Each step onto a `W` counts as a stop.
 - Water takes no heat off a walk.
 - A sketch has one saved route, which needn't end at home. Saving replaces it, and also writes the

@@ -75,11 +75,23 @@ pub type App {
     @cut_off == if @walk.moves() == old @walk.moves() { old @cut_off } else { [] }
   }
   // Unless she asks for something else, a suggestion stays as it is for as long as the walk, its
-  // map, its sun and her `avoid` do.
-  claim every method except [advise, toggle_advice, make_plan, toggle_plan, send_home, put_away] {
+  // map, its sun and her `avoid` do. `try_hour` makes two changes, and this holds of each.
+  claim every method except [
+    advise,
+    toggle_advice,
+    make_plan,
+    toggle_plan,
+    send_home,
+    put_away,
+    try_hour,
+  ] {
     if old @advice is not none and @walk == old @walk and @avoid == old @avoid {
       @advice == old @advice
     }
+  }
+  // Any suggestion but the rest of one that she's following is fresh.
+  claim every method except [go, step_along] {
+    if @advice is some(advice) and not advice.is_fresh { identical(@advice, old @advice) }
   }
 
 // The whole walk, as it will be once she has followed the suggestion to its end.
@@ -168,11 +180,12 @@ fn App.set_walk(
   proved require if saved is some(route) { set_out_alike(route, walk) }
   proved require stops_at(walk, cut_off)
 
-  goal = @advice.take()?.goal
+  is_advice_stale = @advice is not none and (walk != @walk or avoid != @avoid)
+  stale_goal = if is_advice_stale { @advice.take()?.goal } else { none }
   is_plan_stale = @plan is not none and (walk != @walk or minutes != @minutes)
   if is_plan_stale { @plan = none }
   (@walk, @saved, @cut_off, @minutes, @avoid) = (walk, saved, cut_off, minutes, avoid)
-  if goal is some(same_goal) { @advise(same_goal) }
+  if stale_goal is some(goal) { @advise(goal) }
   if is_plan_stale { @make_plan() }
 }
 
@@ -195,7 +208,16 @@ pub fn App.go(edit self, move: Move) {
   var walk = @walk
   if walk.go(move) {
     if @plan is some(plan) and plan.visits[0].move == move {
-      return @step_along(walk, after_step(plan))
+      return @step_along(walk, none, after_step(plan))
+    }
+
+    if @advice is some(advice) and advice.cool.visits.first()?.move == move {
+      if advice.cool.visits.size > 1 {
+        return @step_along(walk, advice.after_step(walk, @avoid), none)
+      }
+
+      @tell(advice.goal.arrival)
+      return @step_along(walk, none, none)
     }
 
     return @change_moves(walk)
@@ -208,14 +230,17 @@ pub fn App.go(edit self, move: Move) {
   })
 }
 
-// A step that follows the plan leaves the rest of it as it was.
-fn App.step_along(edit self, take walk: Walk, take rest: Walk?) {
-  proved require set_out_alike(walk, @walk)
-  proved require if rest is some(plan) { completes(plan, walk, @minutes) }
+// A step that follows a suggestion or a plan leaves the rest of it as it was.
+fn App.step_along(edit self, take walk: Walk, take advice: Advice?, take plan: Walk?) {
+  proved require set_out_alike(walk, @walk) and walk != @walk
+  proved require if advice is some(rest) { way.suits(rest, walk, @avoid) }
+  proved require if plan is some(rest) { completes(rest, walk, @minutes) and advice is none }
+
+  claim identical(@walk, walk) and identical(@advice, advice)
 
   @put_away()
   @change_moves(walk)
-  @plan = rest
+  (@advice, @plan) = (advice, plan)
 }
 
 pub fn App.pause(edit self, minutes: Int) {

@@ -66,6 +66,8 @@ pub type Model {
   tried: Text? = none,
   replaced: Text? = none,
   goal: Goal? = none,
+  // What's left of a suggestion that she has stepped along.
+  followed: Text? = none,
   plan: Text? = none,
 }
 
@@ -224,17 +226,17 @@ fn Model.walk(self) -> Walk {
 fn Model.ways(self) -> (Text, Text)? {
   advice = try way.advise(@walk(), try @goal, @file.avoid.map(level => Avoid(level)))
   if advice.cool.visits.is_empty() { return none }
-  (letters_of(advice.cool), letters_of(advice.shortest))
+  (@followed else letters_of(advice.cool), letters_of(advice.shortest))
 }
 
 fn letters_of(walk: Walk) -> Text { walk.moves().map(move => "{move.letter}").join("") }
 
 fn Model.toggle(edit self, goal: Goal) {
-  (@goal, @plan) = (if @goal == goal { none } else { goal }, none)
+  (@goal, @followed, @plan) = (if @goal == goal { none } else { goal }, none, none)
 }
 
 fn Model.plan_afresh(edit self) {
-  (@goal, @plan) = (none, none)
+  (@goal, @followed, @plan) = (none, none, none)
   plan = plan_rest(@walk(), @minutes) catch reason {
     if reason is :time_to_go_home { @goal = :home }
     return
@@ -248,9 +250,9 @@ fn Model.enter(edit self) {
   if @plan.take() is some(plan) { @replace_walk(@letters + plan) }
 }
 
-// All that a plan depends on.
+// All that a plan depends on apart from her minutes, and a suggestion apart from her `avoid`.
 fn Model.situation(self) -> Text {
-  "{@letters} {@start} {@date} {@latitude} {@minutes} {@file.street} {@file.noon} {@file.square} {@file.pace}"
+  "{@letters} {@start} {@date} {@latitude} {@file.street} {@file.noon} {@file.square} {@file.pace}"
 }
 
 // The seconds by which the walk and its plan fall short of her minutes.
@@ -272,7 +274,8 @@ fn Model.shift_latitude(edit self, degrees: Int) {
 }
 
 pub fn Model.act(edit self, action: Char) {
-  (before, situation) = (@letters, @situation())
+  (before, situation, minutes, avoid) = (@letters, @situation(), @minutes, @file.avoid)
+  suggested = @ways()?.0 else ""
   match action {
     'N' | 'E' | 'S' | 'W' => @walk_on("{action}")
     ' ' => @walk_on("P")
@@ -319,7 +322,11 @@ pub fn Model.act(edit self, action: Char) {
   }
 
   if action != 'r' and @letters != before { @tried = none }
-  if @plan is some(plan) and @situation() != situation {
+  if (@situation(), @file.avoid) != (situation, avoid) {
+    @followed = suggested.strip_prefix("{action}").map(rest => copy rest)
+  }
+
+  if @plan is some(plan) and (@situation(), @minutes) != (situation, minutes) {
     if plan.strip_prefix("{action}") is some(rest) {
       @plan = if rest.is_empty() { none } else { rest }
     } else {
@@ -386,6 +393,11 @@ fn Model.hot_steps(self, more: Str) -> Int {
 
 // Those of the way or the plan that's on the map.
 pub fn Model.hot_steps_ahead(self) -> Int { @hot_steps(@ways()?.0 else @plan else "") }
+
+pub fn Model.has_more_heat_ahead(self) -> Bool {
+  (suggested, shortest) = @ways() else return false
+  load(@stops(@letters + suggested, @start)) > load(@stops(@letters + shortest, @start))
+}
 
 // Each of these ends a row of the map's screen.
 pub fn Model.map_rows(self) -> List<Text> {

@@ -102,11 +102,17 @@ fn length_and_load(name: Str, way: Walk) {
 }
 
 pub fn verdict(advice: Advice, avoid: Avoid? = none) -> Text {
+  require not advice.has_more_heat()
+
   if advice.has_hotter_way_round { return "A way with fewer has more load than the shortest." }
   (cool, shortest) = (tally.load_of(advice.cool), tally.load_of(advice.shortest))
   if cool == shortest {
-    // With `avoid`, a cooler way may have been found, and passed over for its hot steps.
-    if avoid is not none { return "This way has as much heat as the shortest." }
+    // A cooler way may have been passed over, for its hot steps or for the one that she's
+    // following.
+    if avoid is not none or not advice.is_fresh {
+      return "This way has as much heat as the shortest."
+    }
+
     return "No way was found that's cooler than the shortest."
   }
 

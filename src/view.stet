@@ -147,12 +147,17 @@ fn warnings(app: App) -> List<Text> {
     parts.push("The {name} has {hot_steps.with_noun("hot step", "hot steps")}.")
   }
 
+  if app.advice is some(advice) and advice.has_more_heat() {
+    parts.push("{if hot_steps > 0 { "It" } else { "This way" }} has more heat than the shortest.")
+  }
+
   parts
 }
 
 fn hint(app: App) -> Text {
   match app.screen {
     :map if app.is_time_lapse => "The day is going by. Press any key to stop at this time."
+    :map if app.advice is some(advice) and advice.has_more_heat() => "Enter walks it."
     :map if app.advice is some(advice) => "{report_view.verdict(advice, app.avoid)} Enter walks it."
     :map if app.plan is some(plan) =>
       "The next step is {plan.visits[0].move.name}. Enter walks it all."

@@ -557,7 +557,10 @@ test "whatever is pressed, the caution stays and nothing is called safe" (choice
 
     // Nothing on the screen was worked out for an earlier walk or an earlier sun.
     if app.advice is some(advice) {
-      expect way.advise(app.walk, advice.goal, app.avoid)?.cool.visits == advice.cool.visits
+      fresh = way.advise(app.walk, advice.goal, app.avoid)
+      walked = Walk.along(app.walk.world, app.walk.spot(), app.walk.time(), advice.cool.moves())
+      expect walked == advice.cool and fresh?.shortest == advice.shortest
+      expect advice.is_fresh == (fresh?.cool == advice.cool)
     }
 
     if app.plan is some(plan) {

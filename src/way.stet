@@ -18,6 +18,8 @@ pub data Advice {
   shortest: Walk,
   // Whether a way with fewer hot steps was passed over, for having more load than the shortest.
   has_hotter_way_round: Bool = false,
+  // False if `cool` is what's left of a way that she's following, and a search would give another.
+  is_fresh: Bool = true,
 }
 
 spec fn leads_on(way: Walk, walk: Walk, goal: Goal) -> Bool {
@@ -34,14 +36,16 @@ spec fn never_doubles_back(way: Walk) -> Bool {
   }
 }
 
-// Both ways lead on from the walk to the goal. The suggested one is no hotter, has no more hot
-// steps, and can be drawn.
+// Both ways lead on from the walk to the goal. The suggested one can be drawn, and if it's fresh,
+// it's no hotter and has no more hot steps.
 pub spec fn suits(advice: Advice, walk: Walk, avoid: Avoid?) -> Bool {
   leads_on(advice.cool, walk, advice.goal)
     and leads_on(advice.shortest, walk, advice.goal)
-    and exact_load(advice.cool) <= exact_load(advice.shortest)
-    and exact_hot_steps(advice.cool, avoid) <= exact_hot_steps(advice.shortest, avoid)
     and never_doubles_back(advice.cool)
+    and if advice.is_fresh {
+      exact_load(advice.cool) <= exact_load(advice.shortest)
+        and exact_hot_steps(advice.cool, avoid) <= exact_hot_steps(advice.shortest, avoid)
+    }
 }
 
 // It has fewer moves than the other, or as many and no more heat.
@@ -52,7 +56,9 @@ spec fn is_as_short(way: Walk, other: Walk) -> Bool {
 
 // Returns none if the goal can't be reached.
 pub fn advise(walk: Walk, goal: Goal, avoid: Avoid? = none) -> Advice? {
-  claim if result is some(advice) { advice.goal == goal and suits(advice, walk, avoid) }
+  claim if result is some(advice) {
+    advice.goal == goal and advice.is_fresh and suits(advice, walk, avoid)
+  }
 
   // If there's any way, one is found, and the "shortest" is the coolest of the shortest.
   claim every other: Walk {
@@ -86,6 +92,23 @@ pub fn advise(walk: Walk, goal: Goal, avoid: Avoid? = none) -> Advice? {
 
   Advice { goal, cool, shortest, has_hotter_way_round }
 }
+
+// What's left of a suggestion once the walk has taken its first step, beside the shortest way from
+// there.
+pub fn Advice.after_step(self, walk: Walk, avoid: Avoid?) -> Advice {
+  proved require @cool.visits.size > 1 and never_doubles_back(@cool)
+  proved require leads_on(@cool.after_first(), walk, @goal)
+
+  claim result.goal == @goal and result.cool.visits == @cool.visits[1..]
+  claim suits(result, walk, avoid)
+
+  rest = @cool.after_first()
+  fresh = advise(walk, @goal, avoid) else panic("the rest is a way there")
+  if fresh.cool.visits == rest.visits { return fresh }
+  Advice { goal: @goal, cool: rest, shortest: fresh.shortest, is_fresh: false }
+}
+
+pub fn Advice.has_more_heat(self) -> Bool { load_of(@cool) > load_of(@shortest) }
 
 // Fewer hot steps come first, and then less load.
 fn rank(way: Walk, avoid: Avoid?) -> (Size, Load) { (hot_steps_of(way, avoid), load_of(way)) }
