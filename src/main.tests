@@ -152,6 +152,65 @@ test "a save doesn't undo the latitude that she has just typed into the file" wi
   })
 }
 
+const left = "\x1b[D"
+const new_map = lane.replace("H..", "H=\n..")
+
+test "a save is refused if she has changed the map or typed a route, and says which"
+    with scenarios {
+  (hers, told) = each(
+    (new_map + "route: SEPPW\n", "the file's map and route have changed."),
+    (new_map, "the file's map has changed."),
+    (lane + "route: SEPPW\n", "the file's route has changed."),
+    ("", "the file's map has changed."),
+  )
+  scenarios.run(main, autostart: false, () => {
+    write_file("block.txt", lane)
+    program = open("block.txt")
+    write_file("block.txt", hers)
+    press(program, "{right}{right}s", "Couldn't save: {told} Press r to read it")
+    expect read_file("block.txt") == hers
+  })
+}
+
+test "after a save is refused, r and o open the route that she typed" with scenarios {
+  scenarios.run(main, autostart: false, () => {
+    write_file("block.txt", lane)
+    program = open("block.txt")
+    write_file("block.txt", new_map + "route: SEPPW\n")
+    press(program, "{right}{right}s", "Couldn't save")
+    press(program, "ro", "15 m, 2m 30s")
+    quit(program)
+  })
+}
+
+test "a new comment or a deleted route doesn't stop a save" with scenarios {
+  hers = each(lane, "; my lane\n{lane}", lane.replace("H..", "H.. ; route: N"))
+  original = each(lane, lane + "route: E\n")
+  scenarios.run(main, autostart: false, () => {
+    write_file("block.txt", original)
+    program = open("block.txt")
+    write_file("block.txt", hers)
+    press(program, "{right}{right}s", "Saved.")
+    expect read_file("block.txt") == hers + "route: EE\n"
+  })
+}
+
+test "a second copy doesn't save over the first one's route until it has read it" with scenarios {
+  street = lane.replace("H..", ".H.")
+  scenarios.run(main, autostart: false, () => {
+    write_file("block.txt", street)
+    (first, second) = (open("block.txt"), open("block.txt"))
+    press(first, "{right}s", "Saved.")
+    press(second, "{left}s", "the file's route has changed. Press r")
+    expect read_file("block.txt") == street + "route: E\n"
+
+    press(second, "rs", "Saved.")
+    expect read_file("block.txt") == street + "route: W\n"
+    press(second, "{left}", "Your sketch ends there.")
+    press(second, "s", "Saved.")
+  })
+}
+
 const bare = "H..T\n.3..\n"
 
 test "a sketch with no date or latitude still has none after a save" with scenarios {
