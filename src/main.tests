@@ -728,6 +728,8 @@ const typed_lines: List<Str> = [
   "avoid: 70",
   "avoid: asphalt",
   "TT,",
+  "route: EEW",
+  "route: east",
   "; start: earlier?",
 ]
 
@@ -830,6 +832,84 @@ test "whatever fails in a save, it isn't taken for an edit of hers" {
   }
 }
 
+type Window = first | second
+type Turn = step(Window, Move) | save(Window) | read(Window) | flip(FlippedLine) | empty_the_file
+type Turns = List<Turn> where it.size <= 12
+type FlippedLine = Int where 0 <= it < flipped_lines.size
+
+// She deletes the first line that begins like one of these, or else types it.
+const flipped_lines: List<Str> = [
+  "route: E",
+  "route: SP ; mine",
+  "route: east",
+  " route : W",
+  "route:",
+  "..=",
+  ".H.",
+  "?",
+  "; route: N",
+  "pace: 4",
+]
+
+fn flipped(text: Str, line: Str) -> Text {
+  var lines = text.lines()
+  if lines.find_where(other => other.starts_with(line)) is some(at) {
+    _ = lines.remove(at)
+  } else {
+    lines.push(line)
+  }
+
+  lines.map(each_line => "{each_line}\n").join("")
+}
+
+fn rows_in(text: Str) -> List<Str> { text.lines().filter(line => not line.contains(":")) }
+
+fn routes_in(text: Str) -> List<Str> {
+  text.lines().filter_map(line => line.cut(';').0.cut_text("route").1?.cut(':').1?.trim())
+}
+
+test "whoever edits or saves, a save goes through just when it has read the map and any route" (
+  turns: Turns,
+) {
+  original = "start: 15:00\n.H.\n...\n" + each("", "route: E\n")
+  with Fs, Disk, FileInfo, FileControl = FakeDisk.new() {
+    io.save(map_file, original)
+
+    // `known` is the text that each copy last read or saved.
+    var apps = List.filled(2, helpers.app_of(original)), known = List.filled(2, copy original)
+    for turn in turns + [Turn.save(:first), :save(:second)] {
+      text = io.read_text(map_file)
+      match turn {
+        :step(who, move) => apps[Int(who)].go(move)
+        :flip(at) => io.save(map_file, flipped(text, flipped_lines[at]))
+        :empty_the_file => io.save(map_file, "")
+        :read(who) => {
+          edit app = apps[Int(who)]
+          app.clear_notice()
+          serve(edit app, :reload, map_file)
+          if not app.notice.starts_with("Couldn't") { known[Int(who)] = text }
+        }
+        :save(who) => {
+          edit app = apps[Int(who)]
+          app.clear_notice()
+          serve(edit app, :save, map_file)
+          has_read_map = rows_in(text) == rows_in(known[Int(who)])
+          has_read_route =
+            routes_in(text) is [] | [""] or routes_in(text) == routes_in(known[Int(who)])
+          expect app.notice.starts_with("Saved.") == (has_read_map and has_read_route)
+          expect app.notice.contains("map") == not has_read_map
+          if has_read_map and has_read_route {
+            known[Int(who)] = io.read_text(map_file)
+          } else {
+            expect app.notice.contains("route") == not has_read_route
+            expect io.read_text(map_file) == text
+          }
+        }
+      }
+    }
+  }
+}
+
 test "only a change to its moves ends the retrying of a walk that was cut short" {
   // On the second street these stop at once, or after a step, which may be the saved route.
   walked = each("E E1r", "NsSEE1r", "SsEN 1rw")
@@ -879,6 +959,7 @@ test "in longer sittings, the numbers on the screen are the model's" {
       "456r]+<r",
       "E4srsE5srsE6srs",
       "EEs1r",
+      "EsBsrosBEsBsBs1srs",
       "EEhArAsrAr\rAwrlArAr",
       "lNESW u>]+)(r1r2r3r\rul",
       "0r0rlNr4rEs7srnou\r>u",

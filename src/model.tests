@@ -12,11 +12,11 @@ import ./walk { Walk, World }
 import ./way { Goal }
 import ./wording
 
-// What she can do: press a key, with N, E, S and W for the arrows, or edit her file, with a digit
-// or A. The arrows come twice, so that a random script gets away from home.
-pub const actions = "NESWNESW puno,.<>[]\{}-+()hwl\r\x1bsr1234567890A"
+// What she can do: press a key, with N, E, S and W for the arrows, or edit her file, with a digit,
+// A or B. The arrows come twice, so that a random script gets away from home.
+pub const actions = "NESWNESW puno,.<>[]\{}-+()hwl\r\x1bsr1234567890AB"
 
-pub fn is_edit(action: Char) -> Bool { action is '0'..='9' | 'A' }
+pub fn is_edit(action: Char) -> Bool { action is '0'..='9' | 'A' | 'B' }
 
 pub fn keys_for(action: Char) -> Text {
   match action {
@@ -185,7 +185,9 @@ fn Model.save(edit self) {
   if @letters.is_empty() { return }
   if (@on_disk.date is not none and @on_disk.date != @file.date)
       or (@on_disk.latitude is not none and @on_disk.latitude != @file.latitude)
-      or @on_disk.start != @file.start {
+      or @on_disk.start != @file.start
+      or @on_disk.street != @file.street
+      or (@on_disk.route != "" and @on_disk.route != @file.route) {
     return
   }
 
@@ -318,6 +320,7 @@ pub fn Model.act(edit self, action: Char) {
       some(45) => 25
       some(_) => none
     }
+    'B' => @on_disk.route = if @on_disk.route == "WP" { "" } else { "WP" }
     else => panic("not an action")
   }
 
