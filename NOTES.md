@@ -24,6 +24,8 @@ None.
 15. Without `avoid`, no way or plan takes any account of hot steps.
 16. Following a suggestion by the arrow keys gives exactly the walk that Enter would have, with the
     load and hot steps that I was shown.
+17. A save never replaces a route that the program hasn't read, or writes one for a map that it hasn't
+    read.
 
 ## Other rules
 - A step is judged when it ends. A pause is judged at the end of each of its minutes.
@@ -55,9 +57,13 @@ None.
   a `latitude` line only if, in this run, she gave `--latitude` or moved the latitude by a key. `r`
   isn't choosing one, and nor is a key that can't move it past a pole.
 - Saving never changes the date or latitude on the screen.
-- A save is refused if she has added or changed a date, latitude or start in the file since it was
-  last read or saved. She presses `r` to take in the change, and then saves. Deleting a line doesn't
-  stop a save, and one save of hers never causes the next to be refused.
+- A save is refused if the map's rows have changed, or a date, latitude, start or route has been added
+  or changed, since the file was last read or saved. She's told which: the map, the first of the date,
+  latitude and start, and the route. She presses `r` to take in the change, and then saves.
+- An emptied file has a changed map. An `r` that fails hasn't read the file. A second `route` line
+  counts as an added route, even if it's the same.
+- Deleting a setting's line, leaving `route:` with no letters, or editing a comment, `noon`, `square` or
+  `pace` doesn't stop a save. One save of hers never causes the next to be refused.
 - A save that reports a failure may have reached the file. If she then edits the file, she may be
   asked to press `r` before the next.
 - A saved route that the map now blocks isn't used, and stays in the file until she saves another.

@@ -25,11 +25,12 @@ pub data Comparison { outings: List<Outing>, selected: Size }
 pub type Screen = map | hours(Comparison) | help | confirm_quit
 
 // What a save is putting into the file.
-data Draft { text: Text, choices: Choices }
+data Draft { text: Text, choices: Choices, route: List<Move> }
 
 pub type App {
-  // What the file said when it was last read or written.
-  pub readonly on_file: Choices,
+  // What the file said when it was last read or written. Its map is the walk's.
+  on_file: Choices,
+  route_on_file: List<Move>,
   // A save that isn't known to have reached the file.
   draft: Draft? = none,
   // Whether she has given a latitude on the command line, or moved it by a key.
@@ -128,6 +129,7 @@ pub fn App.new(sketch: Sketch, chosen: Choices, today: Date, minutes: Minutes? =
   start = chosen.start else sketch.choices.start else usual_start
   var app = App {
     on_file: sketch.choices,
+    route_on_file: sketch.route,
     has_chosen_latitude: chosen.latitude is not none,
     minutes: minutes else sketch.minutes else usual_minutes,
     minutes_on_file: sketch.minutes,
@@ -391,22 +393,33 @@ fn App.choices_to_save(self, text: Str) -> Choices {
   choices
 }
 
+// The names of what has changed in the file that has this text, and has to be read before a save.
+pub fn App.unread_changes(self, text: Str) -> List<Text> {
+  var names = List<Text>()
+  if sketch.has_changed_map(text, @walk.world.block) { names.push("map") }
+  if sketch.changed_choice(text, @on_file) is some(setting) { names.push(setting.name) }
+  if sketch.has_changed_route(text, @route_on_file) { names.push("route") }
+  names
+}
+
 // Returns the file's text with the walk saved in it.
 pub fn App.begin_save(edit self, text: Str) -> Text {
   choices = @choices_to_save(text)
   new_text = sketch.with_walk(text, @walk.moves(), choices)
-  @draft = Draft { text: new_text, choices }
+  @draft = Draft { text: new_text, choices, route: @walk.moves() }
   new_text
 }
 
 pub fn App.mark_saved(edit self) {
-  @saved = @walk
+  (@saved, @route_on_file) = (@walk, @walk.moves())
   if @draft.take() is some(draft) { @on_file = draft.choices }
 }
 
 // A save can fail once its text is in the file, and that mustn't pass for an edit of hers.
 pub fn App.recognize_own_save(edit self, text: Str) {
-  if @draft.take() is some(draft) and draft.text == text { @on_file = draft.choices }
+  if @draft.take() is some(draft) and draft.text == text {
+    (@on_file, @route_on_file) = (draft.choices, draft.route)
+  }
 }
 
 // Takes in a sketch that she has edited. The date, latitude, start and minutes stay as they are on
@@ -441,7 +454,8 @@ pub fn App.reload(edit self, sketch: Sketch) {
   }
 
   @tell(fresh.notice)
-  (@on_file, @why_no_route, @replaced) = (fresh.on_file, fresh.why_no_route, none)
+  (@on_file, @route_on_file) = (fresh.on_file, fresh.route_on_file)
+  (@why_no_route, @replaced) = (fresh.why_no_route, none)
   @set_walk(walk, fresh.saved, moves[walk.visits.size..], minutes, sketch.avoid)
   if @notice.is_empty() { @tell("The map has been read again.") }
 }

@@ -14,6 +14,7 @@ import ./daytime
 import ./sketch { Choices, Setting, Sketch }
 import ./view
 import ./walk { Minutes }
+import ./wording
 
 // Her file is never written in place, removed or renamed. `save` replaces it whole, and --new only
 // writes where there's no file.
@@ -91,14 +92,16 @@ fn today() -> Date {
 }
 
 // The file is read again here, so that whatever she has changed in her editor is kept. If
-// that's a setting which the save would write over, nothing is saved.
+// that's the map, or a setting which the save would write over, nothing is saved.
 fn save(path: Path, edit app: App) {
   io.update(path, wait: 2s, contents => {
     bytes = contents else fail io.error(path, :missing)
     text = bytes.utf8() else fail io.error(path, :not_utf8)
     app.recognize_own_save(text)
-    if sketch.changed_choice(text, app.on_file) is some(setting) {
-      fail Failure { message: "the file's {setting.name} has changed. Press r to read it first." }
+    unread = app.unread_changes(text)
+    if not unread.is_empty() {
+      subject = "{wording.list(unread)} {if unread.size == 1 { "has" } else { "have" }}"
+      fail Failure { message: "the file's {subject} changed. Press r to read it first." }
     }
 
     app.begin_save(text).into_bytes()

@@ -7,7 +7,6 @@ import server/scenarios {
 import ./helpers { caution, reassurances }
 import ./model { Model, actions, is_edit, keys_for }
 import ./walk { Move }
-import ./wording
 
 fn screen(program: HostProcess) -> Text {
   var pane = tui.Pane.new(80, 24, 0)
@@ -126,10 +125,11 @@ test "a saved route is there next time, and her edits in the meantime are kept" 
   scenarios.run(main, autostart: false, () => {
     write_file("block.txt", lane)
     first = open("block.txt")
-    write_file("block.txt", lane + "TTT\n")
+    write_file("block.txt", lane + "pace: 10 ; with sniffing\n")
     press(first, "{right} {right}>s", "Saved.")
     quit(first)
-    expect read_file("block.txt") == lane.replace("15:00", "16:00") + "TTT\nroute: EPE\n"
+    expect read_file("block.txt")
+      == lane.replace("15:00", "16:00") + "pace: 10 ; with sniffing\nroute: EPE\n"
 
     second = open("block.txt")
     press(second, "o", "Underfoot at 16:01:20")
@@ -162,12 +162,16 @@ test "a save is refused if she has changed the map or typed a route, and says wh
     (new_map, "the file's map has changed."),
     (lane + "route: SEPPW\n", "the file's route has changed."),
     ("", "the file's map has changed."),
+    (
+      new_map.replace("34", "35") + "route: S\n",
+      "the file's map, latitude and route have changed.",
+    ),
   )
   scenarios.run(main, autostart: false, () => {
     write_file("block.txt", lane)
     program = open("block.txt")
     write_file("block.txt", hers)
-    press(program, "{right}{right}s", "Couldn't save: {told} Press r to read it")
+    press(program, "{right}{right}s", "Couldn't save: {told} Press r")
     expect read_file("block.txt") == hers
   })
 }
@@ -431,19 +435,30 @@ test "asked about an unsaved walk, she only leaves with it in her file, or by q"
 test "two copies that save at once leave the sketch with one whole walk" with scenarios {
   scenarios.run(main, autostart: false, () => {
     write_file("block.txt", lane)
-    (first, second) = (open("block.txt"), open("block.txt"))
-    first.type_text("{right}s")
-    second.type_text(" >s")
-    press(second, "", "Saved.")
+    (older, newer) = (open("block.txt"), open("block.txt"))
+    (first, second) = each((older, newer), (newer, older))
+    press(first, right, "1 step")
+    press(second, " >", "start 16:00")
+    older.type_text("s")
+    newer.type_text("s")
+    expect becomes_true(
+      1s,
+      () => [first, second].any(program => screen(program).contains("Saved.")),
+    )
 
-    // If the first copy's turn came last, it found a start that it hadn't read.
-    expect becomes_true(1s, () => {
-      screen(first).contains("Saved.") or screen(first).contains("the file's start has changed")
-    })
+    // The copy whose turn came last found a route that it hadn't read.
+    if screen(first).contains("Saved.") {
+      press(second, "", "the file's route has changed")
+      expect read_file("block.txt") == lane + "route: E\n"
+      press(second, "rs", "Saved.")
+      expect read_file("block.txt") == lane.replace("15:00", "16:00") + "route: P\n"
+    } else {
+      press(first, "", "the file's start and route have changed")
+      expect read_file("block.txt") == lane.replace("15:00", "16:00") + "route: P\n"
+      press(first, "rs", "Saved.")
+      expect read_file("block.txt") == lane.replace("15:00", "16:00") + "route: E\n"
+    }
 
-    expect read_file("block.txt") == lane.replace("15:00", "16:00") + "route: P\n"
-    press(first, "rs", "Saved.")
-    expect read_file("block.txt") == lane.replace("15:00", "16:00") + "route: E\n"
     quit(first)
     quit(second)
   })
@@ -660,6 +675,19 @@ test "each piece of news reaches the screen, whatever else there is to tell" {
     expect says(after_r, "blocked at move 1 on this map, so it's left out.") == blocks_route
     expect says(after_r, "There's no way to water from here.")
       == (not has_water or (blocks_walk and blocks_route))
+  }
+}
+
+test "the longest refusal fits the screen, along with a suggestion's warnings" {
+  grove =
+    "date: 2027-07-15\nlatitude: 34\nstart: 16:00\navoid: 50\n.T.TT,\n,,TT,,\nH#,_#3\n,#..W=\n"
+  with Fs, Disk, FileInfo, FileControl = FakeDisk.new() {
+    var app = helpers.app_of(grove + "route: N"), session = ui.Session.new((80, 24))
+    io.save(map_file, grove.replace("34", "35") + "..\nroute: S")
+    rows = rows_after("w\x1b[As", edit session, edit app)
+    expect says(rows, "map, latitude and route have changed. Press r to read it first.")
+    expect says(rows, "This way has more heat than the shortest.")
+    expect says(rows, "saved route's load") and says(rows, "hot steps 0, shortest 1")
   }
 }
 

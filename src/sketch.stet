@@ -161,6 +161,28 @@ pub fn changed_choice(text: Str, last_read: Choices) -> Setting? {
   none
 }
 
+// Whether the text's rows no longer draw the block that was `last_read`.
+pub fn has_changed_map(text: Str, last_read: Block) -> Bool {
+  rows = text.lines().filter_map(line => if classify(line) is :row(row) { row } else { none })
+  block = Block.from_rows(rows, last_read.square_meters) catch _ { return true }
+  block != last_read
+}
+
+// Whether the text has a route other than the one `last_read`, or has two. A bare "route:" is none.
+pub fn has_changed_route(text: Str, last_read: [Move]) -> Bool {
+  match values_of(text, :route) {
+    [] | [""] => false
+    [letters] => parse_route(letters) != last_read
+    else => true
+  }
+}
+
+fn values_of(text: Str, setting: Setting) -> List<Str> {
+  text.lines().filter_map(line => {
+    if classify(line) is :setting(name, value) and name == setting.name { value } else { none }
+  })
+}
+
 fn sets(line: Str, setting: Setting) -> Bool {
   classify(line) is :setting(name, _) and name == setting.name
 }

@@ -36,6 +36,12 @@ pub fn minutes_and_seconds(seconds: Int) -> Text {
   if seconds < minute { rest } else if seconds % minute == 0 { whole } else { "{whole} {rest}" }
 }
 
+// As in "map, date and route".
+pub fn list(names: [Text]) -> Text {
+  if names.size < 2 { return names.join("") }
+  "{names[..names.size - 1].join(", ")} and {names[names.size - 1]}"
+}
+
 // Heat is shown out of 100. It's rounded up here and in `load`, so that some never reads as none.
 pub fn heat_level(level: Heat) -> Int { level.ceil_div(10) }
 
