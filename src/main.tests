@@ -633,6 +633,51 @@ test "a save has only the part of the walk that fits, and doesn't lose the rest"
   })
 }
 
+test "q asks about a walk that's cut off, and doesn't offer to save a part of it" with scenarios {
+  spoiled = lane.replace("H..", each("H=.", "H.="))
+  scenarios.run(main, autostart: false, () => {
+    write_file("block.txt", lane)
+    program = open("block.txt")
+    write_file("block.txt", spoiled)
+    press(program, "{right}{right}r", "The new map blocks your walk")
+    press(program, "q", "This walk isn't saved, and part of it is cut off by the map.")
+    press(program, "", " q quit anyway  esc keep walking")
+    expect not screen(program).contains("save and quit")
+    program.type_text("s")
+    expect program.wait_for_exit(1s) is none and read_file("block.txt") == spoiled
+
+    program.type_text("\x1b")
+    scenarios.wait(1s)
+    write_file("block.txt", lane)
+    press(program, "r", "10 m, 20s")
+    press(program, "q", "s save and quit")
+    quit(program)
+  })
+}
+
+test "q quits at once if the walk that's cut off is the saved route" with scenarios {
+  spoiled = lane.replace("H..", each("H=.", "H.=")) + "route: EE\n"
+  scenarios.run(main, autostart: false, () => {
+    write_file("block.txt", lane)
+    program = open("block.txt")
+    press(program, "{right}{right}s", "Saved.")
+    write_file("block.txt", spoiled)
+    press(program, "r", "The new map blocks your walk")
+    quit(program)
+    expect read_file("block.txt") == spoiled
+  })
+}
+
+test "q asks if only the part that fits has been saved" with scenarios {
+  scenarios.run(main, autostart: false, () => {
+    program = open_and_walk()
+    mistype_the_map(program)
+    press(program, "s", "Saved.")
+    press(program, "q", "part of it is cut off")
+    quit(program)
+  })
+}
+
 const map_file: Path = "block.txt"
 
 // Returns the screen's rows, with one space between words and one at each end.
