@@ -372,6 +372,12 @@ pub fn App.follow_plan(edit self) {
 
 pub fn App.start_time_lapse(edit self) { (@plan, @is_time_lapse) = (none, true) }
 
+// Her whole walk, with any part that's cut off, is empty or is the route last read or saved.
+pub spec fn has_nothing_to_lose(app: App) -> Bool {
+  whole = app.walk.moves() + app.cut_off
+  whole.is_empty() or whole == app.route_on_file
+}
+
 pub fn App.has_unsaved_walk(self) -> Bool {
   not @walk.visits.is_empty() and @saved?.moves() != @walk.moves()
 }

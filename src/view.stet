@@ -1,7 +1,7 @@
 // What the screen shows, and what each key does.
 import extra/term_ui as ui
 import extra/tui { Key, Style }
-import ./app { App, Screen }
+import ./app { App, Screen, has_nothing_to_lose }
 import ./daytime { hour, minute }
 import ./help_view
 import ./hours_view
@@ -30,6 +30,10 @@ pub fn show(edit app: App, has_file: Bool, serve: fn(edit App, Request)) {
   // Every screen has the caution.
   claim ui.text(content: caution) called
 
+  // No part of an unsaved walk is dropped, unless she has been asked and quits anyway.
+  claim never uses ui.quit except [quit_losing_nothing, quit_anyway]
+  claim never uses quit_anyway except [press]
+
   ui.on_event(event => {
     :key(key, :plain) = event else return false
     app.clear_notice()
@@ -57,20 +61,30 @@ pub fn show(edit app: App, has_file: Bool, serve: fn(edit App, Request)) {
 }
 
 fn press(edit app: App, key: Key, has_file: Bool, serve: fn(edit App, Request)) {
+  claim before quit_anyway() { old app.screen is :confirm_quit and key is :char('q') }
+
   match app.screen {
     :map => press_on_map(edit app, key, serve)
     :hours(_) => press_on_hours(edit app, key)
     :help => app.screen = :map
     :confirm_quit => {
       app.screen = :map
-      if key is :char('q') { ui.quit() }
+      if key is :char('q') { quit_anyway() }
       if key is :char('s') and has_file {
         serve(edit app, :save)
-        if not app.has_unsaved_walk() { ui.quit() }
+        if not app.has_unsaved_walk() { quit_losing_nothing(app) }
       }
     }
   }
 }
+
+fn quit_losing_nothing(app: App) {
+  proved require has_nothing_to_lose(app)
+
+  ui.quit()
+}
+
+fn quit_anyway() { ui.quit() }
 
 fn press_on_hours(edit app: App, key: Key) {
   match key {
@@ -120,7 +134,7 @@ fn press_on_map(edit app: App, key: Key, serve: fn(edit App, Request)) {
     :char('s') if app.walk.visits.is_empty() => app.tell("Walk a route first, and then save it.")
     :char('s') => serve(edit app, :save)
     :char('q') if app.has_unsaved_walk() => app.screen = :confirm_quit
-    :char('q') => ui.quit()
+    :char('q') => quit_losing_nothing(app)
     else => {}
   }
 }
