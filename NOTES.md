@@ -26,6 +26,7 @@ None.
     load and hot steps that I was shown.
 17. A save never replaces a route that the program hasn't read, or writes one for a map that it hasn't
     read.
+18. `q` never drops any part of an unsaved walk without asking.
 
 ## Other rules
 - A step is judged when it ends. A pause is judged at the end of each of its minutes.
@@ -74,10 +75,11 @@ None.
 - That lasts until she changes the walk's moves: by a step, a pause, `u`, `n`, `o`, or Enter on a
   suggestion, a plan or an hour. A key that leaves them as they are doesn't end it, even `u` or `n` on
   a walk that was cut to nothing. Nor does a file that can't be read.
-- The tally, the suggestions, a plan, a save, `u` and the question on quitting see only the part that
-  fits.
+- The tally, the suggestions, a plan, a save and `u` see only the part that fits.
 - `u` straight after `n` or `o` brings back the walk that was replaced.
-- `q` asks first if the walk isn't saved, and offers to save it if there's a file. Ctrl-C doesn't ask.
+- `q` asks first, unless the whole walk, with any part that's cut off, is empty or is the route last
+  read or saved. It offers to save the walk if there's a file and no part is cut off. Any key that it
+  doesn't offer goes back to the map, and does nothing else. Ctrl-C doesn't ask.
 - A line that's empty or has only spaces is skipped, so the rows above and below it join.
 - A short row ends in undrawn land.
 - A line of words is a row of buildings, unless it begins with a setting's name. That's reported as

@@ -379,6 +379,16 @@ pub spec fn has_nothing_to_lose(app: App) -> Bool {
 }
 
 pub fn App.has_unsaved_walk(self) -> Bool {
+  claim result == not has_nothing_to_lose(self)
+
+  whole = @walk.moves() + @cut_off
+  not whole.is_empty() and whole != @route_on_file
+}
+
+pub fn App.is_cut_short(self) -> Bool { not @cut_off.is_empty() }
+
+// Whether the map shows a walk other than the route that's compared.
+pub fn App.shows_another_walk(self) -> Bool {
   not @walk.visits.is_empty() and @saved?.moves() != @walk.moves()
 }
 

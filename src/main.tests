@@ -769,6 +769,7 @@ fn check_against_model(script: Str) {
       expect says(rows, " has {hot_steps.with_noun("hot step", "hot steps")}.") == (hot_steps > 0)
       expect (says(rows, "hot step.") or says(rows, "hot steps.")) == (hot_steps > 0)
       expect says(rows, "more heat than the shortest.") == model.has_more_heat_ahead()
+      expect app.has_unsaved_walk() == model.asks_before_quitting()
       expect io.read_text(map_file) == model.file_text()
     }
 

@@ -452,6 +452,11 @@ pub fn Model.map_rows(self) -> List<Text> {
   rows
 }
 
+pub fn Model.asks_before_quitting(self) -> Bool {
+  whole = @tried else @letters
+  whole != "" and whole != @file.route
+}
+
 pub fn Model.has_avoid(self) -> Bool { @file.avoid is not none }
 
 pub fn Model.shows_a_way(self) -> Bool { @goal is not none }

@@ -14,7 +14,7 @@ import ./wording
 
 const caution = "Estimates only rank routes. Any pavement can burn paws, so feel it first."
 
-table key_summary(screen: Screen, has_file: Bool) -> Str {
+table key_summary(screen: Screen, offers_save: Bool) -> Str {
   :map          | _     => " ←↑↓→ walk  space pause  < > hour  h way home  c compare  l plan  ? keys  q quit"
   :hours(_)     | _     => " ←↑↓→ choose an hour  enter see it on the map  esc back"
   :help         | _     => " any key goes back"
@@ -56,7 +56,7 @@ pub fn show(edit app: App, has_file: Bool, serve: fn(edit App, Request)) {
   })
 
   ui.column(padding: (1, 0), () => ui.text(status(app), style: Style { bold: true }))
-  ui.label(key_summary(app.screen, has_file), style: Style { dim: true })
+  ui.label(key_summary(app.screen, can_save_all(app, has_file)), style: Style { dim: true })
   ui.column(padding: (1, 0), () => ui.text(caution, style: Style { color: :yellow }))
 }
 
@@ -70,13 +70,16 @@ fn press(edit app: App, key: Key, has_file: Bool, serve: fn(edit App, Request)) 
     :confirm_quit => {
       app.screen = :map
       if key is :char('q') { quit_anyway() }
-      if key is :char('s') and has_file {
+      if key is :char('s') and can_save_all(app, has_file) {
         serve(edit app, :save)
         if not app.has_unsaved_walk() { quit_losing_nothing(app) }
       }
     }
   }
 }
+
+// A save has only the part of the walk that fits.
+fn can_save_all(app: App, has_file: Bool) -> Bool { has_file and not app.is_cut_short() }
 
 fn quit_losing_nothing(app: App) {
   proved require has_nothing_to_lose(app)
@@ -175,8 +178,10 @@ fn hint(app: App) -> Text {
     :map if app.advice is some(advice) => "{report_view.verdict(advice, app.avoid)} Enter walks it."
     :map if app.plan is some(plan) =>
       "The next step is {plan.visits[0].move.name}. Enter walks it all."
-    :hours(_) if app.has_unsaved_walk() =>
+    :hours(_) if app.shows_another_walk() =>
       "The walk on the map is a different one. Save it to compare it."
+    :confirm_quit if app.is_cut_short() =>
+      "This walk isn't saved, and part of it is cut off by the map."
     :confirm_quit => "This walk isn't saved."
     :map | :hours(_) | :help => ""
   }
