@@ -52,6 +52,28 @@ test "a plan goes twice round a block, which no plain walk does" {
   expect plan_rest(walk_of(ring, 15 * hour, ""), each(20, 30)).visits.size == 20
 }
 
+// Blocks of two storeys in a row, with a street round each. Home is the top row's fourth square.
+fn blocks(count: Size, width: Size, depth: Size) -> World {
+  street = ".".repeat(count * (width + 1) + 1)
+  between = ".{"2".repeat(width)}".repeat(count) + "."
+  rows = ["...H{street[4..]}"] + List.filled(depth, between) + [street]
+  world_of(rows.map(row => row[..]))
+}
+
+test "round two blocks, a plan has the full length for up to twice round the outside" {
+  (minutes, steps, short) = each((20, 120, 0), (25, 150, 0), (30, 180, 0), (35, 180, 300))
+  walk = walk_of(blocks(2, 16, 10), 15 * hour, "")
+  plan = plan_rest(walk, minutes)
+  expect plan.visits.size == steps and (shortfall(plan, walk, minutes) else 0) == short
+}
+
+test "round three blocks, the longest plan has 148 steps" {
+  (minutes, short) = each((25, 20), (30, 320))
+  walk = walk_of(blocks(3, 9, 6), 15 * hour, "")
+  plan = plan_rest(walk, minutes)
+  expect plan.visits.size == 148 and shortfall(plan, walk, minutes) == short
+}
+
 test "a plan crosses asphalt to wander in a park" {
   world = world_of([",,,,=======", ",,,,###H###", ",,,,======="], pace: 60)
   plan = plan_rest(walk_of(world, 13 * hour, ""), 24)
