@@ -1,3 +1,4 @@
+import random
 import ./daytime { TimeOfDay, hour }
 import ./helpers { app_of, moves_of, walk_of, world_of }
 import ./sketch
@@ -271,4 +272,71 @@ test "on every map of three by three, a plan of up to 12 steps is as long as any
   world = world_of(List.filled_by(3, row => squares[row * 3..row * 3 + 3]), pace: 60)
   steps = plan_rest(walk_of(world, 15 * hour, ""), 12).visits.size catch :no_walk { 0 }
   expect steps == longest_home([world.block.home], 12, world)
+}
+
+// Tries every walk on from the dog's, a square at a time.
+type Trial {
+  walk: Walk,
+  length: Int,
+  times_on: Map<Spot, Int> = Map(),
+  heats: Map<(Spot, Int), Int> = Map(),
+  // The steps and the load of the coolest of the longest that end at home.
+  best: (Int, Load) = (0, 0),
+}
+
+fn Trial.go_on(edit self, here: Spot, behind: Spot, steps: Int, turns: Int, load: Load) {
+  (world, time) = (@walk.world, @walk.time() + (steps + 1) * @walk.world.pace)
+  if here == world.block.home and (-steps, load) < (-@best.0, @best.1) { @best = (steps, load) }
+  if steps == @length { return }
+  for spot in here.neighbors() {
+    all_turns = turns + if spot == behind { 1 } else { 0 }
+    if not world.block.is_walkable(spot) or @times_on.get(spot) == 2 or all_turns > 1 { continue }
+    heat = @heats.get_or_insert_by((spot, steps), () => world.reading(spot, time).heat)
+    @times_on.increment(spot)
+    @go_on(spot, here, steps + 1, all_turns, load + heat * world.pace)
+    @times_on[spot] -= 1
+  }
+}
+
+fn check_against_every_walk(walk: Walk, minutes: Minutes) {
+  plan = plan_rest(walk, minutes) catch _ { return check_against_model(walk, minutes) }
+  var length = (walk.start + minutes * 60 - walk.time()).ceil_div(walk.world.pace)
+  if not squares_after(length, walk.spot(), walk.world).has(walk.origin) { length += 1 }
+  var trial = Trial { walk, length }
+  trial.go_on(walk.spot(), walk.spot(), 0, 0, 0)
+  expect plan.visits.size == trial.best.0
+}
+
+// Up to four streets cross three others, so there are at most eight junctions. Fences cut some into
+// dead ends. Returns a walk that has strayed from a home on any of them.
+fn stray_on_streets(edit rng: random.Rng) -> Walk {
+  var is_street: [List<Bool>; 2] = [[true], [true]]
+  for side, count in [1 + rng.below(3), 1 + rng.below(2)] {
+    for _ in 0..count {
+      is_street[side].append(List.filled(1 + rng.below(4), false) + [true])
+    }
+  }
+
+  var squares = Map<Spot, Str>()
+  for y, is_row in is_street[1] {
+    for x, is_column in is_street[0] {
+      if is_row or is_column { squares[Spot { x, y }] = ["#", ".", ",", "T"][rng.below(4)] }
+    }
+  }
+
+  streets = squares.keys()
+  for _ in 0..rng.below(4) { squares[streets[rng.below(streets.size)]] = "=" }
+  squares[streets[rng.below(streets.size)]] = "H"
+  rows = List.filled_by(is_street[1].size, y => {
+    List.filled_by(is_street[0].size, x => squares.get(Spot { x, y }) else "4").join("")
+  })
+
+  var walk = walk_of(world_of(rows.map(row => row[..]), pace: 60), (7 + rng.below(12)) * hour, "")
+  for _ in 0..rng.below(12) { _ = walk.go(Move.all[rng.below(5)]) }
+  walk
+}
+
+test "on any streets with up to eight junctions, a plan is as long as any walk can be" (seed: u32) {
+  var rng = random.new(seed)
+  check_against_every_walk(stray_on_streets(edit rng), Minutes(5 + rng.below(116)))
 }
