@@ -97,7 +97,11 @@ None.
 - A plan **paces up and down** if it steps onto a square more than twice, or turns straight back more
   than once. Only its own steps count.
 - A **plain walk** goes to some square by a shortest way, and then home by a shortest way. If there's
-  one of the full length, the plan is that long too. A plan needn't be the very coolest walk.
+  one of the full length, the plan is that long too.
+- A **junction** is a walkable square with three or four walkable neighbors. Where the dog can reach at
+  most eight, a fresh plan is the longest walk that keeps these rules, up to the full length, and the
+  coolest of those. Squares that are too far to get to and home from in the full length don't count.
+  Elsewhere a plan needn't be the very longest or coolest.
 - If none of the full length is found, she gets the longest that's found. For as long as it's on the
   map, she's told how far it falls short of her minutes.
 - If the shortest way home would use up her minutes, she's told that it's time to go home, however

@@ -4,6 +4,7 @@ import ./daytime { Time, minute }
 import ./detours
 import ./halves
 import ./reach
+import ./streets
 import ./tally { load_of }
 import ./walk { Minutes, Move, Visit, Walk }
 
@@ -57,12 +58,18 @@ pub fn plan_rest(walk: Walk, minutes: Minutes) -> Walk {
   full_length = needed + (needed - steps_home) % 2
   if full_length > most_steps { fail NoPlan.too_long }
 
-  path = halves.coolest_path(walk, full_length) else panic("a dog that can step has a walk")
-  first = walk_along(path, walk)
-  second = walk_along(detours.improved(path, walk, full_length), walk)
-  plan = if is_better(second, first) { second } else { first }
+  plan = streets.best_path(walk, full_length).map(path => walk_along(path, walk))
+    else good_plan(walk, full_length)
   if not keeps_the_rules(plan, due) { panic("the search broke a rule") }
   plan
+}
+
+// This is for where there are too many walks to try them all.
+fn good_plan(walk: Walk, length: Int) -> Walk {
+  path = halves.coolest_path(walk, length) else panic("a dog that can step has a walk")
+  first = walk_along(path, walk)
+  second = walk_along(detours.improved(path, walk, length), walk)
+  if is_better(second, first) { second } else { first }
 }
 
 // It's longer, or as long and cooler.

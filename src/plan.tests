@@ -45,12 +45,14 @@ test "twenty minutes on the sample have a load of 445 at most" {
 
 test "a plan turns round in a yard at each end of a lane, without turning straight back" {
   yards = world_of(["..=====..", "....H....", "=======.."], pace: 60)
-  expect plan_rest(walk_of(yards, 15 * hour, ""), 24).visits.size == 24
+  walk = walk_of(yards, 15 * hour, "")
+  expect plan_rest(walk, 24).visits.size == 24 and good_plan(walk, 24).visits.size == 24
 }
 
 test "a plan goes twice round a block, which no plain walk does" {
   ring = world_of(["H...", ".99.", "...."], pace: 60)
-  expect plan_rest(walk_of(ring, 15 * hour, ""), each(20, 30)).visits.size == 20
+  (walk, minutes) = (walk_of(ring, 15 * hour, ""), each(20, 30))
+  expect plan_rest(walk, minutes).visits.size == 20 and good_plan(walk, minutes).visits.size == 20
 }
 
 // Blocks of two storeys in a row, with a street round each. Home is the top row's fourth square.
@@ -77,7 +79,8 @@ test "round three blocks, the longest plan has 148 steps" {
 
 test "a plan crosses asphalt to wander in a park" {
   world = world_of([",,,,=======", ",,,,###H###", ",,,,======="], pace: 60)
-  plan = plan_rest(walk_of(world, 13 * hour, ""), 24)
+  walk = walk_of(world, 13 * hour, "")
+  plan = each(plan_rest(walk, 24), good_plan(walk, 24))
   expect plan.visits.count(visit => world.block.at(visit.spot) == :open(:grass)) == 17
 }
 
@@ -86,7 +89,7 @@ test "detours that only seem cooler by their estimate aren't taken" {
   world = world_of(["#########", "9999H9999", "#########"], pace: 400)
   walk = walk_of(world, each(16..=18) * hour / 2, "")
   path = halves.coolest_path(walk, 18) else panic("there's a walk")
-  (plan, first) = (plan_rest(walk, 120), walk_along(path, walk))
+  (plan, first) = (each(plan_rest(walk, 120), good_plan(walk, 18)), walk_along(path, walk))
   expect plan.visits.size == first.visits.size and load_of(plan) <= load_of(first)
 }
 
@@ -187,12 +190,17 @@ fn check_against_model(walk: Walk, minutes: Minutes) {
   }
 
   if not squares_after(length, walk.spot(), world).has(home) { length += 1 }
-  plan = plan_rest(walk, minutes)
-  expect plan.origin == walk.spot() and plan.start == walk.time() and plan.spot() == home
-  expect not plan.moves().has(:pause) and not paces(plan) and plan.visits.size <= length
-  expect (shortfall(plan, walk, minutes) is none) == (plan.visits.size == length)
+
+  // Few of these maps have enough junctions for the second kind, so it's asked for by name.
+  plans = [plan_rest(walk, minutes), good_plan(walk, length)]
+  for plan in plans {
+    expect plan.origin == walk.spot() and plan.start == walk.time() and plan.spot() == home
+    expect not plan.moves().has(:pause) and not paces(plan) and plan.visits.size <= length
+    expect (shortfall(plan, walk, minutes) is none) == (plan.visits.size == length)
+  }
+
   if plain_loads(walk, length).min() is some(coolest_plain) {
-    expect plan.visits.size == length and load_of(plan) <= coolest_plain
+    expect plans.all(plan => plan.visits.size == length and load_of(plan) <= coolest_plain)
 
     // That holds however many wandering trails a large map crowds out.
     for wanderers in [0, length] {
@@ -270,8 +278,10 @@ test "on every map of three by three, a plan of up to 12 steps is as long as any
     .join("")
 
   world = world_of(List.filled_by(3, row => squares[row * 3..row * 3 + 3]), pace: 60)
-  steps = plan_rest(walk_of(world, 15 * hour, ""), 12).visits.size catch :no_walk { 0 }
+  walk = walk_of(world, 15 * hour, "")
+  steps = plan_rest(walk, 12).visits.size catch :no_walk { 0 }
   expect steps == longest_home([world.block.home], 12, world)
+  if steps > 0 { expect good_plan(walk, 12).visits.size == steps }
 }
 
 // Tries every walk on from the dog's, a square at a time.
@@ -304,7 +314,7 @@ fn check_against_every_walk(walk: Walk, minutes: Minutes) {
   if not squares_after(length, walk.spot(), walk.world).has(walk.origin) { length += 1 }
   var trial = Trial { walk, length }
   trial.go_on(walk.spot(), walk.spot(), 0, 0, 0)
-  expect plan.visits.size == trial.best.0
+  expect (plan.visits.size, load_of(plan)) == trial.best
 }
 
 // Up to four streets cross three others, so there are at most eight junctions. Fences cut some into
@@ -336,7 +346,13 @@ fn stray_on_streets(edit rng: random.Rng) -> Walk {
   walk
 }
 
-test "on any streets with up to eight junctions, a plan is as long as any walk can be" (seed: u32) {
+test "on any streets with up to eight junctions, a plan is the coolest of the longest" (seed: u32) {
   var rng = random.new(seed)
   check_against_every_walk(stray_on_streets(edit rng), Minutes(5 + rng.below(116)))
+}
+
+test "among eight junctions that are close together, a plan is the coolest of the longest walks" {
+  rows: List<Str> = each(["H#,.", "T,#.", ".#,,"], ["=,#,=", "H#.T,", ",4#4.", "#,.#_", "=T==="])
+  walk = walk_of(world_of(rows, pace: 300), 14 * hour, each("", "E", "ESP"))
+  check_against_every_walk(walk, each(30, 85, 120))
 }
