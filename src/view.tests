@@ -77,6 +77,18 @@ test "shadows move while the dog waits" {
   expect screen_after("p", alley).contains("10░░░░░░░░  🐕")
 }
 
+test "in steady sun beside a row of towers, the heat underfoot climbs steadily" {
+  towers = "{on_15_july}start: 13:30\npace: 60\n======H\n======#\n=\n=\n=\nz=z=z=z=z=z=z"
+  var before = 0
+  for pauses, true_heat in [31, 32, 33, 35, 36, 37] {
+    screen = unwrapped(screen_after(down + " ".repeat(pauses), towers))
+    heat =
+      screen.cut_text("asphalt in sun heat ").1?.cut(' ').0.to_int() else panic("it's not sunny")
+    expect (heat - true_heat).abs() <= 4 and heat >= before
+    before = heat
+  }
+}
+
 test "the map's shadows are those of the second that the dog has reached" {
   start = app_of(alley).walk
   is_sunny = List.filled_by(120, seconds => {
