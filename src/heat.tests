@@ -1,7 +1,9 @@
 import random
 import ./daytime { TimeOfDay, hour }
 import ./helpers { almanac, equinox }
+import ./sketch { Sketch }
 import ./sun { Latitude }
+import ./wording
 
 fn heat_at(block: Block, x: Int, time: Time, when: Almanac = almanac()) -> Heat {
   Sky.at(block, when, time).heat(block, Spot { x, y: 0 })
@@ -121,4 +123,92 @@ test "the samples stay close to a simulation of the whole day" {
       expect (F64(heat_at(block, 2, time)) - simulated).abs() < margin
     }
   }
+}
+
+// Each surface's gain, and its lag in minutes.
+table plain_response(surface: Surface) -> (F64, F64) {
+  :asphalt  => (1.00, 50.0)
+  :brick    => (0.85, 55.0)
+  :concrete => (0.70, 60.0)
+  :dirt     => (0.55, 30.0)
+  :grass    => (0.25, 10.0)
+}
+
+// A square that's warmed and cooled a second at a time, and how far the screen last was from it.
+data Ground { spot: Spot, gain: F64, lag_minutes: F64, points: F64 = 0.0, error: F64 = 0.0 }
+
+// In points on the screen. A `jump` is how much more or less heat changes in a minute than it
+// should.
+data Worst { error: F64 = 0.0, jump: F64 = 0.0 }
+
+// Follows the light on every walkable square from the afternoon before, and compares each minute of
+// the day.
+fn worst_of_the_day(block: Block, when: Almanac) -> Worst {
+  var squares = List<Ground>(), worst = Worst {}
+  for y in 0..block.rows {
+    for x in 0..block.columns {
+      (gain, lag_minutes) = plain_response(block.at(Spot { x, y }).surface() else continue)
+      squares.push(Ground { spot: Spot { x, y }, gain, lag_minutes })
+    }
+  }
+
+  for time in -8 * hour..24 * hour {
+    now = when.sun(time)
+    (beam, in_open, in_shade) = (Beam.toward(now, block), now.light_in_open(), now.light_in_shade())
+    for edit ground in squares {
+      light = if beam.reaches(block, ground.spot) { in_open } else { in_shade }
+      ground.points += (ground.gain * F64(light) / 10.0 - ground.points)
+        / (ground.lag_minutes * 60.0)
+    }
+
+    if time < 0 or time % minute != 0 { continue }
+    sky = Sky.at(block, when, time)
+    for edit ground in squares {
+      error = F64(wording.heat_level(sky.heat(block, ground.spot))) - ground.points
+      worst.error = worst.error.max_ignoring_nan(error.abs())
+      worst.jump = worst.jump.max_ignoring_nan((error - ground.error).abs())
+      ground.error = error
+    }
+  }
+
+  worst
+}
+
+test "beside the towers, heat is within 4 points all day" {
+  towers = Block.from_rows(["======H", "======#", "=", "=", "=", "z=z=z=z=z=z=z"])
+  expect worst_of_the_day(towers, almanac()).error <= 4.0
+}
+
+test "on every square of the sample, heat is within 4 points all day" {
+  set_time_limit(120s)
+  sample = Sketch.parse(sketch.sample)
+  expect worst_of_the_day(sample.block, Almanac { ..almanac(), noon: sample.noon }).error <= 4.0
+}
+
+// Asphalt, and a row of towers with gaps between, on any side of it.
+fn row_of_towers(edit rng: random.Rng) -> Block {
+  (width, gap, distance) = (1 + rng.below(2), 1 + rng.below(3), 1 + rng.below(12))
+  tower = ["a", "k", "z", "z"][rng.below(4)]
+  var rows: List<Text> = ["{"=".repeat(18)}H####{"=".repeat(18)}"]
+  rows.append(List.filled(distance - 1, "=".repeat(41)))
+  rows.push("{tower.repeat(width)}{"=".repeat(gap)}".repeat(41)[..41])
+  if rng.below(2) == 0 { rows.reverse() }
+  if rng.below(3) == 0 {
+    rows = List.filled_by(41, x => rows.map(row => row[x..x + 1]).join(""))
+  }
+
+  Block.from_rows(rows.map(row => row[..]), [2, 5, 5, 10][rng.below(4)])
+}
+
+fn worst_beside_towers(seed: Int) -> Worst {
+  var rng = random.new(seed)
+  when = almanac("2027-{(1 + rng.below(12)).zero_pad(2)}-15", Latitude(rng.below(121) - 60))
+  worst_of_the_day(row_of_towers(edit rng), when)
+}
+
+// README.md gives the worst of the seeds below 10,000.
+test "beside many rows of towers, heat keeps to README.md's figures" {
+  set_time_limit(120s)
+  worst = worst_beside_towers(each(0..100))
+  expect worst.error <= 4.0 and worst.jump <= 4.0
 }
