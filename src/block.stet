@@ -77,6 +77,8 @@ pub type Block {
   pub readonly square_meters: SquareMeters,
   pub readonly tallest_meters: Int,
   grid: List<List<Square>>,
+  // Each square's height in meters, since casting shadows reads little else.
+  heights: List<List<u8>>,
   // The height of the tallest thing in each tile of squares and the eight around it, by rows.
   skyline: List<List<Int>>,
 }
@@ -111,6 +113,7 @@ pub fn Block.from_rows(rows: [Str], square_meters: SquareMeters = 5) -> Block {
     home: home else fail MapError.no_home,
     square_meters,
     tallest_meters,
+    heights: grid.map(row => row.map(square => u8(square.height_meters()))),
     skyline: skyline_of(grid),
     grid,
   }
@@ -144,6 +147,11 @@ pub fn Block.has(self, spot: Spot) -> Bool { 0 <= spot.x < @columns and 0 <= spo
 pub fn Block.at(self, spot: Spot) -> Square {
   row = @grid.get(spot.y) else return :blank
   row.get(spot.x) else :blank
+}
+
+pub fn Block.meters_at(self, spot: Spot) -> u8 {
+  row = @heights.get(spot.y) else return 0
+  row.get(spot.x) else 0
 }
 
 pub fn Block.is_walkable(self, spot: Spot) -> Bool { @at(spot).surface() is not none }

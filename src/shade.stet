@@ -3,11 +3,15 @@ import ./block { Block, Spot, tile_side }
 import ./sun { Sun }
 
 // A square on the line from some spot to the sun, and how high above the ground the line enters it.
-data Crossing { dx: Int, dy: Int, meters: F64 }
+// That's rounded down, which changes nothing, since all that casts a shadow is whole meters high.
+data Crossing { dx: i32, dy: i32, meters: u8 }
 
 // The line to the sun crosses the same squares, relative to its start, wherever it starts. So it's
 // traced once and used for the whole map.
 pub type Beam { is_day: Bool, crossings: List<Crossing> }
+
+// A share of 1, in fixed point.
+const whole = 1 << 32
 
 pub fn Beam.toward(sun: Sun, block: Block) -> Beam {
   if not sun.is_up() { return Beam { is_day: false, crossings: [] } }
@@ -18,20 +22,28 @@ pub fn Beam.toward(sun: Sun, block: Block) -> Beam {
   per_column = rise / sun.east.abs()
   per_row = rise / sun.north.abs()
 
-  var crossings: List<Crossing> = [Crossing { dx: 0, dy: 0, meters: 0.0 }], dx = 0, dy = 0
-  while dx.abs() < block.columns and dy.abs() < block.rows {
-    next_column = (F64(dx.abs()) + 0.5) * per_column
-    next_row = (F64(dy.abs()) + 0.5) * per_row
-    if next_column < next_row {
-      dx += if sun.east > 0.0 { 1 } else { -1 }
-    } else {
-      dy += if sun.north > 0.0 { -1 } else { 1 }
-    }
+  // It ends once it's above all that's on the map, or has left the map wherever it started.
+  top = F64(block.tallest_meters)
+    .min_ignoring_nan(F64(block.columns) * per_column)
+    .min_ignoring_nan(F64(block.rows) * per_row)
 
-    meters = next_column.min_ignoring_nan(next_row)
-    if meters >= F64(block.tallest_meters) { break }
-    crossings.push(Crossing { dx, dy, meters })
-  }
+  // Each square is a column or a row on from the last, and the columns take a steady share.
+  sideways = sun.east.abs() + sun.north.abs()
+  column_share = (sun.east.abs() / sideways * F64(whole)).to_int_clamped(0, whole)
+  count = (top * sideways / rise).to_int_clamped(0, block.columns + block.rows) + 2
+  (eastward, southward) =
+    (if sun.east > 0.0 { 1 } else { -1 }, if sun.north > 0.0 { -1 } else { 1 })
+  crossings = List.filled_by(count, at => {
+    columns = (at * column_share + whole / 2) / whole
+    rows = at - columns
+    (by_column, by_row) = ((F64(columns) - 0.5) * per_column, (F64(rows) - 0.5) * per_row)
+    height = if by_column > by_row { by_column } else { by_row }
+    Crossing {
+      dx: i32(columns * eastward),
+      dy: i32(rows * southward),
+      meters: u8(height.to_int_clamped(0, 255)),
+    }
+  })
 
   Beam { is_day: true, crossings }
 }
@@ -44,9 +56,9 @@ pub fn Beam.reaches(self, block: Block, spot: Spot) -> Bool {
   for start in 0..@crossings.size by tile_side {
     first = @crossings[start].from(spot)
     if not block.has(first) { break }
-    if F64(block.tallest_near(first)) <= @crossings[start].meters { continue }
+    if block.tallest_near(first) <= @crossings[start].meters { continue }
     for crossing in @crossings[start..].first_items(tile_side) {
-      if F64(block.at(crossing.from(spot)).height_meters()) > crossing.meters { return false }
+      if block.meters_at(crossing.from(spot)) > crossing.meters { return false }
     }
   }
 

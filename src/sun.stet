@@ -16,24 +16,25 @@ pub data Sun { east: F64, north: F64, up: F64 }
 
 const day_number_of_2000 = 10_957
 
-// The sun's angle north of the equator, in radians, by the Astronomical Almanac's short formula.
+// The sine of the sun's angle north of the equator, by the Astronomical Almanac's short formula.
 // `days` counts from noon on 1 January 2000.
-fn declination(days: F64) -> F64 {
+fn sine_of_declination(days: F64) -> F64 {
   anomaly = (357.528 + 0.985_600_3 * days).floor_mod(360.0).to_radians()
   mean_longitude = (280.460 + 0.985_647_4 * days).floor_mod(360.0)
   longitude = mean_longitude + 1.915 * anomaly.sin() + 0.020 * (2.0 * anomaly).sin()
-  ((23.439).to_radians().sin() * longitude.to_radians().sin()).asin()
+  (23.439).to_radians().sin() * longitude.to_radians().sin()
 }
 
 pub fn Almanac.sun(self, time: Time) -> Sun {
   days_past_noon = F64(time - @noon) / F64(day)
-  tilt = declination(F64(@date.day_number() - day_number_of_2000) + days_past_noon)
+  sin_tilt = sine_of_declination(F64(@date.day_number() - day_number_of_2000) + days_past_noon)
+  cos_tilt = (1.0 - sin_tilt * sin_tilt).sqrt()
   turn = days_past_noon.floor_mod(1.0) * tau
   latitude = (F64(@latitude.units) / 100.0).to_radians()
   Sun {
-    east: -tilt.cos() * turn.sin(),
-    north: latitude.cos() * tilt.sin() - latitude.sin() * tilt.cos() * turn.cos(),
-    up: latitude.sin() * tilt.sin() + latitude.cos() * tilt.cos() * turn.cos(),
+    east: -cos_tilt * turn.sin(),
+    north: latitude.cos() * sin_tilt - latitude.sin() * cos_tilt * turn.cos(),
+    up: latitude.sin() * sin_tilt + latitude.cos() * cos_tilt * turn.cos(),
   }
 }
 
