@@ -36,7 +36,9 @@ None.
 - A square is sunny or shaded as its center is. A tree always shades its own square.
 - Nothing beyond the map's edge casts a shadow.
 - Shade still gets some light from the sky, so shaded ground has some heat by day.
-- Past light is sampled at 23 moments, so between tall buildings heat can jump from minute to minute.
+- Past light is sampled at about 90 moments, which are fixed by the clock. On the sample, and beside the
+  row of towers in src/heat.tests, heat is within 4 points of following the light second by second, at
+  every minute of the day. Elsewhere it can be further out.
 - The map shows the dog's present time. The tally and the strip show each square as it was reached.
 - Heat and load are rounded up on the screen. Ranks use the exact load, and equal loads share one.
 - The compared hours are all on the chosen date, and keep the start's minutes past the hour.

@@ -3,7 +3,7 @@
 // Ground is taken to drift toward a level that's set by the light on it, quickly or slowly by its
 // surface. So its heat is a weighted average of past light, in which older light counts for less.
 import ./block { Block, Spot, Surface }
-import ./daytime { Time, minute }
+import ./daytime { Time, hour, minute }
 import ./shade { Beam }
 import ./sun { Almanac, Light }
 
@@ -28,40 +28,55 @@ table response(surface: Surface) -> (F64, F64) {
   :grass    => (0.25, 10.0)
 }
 
-// The past is cut into spans at these minutes ago, and the light is sampled in the middle of each.
-// The recent spans are short, since they count for most.
-const span_edges = [
-  0, 1, 2, 4, 6, 9, 12, 16, 20, 25, 30, 36, 43, 50, 60, 70, 85, 100, 120, 145, 175, 210, 250, 300,
-]
+// Light from longer ago than this counts for nothing.
+const memory = 5 * hour
 
-const span_count = span_edges.size - 1
+// The past is cut into spans, and the light is sampled in the middle of each. The recent spans are
+// short, since they count for most. Each length is twice the last, so that spans join in pairs.
+table span_seconds(minutes_ago: Int) -> Int {
+  0..=3     => 30
+  4..=31    => 60
+  32..=79   => 120
+  80..=127  => 240
+  128..=191 => 480
+  else      => 960
+}
 
-// How much each span counts, in millionths, for each surface.
-const span_weights: List<List<Int>> = Surface.all.map(surface => weights_for(surface))
+// For each surface, how much the light since so many seconds ago counts, in millionths.
+const weights_since: List<List<Int>> = Surface.all.map(surface => weights_for(surface))
 
 fn weights_for(surface: Surface) -> List<Int> {
   (gain, lag) = response(surface)
-  List.filled_by(span_count, span => {
-    share = (-F64(span_edges[span]) / lag).exp() - (-F64(span_edges[span + 1]) / lag).exp()
+  List.filled_by(memory + 1, seconds => {
+    share = 1.0 - (-F64(seconds) / (lag * 60.0)).exp()
     (gain * share * 1e6).to_int() else panic("a share is between 0 and 1")
   })
 }
 
-// The light in the middle of one span.
-data Glimpse { beam: Beam, in_open: Light, in_shade: Light }
+// The light in the middle of one span, which goes back to so many seconds ago.
+data Glimpse { beam: Beam, in_open: Light, in_shade: Light, since: Size }
 
-// The sun at one moment and in the hours before it. It serves for every square of its block.
+// The sun at one moment and in the hours before it, latest first. It serves for every square of its
+// block.
 pub type Sky { now: Beam, past: List<Glimpse> }
 
 pub fn Sky.at(block: Block, almanac: Almanac, time: Time) -> Sky {
-  past = List.filled_by(span_count, span => {
-    then = almanac.sun(time - (span_edges[span] + span_edges[span + 1]) * minute / 2)
-    Glimpse {
+  var past = List<Glimpse>(), end = time
+  while end > time - memory {
+    // Spans begin at round times by the clock. If they kept their distance from the present, their
+    // samples would slide in and out of old shadows, and heat would jump.
+    length = span_seconds((time - end) / minute)
+    start = max((end - 1).floor_div(length) * length, time - memory)
+    then = almanac.sun(start + (end - start) / 2)
+    past.push(Glimpse {
       beam: Beam.toward(then, block),
       in_open: then.light_in_open(),
       in_shade: then.light_in_shade(),
-    }
-  })
+      since: time - start,
+    })
+
+    end = start
+  }
 
   Sky { now: Beam.toward(almanac.sun(time), block), past }
 }
@@ -70,11 +85,12 @@ pub fn Sky.is_sunny(self, block: Block, spot: Spot) -> Bool { @now.reaches(block
 
 pub fn Sky.heat(self, block: Block, spot: Spot) -> Heat {
   surface = block.at(spot).surface() else panic("only walkable squares have ground heat")
-  weights = span_weights[Int(surface)]
-  var total = 0
-  for span, glimpse in @past {
+  weights = weights_since[Int(surface)]
+  var total = 0, counted = 0
+  for glimpse in @past {
     light = if glimpse.beam.reaches(block, spot) { glimpse.in_open } else { glimpse.in_shade }
-    total += weights[span] * light
+    total += (weights[glimpse.since] - counted) * light
+    counted = weights[glimpse.since]
   }
 
   total / 1_000_000

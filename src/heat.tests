@@ -1,5 +1,5 @@
 import random
-import ./daytime { TimeOfDay, hour }
+import ./daytime { TimeOfDay }
 import ./helpers { almanac, equinox }
 import ./sketch { Sketch }
 import ./sun { Latitude }
@@ -90,8 +90,8 @@ test "the evening before counts in the small hours" {
 }
 
 test "no surface's weights can take its heat off the scale" {
-  weights = span_weights[Int(each(Surface.all))]
-  expect weights.all(weight => weight >= 0) and weights.sum() <= 1_000_000
+  weights = weights_since[Int(each(Surface.all))]
+  expect weights[0] == 0 and weights.is_sorted() and weights[memory] <= 1_000_000
 }
 
 test "building something never makes the ground hotter" (when: Almanac, time: TimeOfDay) {
@@ -179,10 +179,10 @@ test "beside the towers, heat is within 4 points all day" {
   expect worst_of_the_day(towers, almanac()).error <= 4.0
 }
 
-test "on every square of the sample, heat is within 4 points all day" {
+test "on every square of the sample, heat is within 2 points all day" {
   set_time_limit(120s)
   sample = Sketch.parse(sketch.sample)
-  expect worst_of_the_day(sample.block, Almanac { ..almanac(), noon: sample.noon }).error <= 4.0
+  expect worst_of_the_day(sample.block, Almanac { ..almanac(), noon: sample.noon }).error <= 2.0
 }
 
 // Asphalt, and a row of towers with gaps between, on any side of it.
@@ -206,9 +206,14 @@ fn worst_beside_towers(seed: Int) -> Worst {
   worst_of_the_day(row_of_towers(edit rng), when)
 }
 
-// README.md gives the worst of the seeds below 10,000.
-test "beside many rows of towers, heat keeps to README.md's figures" {
+test "beside a hundred rows of towers, heat is within 4 points all day, and jumps by no more" {
   set_time_limit(120s)
   worst = worst_beside_towers(each(0..100))
   expect worst.error <= 4.0 and worst.jump <= 4.0
+}
+
+// These are the worst of the seeds below 10,000.
+test "README.md gives the worst error and jump that were measured" {
+  expect worst_beside_towers(9731).error.to_fixed(1) == "6.6"
+  expect worst_beside_towers(5787).jump.to_fixed(1) == "2.9"
 }

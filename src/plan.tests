@@ -28,7 +28,7 @@ test "pauses count toward the minutes, and a plan may pass home" {
 }
 
 test "the plan keeps to the tower's shady side" {
-  (start, letters, load) = each((9, "WNNNSSSE", "137"), (16, "ENNNSSSW", "177"))
+  (start, letters, load) = each((9, "WNNNSSSE", "137"), (16, "ENNNSSSW", "175"))
   plan = plan_rest(walk_of(tower(), start * hour, ""), 8)
   expect plan.moves() == moves_of(letters) and wording.load(load_of(plan)) == load
 }

@@ -205,8 +205,8 @@ test "a long way's load is shown in full" {
 }
 
 test "a load in the millions is shown in full" {
-  expect shows(screen_after("oh", highway(700, 3600)), "suggested 700 steps 1,155,276")
-  expect shows(screen_after("c", highway(700, 3600)), ">13:00 19 387 1,324,782 █")
+  expect shows(screen_after("oh", highway(700, 3600)), "suggested 700 steps 1,155,306")
+  expect shows(screen_after("c", highway(700, 3600)), ">13:00 19 387 1,324,662 █")
 }
 
 test "h again or Esc puts the suggestion away" {
@@ -244,13 +244,13 @@ test "a square that's left twice has a double arrow, and a new start plans afres
   morning = screen_after("l", tower)
   expect morning.contains("⇑ 🐕") and shows(morning, "8 steps load 137")
   afternoon = screen_after("l>>>>>>>", tower)
-  expect afternoon.contains("🐕⇑") and shows(afternoon, "8 steps load 177")
+  expect afternoon.contains("🐕⇑") and shows(afternoon, "8 steps load 175")
   expect not shows(screen_after("l>>>>>>>t", tower), "Plan")
 }
 
 test "Enter walks the plan and puts it away, and u takes all of it back" {
   walked = screen_after(right + " l\r", lane(8))
-  expect shows(walked, "8 steps 40 m, 9m 00s") and shows(walked, "heat load 362")
+  expect shows(walked, "8 steps 40 m, 9m 00s") and shows(walked, "heat load 361")
   expect walked == screen_after(right + " " + left.repeat(4) + right.repeat(3), lane(8))
   expect screen_after(right + " l\ru", lane(8)) == screen_after(right + " ", lane(8))
   expect screen_after(right + " l\ruu", lane(8)) == screen_after(right, lane(8))
