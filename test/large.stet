@@ -48,6 +48,22 @@ fn plan_from_the_middle() {
   session.quit()
 }
 
+// Three long loops that cross at eight junctions give about the most walks that are ever all tried.
+fn plan_among_eight_junctions() {
+  var squares = List.filled(130, List.filled(130, u8('3')))
+  for (west, north, east, south) in [(0, 27, 101, 76), (25, 0, 79, 129), (52, 49, 129, 104)] {
+    for x in west..=east { (squares[north][x], squares[south][x]) = ('.', '#') }
+    for y in north..=south { (squares[y][west], squares[y][east]) = (',', 'T') }
+  }
+
+  squares[27][5] = 'H'
+  settings = "date: 2027-07-15\nlatitude: 34\npace: 6\nminutes: 100\n"
+  io.save("block.txt", concat([settings, squares.join("\n".bytes)]))
+  var session = Session.start(80, 24)
+  plan_within(10s, edit session, "l", "1,000 steps")
+  session.quit()
+}
+
 // She turns for home near noon, when the way round has more load than the shortest. That takes the
 // most searching.
 fn go_home_off_hot_ground() {
@@ -61,6 +77,7 @@ fn go_home_off_hot_ground() {
 
 fn main() {
   plan_from_the_middle()
+  plan_among_eight_junctions()
   go_home_off_hot_ground()
   io.save("block.txt", town())
   var session = Session.start(200, 60)
