@@ -942,9 +942,7 @@ fn routes_in(text: Str) -> List<Str> {
   text.lines().filter_map(line => line.cut(';').0.cut_text("route").1?.cut(':').1?.trim())
 }
 
-test "whoever edits or saves, a save goes through just when it has read the map and any route" (
-  turns: Turns,
-) {
+fn check_saves(turns: [Turn]) {
   original = "start: 15:00\n.H.\n...\n" + each("", "route: E\n")
   with Fs, Disk, FileInfo, FileControl = FakeDisk.new() {
     io.save(map_file, original)
@@ -970,9 +968,13 @@ test "whoever edits or saves, a save goes through just when it has read the map 
           has_read_map = rows_in(text) == rows_in(known[Int(who)])
           has_read_route =
             routes_in(text) is [] | [""] or routes_in(text) == routes_in(known[Int(who)])
-          expect app.notice.starts_with("Saved.") == (has_read_map and has_read_route)
+
+          // The other copy's save puts a start back into a file that was emptied.
+          has_read_start = not text.contains("start") or known[Int(who)].contains("start")
+          may_save = has_read_map and has_read_route and has_read_start
+          expect app.notice.starts_with("Saved.") == may_save
           expect app.notice.contains("map") == not has_read_map
-          if has_read_map and has_read_route {
+          if may_save {
             known[Int(who)] = io.read_text(map_file)
           } else {
             expect app.notice.contains("route") == not has_read_route
@@ -982,6 +984,16 @@ test "whoever edits or saves, a save goes through just when it has read the map 
       }
     }
   }
+}
+
+test "whoever edits or saves, a save goes through just when it has read the map and any route" (
+  turns: Turns,
+) {
+  check_saves(turns)
+}
+
+test "a start that the other copy has added gets a save refused" {
+  check_saves([:empty_the_file, :flip(6), :read(:second), :read(:first)])
 }
 
 test "only a change to its moves ends the retrying of a walk that was cut short" {
