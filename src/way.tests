@@ -210,13 +210,7 @@ test "against every way home with no more load than the shortest, it's the best"
   expect advice.has_hotter_way_round == ways.any(way => plain_rank(way, avoid).0 < best.0)
 }
 
-test "on any small block, avoid gives a way that's as good as plain searches find" (
-  ground: [Ground; 10],
-  pace: Pace,
-  start: TimeOfDay,
-  avoid: Avoid,
-) {
-  out = astray(ground.map(square => square.symbol).join(""), pace, start, pauses: each(0, 45))
+fn check_avoid_against_plain_searches(out: Walk, avoid: Avoid) {
   advice = advise(out, :home, avoid)
   expect advice?.shortest == advise(out, :home)?.shortest
   some(ways) = advice else return
@@ -231,4 +225,18 @@ test "on any small block, avoid gives a way that's as good as plain searches fin
       expect ways.has_hotter_way_round
     }
   }
+}
+
+test "on any small block, avoid gives a way that's as good as plain searches find" (
+  ground: [Ground; 10],
+  pace: Pace,
+  start: TimeOfDay,
+  avoid: Avoid,
+) {
+  out = astray(ground.map(square => square.symbol).join(""), pace, start, pauses: each(0, 45))
+  check_avoid_against_plain_searches(out, avoid)
+}
+
+test "concrete all the way has fewer hot steps than grass and a crossing, but too much load" {
+  check_avoid_against_plain_searches(astray("#,,.==,...", 10, 15 * hour, pauses: 0), 70)
 }
