@@ -85,7 +85,19 @@ test "a plan crosses asphalt to wander in a park" {
 }
 
 test "detours that only seem cooler by their estimate aren't taken" {
-  // At 08:30 the detours that are found are 2% hotter.
+  world = world_of(["####H9", "9####,", "#####,", "#9#9##", "####,9", "#,##,,"], pace: 450)
+  walk = walk_of(world, 6 * hour, "")
+  plan = plan_rest(walk, 120)
+  expect plan.visits.size == 16 and plan.time() == 8 * hour and wording.load(load_of(plan)) == "787"
+  check_against_model(walk, 120)
+
+  // If a change to heat makes these detours cooler, this test needs a map on which they aren't.
+  path = halves.coolest_path(walk, 16) else panic("there's a walk")
+  with_detours = walk_along(detours.improved(path, walk, 16), walk)
+  expect with_detours.visits.size == 16 and wording.load(load_of(with_detours)) == "813"
+}
+
+test "between two streets, a plan is no hotter than it was before its detours" {
   world = world_of(["#########", "9999H9999", "#########"], pace: 400)
   walk = walk_of(world, each(16..=18) * hour / 2, "")
   path = halves.coolest_path(walk, 18) else panic("there's a walk")
