@@ -199,6 +199,34 @@ test "a new comment or a deleted route doesn't stop a save" with scenarios {
   })
 }
 
+test "a save keeps a new noon, square and pace, and doesn't take them in" with scenarios {
+  typed = "noon: 13:00\nsquare: 8\npace: 4\n"
+  scenarios.run(main, autostart: false, () => {
+    write_file("block.txt", lane + "route: E\n")
+    program = open("block.txt")
+    press(program, "{right}{right}", "10 m, 20s")
+    write_file("block.txt", lane + "route: E\n" + typed)
+    press(program, "s", "Saved.")
+    press(program, "", "10 m, 20s")
+    expect read_file("block.txt") == lane + "route: EE\n" + typed
+    press(program, "r", "16 m, 8s")
+  })
+}
+
+test "a second route line stops a save and a reading, even if it's the same" with scenarios {
+  hers = lane + "route: E\nroute: E\n"
+  scenarios.run(main, autostart: false, () => {
+    write_file("block.txt", lane + "route: E\n")
+    program = open("block.txt")
+    press(program, "{right}{right}", "10 m, 20s")
+    write_file("block.txt", hers)
+    press(program, "s", "Couldn't save: the file's route has changed. Press r to read it first.")
+    press(program, "r", "Couldn't read it: line 6: route is set twice")
+    press(program, "", "10 m, 20s")
+    expect read_file("block.txt") == hers
+  })
+}
+
 test "a second copy doesn't save over the first one's route until it has read it" with scenarios {
   street = lane.replace("H..", ".H.")
   scenarios.run(main, autostart: false, () => {

@@ -77,6 +77,22 @@ test "round three blocks, the longest plan has 148 steps" {
   expect plan.visits.size == 148 and shortfall(plan, walk, minutes) == short
 }
 
+test "junctions that are too far away to use don't count toward the eight" {
+  far_yard = world_of(
+    [
+      "...H" + ".".repeat(41),
+      ".2222.2222.2222." + "=".repeat(21) + ".".repeat(8),
+      ".2222.2222.2222.",
+      ".".repeat(16),
+    ].map(row => row[..])
+  )
+  walk = walk_of(far_yard, 15 * hour, "")
+  plan = plan_rest(walk, 10)
+  expect plan.visits.size == 60 and wording.load(load_of(plan)) == "489"
+  expect wording.load(load_of(good_plan(walk, 60))) == "513"
+  check_against_every_walk(walk, 10)
+}
+
 test "a plan crosses asphalt to wander in a park" {
   world = world_of([",,,,=======", ",,,,###H###", ",,,,======="], pace: 60)
   walk = walk_of(world, 13 * hour, "")

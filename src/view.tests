@@ -110,6 +110,13 @@ test "u takes back a move" {
   expect screen_after(left + " uu", alley) == screen_after("", alley)
 }
 
+test "Backspace does what u does, and = what + does" {
+  (map, out) = (on_15_july + "H...", right.repeat(2))
+  expect shows(screen_after(out + "\x7f", map), "1 step 5 m")
+  expect screen_after(out + "\x7f", map) == screen_after(out + "u", map)
+  expect shows(screen_after("=", map), "35°N") and screen_after("=", map) == screen_after("+", map)
+}
+
 test "a wide map scrolls to keep the dog and the tally in sight" {
   screen = screen_after(right.repeat(70), "H" + ".".repeat(70))
   expect screen.contains("🐕")
@@ -168,6 +175,11 @@ test "h shows a cooler way home, and Enter walks it" {
 
   home = screen_after(right.repeat(5) + "h\r", lane_and_trees)
   expect shows(home, "You're home.") and shows(home, "14 steps") and not shows(home, "Way home")
+}
+
+test "after Enter walks a suggestion, u takes back only its last step" {
+  screen = screen_after(right.repeat(3) + "h\ru", on_15_july + "H...")
+  expect shows(screen, "5 steps 25 m, 50s")
 }
 
 test "each arrow points to the way's next square" {
@@ -436,6 +448,20 @@ test "the way through the grove gains no hot step, and she's told that it now ha
   expect unwrapped(screen).contains("This way has more heat than the shortest.")
 }
 
+test "she's told in one line that what's left of a way has a hot step and more heat" {
+  map = on_15_july + "start: 16:00\navoid: 50\n.T.TT,\n,,TT,,\nH#,_#3\n,#...=\n====#\n====W"
+  at_first = screen_after("w", map)
+  expect suggested_after("w", map) == moves_of("NEEESSESS")
+  expect shows(at_first, "suggested 9 steps 47") and shows(at_first, "hot steps 1,")
+
+  screen = screen_after("w" + up, map)
+  expect shows(screen, "suggested 8 steps 45") and shows(screen, "shortest 8 steps 42")
+  expect shows(screen, "hot steps 1, shortest 2")
+  expect screen.lines()
+    .map(row => row.trim())
+    .has("The way has 1 hot step. It has more heat than the shortest. Enter walks it.")
+}
+
 test "Esc and w suggest afresh" {
   keys = "w{up}\x1bw"
   expect suggested_after(keys, grove) == moves_of("EEEESS")
@@ -511,6 +537,14 @@ test "q asks first if the walk isn't saved" {
   session.send_keys(keys)
   _ = render(edit session, edit app)
   expect session.has_quit() == quits
+}
+
+test "q on the hours or the help goes back to the map, and neither quits nor asks" {
+  map = on_15_july + "route: E\nH..."
+  walked = right.repeat(each(1, 2))
+  var app = app_of(map), session = ui.Session.new((80, 24))
+  session.send_keys(walked + each("cq", "cc", "?q"))
+  expect render(edit session, edit app) == screen_after(walked, map) and not session.has_quit()
 }
 
 test "? explains the keys and the numbers, and fits the screen" {
