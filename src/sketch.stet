@@ -143,19 +143,36 @@ pub fn Sketch.parse(text: Str) -> Sketch {
   }
 }
 
-// The first of the date, latitude and start that the text no longer gives as it did when it was
-// `last_read`, or gives twice. The rest of the text needn't make sense, since she may be halfway
-// through an edit.
+// A line that names a setting, whatever its value. `index` counts the text's lines from 0.
+data SettingLine { index: Size, setting: Setting, value: Str }
+
+// The text needn't make sense as a whole, since she may be halfway through an edit.
+fn lines_for(wanted: [Setting], text: Str) -> List<SettingLine> {
+  var found = List<SettingLine>()
+  for index, line in text.lines() {
+    :setting(name, value) = classify(line) else continue
+    setting = wanted.first_where(setting => setting.name == name) else continue
+    found.push(SettingLine { index, setting, value })
+  }
+
+  found
+}
+
+pub fn has_setting(text: Str, setting: Setting) -> Bool {
+  not lines_for([setting], text).is_empty()
+}
+
+// The first date, latitude or start in the text that isn't as it was when `last_read`, or that's
+// given twice.
 pub fn changed_choice(text: Str, last_read: Choices) -> Setting? {
   var seen = Set<Setting>()
-  for line in text.lines() {
-    :setting(name, value) = classify(line) else continue
-    setting = Setting.from_name(name) else continue
-    if setting is not (:date | :latitude | :start) { continue }
-    if seen.has(setting) { return setting }
-    seen.add(setting)
+  for line in lines_for([:date, :latitude, :start], text) {
+    if seen.has(line.setting) { return line.setting }
+    seen.add(line.setting)
     var settings = Settings { choices: last_read }
-    if not settings.set(setting, value) or settings.choices != last_read { return setting }
+    if not settings.set(line.setting, line.value) or settings.choices != last_read {
+      return line.setting
+    }
   }
 
   none
@@ -170,25 +187,11 @@ pub fn has_changed_map(text: Str, last_read: Block) -> Bool {
 
 // Whether the text has a route other than the one `last_read`, or has two. A bare "route:" is none.
 pub fn has_changed_route(text: Str, last_read: [Move]) -> Bool {
-  match values_of(text, :route) {
+  match lines_for([:route], text).map(line => line.value) {
     [] | [""] => false
     [letters] => parse_route(letters) != last_read
     else => true
   }
-}
-
-fn values_of(text: Str, setting: Setting) -> List<Str> {
-  text.lines().filter_map(line => {
-    if classify(line) is :setting(name, value) and name == setting.name { value } else { none }
-  })
-}
-
-fn sets(line: Str, setting: Setting) -> Bool {
-  classify(line) is :setting(name, _) and name == setting.name
-}
-
-pub fn has_setting(text: Str, setting: Setting) -> Bool {
-  text.lines().any(line => sets(line, setting))
 }
 
 // Returns the file's text with a walk saved in it: its moves, and whichever choices are given.
@@ -208,9 +211,10 @@ pub fn with_walk(text: Str, moves: [Move], choices: Choices) -> Text {
 }
 
 fn with_setting(text: Str, setting: Setting, value: Str) -> Text {
-  var lines = text.split('\n').map(line => copy line)
-  if lines.find_where(line => sets(line, setting)) is some(at) {
-    lines[at] = with_value(lines[at], value)
+  if lines_for([setting], text).first() is some(found) {
+    // Splitting at LF alone leaves any CR on its line, so her line endings are kept.
+    var lines = text.split('\n').map(line => copy line)
+    lines[found.index] = with_value(lines[found.index], value)
     return lines.join("\n")
   }
 
