@@ -7,6 +7,7 @@ import ./heat { Avoid }
 import ./hours { Outing }
 import ./plan { after_step, completes, plan_rest }
 import ./sketch { Choices, Sketch }
+import ./sketch_file { SketchFile }
 import ./sun { Almanac, Degrees, Latitude }
 import ./tally { exact_hot_steps, exact_load }
 import ./walk { Minutes, Move, Visit, Walk, World, fewest_minutes, most_minutes }
@@ -24,20 +25,11 @@ pub data Comparison { outings: List<Outing>, selected: Size }
 
 pub type Screen = map | hours(Comparison) | help | confirm_quit
 
-// What a save is putting into the file.
-data Draft { text: Text, choices: Choices, route: List<Move> }
-
 pub type App {
-  // What the file said when it was last read or written. Its map is the walk's.
-  on_file: Choices,
-  route_on_file: List<Move>,
-  // A save that isn't known to have reached the file.
-  draft: Draft? = none,
+  file: SketchFile,
   // Whether she has given a latitude on the command line, or moved it by a key.
   has_chosen_latitude: Bool,
   pub readonly minutes: Minutes,
-  // The file's minutes when it was last read. A save neither reads nor writes them.
-  minutes_on_file: Minutes?,
   // Only the file sets this.
   pub readonly avoid: Avoid?,
   pub readonly walk: Walk,
@@ -72,7 +64,7 @@ pub type App {
   // The walk goes as far as the map lets it.
   claim stops_at(@walk, @cut_off)
   // What was cut off is forgotten when she changes the walk's moves, and only then.
-  claim every method except [reload, set_walk] {
+  claim every method except [read_again, reload, set_walk] {
     @cut_off == if @walk.moves() == old @walk.moves() { old @cut_off } else { [] }
   }
   // Unless she asks for something else, a suggestion stays as it is for as long as the walk, its
@@ -128,11 +120,9 @@ pub fn App.new(sketch: Sketch, chosen: Choices, today: Date, minutes: Minutes? =
   world = World { block: sketch.block, almanac, pace: sketch.pace }
   start = chosen.start else sketch.choices.start else usual_start
   var app = App {
-    on_file: sketch.choices,
-    route_on_file: sketch.route,
+    file: SketchFile.new(sketch),
     has_chosen_latitude: chosen.latitude is not none,
     minutes: minutes else sketch.minutes else usual_minutes,
-    minutes_on_file: sketch.minutes,
     avoid: sketch.avoid,
     walk: Walk.new(world, sketch.block.home, start),
   }
@@ -375,14 +365,14 @@ pub fn App.start_time_lapse(edit self) { (@plan, @is_time_lapse) = (none, true) 
 // Her whole walk, with any part that's cut off, is empty or is the route last read or saved.
 pub spec fn has_nothing_to_lose(app: App) -> Bool {
   whole = app.walk.moves() + app.cut_off
-  whole.is_empty() or whole == app.route_on_file
+  whole.is_empty() or whole == app.file.known.route
 }
 
 pub fn App.has_unsaved_walk(self) -> Bool {
   claim result == not has_nothing_to_lose(self)
 
   whole = @walk.moves() + @cut_off
-  not whole.is_empty() and whole != @route_on_file
+  not whole.is_empty() and whole != @file.known.route
 }
 
 pub fn App.is_cut_short(self) -> Bool { not @cut_off.is_empty() }
@@ -397,45 +387,19 @@ fn App.choices(self) -> Choices {
   Choices { date: almanac.date, latitude: almanac.latitude, start: @walk.start }
 }
 
-// What a save writes into a file that has this text. Where she has no line for the date or the
-// latitude, the one on the screen may be a guess.
-fn App.choices_to_save(self, text: Str) -> Choices {
-  var choices = @choices()
-  if not sketch.has_setting(text, :date) { choices.date = none }
-  if not sketch.has_setting(text, :latitude) and not @has_chosen_latitude {
-    choices.latitude = none
-  }
-
-  choices
+// With no path, the route is kept until she quits.
+pub fn App.save(edit self, path: Path?) {
+  @file.save(path, @walk.moves(), @choices(), @has_chosen_latitude)
+  @saved = @walk
 }
 
-// The names of what has changed in the file that has this text, and has to be read before a save.
-pub fn App.unread_changes(self, text: Str) -> List<Text> {
-  var names = List<Text>()
-  if sketch.has_changed_map(text, @walk.world.block) { names.push("map") }
-  if sketch.changed_choice(text, @on_file) is some(setting) { names.push(setting.name) }
-  if sketch.has_changed_route(text, @route_on_file) { names.push("route") }
-  names
-}
+pub fn App.read_again(edit self, path: Path) {
+  // Whether or not the file can be read, none of her walk is lost.
+  claim @walk.moves() + @cut_off == old @walk.moves() + old @cut_off
+  claim if fails { @cut_off == old @cut_off }
 
-// Returns the file's text with the walk saved in it.
-pub fn App.begin_save(edit self, text: Str) -> Text {
-  choices = @choices_to_save(text)
-  new_text = sketch.with_walk(text, @walk.moves(), choices)
-  @draft = Draft { text: new_text, choices, route: @walk.moves() }
-  new_text
-}
-
-pub fn App.mark_saved(edit self) {
-  (@saved, @route_on_file) = (@walk, @walk.moves())
-  if @draft.take() is some(draft) { @on_file = draft.choices }
-}
-
-// A save can fail once its text is in the file, and that mustn't pass for an edit of hers.
-pub fn App.recognize_own_save(edit self, text: Str) {
-  if @draft.take() is some(draft) and draft.text == text {
-    (@on_file, @route_on_file) = (draft.choices, draft.route)
-  }
+  edited = @file.read(path)
+  @reload(edited)
 }
 
 // Takes in a sketch that she has edited. The date, latitude, start and minutes stay as they are on
@@ -448,7 +412,7 @@ pub fn App.reload(edit self, sketch: Sketch) {
   // Her `avoid` is as the file has it, so deleting the line turns it off.
   claim @avoid == sketch.avoid
 
-  (now, was, edited) = (@choices(), @on_file, sketch.choices)
+  (now, was, edited) = (@choices(), @file.known.choices, sketch.choices)
   chosen = Choices {
     date: if edited.date == was.date { now.date } else { edited.date else now.date },
     latitude: if edited.latitude == was.latitude {
@@ -459,8 +423,11 @@ pub fn App.reload(edit self, sketch: Sketch) {
     start: if edited.start == was.start { now.start } else { edited.start else now.start },
   }
 
-  minutes = if sketch.minutes == @minutes_on_file { @minutes } else { sketch.minutes else @minutes }
-  @minutes_on_file = sketch.minutes
+  minutes = if sketch.minutes == @file.known.minutes {
+    @minutes
+  } else {
+    sketch.minutes else @minutes
+  }
 
   moves = @walk.moves() + @cut_off
   fresh = App.new(sketch, chosen, @walk.world.almanac.date)
@@ -470,7 +437,7 @@ pub fn App.reload(edit self, sketch: Sketch) {
   }
 
   @tell(fresh.notice)
-  (@on_file, @route_on_file) = (fresh.on_file, fresh.route_on_file)
+  @file = fresh.file
   (@why_no_route, @replaced) = (fresh.why_no_route, none)
   @set_walk(walk, fresh.saved, moves[walk.visits.size..], minutes, sketch.avoid)
   if @notice.is_empty() { @tell("The map has been read again.") }

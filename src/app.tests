@@ -15,14 +15,6 @@ test "reading the map again finds a way on the new map" {
   expect app.advice?.cool.moves() == moves_of("WWW")
 }
 
-test "a key that can't move the latitude doesn't choose it" {
-  var app = app_of("latitude: 90\nH")
-  app.shift_latitude(1)
-  expect app.choices_to_save("H").latitude is none
-  app.shift_latitude(-1)
-  expect app.choices_to_save("H").latitude == 89
-}
-
 test "she's told that the new map cuts her walk short, even if that leaves her at home" {
   var app = advised()
   app.reload(Sketch.parse("latitude: 34\nH3#.\nTTTT"))

@@ -11,15 +11,15 @@ import zone
 import extra/term_ui as ui
 import ./app { App }
 import ./daytime
-import ./sketch { Choices, Setting, Sketch }
+import ./sketch { Choices, Setting }
+import ./sketch_file { SketchFile }
 import ./view
 import ./walk { Minutes }
-import ./wording
 
-// Her file is never written in place, removed or renamed. `save` replaces it whole, and --new only
+// Her file is never written in place, removed or renamed. A save replaces it whole, and --new only
 // writes where there's no file.
 claim never uses files except [files.read, io.update, io.save_new]
-claim never uses io.update except [save]
+claim never uses io.update except [SketchFile.save]
 
 // Tries a dog walk through your own block, with moving shadows and pavement that stays hot.
 data Options {
@@ -65,66 +65,28 @@ fn Options.chosen_minutes(self) -> Minutes? {
   sketch.parse_minutes(text) else fail bad_option(:minutes)
 }
 
-fn read_map(map: Path?) -> Text {
-  path = map else return sketch.sample
-  io.read_text(path) catch e {
-    hint = if e.reason is :missing { " (--new would create it)" } else { "" }
-    fail Failure { message: "{e.unquoted()}{hint}" }
-  }
-}
-
-fn parse(text: Str) -> Sketch {
-  Sketch.parse(text) catch e { fail Failure { message: e.message } }
-}
-
-fn load(map: Path?) -> Sketch { parse(read_map(map)) }
-
-fn reload(path: Path, edit app: App) {
-  text = read_map(path)
-  app.recognize_own_save(text)
-  app.reload(parse(text))
-}
-
 // The date is on the screen and can be changed there, so UTC will do if the zone is unknown.
 fn today() -> Date {
   local = zone.local(system.time_zone()) catch _ { zone.Zone.new_utc() }
   local.to_local(Clock.now()).date
 }
 
-// The file is read again here, so that whatever she has changed in her editor is kept. If
-// that's the map, or a setting which the save would write over, nothing is saved.
-fn save(path: Path, edit app: App) {
-  io.update(path, wait: 2s, contents => {
-    bytes = contents else fail io.error(path, :missing)
-    text = bytes.utf8() else fail io.error(path, :not_utf8)
-    app.recognize_own_save(text)
-    unread = app.unread_changes(text)
-    if not unread.is_empty() {
-      subject = "{wording.list(unread)} {if unread.size == 1 { "has" } else { "have" }}"
-      fail Failure { message: "the file's {subject} changed. Press r to read it first." }
-    }
-
-    app.begin_save(text).into_bytes()
-  }) catch io.Error(e) {
-    fail Failure { message: "{e.unquoted()}" }
-  }
-}
-
 fn serve(edit app: App, request: view.Request, map: Path?) {
-  match (request, map) {
-    (:save, some(path)) => {
-      save(path, edit app) catch e { return app.tell("Couldn't save: {e.message}") }
-      app.mark_saved()
-      app.tell("Saved. Press c to compare this route at other hours.")
+  match request {
+    :save => {
+      app.save(map) catch e { return app.tell("Couldn't save: {e.message}") }
+      app.tell(
+        if map is none {
+          "Kept until you quit. To keep routes for good, start with --new MAP."
+        } else {
+          "Saved. Press c to compare this route at other hours."
+        }
+      )
     }
-    (:save, none) => {
-      app.mark_saved()
-      app.tell("Kept until you quit. To keep routes for good, start with --new MAP.")
+    :reload => {
+      path = map else return app.tell("This is the sample. To change it, start with --new MAP.")
+      app.read_again(path) catch e { app.tell("Couldn't read it: {e.message}") }
     }
-    (:reload, some(path)) => reload(path, edit app) catch e {
-      app.tell("Couldn't read it: {e.message}")
-    }
-    (:reload, none) => app.tell("This is the sample. To change it, start with --new MAP.")
   }
 }
 
@@ -134,9 +96,9 @@ fn run_on_screen(edit app: App, path: Path?) -> ui.Ending {
     ui.run(
       edit app,
       ui.Options { uses_mouse: false, uses_alt: false },
-      (edit draft, edit provider) => with ui.View = edit provider {
+      (edit shown, edit provider) => with ui.View = edit provider {
         view.show(
-          edit draft,
+          edit shown,
           has_file: path is not none,
           (edit current, request) => serve(edit current, request, path),
         )
@@ -155,7 +117,8 @@ fn run(options: Options, chosen: Choices, minutes: Minutes?) -> ui.Ending {
     io.save_new(path, sketch.sample) catch e { fail Failure { message: "{e.unquoted()}" } }
   }
 
-  var app = App.new(load(map), chosen, today(), minutes)
+  opened = sketch_file.load(map) catch e { fail Failure { message: e.message } }
+  var app = App.new(opened, chosen, today(), minutes)
   run_on_screen(edit app, map) catch e { fail Failure { message: "can't use the terminal: {e}" } }
 }
 

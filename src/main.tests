@@ -5,6 +5,7 @@ import server/scenarios {
   HostProcess, becomes_true, read_file, run_command, set_disk_fault, start_command, write_file,
 }
 import ./helpers { caution, reassurances }
+import ./wording
 import ./model { Model, actions, is_edit, keys_for }
 import ./walk { Move }
 
@@ -298,6 +299,19 @@ test "a save adds a latitude that she chose, but never a date" with scenarios {
     expect read_file("block.txt") == bare + "latitude: 51.5\nstart: 15:00\nroute: E\n"
     quit(by_option)
   })
+}
+
+test "a key that can't move the latitude doesn't choose it" {
+  with Fs, Disk, FileInfo, FileControl = FakeDisk.new() {
+    var app = helpers.app_of("latitude: 90\nH")
+    io.save(map_file, "H\n")
+    app.shift_latitude(1)
+    app.save(map_file)
+    expect not io.read_text(map_file).contains("latitude")
+    app.shift_latitude(-1)
+    app.save(map_file)
+    expect io.read_text(map_file).contains("latitude: 89\n")
+  }
 }
 
 test "a save updates her date line, and doesn't bring it back once she deletes it" with scenarios {
@@ -778,7 +792,7 @@ fn check_against_model(script: Str) {
   with Fs, Disk, FileInfo, FileControl = FakeDisk.new() {
     var model = Model.new(is_unplaced: each(false, true))
     io.save(map_file, model.file_text())
-    var app = App.new(load(map_file), Choices {}, helpers.almanac().date)
+    var app = App.new(sketch_file.load(map_file), Choices {}, helpers.almanac().date)
     var session = ui.Session.new((80, 24))
     for action in script.chars {
       model.act(action)
@@ -870,7 +884,7 @@ fn without(text: Str, setting: Str) -> Text {
 // She opens the sketch on the given day, pauses, does these things and saves.
 fn app_after(deeds: [Deed], original: Str, chosen: Choices, day: Str) -> App {
   io.save(map_file, original)
-  var app = App.new(load(map_file), chosen, helpers.almanac(day).date)
+  var app = App.new(sketch_file.load(map_file), chosen, helpers.almanac(day).date)
   var session = ui.Session.new((80, 24))
   app.pause(1)
   for deed in deeds + [Deed.save] {

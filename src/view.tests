@@ -13,7 +13,7 @@ const left = "\x1b[D"
 fn render(edit session: ui.Session, edit app: App) -> Text {
   session
     .render((edit provider) => with ui.View = edit provider {
-      show(edit app, has_file: true, (edit current, _) => current.mark_saved())
+      show(edit app, has_file: true, (edit current, _) => current.save(none))
     })
     .text()
 }
