@@ -2,10 +2,11 @@
 part proofs/app
 
 import time { Date }
-import ./daytime { Time, day, hour }
+import ./daytime { Time, TimeOfDay, day, hour }
 import ./heat { Avoid }
 import ./hours { Outing }
 import ./plan { after_step, completes, plan_rest }
+import ./saved_route { SavedRoute }
 import ./sketch { Choices, Sketch }
 import ./sketch_file { SketchFile }
 import ./sun { Almanac, Degrees, Latitude }
@@ -36,9 +37,7 @@ pub type App {
   // The rest of the walk, if a new map has cut it short. Reading the map again tries it again.
   cut_off: List<Move> = [],
   // The saved route, under the same sun and from the same start as the walk.
-  pub readonly saved: Walk? = none,
-  // What she's told if she asks for the saved route when it's none.
-  why_no_route: Text = "There's no saved route yet. Walk one, and press s.",
+  pub readonly saved: SavedRoute,
   // The moves that a new walk, the saved route or a plan has just replaced, for undo to bring back.
   replaced: List<Move>? = none,
   pub screen: Screen = :map,
@@ -60,7 +59,7 @@ pub type App {
   claim if @plan is some(rest) { completes(rest, @walk, @minutes) and @advice is none }
   // The walk and the saved route both leave home at the same time, on the same map and day.
   claim @walk.origin == @walk.world.block.home
-  claim if @saved is some(route) { set_out_alike(route, @walk) }
+  claim if @saved is :fits(route) { set_out_alike(route, @walk) }
   // The walk goes as far as the map lets it.
   claim stops_at(@walk, @cut_off)
   // What was cut off is forgotten when she changes the walk's moves, and only then.
@@ -108,27 +107,26 @@ pub fn App.new(sketch: Sketch, chosen: Choices, today: Date, minutes: Minutes? =
   claim result.avoid == sketch.avoid
 
   // A saved route is all of the sketch's, and never a part of it.
-  claim if result.saved is some(route) { route.moves() == sketch.route }
+  claim if result.saved is :fits(route) { route.moves() == sketch.route }
 
   latitude = chosen.latitude else sketch.choices.latitude
-  almanac = Almanac {
+  walk = sketch.empty_walk(
     date: chosen.date else sketch.choices.date else today,
     latitude: latitude else usual_latitude,
-    noon: sketch.noon,
-  }
+    start: chosen.start else sketch.choices.start else usual_start,
+  )
 
-  world = World { block: sketch.block, almanac, pace: sketch.pace }
-  start = chosen.start else sketch.choices.start else usual_start
   var app = App {
-    file: SketchFile.new(sketch),
+    file: SketchFile(sketch),
     has_chosen_latitude: chosen.latitude is not none,
     minutes: minutes else sketch.minutes else usual_minutes,
     avoid: sketch.avoid,
-    walk: Walk.new(world, sketch.block.home, start),
+    saved: SavedRoute(sketch.route, beside: walk),
+    walk,
   }
 
   if latitude is none { app.tell("The map gives no latitude, so this is 40°N.") }
-  app.adopt_route(sketch.route)
+  if app.saved is :blocked(_) { app.tell(app.saved.why_not_used()) }
   app
 }
 
@@ -136,24 +134,6 @@ pub fn App.new(sketch: Sketch, chosen: Choices, today: Date, minutes: Minutes? =
 pub fn App.tell(edit self, news: Str) { @notice = "{@notice} {news}".trim() }
 
 pub fn App.clear_notice(edit self) { (@notice, @is_sent_home) = ("", false) }
-
-// Other moves, from the walk's start and under its sun.
-fn App.walk_along(self, moves: [Move]) -> Walk {
-  Walk.along(@walk.world, @walk.origin, @walk.start, moves)
-}
-
-// Part of a route would rank as cooler than the whole, so one that's blocked isn't used at all.
-fn App.adopt_route(edit self, moves: [Move]) {
-  route = @walk_along(moves)
-  @saved = none
-  if route.visits.size < moves.size {
-    @why_no_route =
-      "The saved route is blocked at move {route.visits.size + 1} on this map, so it's left out."
-    @tell(@why_no_route)
-  } else if not moves.is_empty() {
-    @saved = route
-  }
-}
 
 pub fn App.switch_layer(edit self) {
   @layer = if @layer is :light { :heat } else { :light }
@@ -163,13 +143,13 @@ pub fn App.switch_layer(edit self) {
 fn App.set_walk(
   edit self,
   take walk: Walk,
-  take saved: Walk?,
+  take saved: SavedRoute,
   take cut_off: List<Move>,
   minutes: Minutes,
   avoid: Avoid?,
 ) {
   proved require walk.origin == walk.world.block.home
-  proved require if saved is some(route) { set_out_alike(route, walk) }
+  proved require if saved is :fits(route) { set_out_alike(route, walk) }
   proved require stops_at(walk, cut_off)
 
   is_advice_stale = @advice is not none and (walk != @walk or avoid != @avoid)
@@ -243,26 +223,26 @@ pub fn App.pause(edit self, minutes: Int) {
 
 pub fn App.undo(edit self) {
   var walk = @walk
-  if @replaced is some(moves) { walk = @walk_along(moves) } else { walk.undo() }
+  if @replaced is some(moves) { walk = @walk.with_moves(moves) } else { walk.undo() }
   @change_moves(walk)
 }
 
 fn App.replace_moves(edit self, moves: [Move]) {
   before = @walk.moves()
   if before == moves { return }
-  @change_moves(@walk_along(moves))
+  @change_moves(@walk.with_moves(moves))
   @replaced = before
 }
 
 pub fn App.start_over(edit self) { @replace_moves([]) }
 
 pub fn App.open_saved(edit self) {
-  if @saved is some(route) { @replace_moves(route.moves()) } else { @tell(@why_no_route) }
+  if @saved is :fits(route) { @replace_moves(route.moves()) } else { @tell(@saved.why_not_used()) }
 }
 
 // Takes the same moves again under another sun.
 fn App.rewalk(edit self, almanac: Almanac, start: Time) {
-  @set_walk(@walk.again(almanac, start), @saved?.again(almanac, start), @cut_off, @minutes, @avoid)
+  @set_walk(@walk.again(almanac, start), @saved.again(almanac, start), @cut_off, @minutes, @avoid)
 }
 
 // The start goes round the clock, and stays on the same date.
@@ -379,7 +359,7 @@ pub fn App.is_cut_short(self) -> Bool { not @cut_off.is_empty() }
 
 // Whether the map shows a walk other than the route that's compared.
 pub fn App.shows_another_walk(self) -> Bool {
-  not @walk.visits.is_empty() and @saved?.moves() != @walk.moves()
+  not @walk.visits.is_empty() and @saved.walk()?.moves() != @walk.moves()
 }
 
 fn App.choices(self) -> Choices {
@@ -390,7 +370,7 @@ fn App.choices(self) -> Choices {
 // With no path, the route is kept until she quits.
 pub fn App.save(edit self, path: Path?) {
   @file.save(path, @walk.moves(), @choices(), @has_chosen_latitude)
-  @saved = @walk
+  @saved = :fits(@walk)
 }
 
 pub fn App.read_again(edit self, path: Path) {
@@ -412,46 +392,40 @@ pub fn App.reload(edit self, sketch: Sketch) {
   // Her `avoid` is as the file has it, so deleting the line turns it off.
   claim @avoid == sketch.avoid
 
-  (now, was, edited) = (@choices(), @file.known.choices, sketch.choices)
-  chosen = Choices {
-    date: if edited.date == was.date { now.date } else { edited.date else now.date },
-    latitude: if edited.latitude == was.latitude {
-      now.latitude
-    } else {
-      edited.latitude else now.latitude
-    },
-    start: if edited.start == was.start { now.start } else { edited.start else now.start },
-  }
-
-  minutes = if sketch.minutes == @file.known.minutes {
-    @minutes
-  } else {
-    sketch.minutes else @minutes
-  }
+  (was, almanac) = (@file.known, @walk.world.almanac)
+  minutes = kept_unless_edited(@minutes, was.minutes, sketch.minutes)
+  at_home = sketch.empty_walk(
+    date: kept_unless_edited(almanac.date, was.choices.date, sketch.choices.date),
+    latitude: kept_unless_edited(almanac.latitude, was.choices.latitude, sketch.choices.latitude),
+    start: kept_unless_edited(TimeOfDay(@walk.start), was.choices.start, sketch.choices.start),
+  )
 
   moves = @walk.moves() + @cut_off
-  fresh = App.new(sketch, chosen, @walk.world.almanac.date)
-  walk = fresh.walk_along(moves)
+  (walk, saved) = (at_home.with_moves(moves), SavedRoute(sketch.route, beside: at_home))
   if walk.visits.size < moves.size {
     @tell("The new map blocks your walk at move {walk.visits.size + 1}, so it stops there.")
   }
 
-  @tell(fresh.notice)
-  @file = fresh.file
-  (@why_no_route, @replaced) = (fresh.why_no_route, none)
-  @set_walk(walk, fresh.saved, moves[walk.visits.size..], minutes, sketch.avoid)
+  if saved is :blocked(_) { @tell(saved.why_not_used()) }
+  (@file, @replaced) = (SketchFile(sketch), none)
+  @set_walk(walk, saved, moves[walk.visits.size..], minutes, sketch.avoid)
   if @notice.is_empty() { @tell("The map has been read again.") }
 }
 
+// A setting stays as it is on the screen, unless she has added or changed its line.
+fn kept_unless_edited<T: Equal + Copy>(on_screen: T, last_read: T?, in_file: T?) -> T {
+  if in_file == last_read { on_screen } else { in_file else on_screen }
+}
+
 pub fn App.compare_hours(edit self) {
-  claim if @saved is some(route) {
+  claim if @saved is :fits(route) {
     @screen is :hours(comparison) and comparison.outings == hours.compare(route)
   }
 
-  if @saved is some(route) {
+  if @saved is :fits(route) {
     @screen = :hours(Comparison { outings: hours.compare(route), selected: route.start / hour })
   } else {
-    @tell(@why_no_route)
+    @tell(@saved.why_not_used())
   }
 }
 

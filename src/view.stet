@@ -203,7 +203,7 @@ fn walk_screen(app: App) {
     // On 24 rows, `avoid` needs the room between the sections.
     ui.column(width: :fixed(report_view.width), gap: if app.avoid is none { 1 } else { 0 }, () => {
       report_view.underfoot(app.walk, app.avoid)
-      report_view.totals(app.walk, app.saved, app.minutes)
+      report_view.totals(app.walk, app.saved.walk(), app.minutes)
       if app.advice is some(advice) { report_view.suggestion(advice, app.avoid) }
       if app.plan is some(plan) { report_view.plan_totals(plan) }
     })

@@ -522,7 +522,7 @@ test "u brings back a walk that n or o replaced" {
 }
 
 test "the sample's route ends at home" {
-  expect app_of(sketch.sample).saved?.spot() == app_of(sketch.sample).walk.spot()
+  expect app_of(sketch.sample).saved.walk()?.spot() == app_of(sketch.sample).walk.spot()
 }
 
 test "s makes the walk the route that's compared" {
@@ -614,7 +614,7 @@ test "whatever is pressed, the caution stays and nothing is called safe" (choice
       expect walked == plan and plan.spot() == app.walk.origin and app.advice is none
     }
 
-    if app.saved is some(route) {
+    if app.saved is :fits(route) {
       expect route.start == app.walk.start and route.world.almanac == app.walk.world.almanac
     }
   }

@@ -90,6 +90,9 @@ pub fn Walk.along(world: World, origin: Spot, start: Time, moves: [Move]) -> Wal
   walk
 }
 
+// Other moves, from this walk's start and under its sun.
+pub fn Walk.with_moves(self, moves: [Move]) -> Walk { Walk.along(@world, @origin, @start, moves) }
+
 // Whether `repeat` is the whole of `route`: the same moves onto the same squares, each as long
 // after the start.
 pub spec fn is_repeat(repeat: Walk, route: Walk) -> Bool {
