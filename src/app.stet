@@ -12,7 +12,7 @@ import ./sketch_file { SketchFile }
 import ./sun { Almanac, Degrees, Latitude }
 import ./tally { exact_hot_steps, exact_load }
 import ./walk { Minutes, Move, Visit, Walk, World, fewest_minutes, most_minutes }
-import ./way { Advice, Goal }
+import ./way { Suggestion, Goal }
 
 const usual_latitude: Latitude = 40
 const usual_start = 15 * hour
@@ -43,8 +43,8 @@ pub type App {
   pub screen: Screen = :map,
   pub readonly layer: Layer = :light,
   // While this is shown, it keeps up with the walk.
-  pub readonly advice: Advice? = none,
-  // The rest of the walk, as planned. It keeps up too, and is never shown along with advice.
+  pub readonly suggestion: Suggestion? = none,
+  // The rest of the walk, as planned. It keeps up too, and is never shown along with a suggestion.
   pub readonly plan: Walk? = none,
   pub is_time_lapse: Bool = false,
   // All that has happened since the last key.
@@ -54,9 +54,9 @@ pub type App {
 }
   // A suggestion is for this map, this sun and her `avoid`, and starts where and when the dog
   // stands.
-  claim if @advice is some(advice) { way.suits(advice, @walk, @avoid) }
+  claim if @suggestion is some(suggestion) { way.suits(suggestion, @walk, @avoid) }
   // So is a plan, which also ends at home, doesn't overrun her minutes and never paces up and down.
-  claim if @plan is some(rest) { completes(rest, @walk, @minutes) and @advice is none }
+  claim if @plan is some(rest) { completes(rest, @walk, @minutes) and @suggestion is none }
   // The walk and the saved route both leave home at the same time, on the same map and day.
   claim @walk.origin == @walk.world.block.home
   claim if @saved is :fits(route) { set_out_alike(route, @walk) }
@@ -69,26 +69,28 @@ pub type App {
   // Unless she asks for something else, a suggestion stays as it is for as long as the walk, its
   // map, its sun and her `avoid` do. `try_hour` makes two changes, and this holds of each.
   claim every method except [
-    advise,
-    toggle_advice,
+    suggest,
+    toggle_suggestion,
     make_plan,
     toggle_plan,
     send_home,
     put_away,
     try_hour,
   ] {
-    if old @advice is not none and @walk == old @walk and @avoid == old @avoid {
-      @advice == old @advice
+    if old @suggestion is not none and @walk == old @walk and @avoid == old @avoid {
+      @suggestion == old @suggestion
     }
   }
   // Any suggestion but the rest of one that she's following is fresh.
   claim every method except [go, step_along] {
-    if @advice is some(advice) and not advice.is_fresh { identical(@advice, old @advice) }
+    if @suggestion is some(suggestion) and not suggestion.is_fresh {
+      identical(@suggestion, old @suggestion)
+    }
   }
 
 // The whole walk, as it will be once she has followed the suggestion to its end.
-spec fn as_suggested(walk: Walk, advice: Advice?) -> [Visit] {
-  if advice is some(ahead) { walk.visits + ahead.cool.visits } else { walk.visits }
+spec fn as_suggested(walk: Walk, suggestion: Suggestion?) -> [Visit] {
+  if suggestion is some(ahead) { walk.visits + ahead.way.visits } else { walk.visits }
 }
 
 spec fn set_out_alike(a: Walk, b: Walk) -> Bool {
@@ -152,12 +154,12 @@ fn App.set_walk(
   proved require if saved is :fits(route) { set_out_alike(route, walk) }
   proved require stops_at(walk, cut_off)
 
-  is_advice_stale = @advice is not none and (walk != @walk or avoid != @avoid)
-  stale_goal = if is_advice_stale { @advice.take()?.goal } else { none }
+  is_suggestion_stale = @suggestion is not none and (walk != @walk or avoid != @avoid)
+  stale_goal = if is_suggestion_stale { @suggestion.take()?.goal } else { none }
   is_plan_stale = @plan is not none and (walk != @walk or minutes != @minutes)
   if is_plan_stale { @plan = none }
   (@walk, @saved, @cut_off, @minutes, @avoid) = (walk, saved, cut_off, minutes, avoid)
-  if stale_goal is some(goal) { @advise(goal) }
+  if stale_goal is some(goal) { @suggest(goal) }
   if is_plan_stale { @make_plan() }
 }
 
@@ -172,9 +174,9 @@ fn App.change_moves(edit self, take walk: Walk) {
 
 pub fn App.go(edit self, move: Move) {
   // A step along a suggestion leaves the rest of it, so the arrows give the walk that Enter would.
-  claim if old @advice is some(followed) and followed.cool.visits.first()?.move == move {
+  claim if old @suggestion is some(followed) and followed.way.visits.first()?.move == move {
     @walk.visits.size == old @walk.visits.size + 1
-      and as_suggested(@walk, @advice) == old @walk.visits + followed.cool.visits
+      and as_suggested(@walk, @suggestion) == old @walk.visits + followed.way.visits
   }
 
   var walk = @walk
@@ -183,12 +185,12 @@ pub fn App.go(edit self, move: Move) {
       return @step_along(walk, none, after_step(plan))
     }
 
-    if @advice is some(advice) and advice.cool.visits.first()?.move == move {
-      if advice.cool.visits.size > 1 {
-        return @step_along(walk, advice.after_step(walk, @avoid), none)
+    if @suggestion is some(suggestion) and suggestion.way.visits.first()?.move == move {
+      if suggestion.way.visits.size > 1 {
+        return @step_along(walk, suggestion.after_step(walk, @avoid), none)
       }
 
-      @tell(advice.goal.arrival)
+      @tell(suggestion.goal.arrival)
       return @step_along(walk, none, none)
     }
 
@@ -203,16 +205,16 @@ pub fn App.go(edit self, move: Move) {
 }
 
 // A step that follows a suggestion or a plan leaves the rest of it as it was.
-fn App.step_along(edit self, take walk: Walk, take advice: Advice?, take plan: Walk?) {
+fn App.step_along(edit self, take walk: Walk, take suggestion: Suggestion?, take plan: Walk?) {
   proved require set_out_alike(walk, @walk) and walk != @walk
-  proved require if advice is some(rest) { way.suits(rest, walk, @avoid) }
-  proved require if plan is some(rest) { completes(rest, walk, @minutes) and advice is none }
+  proved require if suggestion is some(rest) { way.suits(rest, walk, @avoid) }
+  proved require if plan is some(rest) { completes(rest, walk, @minutes) and suggestion is none }
 
-  claim identical(@walk, walk) and identical(@advice, advice)
+  claim identical(@walk, walk) and identical(@suggestion, suggestion)
 
   @put_away()
   @change_moves(walk)
-  (@advice, @plan) = (advice, plan)
+  (@suggestion, @plan) = (suggestion, plan)
 }
 
 pub fn App.pause(edit self, minutes: Int) {
@@ -274,32 +276,32 @@ pub fn App.shift_minutes(edit self, by_minutes: Int) {
   if had_plan { @make_plan() }
 }
 
-fn App.advise(edit self, goal: Goal) {
+fn App.suggest(edit self, goal: Goal) {
   @put_away()
-  advice = way.advise(@walk, goal, @avoid) else {
+  suggestion = way.suggest(@walk, goal, @avoid) else {
     @tell("There's no way {goal.phrase} from here.")
     return
   }
 
-  if advice.cool.visits.is_empty() { @tell(goal.arrival) } else { @advice = advice }
+  if suggestion.way.visits.is_empty() { @tell(goal.arrival) } else { @suggestion = suggestion }
 }
 
-pub fn App.toggle_advice(edit self, goal: Goal) {
-  if @advice?.goal == goal { @put_away() } else { @advise(goal) }
+pub fn App.toggle_suggestion(edit self, goal: Goal) {
+  if @suggestion?.goal == goal { @put_away() } else { @suggest(goal) }
 }
 
-pub fn App.put_away(edit self) { (@advice, @plan) = (none, none) }
+pub fn App.put_away(edit self) { (@suggestion, @plan) = (none, none) }
 
-pub fn App.follow_advice(edit self) {
+pub fn App.follow_suggestion(edit self) {
   // The whole way is walked, and takes exactly its own hot steps.
-  claim if old @advice is some(followed) {
-    @walk.visits == old @walk.visits + followed.cool.visits
+  claim if old @suggestion is some(followed) {
+    @walk.visits == old @walk.visits + followed.way.visits
       and exact_hot_steps(@walk, @avoid)
-        == exact_hot_steps(old @walk, @avoid) + exact_hot_steps(followed.cool, old @avoid)
+        == exact_hot_steps(old @walk, @avoid) + exact_hot_steps(followed.way, old @avoid)
   }
 
-  advice = @advice else return
-  @change_moves(@walk.then(advice.cool))
+  suggestion = @suggestion else return
+  @change_moves(@walk.then(suggestion.way))
 }
 
 fn App.make_plan(edit self) {
@@ -318,7 +320,7 @@ fn App.make_plan(edit self) {
 fn App.send_home(edit self) {
   @is_sent_home = @walk.spot() != @walk.world.block.home
   @tell(if @is_sent_home { "It's time to go home." } else { "Your {@minutes} minutes are up." })
-  @advise(:home)
+  @suggest(:home)
 }
 
 pub fn App.toggle_plan(edit self) {

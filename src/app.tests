@@ -1,24 +1,24 @@
 import ./helpers { app_of, moves_of }
 
 // The dog has walked along the top of this map, and asked the way home.
-fn advised() -> App {
+fn asked_the_way_home() -> App {
   var app = app_of("latitude: 34\nH##.\nTTTT")
   for move in moves_of("EEE") { app.go(move) }
-  app.toggle_advice(:home)
+  app.toggle_suggestion(:home)
   app
 }
 
 test "reading the map again finds a way on the new map" {
-  var app = advised()
-  expect app.advice?.cool.moves() == moves_of("SWWWN")
+  var app = asked_the_way_home()
+  expect app.suggestion?.way.moves() == moves_of("SWWWN")
   app.reload(Sketch.parse("latitude: 34\nH##.\nT=TT"))
-  expect app.advice?.cool.moves() == moves_of("WWW")
+  expect app.suggestion?.way.moves() == moves_of("WWW")
 }
 
 test "she's told that the new map cuts her walk short, even if that leaves her at home" {
-  var app = advised()
+  var app = asked_the_way_home()
   app.reload(Sketch.parse("latitude: 34\nH3#.\nTTTT"))
-  expect app.advice is none
+  expect app.suggestion is none
   expect app.notice == "The new map blocks your walk at move 1, so it stops there. You're home."
 }
 
@@ -28,7 +28,7 @@ const grove =
 // The dog has taken the first step of a way, to where a fresh one would be EEEESS.
 fn in_the_grove() -> App {
   var app = app_of(grove)
-  app.toggle_advice(:water)
+  app.toggle_suggestion(:water)
   app.go(:north)
   app
 }
@@ -40,7 +40,7 @@ test "what changes nothing leaves the rest of a suggestion as it was" {
   app.open_saved()
   app.compare_hours()
   app.try_hour()
-  expect app.advice?.cool.moves() == moves_of("EEESSE")
+  expect app.suggestion?.way.moves() == moves_of("EEESSE")
 }
 
 test "reading any change to the map, the sun or avoid suggests afresh" {
@@ -56,7 +56,7 @@ test "reading any change to the map, the sun or avoid suggests afresh" {
     ("\n.T", "\npace: 11\n.T"),
   )
   app.reload(Sketch.parse(grove.replace(before, after)))
-  expect app.advice == way.advise(app.walk, :water, app.avoid)
+  expect app.suggestion == way.suggest(app.walk, :water, app.avoid)
 }
 
 const lane = "date: 2027-07-15\nlatitude: 90\npace: 60\nminutes: 5\n,,,H###"

@@ -226,9 +226,9 @@ fn Model.walk(self) -> Walk {
 
 // The letters of the suggested way and of the shortest, if there's a way to show.
 fn Model.ways(self) -> (Text, Text)? {
-  advice = try way.advise(@walk(), try @goal, @file.avoid.map(level => Avoid(level)))
-  if advice.cool.visits.is_empty() { return none }
-  (@followed else letters_of(advice.cool), letters_of(advice.shortest))
+  suggestion = try way.suggest(@walk(), try @goal, @file.avoid.map(level => Avoid(level)))
+  if suggestion.way.visits.is_empty() { return none }
+  (@followed else letters_of(suggestion.way), letters_of(suggestion.shortest))
 }
 
 fn letters_of(walk: Walk) -> Text { walk.moves().map(move => "{move.letter}").join("") }

@@ -6,7 +6,7 @@ import ./heat { Avoid }
 import ./palette
 import ./tally
 import ./walk { Minutes, Visit, Walk }
-import ./way { Advice }
+import ./way { Suggestion }
 import ./wording
 
 pub const width = 29
@@ -84,15 +84,15 @@ pub fn plan_totals(plan: Walk) {
   })
 }
 
-pub fn suggestion(advice: Advice, avoid: Avoid?) {
+pub fn suggestion_totals(suggestion: Suggestion, avoid: Avoid?) {
   ui.column(() => {
-    headings("Way {advice.goal.phrase}", "load")
-    length_and_load("suggested", advice.cool)
-    length_and_load("shortest", advice.shortest)
+    headings("Way {suggestion.goal.phrase}", "load")
+    length_and_load("suggested", suggestion.way)
+    length_and_load("shortest", suggestion.shortest)
     if avoid is not none {
-      (cool, shortest) =
-        (tally.hot_steps_of(advice.cool, avoid), tally.hot_steps_of(advice.shortest, avoid))
-      fact("hot steps", "{cool}, shortest {shortest}")
+      (suggested, shortest) =
+        (tally.hot_steps_of(suggestion.way, avoid), tally.hot_steps_of(suggestion.shortest, avoid))
+      fact("hot steps", "{suggested}, shortest {shortest}")
     }
   })
 }
@@ -101,22 +101,22 @@ fn length_and_load(name: Str, way: Walk) {
   fact("{name} {way.visits.size.with_noun("step", "steps")}", wording.load(tally.load_of(way)))
 }
 
-pub fn verdict(advice: Advice, avoid: Avoid? = none) -> Text {
-  require not advice.has_more_heat()
+pub fn verdict(suggestion: Suggestion, avoid: Avoid? = none) -> Text {
+  require not suggestion.has_more_heat()
 
-  if advice.has_hotter_way_round { return "A way with fewer has more load than the shortest." }
-  (cool, shortest) = (tally.load_of(advice.cool), tally.load_of(advice.shortest))
-  if cool == shortest {
+  if suggestion.has_hotter_way_round { return "A way with fewer has more load than the shortest." }
+  (suggested, shortest) = (tally.load_of(suggestion.way), tally.load_of(suggestion.shortest))
+  if suggested == shortest {
     // A cooler way may have been passed over, for its hot steps or for the one that she's
     // following.
-    if avoid is not none or not advice.is_fresh {
+    if avoid is not none or not suggestion.is_fresh {
       return "This way has as much heat as the shortest."
     }
 
     return "No way was found that's cooler than the shortest."
   }
 
-  percent = (shortest - cool) * 100 / shortest
+  percent = (shortest - suggested) * 100 / shortest
   "This way has {if percent == 0 { "a little" } else { "{percent}%" }} less heat than the shortest."
 }
 

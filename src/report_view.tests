@@ -8,8 +8,8 @@ fn on_asphalt(steps: Int) -> Walk {
 
 test "the verdict tells a small saving from none" {
   shortest = on_asphalt(200)
-  expect verdict(Advice { goal: :home, cool: shortest, shortest })
+  expect verdict(Suggestion { goal: :home, way: shortest, shortest })
     == "No way was found that's cooler than the shortest."
-  expect verdict(Advice { goal: :home, cool: on_asphalt(199), shortest })
+  expect verdict(Suggestion { goal: :home, way: on_asphalt(199), shortest })
     == "This way has a little less heat than the shortest."
 }

@@ -122,11 +122,11 @@ fn press_on_map(edit app: App, key: Key, serve: fn(edit App, Request)) {
     :char('(') => app.shift_minutes(-5)
     :char(')') => app.shift_minutes(5)
     :char('t') => app.start_time_lapse()
-    :char('h') => app.toggle_advice(:home)
-    :char('w') => app.toggle_advice(:water)
+    :char('h') => app.toggle_suggestion(:home)
+    :char('w') => app.toggle_suggestion(:water)
     :char('l') => app.toggle_plan()
     :enter if app.plan is not none => app.follow_plan()
-    :enter => app.follow_advice()
+    :enter => app.follow_suggestion()
     :escape => app.put_away()
     :char('n') => app.start_over()
     :char('o') => app.open_saved()
@@ -152,7 +152,7 @@ fn status(app: App) -> Text {
 
 // What she has to know about the plan or the suggestion that's on the map.
 fn warnings(app: App) -> List<Text> {
-  way = app.advice?.cool else app.plan else return []
+  way = app.suggestion?.way else app.plan else return []
   var parts = List<Text>()
   if app.plan is some(plan) and shortfall(plan, app.walk, app.minutes) is some(seconds) {
     parts.push("The longest plan found is {wording.minutes_and_seconds(seconds)} short.")
@@ -164,7 +164,7 @@ fn warnings(app: App) -> List<Text> {
     parts.push("The {name} has {hot_steps.with_noun("hot step", "hot steps")}.")
   }
 
-  if app.advice is some(advice) and advice.has_more_heat() {
+  if app.suggestion is some(suggestion) and suggestion.has_more_heat() {
     parts.push("{if hot_steps > 0 { "It" } else { "This way" }} has more heat than the shortest.")
   }
 
@@ -174,8 +174,9 @@ fn warnings(app: App) -> List<Text> {
 fn hint(app: App) -> Text {
   match app.screen {
     :map if app.is_time_lapse => "The day is going by. Press any key to stop at this time."
-    :map if app.advice is some(advice) and advice.has_more_heat() => "Enter walks it."
-    :map if app.advice is some(advice) => "{report_view.verdict(advice, app.avoid)} Enter walks it."
+    :map if app.suggestion is some(suggestion) and suggestion.has_more_heat() => "Enter walks it."
+    :map if app.suggestion is some(suggestion) =>
+      "{report_view.verdict(suggestion, app.avoid)} Enter walks it."
     :map if app.plan is some(plan) =>
       "The next step is {plan.visits[0].move.name}. Enter walks it all."
     :hours(_) if app.shows_another_walk() =>
@@ -195,7 +196,7 @@ fn walk_screen(app: App) {
       (edit frame) => map_view.draw(
         edit frame,
         app.walk,
-        app.advice?.cool else app.plan,
+        app.suggestion?.way else app.plan,
         app.layer,
       ),
     )
@@ -204,7 +205,7 @@ fn walk_screen(app: App) {
     ui.column(width: :fixed(report_view.width), gap: if app.avoid is none { 1 } else { 0 }, () => {
       report_view.underfoot(app.walk, app.avoid)
       report_view.totals(app.walk, app.saved.walk(), app.minutes)
-      if app.advice is some(advice) { report_view.suggestion(advice, app.avoid) }
+      if app.suggestion is some(suggestion) { report_view.suggestion_totals(suggestion, app.avoid) }
       if app.plan is some(plan) { report_view.plan_totals(plan) }
     })
   })

@@ -321,7 +321,7 @@ fn suggested_after(keys: Str, map: Str) -> List<walk.Move>? {
   var app = app_of(map), session = ui.Session.new((80, 24))
   session.send_keys(keys, uses_alt: false)
   _ = render(edit session, edit app)
-  app.advice?.cool.moves()
+  app.suggestion?.way.moves()
 }
 
 test "without avoid, the way has the least load, and nothing is said of hot steps" {
@@ -602,16 +602,16 @@ test "whatever is pressed, the caution stays and nothing is called safe" (choice
     expect screen.contains(helpers.caution) and reassurances(screen) == []
 
     // Nothing on the screen was worked out for an earlier walk or an earlier sun.
-    if app.advice is some(advice) {
-      fresh = way.advise(app.walk, advice.goal, app.avoid)
-      walked = Walk.along(app.walk.world, app.walk.spot(), app.walk.time(), advice.cool.moves())
-      expect walked == advice.cool and fresh?.shortest == advice.shortest
-      expect advice.is_fresh == (fresh?.cool == advice.cool)
+    if app.suggestion is some(suggestion) {
+      fresh = way.suggest(app.walk, suggestion.goal, app.avoid)
+      walked = Walk.along(app.walk.world, app.walk.spot(), app.walk.time(), suggestion.way.moves())
+      expect walked == suggestion.way and fresh?.shortest == suggestion.shortest
+      expect suggestion.is_fresh == (fresh?.way == suggestion.way)
     }
 
     if app.plan is some(plan) {
       walked = Walk.along(app.walk.world, app.walk.spot(), app.walk.time(), plan.moves())
-      expect walked == plan and plan.spot() == app.walk.origin and app.advice is none
+      expect walked == plan and plan.spot() == app.walk.origin and app.suggestion is none
     }
 
     if app.saved is :fits(route) {

@@ -11,14 +11,14 @@ pub table Goal | square: Square | phrase: Str | arrival: Str {
   water        | :water_stop    | "to water"  | "You're at a water stop."
 }
 
-pub data Advice {
+pub data Suggestion {
   goal: Goal,
-  // Both walks begin where and when the dog's own has got to.
-  cool: Walk,
+  // Both begin where and when the dog's own walk has got to.
+  way: Walk,
   shortest: Walk,
   // Whether a way with fewer hot steps was passed over, for having more load than the shortest.
   has_hotter_way_round: Bool = false,
-  // False if `cool` is what's left of a way that she's following, and a search would give another.
+  // False if `way` is what's left of a way that she's following, and a search would give another.
   is_fresh: Bool = true,
 }
 
@@ -38,13 +38,13 @@ spec fn never_doubles_back(way: Walk) -> Bool {
 
 // Both ways lead on from the walk to the goal. The suggested one can be drawn, and if it's fresh,
 // it's no hotter and has no more hot steps.
-pub spec fn suits(advice: Advice, walk: Walk, avoid: Avoid?) -> Bool {
-  leads_on(advice.cool, walk, advice.goal)
-    and leads_on(advice.shortest, walk, advice.goal)
-    and never_doubles_back(advice.cool)
-    and if advice.is_fresh {
-      exact_load(advice.cool) <= exact_load(advice.shortest)
-        and exact_hot_steps(advice.cool, avoid) <= exact_hot_steps(advice.shortest, avoid)
+pub spec fn suits(suggestion: Suggestion, walk: Walk, avoid: Avoid?) -> Bool {
+  leads_on(suggestion.way, walk, suggestion.goal)
+    and leads_on(suggestion.shortest, walk, suggestion.goal)
+    and never_doubles_back(suggestion.way)
+    and if suggestion.is_fresh {
+      exact_load(suggestion.way) <= exact_load(suggestion.shortest)
+        and exact_hot_steps(suggestion.way, avoid) <= exact_hot_steps(suggestion.shortest, avoid)
     }
 }
 
@@ -55,15 +55,15 @@ spec fn is_as_short(way: Walk, other: Walk) -> Bool {
 }
 
 // Returns none if the goal can't be reached.
-pub fn advise(walk: Walk, goal: Goal, avoid: Avoid? = none) -> Advice? {
-  claim if result is some(advice) {
-    advice.goal == goal and advice.is_fresh and suits(advice, walk, avoid)
+pub fn suggest(walk: Walk, goal: Goal, avoid: Avoid? = none) -> Suggestion? {
+  claim if result is some(suggestion) {
+    suggestion.goal == goal and suggestion.is_fresh and suits(suggestion, walk, avoid)
   }
 
   // If there's any way, one is found, and the "shortest" is the coolest of the shortest.
   claim every other: Walk {
     if leads_on(other, walk, goal) {
-      result is some(advice) and is_as_short(advice.shortest, other)
+      result is some(suggestion) and is_as_short(suggestion.shortest, other)
     }
   }
 
@@ -77,38 +77,38 @@ pub fn advise(walk: Walk, goal: Goal, avoid: Avoid? = none) -> Advice? {
   }
 
   proposals = [coolest, retrace(walk, goal), way_round, middle]
-  var cool = shortest
+  var best = shortest
   for proposal in proposals {
     if proposal is some(other)
         and load_of(other) <= load_of(shortest)
-        and rank(other, avoid) < rank(cool, avoid) {
-      cool = other
+        and rank(other, avoid) < rank(best, avoid) {
+      best = other
     }
   }
 
   has_hotter_way_round = proposals.any(proposal => {
-    proposal is some(other) and hot_steps_of(other, avoid) < hot_steps_of(cool, avoid)
+    proposal is some(other) and hot_steps_of(other, avoid) < hot_steps_of(best, avoid)
   })
 
-  Advice { goal, cool, shortest, has_hotter_way_round }
+  Suggestion { goal, way: best, shortest, has_hotter_way_round }
 }
 
 // What's left of a suggestion once the walk has taken its first step, beside the shortest way from
 // there.
-pub fn Advice.after_step(self, walk: Walk, avoid: Avoid?) -> Advice {
-  proved require @cool.visits.size > 1 and never_doubles_back(@cool)
-  proved require leads_on(@cool.after_first(), walk, @goal)
+pub fn Suggestion.after_step(self, walk: Walk, avoid: Avoid?) -> Suggestion {
+  proved require @way.visits.size > 1 and never_doubles_back(@way)
+  proved require leads_on(@way.after_first(), walk, @goal)
 
-  claim result.goal == @goal and result.cool.visits == @cool.visits[1..]
+  claim result.goal == @goal and result.way.visits == @way.visits[1..]
   claim suits(result, walk, avoid)
 
-  rest = @cool.after_first()
-  fresh = advise(walk, @goal, avoid) else panic("the rest is a way there")
-  if fresh.cool.visits == rest.visits { return fresh }
-  Advice { goal: @goal, cool: rest, shortest: fresh.shortest, is_fresh: false }
+  rest = @way.after_first()
+  fresh = suggest(walk, @goal, avoid) else panic("the rest is a way there")
+  if fresh.way.visits == rest.visits { return fresh }
+  Suggestion { goal: @goal, way: rest, shortest: fresh.shortest, is_fresh: false }
 }
 
-pub fn Advice.has_more_heat(self) -> Bool { load_of(@cool) > load_of(@shortest) }
+pub fn Suggestion.has_more_heat(self) -> Bool { load_of(@way) > load_of(@shortest) }
 
 // Fewer hot steps come first, and then less load.
 fn rank(way: Walk, avoid: Avoid?) -> (Size, Load) { (hot_steps_of(way, avoid), load_of(way)) }

@@ -3,50 +3,51 @@ import ./helpers { corner, equinox, moves_of, walk_of, world_of }
 import ./walk { Pace, World }
 import ./wording
 
-fn advice_for(walk: Walk, goal: Goal = :home) -> Advice {
-  advise(walk, goal) else panic("there's no way")
+fn suggestion_for(walk: Walk, goal: Goal = :home) -> Suggestion {
+  suggest(walk, goal) else panic("there's no way")
 }
 
 const lane_and_trees: [Str; 3] = ["H####.", "T====T", "TTTTTT"]
 
 test "at noon it goes the long way round, under the trees" {
-  advice = advice_for(walk_of(world_of(lane_and_trees, equinox()), 12 * hour, "EEEEE"))
-  expect advice.shortest.moves() == moves_of("WWWWW")
-    and advice.cool.moves() == moves_of("SSWWWWWNN")
+  suggestion = suggestion_for(walk_of(world_of(lane_and_trees, equinox()), 12 * hour, "EEEEE"))
+  expect suggestion.shortest.moves() == moves_of("WWWWW")
+    and suggestion.way.moves() == moves_of("SSWWWWWNN")
 }
 
 test "when no way is cooler, it takes the shortest" {
-  advice = advice_for(walk_of(world_of(lane_and_trees, equinox()), 3 * hour, "SSEEEEENN"))
-  expect advice.cool.moves() == moves_of("WWWWW")
+  suggestion = suggestion_for(walk_of(world_of(lane_and_trees, equinox()), 3 * hour, "SSEEEEENN"))
+  expect suggestion.way.moves() == moves_of("WWWWW")
 }
 
 test "it goes the long way round for even a little less heat" {
-  advice = advice_for(walk_of(world_of(["H###.", ",===,", ",,,,,"], equinox()), 20 * hour, "EEEE"))
-  expect advice.cool.moves() == moves_of("SSWWWWNN")
+  suggestion =
+    suggestion_for(walk_of(world_of(["H###.", ",===,", ",,,,,"], equinox()), 20 * hour, "EEEE"))
+  expect suggestion.way.moves() == moves_of("SSWWWWNN")
 }
 
 test "it avoids asphalt that's shaded but still hot" {
   world = world_of(["H###.", ",===,", ",,,,,"], equinox())
-  advice = advice_for(walk_of(world, 18 * hour + 10 * minute, "EEEE"))
-  expect advice.shortest.visits.all(visit => not visit.reading.is_sunny)
-  expect advice.cool.moves() == moves_of("SSWWWWNN")
+  suggestion = suggestion_for(walk_of(world, 18 * hour + 10 * minute, "EEEE"))
+  expect suggestion.shortest.visits.all(visit => not visit.reading.is_sunny)
+  expect suggestion.way.moves() == moves_of("SSWWWWNN")
 }
 
 test "it judges each way at the time that the dog would get there" {
   // At an hour a step, the shadow swings from the west side to the east while the dog walks.
   world = world_of(["#H#", "#z#", "#z#", "#z#", "###"], equinox(), pace: 3600)
   from_south = Spot { x: 1, y: 4 }
-  expect advice_for(Walk.new(world, from_south, 7 * hour)).cool.moves()[0] is :west
-  expect advice_for(Walk.new(world, from_south, 11 * hour)).cool.moves()[0] is :east
+  expect suggestion_for(Walk.new(world, from_south, 7 * hour)).way.moves()[0] is :west
+  expect suggestion_for(Walk.new(world, from_south, 11 * hour)).way.moves()[0] is :east
 }
 
 test "at home the way is empty" {
-  expect advice_for(walk_of(corner(), 12 * hour, "NS")).cool.visits.is_empty()
+  expect suggestion_for(walk_of(corner(), 12 * hour, "NS")).way.visits.is_empty()
 }
 
 test "it finds water only if the dog can get to it" {
-  expect advice_for(walk_of(world_of(["W..H.W"]), 0, ""), :water).cool.moves() == moves_of("EE")
-  expect advise(walk_of(world_of([each("H..", "H=W")]), 0, ""), :water) is none
+  expect suggestion_for(walk_of(world_of(["W..H.W"]), 0, ""), :water).way.moves() == moves_of("EE")
+  expect suggest(walk_of(world_of([each("H..", "H=W")]), 0, ""), :water) is none
 }
 
 // Every way home that doesn't cross itself.
@@ -74,14 +75,14 @@ fn wander(world: World, start: TimeOfDay, moves: [Move]) -> Walk {
   walked
 }
 
-test "against every way home, the shortest is exact and the cool one is within 2% of the best" {
+test "against every way home, the shortest is exact and the suggested one is within 2% of the best" {
   world = world_of(["H#.,", "#4#T", ",#_#"])
   start = each(0..48) * 30 * minute
   way = Walk.new(world, Spot { x: 3, y: 2 }, start)
   found = all_ways(way)
-  advice = advice_for(way)
-  expect (advice.shortest.visits.size, load_of(advice.shortest)) == found.min()
-  expect load_of(advice.cool) * 100 <= (found.map(each_way => each_way.1).min() else 0) * 102
+  suggestion = suggestion_for(way)
+  expect (suggestion.shortest.visits.size, load_of(suggestion.shortest)) == found.min()
+  expect load_of(suggestion.way) * 100 <= (found.map(each_way => each_way.1).min() else 0) * 102
 }
 
 // Leaves each square by the side that the dog first came in at, since it was last at home.
@@ -102,9 +103,9 @@ test "there's always a way home, and it's no hotter than turning back" (
   start: TimeOfDay,
 ) {
   out = wander(corner(), start, moves)
-  advice = advice_for(out)
-  expect advice.cool.spot() == out.world.block.home
-  expect load_of(advice.cool) <= load_of(turning_back(out))
+  suggestion = suggestion_for(out)
+  expect suggestion.way.spot() == out.world.block.home
+  expect load_of(suggestion.way) <= load_of(turning_back(out))
   expect retrace(out, :home)?.moves() == turning_back(out).moves()
 }
 
@@ -146,9 +147,9 @@ fn plain_cool_way(walk: Walk) -> Walk? { plain_way(walk, way => (0, load_of(way)
 
 fn check_against_plain_searches(walk: Walk) {
   found = all_ways(onward(walk))
-  advice = advise(walk, :home)
-  expect advice.map(ways => (ways.shortest.visits.size, load_of(ways.shortest))) == found.min()
-  expect advice.map(ways => load_of(ways.cool))
+  suggestion = suggest(walk, :home)
+  expect suggestion.map(ways => (ways.shortest.visits.size, load_of(ways.shortest))) == found.min()
+  expect suggestion.map(ways => load_of(ways.way))
     == plain_cool_way(walk).map(way => min(load_of(way), found.min()?.1 else panic("no way")))
 }
 
@@ -169,28 +170,29 @@ test "all day and after a long wait, the ways are those that plain searches find
 test "it turns back if that's cooler than any way that the search finds" {
   // At an hour a step, the ground by the door cools while the dog retraces its steps.
   out = walk_of(world_of(["H#,#", "##,,", "#9#,"], equinox(), pace: 3600), 8 * hour, "EEESSW")
-  expect advice_for(out).cool.moves() == moves_of("ENNWWW")
+  expect suggestion_for(out).way.moves() == moves_of("ENNWWW")
   expect search(out, :home, :least_heat)?.moves() != moves_of("ENNWWW")
 }
 
 test "it doesn't pace up and down while the ground cools" {
   out = walk_of(world_of(["H##T", ",#9#"], equinox(), pace: 3600), 16 * hour, "SEW")
-  expect advice_for(out).cool.moves() == moves_of("N")
+  expect suggestion_for(out).way.moves() == moves_of("N")
 }
 
 test "a way round that has more load than the shortest isn't suggested" {
   out = walk_of(world_of(["H#W", "..."], pace: 60), 15 * hour, "")
   expect search(out, :water, :fewest_hot_steps, 70)?.moves() == moves_of("SEEN")
-  expect advise(out, :water, 70)?.cool.moves() == moves_of("EE")
+  expect suggest(out, :water, 70)?.way.moves() == moves_of("EE")
 }
 
 test "if going round all of the hot ground has too much load, it goes round some" {
   // The coolest way crosses asphalt twice, and the second way round is long.
   rows = ["======....=", "=___==.==.=", "=_=_==.==.=", ",,#,,,,##,,", ",=========,", "H#########W"]
   out = walk_of(world_of(rows, pace: 60), 15 * hour, "")
-  expect advice_for(out, :water).cool.moves() == moves_of("NNEEEEEEEEEESS")
-  advice = advise(out, :water, 70) else panic("there's no way")
-  expect advice.cool.moves() == moves_of("NNENNEESSEEEEEEESS") and advice.has_hotter_way_round
+  expect suggestion_for(out, :water).way.moves() == moves_of("NNEEEEEEEEEESS")
+  suggestion = suggest(out, :water, 70) else panic("there's no way")
+  expect suggestion.way.moves() == moves_of("NNENNEESSEEEEEEESS")
+    and suggestion.has_hotter_way_round
 }
 
 // The hot steps by the screen's figures, and then the load.
@@ -202,26 +204,26 @@ test "against every way home with no more load than the shortest, it's the best"
   world = world_of(["H#.,", "%,#T", ",#_#"])
   (start, avoid) = (each(8..=20) * hour, each(20, 40, 55, 70, 85))
   out = Walk.new(world, Spot { x: 3, y: 2 }, start)
-  advice = advise(out, :home, avoid) else panic("there's no way")
+  suggestion = suggest(out, :home, avoid) else panic("there's no way")
   ways = every_way_home(out)
-  allowed = ways.filter(way => load_of(way) <= load_of(advice.shortest))
+  allowed = ways.filter(way => load_of(way) <= load_of(suggestion.shortest))
   best = allowed.map(way => plain_rank(way, avoid)).min() else panic("the shortest is allowed")
-  expect plain_rank(advice.cool, avoid) == best
-  expect advice.has_hotter_way_round == ways.any(way => plain_rank(way, avoid).0 < best.0)
+  expect plain_rank(suggestion.way, avoid) == best
+  expect suggestion.has_hotter_way_round == ways.any(way => plain_rank(way, avoid).0 < best.0)
 }
 
 fn check_avoid_against_plain_searches(out: Walk, avoid: Avoid) {
-  advice = advise(out, :home, avoid)
-  expect advice?.shortest == advise(out, :home)?.shortest
-  some(ways) = advice else return
-  expect load_of(ways.cool) <= load_of(ways.shortest)
+  suggestion = suggest(out, :home, avoid)
+  expect suggestion?.shortest == suggest(out, :home)?.shortest
+  some(ways) = suggestion else return
+  expect load_of(ways.way) <= load_of(ways.shortest)
   for other in [
-    advice_for(out).cool,
+    suggestion_for(out).way,
     plain_way(out, way => plain_rank(way, avoid)) else panic("no way"),
   ] {
     if load_of(other) <= load_of(ways.shortest) {
-      expect plain_rank(ways.cool, avoid) <= plain_rank(other, avoid)
-    } else if plain_rank(other, avoid).0 < plain_rank(ways.cool, avoid).0 {
+      expect plain_rank(ways.way, avoid) <= plain_rank(other, avoid)
+    } else if plain_rank(other, avoid).0 < plain_rank(ways.way, avoid).0 {
       expect ways.has_hotter_way_round
     }
   }
