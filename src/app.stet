@@ -2,16 +2,15 @@
 part proofs/app
 
 import time { Date }
-import ./daytime { Time, TimeOfDay, day, hour }
-import ./heat { Avoid }
+import ./daytime { TimeOfDay, day, hour }
 import ./hours { Outing }
 import ./plan { after_step, completes, plan_rest }
-import ./saved_route { SavedRoute }
+import ./situation { Situation, set_out_alike }
 import ./sketch { Choices, Sketch }
 import ./sketch_file { SketchFile }
 import ./sun { Almanac, Degrees, Latitude }
 import ./tally { exact_hot_steps, exact_load }
-import ./walk { Minutes, Move, Visit, Walk, World, fewest_minutes, most_minutes }
+import ./walk { Minutes, Move, Visit, Walk, fewest_minutes, most_minutes, same_moves_keep_together }
 import ./way { Suggestion, Goal }
 
 const usual_latitude: Latitude = 40
@@ -30,14 +29,7 @@ pub type App {
   file: SketchFile,
   // Whether she has given a latitude on the command line, or moved it by a key.
   has_chosen_latitude: Bool,
-  pub readonly minutes: Minutes,
-  // Only the file sets this.
-  pub readonly avoid: Avoid?,
-  pub readonly walk: Walk,
-  // The rest of the walk, if a new map has cut it short. Reading the map again tries it again.
-  cut_off: List<Move> = [],
-  // The saved route, under the same sun and from the same start as the walk.
-  pub readonly saved: SavedRoute,
+  pub readonly now: Situation,
   // The moves that a new walk, the saved route or a plan has just replaced, for undo to bring back.
   replaced: List<Move>? = none,
   pub screen: Screen = :map,
@@ -54,17 +46,14 @@ pub type App {
 }
   // A suggestion is for this map, this sun and her `avoid`, and starts where and when the dog
   // stands.
-  claim if @suggestion is some(suggestion) { way.suits(suggestion, @walk, @avoid) }
+  claim if @suggestion is some(suggestion) { way.suits(suggestion, @now.walk, @now.avoid) }
   // So is a plan, which also ends at home, doesn't overrun her minutes and never paces up and down.
-  claim if @plan is some(rest) { completes(rest, @walk, @minutes) and @suggestion is none }
-  // The walk and the saved route both leave home at the same time, on the same map and day.
-  claim @walk.origin == @walk.world.block.home
-  claim if @saved is :fits(route) { set_out_alike(route, @walk) }
-  // The walk goes as far as the map lets it.
-  claim stops_at(@walk, @cut_off)
+  claim if @plan is some(rest) {
+    completes(rest, @now.walk, @now.minutes) and @suggestion is none
+  }
   // What was cut off is forgotten when she changes the walk's moves, and only then.
-  claim every method except [read_again, reload, set_walk] {
-    @cut_off == if @walk.moves() == old @walk.moves() { old @cut_off } else { [] }
+  claim every method except [read_again, reload, change_to] {
+    @now.cut_off == if @now.walk.moves() == old @now.walk.moves() { old @now.cut_off } else { [] }
   }
   // Unless she asks for something else, a suggestion stays as it is for as long as the walk, its
   // map, its sun and her `avoid` do. `try_hour` makes two changes, and this holds of each.
@@ -77,7 +66,7 @@ pub type App {
     put_away,
     try_hour,
   ] {
-    if old @suggestion is not none and @walk == old @walk and @avoid == old @avoid {
+    if old @suggestion is not none and @now.walk == old @now.walk and @now.avoid == old @now.avoid {
       @suggestion == old @suggestion
     }
   }
@@ -93,42 +82,29 @@ spec fn as_suggested(walk: Walk, suggestion: Suggestion?) -> [Visit] {
   if suggestion is some(ahead) { walk.visits + ahead.way.visits } else { walk.visits }
 }
 
-spec fn set_out_alike(a: Walk, b: Walk) -> Bool {
-  identical(a.world, b.world) and a.origin == b.origin and a.start == b.start
-}
-
-spec fn stops_at(walk: Walk, rest: [Move]) -> Bool {
-  if rest.first() is some(next) { not walk.world.block.is_walkable(next.from(walk.spot())) }
-}
-
 // What's `chosen` on the command line, and its `minutes`, come before what the sketch says.
 pub fn App.new(sketch: Sketch, chosen: Choices, today: Date, minutes: Minutes? = none) -> App {
   // The walk is on the sketch's map, at its pace and by its clock.
-  claim identical(result.walk.world.block, sketch.block)
-  claim result.walk.world.pace == sketch.pace and result.walk.world.almanac.noon == sketch.noon
-  claim result.avoid == sketch.avoid
+  claim identical(result.now.walk.world.block, sketch.block)
+  claim result.now.walk.world.pace == sketch.pace
+    and result.now.walk.world.almanac.noon == sketch.noon
+  claim result.now.avoid == sketch.avoid
 
   // A saved route is all of the sketch's, and never a part of it.
-  claim if result.saved is :fits(route) { route.moves() == sketch.route }
+  claim if result.now.saved is :fits(route) { route.moves() == sketch.route }
 
   latitude = chosen.latitude else sketch.choices.latitude
-  walk = sketch.empty_walk(
+  now = Situation(
+    sketch,
     date: chosen.date else sketch.choices.date else today,
     latitude: latitude else usual_latitude,
     start: chosen.start else sketch.choices.start else usual_start,
+    minutes: minutes else sketch.minutes else usual_minutes,
   )
 
-  var app = App {
-    file: SketchFile(sketch),
-    has_chosen_latitude: chosen.latitude is not none,
-    minutes: minutes else sketch.minutes else usual_minutes,
-    avoid: sketch.avoid,
-    saved: SavedRoute(sketch.route, beside: walk),
-    walk,
-  }
-
+  var app = App { file: SketchFile(sketch), has_chosen_latitude: chosen.latitude is not none, now }
   if latitude is none { app.tell("The map gives no latitude, so this is 40°N.") }
-  if app.saved is :blocked(_) { app.tell(app.saved.why_not_used()) }
+  if app.now.saved is :blocked(_) { app.tell(app.now.saved.why_not_used()) }
   app
 }
 
@@ -141,45 +117,32 @@ pub fn App.switch_layer(edit self) {
   @layer = if @layer is :light { :heat } else { :light }
 }
 
-// Every change to the walk comes through here, so that a suggestion or a plan keeps up with it.
-fn App.set_walk(
-  edit self,
-  take walk: Walk,
-  take saved: SavedRoute,
-  take cut_off: List<Move>,
-  minutes: Minutes,
-  avoid: Avoid?,
-) {
-  proved require walk.origin == walk.world.block.home
-  proved require if saved is :fits(route) { set_out_alike(route, walk) }
-  proved require stops_at(walk, cut_off)
-
-  is_suggestion_stale = @suggestion is not none and (walk != @walk or avoid != @avoid)
-  stale_goal = if is_suggestion_stale { @suggestion.take()?.goal } else { none }
-  is_plan_stale = @plan is not none and (walk != @walk or minutes != @minutes)
+// A suggestion or a plan keeps up with any change that's made through here.
+fn App.change_to(edit self, take next: Situation) {
+  is_stale = @suggestion is not none and (next.walk != @now.walk or next.avoid != @now.avoid)
+  stale_goal = if is_stale { @suggestion.take()?.goal } else { none }
+  is_plan_stale = @plan is not none and (next.walk != @now.walk or next.minutes != @now.minutes)
   if is_plan_stale { @plan = none }
-  (@walk, @saved, @cut_off, @minutes, @avoid) = (walk, saved, cut_off, minutes, avoid)
+  @now = next
   if stale_goal is some(goal) { @suggest(goal) }
   if is_plan_stale { @make_plan() }
 }
 
 fn App.change_moves(edit self, take walk: Walk) {
-  proved require set_out_alike(walk, @walk)
+  proved require set_out_alike(walk, @now.walk)
 
   @replaced = none
-  proof same_moves_end_alike(walk, @walk)
-  cut_off: List<Move> = if walk.moves() == @walk.moves() { @cut_off } else { [] }
-  @set_walk(walk, @saved, cut_off, @minutes, @avoid)
+  @change_to(@now.with_walk(walk))
 }
 
 pub fn App.go(edit self, move: Move) {
   // A step along a suggestion leaves the rest of it, so the arrows give the walk that Enter would.
   claim if old @suggestion is some(followed) and followed.way.visits.first()?.move == move {
-    @walk.visits.size == old @walk.visits.size + 1
-      and as_suggested(@walk, @suggestion) == old @walk.visits + followed.way.visits
+    @now.walk.visits.size == old @now.walk.visits.size + 1
+      and as_suggested(@now.walk, @suggestion) == old @now.walk.visits + followed.way.visits
   }
 
-  var walk = @walk
+  var walk = @now.walk
   if walk.go(move) {
     if @plan is some(plan) and plan.visits[0].move == move {
       return @step_along(walk, none, after_step(plan))
@@ -187,7 +150,7 @@ pub fn App.go(edit self, move: Move) {
 
     if @suggestion is some(suggestion) and suggestion.way.visits.first()?.move == move {
       if suggestion.way.visits.size > 1 {
-        return @step_along(walk, suggestion.after_step(walk, @avoid), none)
+        return @step_along(walk, suggestion.after_step(walk, @now.avoid), none)
       }
 
       @tell(suggestion.goal.arrival)
@@ -206,11 +169,13 @@ pub fn App.go(edit self, move: Move) {
 
 // A step that follows a suggestion or a plan leaves the rest of it as it was.
 fn App.step_along(edit self, take walk: Walk, take suggestion: Suggestion?, take plan: Walk?) {
-  proved require set_out_alike(walk, @walk) and walk != @walk
-  proved require if suggestion is some(rest) { way.suits(rest, walk, @avoid) }
-  proved require if plan is some(rest) { completes(rest, walk, @minutes) and suggestion is none }
+  proved require set_out_alike(walk, @now.walk) and walk != @now.walk
+  proved require if suggestion is some(rest) { way.suits(rest, walk, @now.avoid) }
+  proved require if plan is some(rest) {
+    completes(rest, walk, @now.minutes) and suggestion is none
+  }
 
-  claim identical(@walk, walk) and identical(@suggestion, suggestion)
+  claim identical(@now.walk, walk) and identical(@suggestion, suggestion)
 
   @put_away()
   @change_moves(walk)
@@ -218,67 +183,62 @@ fn App.step_along(edit self, take walk: Walk, take suggestion: Suggestion?, take
 }
 
 pub fn App.pause(edit self, minutes: Int) {
-  var walk = @walk
+  var walk = @now.walk
   for _ in 0..minutes { _ = walk.go(:pause) }
   @change_moves(walk)
 }
 
 pub fn App.undo(edit self) {
-  var walk = @walk
-  if @replaced is some(moves) { walk = @walk.with_moves(moves) } else { walk.undo() }
+  var walk = @now.walk
+  if @replaced is some(moves) { walk = @now.walk.with_moves(moves) } else { walk.undo() }
   @change_moves(walk)
 }
 
 fn App.replace_moves(edit self, moves: [Move]) {
-  before = @walk.moves()
+  before = @now.walk.moves()
   if before == moves { return }
-  @change_moves(@walk.with_moves(moves))
+  @change_moves(@now.walk.with_moves(moves))
   @replaced = before
 }
 
 pub fn App.start_over(edit self) { @replace_moves([]) }
 
 pub fn App.open_saved(edit self) {
-  if @saved is :fits(route) { @replace_moves(route.moves()) } else { @tell(@saved.why_not_used()) }
-}
-
-// Takes the same moves again under another sun.
-fn App.rewalk(edit self, almanac: Almanac, start: Time) {
-  @set_walk(@walk.again(almanac, start), @saved.again(almanac, start), @cut_off, @minutes, @avoid)
+  if @now.saved is :fits(route) {
+    @replace_moves(route.moves())
+  } else {
+    @tell(@now.saved.why_not_used())
+  }
 }
 
 // The start goes round the clock, and stays on the same date.
 pub fn App.shift_start(edit self, seconds: Int) {
-  @rewalk(@walk.world.almanac, (@walk.start + seconds).floor_mod(day))
+  @change_to(@now.with_sun(@now.walk.world.almanac, (@now.walk.start + seconds).floor_mod(day)))
 }
 
 pub fn App.shift_date(edit self, months: Int = 0, days: Int = 0) {
-  date = @walk.world.almanac.date.plus_months(months)?.plus_days(days) else {
+  date = @now.walk.world.almanac.date.plus_months(months)?.plus_days(days) else {
     @tell("The calendar ends there.")
     return
   }
 
-  @rewalk(Almanac { ..@walk.world.almanac, date }, @walk.start)
+  @change_to(@now.with_sun(Almanac { ..@now.walk.world.almanac, date }, @now.walk.start))
 }
 
 // This stops at the poles.
 pub fn App.shift_latitude(edit self, degrees: Degrees) {
-  latitude = (@walk.world.almanac.latitude + degrees).clamp(-90, 90)
-  if latitude != @walk.world.almanac.latitude { @has_chosen_latitude = true }
-  @rewalk(Almanac { ..@walk.world.almanac, latitude }, @walk.start)
+  latitude = (@now.walk.world.almanac.latitude + degrees).clamp(-90, 90)
+  if latitude != @now.walk.world.almanac.latitude { @has_chosen_latitude = true }
+  @change_to(@now.with_sun(Almanac { ..@now.walk.world.almanac, latitude }, @now.walk.start))
 }
 
 pub fn App.shift_minutes(edit self, by_minutes: Int) {
-  minutes = (@minutes + by_minutes).clamp(fewest_minutes, most_minutes)
-  if minutes == @minutes { return }
-  had_plan = @plan.take() is not none
-  @minutes = minutes
-  if had_plan { @make_plan() }
+  @change_to(@now.with_minutes((@now.minutes + by_minutes).clamp(fewest_minutes, most_minutes)))
 }
 
 fn App.suggest(edit self, goal: Goal) {
   @put_away()
-  suggestion = way.suggest(@walk, goal, @avoid) else {
+  suggestion = way.suggest(@now.walk, goal, @now.avoid) else {
     @tell("There's no way {goal.phrase} from here.")
     return
   }
@@ -295,18 +255,19 @@ pub fn App.put_away(edit self) { (@suggestion, @plan) = (none, none) }
 pub fn App.follow_suggestion(edit self) {
   // The whole way is walked, and takes exactly its own hot steps.
   claim if old @suggestion is some(followed) {
-    @walk.visits == old @walk.visits + followed.way.visits
-      and exact_hot_steps(@walk, @avoid)
-        == exact_hot_steps(old @walk, @avoid) + exact_hot_steps(followed.way, old @avoid)
+    @now.walk.visits == old @now.walk.visits + followed.way.visits
+      and exact_hot_steps(@now.walk, @now.avoid)
+        == exact_hot_steps(old @now.walk, @now.avoid)
+          + exact_hot_steps(followed.way, old @now.avoid)
   }
 
   suggestion = @suggestion else return
-  @change_moves(@walk.then(suggestion.way))
+  @change_moves(@now.walk.then(suggestion.way))
 }
 
 fn App.make_plan(edit self) {
   @put_away()
-  @plan = plan_rest(@walk, @minutes) catch reason {
+  @plan = plan_rest(@now.walk, @now.minutes) catch reason {
     return match reason {
       :time_to_go_home => @send_home()
       :no_walk => @tell("There's no walk to take, since no square beside home can be walked on.")
@@ -318,8 +279,8 @@ fn App.make_plan(edit self) {
 }
 
 fn App.send_home(edit self) {
-  @is_sent_home = @walk.spot() != @walk.world.block.home
-  @tell(if @is_sent_home { "It's time to go home." } else { "Your {@minutes} minutes are up." })
+  @is_sent_home = @now.walk.spot() != @now.walk.world.block.home
+  @tell(if @is_sent_home { "It's time to go home." } else { "Your {@now.minutes} minutes are up." })
   @suggest(:home)
 }
 
@@ -330,15 +291,15 @@ pub fn App.toggle_plan(edit self) {
 pub fn App.follow_plan(edit self) {
   // The whole plan is walked, and adds exactly its own load and hot steps.
   claim if old @plan is some(rest) {
-    @walk.visits == old @walk.visits + rest.visits
-      and exact_load(@walk) == exact_load(old @walk) + exact_load(rest)
-      and exact_hot_steps(@walk, @avoid)
-        == exact_hot_steps(old @walk, @avoid) + exact_hot_steps(rest, old @avoid)
+    @now.walk.visits == old @now.walk.visits + rest.visits
+      and exact_load(@now.walk) == exact_load(old @now.walk) + exact_load(rest)
+      and exact_hot_steps(@now.walk, @now.avoid)
+        == exact_hot_steps(old @now.walk, @now.avoid) + exact_hot_steps(rest, old @now.avoid)
   }
 
   plan = @plan.take() else return
-  before = @walk.moves()
-  @change_moves(@walk.then(plan))
+  before = @now.walk.moves()
+  @change_moves(@now.walk.then(plan))
   @replaced = before
 }
 
@@ -346,39 +307,37 @@ pub fn App.start_time_lapse(edit self) { (@plan, @is_time_lapse) = (none, true) 
 
 // Her whole walk, with any part that's cut off, is empty or is the route last read or saved.
 pub spec fn has_nothing_to_lose(app: App) -> Bool {
-  whole = app.walk.moves() + app.cut_off
+  whole = app.now.walk.moves() + app.now.cut_off
   whole.is_empty() or whole == app.file.known.route
 }
 
 pub fn App.has_unsaved_walk(self) -> Bool {
   claim result == not has_nothing_to_lose(self)
 
-  whole = @walk.moves() + @cut_off
+  whole = @now.all_moves()
   not whole.is_empty() and whole != @file.known.route
 }
 
-pub fn App.is_cut_short(self) -> Bool { not @cut_off.is_empty() }
-
 // Whether the map shows a walk other than the route that's compared.
 pub fn App.shows_another_walk(self) -> Bool {
-  not @walk.visits.is_empty() and @saved.walk()?.moves() != @walk.moves()
+  not @now.walk.visits.is_empty() and @now.saved.walk()?.moves() != @now.walk.moves()
 }
 
 fn App.choices(self) -> Choices {
-  almanac = @walk.world.almanac
-  Choices { date: almanac.date, latitude: almanac.latitude, start: @walk.start }
+  almanac = @now.walk.world.almanac
+  Choices { date: almanac.date, latitude: almanac.latitude, start: @now.walk.start }
 }
 
 // With no path, the route is kept until she quits.
 pub fn App.save(edit self, path: Path?) {
-  @file.save(path, @walk.moves(), @choices(), @has_chosen_latitude)
-  @saved = :fits(@walk)
+  @file.save(path, @now.walk.moves(), @choices(), @has_chosen_latitude)
+  @now.mark_saved()
 }
 
 pub fn App.read_again(edit self, path: Path) {
   // Whether or not the file can be read, none of her walk is lost.
-  claim @walk.moves() + @cut_off == old @walk.moves() + old @cut_off
-  claim if fails { @cut_off == old @cut_off }
+  claim @now.walk.moves() + @now.cut_off == old @now.walk.moves() + old @now.cut_off
+  claim if fails { @now.cut_off == old @now.cut_off }
 
   edited = @file.read(path)
   @reload(edited)
@@ -388,29 +347,29 @@ pub fn App.read_again(edit self, path: Path) {
 // the screen, unless she changed them in the file, so that a new tree is seen under the same sun.
 pub fn App.reload(edit self, sketch: Sketch) {
   // Her whole walk is tried on the new map, and none of it is lost.
-  claim identical(@walk.world.block, sketch.block)
-  claim @walk.moves() + @cut_off == old @walk.moves() + old @cut_off
+  claim identical(@now.walk.world.block, sketch.block)
+  claim @now.walk.moves() + @now.cut_off == old @now.walk.moves() + old @now.cut_off
 
   // Her `avoid` is as the file has it, so deleting the line turns it off.
-  claim @avoid == sketch.avoid
+  claim @now.avoid == sketch.avoid
 
-  (was, almanac) = (@file.known, @walk.world.almanac)
-  minutes = kept_unless_edited(@minutes, was.minutes, sketch.minutes)
-  at_home = sketch.empty_walk(
+  (was, almanac) = (@file.known, @now.walk.world.almanac)
+  next = Situation(
+    sketch,
     date: kept_unless_edited(almanac.date, was.choices.date, sketch.choices.date),
     latitude: kept_unless_edited(almanac.latitude, was.choices.latitude, sketch.choices.latitude),
-    start: kept_unless_edited(TimeOfDay(@walk.start), was.choices.start, sketch.choices.start),
+    start: kept_unless_edited(TimeOfDay(@now.walk.start), was.choices.start, sketch.choices.start),
+    minutes: kept_unless_edited(@now.minutes, was.minutes, sketch.minutes),
+    moves: @now.all_moves(),
   )
 
-  moves = @walk.moves() + @cut_off
-  (walk, saved) = (at_home.with_moves(moves), SavedRoute(sketch.route, beside: at_home))
-  if walk.visits.size < moves.size {
-    @tell("The new map blocks your walk at move {walk.visits.size + 1}, so it stops there.")
+  if next.is_cut_short() {
+    @tell("The new map blocks your walk at move {next.walk.visits.size + 1}, so it stops there.")
   }
 
-  if saved is :blocked(_) { @tell(saved.why_not_used()) }
+  if next.saved is :blocked(_) { @tell(next.saved.why_not_used()) }
   (@file, @replaced) = (SketchFile(sketch), none)
-  @set_walk(walk, saved, moves[walk.visits.size..], minutes, sketch.avoid)
+  @change_to(next)
   if @notice.is_empty() { @tell("The map has been read again.") }
 }
 
@@ -420,14 +379,14 @@ fn kept_unless_edited<T: Equal + Copy>(on_screen: T, last_read: T?, in_file: T?)
 }
 
 pub fn App.compare_hours(edit self) {
-  claim if @saved is :fits(route) {
+  claim if @now.saved is :fits(route) {
     @screen is :hours(comparison) and comparison.outings == hours.compare(route)
   }
 
-  if @saved is :fits(route) {
+  if @now.saved is :fits(route) {
     @screen = :hours(Comparison { outings: hours.compare(route), selected: route.start / hour })
   } else {
-    @tell(@saved.why_not_used())
+    @tell(@now.saved.why_not_used())
   }
 }
 
@@ -443,6 +402,6 @@ pub fn App.try_hour(edit self) {
 
   // The moves come first, so that the walk which is being replaced can't put a plan away.
   @open_saved()
-  @rewalk(@walk.world.almanac, start)
+  @change_to(@now.with_sun(@now.walk.world.almanac, start))
   @screen = :map
 }

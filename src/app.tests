@@ -56,7 +56,7 @@ test "reading any change to the map, the sun or avoid suggests afresh" {
     ("\n.T", "\npace: 11\n.T"),
   )
   app.reload(Sketch.parse(grove.replace(before, after)))
-  expect app.suggestion == way.suggest(app.walk, :water, app.avoid)
+  expect app.suggestion == way.suggest(app.now.walk, :water, app.now.avoid)
 }
 
 const lane = "date: 2027-07-15\nlatitude: 90\npace: 60\nminutes: 5\n,,,H###"
@@ -84,7 +84,7 @@ test "what changes nothing leaves the rest of a plan as it was" {
 test "reading a new avoid leaves the rest of a plan as it was" {
   var app = halfway()
   app.reload(Sketch.parse(lane + "\navoid: 10"))
-  expect app.avoid == 10 and app.plan?.moves() == moves_of("EEE")
+  expect app.now.avoid == 10 and app.plan?.moves() == moves_of("EEE")
 }
 
 test "reading any change to the map or its settings plans afresh" {

@@ -1058,21 +1058,21 @@ test "after any slips in the map, and keys that leave the moves alone, she has h
   with Fs, Disk, FileInfo, FileControl = FakeDisk.new() {
     var app = helpers.app_of(yard), session = ui.Session.new((80, 24))
     for move in moves { app.go(move) }
-    whole = app.walk.moves()
+    whole = app.now.walk.moves()
     for slip in slips {
       at = slip.row * 4 + slip.column
       io.save(map_file, "{yard[..at]}={yard[at + 1..]}")
       _ = rows_after("r", edit session, edit app)
-      fitting = app.walk.moves()
+      fitting = app.now.walk.moves()
       for key in slip.keys {
         _ = rows_after(keys_for(actions.char_list()[key]), edit session, edit app)
-        if app.walk.moves() != fitting { return }
+        if app.now.walk.moves() != fitting { return }
       }
     }
 
     io.save(map_file, yard)
     _ = rows_after("r", edit session, edit app)
-    expect app.walk.moves() == whole
+    expect app.now.walk.moves() == whole
   }
 }
 

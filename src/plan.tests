@@ -34,12 +34,12 @@ test "the plan keeps to the tower's shady side" {
 }
 
 test "ten minutes on the sample have a load of 255 at most" {
-  plan = plan_rest(app_of(sketch.sample).walk, 10)
+  plan = plan_rest(app_of(sketch.sample).now.walk, 10)
   expect plan.visits.size == 60 and load_of(plan) <= 255 * 600
 }
 
 test "twenty minutes on the sample have a load of 445 at most" {
-  plan = plan_rest(app_of(sketch.sample).walk, 20)
+  plan = plan_rest(app_of(sketch.sample).now.walk, 20)
   expect plan.visits.size == 120 and load_of(plan) <= 445 * 600
 }
 

@@ -2,10 +2,10 @@
 // it has a colon, and otherwise a row of the map.
 import time { Date }
 import ./block { Block, SquareMeters }
-import ./daytime { Time, TimeOfDay, hour }
+import ./daytime { TimeOfDay, hour }
 import ./heat { Avoid }
-import ./sun { Almanac, Degrees, Latitude }
-import ./walk { Minutes, Move, Pace, Walk, World }
+import ./sun { Degrees, Latitude }
+import ./walk { Minutes, Move, Pace }
 
 // What she can change while the program runs, and a save writes. The file may leave any out.
 pub data Choices { date: Date? = none, latitude: Latitude? = none, start: TimeOfDay? = none }
@@ -19,12 +19,6 @@ pub data Sketch {
   avoid: Avoid?,
   // This begins at home. It may be blocked, if the map has changed since it was saved.
   route: List<Move>,
-}
-
-// A walk that's about to leave home.
-pub fn Sketch.empty_walk(self, date: Date, latitude: Latitude, start: Time) -> Walk {
-  almanac = Almanac { date, latitude, noon: @noon }
-  Walk.new(World { block: @block, almanac, pace: @pace }, @block.home, start)
 }
 
 pub type SketchError { pub message: Text }

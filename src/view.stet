@@ -48,7 +48,7 @@ pub fn show(edit app: App, has_file: Bool, serve: fn(edit App, Request)) {
 
   if app.is_time_lapse and ui.every("time-lapse", 100ms) { app.shift_start(5 * minute) }
 
-  title_bar(app.walk)
+  title_bar(app.now.walk)
   ui.column(height: :fill, () => match app.screen {
     :map | :confirm_quit => walk_screen(app)
     :hours(comparison) => hours_view.show(comparison.outings, comparison.selected)
@@ -79,7 +79,7 @@ fn press(edit app: App, key: Key, has_file: Bool, serve: fn(edit App, Request)) 
 }
 
 // A save has only the part of the walk that fits.
-fn can_save_all(app: App, has_file: Bool) -> Bool { has_file and not app.is_cut_short() }
+fn can_save_all(app: App, has_file: Bool) -> Bool { has_file and not app.now.is_cut_short() }
 
 fn quit_losing_nothing(app: App) {
   proved require has_nothing_to_lose(app)
@@ -134,7 +134,8 @@ fn press_on_map(edit app: App, key: Key, serve: fn(edit App, Request)) {
     :char('r') => serve(edit app, :reload)
     :char('?') => app.screen = :help
     :char('v') => app.switch_layer()
-    :char('s') if app.walk.visits.is_empty() => app.tell("Walk a route first, and then save it.")
+    :char('s') if app.now.walk.visits.is_empty() =>
+      app.tell("Walk a route first, and then save it.")
     :char('s') => serve(edit app, :save)
     :char('q') if app.has_unsaved_walk() => app.screen = :confirm_quit
     :char('q') => quit_losing_nothing(app)
@@ -154,11 +155,11 @@ fn status(app: App) -> Text {
 fn warnings(app: App) -> List<Text> {
   way = app.suggestion?.way else app.plan else return []
   var parts = List<Text>()
-  if app.plan is some(plan) and shortfall(plan, app.walk, app.minutes) is some(seconds) {
+  if app.plan is some(plan) and shortfall(plan, app.now.walk, app.now.minutes) is some(seconds) {
     parts.push("The longest plan found is {wording.minutes_and_seconds(seconds)} short.")
   }
 
-  hot_steps = hot_steps_of(way, app.avoid)
+  hot_steps = hot_steps_of(way, app.now.avoid)
   if hot_steps > 0 {
     name = if app.plan is none { "way" } else { "plan" }
     parts.push("The {name} has {hot_steps.with_noun("hot step", "hot steps")}.")
@@ -176,12 +177,12 @@ fn hint(app: App) -> Text {
     :map if app.is_time_lapse => "The day is going by. Press any key to stop at this time."
     :map if app.suggestion is some(suggestion) and suggestion.has_more_heat() => "Enter walks it."
     :map if app.suggestion is some(suggestion) =>
-      "{report_view.verdict(suggestion, app.avoid)} Enter walks it."
+      "{report_view.verdict(suggestion, app.now.avoid)} Enter walks it."
     :map if app.plan is some(plan) =>
       "The next step is {plan.visits[0].move.name}. Enter walks it all."
     :hours(_) if app.shows_another_walk() =>
       "The walk on the map is a different one. Save it to compare it."
-    :confirm_quit if app.is_cut_short() =>
+    :confirm_quit if app.now.is_cut_short() =>
       "This walk isn't saved, and part of it is cut off by the map."
     :confirm_quit => "This walk isn't saved."
     :map | :hours(_) | :help => ""
@@ -190,27 +191,37 @@ fn hint(app: App) -> Text {
 
 fn walk_screen(app: App) {
   ui.row(height: :fill, gap: 1, () => {
-    map_width = app.walk.world.block.columns * 2
+    map_width = app.now.walk.world.block.columns * 2
     ui.canvas(
       width: :at_most(map_width),
       (edit frame) => map_view.draw(
         edit frame,
-        app.walk,
+        app.now.walk,
         app.suggestion?.way else app.plan,
         app.layer,
       ),
     )
 
     // On 24 rows, `avoid` needs the room between the sections.
-    ui.column(width: :fixed(report_view.width), gap: if app.avoid is none { 1 } else { 0 }, () => {
-      report_view.underfoot(app.walk, app.avoid)
-      report_view.totals(app.walk, app.saved.walk(), app.minutes)
-      if app.suggestion is some(suggestion) { report_view.suggestion_totals(suggestion, app.avoid) }
-      if app.plan is some(plan) { report_view.plan_totals(plan) }
-    })
+    ui.column(
+      width: :fixed(report_view.width),
+      gap: if app.now.avoid is none { 1 } else { 0 },
+      () => {
+        report_view.underfoot(app.now.walk, app.now.avoid)
+        report_view.totals(app.now.walk, app.now.saved.walk(), app.now.minutes)
+        if app.suggestion is some(suggestion) {
+          report_view.suggestion_totals(suggestion, app.now.avoid)
+        }
+
+        if app.plan is some(plan) { report_view.plan_totals(plan) }
+      },
+    )
   })
 
-  ui.canvas(height: :fixed(2), (edit frame) => report_view.draw_strip(edit frame, app.walk.visits))
+  ui.canvas(
+    height: :fixed(2),
+    (edit frame) => report_view.draw_strip(edit frame, app.now.walk.visits),
+  )
 }
 
 fn title_bar(walk: Walk) {

@@ -90,7 +90,7 @@ test "in steady sun beside a row of towers, the heat underfoot climbs steadily" 
 }
 
 test "the map's shadows are those of the second that the dog has reached" {
-  start = app_of(alley).walk
+  start = app_of(alley).now.walk
   is_sunny = List.filled_by(120, seconds => {
     start.world.reading(block.Spot { x: 4, y: 0 }, start.start + seconds).is_sunny
   })
@@ -522,7 +522,7 @@ test "u brings back a walk that n or o replaced" {
 }
 
 test "the sample's route ends at home" {
-  expect app_of(sketch.sample).saved.walk()?.spot() == app_of(sketch.sample).walk.spot()
+  expect app_of(sketch.sample).now.saved.walk()?.spot() == app_of(sketch.sample).now.walk.spot()
 }
 
 test "s makes the walk the route that's compared" {
@@ -603,19 +603,25 @@ test "whatever is pressed, the caution stays and nothing is called safe" (choice
 
     // Nothing on the screen was worked out for an earlier walk or an earlier sun.
     if app.suggestion is some(suggestion) {
-      fresh = way.suggest(app.walk, suggestion.goal, app.avoid)
-      walked = Walk.along(app.walk.world, app.walk.spot(), app.walk.time(), suggestion.way.moves())
+      fresh = way.suggest(app.now.walk, suggestion.goal, app.now.avoid)
+      walked = Walk.along(
+        app.now.walk.world,
+        app.now.walk.spot(),
+        app.now.walk.time(),
+        suggestion.way.moves(),
+      )
       expect walked == suggestion.way and fresh?.shortest == suggestion.shortest
       expect suggestion.is_fresh == (fresh?.way == suggestion.way)
     }
 
     if app.plan is some(plan) {
-      walked = Walk.along(app.walk.world, app.walk.spot(), app.walk.time(), plan.moves())
-      expect walked == plan and plan.spot() == app.walk.origin and app.suggestion is none
+      walked =
+        Walk.along(app.now.walk.world, app.now.walk.spot(), app.now.walk.time(), plan.moves())
+      expect walked == plan and plan.spot() == app.now.walk.origin and app.suggestion is none
     }
 
-    if app.saved is :fits(route) {
-      expect route.start == app.walk.start and route.world.almanac == app.walk.world.almanac
+    if app.now.saved is :fits(route) {
+      expect route.start == app.now.walk.start and route.world.almanac == app.now.walk.world.almanac
     }
   }
 }

@@ -1,4 +1,6 @@
 // A walk: the dog's moves, and what it finds on each square when it gets there.
+part proofs/walk
+
 import ./block { Block, Spot }
 import ./daytime { Time }
 import ./heat { Heat, Reading, Sky }
