@@ -4,14 +4,16 @@ part proofs/app
 import time { Date }
 import ./daytime { TimeOfDay, day, hour }
 import ./hours { Outing }
-import ./plan { after_step, completes, plan_rest }
+import ./plan { plan_rest }
 import ./situation { Situation, set_out_alike }
 import ./sketch { Choices, Sketch }
 import ./sketch_file { SketchFile }
 import ./sun { Almanac, Degrees, Latitude }
 import ./tally { exact_hot_steps, exact_load }
 import ./walk { Minutes, Move, Visit, Walk, fewest_minutes, most_minutes, same_moves_keep_together }
-import ./way { Suggestion, Goal }
+import ./way { Goal }
+import ./ahead { Ahead, carries_on }
+import ./block { Square }
 
 const usual_latitude: Latitude = 40
 const usual_start = 15 * hour
@@ -35,22 +37,14 @@ pub type App {
   pub screen: Screen = :map,
   pub readonly layer: Layer = :light,
   // While this is shown, it keeps up with the walk.
-  pub readonly suggestion: Suggestion? = none,
-  // The rest of the walk, as planned. It keeps up too, and is never shown along with a suggestion.
-  pub readonly plan: Walk? = none,
+  pub readonly ahead: Ahead? = none,
   pub is_time_lapse: Bool = false,
   // All that has happened since the last key.
   pub readonly notice: Text = "",
   // Whether the notice tells her to go home, by the way that's suggested.
   pub readonly is_sent_home: Bool = false,
 }
-  // A suggestion is for this map, this sun and her `avoid`, and starts where and when the dog
-  // stands.
-  claim if @suggestion is some(suggestion) { way.suits(suggestion, @now.walk, @now.avoid) }
-  // So is a plan, which also ends at home, doesn't overrun her minutes and never paces up and down.
-  claim if @plan is some(rest) {
-    completes(rest, @now.walk, @now.minutes) and @suggestion is none
-  }
+  claim if @ahead is some(ahead) { carries_on(ahead, @now) }
   // What was cut off is forgotten when she changes the walk's moves, and only then.
   claim every method except [read_again, reload, change_to] {
     @now.cut_off == if @now.walk.moves() == old @now.walk.moves() { old @now.cut_off } else { [] }
@@ -66,20 +60,20 @@ pub type App {
     put_away,
     try_hour,
   ] {
-    if old @suggestion is not none and @now.walk == old @now.walk and @now.avoid == old @now.avoid {
-      @suggestion == old @suggestion
+    if old @ahead is some(:suggestion(_))
+        and @now.walk == old @now.walk
+        and @now.avoid == old @now.avoid {
+      @ahead == old @ahead
     }
   }
   // Any suggestion but the rest of one that she's following is fresh.
-  claim every method except [go, step_along] {
-    if @suggestion is some(suggestion) and not suggestion.is_fresh {
-      identical(@suggestion, old @suggestion)
-    }
+  claim every method except [go] {
+    if @ahead is some(:suggestion(shown)) and not shown.is_fresh { identical(@ahead, old @ahead) }
   }
 
-// The whole walk, as it will be once she has followed the suggestion to its end.
-spec fn as_suggested(walk: Walk, suggestion: Suggestion?) -> [Visit] {
-  if suggestion is some(ahead) { walk.visits + ahead.way.visits } else { walk.visits }
+// The whole walk, as it will be once she has followed the way ahead to its end.
+spec fn to_the_end(walk: Walk, ahead: Ahead?) -> [Visit] {
+  if ahead is some(rest) { walk.visits + rest.way().visits } else { walk.visits }
 }
 
 // What's `chosen` on the command line, and its `minutes`, come before what the sketch says.
@@ -117,15 +111,15 @@ pub fn App.switch_layer(edit self) {
   @layer = if @layer is :light { :heat } else { :light }
 }
 
-// A suggestion or a plan keeps up with any change that's made through here.
+// The way ahead keeps up with any change that's made through here.
 fn App.change_to(edit self, take next: Situation) {
-  is_stale = @suggestion is not none and (next.walk != @now.walk or next.avoid != @now.avoid)
-  stale_goal = if is_stale { @suggestion.take()?.goal } else { none }
-  is_plan_stale = @plan is not none and (next.walk != @now.walk or next.minutes != @now.minutes)
-  if is_plan_stale { @plan = none }
+  spoiled = if @ahead?.is_spoiled(@now, next) == true { @ahead.take() } else { none }
   @now = next
-  if stale_goal is some(goal) { @suggest(goal) }
-  if is_plan_stale { @make_plan() }
+  match spoiled {
+    some(:suggestion(suggestion)) => @suggest(suggestion.goal)
+    some(:plan(_)) => @make_plan()
+    none => {}
+  }
 }
 
 fn App.change_moves(edit self, take walk: Walk) {
@@ -136,50 +130,31 @@ fn App.change_moves(edit self, take walk: Walk) {
 }
 
 pub fn App.go(edit self, move: Move) {
-  // A step along a suggestion leaves the rest of it, so the arrows give the walk that Enter would.
-  claim if old @suggestion is some(followed) and followed.way.visits.first()?.move == move {
+  // A step along the way ahead leaves the rest of it, so the arrows give the walk that Enter would.
+  claim if old @ahead is some(followed) and followed.next_move() == move {
     @now.walk.visits.size == old @now.walk.visits.size + 1
-      and as_suggested(@now.walk, @suggestion) == old @now.walk.visits + followed.way.visits
+      and to_the_end(@now.walk, @ahead) == old @now.walk.visits + followed.way().visits
   }
 
   var walk = @now.walk
-  if walk.go(move) {
-    if @plan is some(plan) and plan.visits[0].move == move {
-      return @step_along(walk, none, after_step(plan))
-    }
-
-    if @suggestion is some(suggestion) and suggestion.way.visits.first()?.move == move {
-      if suggestion.way.visits.size > 1 {
-        return @step_along(walk, suggestion.after_step(walk, @now.avoid), none)
-      }
-
-      @tell(suggestion.goal.arrival)
-      return @step_along(walk, none, none)
-    }
-
-    return @change_moves(walk)
+  if not walk.go(move) {
+    return @tell(obstacle(walk.world.block.at(move.from(walk.spot()))))
   }
 
-  @tell(match walk.world.block.at(move.from(walk.spot())) {
-    :building(_) => "There's a building in the way."
-    :fence => "There's a fence in the way."
-    else => "Your sketch ends there."
-  })
+  if @ahead is some(ahead) and ahead.next_move() == move {
+    next = @now.with_walk(walk)
+    rest = ahead.after_step(next)
+    if rest is none and ahead is :suggestion(suggestion) { @tell(suggestion.goal.arrival) }
+    (@now, @ahead, @replaced) = (next, rest, none)
+  } else {
+    @change_moves(walk)
+  }
 }
 
-// A step that follows a suggestion or a plan leaves the rest of it as it was.
-fn App.step_along(edit self, take walk: Walk, take suggestion: Suggestion?, take plan: Walk?) {
-  proved require set_out_alike(walk, @now.walk) and walk != @now.walk
-  proved require if suggestion is some(rest) { way.suits(rest, walk, @now.avoid) }
-  proved require if plan is some(rest) {
-    completes(rest, walk, @now.minutes) and suggestion is none
-  }
-
-  claim identical(@now.walk, walk) and identical(@suggestion, suggestion)
-
-  @put_away()
-  @change_moves(walk)
-  (@suggestion, @plan) = (suggestion, plan)
+table obstacle(square: Square) -> Str {
+  :building(_) => "There's a building in the way."
+  :fence       => "There's a fence in the way."
+  else         => "Your sketch ends there."
 }
 
 pub fn App.pause(edit self, minutes: Int) {
@@ -243,31 +218,26 @@ fn App.suggest(edit self, goal: Goal) {
     return
   }
 
-  if suggestion.way.visits.is_empty() { @tell(goal.arrival) } else { @suggestion = suggestion }
+  if suggestion.way.visits.is_empty() {
+    @tell(goal.arrival)
+  } else {
+    @ahead = :suggestion(suggestion)
+  }
 }
 
 pub fn App.toggle_suggestion(edit self, goal: Goal) {
-  if @suggestion?.goal == goal { @put_away() } else { @suggest(goal) }
-}
-
-pub fn App.put_away(edit self) { (@suggestion, @plan) = (none, none) }
-
-pub fn App.follow_suggestion(edit self) {
-  // The whole way is walked, and takes exactly its own hot steps.
-  claim if old @suggestion is some(followed) {
-    @now.walk.visits == old @now.walk.visits + followed.way.visits
-      and exact_hot_steps(@now.walk, @now.avoid)
-        == exact_hot_steps(old @now.walk, @now.avoid)
-          + exact_hot_steps(followed.way, old @now.avoid)
+  if @ahead is some(:suggestion(shown)) and shown.goal == goal {
+    @put_away()
+  } else {
+    @suggest(goal)
   }
-
-  suggestion = @suggestion else return
-  @change_moves(@now.walk.then(suggestion.way))
 }
+
+pub fn App.put_away(edit self) { @ahead = none }
 
 fn App.make_plan(edit self) {
   @put_away()
-  @plan = plan_rest(@now.walk, @now.minutes) catch reason {
+  rest = plan_rest(@now.walk, @now.minutes) catch reason {
     return match reason {
       :time_to_go_home => @send_home()
       :no_walk => @tell("There's no walk to take, since no square beside home can be walked on.")
@@ -276,6 +246,8 @@ fn App.make_plan(edit self) {
       )
     }
   }
+
+  @ahead = :plan(rest)
 }
 
 fn App.send_home(edit self) {
@@ -285,25 +257,33 @@ fn App.send_home(edit self) {
 }
 
 pub fn App.toggle_plan(edit self) {
-  if @plan is none { @make_plan() } else { @put_away() }
+  if @ahead is some(:plan(_)) { @put_away() } else { @make_plan() }
 }
 
-pub fn App.follow_plan(edit self) {
-  // The whole plan is walked, and adds exactly its own load and hot steps.
-  claim if old @plan is some(rest) {
-    @now.walk.visits == old @now.walk.visits + rest.visits
-      and exact_load(@now.walk) == exact_load(old @now.walk) + exact_load(rest)
-      and exact_hot_steps(@now.walk, @now.avoid)
-        == exact_hot_steps(old @now.walk, @now.avoid) + exact_hot_steps(rest, old @now.avoid)
+pub fn App.walk_ahead(edit self) {
+  // All of it is walked, and adds exactly its own load and hot steps.
+  claim if old @ahead is some(followed) {
+    (before, rest, avoid) = (old @now.walk, followed.way(), @now.avoid)
+    @now.walk.visits == before.visits + rest.visits
+      and exact_load(@now.walk) == exact_load(before) + exact_load(rest)
+      and exact_hot_steps(@now.walk, avoid)
+        == exact_hot_steps(before, avoid) + exact_hot_steps(rest, old @now.avoid)
   }
 
-  plan = @plan.take() else return
-  before = @now.walk.moves()
-  @change_moves(@now.walk.then(plan))
-  @replaced = before
+  ahead = @ahead.take() else return
+  moves_before = @now.walk.moves()
+  @change_moves(@now.walk.then(ahead.way()))
+  match ahead {
+    :suggestion(suggestion) => @tell(suggestion.goal.arrival)
+    // Undo takes back all of a plan, but only a step of a suggestion.
+    :plan(_) => @replaced = moves_before
+  }
 }
 
-pub fn App.start_time_lapse(edit self) { (@plan, @is_time_lapse) = (none, true) }
+pub fn App.start_time_lapse(edit self) {
+  if @ahead is some(:plan(_)) { @put_away() }
+  @is_time_lapse = true
+}
 
 // Her whole walk, with any part that's cut off, is empty or is the route last read or saved.
 pub spec fn has_nothing_to_lose(app: App) -> Bool {

@@ -1,4 +1,4 @@
-import ./helpers { app_of, moves_of }
+import ./helpers { app_of, moves_of, suggestion_in, plan_in }
 
 // The dog has walked along the top of this map, and asked the way home.
 fn asked_the_way_home() -> App {
@@ -10,15 +10,15 @@ fn asked_the_way_home() -> App {
 
 test "reading the map again finds a way on the new map" {
   var app = asked_the_way_home()
-  expect app.suggestion?.way.moves() == moves_of("SWWWN")
+  expect suggestion_in(app)?.way.moves() == moves_of("SWWWN")
   app.reload(Sketch.parse("latitude: 34\nH##.\nT=TT"))
-  expect app.suggestion?.way.moves() == moves_of("WWW")
+  expect suggestion_in(app)?.way.moves() == moves_of("WWW")
 }
 
 test "she's told that the new map cuts her walk short, even if that leaves her at home" {
   var app = asked_the_way_home()
   app.reload(Sketch.parse("latitude: 34\nH3#.\nTTTT"))
-  expect app.suggestion is none
+  expect suggestion_in(app) is none
   expect app.notice == "The new map blocks your walk at move 1, so it stops there. You're home."
 }
 
@@ -40,7 +40,7 @@ test "what changes nothing leaves the rest of a suggestion as it was" {
   app.open_saved()
   app.compare_hours()
   app.try_hour()
-  expect app.suggestion?.way.moves() == moves_of("EEESSE")
+  expect suggestion_in(app)?.way.moves() == moves_of("EEESSE")
 }
 
 test "reading any change to the map, the sun or avoid suggests afresh" {
@@ -56,7 +56,7 @@ test "reading any change to the map, the sun or avoid suggests afresh" {
     ("\n.T", "\npace: 11\n.T"),
   )
   app.reload(Sketch.parse(grove.replace(before, after)))
-  expect app.suggestion == way.suggest(app.now.walk, :water, app.now.avoid)
+  expect suggestion_in(app) == way.suggest(app.now.walk, :water, app.now.avoid)
 }
 
 const lane = "date: 2027-07-15\nlatitude: 90\npace: 60\nminutes: 5\n,,,H###"
@@ -78,13 +78,13 @@ test "what changes nothing leaves the rest of a plan as it was" {
   app.open_saved()
   app.compare_hours()
   app.try_hour()
-  expect app.plan?.moves() == moves_of("EEE")
+  expect plan_in(app)?.moves() == moves_of("EEE")
 }
 
 test "reading a new avoid leaves the rest of a plan as it was" {
   var app = halfway()
   app.reload(Sketch.parse(lane + "\navoid: 10"))
-  expect app.now.avoid == 10 and app.plan?.moves() == moves_of("EEE")
+  expect app.now.avoid == 10 and plan_in(app)?.moves() == moves_of("EEE")
 }
 
 test "reading any change to the map or its settings plans afresh" {
@@ -98,7 +98,7 @@ test "reading any change to the map or its settings plans afresh" {
     ("\n,", "\nsquare: 4\n,"),
   )
   app.reload(Sketch.parse(lane.replace(before, after)))
-  expect app.plan is none and app.is_sent_home
+  expect plan_in(app) is none and app.is_sent_home
 }
 
 test "trying the saved route at an hour plans from there, whatever the walk was before" {
@@ -107,17 +107,17 @@ test "trying the saved route at an hour plans from there, whatever the walk was 
   app.compare_hours()
   app.select_hour(1)
   app.try_hour()
-  expect app.plan?.moves() == moves_of("WWEEE")
+  expect plan_in(app)?.moves() == moves_of("WWEEE")
 }
 
 test "twenty minutes on the sample are kept while she follows them, and planned afresh on a pause" {
   set_time_limit(120s)
   var app = app_of(sketch.sample)
   app.toggle_plan()
-  whole = app.plan else panic("there's no plan")
+  whole = plan_in(app) else panic("there's no plan")
   expect whole.visits.size == 120 and daytime.format(whole.time()) == "15:50"
   for move in whole.moves()[..3] { app.go(move) }
-  expect app.plan?.visits == whole.visits[3..]
+  expect plan_in(app)?.visits == whole.visits[3..]
   app.pause(1)
-  expect app.plan?.visits.size == 111
+  expect plan_in(app)?.visits.size == 111
 }

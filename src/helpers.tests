@@ -6,6 +6,7 @@ import ./daytime { Time }
 import ./sketch { Choices, Sketch }
 import ./sun { Almanac, Latitude }
 import ./walk { Move, Pace, Walk, World }
+import ./way { Suggestion }
 
 pub fn almanac(date: Str = "2027-07-15", latitude: Latitude = 34) -> Almanac {
   Almanac { date: Date.parse(date) else panic("not a date"), latitude }
@@ -31,6 +32,14 @@ pub fn walk_of(world: World, start: Time, letters: Str) -> Walk {
 pub fn corner() -> World { world_of(["4..T,,", ".##.Y,", ".#H.2W", "%%_=6.", "..#..."]) }
 
 pub fn app_of(text: Str) -> App { App.new(Sketch.parse(text), Choices {}, almanac().date) }
+
+pub fn suggestion_in(app: App) -> Suggestion? {
+  if app.ahead is some(:suggestion(suggestion)) { suggestion } else { none }
+}
+
+pub fn plan_in(app: App) -> Walk? {
+  if app.ahead is some(:plan(rest)) { rest } else { none }
+}
 
 // This is written out again here, so that it can't be softened unnoticed.
 pub const caution = "Estimates only rank routes. Any pavement can burn paws, so feel it first."

@@ -118,13 +118,12 @@ fn turns_back_once_at_most(visits: [Visit]) -> Bool {
   true
 }
 
-// What's left of the plan once its first step has been taken, unless that was its last.
-pub fn after_step(plan: Walk) -> Walk? {
-  proved require plan.visits.size > 0
+// What's left of the plan once its first step has been taken.
+pub fn after_step(plan: Walk) -> Walk {
+  proved require plan.visits.size > 1
 
-  claim if result is some(rest) and never_paces(plan.visits) { never_paces(rest.visits) }
+  claim if never_paces(plan.visits) { never_paces(result.visits) }
 
-  if plan.visits.size == 1 { return none }
   rest = plan.after_first()
   prove every at in 1..rest.visits.size {
     turns_back(rest.visits, at) == turns_back(plan.visits, at + 1)

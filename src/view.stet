@@ -125,8 +125,7 @@ fn press_on_map(edit app: App, key: Key, serve: fn(edit App, Request)) {
     :char('h') => app.toggle_suggestion(:home)
     :char('w') => app.toggle_suggestion(:water)
     :char('l') => app.toggle_plan()
-    :enter if app.plan is not none => app.follow_plan()
-    :enter => app.follow_suggestion()
+    :enter => app.walk_ahead()
     :escape => app.put_away()
     :char('n') => app.start_over()
     :char('o') => app.open_saved()
@@ -153,19 +152,19 @@ fn status(app: App) -> Text {
 
 // What she has to know about the plan or the suggestion that's on the map.
 fn warnings(app: App) -> List<Text> {
-  way = app.suggestion?.way else app.plan else return []
+  ahead = app.ahead else return []
   var parts = List<Text>()
-  if app.plan is some(plan) and shortfall(plan, app.now.walk, app.now.minutes) is some(seconds) {
+  if ahead is :plan(plan) and shortfall(plan, app.now.walk, app.now.minutes) is some(seconds) {
     parts.push("The longest plan found is {wording.minutes_and_seconds(seconds)} short.")
   }
 
-  hot_steps = hot_steps_of(way, app.now.avoid)
+  hot_steps = hot_steps_of(ahead.way(), app.now.avoid)
   if hot_steps > 0 {
-    name = if app.plan is none { "way" } else { "plan" }
+    name = if ahead is :plan(_) { "plan" } else { "way" }
     parts.push("The {name} has {hot_steps.with_noun("hot step", "hot steps")}.")
   }
 
-  if app.suggestion is some(suggestion) and suggestion.has_more_heat() {
+  if ahead is :suggestion(suggestion) and suggestion.has_more_heat() {
     parts.push("{if hot_steps > 0 { "It" } else { "This way" }} has more heat than the shortest.")
   }
 
@@ -175,10 +174,11 @@ fn warnings(app: App) -> List<Text> {
 fn hint(app: App) -> Text {
   match app.screen {
     :map if app.is_time_lapse => "The day is going by. Press any key to stop at this time."
-    :map if app.suggestion is some(suggestion) and suggestion.has_more_heat() => "Enter walks it."
-    :map if app.suggestion is some(suggestion) =>
+    :map if app.ahead is some(:suggestion(suggestion)) and suggestion.has_more_heat() =>
+      "Enter walks it."
+    :map if app.ahead is some(:suggestion(suggestion)) =>
       "{report_view.verdict(suggestion, app.now.avoid)} Enter walks it."
-    :map if app.plan is some(plan) =>
+    :map if app.ahead is some(:plan(plan)) =>
       "The next step is {plan.visits[0].move.name}. Enter walks it all."
     :hours(_) if app.shows_another_walk() =>
       "The walk on the map is a different one. Save it to compare it."
@@ -194,12 +194,7 @@ fn walk_screen(app: App) {
     map_width = app.now.walk.world.block.columns * 2
     ui.canvas(
       width: :at_most(map_width),
-      (edit frame) => map_view.draw(
-        edit frame,
-        app.now.walk,
-        app.suggestion?.way else app.plan,
-        app.layer,
-      ),
+      (edit frame) => map_view.draw(edit frame, app.now.walk, app.ahead?.way(), app.layer),
     )
 
     // On 24 rows, `avoid` needs the room between the sections.
@@ -209,11 +204,11 @@ fn walk_screen(app: App) {
       () => {
         report_view.underfoot(app.now.walk, app.now.avoid)
         report_view.totals(app.now.walk, app.now.saved.walk(), app.now.minutes)
-        if app.suggestion is some(suggestion) {
-          report_view.suggestion_totals(suggestion, app.now.avoid)
+        match app.ahead {
+          some(:suggestion(suggestion)) => report_view.suggestion_totals(suggestion, app.now.avoid)
+          some(:plan(plan)) => report_view.plan_totals(plan)
+          none => {}
         }
-
-        if app.plan is some(plan) { report_view.plan_totals(plan) }
       },
     )
   })

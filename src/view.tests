@@ -1,6 +1,6 @@
 // A Session runs the view with no terminal.
 import ./block
-import ./helpers { app_of, moves_of, reassurances }
+import ./helpers { app_of, moves_of, suggestion_in, reassurances }
 import ./sketch
 import ./walk
 import ./way
@@ -321,7 +321,7 @@ fn suggested_after(keys: Str, map: Str) -> List<walk.Move>? {
   var app = app_of(map), session = ui.Session.new((80, 24))
   session.send_keys(keys, uses_alt: false)
   _ = render(edit session, edit app)
-  app.suggestion?.way.moves()
+  suggestion_in(app)?.way.moves()
 }
 
 test "without avoid, the way has the least load, and nothing is said of hot steps" {
@@ -602,7 +602,7 @@ test "whatever is pressed, the caution stays and nothing is called safe" (choice
     expect screen.contains(helpers.caution) and reassurances(screen) == []
 
     // Nothing on the screen was worked out for an earlier walk or an earlier sun.
-    if app.suggestion is some(suggestion) {
+    if app.ahead is some(:suggestion(suggestion)) {
       fresh = way.suggest(app.now.walk, suggestion.goal, app.now.avoid)
       walked = Walk.along(
         app.now.walk.world,
@@ -614,10 +614,10 @@ test "whatever is pressed, the caution stays and nothing is called safe" (choice
       expect suggestion.is_fresh == (fresh?.way == suggestion.way)
     }
 
-    if app.plan is some(plan) {
+    if app.ahead is some(:plan(plan)) {
       walked =
         Walk.along(app.now.walk.world, app.now.walk.spot(), app.now.walk.time(), plan.moves())
-      expect walked == plan and plan.spot() == app.now.walk.origin and app.suggestion is none
+      expect walked == plan and plan.spot() == app.now.walk.origin
     }
 
     if app.now.saved is :fits(route) {
