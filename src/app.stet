@@ -27,6 +27,8 @@ pub data Comparison { outings: List<Outing>, selected: Size }
 
 pub type Screen = map | hours(Comparison) | help | confirm_quit
 
+pub type News = message(Text) | time_to_go_home
+
 pub type App {
   file: SketchFile,
   // Whether she has given a latitude on the command line, or moved it by a key.
@@ -40,9 +42,7 @@ pub type App {
   pub readonly ahead: Ahead? = none,
   pub is_time_lapse: Bool = false,
   // All that has happened since the last key.
-  pub readonly notice: Text = "",
-  // Whether the notice tells her to go home, by the way that's suggested.
-  pub readonly is_sent_home: Bool = false,
+  pub readonly news: List<News> = [],
 }
   claim if @ahead is some(ahead) { carries_on(ahead, @now) }
   // What was cut off is forgotten when she changes the walk's moves, and only then.
@@ -103,9 +103,9 @@ pub fn App.new(sketch: Sketch, chosen: Choices, today: Date, minutes: Minutes? =
 }
 
 // One key can bring several pieces of news, and none may hide another.
-pub fn App.tell(edit self, news: Str) { @notice = "{@notice} {news}".trim() }
+pub fn App.tell(edit self, take message: Text) { @news.push(:message(message)) }
 
-pub fn App.clear_notice(edit self) { (@notice, @is_sent_home) = ("", false) }
+pub fn App.clear_news(edit self) { @news.clear() }
 
 pub fn App.switch_layer(edit self) {
   @layer = if @layer is :light { :heat } else { :light }
@@ -251,8 +251,8 @@ fn App.make_plan(edit self) {
 }
 
 fn App.send_home(edit self) {
-  @is_sent_home = @now.walk.spot() != @now.walk.world.block.home
-  @tell(if @is_sent_home { "It's time to go home." } else { "Your {@now.minutes} minutes are up." })
+  is_home = @now.walk.spot() == @now.walk.world.block.home
+  if is_home { @tell("Your {@now.minutes} minutes are up.") } else { @news.push(:time_to_go_home) }
   @suggest(:home)
 }
 
@@ -350,7 +350,7 @@ pub fn App.reload(edit self, sketch: Sketch) {
   if next.saved is :blocked(_) { @tell(next.saved.why_not_used()) }
   (@file, @replaced) = (SketchFile(sketch), none)
   @change_to(next)
-  if @notice.is_empty() { @tell("The map has been read again.") }
+  if @news.is_empty() { @tell("The map has been read again.") }
 }
 
 // A setting stays as it is on the screen, unless she has added or changed its line.

@@ -1,4 +1,5 @@
 import ./helpers { app_of, moves_of, suggestion_in, plan_in }
+import ./status
 
 // The dog has walked along the top of this map, and asked the way home.
 fn asked_the_way_home() -> App {
@@ -19,7 +20,8 @@ test "she's told that the new map cuts her walk short, even if that leaves her a
   var app = asked_the_way_home()
   app.reload(Sketch.parse("latitude: 34\nH3#.\nTTTT"))
   expect suggestion_in(app) is none
-  expect app.notice == "The new map blocks your walk at move 1, so it stops there. You're home."
+  expect status.line(app)
+    == "The new map blocks your walk at move 1, so it stops there. You're home."
 }
 
 const grove =
@@ -98,7 +100,7 @@ test "reading any change to the map or its settings plans afresh" {
     ("\n,", "\nsquare: 4\n,"),
   )
   app.reload(Sketch.parse(lane.replace(before, after)))
-  expect plan_in(app) is none and app.is_sent_home
+  expect plan_in(app) is none and app.news.has(:time_to_go_home)
 }
 
 test "trying the saved route at an hour plans from there, whatever the walk was before" {

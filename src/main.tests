@@ -7,6 +7,7 @@ import server/scenarios {
 import ./helpers { caution, reassurances }
 import ./wording
 import ./model { Model, actions, is_edit, keys_for }
+import ./status
 import ./walk { Move }
 
 fn screen(program: HostProcess) -> Text {
@@ -566,13 +567,13 @@ test "a save leaves alone a file that has gone, or that it can't read" {
     var app = helpers.app_of(lane)
     app.go(:east)
     serve(edit app, :save, map_file)
-    expect app.notice.starts_with("Couldn't save") and not io.exists(map_file)
+    expect status.line(app).starts_with("Couldn't save") and not io.exists(map_file)
 
     in_latin_1 = concat([lane, "; caf", [0xe9]])
     io.save(map_file, in_latin_1)
-    app.clear_notice()
+    app.clear_news()
     serve(edit app, :save, map_file)
-    expect app.notice.starts_with("Couldn't save") and io.read(map_file) == in_latin_1
+    expect status.line(app).starts_with("Couldn't save") and io.read(map_file) == in_latin_1
     expect app.has_unsaved_walk()
   }
 }
@@ -929,7 +930,7 @@ test "unless she moves the latitude, her file only has one that she typed" (deed
 test "whatever came before a save, the saves after it go through" (deeds: Deeds) {
   with Fs, Disk, FileInfo, FileControl = FakeDisk.new() {
     var app = app_after(deeds, each(bare, lane), Choices {}, "2027-01-09")
-    if not app.notice.starts_with("Saved.") { return }
+    if not status.line(app).starts_with("Saved.") { return }
     var session = ui.Session.new((80, 24))
     for keys in ["s", ">]+s", "s"] {
       expect says(rows_after(keys, edit session, edit app), "Saved.")
@@ -999,13 +1000,13 @@ fn check_saves(turns: [Turn]) {
         :empty_the_file => io.save(map_file, "")
         :read(who) => {
           edit app = apps[Int(who)]
-          app.clear_notice()
+          app.clear_news()
           serve(edit app, :reload, map_file)
-          if not app.notice.starts_with("Couldn't") { known[Int(who)] = text }
+          if not status.line(app).starts_with("Couldn't") { known[Int(who)] = text }
         }
         :save(who) => {
           edit app = apps[Int(who)]
-          app.clear_notice()
+          app.clear_news()
           serve(edit app, :save, map_file)
           has_read_map = rows_in(text) == rows_in(known[Int(who)])
           has_read_route =
@@ -1014,12 +1015,12 @@ fn check_saves(turns: [Turn]) {
           // The other copy's save puts a start back into a file that was emptied.
           has_read_start = not text.contains("start") or known[Int(who)].contains("start")
           may_save = has_read_map and has_read_route and has_read_start
-          expect app.notice.starts_with("Saved.") == may_save
-          expect app.notice.contains("map") == not has_read_map
+          expect status.line(app).starts_with("Saved.") == may_save
+          expect status.line(app).contains("map") == not has_read_map
           if may_save {
             known[Int(who)] = io.read_text(map_file)
           } else {
-            expect app.notice.contains("route") == not has_read_route
+            expect status.line(app).contains("route") == not has_read_route
             expect io.read_text(map_file) == text
           }
         }

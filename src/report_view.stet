@@ -1,15 +1,30 @@
 // The numbers beside the map, and the strip below it.
 import extra/term_ui as ui
 import extra/tui { Frame, Style }
+import ./ahead { Ahead }
 import ./daytime
 import ./heat { Avoid }
 import ./palette
+import ./situation { Situation }
 import ./tally
 import ./walk { Minutes, Visit, Walk }
 import ./way { Suggestion }
 import ./wording
 
-pub const width = 29
+const width = 29
+
+pub fn show(now: Situation, ahead: Ahead?) {
+  // On 24 rows, `avoid` needs the room between the sections.
+  ui.column(width: :fixed(width), gap: if now.avoid is none { 1 } else { 0 }, () => {
+    underfoot(now.walk, now.avoid)
+    totals(now.walk, now.saved.walk(), now.minutes)
+    match ahead {
+      some(:suggestion(suggestion)) => suggestion_totals(suggestion, now.avoid)
+      some(:plan(plan)) => plan_totals(plan)
+      none => {}
+    }
+  })
+}
 
 pub fn heading(title: Str) { ui.label(title, style: Style { bold: true, color: :cyan }) }
 
@@ -22,14 +37,14 @@ fn headings(left: Str, right: Str) {
 }
 
 // If they don't both fit, it's the name that's cut short.
-pub fn fact(name: Str, value: Str) {
+fn fact(name: Str, value: Str) {
   ui.row(gap: 1, () => {
     ui.label(name, style: Style { dim: true }, width: :fill)
     ui.label(value)
   })
 }
 
-pub fn underfoot(walk: Walk, avoid: Avoid?) {
+fn underfoot(walk: Walk, avoid: Avoid?) {
   reading = walk.world.reading(walk.spot(), walk.time())
   surface = walk.world.block.at(walk.spot()).surface() else panic("the dog is on the ground")
   ui.column(() => {
@@ -42,7 +57,7 @@ pub fn underfoot(walk: Walk, avoid: Avoid?) {
   })
 }
 
-pub fn totals(walk: Walk, saved: Walk?, minutes: Minutes) {
+fn totals(walk: Walk, saved: Walk?, minutes: Minutes) {
   exposure = tally.exposure_of(walk.visits)
   water = tally.water_of(walk)
   meters = exposure.steps() * walk.world.block.square_meters
@@ -76,7 +91,7 @@ fn hottest_ground(walk: Walk) {
   )
 }
 
-pub fn plan_totals(plan: Walk) {
+fn plan_totals(plan: Walk) {
   ui.column(() => {
     headings("Plan", "home at {daytime.format(plan.time())}")
     fact(plan.visits.size.with_noun("step", "steps"), "load {wording.load(tally.load_of(plan))}")
@@ -84,7 +99,7 @@ pub fn plan_totals(plan: Walk) {
   })
 }
 
-pub fn suggestion_totals(suggestion: Suggestion, avoid: Avoid?) {
+fn suggestion_totals(suggestion: Suggestion, avoid: Avoid?) {
   ui.column(() => {
     headings("Way {suggestion.goal.phrase}", "load")
     length_and_load("suggested", suggestion.way)
@@ -99,25 +114,6 @@ pub fn suggestion_totals(suggestion: Suggestion, avoid: Avoid?) {
 
 fn length_and_load(name: Str, way: Walk) {
   fact("{name} {way.visits.size.with_noun("step", "steps")}", wording.load(tally.load_of(way)))
-}
-
-pub fn verdict(suggestion: Suggestion, avoid: Avoid? = none) -> Text {
-  require not suggestion.has_more_heat()
-
-  if suggestion.has_hotter_way_round { return "A way with fewer has more load than the shortest." }
-  (suggested, shortest) = (tally.load_of(suggestion.way), tally.load_of(suggestion.shortest))
-  if suggested == shortest {
-    // A cooler way may have been passed over, for its hot steps or for the one that she's
-    // following.
-    if avoid is not none or not suggestion.is_fresh {
-      return "This way has as much heat as the shortest."
-    }
-
-    return "No way was found that's cooler than the shortest."
-  }
-
-  percent = (shortest - suggested) * 100 / shortest
-  "This way has {if percent == 0 { "a little" } else { "{percent}%" }} less heat than the shortest."
 }
 
 const bars: [Str; 8] = ["▁", "▂", "▃", "▄", "▅", "▆", "▇", "█"]

@@ -6,9 +6,8 @@ import ./daytime { hour, minute }
 import ./help_view
 import ./hours_view
 import ./map_view
-import ./plan { shortfall }
 import ./report_view
-import ./tally { hot_steps_of }
+import ./status
 import ./walk { Walk }
 import ./wording
 
@@ -36,7 +35,7 @@ pub fn show(edit app: App, has_file: Bool, serve: fn(edit App, Request)) {
 
   ui.on_event(event => {
     :key(key, :plain) = event else return false
-    app.clear_notice()
+    app.clear_news()
     if app.is_time_lapse {
       app.is_time_lapse = false
     } else {
@@ -55,7 +54,7 @@ pub fn show(edit app: App, has_file: Bool, serve: fn(edit App, Request)) {
     :help => help_view.show()
   })
 
-  ui.column(padding: (1, 0), () => ui.text(status(app), style: Style { bold: true }))
+  ui.column(padding: (1, 0), () => ui.text(status.line(app), style: Style { bold: true }))
   ui.label(key_summary(app.screen, can_save_all(app, has_file)), style: Style { dim: true })
   ui.column(padding: (1, 0), () => ui.text(caution, style: Style { color: :yellow }))
 }
@@ -142,81 +141,18 @@ fn press_on_map(edit app: App, key: Key, serve: fn(edit App, Request)) {
   }
 }
 
-// News hides the hint, but never a warning.
-fn status(app: App) -> Text {
-  var parts: List<Text> = [app.notice]
-  if app.screen is :map | :confirm_quit { parts.append(warnings(app)) }
-  if app.notice.is_empty() or app.is_sent_home { parts.push(hint(app)) }
-  parts.join(" ").trim()
-}
-
-// What she has to know about the plan or the suggestion that's on the map.
-fn warnings(app: App) -> List<Text> {
-  ahead = app.ahead else return []
-  var parts = List<Text>()
-  if ahead is :plan(plan) and shortfall(plan, app.now.walk, app.now.minutes) is some(seconds) {
-    parts.push("The longest plan found is {wording.minutes_and_seconds(seconds)} short.")
-  }
-
-  hot_steps = hot_steps_of(ahead.way(), app.now.avoid)
-  if hot_steps > 0 {
-    name = if ahead is :plan(_) { "plan" } else { "way" }
-    parts.push("The {name} has {hot_steps.with_noun("hot step", "hot steps")}.")
-  }
-
-  if ahead is :suggestion(suggestion) and suggestion.has_more_heat() {
-    parts.push("{if hot_steps > 0 { "It" } else { "This way" }} has more heat than the shortest.")
-  }
-
-  parts
-}
-
-fn hint(app: App) -> Text {
-  match app.screen {
-    :map if app.is_time_lapse => "The day is going by. Press any key to stop at this time."
-    :map if app.ahead is some(:suggestion(suggestion)) and suggestion.has_more_heat() =>
-      "Enter walks it."
-    :map if app.ahead is some(:suggestion(suggestion)) =>
-      "{report_view.verdict(suggestion, app.now.avoid)} Enter walks it."
-    :map if app.ahead is some(:plan(plan)) =>
-      "The next step is {plan.visits[0].move.name}. Enter walks it all."
-    :hours(_) if app.shows_another_walk() =>
-      "The walk on the map is a different one. Save it to compare it."
-    :confirm_quit if app.now.is_cut_short() =>
-      "This walk isn't saved, and part of it is cut off by the map."
-    :confirm_quit => "This walk isn't saved."
-    :map | :hours(_) | :help => ""
-  }
-}
-
 fn walk_screen(app: App) {
+  walk = app.now.walk
   ui.row(height: :fill, gap: 1, () => {
-    map_width = app.now.walk.world.block.columns * 2
     ui.canvas(
-      width: :at_most(map_width),
-      (edit frame) => map_view.draw(edit frame, app.now.walk, app.ahead?.way(), app.layer),
+      width: :at_most(walk.world.block.columns * 2),
+      (edit frame) => map_view.draw(edit frame, walk, app.ahead?.way(), app.layer),
     )
 
-    // On 24 rows, `avoid` needs the room between the sections.
-    ui.column(
-      width: :fixed(report_view.width),
-      gap: if app.now.avoid is none { 1 } else { 0 },
-      () => {
-        report_view.underfoot(app.now.walk, app.now.avoid)
-        report_view.totals(app.now.walk, app.now.saved.walk(), app.now.minutes)
-        match app.ahead {
-          some(:suggestion(suggestion)) => report_view.suggestion_totals(suggestion, app.now.avoid)
-          some(:plan(plan)) => report_view.plan_totals(plan)
-          none => {}
-        }
-      },
-    )
+    report_view.show(app.now, app.ahead)
   })
 
-  ui.canvas(
-    height: :fixed(2),
-    (edit frame) => report_view.draw_strip(edit frame, app.now.walk.visits),
-  )
+  ui.canvas(height: :fixed(2), (edit frame) => report_view.draw_strip(edit frame, walk.visits))
 }
 
 fn title_bar(walk: Walk) {

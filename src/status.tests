@@ -6,10 +6,10 @@ fn on_asphalt(steps: Int) -> Walk {
   walk_of(world_of(["H" + "#".repeat(steps)], equinox(), pace: 1), 12 * hour, "E".repeat(steps))
 }
 
-test "the verdict tells a small saving from none" {
+test "she's told a small saving of heat from none" {
   shortest = on_asphalt(200)
-  expect verdict(Suggestion { goal: :home, way: shortest, shortest })
+  expect heat_saved(Suggestion { goal: :home, way: shortest, shortest }, none)
     == "No way was found that's cooler than the shortest."
-  expect verdict(Suggestion { goal: :home, way: on_asphalt(199), shortest })
+  expect heat_saved(Suggestion { goal: :home, way: on_asphalt(199), shortest }, none)
     == "This way has a little less heat than the shortest."
 }
