@@ -1,6 +1,6 @@
 // The way ahead that's shown on the map. There's only ever one: a suggestion or a plan.
 import ./plan { completes }
-import ./situation { Situation }
+import ./situation { Situation, set_out_alike }
 import ./walk { Move, Walk }
 import ./way { Suggestion }
 
@@ -34,11 +34,14 @@ pub fn Ahead.is_spoiled(self, before: Situation, after: Situation) -> Bool {
   }
 }
 
-// What's left of it `now` that the dog has taken its first step, unless that was its last.
-pub fn Ahead.after_step(self, now: Situation) -> Ahead? {
+// What's left of it once the dog has taken its first step, unless that was its last.
+pub fn Ahead.after_step(self, before: Situation, after: Situation) -> Ahead? {
+  proved require carries_on(self, before) and set_out_alike(after.walk, before.walk)
+  proved require after.walk.visits == before.walk.visits + @way().visits[..1]
+
   if @way().visits.size == 1 { return none }
   match self {
-    :suggestion(suggestion) => :suggestion(suggestion.after_step(now.walk, now.avoid))
+    :suggestion(suggestion) => :suggestion(suggestion.after_step(after.walk, after.avoid))
     :plan(rest) => :plan(plan.after_step(rest))
   }
 }

@@ -143,7 +143,7 @@ pub fn App.go(edit self, move: Move) {
 
   if @ahead is some(ahead) and ahead.next_move() == move {
     next = @now.with_walk(walk)
-    rest = ahead.after_step(next)
+    rest = ahead.after_step(@now, next)
     if rest is none and ahead is :suggestion(suggestion) { @tell(suggestion.goal.arrival) }
     (@now, @ahead, @replaced) = (next, rest, none)
   } else {
