@@ -1,4 +1,5 @@
-import ./helpers { app_of, moves_of, suggestion_in, plan_in }
+import ./testing/sketches { grove }
+import ./testing/helpers { app_of, moves_of, suggestion_in, plan_in }
 import ./status
 
 // The dog has walked along the top of this map, and asked the way home.
@@ -24,9 +25,6 @@ test "she's told that the new map cuts her walk short, even if that leaves her a
     == "The new map blocks your walk at move 1, so it stops there. You're home."
 }
 
-const grove =
-  "date: 2027-07-15\nlatitude: 34\nstart: 16:00\navoid: 50\n.T.TT,\n,,TT,,\nH#,_#3\n,#..W="
-
 // The dog has taken the first step of a way, to where a fresh one would be EEEESS.
 fn in_the_grove() -> App {
   var app = app_of(grove)
@@ -38,7 +36,7 @@ fn in_the_grove() -> App {
 test "what changes nothing leaves the rest of a suggestion as it was" {
   var app = in_the_grove()
   app.reload(Sketch.parse(grove))
-  app.reload(Sketch.parse(grove + "\n; a comment\nminutes: 30\nroute: N"))
+  app.reload(Sketch.parse(grove + "; a comment\nminutes: 30\nroute: N"))
   app.open_saved()
   app.compare_hours()
   app.try_hour()
@@ -61,11 +59,12 @@ test "reading any change to the map, the sun or avoid suggests afresh" {
   expect suggestion_in(app) == way.suggest(app.now.walk, :water, app.now.avoid)
 }
 
-const lane = "date: 2027-07-15\nlatitude: 90\npace: 60\nminutes: 5\n,,,H###"
+// At the pole, + changes nothing.
+const polar_lane = "date: 2027-07-15\nlatitude: 90\npace: 60\nminutes: 5\n,,,H###"
 
 // The dog has followed its plan to the lane's end, where a fresh one would send it home.
 fn halfway() -> App {
-  var app = app_of(lane)
+  var app = app_of(polar_lane)
   app.toggle_plan()
   for move in moves_of("WWW") { app.go(move) }
   app
@@ -76,7 +75,7 @@ test "what changes nothing leaves the rest of a plan as it was" {
   app.go(:west)
   app.shift_minutes(-5)
   app.shift_latitude(1)
-  app.reload(Sketch.parse(lane + "\n; a comment\nroute: WWW"))
+  app.reload(Sketch.parse(polar_lane + "\n; a comment\nroute: WWW"))
   app.open_saved()
   app.compare_hours()
   app.try_hour()
@@ -85,7 +84,7 @@ test "what changes nothing leaves the rest of a plan as it was" {
 
 test "reading a new avoid leaves the rest of a plan as it was" {
   var app = halfway()
-  app.reload(Sketch.parse(lane + "\navoid: 10"))
+  app.reload(Sketch.parse(polar_lane + "\navoid: 10"))
   expect app.now.avoid == 10 and plan_in(app)?.moves() == moves_of("EEE")
 }
 
@@ -99,13 +98,13 @@ test "reading any change to the map or its settings plans afresh" {
     ("\n,", "\nnoon: 9:00\n,"),
     ("\n,", "\nsquare: 4\n,"),
   )
-  app.reload(Sketch.parse(lane.replace(before, after)))
+  app.reload(Sketch.parse(polar_lane.replace(before, after)))
   expect plan_in(app) is none and app.news.has(:time_to_go_home)
 }
 
 test "trying the saved route at an hour plans from there, whatever the walk was before" {
   var app = halfway()
-  app.reload(Sketch.parse(lane + "\nroute: W"))
+  app.reload(Sketch.parse(polar_lane + "\nroute: W"))
   app.compare_hours()
   app.select_hour(1)
   app.try_hour()

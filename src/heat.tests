@@ -1,6 +1,6 @@
 import random
 import ./daytime { TimeOfDay }
-import ./helpers { almanac, equinox }
+import ./testing/helpers { almanac, equinox }
 import ./sketch { Sketch }
 import ./sun { Latitude }
 import ./wording
@@ -135,7 +135,7 @@ table plain_response(surface: Surface) -> (F64, F64) {
 }
 
 // A square that's warmed and cooled a second at a time, and how far the screen last was from it.
-data Ground { spot: Spot, gain: F64, lag_minutes: F64, points: F64 = 0.0, error: F64 = 0.0 }
+data Patch { spot: Spot, gain: F64, lag_minutes: F64, points: F64 = 0.0, error: F64 = 0.0 }
 
 // In points on the screen. A `jump` is how much more or less heat changes in a minute than it
 // should.
@@ -144,30 +144,29 @@ data Worst { error: F64 = 0.0, jump: F64 = 0.0 }
 // Follows the light on every walkable square from the afternoon before, and compares each minute of
 // the day.
 fn worst_of_the_day(block: Block, when: Almanac) -> Worst {
-  var squares = List<Ground>(), worst = Worst {}
+  var squares = List<Patch>(), worst = Worst {}
   for y in 0..block.rows {
     for x in 0..block.columns {
       (gain, lag_minutes) = plain_response(block.at(Spot { x, y }).surface() else continue)
-      squares.push(Ground { spot: Spot { x, y }, gain, lag_minutes })
+      squares.push(Patch { spot: Spot { x, y }, gain, lag_minutes })
     }
   }
 
   for time in -8 * hour..24 * hour {
     now = when.sun(time)
     (beam, in_open, in_shade) = (Beam.toward(now, block), now.light_in_open(), now.light_in_shade())
-    for edit ground in squares {
-      light = if beam.reaches(block, ground.spot) { in_open } else { in_shade }
-      ground.points += (ground.gain * F64(light) / 10.0 - ground.points)
-        / (ground.lag_minutes * 60.0)
+    for edit patch in squares {
+      light = if beam.reaches(block, patch.spot) { in_open } else { in_shade }
+      patch.points += (patch.gain * F64(light) / 10.0 - patch.points) / (patch.lag_minutes * 60.0)
     }
 
     if time < 0 or time % minute != 0 { continue }
     sky = Sky.at(block, when, time)
-    for edit ground in squares {
-      error = F64(wording.heat_level(sky.heat(block, ground.spot))) - ground.points
+    for edit patch in squares {
+      error = F64(wording.heat_level(sky.heat(block, patch.spot))) - patch.points
       worst.error = worst.error.max_ignoring_nan(error.abs())
-      worst.jump = worst.jump.max_ignoring_nan((error - ground.error).abs())
-      ground.error = error
+      worst.jump = worst.jump.max_ignoring_nan((error - patch.error).abs())
+      patch.error = error
     }
   }
 

@@ -1,12 +1,12 @@
 import ./daytime { minute }
-import ./helpers { corner, equinox, walk_of, world_of }
+import ./testing/helpers { mixed_block, equinox, walk_of, world_of }
 
 expect ranks([30, 10, 30, 0, 10]) == [4, 2, 4, 1, 2]
 
 test "each hour is what walking the route then would give" {
-  outings = compare(walk_of(corner(), 15 * hour + 20 * minute, "NPPEES"))
+  outings = compare(walk_of(mixed_block(), 15 * hour + 20 * minute, "NPPEES"))
   index = each(0..24)
-  walked = walk_of(corner(), index * hour + 20 * minute, "NPPEES")
+  walked = walk_of(mixed_block(), index * hour + 20 * minute, "NPPEES")
   expect outings[index].start == walked.start and outings[index].load == load_of(walked)
   expect outings[index].exposure == exposure_of(walked.visits)
 }

@@ -71,7 +71,7 @@ fn today() -> Date {
   local.to_local(Clock.now()).date
 }
 
-fn serve(edit app: App, request: view.Request, map: Path?) {
+pub fn serve(edit app: App, request: view.Request, map: Path?) {
   match request {
     :save => {
       app.save(map) catch e { return app.tell("Couldn't save: {e.message}") }
@@ -122,7 +122,7 @@ fn run(options: Options, chosen: Choices, minutes: Minutes?) -> ui.Ending {
   run_on_screen(edit app, map) catch e { fail Failure { message: "can't use the terminal: {e}" } }
 }
 
-fn main() -> u8 {
+pub fn main() -> u8 {
   options = cli.read<Options>("shady-walk") catch e { return cli.report(e) }
   chosen = options.choices() catch e { return cli.report(e) }
   minutes = options.chosen_minutes() catch e { return cli.report(e) }

@@ -1,41 +1,18 @@
 // These tests run the real main on a simulated machine, with a terminal and a disk.
-import system { FakeDisk }
-import extra/tui
 import server/scenarios {
   HostProcess, becomes_true, read_file, run_command, set_disk_fault, start_command, write_file,
 }
-import ./helpers { caution, reassurances }
+import ./testing/screens { down, left, reassurances, right, shows, shows_wrapped, squeezed, up }
+import ./testing/sketches { bare, crossing, grove, lane, sidewalk }
+import ./testing/program { on_a_machine, open, press, quit, screen }
+import ./testing/sitting { Sitting, map_file }
 import ./wording
-import ./model { Model, actions, is_edit, keys_for }
+import ./model { Action, Model, Script, action_at, actions, is_edit, keys_for }
 import ./status
 import ./walk { Move }
 
-fn screen(program: HostProcess) -> Text {
-  var pane = tui.Pane.new(80, 24, 0)
-  _ = pane.push(program.terminal_output().bytes)
-  pane.frame(0).text()
-}
-
-// Types the keys, and waits for the screen to show the text.
-fn press(program: HostProcess, keys: Str, expected: Str) {
-  program.type_text(keys)
-  expect becomes_true(1s, () => screen(program).contains(expected))
-  expect screen(program).contains(caution) and reassurances(screen(program)) == []
-}
-
-fn open(arguments: Str) -> HostProcess {
-  program = start_command(arguments, has_terminal: true)
-  press(program, "", "Shady Dog Walk")
-  program
-}
-
-fn quit(program: HostProcess) {
-  program.type_text("q")
-  expect program.wait_for_exit(1s) == 0
-}
-
 test "the command line's choices come before the map's" with scenarios {
-  scenarios.run(main, autostart: false, () => {
+  on_a_machine(() => {
     write_file("block.txt", "date: 2027-03-01\nlatitude: 10\nstart: 8:00\nH.")
     program = open("block.txt --latitude -33.9 --start 6:45")
     press(program, "", "1 Mar 2027 · 33.9°S · start 06:45")
@@ -48,7 +25,7 @@ test "the command line's choices come before the map's" with scenarios {
 }
 
 test "--new writes the sample, but never over a file" with scenarios {
-  scenarios.run(main, autostart: false, () => {
+  on_a_machine(() => {
     quit(open("--new block.txt"))
     expect read_file("block.txt") == sketch.sample
 
@@ -58,7 +35,7 @@ test "--new writes the sample, but never over a file" with scenarios {
 }
 
 test "a bad map or option is reported before the screen opens" with scenarios {
-  scenarios.run(main, autostart: false, () => {
+  on_a_machine(() => {
     write_file("block.txt", "H.\n.?")
     bad_map = run_command("block.txt")
     expect bad_map.exit_code == 1 and bad_map.stderr.contains("line 2: '?' in column 2")
@@ -71,14 +48,14 @@ test "a bad map or option is reported before the screen opens" with scenarios {
 }
 
 test "--help calls nothing safe" with scenarios {
-  scenarios.run(main, autostart: false, () => {
+  on_a_machine(() => {
     help = run_command("--help").stdout
     expect help.contains("dog walk") and reassurances(help) == []
   })
 }
 
 test "with no file, a route is kept until she quits" with scenarios {
-  scenarios.run(main, autostart: false, () => {
+  on_a_machine(() => {
     program = open("")
     press(program, " s", "Kept until you quit.")
     press(program, "r", "This is the sample.")
@@ -87,7 +64,7 @@ test "with no file, a route is kept until she quits" with scenarios {
 }
 
 test "with no file, quitting doesn't offer to save the walk" with scenarios {
-  scenarios.run(main, autostart: false, () => {
+  on_a_machine(() => {
     program = open("")
     press(program, " q", "This walk isn't saved")
     expect not screen(program).contains("save and quit")
@@ -97,7 +74,7 @@ test "with no file, quitting doesn't offer to save the walk" with scenarios {
 }
 
 test "Ctrl-C isn't a success" with scenarios {
-  scenarios.run(main, autostart: false, () => {
+  on_a_machine(() => {
     program = open("")
     program.type_text("\x03")
     expect program.wait_for_exit(1s) == 130
@@ -105,14 +82,14 @@ test "Ctrl-C isn't a success" with scenarios {
 }
 
 test "it says so if there's no terminal" with scenarios {
-  scenarios.run(main, autostart: false, () => {
+  on_a_machine(() => {
     result = run_command("")
     expect result.exit_code == 1 and result.stderr.contains("can't use the terminal")
   })
 }
 
 test "the terminal is put back after SIGTERM" with scenarios {
-  scenarios.run(main, autostart: false, () => {
+  on_a_machine(() => {
     program = open("")
     program.signal(:term)
     expect program.wait_for_exit(1s) is not none
@@ -120,18 +97,15 @@ test "the terminal is put back after SIGTERM" with scenarios {
   })
 }
 
-const right = "\x1b[C"
-const lane = "date: 2027-07-15\nlatitude: 34\nstart: 15:00\nH..\n"
-
 test "a saved route is there next time, and her edits in the meantime are kept" with scenarios {
-  scenarios.run(main, autostart: false, () => {
-    write_file("block.txt", lane)
+  on_a_machine(() => {
+    write_file("block.txt", sidewalk)
     first = open("block.txt")
-    write_file("block.txt", lane + "pace: 10 ; with sniffing\n")
+    write_file("block.txt", sidewalk + "pace: 10 ; with sniffing\n")
     press(first, "{right} {right}>s", "Saved.")
     quit(first)
     expect read_file("block.txt")
-      == lane.replace("15:00", "16:00") + "pace: 10 ; with sniffing\nroute: EPE\n"
+      == sidewalk.replace("15:00", "16:00") + "pace: 10 ; with sniffing\nroute: EPE\n"
 
     second = open("block.txt")
     press(second, "o", "Underfoot at 16:01:20")
@@ -140,10 +114,10 @@ test "a saved route is there next time, and her edits in the meantime are kept" 
 }
 
 test "a save doesn't undo the latitude that she has just typed into the file" with scenarios {
-  scenarios.run(main, autostart: false, () => {
-    write_file("block.txt", lane)
+  on_a_machine(() => {
+    write_file("block.txt", sidewalk)
     program = open("block.txt")
-    hers = lane.replace("34", "51.5")
+    hers = sidewalk.replace("34", "51.5")
     write_file("block.txt", hers)
     press(program, "{right}s", "the file's latitude has changed. Press r to read it first.")
     expect read_file("block.txt") == hers
@@ -154,23 +128,22 @@ test "a save doesn't undo the latitude that she has just typed into the file" wi
   })
 }
 
-const left = "\x1b[D"
-const new_map = lane.replace("H..", "H=\n..")
+const new_map = sidewalk.replace("H..", "H=\n..")
 
 test "a save is refused if she has changed the map or typed a route, and says which"
     with scenarios {
   (hers, told) = each(
     (new_map + "route: SEPPW\n", "the file's map and route have changed."),
     (new_map, "the file's map has changed."),
-    (lane + "route: SEPPW\n", "the file's route has changed."),
+    (sidewalk + "route: SEPPW\n", "the file's route has changed."),
     ("", "the file's map has changed."),
     (
       new_map.replace("34", "35") + "route: S\n",
       "the file's map, latitude and route have changed.",
     ),
   )
-  scenarios.run(main, autostart: false, () => {
-    write_file("block.txt", lane)
+  on_a_machine(() => {
+    write_file("block.txt", sidewalk)
     program = open("block.txt")
     write_file("block.txt", hers)
     press(program, "{right}{right}s", "Couldn't save: {told} Press r")
@@ -179,8 +152,8 @@ test "a save is refused if she has changed the map or typed a route, and says wh
 }
 
 test "after a save is refused, r and o open the route that she typed" with scenarios {
-  scenarios.run(main, autostart: false, () => {
-    write_file("block.txt", lane)
+  on_a_machine(() => {
+    write_file("block.txt", sidewalk)
     program = open("block.txt")
     write_file("block.txt", new_map + "route: SEPPW\n")
     press(program, "{right}{right}s", "Couldn't save")
@@ -190,9 +163,9 @@ test "after a save is refused, r and o open the route that she typed" with scena
 }
 
 test "a new comment or a deleted route doesn't stop a save" with scenarios {
-  hers = each(lane, "; my lane\n{lane}", lane.replace("H..", "H.. ; route: N"))
-  original = each(lane, lane + "route: E\n")
-  scenarios.run(main, autostart: false, () => {
+  hers = each(sidewalk, "; my street\n{sidewalk}", sidewalk.replace("H..", "H.. ; route: N"))
+  original = each(sidewalk, sidewalk + "route: E\n")
+  on_a_machine(() => {
     write_file("block.txt", original)
     program = open("block.txt")
     write_file("block.txt", hers)
@@ -203,22 +176,22 @@ test "a new comment or a deleted route doesn't stop a save" with scenarios {
 
 test "a save keeps a new noon, square and pace, and doesn't take them in" with scenarios {
   typed = "noon: 13:00\nsquare: 8\npace: 4\n"
-  scenarios.run(main, autostart: false, () => {
-    write_file("block.txt", lane + "route: E\n")
+  on_a_machine(() => {
+    write_file("block.txt", sidewalk + "route: E\n")
     program = open("block.txt")
     press(program, "{right}{right}", "10 m, 20s")
-    write_file("block.txt", lane + "route: E\n" + typed)
+    write_file("block.txt", sidewalk + "route: E\n" + typed)
     press(program, "s", "Saved.")
     press(program, "", "10 m, 20s")
-    expect read_file("block.txt") == lane + "route: EE\n" + typed
+    expect read_file("block.txt") == sidewalk + "route: EE\n" + typed
     press(program, "r", "16 m, 8s")
   })
 }
 
 test "a second route line stops a save and a reading, even if it's the same" with scenarios {
-  hers = lane + "route: E\nroute: E\n"
-  scenarios.run(main, autostart: false, () => {
-    write_file("block.txt", lane + "route: E\n")
+  hers = sidewalk + "route: E\nroute: E\n"
+  on_a_machine(() => {
+    write_file("block.txt", sidewalk + "route: E\n")
     program = open("block.txt")
     press(program, "{right}{right}", "10 m, 20s")
     write_file("block.txt", hers)
@@ -230,8 +203,8 @@ test "a second route line stops a save and a reading, even if it's the same" wit
 }
 
 test "a second copy doesn't save over the first one's route until it has read it" with scenarios {
-  street = lane.replace("H..", ".H.")
-  scenarios.run(main, autostart: false, () => {
+  street = sidewalk.replace("H..", ".H.")
+  on_a_machine(() => {
     write_file("block.txt", street)
     (first, second) = (open("block.txt"), open("block.txt"))
     press(first, "{right}s", "Saved.")
@@ -245,10 +218,8 @@ test "a second copy doesn't save over the first one's route until it has read it
   })
 }
 
-const bare = "H..T\n.3..\n"
-
 test "a sketch with no date or latitude still has none after a save" with scenarios {
-  scenarios.run(main, autostart: false, () => {
+  on_a_machine(() => {
     write_file("block.txt", bare)
     first = open("block.txt")
     press(first, "{right}{right}s", "Saved.")
@@ -266,7 +237,7 @@ test "a sketch with no date or latitude still has none after a save" with scenar
 }
 
 test "reading the map chooses nothing, and a date that she adds has to be read" with scenarios {
-  scenarios.run(main, autostart: false, () => {
+  on_a_machine(() => {
     write_file("block.txt", bare)
     program = open("block.txt")
     press(program, "{right}rs", "Saved.")
@@ -285,7 +256,7 @@ test "reading the map chooses nothing, and a date that she adds has to be read" 
 }
 
 test "a save adds a latitude that she chose, but never a date" with scenarios {
-  scenarios.run(main, autostart: false, () => {
+  on_a_machine(() => {
     write_file("block.txt", bare)
     by_keys = open("block.txt --date 2027-08-01")
     press(by_keys, "++]{right}s", "Saved.")
@@ -302,21 +273,15 @@ test "a save adds a latitude that she chose, but never a date" with scenarios {
   })
 }
 
-test "a key that can't move the latitude doesn't choose it" {
-  with Fs, Disk, FileInfo, FileControl = FakeDisk.new() {
-    var app = helpers.app_of("latitude: 90\nH")
-    io.save(map_file, "H\n")
-    app.shift_latitude(1)
-    app.save(map_file)
-    expect not io.read_text(map_file).contains("latitude")
-    app.shift_latitude(-1)
-    app.save(map_file)
-    expect io.read_text(map_file).contains("latitude: 89\n")
-  }
+test "a key that can't move the latitude doesn't choose it" with sitting {
+  var she = Sitting("latitude: 90\nH")
+  io.save(map_file, "H\n")
+  expect shows(she.press(" +s"), "Saved.") and not io.read_text(map_file).contains("latitude")
+  expect shows(she.press("-s"), "Saved.") and io.read_text(map_file).contains("latitude: 89\n")
 }
 
 test "a save updates her date line, and doesn't bring it back once she deletes it" with scenarios {
-  scenarios.run(main, autostart: false, () => {
+  on_a_machine(() => {
     write_file("block.txt", "date: 2027-07-15 ; summer\n" + bare)
     program = open("block.txt")
     press(program, "]{right}s", "Saved.")
@@ -332,33 +297,31 @@ test "a save updates her date line, and doesn't bring it back once she deletes i
   })
 }
 
-const grass_and_asphalt = "date: 2027-07-15\nlatitude: 34\npace: 60\nstart: 15:00\n,,,H###\n"
-
 test "--minutes comes before the file's, even after r, and a save doesn't write it" with scenarios {
   typed = each("", "minutes: 45\n")
-  scenarios.run(main, autostart: false, () => {
-    write_file("block.txt", lane + typed)
+  on_a_machine(() => {
+    write_file("block.txt", sidewalk + typed)
     program = open("block.txt --minutes 10")
     press(program, "r", "The map has been read again.")
     press(program, "", "aim 10 minutes")
     press(program, "){right}s", "Saved.")
-    expect read_file("block.txt") == lane + typed + "route: E\n"
+    expect read_file("block.txt") == sidewalk + typed + "route: E\n"
     quit(program)
   })
 }
 
 test "r takes in minutes that she has changed, even if she has saved since" with scenarios {
-  scenarios.run(main, autostart: false, () => {
-    write_file("block.txt", grass_and_asphalt + "minutes: 7\n")
+  on_a_machine(() => {
+    write_file("block.txt", lane + "minutes: 7\n")
     program = open("block.txt")
     press(program, "(", "aim 5 minutes")
     press(program, "(r", "The map has been read again.")
     press(program, "", "aim 5 minutes")
 
-    write_file("block.txt", grass_and_asphalt + "minutes: 118\n")
+    write_file("block.txt", lane + "minutes: 118\n")
     press(program, "{right}s", "Saved.")
     press(program, "", "aim 5 minutes")
-    expect read_file("block.txt") == grass_and_asphalt + "minutes: 118\nroute: E\n"
+    expect read_file("block.txt") == lane + "minutes: 118\nstart: 15:00\nroute: E\n"
     press(program, "r", "aim 118 minutes")
     press(program, ")", "aim 120 minutes")
     quit(program)
@@ -373,7 +336,7 @@ fn last_fact(program: HostProcess, name: Str) -> Text {
 }
 
 test "Enter adds the load and the hottest ground that were shown for the plan" with scenarios {
-  scenarios.run(main, autostart: false, () => {
+  on_a_machine(() => {
     program = open("--minutes 10")
     press(program, "l", "home at 15:40")
     press(program, "", " 0 m, 0s")
@@ -386,22 +349,22 @@ test "Enter adds the load and the hottest ground that were shown for the plan" w
 }
 
 test "a plan is only saved once it's walked" with scenarios {
-  scenarios.run(main, autostart: false, () => {
-    write_file("block.txt", grass_and_asphalt + "minutes: 8\n")
+  on_a_machine(() => {
+    write_file("block.txt", lane + "minutes: 8\n")
     program = open("block.txt")
     press(program, "{right} ls", "Saved.")
     press(program, "", "home at 15:09")
-    expect read_file("block.txt") == grass_and_asphalt + "minutes: 8\nroute: EP\n"
+    expect read_file("block.txt") == lane + "minutes: 8\nstart: 15:00\nroute: EP\n"
     press(program, "\r", "8 steps")
     press(program, "s", "Saved.")
-    expect read_file("block.txt") == grass_and_asphalt + "minutes: 8\nroute: EPWWWWEEE\n"
+    expect read_file("block.txt") == lane + "minutes: 8\nstart: 15:00\nroute: EPWWWWEEE\n"
     quit(program)
   })
 }
 
 test "960 steps don't fit on the sample, so she's told how short the plan is" with scenarios {
   set_time_limit(120s)
-  scenarios.run(main, autostart: false, () => {
+  on_a_machine(() => {
     write_file("block.txt", sketch.sample.replace("pace: 10", "pace: 1"))
     program = open("block.txt --minutes 16")
     press(program, "l", "The longest plan found is 5 minutes")
@@ -412,18 +375,17 @@ test "960 steps don't fit on the sample, so she's told how short the plan is" wi
 test "no minutes or avoid line gets a save refused, even a bad one or a second one" with scenarios {
   name = each("minutes", "avoid")
   typed = each("{name}: lots\n", "{name}: 8\n{name}: 9\n")
-  scenarios.run(main, autostart: false, () => {
-    write_file("block.txt", lane)
+  on_a_machine(() => {
+    write_file("block.txt", sidewalk)
     program = open("block.txt")
-    write_file("block.txt", lane + typed)
+    write_file("block.txt", sidewalk + typed)
     press(program, "{right}s", "Saved.")
-    expect read_file("block.txt") == lane + typed + "route: E\n"
+    expect read_file("block.txt") == sidewalk + typed + "route: E\n"
   })
 }
 
 test "r takes avoid in as the file has it, and a save leaves it alone" with scenarios {
-  crossing = grass_and_asphalt.replace(",,,H###", ",,#,,\nH###W\n,___,")
-  scenarios.run(main, autostart: false, () => {
+  on_a_machine(() => {
     write_file("block.txt", crossing)
     program = open("block.txt")
     press(program, "w", "suggested")
@@ -435,18 +397,18 @@ test "r takes avoid in as the file has it, and a save leaves it alone" with scen
 
     write_file("block.txt", crossing + "avoid: 70\n")
     press(program, "\rs", "Saved.")
-    expect read_file("block.txt") == crossing + "avoid: 70\nroute: NEEEES\n"
+    expect read_file("block.txt") == crossing + "avoid: 70\nstart: 15:00\nroute: NEEEES\n"
     quit(program)
   })
 }
 
 test "a save that fails says so, leaves the sketch alone and doesn't quit" with scenarios {
-  scenarios.run(main, autostart: false, () => {
-    write_file("block.txt", lane)
+  on_a_machine(() => {
+    write_file("block.txt", sidewalk)
     program = open("block.txt")
     set_disk_fault(:full)
     press(program, "{right}qs", "Couldn't save")
-    expect read_file("block.txt") == lane
+    expect read_file("block.txt") == sidewalk
 
     set_disk_fault(:ok)
     press(program, "s", "Saved.")
@@ -458,13 +420,13 @@ type Storage = usual | no_file | full_disk | start_edited
 
 test "asked about an unsaved walk, she only leaves with it in her file, or by q" with scenarios {
   (storage, answer) = (each(Storage.all), each("s", "S", "y", "n", "\r", " ", "o"))
-  scenarios.run(main, autostart: false, () => {
-    write_file("block.txt", lane)
+  on_a_machine(() => {
+    write_file("block.txt", sidewalk)
     program = open(if storage is :no_file { "" } else { "block.txt" })
     match storage {
       :usual | :no_file => {}
       :full_disk => set_disk_fault(:full, optional: answer != "s")
-      :start_edited => write_file("block.txt", lane.replace("15:00", "9:00"))
+      :start_edited => write_file("block.txt", sidewalk.replace("15:00", "9:00"))
     }
 
     press(program, "  q", "q quit anyway")
@@ -476,8 +438,8 @@ test "asked about an unsaved walk, she only leaves with it in her file, or by q"
 }
 
 test "two copies that save at once leave the sketch with one whole walk" with scenarios {
-  scenarios.run(main, autostart: false, () => {
-    write_file("block.txt", lane)
+  on_a_machine(() => {
+    write_file("block.txt", sidewalk)
     (older, newer) = (open("block.txt"), open("block.txt"))
     (first, second) = each((older, newer), (newer, older))
     press(first, right, "1 step")
@@ -492,14 +454,14 @@ test "two copies that save at once leave the sketch with one whole walk" with sc
     // The copy whose turn came last found a route that it hadn't read.
     if screen(first).contains("Saved.") {
       press(second, "", "the file's route has changed")
-      expect read_file("block.txt") == lane + "route: E\n"
+      expect read_file("block.txt") == sidewalk + "route: E\n"
       press(second, "rs", "Saved.")
-      expect read_file("block.txt") == lane.replace("15:00", "16:00") + "route: P\n"
+      expect read_file("block.txt") == sidewalk.replace("15:00", "16:00") + "route: P\n"
     } else {
       press(first, "", "the file's start and route have changed")
-      expect read_file("block.txt") == lane.replace("15:00", "16:00") + "route: P\n"
+      expect read_file("block.txt") == sidewalk.replace("15:00", "16:00") + "route: P\n"
       press(first, "rs", "Saved.")
-      expect read_file("block.txt") == lane.replace("15:00", "16:00") + "route: E\n"
+      expect read_file("block.txt") == sidewalk.replace("15:00", "16:00") + "route: E\n"
     }
 
     quit(first)
@@ -508,8 +470,8 @@ test "two copies that save at once leave the sketch with one whole walk" with sc
 }
 
 test "a crash during a save leaves the old sketch or the new one" with scenarios {
-  scenarios.run(main, autostart: false, () => {
-    write_file("block.txt", lane)
+  on_a_machine(() => {
+    write_file("block.txt", sidewalk)
     program = open("block.txt")
     set_disk_fault(:slow(10ms))
     program.type_text("{right}s")
@@ -517,14 +479,14 @@ test "a crash during a save leaves the old sketch or the new one" with scenarios
     program.signal(:kill)
     set_disk_fault(:ok)
     saved = read_file("block.txt")
-    expect saved == lane or saved == lane + "route: E\n"
+    expect saved == sidewalk or saved == sidewalk + "route: E\n"
   })
 }
 
 test "whatever fails in a save, the sketch is whole, and if it said Saved, it's the new one"
     with scenarios {
-  scenarios.run(main, autostart: false, () => {
-    write_file("block.txt", lane)
+  on_a_machine(() => {
+    write_file("block.txt", sidewalk)
     program = open("block.txt")
     said_saved = simulate(() => {
       program.type_text("{right}s")
@@ -533,12 +495,12 @@ test "whatever fails in a save, the sketch is whole, and if it said Saved, it's 
 
     scenarios.power_loss()
     saved = read_file("block.txt")
-    expect saved == lane + "route: E\n" or (saved == lane and not said_saved)
+    expect saved == sidewalk + "route: E\n" or (saved == sidewalk and not said_saved)
   })
 }
 
 test "a save that fails doesn't get the next one refused" with scenarios {
-  scenarios.run(main, autostart: false, () => {
+  on_a_machine(() => {
     write_file("block.txt", bare)
     program = open("block.txt")
     set_disk_fault(:error_after(each(0..16)), optional: true)
@@ -553,46 +515,41 @@ test "a save that fails doesn't get the next one refused" with scenarios {
 
 test "a second start line that she has added has to be read first, even if it's the same"
     with scenarios {
-  scenarios.run(main, autostart: false, () => {
-    write_file("block.txt", lane)
+  on_a_machine(() => {
+    write_file("block.txt", sidewalk)
     program = open("block.txt")
-    write_file("block.txt", lane + "start: 15:00\n")
+    write_file("block.txt", sidewalk + "start: 15:00\n")
     press(program, "{right}>s", "the file's start has changed")
-    expect read_file("block.txt") == lane + "start: 15:00\n"
+    expect read_file("block.txt") == sidewalk + "start: 15:00\n"
   })
 }
 
-test "a save leaves alone a file that has gone, or that it can't read" {
-  with Fs, Disk, FileInfo, FileControl = FakeDisk.new() {
-    var app = helpers.app_of(lane)
-    app.go(:east)
-    serve(edit app, :save, map_file)
-    expect status.line(app).starts_with("Couldn't save") and not io.exists(map_file)
+test "a save leaves alone a file that has gone, or that it can't read" with sitting {
+  var she = Sitting(sidewalk)
+  io.remove(map_file)
+  expect shows(she.press("{right}s"), "Couldn't save") and not io.exists(map_file)
 
-    in_latin_1 = concat([lane, "; caf", [0xe9]])
-    io.save(map_file, in_latin_1)
-    app.clear_news()
-    serve(edit app, :save, map_file)
-    expect status.line(app).starts_with("Couldn't save") and io.read(map_file) == in_latin_1
-    expect app.has_unsaved_walk()
-  }
+  in_latin_1 = concat([sidewalk, "; caf", [0xe9]])
+  io.save(map_file, in_latin_1)
+  expect shows(she.press("s"), "Couldn't save") and io.read(map_file) == in_latin_1
+  expect she.app.has_unsaved_walk()
 }
 
 test "r reads her edits, and keeps the walk and the hour that she's trying" with scenarios {
-  scenarios.run(main, autostart: false, () => {
-    write_file("block.txt", lane)
+  on_a_machine(() => {
+    write_file("block.txt", sidewalk)
     program = open("block.txt")
     press(program, "{right}{right}<<", "2 + 0")
 
-    write_file("block.txt", lane.replace("H..", "HT.").replace("34", "20"))
+    write_file("block.txt", sidewalk.replace("H..", "HT.").replace("34", "20"))
     press(program, "r", "20°N · start 13:00")
     press(program, "", "1 + 1")
 
-    write_file("block.txt", lane.replace("H..", "H?."))
+    write_file("block.txt", sidewalk.replace("H..", "H?."))
     press(program, "r", "Couldn't read it: line 4")
     press(program, "", "1 + 1")
 
-    write_file("block.txt", lane.replace("H..", "H.3"))
+    write_file("block.txt", sidewalk.replace("H..", "H.3"))
     press(program, "r", "The new map blocks your walk at move 2")
     program.type_text("q")
     quit(program)
@@ -616,7 +573,7 @@ fn mistype_the_map(program: HostProcess) {
 }
 
 test "each r tries the whole of a walk that r cut short" with scenarios {
-  scenarios.run(main, autostart: false, () => {
+  on_a_machine(() => {
     program = open_and_walk()
     at_first = screen(program)
     mistype_the_map(program)
@@ -637,7 +594,7 @@ test "each r tries the whole of a walk that r cut short" with scenarios {
 }
 
 test "a blocked step, a new start or an unreadable map doesn't lose the rest" with scenarios {
-  scenarios.run(main, autostart: false, () => {
+  on_a_machine(() => {
     program = open_and_walk()
     mistype_the_map(program)
     press(program, right, "There's a fence in the way.")
@@ -651,10 +608,10 @@ test "a blocked step, a new start or an unreadable map doesn't lose the rest" wi
 }
 
 test "once she walks on from a walk that was cut short, that's her walk" with scenarios {
-  scenarios.run(main, autostart: false, () => {
+  on_a_machine(() => {
     program = open_and_walk()
     mistype_the_map(program)
-    press(program, "\x1b[D", "10 m, 20s")
+    press(program, left, "10 m, 20s")
 
     write_file("block.txt", straight)
     press(program, "rs", "Saved.")
@@ -663,7 +620,7 @@ test "once she walks on from a walk that was cut short, that's her walk" with sc
 }
 
 test "a save has only the part of the walk that fits, and doesn't lose the rest" with scenarios {
-  scenarios.run(main, autostart: false, () => {
+  on_a_machine(() => {
     program = open_and_walk()
     mistype_the_map(program)
     press(program, "s", "Saved.")
@@ -677,9 +634,9 @@ test "a save has only the part of the walk that fits, and doesn't lose the rest"
 }
 
 test "q asks about a walk that's cut off, and doesn't offer to save a part of it" with scenarios {
-  spoiled = lane.replace("H..", each("H=.", "H.="))
-  scenarios.run(main, autostart: false, () => {
-    write_file("block.txt", lane)
+  spoiled = sidewalk.replace("H..", each("H=.", "H.="))
+  on_a_machine(() => {
+    write_file("block.txt", sidewalk)
     program = open("block.txt")
     write_file("block.txt", spoiled)
     press(program, "{right}{right}r", "The new map blocks your walk")
@@ -691,7 +648,7 @@ test "q asks about a walk that's cut off, and doesn't offer to save a part of it
 
     program.type_text("\x1b")
     scenarios.wait(1s)
-    write_file("block.txt", lane)
+    write_file("block.txt", sidewalk)
     press(program, "r", "10 m, 20s")
     press(program, "q", "s save and quit")
     quit(program)
@@ -699,9 +656,9 @@ test "q asks about a walk that's cut off, and doesn't offer to save a part of it
 }
 
 test "q quits at once if the walk that's cut off is the saved route" with scenarios {
-  spoiled = lane.replace("H..", each("H=.", "H.=")) + "route: EE\n"
-  scenarios.run(main, autostart: false, () => {
-    write_file("block.txt", lane)
+  spoiled = sidewalk.replace("H..", each("H=.", "H.=")) + "route: EE\n"
+  on_a_machine(() => {
+    write_file("block.txt", sidewalk)
     program = open("block.txt")
     press(program, "{right}{right}s", "Saved.")
     write_file("block.txt", spoiled)
@@ -712,7 +669,7 @@ test "q quits at once if the walk that's cut off is the saved route" with scenar
 }
 
 test "q asks if only the part that fits has been saved" with scenarios {
-  scenarios.run(main, autostart: false, () => {
+  on_a_machine(() => {
     program = open_and_walk()
     mistype_the_map(program)
     press(program, "s", "Saved.")
@@ -721,26 +678,7 @@ test "q asks if only the part that fits has been saved" with scenarios {
   })
 }
 
-const map_file: Path = "block.txt"
-
-// Returns the screen's rows, with one space between words and one at each end.
-fn rows_after(keys: Str, edit session: ui.Session, edit app: App) -> List<Text> {
-  session.send_keys(keys, uses_alt: false)
-  frame = session.render((edit provider) => with ui.View = edit provider {
-    view.show(
-      edit app,
-      has_file: true,
-      (edit current, request) => serve(edit current, request, map_file),
-    )
-  })
-
-  expect frame.text().contains(caution) and reassurances(frame.text()) == []
-  frame.text().lines().map(line => " {line.words().list().join(" ")} ")
-}
-
-fn says(rows: [Text], news: Str) -> Bool { rows.map(row => row.trim()).join(" ").contains(news) }
-
-test "each piece of news reaches the screen, whatever else there is to tell" {
+test "each piece of news reaches the screen, whatever else there is to tell" with sitting {
   (has_latitude, blocks_route) = (each(true, false), each(true, false))
   (blocks_walk, has_water) = (each(true, false), each(true, false))
   edited = """
@@ -750,86 +688,78 @@ test "each piece of news reaches the screen, whatever else there is to tell" {
     .{if has_water { "W" } else { "." }}
     route: E
     """
-  with Fs, Disk, FileInfo, FileControl = FakeDisk.new() {
-    var opened = helpers.app_of(edited), session = ui.Session.new((80, 24))
-    at_start = rows_after("", edit session, edit opened)
-    expect says(at_start, "so this is 40°N.") == not has_latitude
-    expect says(at_start, "The saved route is blocked at move 1") == blocks_route
+  var opened = Sitting(edited)
+  at_start = opened.press("")
+  expect shows_wrapped(at_start, "so this is 40°N.") == not has_latitude
+  expect shows_wrapped(at_start, "The saved route is blocked at move 1") == blocks_route
 
-    var app = helpers.app_of("latitude: 34\nH.\n..\n.W\nroute: E")
-    io.save(map_file, edited)
-    after_r = rows_after("\x1b[Bwr", edit session, edit app)
-    expect says(after_r, "blocks your walk at move 1, so it stops there.") == blocks_walk
-    expect says(after_r, "blocked at move 1 on this map, so it's left out.") == blocks_route
-    expect says(after_r, "There's no way to water from here.")
-      == (not has_water or (blocks_walk and blocks_route))
-  }
+  var she = Sitting("latitude: 34\nH.\n..\n.W\nroute: E")
+  io.save(map_file, edited)
+  after_r = she.press("{down}wr")
+  expect shows_wrapped(after_r, "blocks your walk at move 1, so it stops there.") == blocks_walk
+  expect shows_wrapped(after_r, "blocked at move 1 on this map, so it's left out.") == blocks_route
+  expect shows_wrapped(after_r, "There's no way to water from here.")
+    == (not has_water or (blocks_walk and blocks_route))
 }
 
-test "the longest refusal fits the screen, along with a suggestion's warnings" {
-  grove =
-    "date: 2027-07-15\nlatitude: 34\nstart: 16:00\navoid: 50\n.T.TT,\n,,TT,,\nH#,_#3\n,#..W=\n"
-  with Fs, Disk, FileInfo, FileControl = FakeDisk.new() {
-    var app = helpers.app_of(grove + "route: N"), session = ui.Session.new((80, 24))
-    io.save(map_file, grove.replace("34", "35") + "..\nroute: S")
-    rows = rows_after("w\x1b[As", edit session, edit app)
-    expect says(rows, "map, latitude and route have changed. Press r to read it first.")
-    expect says(rows, "This way has more heat than the shortest.")
-    expect says(rows, "saved route's load") and says(rows, "hot steps 0, shortest 1")
-  }
+test "the longest refusal fits the screen, along with a suggestion's warnings" with sitting {
+  var she = Sitting(grove + "route: N")
+  io.save(map_file, grove.replace("34", "35") + "..\nroute: S")
+  shown = she.press("w{up}s")
+  expect shows_wrapped(shown, "map, latitude and route have changed. Press r to read it first.")
+  expect shows_wrapped(shown, "This way has more heat than the shortest.")
+  expect shows(shown, "saved route's load") and shows(shown, "hot steps 0, shortest 1")
 }
 
-test "a long file name doesn't push the reason for a failure off the screen" {
+test "a long file name doesn't push the reason for a failure off the screen" with sitting {
   name = "block".repeat(each(1..=20))
-  with Fs, Disk, FileInfo, FileControl = FakeDisk.new() {
-    var app = helpers.app_of(lane), session = ui.Session.new((80, 24))
-    serve(edit app, each(:save, :reload), "./{name}.txt")
-    expect says(rows_after("", edit session, edit app), "no such file or folder")
-  }
+  var she = Sitting(sidewalk)
+  io.remove(map_file)
+  serve(edit she.app, each(:save, :reload), "./{name}.txt")
+  expect shows_wrapped(she.press(""), "no such file or folder")
 }
+
+// Each has a space at both ends, so that a match can be held to whole words.
+fn padded_rows(text: Str) -> List<Text> { text.lines().map(row => " {squeezed(row)} ") }
 
 // Compares the map's screen and her file after each action, and the screen of hours at the end.
 fn check_against_model(script: Str) {
-  with Fs, Disk, FileInfo, FileControl = FakeDisk.new() {
-    var model = Model.new(is_unplaced: each(false, true))
-    io.save(map_file, model.file_text())
-    var app = App.new(sketch_file.load(map_file), Choices {}, helpers.almanac().date)
-    var session = ui.Session.new((80, 24))
-    for action in script.chars {
-      model.act(action)
-      if is_edit(action) { io.save(map_file, model.file_text()) }
-      rows = rows_after(keys_for(action), edit session, edit app)
-      expect model.map_rows().filter(text => not rows.any(row => row.ends_with(" {text.trim()} ")))
-        == []
-      expect rows.any(row => row.contains(" suggested ")) == model.shows_a_way()
-      expect rows.any(row => row.contains(" Plan home at ")) == model.shows_a_plan()
-      expect says(rows, " is {wording.minutes_and_seconds(model.shortfall())} short.")
-        == (model.shortfall() > 0)
-      expect says(rows, " short.") == (model.shortfall() > 0)
-      expect says(rows, "avoid") == model.has_avoid()
-      if not model.has_avoid() { expect not says(rows, "hot step") }
-      hot_steps = model.hot_steps_ahead()
-      expect says(rows, " has {hot_steps.with_noun("hot step", "hot steps")}.") == (hot_steps > 0)
-      expect (says(rows, "hot step.") or says(rows, "hot steps.")) == (hot_steps > 0)
-      expect says(rows, "more heat than the shortest.") == model.has_more_heat_ahead()
-      expect app.has_unsaved_walk() == model.asks_before_quitting()
-      expect io.read_text(map_file) == model.file_text()
-    }
-
-    hours = rows_after("c", edit session, edit app).join("")
-    cells = model.hour_cells() else [model.why_no_hours()]
-    expect cells.filter(text => not hours.contains(" {text} ")) == []
+  var model = Model.new(is_unplaced: each(false, true))
+  var she = Sitting(model.file_text())
+  for action in script.chars {
+    model.act(action)
+    if is_edit(action) { io.save(map_file, model.file_text()) }
+    shown = she.press(keys_for(action))
+    rows = padded_rows(shown)
+    expect model.map_rows().filter(text => not rows.any(row => row.ends_with(" {text.trim()} ")))
+      == []
+    expect rows.any(row => row.contains(" suggested ")) == model.shows_a_way()
+    expect rows.any(row => row.contains(" Plan home at ")) == model.shows_a_plan()
+    expect shows_wrapped(shown, " is {wording.minutes_and_seconds(model.shortfall())} short.")
+      == (model.shortfall() > 0)
+    expect shows_wrapped(shown, " short.") == (model.shortfall() > 0)
+    expect shows_wrapped(shown, "avoid") == model.has_avoid()
+    if not model.has_avoid() { expect not shows_wrapped(shown, "hot step") }
+    hot_steps = model.hot_steps_ahead()
+    expect shows_wrapped(shown, " has {hot_steps.with_noun("hot step", "hot steps")}.")
+      == (hot_steps > 0)
+    expect (shows_wrapped(shown, "hot step.") or shows_wrapped(shown, "hot steps."))
+      == (hot_steps > 0)
+    expect shows_wrapped(shown, "more heat than the shortest.") == model.has_more_heat_ahead()
+    expect she.app.has_unsaved_walk() == model.asks_before_quitting()
+    expect io.read_text(map_file) == model.file_text()
   }
+
+  hours = padded_rows(she.press("c")).join("")
+  cells = model.hour_cells() else [model.why_no_hours()]
+  expect cells.filter(text => not hours.contains(" {text} ")) == []
 }
 
-type Action = Int where 0 <= it < actions.size
-type Script = List<Action> where it.size <= 24
-
-test "whatever she does, the numbers on the screen are the model's" (script: Script) {
+test "whatever she does, the numbers on the screen are the model's" (script: Script) with sitting {
   check_against_model(each("", "WNEE sh", "Esl") + script.map(at => actions[at..at + 1]).join(""))
 }
 
-// What she might type into her file, well formed or not. None of it is in `lane`.
+// What she might type into her file, well formed or not. None of it is in `sidewalk`.
 const typed_lines: List<Str> = [
   "date: 2027-08-02",
   "date: tomorrow",
@@ -852,18 +782,15 @@ const typed_lines: List<Str> = [
 
 test "whatever she presses, a line that the program hasn't read stays as she typed it" (
   script: Script,
-) {
+) with sitting {
   typed = typed_lines[each(0..typed_lines.size)]
-  original = each(lane, "H..\n")
+  original = each(sidewalk, "H..\n")
   others = original.lines().filter(line => line.cut(':').0 != typed.cut(':').0)
-  keys = script.map(at => keys_for(actions.char_list()[at])).join("").replace("r", "")
-  with Fs, Disk, FileInfo, FileControl = FakeDisk.new() {
-    io.save(map_file, original)
-    var app = helpers.app_of(original), session = ui.Session.new((80, 24))
-    io.save(map_file, "{others.join("\n")}\n{typed}\n")
-    _ = rows_after("{keys} ss", edit session, edit app)
-    expect io.read_text(map_file).lines().has(typed)
-  }
+  keys = script.map(at => keys_for(action_at(at))).join("").replace("r", "")
+  var she = Sitting(original)
+  io.save(map_file, "{others.join("\n")}\n{typed}\n")
+  _ = she.press("{keys} ss")
+  expect io.read_text(map_file).lines().has(typed)
 }
 
 type Deed =
@@ -883,17 +810,15 @@ fn without(text: Str, setting: Str) -> Text {
 }
 
 // She opens the sketch on the given day, pauses, does these things and saves.
-fn app_after(deeds: [Deed], original: Str, chosen: Choices, day: Str) -> App {
-  io.save(map_file, original)
-  var app = App.new(sketch_file.load(map_file), chosen, helpers.almanac(day).date)
-  var session = ui.Session.new((80, 24))
-  app.pause(1)
+fn sitting_after(deeds: [Deed], original: Str, chosen: Choices, day: Str) -> Sitting {
+  var she = Sitting(original, chosen, today: day)
+  _ = she.press(" ")
   for deed in deeds + [Deed.save] {
     text = io.read_text(map_file)
     match deed {
-      :press(at) => _ = rows_after(keys_for(actions.char_list()[at]), edit session, edit app)
-      :save => _ = rows_after("s", edit session, edit app)
-      :read => _ = rows_after("r", edit session, edit app)
+      :press(at) => _ = she.press(keys_for(action_at(at)))
+      :save => _ = she.press("s")
+      :read => _ = she.press("r")
       :type_line(at) => io.save(map_file, "{text}{typed_lines[at]}\n")
       :repeat_line(at) => io.save(map_file, "{text}{text.lines()[at % text.lines().size]}\n")
       :delete_date => io.save(map_file, without(text, "date"))
@@ -901,25 +826,25 @@ fn app_after(deeds: [Deed], original: Str, chosen: Choices, day: Str) -> App {
     }
   }
 
-  app
+  she
 }
 
 fn file_after(deeds: [Deed], original: Str, chosen: Choices, day: Str) -> Text {
-  with Fs, Disk, FileInfo, FileControl = FakeDisk.new() {
-    _ = app_after(deeds, original, chosen, day)
-    io.read_text(map_file)
-  }
+  _ = sitting_after(deeds, original, chosen, day)
+  io.read_text(map_file)
 }
 
-test "whatever she does, her file doesn't depend on the day that she did it" (deeds: Deeds) {
+test "whatever she does, her file doesn't depend on the day that she did it" (deeds: Deeds)
+    with sitting {
   // Enter is left out, since the way that it walks rightly depends on the sun.
   unaided = deeds.filter(deed => not (deed is :press(at) and actions[at] == '\r'))
-  original = each(bare, lane)
+  original = each(bare, sidewalk)
   expect file_after(unaided, original, Choices {}, "2027-01-09")
     == file_after(unaided, original, Choices {}, "2027-08-02")
 }
 
-test "unless she moves the latitude, her file only has one that she typed" (deeds: Deeds) {
+test "unless she moves the latitude, her file only has one that she typed" (deeds: Deeds)
+    with sitting {
   unmoved = deeds.filter(deed => not (deed is :press(at) and actions[at] is '+' | '-'))
   chosen = each(Choices {}, Choices { date: Date.of(2027, 8, 1), start: 0 })
   for line in file_after(unmoved, bare, chosen, "2027-01-09").lines() {
@@ -927,26 +852,18 @@ test "unless she moves the latitude, her file only has one that she typed" (deed
   }
 }
 
-test "whatever came before a save, the saves after it go through" (deeds: Deeds) {
-  with Fs, Disk, FileInfo, FileControl = FakeDisk.new() {
-    var app = app_after(deeds, each(bare, lane), Choices {}, "2027-01-09")
-    if not status.line(app).starts_with("Saved.") { return }
-    var session = ui.Session.new((80, 24))
-    for keys in ["s", ">]+s", "s"] {
-      expect says(rows_after(keys, edit session, edit app), "Saved.")
-    }
-  }
+test "whatever came before a save, the saves after it go through" (deeds: Deeds) with sitting {
+  var she = sitting_after(deeds, each(bare, sidewalk), Choices {}, "2027-01-09")
+  if not status.line(she.app).starts_with("Saved.") { return }
+  for keys in ["s", ">]+s", "s"] { expect shows(she.press(keys), "Saved.") }
 }
 
-test "whatever fails in a save, it isn't taken for an edit of hers" {
-  with Fs, Disk, FileInfo, FileControl = FakeDisk.new() {
-    var app = app_after([], each(bare, lane), Choices {}, "2027-01-09")
-    var session = ui.Session.new((80, 24))
-    _ = rows_after(">]+", edit session, edit app)
-    simulate(() => serve(edit app, :save, map_file))
-    rows = rows_after(each(">]+s", ">]+rs"), edit session, edit app)
-    expect says(rows, "Saved.") and says(rows, "start 17:00")
-  }
+test "whatever fails in a save, it isn't taken for an edit of hers" with sitting {
+  var she = sitting_after([], each(bare, sidewalk), Choices {}, "2027-01-09")
+  _ = she.press(">]+")
+  simulate(() => serve(edit she.app, :save, map_file))
+  shown = she.press(each(">]+s", ">]+rs"))
+  expect shows(shown, "Saved.") and shows(shown, "start 17:00")
 }
 
 type Window = first | second
@@ -987,42 +904,39 @@ fn routes_in(text: Str) -> List<Str> {
 
 fn check_saves(turns: [Turn]) {
   original = "start: 15:00\n.H.\n...\n" + each("", "route: E\n")
-  with Fs, Disk, FileInfo, FileControl = FakeDisk.new() {
-    io.save(map_file, original)
 
-    // `known` is the text that each copy last read or saved.
-    var apps = List.filled(2, helpers.app_of(original)), known = List.filled(2, copy original)
-    for turn in turns + [Turn.save(:first), :save(:second)] {
-      text = io.read_text(map_file)
-      match turn {
-        :step(who, move) => apps[Int(who)].go(move)
-        :flip(at) => io.save(map_file, flipped(text, flipped_lines[at]))
-        :empty_the_file => io.save(map_file, "")
-        :read(who) => {
-          edit app = apps[Int(who)]
-          app.clear_news()
-          serve(edit app, :reload, map_file)
-          if not status.line(app).starts_with("Couldn't") { known[Int(who)] = text }
-        }
-        :save(who) => {
-          edit app = apps[Int(who)]
-          app.clear_news()
-          serve(edit app, :save, map_file)
-          has_read_map = rows_in(text) == rows_in(known[Int(who)])
-          has_read_route =
-            routes_in(text) is [] | [""] or routes_in(text) == routes_in(known[Int(who)])
+  // `known` is the text that each copy last read or saved.
+  var apps = List.filled(2, Sitting(original).app), known = List.filled(2, copy original)
+  for turn in turns + [Turn.save(:first), :save(:second)] {
+    text = io.read_text(map_file)
+    match turn {
+      :step(who, move) => apps[Int(who)].go(move)
+      :flip(at) => io.save(map_file, flipped(text, flipped_lines[at]))
+      :empty_the_file => io.save(map_file, "")
+      :read(who) => {
+        edit app = apps[Int(who)]
+        app.clear_news()
+        serve(edit app, :reload, map_file)
+        if not status.line(app).starts_with("Couldn't") { known[Int(who)] = text }
+      }
+      :save(who) => {
+        edit app = apps[Int(who)]
+        app.clear_news()
+        serve(edit app, :save, map_file)
+        has_read_map = rows_in(text) == rows_in(known[Int(who)])
+        has_read_route =
+          routes_in(text) is [] | [""] or routes_in(text) == routes_in(known[Int(who)])
 
-          // The other copy's save puts a start back into a file that was emptied.
-          has_read_start = not text.contains("start") or known[Int(who)].contains("start")
-          may_save = has_read_map and has_read_route and has_read_start
-          expect status.line(app).starts_with("Saved.") == may_save
-          expect status.line(app).contains("map") == not has_read_map
-          if may_save {
-            known[Int(who)] = io.read_text(map_file)
-          } else {
-            expect status.line(app).contains("route") == not has_read_route
-            expect io.read_text(map_file) == text
-          }
+        // The other copy's save puts a start back into a file that was emptied.
+        has_read_start = not text.contains("start") or known[Int(who)].contains("start")
+        may_save = has_read_map and has_read_route and has_read_start
+        expect status.line(app).starts_with("Saved.") == may_save
+        expect status.line(app).contains("map") == not has_read_map
+        if may_save {
+          known[Int(who)] = io.read_text(map_file)
+        } else {
+          expect status.line(app).contains("route") == not has_read_route
+          expect io.read_text(map_file) == text
         }
       }
     }
@@ -1031,15 +945,15 @@ fn check_saves(turns: [Turn]) {
 
 test "whoever edits or saves, a save goes through just when it has read the map and any route" (
   turns: Turns,
-) {
+) with sitting {
   check_saves(turns)
 }
 
-test "a start that the other copy has added gets a save refused" {
+test "a start that the other copy has added gets a save refused" with sitting {
   check_saves([:empty_the_file, :flip(6), :read(:second), :read(:first)])
 }
 
-test "only a change to its moves ends the retrying of a walk that was cut short" {
+test "only a change to its moves ends the retrying of a walk that was cut short" with sitting {
   // On the second street these stop at once, or after a step, which may be the saved route.
   walked = each("E E1r", "NsSEE1r", "SsEN 1rw")
   at = each(0..actions.size)
@@ -1054,30 +968,28 @@ type Slips = List<Slip> where it.size <= 4
 test "after any slips in the map, and keys that leave the moves alone, she has her whole walk" (
   moves: List<Move>,
   slips: Slips,
-) {
+) with sitting {
   yard = "...\n.H.\n..W\n"
-  with Fs, Disk, FileInfo, FileControl = FakeDisk.new() {
-    var app = helpers.app_of(yard), session = ui.Session.new((80, 24))
-    for move in moves { app.go(move) }
-    whole = app.now.walk.moves()
-    for slip in slips {
-      at = slip.row * 4 + slip.column
-      io.save(map_file, "{yard[..at]}={yard[at + 1..]}")
-      _ = rows_after("r", edit session, edit app)
-      fitting = app.now.walk.moves()
-      for key in slip.keys {
-        _ = rows_after(keys_for(actions.char_list()[key]), edit session, edit app)
-        if app.now.walk.moves() != fitting { return }
-      }
+  var she = Sitting(yard)
+  for move in moves { she.app.go(move) }
+  whole = she.app.now.walk.moves()
+  for slip in slips {
+    at = slip.row * 4 + slip.column
+    io.save(map_file, "{yard[..at]}={yard[at + 1..]}")
+    _ = she.press("r")
+    fitting = she.app.now.walk.moves()
+    for key in slip.keys {
+      _ = she.press(keys_for(action_at(key)))
+      if she.app.now.walk.moves() != fitting { return }
     }
-
-    io.save(map_file, yard)
-    _ = rows_after("r", edit session, edit app)
-    expect app.now.walk.moves() == whole
   }
+
+  io.save(map_file, yard)
+  _ = she.press("r")
+  expect she.app.now.walk.moves() == whole
 }
 
-test "in longer sittings, the numbers on the screen are the model's" {
+test "in longer sittings, the numbers on the screen are the model's" with sitting {
   check_against_model(
     each(
       "WNpEEES  SWNWu<,]}+WWSpWW>.[\{-NEEs",

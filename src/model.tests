@@ -5,7 +5,8 @@ import time { Date }
 import ./block { Block, Spot }
 import ./daytime
 import ./heat { Avoid, Sky }
-import ./helpers { walk_of }
+import ./testing/screens { arrows }
+import ./testing/helpers { walk_of }
 import ./plan { plan_rest }
 import ./sun { Almanac, Latitude }
 import ./walk { Walk, World }
@@ -16,17 +17,16 @@ import ./wording
 // A or B. The arrows come twice, so that a random script gets away from home.
 pub const actions = "NESWNESW puno,.<>[]\{}-+()hwl\r\x1bsr1234567890AB"
 
+// A random script draws its actions by their places in that list.
+pub type Action = Int where 0 <= it < actions.size
+pub type Script = List<Action> where it.size <= 24
+
+pub fn action_at(place: Action) -> Char { actions.char_list()[place] }
+
 pub fn is_edit(action: Char) -> Bool { action is '0'..='9' | 'A' | 'B' }
 
 pub fn keys_for(action: Char) -> Text {
-  match action {
-    'N' => "\x1b[A"
-    'E' => "\x1b[C"
-    'S' => "\x1b[B"
-    'W' => "\x1b[D"
-    _ if is_edit(action) => ""
-    else => "{action}"
-  }
+  if is_edit(action) { "" } else { arrows("{action}") }
 }
 
 // Her edits plant trees and put up a wall, and then move home.

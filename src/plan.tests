@@ -1,35 +1,32 @@
 import random
 import ./daytime { TimeOfDay, hour }
-import ./helpers { app_of, moves_of, walk_of, world_of }
+import ./testing/sketches { lane, tower }
+import ./testing/helpers { Ground, app_of, moves_of, walk_of, walk_on, world_of }
 import ./sketch
 import ./sun { Almanac }
 import ./tally { Load }
 import ./walk { Pace, World }
 import ./wording
 
-fn lane() -> World { world_of([",,,H###"], pace: 60) }
-
-fn tower() -> World { world_of([".9.", ".9.", ".9.", ".H."], pace: 60) }
-
 test "five steps can't end at home, so the plan has six" {
-  plan = plan_rest(walk_of(lane(), 15 * hour, ""), 5)
+  plan = plan_rest(walk_on(lane, 15 * hour, ""), 5)
   expect plan.moves() == moves_of("WWWEEE") and wording.load(load_of(plan)) == "146"
 }
 
 test "if the full length doesn't fit, the plan is the coolest of the longest" {
-  (walk, minutes) = (walk_of(lane(), 15 * hour, ""), each(7, 20, 120))
+  (walk, minutes) = (walk_on(lane, 15 * hour, ""), each(7, 20, 120))
   plan = plan_rest(walk, minutes)
   expect plan.moves() == moves_of("WWWEEE")
   expect shortfall(plan, walk, minutes) == (minutes - 6) * 60 and shortfall(plan, walk, 6) is none
 }
 
 test "pauses count toward the minutes, and a plan may pass home" {
-  expect plan_rest(walk_of(lane(), 15 * hour, "EP"), 8).moves() == moves_of("WWWWEEE")
+  expect plan_rest(walk_on(lane, 15 * hour, "EP"), 8).moves() == moves_of("WWWWEEE")
 }
 
 test "the plan keeps to the tower's shady side" {
   (start, letters, load) = each((9, "WNNNSSSE", "137"), (16, "ENNNSSSW", "175"))
-  plan = plan_rest(walk_of(tower(), start * hour, ""), 8)
+  plan = plan_rest(walk_on(tower, start * hour, ""), 8)
   expect plan.moves() == moves_of(letters) and wording.load(load_of(plan)) == load
 }
 
@@ -123,10 +120,10 @@ test "between two streets, a plan is no hotter than it was before its detours" {
 
 test "it's time to go home once the shortest way would use up the minutes" {
   expect plan_rest(
-    walk_of(lane(), 15 * hour, each("EEE", "EEEP", "EEEWWW", "PPPPPPP")),
+    walk_on(lane, 15 * hour, each("EEE", "EEEP", "EEEWWW", "PPPPPPP")),
     6,
   ) fails :time_to_go_home
-  expect plan_rest(walk_of(lane(), 15 * hour, "EEE"), 7).moves() == moves_of("WWWWE")
+  expect plan_rest(walk_on(lane, 15 * hour, "EEE"), 7).moves() == moves_of("WWWWE")
 }
 
 test "it's time to go home even if that's over 1,000 steps" {
@@ -237,14 +234,6 @@ fn check_against_model(walk: Walk, minutes: Minutes) {
       expect crowded.visits.size == length and load_of(crowded) <= coolest_plain
     }
   }
-}
-
-table Ground | symbol: Str {
-  asphalt    | "#"
-  concrete   | "."
-  grass      | ","
-  tree       | "T"
-  tower      | "9"
 }
 
 type Square = Int where 0 <= it < 20

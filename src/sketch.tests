@@ -1,4 +1,4 @@
-import ./helpers { moves_of }
+import ./testing/helpers { moves_of }
 
 fn problem(text: Str) -> Text {
   _ = Sketch.parse(text) catch e { return e.message }

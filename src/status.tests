@@ -1,5 +1,5 @@
 import ./daytime { hour }
-import ./helpers { equinox, walk_of, world_of }
+import ./testing/helpers { equinox, walk_of, world_of }
 
 // At noon, a walk of this many steps on asphalt.
 fn on_asphalt(steps: Int) -> Walk {

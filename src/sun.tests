@@ -1,5 +1,5 @@
 import ./daytime { minute }
-import ./helpers { almanac }
+import ./testing/helpers { almanac }
 
 test "the noon sun is as high as the season and the latitude make it" {
   expect almanac("2027-06-21", 40).sun(12 * hour).elevation().is_near(73.44, 0.1)

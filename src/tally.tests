@@ -1,5 +1,5 @@
 import ./daytime { hour }
-import ./helpers { equinox, walk_of, world_of }
+import ./testing/helpers { equinox, walk_of, world_of }
 
 // At this hour the sun is overhead, so only the trees are shaded.
 fn at_noon(row: Str, letters: Str) -> Walk {

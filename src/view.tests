@@ -1,14 +1,13 @@
 // A Session runs the view with no terminal.
 import ./block
-import ./helpers { app_of, moves_of, suggestion_in, reassurances }
+import ./testing/screens {
+  arrows, down, left, reassurances, right, shows, shows_wrapped, squeezed, up,
+}
+import ./testing/sketches { a_minute_a_step, crossing, grove, in_july, lane, tower }
+import ./testing/helpers { app_of, moves_of, suggestion_in }
 import ./sketch
 import ./walk
 import ./way
-
-const up = "\x1b[A"
-const down = "\x1b[B"
-const right = "\x1b[C"
-const left = "\x1b[D"
 
 fn render(edit session: ui.Session, edit app: App) -> Text {
   session
@@ -17,14 +16,6 @@ fn render(edit session: ui.Session, edit app: App) -> Text {
     })
     .text()
 }
-
-// Whether a row has this text, however it's spaced.
-fn shows(screen: Str, text: Str) -> Bool {
-  screen.lines().any(line => line.words().list().join(" ").contains(text))
-}
-
-// The screen's words in one line, so that it doesn't matter where they wrap.
-fn unwrapped(screen: Str) -> Text { screen.words().list().join(" ") }
 
 // Returns the text on the screen after these keys are typed.
 fn screen_after(keys: Str, map: Str = sketch.sample, size: (Int, Int) = (80, 24)) -> Text {
@@ -78,10 +69,10 @@ test "shadows move while the dog waits" {
 }
 
 test "in steady sun beside a row of towers, the heat underfoot climbs steadily" {
-  towers = "{on_15_july}start: 13:30\npace: 60\n======H\n======#\n=\n=\n=\nz=z=z=z=z=z=z"
+  towers = "{in_july}start: 13:30\npace: 60\n======H\n======#\n=\n=\n=\nz=z=z=z=z=z=z"
   var before = 0
   for pauses, true_heat in [31, 32, 33, 35, 36, 37] {
-    screen = unwrapped(screen_after(down + " ".repeat(pauses), towers))
+    screen = squeezed(screen_after(down + " ".repeat(pauses), towers))
     heat =
       screen.cut_text("asphalt in sun heat ").1?.cut(' ').0.to_int() else panic("it's not sunny")
     expect (heat - true_heat).abs() <= 4 and heat >= before
@@ -111,7 +102,7 @@ test "u takes back a move" {
 }
 
 test "Backspace does what u does, and = what + does" {
-  (map, out) = (on_15_july + "H...", right.repeat(2))
+  (map, out) = (in_july + "H...", right.repeat(2))
   expect shows(screen_after(out + "\x7f", map), "1 step 5 m")
   expect screen_after(out + "\x7f", map) == screen_after(out + "u", map)
   expect shows(screen_after("=", map), "35°N") and screen_after("=", map) == screen_after("+", map)
@@ -166,19 +157,19 @@ test "a time-lapse runs until the next key" {
   expect shows(render(edit session, edit app), "Underfoot at 14:30:00")
 }
 
-const lane_and_trees = "date: 2027-03-20\nlatitude: 0\nstart: 12:00\nH####.\nT====T\nTTWTTT"
+const street_with_water = "date: 2027-03-20\nlatitude: 0\nstart: 12:00\nH####.\nT====T\nTTWTTT"
 
 test "h shows a cooler way home, and Enter walks it" {
-  screen = screen_after(right.repeat(5) + "h", lane_and_trees)
+  screen = screen_after(right.repeat(5) + "h", street_with_water)
   expect screen.contains("↑♣←♣←≈←♣←♣←♣") and shows(screen, "less heat than the shortest")
   expect shows(screen, "suggested 9 steps") and shows(screen, "shortest 5 steps")
 
-  home = screen_after(right.repeat(5) + "h\r", lane_and_trees)
+  home = screen_after(right.repeat(5) + "h\r", street_with_water)
   expect shows(home, "You're home.") and shows(home, "14 steps") and not shows(home, "Way home")
 }
 
 test "after Enter walks a suggestion, u takes back only its last step" {
-  screen = screen_after(right.repeat(3) + "h\ru", on_15_july + "H...")
+  screen = screen_after(right.repeat(3) + "h\ru", in_july + "H...")
   expect shows(screen, "5 steps 25 m, 50s")
 }
 
@@ -188,14 +179,13 @@ test "each arrow points to the way's next square" {
 }
 
 test "three steps from home, she isn't sent back through all of her wandering" {
-  wandering =
-    "NWWWEEWEWEWWEWWEWWEEEEWWEEWEW".replace("N", up).replace("E", right).replace("W", left)
+  wandering = arrows("NWWWEEWEWEWWEWWEWWEEEEWWEEWEW")
   screen = screen_after(wandering + "h", sketch.sample.replace("15:30", "21:10"))
   expect shows(screen, "suggested 3 steps") and shows(screen, "shortest 3 steps")
 }
 
 test "the saving is a share of the shortest way's load" {
-  screen = screen_after(right.repeat(5) + "h", lane_and_trees)
+  screen = screen_after(right.repeat(5) + "h", street_with_water)
   expect shows(screen, "suggested 9 steps 29") and shows(screen, "shortest 5 steps 74")
   expect shows(screen, "This way has 61% less heat than the shortest.")
 }
@@ -203,8 +193,8 @@ test "the saving is a share of the shortest way's load" {
 test "the suggestion keeps up with the dog and the clock" {
   out = right.repeat(4)
   change = each(right, " ", "p", "u", ">>>>>>>>>>>>", "}", "+")
-  expect screen_after(out + "h" + change, lane_and_trees)
-    == screen_after(out + change + "h", lane_and_trees)
+  expect screen_after(out + "h" + change, street_with_water)
+    == screen_after(out + change + "h", street_with_water)
 }
 
 fn highway(steps: Int, pace: Int) -> Text {
@@ -222,82 +212,79 @@ test "a load in the millions is shown in full" {
 }
 
 test "h again or Esc puts the suggestion away" {
-  expect screen_after(right + each("hh", "h\x1b"), lane_and_trees)
-    == screen_after(right, lane_and_trees)
+  expect screen_after(right + each("hh", "h\x1b"), street_with_water)
+    == screen_after(right, street_with_water)
 }
 
 test "w shows the way to water, if there is one" {
-  expect shows(screen_after("w\r", lane_and_trees), "water stops 1")
+  expect shows(screen_after("w\r", street_with_water), "water stops 1")
   expect shows(screen_after("w", alley), "There's no way to water from here.")
 }
 
-const in_july = "date: 2027-07-15\nlatitude: 34\npace: 60\n"
-
-fn lane(minutes: Int) -> Text { "{in_july}minutes: {minutes}\n,,,H###" }
-
-const tower = in_july + "minutes: 8\nstart: 09:00\n.9.\n.9.\n.9.\n.H."
+fn lane_for(minutes: Int) -> Text { "{lane}minutes: {minutes}" }
 
 test "l shows a plan beside the map, and it's no part of the tally" {
-  screen = screen_after("l", lane(5))
+  screen = screen_after("l", lane_for(5))
   expect shows(screen, "Plan home at 15:06") and shows(screen, "6 steps load 146")
   expect shows(screen, "hottest ground 57 at 15:06") and not shows(screen, "short")
   expect screen.contains("→ ⇐ ⇐ 🐕") and shows(screen, "The next step is west.")
   expect shows(screen, "0 steps 0 m, 0s") and shows(screen, "heat load 0")
-  expect shows(screen_after("ls", lane(5)), "Walk a route first")
+  expect shows(screen_after("ls", lane_for(5)), "Walk a route first")
 }
 
 test "she's told that a plan is short, whatever other news there is" {
-  screen = screen_after("l)))" + each("", up, "c", "v"), lane(5))
-  expect shows(screen, "6 steps load 146") and unwrapped(screen).contains("is 14 minutes short.")
-  expect shows(screen_after(" lq", lane(20)), "is 13 minutes short. This walk isn't saved.")
+  screen = screen_after("l)))" + each("", up, "c", "v"), lane_for(5))
+  expect shows(screen, "6 steps load 146") and shows_wrapped(screen, "is 14 minutes short.")
+  expect shows(screen_after(" lq", lane_for(20)), "is 13 minutes short. This walk isn't saved.")
 }
 
 test "a square that's left twice has a double arrow, and a new start plans afresh" {
-  morning = screen_after("l", tower)
+  map = tower + "minutes: 8\nstart: 09:00"
+  morning = screen_after("l", map)
   expect morning.contains("⇑ 🐕") and shows(morning, "8 steps load 137")
-  afternoon = screen_after("l>>>>>>>", tower)
+  afternoon = screen_after("l>>>>>>>", map)
   expect afternoon.contains("🐕⇑") and shows(afternoon, "8 steps load 175")
-  expect not shows(screen_after("l>>>>>>>t", tower), "Plan")
+  expect not shows(screen_after("l>>>>>>>t", map), "Plan")
 }
 
 test "Enter walks the plan and puts it away, and u takes all of it back" {
-  walked = screen_after(right + " l\r", lane(8))
+  walked = screen_after(right + " l\r", lane_for(8))
   expect shows(walked, "8 steps 40 m, 9m 00s") and shows(walked, "heat load 361")
-  expect walked == screen_after(right + " " + left.repeat(4) + right.repeat(3), lane(8))
-  expect screen_after(right + " l\ru", lane(8)) == screen_after(right + " ", lane(8))
-  expect screen_after(right + " l\ruu", lane(8)) == screen_after(right, lane(8))
+  expect walked == screen_after(right + " " + left.repeat(4) + right.repeat(3), lane_for(8))
+  expect screen_after(right + " l\ru", lane_for(8)) == screen_after(right + " ", lane_for(8))
+  expect screen_after(right + " l\ruu", lane_for(8)) == screen_after(right, lane_for(8))
 }
 
 test "steps that follow the plan leave the rest of it, and the last puts it away" {
   // Planned afresh from the lane's end, it would be time to go home.
-  expect shows(screen_after("l" + left.repeat(3), lane(5)), "Plan home at 15:06")
+  expect shows(screen_after("l" + left.repeat(3), lane_for(5)), "Plan home at 15:06")
   steps = left.repeat(3) + right.repeat(3)
-  expect screen_after("l" + steps, lane(each(5, 20))).replace("aim 20", " aim 5")
-    == screen_after(steps, lane(5))
-  expect shows(screen_after("l" + left.repeat(3), lane(20)), "is 14 minutes short.")
+  expect screen_after("l" + steps, lane_for(each(5, 20))).replace("aim 20", " aim 5")
+    == screen_after(steps, lane_for(5))
+  expect shows(screen_after("l" + left.repeat(3), lane_for(20)), "is 14 minutes short.")
 }
 
 test "any other change plans afresh" {
   change = each(right, " ", "u", "n", "o", ".", "}", "+", "(", ")", "c" + up + "\r")
-  map = lane(11) + "\nroute: W"
+  map = lane_for(11) + "\nroute: W"
   expect screen_after(right + "l" + change, map) == screen_after(right + change + "l", map)
 }
 
 test "Esc, l and t put a plan away, h and w replace it, and l replaces them" {
   (keys, same) =
     each(("l\x1b", ""), ("ll", ""), ("lt ", ""), ("lh", "h"), ("lw", "w"), ("hl", "l"), ("wl", "l"))
-  map = lane(8) + each("", "W")
+  map = lane_for(8).replace("###", each("###", "###W"))
   expect screen_after(right + keys, map) == screen_after(right + same, map)
 }
 
 test "when it's time to go home, she gets what h gives" {
   out = right.repeat(3)
-  (told, by_h) = (screen_after(out + "l", lane(6)), screen_after(out + "h", lane(6)))
+  (told, by_h) = (screen_after(out + "l", lane_for(6)), screen_after(out + "h", lane_for(6)))
   expect shows(told, "suggested 3 steps") and shows(by_h, "No way was found")
-  expect unwrapped(told).replace("It's time to go home. ", "") == unwrapped(by_h)
-  expect shows(told, "It's time to go home.") and screen_after("l" + out, lane(6)) == told
+  expect squeezed(told).replace("It's time to go home. ", "") == squeezed(by_h)
+  expect shows(told, "It's time to go home.") and screen_after("l" + out, lane_for(6)) == told
 
-  home = screen_after(out + "l\rl", lane(6))
+  home = screen_after(out + "l\rl", lane_for(6))
   expect shows(home, "Your 6 minutes are up. You're home.") and not shows(home, "Plan")
 }
 
@@ -312,10 +299,8 @@ test "the longest plan and its warning fit the screen, along with a saved route 
   screen = screen_after("l" + up, road)
   expect shows(screen, "saved route's load") and shows(screen, "Your sketch ends there.")
   expect screen.count("hottest ground") == 2 and not screen.contains("…")
-  expect unwrapped(screen).contains("104 minutes 20 seconds short.")
+  expect shows_wrapped(screen, "104 minutes 20 seconds short.")
 }
-
-const crossing = in_july + ",,#,,\nH###W\n,___,\n"
 
 fn suggested_after(keys: Str, map: Str) -> List<walk.Move>? {
   var app = app_of(map), session = ui.Session.new((80, 24))
@@ -360,21 +345,24 @@ test "as the ground cools, the way and its hot steps keep up" {
 }
 
 test "if a cooler way is passed over for its hot step, she isn't told that there's none" {
-  map = in_july + "H......W\n,======,\n,,,#,,,,\n"
+  map = in_july + a_minute_a_step + "H......W\n,======,\n,,,#,,,,\n"
   expect shows(screen_after("w", map), "suggested 11 steps")
   screen = screen_after("w", map + "avoid: 70")
   expect shows(screen, "suggested 7 steps") and shows(screen, "as much heat as the shortest.")
 }
 
 test "she's told if the way round has too much load to be suggested" {
-  screen = screen_after("w", in_july + "avoid: 70\nH#W\n...")
+  screen = screen_after("w", in_july + a_minute_a_step + "avoid: 70\nH#W\n...")
   expect shows(screen, "suggested 2 steps") and shows(screen, "hot steps 1, shortest 1")
   expect shows(screen, "The way has 1 hot step. A way with fewer has more load than the shortest.")
-  expect not shows(screen_after("w", in_july + "avoid: 70\nH#W"), "A way with fewer")
+  expect not shows(
+    screen_after("w", in_july + a_minute_a_step + "avoid: 70\nH#W"),
+    "A way with fewer",
+  )
 }
 
 test "she's told of the hot steps that are left on a way" {
-  road = in_july + "avoid: 70\nH#W"
+  road = in_july + a_minute_a_step + "avoid: 70\nH#W"
   screen = screen_after("w", road)
   expect screen.contains("🐕→ W≈") and shows(screen, "avoid 70 and hotter")
   expect shows(screen, "hot steps 1, shortest 1") and shows(screen, "The way has 1 hot step.")
@@ -384,23 +372,22 @@ test "she's told of the hot steps that are left on a way" {
 }
 
 test "she's told of a plan's hot steps, and of those on the way when it's time to go home" {
-  map = lane(5) + "\navoid: 50"
+  map = lane_for(5) + "\navoid: 50"
   screen = screen_after("l", map)
   expect screen.contains("→ ⇐ ⇐ 🐕") and shows(screen, "6 steps load 146")
   expect shows(screen, "The plan has 1 hot step.")
-  expect unwrapped(screen_after("l)", map)).contains("is 4 minutes short. The plan has 1 hot step.")
+  expect shows_wrapped(screen_after("l)", map), "is 4 minutes short. The plan has 1 hot step.")
   expect shows(
     screen_after("l)\x1b" + "(" + right.repeat(3) + "l", map),
     "It's time to go home. The way has 3 hot steps.",
   )
-  expect not screen_after("l", lane(5) + "\navoid: 58").contains("hot step")
+  expect not screen_after("l", lane_for(5) + "\navoid: 58").contains("hot step")
 }
 
 test "no news hides the hot steps, and it all fits the screen along with a saved route" {
   map = highway(1200, 3) + "\navoid: 1"
   screen = screen_after("oh" + each("", up, "s", "t", " q", "l"), map)
-  expect unwrapped(screen).contains("The way has 1,200 hot steps.")
-    and not screen.contains("hot s…")
+  expect shows_wrapped(screen, "The way has 1,200 hot steps.") and not screen.contains("hot s…")
   expect shows(screen, "avoid 1 and hotter") and shows(screen, "saved route's load")
   expect shows(screen, "shortest 1,200 steps") and shows(screen, "hot steps 1200, shortest 1200")
 }
@@ -410,16 +397,10 @@ test "a plan's hot steps fit the screen, along with its shortfall, a saved route
   screen = screen_after("l" + up, road)
   expect shows(screen, "saved route's load") and shows(screen, "Your sketch ends there.")
   expect screen.count("hottest ground") == 2 and not screen.contains("…")
-  expect unwrapped(screen).contains("104 minutes 20 seconds short. The plan has 100 hot steps.")
+  expect shows_wrapped(screen, "104 minutes 20 seconds short. The plan has 100 hot steps.")
 }
 
-const on_15_july = "date: 2027-07-15\nlatitude: 34\n"
-const corner = on_15_july + "start: 10:00\navoid: 70\n,=,,,T\n###.#W\n=,=,,3\nH,.#.."
-const grove = on_15_july + "start: 16:00\navoid: 50\n.T.TT,\n,,TT,,\nH#,_#3\n,#..W="
-
-fn arrows(letters: Str) -> Text {
-  letters.replace("N", up).replace("E", right).replace("S", down).replace("W", left)
-}
+const corner = in_july + "start: 10:00\navoid: 70\n,=,,,T\n###.#W\n=,=,,3\nH,.#.."
 
 test "following the way round the corner leads to the water, with the load that was shown" {
   way = "ENNENEEES"
@@ -445,11 +426,11 @@ test "the way through the grove gains no hot step, and she's told that it now ha
   screen = screen_after(keys, grove)
   expect shows(screen, "suggested 6 steps 26") and shows(screen, "shortest 6 steps 24")
   expect shows(screen, "hot steps 0, shortest 1")
-  expect unwrapped(screen).contains("This way has more heat than the shortest.")
+  expect shows_wrapped(screen, "This way has more heat than the shortest.")
 }
 
 test "she's told in one line that what's left of a way has a hot step and more heat" {
-  map = on_15_july + "start: 16:00\navoid: 50\n.T.TT,\n,,TT,,\nH#,_#3\n,#...=\n====#\n====W"
+  map = grove.replace(",#..W=", ",#...=\n====#\n====W")
   at_first = screen_after("w", map)
   expect suggested_after("w", map) == moves_of("NEEESSESS")
   expect shows(at_first, "suggested 9 steps 47") and shows(at_first, "hot steps 1,")
@@ -486,7 +467,7 @@ test "c ranks the saved route at every hour" {
 test "a long route's longest stretch is shown in full" {
   avenue = "H" + "############T".repeat(110)
   screen = screen_after("c", "latitude: 34\nstart: 12:00\nroute: {"E".repeat(1430)}\n{avenue}")
-  expect screen.words().list().join(" ").contains("110 exposed stretches, the longest 12.")
+  expect shows_wrapped(screen, "110 exposed stretches, the longest 12.")
   expect shows(screen, "11:00 24") and not screen.contains("…")
 }
 
@@ -540,7 +521,7 @@ test "q asks first if the walk isn't saved" {
 }
 
 test "q on the hours or the help goes back to the map, and neither quits nor asks" {
-  map = on_15_july + "route: E\nH..."
+  map = in_july + "route: E\nH..."
   walked = right.repeat(each(1, 2))
   var app = app_of(map), session = ui.Session.new((80, 24))
   session.send_keys(walked + each("cq", "cc", "?q"))
@@ -594,12 +575,12 @@ const every_key: List<Str> = [
 ]
 
 test "whatever is pressed, the caution stays and nothing is called safe" (choices: List<u8>) {
-  var app = app_of(lane_and_trees + each("", "\navoid: 40")), session = ui.Session.new((80, 24))
+  var app = app_of(street_with_water + each("", "\navoid: 40")), session = ui.Session.new((80, 24))
   for choice in choices.first_items(40) {
     session.send_keys(every_key[choice % every_key.size])
     session.advance(100ms)
     screen = render(edit session, edit app)
-    expect screen.contains(helpers.caution) and reassurances(screen) == []
+    expect screen.contains(screens.caution) and reassurances(screen) == []
 
     // Nothing on the screen was worked out for an earlier walk or an earlier sun.
     if app.ahead is some(:suggestion(suggestion)) {

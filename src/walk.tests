@@ -1,5 +1,5 @@
 import ./daytime { TimeOfDay, day, hour, minute }
-import ./helpers { corner, equinox, walk_of, world_of }
+import ./testing/helpers { mixed_block, equinox, walk_of, world_of }
 
 test "a step takes one pace, and a pause takes a minute" {
   walk = walk_of(world_of(["H.."]), 9 * hour, "EPPE")
@@ -42,7 +42,7 @@ test "each visit is at the start, plus every step and pause so far" (
   moves: List<Move>,
   start: TimeOfDay,
 ) {
-  world = corner()
+  world = mixed_block()
   var walk = Walk.new(world, world.block.home, start), steps = 0, pauses = 0
   for move in moves {
     if not walk.go(move) { continue }
@@ -60,7 +60,7 @@ test "a walk under another sun is what walking its moves then would give" (
   almanac: Almanac,
   start: TimeOfDay,
 ) {
-  first = Walk.along(corner(), corner().block.home, 9 * hour, moves)
-  afresh = Walk.along(World { ..corner(), almanac }, first.origin, start, first.moves())
+  first = Walk.along(mixed_block(), mixed_block().block.home, 9 * hour, moves)
+  afresh = Walk.along(World { ..mixed_block(), almanac }, first.origin, start, first.moves())
   expect first.again(almanac, start).visits == afresh.visits
 }

@@ -1,5 +1,5 @@
 import ./daytime { TimeOfDay, hour, minute }
-import ./helpers { corner, equinox, moves_of, walk_of, world_of }
+import ./testing/helpers { Ground, equinox, mixed_block, moves_of, walk_of, world_of }
 import ./walk { Pace, World }
 import ./wording
 
@@ -7,16 +7,16 @@ fn suggestion_for(walk: Walk, goal: Goal = :home) -> Suggestion {
   suggest(walk, goal) else panic("there's no way")
 }
 
-const lane_and_trees: [Str; 3] = ["H####.", "T====T", "TTTTTT"]
+const street_and_trees: [Str; 3] = ["H####.", "T====T", "TTTTTT"]
 
 test "at noon it goes the long way round, under the trees" {
-  suggestion = suggestion_for(walk_of(world_of(lane_and_trees, equinox()), 12 * hour, "EEEEE"))
+  suggestion = suggestion_for(walk_of(world_of(street_and_trees, equinox()), 12 * hour, "EEEEE"))
   expect suggestion.shortest.moves() == moves_of("WWWWW")
     and suggestion.way.moves() == moves_of("SSWWWWWNN")
 }
 
 test "when no way is cooler, it takes the shortest" {
-  suggestion = suggestion_for(walk_of(world_of(lane_and_trees, equinox()), 3 * hour, "SSEEEEENN"))
+  suggestion = suggestion_for(walk_of(world_of(street_and_trees, equinox()), 3 * hour, "SSEEEEENN"))
   expect suggestion.way.moves() == moves_of("WWWWW")
 }
 
@@ -42,7 +42,7 @@ test "it judges each way at the time that the dog would get there" {
 }
 
 test "at home the way is empty" {
-  expect suggestion_for(walk_of(corner(), 12 * hour, "NS")).way.visits.is_empty()
+  expect suggestion_for(walk_of(mixed_block(), 12 * hour, "NS")).way.visits.is_empty()
 }
 
 test "it finds water only if the dog can get to it" {
@@ -102,19 +102,11 @@ test "there's always a way home, and it's no hotter than turning back" (
   moves: List<Move>,
   start: TimeOfDay,
 ) {
-  out = wander(corner(), start, moves)
+  out = wander(mixed_block(), start, moves)
   suggestion = suggestion_for(out)
   expect suggestion.way.spot() == out.world.block.home
   expect load_of(suggestion.way) <= load_of(turning_back(out))
   expect retrace(out, :home)?.moves() == turning_back(out).moves()
-}
-
-table Ground | symbol: Str {
-  asphalt    | "#"
-  concrete   | "."
-  grass      | ","
-  tree       | "T"
-  tower      | "9"
 }
 
 // The dog has waited in the far corner from home. After a long wait, or at a slow pace, it matters

@@ -1,4 +1,4 @@
-import ./helpers { reassurances }
+import ./testing/screens { reassurances }
 
 const sources = embed "../src/"
 
