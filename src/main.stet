@@ -66,7 +66,7 @@ fn Options.chosen_minutes(self) -> Minutes? {
 }
 
 // The date is on the screen and can be changed there, so UTC will do if the zone is unknown.
-fn today() -> Date {
+pub fn today() -> Date {
   local = zone.local(system.time_zone()) catch _ { zone.Zone.new_utc() }
   local.to_local(Clock.now()).date
 }

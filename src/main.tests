@@ -1,15 +1,12 @@
 // These tests run the real main on a simulated machine, with a terminal and a disk.
-import server/scenarios {
-  HostProcess, becomes_true, read_file, run_command, set_disk_fault, start_command, write_file,
-}
-import ./testing/screens { down, left, reassurances, right, shows, shows_wrapped, squeezed, up }
-import ./testing/sketches { bare, crossing, grove, lane, sidewalk }
-import ./testing/program { on_a_machine, open, press, quit, screen }
-import ./testing/sitting { Sitting, map_file }
-import ./wording
+import server/scenarios { HostProcess, read_file, run_command, set_disk_fault, write_file }
 import ./model { Action, Model, Script, action_at, actions, is_edit, keys_for }
-import ./status
+import ./testing/program { on_a_machine, open, press, quit, screen }
+import ./testing/screens { down, left, reassurances, right, shows, shows_wrapped, squeezed, up }
+import ./testing/sitting { Sitting, map_file }
+import ./testing/sketches { crossing, grove, lane, sidewalk }
 import ./walk { Move }
+import ./wording
 
 test "the command line's choices come before the map's" with scenarios {
   on_a_machine(() => {
@@ -54,15 +51,6 @@ test "--help calls nothing safe" with scenarios {
   })
 }
 
-test "with no file, a route is kept until she quits" with scenarios {
-  on_a_machine(() => {
-    program = open("")
-    press(program, " s", "Kept until you quit.")
-    press(program, "r", "This is the sample.")
-    press(program, "c", "Your saved route of 0 steps")
-  })
-}
-
 test "with no file, quitting doesn't offer to save the walk" with scenarios {
   on_a_machine(() => {
     program = open("")
@@ -94,219 +82,6 @@ test "the terminal is put back after SIGTERM" with scenarios {
     program.signal(:term)
     expect program.wait_for_exit(1s) is not none
     expect program.terminal_output().contains("\x1b[?1049l")  // This leaves the full screen.
-  })
-}
-
-test "a saved route is there next time, and her edits in the meantime are kept" with scenarios {
-  on_a_machine(() => {
-    write_file("block.txt", sidewalk)
-    first = open("block.txt")
-    write_file("block.txt", sidewalk + "pace: 10 ; with sniffing\n")
-    press(first, "{right} {right}>s", "Saved.")
-    quit(first)
-    expect read_file("block.txt")
-      == sidewalk.replace("15:00", "16:00") + "pace: 10 ; with sniffing\nroute: EPE\n"
-
-    second = open("block.txt")
-    press(second, "o", "Underfoot at 16:01:20")
-    quit(second)
-  })
-}
-
-test "a save doesn't undo the latitude that she has just typed into the file" with scenarios {
-  on_a_machine(() => {
-    write_file("block.txt", sidewalk)
-    program = open("block.txt")
-    hers = sidewalk.replace("34", "51.5")
-    write_file("block.txt", hers)
-    press(program, "{right}s", "the file's latitude has changed. Press r to read it first.")
-    expect read_file("block.txt") == hers
-
-    press(program, "rs", "Saved.")
-    expect read_file("block.txt") == hers + "route: E\n"
-    quit(program)
-  })
-}
-
-const new_map = sidewalk.replace("H..", "H=\n..")
-
-test "a save is refused if she has changed the map or typed a route, and says which"
-    with scenarios {
-  (hers, told) = each(
-    (new_map + "route: SEPPW\n", "the file's map and route have changed."),
-    (new_map, "the file's map has changed."),
-    (sidewalk + "route: SEPPW\n", "the file's route has changed."),
-    ("", "the file's map has changed."),
-    (
-      new_map.replace("34", "35") + "route: S\n",
-      "the file's map, latitude and route have changed.",
-    ),
-  )
-  on_a_machine(() => {
-    write_file("block.txt", sidewalk)
-    program = open("block.txt")
-    write_file("block.txt", hers)
-    press(program, "{right}{right}s", "Couldn't save: {told} Press r")
-    expect read_file("block.txt") == hers
-  })
-}
-
-test "after a save is refused, r and o open the route that she typed" with scenarios {
-  on_a_machine(() => {
-    write_file("block.txt", sidewalk)
-    program = open("block.txt")
-    write_file("block.txt", new_map + "route: SEPPW\n")
-    press(program, "{right}{right}s", "Couldn't save")
-    press(program, "ro", "15 m, 2m 30s")
-    quit(program)
-  })
-}
-
-test "a new comment or a deleted route doesn't stop a save" with scenarios {
-  hers = each(sidewalk, "; my street\n{sidewalk}", sidewalk.replace("H..", "H.. ; route: N"))
-  original = each(sidewalk, sidewalk + "route: E\n")
-  on_a_machine(() => {
-    write_file("block.txt", original)
-    program = open("block.txt")
-    write_file("block.txt", hers)
-    press(program, "{right}{right}s", "Saved.")
-    expect read_file("block.txt") == hers + "route: EE\n"
-  })
-}
-
-test "a save keeps a new noon, square and pace, and doesn't take them in" with scenarios {
-  typed = "noon: 13:00\nsquare: 8\npace: 4\n"
-  on_a_machine(() => {
-    write_file("block.txt", sidewalk + "route: E\n")
-    program = open("block.txt")
-    press(program, "{right}{right}", "10 m, 20s")
-    write_file("block.txt", sidewalk + "route: E\n" + typed)
-    press(program, "s", "Saved.")
-    press(program, "", "10 m, 20s")
-    expect read_file("block.txt") == sidewalk + "route: EE\n" + typed
-    press(program, "r", "16 m, 8s")
-  })
-}
-
-test "a second route line stops a save and a reading, even if it's the same" with scenarios {
-  hers = sidewalk + "route: E\nroute: E\n"
-  on_a_machine(() => {
-    write_file("block.txt", sidewalk + "route: E\n")
-    program = open("block.txt")
-    press(program, "{right}{right}", "10 m, 20s")
-    write_file("block.txt", hers)
-    press(program, "s", "Couldn't save: the file's route has changed. Press r to read it first.")
-    press(program, "r", "Couldn't read it: line 6: route is set twice")
-    press(program, "", "10 m, 20s")
-    expect read_file("block.txt") == hers
-  })
-}
-
-test "a second copy doesn't save over the first one's route until it has read it" with scenarios {
-  street = sidewalk.replace("H..", ".H.")
-  on_a_machine(() => {
-    write_file("block.txt", street)
-    (first, second) = (open("block.txt"), open("block.txt"))
-    press(first, "{right}s", "Saved.")
-    press(second, "{left}s", "the file's route has changed. Press r")
-    expect read_file("block.txt") == street + "route: E\n"
-
-    press(second, "rs", "Saved.")
-    expect read_file("block.txt") == street + "route: W\n"
-    press(second, "{left}", "Your sketch ends there.")
-    press(second, "s", "Saved.")
-  })
-}
-
-test "a sketch with no date or latitude still has none after a save" with scenarios {
-  on_a_machine(() => {
-    write_file("block.txt", bare)
-    first = open("block.txt")
-    press(first, "{right}{right}s", "Saved.")
-    quit(first)
-    expect read_file("block.txt") == bare + "start: 15:00\nroute: EE\n"
-
-    first_day = today()
-    scenarios.move_clock(187 * 24h)
-    expect today() != first_day
-    later = open("block.txt")
-    press(later, "", "{wording.date(today())} · 40°N")
-    press(later, "", "The map gives no latitude")
-    quit(later)
-  })
-}
-
-test "reading the map chooses nothing, and a date that she adds has to be read" with scenarios {
-  on_a_machine(() => {
-    write_file("block.txt", bare)
-    program = open("block.txt")
-    press(program, "{right}rs", "Saved.")
-    press(program, right, "2 steps")
-    press(program, "s", "Saved.")
-    saved = bare + "start: 15:00\nroute: EE\n"
-    expect read_file("block.txt") == saved
-
-    write_file("block.txt", saved + "date: 2027-08-01\n")
-    press(program, "s", "the file's date has changed")
-    press(program, "r", "1 Aug 2027")
-    press(program, "s", "Saved.")
-    expect read_file("block.txt") == saved + "date: 2027-08-01\n"
-    quit(program)
-  })
-}
-
-test "a save adds a latitude that she chose, but never a date" with scenarios {
-  on_a_machine(() => {
-    write_file("block.txt", bare)
-    by_keys = open("block.txt --date 2027-08-01")
-    press(by_keys, "++]{right}s", "Saved.")
-    press(by_keys, "r", "The map has been read again.")
-    press(by_keys, "", "2 Aug 2027 · 42°N")
-    expect read_file("block.txt") == bare + "latitude: 42\nstart: 15:00\nroute: E\n"
-    quit(by_keys)
-
-    write_file("block.txt", bare)
-    by_option = open("block.txt --latitude 51.5")
-    press(by_option, "{right}s", "Saved.")
-    expect read_file("block.txt") == bare + "latitude: 51.5\nstart: 15:00\nroute: E\n"
-    quit(by_option)
-  })
-}
-
-test "a key that can't move the latitude doesn't choose it" with sitting {
-  var she = Sitting("latitude: 90\nH")
-  io.save(map_file, "H\n")
-  expect shows(she.press(" +s"), "Saved.") and not io.read_text(map_file).contains("latitude")
-  expect shows(she.press("-s"), "Saved.") and io.read_text(map_file).contains("latitude: 89\n")
-}
-
-test "a save updates her date line, and doesn't bring it back once she deletes it" with scenarios {
-  on_a_machine(() => {
-    write_file("block.txt", "date: 2027-07-15 ; summer\n" + bare)
-    program = open("block.txt")
-    press(program, "]{right}s", "Saved.")
-    undated = bare + "start: 15:00\nroute: E\n"
-    expect read_file("block.txt") == "date: 2027-07-16 ; summer\n" + undated
-
-    write_file("block.txt", undated)
-    press(program, right, "2 steps")
-    press(program, "s", "Saved.")
-    press(program, "", "16 Jul 2027")
-    expect read_file("block.txt") == undated.replace("route: E", "route: EE")
-    quit(program)
-  })
-}
-
-test "--minutes comes before the file's, even after r, and a save doesn't write it" with scenarios {
-  typed = each("", "minutes: 45\n")
-  on_a_machine(() => {
-    write_file("block.txt", sidewalk + typed)
-    program = open("block.txt --minutes 10")
-    press(program, "r", "The map has been read again.")
-    press(program, "", "aim 10 minutes")
-    press(program, "){right}s", "Saved.")
-    expect read_file("block.txt") == sidewalk + typed + "route: E\n"
-    quit(program)
   })
 }
 
@@ -348,20 +123,6 @@ test "Enter adds the load and the hottest ground that were shown for the plan" w
   })
 }
 
-test "a plan is only saved once it's walked" with scenarios {
-  on_a_machine(() => {
-    write_file("block.txt", lane + "minutes: 8\n")
-    program = open("block.txt")
-    press(program, "{right} ls", "Saved.")
-    press(program, "", "home at 15:09")
-    expect read_file("block.txt") == lane + "minutes: 8\nstart: 15:00\nroute: EP\n"
-    press(program, "\r", "8 steps")
-    press(program, "s", "Saved.")
-    expect read_file("block.txt") == lane + "minutes: 8\nstart: 15:00\nroute: EPWWWWEEE\n"
-    quit(program)
-  })
-}
-
 test "960 steps don't fit on the sample, so she's told how short the plan is" with scenarios {
   set_time_limit(120s)
   on_a_machine(() => {
@@ -369,18 +130,6 @@ test "960 steps don't fit on the sample, so she's told how short the plan is" wi
     program = open("block.txt --minutes 16")
     press(program, "l", "The longest plan found is 5 minutes")
     press(program, "", "home at 15:40")
-  })
-}
-
-test "no minutes or avoid line gets a save refused, even a bad one or a second one" with scenarios {
-  name = each("minutes", "avoid")
-  typed = each("{name}: lots\n", "{name}: 8\n{name}: 9\n")
-  on_a_machine(() => {
-    write_file("block.txt", sidewalk)
-    program = open("block.txt")
-    write_file("block.txt", sidewalk + typed)
-    press(program, "{right}s", "Saved.")
-    expect read_file("block.txt") == sidewalk + typed + "route: E\n"
   })
 }
 
@@ -398,20 +147,6 @@ test "r takes avoid in as the file has it, and a save leaves it alone" with scen
     write_file("block.txt", crossing + "avoid: 70\n")
     press(program, "\rs", "Saved.")
     expect read_file("block.txt") == crossing + "avoid: 70\nstart: 15:00\nroute: NEEEES\n"
-    quit(program)
-  })
-}
-
-test "a save that fails says so, leaves the sketch alone and doesn't quit" with scenarios {
-  on_a_machine(() => {
-    write_file("block.txt", sidewalk)
-    program = open("block.txt")
-    set_disk_fault(:full)
-    press(program, "{right}qs", "Couldn't save")
-    expect read_file("block.txt") == sidewalk
-
-    set_disk_fault(:ok)
-    press(program, "s", "Saved.")
     quit(program)
   })
 }
@@ -435,104 +170,6 @@ test "asked about an unsaved walk, she only leaves with it in her file, or by q"
     expect has_left == (read_file("block.txt")?.contains("route: PP\n") == true)
     if storage is :usual { expect has_left == (answer == "s") }
   })
-}
-
-test "two copies that save at once leave the sketch with one whole walk" with scenarios {
-  on_a_machine(() => {
-    write_file("block.txt", sidewalk)
-    (older, newer) = (open("block.txt"), open("block.txt"))
-    (first, second) = each((older, newer), (newer, older))
-    press(first, right, "1 step")
-    press(second, " >", "start 16:00")
-    older.type_text("s")
-    newer.type_text("s")
-    expect becomes_true(
-      1s,
-      () => [first, second].any(program => screen(program).contains("Saved.")),
-    )
-
-    // The copy whose turn came last found a route that it hadn't read.
-    if screen(first).contains("Saved.") {
-      press(second, "", "the file's route has changed")
-      expect read_file("block.txt") == sidewalk + "route: E\n"
-      press(second, "rs", "Saved.")
-      expect read_file("block.txt") == sidewalk.replace("15:00", "16:00") + "route: P\n"
-    } else {
-      press(first, "", "the file's start and route have changed")
-      expect read_file("block.txt") == sidewalk.replace("15:00", "16:00") + "route: P\n"
-      press(first, "rs", "Saved.")
-      expect read_file("block.txt") == sidewalk.replace("15:00", "16:00") + "route: E\n"
-    }
-
-    quit(first)
-    quit(second)
-  })
-}
-
-test "a crash during a save leaves the old sketch or the new one" with scenarios {
-  on_a_machine(() => {
-    write_file("block.txt", sidewalk)
-    program = open("block.txt")
-    set_disk_fault(:slow(10ms))
-    program.type_text("{right}s")
-    scenarios.wait(each(1..=30) * 5ms)
-    program.signal(:kill)
-    set_disk_fault(:ok)
-    saved = read_file("block.txt")
-    expect saved == sidewalk or saved == sidewalk + "route: E\n"
-  })
-}
-
-test "whatever fails in a save, the sketch is whole, and if it said Saved, it's the new one"
-    with scenarios {
-  on_a_machine(() => {
-    write_file("block.txt", sidewalk)
-    program = open("block.txt")
-    said_saved = simulate(() => {
-      program.type_text("{right}s")
-      becomes_true(5s, () => screen(program).contains("Saved."))
-    })
-
-    scenarios.power_loss()
-    saved = read_file("block.txt")
-    expect saved == sidewalk + "route: E\n" or (saved == sidewalk and not said_saved)
-  })
-}
-
-test "a save that fails doesn't get the next one refused" with scenarios {
-  on_a_machine(() => {
-    write_file("block.txt", bare)
-    program = open("block.txt")
-    set_disk_fault(:error_after(each(0..16)), optional: true)
-    program.type_text("{right}s")
-    scenarios.wait(5s)
-    set_disk_fault(:ok)
-    press(program, ">", "start 16:00")
-    press(program, "s", "Saved.")
-    expect read_file("block.txt") == bare + "start: 16:00\nroute: E\n"
-  })
-}
-
-test "a second start line that she has added has to be read first, even if it's the same"
-    with scenarios {
-  on_a_machine(() => {
-    write_file("block.txt", sidewalk)
-    program = open("block.txt")
-    write_file("block.txt", sidewalk + "start: 15:00\n")
-    press(program, "{right}>s", "the file's start has changed")
-    expect read_file("block.txt") == sidewalk + "start: 15:00\n"
-  })
-}
-
-test "a save leaves alone a file that has gone, or that it can't read" with sitting {
-  var she = Sitting(sidewalk)
-  io.remove(map_file)
-  expect shows(she.press("{right}s"), "Couldn't save") and not io.exists(map_file)
-
-  in_latin_1 = concat([sidewalk, "; caf", [0xe9]])
-  io.save(map_file, in_latin_1)
-  expect shows(she.press("s"), "Couldn't save") and io.read(map_file) == in_latin_1
-  expect she.app.has_unsaved_walk()
 }
 
 test "r reads her edits, and keeps the walk and the hour that she's trying" with scenarios {
@@ -757,200 +394,6 @@ fn check_against_model(script: Str) {
 
 test "whatever she does, the numbers on the screen are the model's" (script: Script) with sitting {
   check_against_model(each("", "WNEE sh", "Esl") + script.map(at => actions[at..at + 1]).join(""))
-}
-
-// What she might type into her file, well formed or not. None of it is in `sidewalk`.
-const typed_lines: List<Str> = [
-  "date: 2027-08-02",
-  "date: tomorrow",
-  "latitude: 51.5",
-  "latitude: 51.5N",
-  "start: 7:00",
-  "start:",
-  "noon: 13:00",
-  "pace: 4",
-  "square: 8",
-  "minutes: 45",
-  "minutes: lots",
-  "avoid: 70",
-  "avoid: asphalt",
-  "TT,",
-  "route: EEW",
-  "route: east",
-  "; start: earlier?",
-]
-
-test "whatever she presses, a line that the program hasn't read stays as she typed it" (
-  script: Script,
-) with sitting {
-  typed = typed_lines[each(0..typed_lines.size)]
-  original = each(sidewalk, "H..\n")
-  others = original.lines().filter(line => line.cut(':').0 != typed.cut(':').0)
-  keys = script.map(at => keys_for(action_at(at))).join("").replace("r", "")
-  var she = Sitting(original)
-  io.save(map_file, "{others.join("\n")}\n{typed}\n")
-  _ = she.press("{keys} ss")
-  expect io.read_text(map_file).lines().has(typed)
-}
-
-type Deed =
-  | press(Action)
-  | save
-  | read
-  | type_line(TypedLine)
-  | repeat_line(u8)
-  | delete_date
-  | delete_latitude
-
-type TypedLine = Int where 0 <= it < typed_lines.size
-type Deeds = List<Deed> where it.size <= 16
-
-fn without(text: Str, setting: Str) -> Text {
-  text.lines().filter(line => not line.starts_with(setting)).map(line => "{line}\n").join("")
-}
-
-// She opens the sketch on the given day, pauses, does these things and saves.
-fn sitting_after(deeds: [Deed], original: Str, chosen: Choices, day: Str) -> Sitting {
-  var she = Sitting(original, chosen, today: day)
-  _ = she.press(" ")
-  for deed in deeds + [Deed.save] {
-    text = io.read_text(map_file)
-    match deed {
-      :press(at) => _ = she.press(keys_for(action_at(at)))
-      :save => _ = she.press("s")
-      :read => _ = she.press("r")
-      :type_line(at) => io.save(map_file, "{text}{typed_lines[at]}\n")
-      :repeat_line(at) => io.save(map_file, "{text}{text.lines()[at % text.lines().size]}\n")
-      :delete_date => io.save(map_file, without(text, "date"))
-      :delete_latitude => io.save(map_file, without(text, "latitude"))
-    }
-  }
-
-  she
-}
-
-fn file_after(deeds: [Deed], original: Str, chosen: Choices, day: Str) -> Text {
-  _ = sitting_after(deeds, original, chosen, day)
-  io.read_text(map_file)
-}
-
-test "whatever she does, her file doesn't depend on the day that she did it" (deeds: Deeds)
-    with sitting {
-  // Enter is left out, since the way that it walks rightly depends on the sun.
-  unaided = deeds.filter(deed => not (deed is :press(at) and actions[at] == '\r'))
-  original = each(bare, sidewalk)
-  expect file_after(unaided, original, Choices {}, "2027-01-09")
-    == file_after(unaided, original, Choices {}, "2027-08-02")
-}
-
-test "unless she moves the latitude, her file only has one that she typed" (deeds: Deeds)
-    with sitting {
-  unmoved = deeds.filter(deed => not (deed is :press(at) and actions[at] is '+' | '-'))
-  chosen = each(Choices {}, Choices { date: Date.of(2027, 8, 1), start: 0 })
-  for line in file_after(unmoved, bare, chosen, "2027-01-09").lines() {
-    if line.starts_with("latitude") { expect typed_lines.has(line) }
-  }
-}
-
-test "whatever came before a save, the saves after it go through" (deeds: Deeds) with sitting {
-  var she = sitting_after(deeds, each(bare, sidewalk), Choices {}, "2027-01-09")
-  if not status.line(she.app).starts_with("Saved.") { return }
-  for keys in ["s", ">]+s", "s"] { expect shows(she.press(keys), "Saved.") }
-}
-
-test "whatever fails in a save, it isn't taken for an edit of hers" with sitting {
-  var she = sitting_after([], each(bare, sidewalk), Choices {}, "2027-01-09")
-  _ = she.press(">]+")
-  simulate(() => serve(edit she.app, :save, map_file))
-  shown = she.press(each(">]+s", ">]+rs"))
-  expect shows(shown, "Saved.") and shows(shown, "start 17:00")
-}
-
-type Window = first | second
-type Turn = step(Window, Move) | save(Window) | read(Window) | flip(FlippedLine) | empty_the_file
-type Turns = List<Turn> where it.size <= 12
-type FlippedLine = Int where 0 <= it < flipped_lines.size
-
-// She deletes the first line that begins like one of these, or else types it.
-const flipped_lines: List<Str> = [
-  "route: E",
-  "route: SP ; mine",
-  "route: east",
-  " route : W",
-  "route:",
-  "..=",
-  ".H.",
-  "?",
-  "; route: N",
-  "pace: 4",
-]
-
-fn flipped(text: Str, line: Str) -> Text {
-  var lines = text.lines()
-  if lines.find_where(other => other.starts_with(line)) is some(at) {
-    _ = lines.remove(at)
-  } else {
-    lines.push(line)
-  }
-
-  lines.map(each_line => "{each_line}\n").join("")
-}
-
-fn rows_in(text: Str) -> List<Str> { text.lines().filter(line => not line.contains(":")) }
-
-fn routes_in(text: Str) -> List<Str> {
-  text.lines().filter_map(line => line.cut(';').0.cut_text("route").1?.cut(':').1?.trim())
-}
-
-fn check_saves(turns: [Turn]) {
-  original = "start: 15:00\n.H.\n...\n" + each("", "route: E\n")
-
-  // `known` is the text that each copy last read or saved.
-  var apps = List.filled(2, Sitting(original).app), known = List.filled(2, copy original)
-  for turn in turns + [Turn.save(:first), :save(:second)] {
-    text = io.read_text(map_file)
-    match turn {
-      :step(who, move) => apps[Int(who)].go(move)
-      :flip(at) => io.save(map_file, flipped(text, flipped_lines[at]))
-      :empty_the_file => io.save(map_file, "")
-      :read(who) => {
-        edit app = apps[Int(who)]
-        app.clear_news()
-        serve(edit app, :reload, map_file)
-        if not status.line(app).starts_with("Couldn't") { known[Int(who)] = text }
-      }
-      :save(who) => {
-        edit app = apps[Int(who)]
-        app.clear_news()
-        serve(edit app, :save, map_file)
-        has_read_map = rows_in(text) == rows_in(known[Int(who)])
-        has_read_route =
-          routes_in(text) is [] | [""] or routes_in(text) == routes_in(known[Int(who)])
-
-        // The other copy's save puts a start back into a file that was emptied.
-        has_read_start = not text.contains("start") or known[Int(who)].contains("start")
-        may_save = has_read_map and has_read_route and has_read_start
-        expect status.line(app).starts_with("Saved.") == may_save
-        expect status.line(app).contains("map") == not has_read_map
-        if may_save {
-          known[Int(who)] = io.read_text(map_file)
-        } else {
-          expect status.line(app).contains("route") == not has_read_route
-          expect io.read_text(map_file) == text
-        }
-      }
-    }
-  }
-}
-
-test "whoever edits or saves, a save goes through just when it has read the map and any route" (
-  turns: Turns,
-) with sitting {
-  check_saves(turns)
-}
-
-test "a start that the other copy has added gets a save refused" with sitting {
-  check_saves([:empty_the_file, :flip(6), :read(:second), :read(:first)])
 }
 
 test "only a change to its moves ends the retrying of a walk that was cut short" with sitting {
