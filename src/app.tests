@@ -1,6 +1,6 @@
-import ./testing/sketches { grove }
-import ./testing/helpers { app_of, moves_of, suggestion_in, plan_in }
 import ./status
+import ./testing/helpers { app_of, moves_of, plan_in, suggestion_in }
+import ./testing/sketches { grove }
 
 // The dog has walked along the top of this map, and asked the way home.
 fn asked_the_way_home() -> App {

@@ -1,8 +1,8 @@
 import random
 import ./daytime { TimeOfDay }
-import ./testing/helpers { almanac, equinox }
 import ./sketch { Sketch }
 import ./sun { Latitude }
+import ./testing/helpers { almanac, equinox }
 import ./wording
 
 fn heat_at(block: Block, x: Int, time: Time, when: Almanac = almanac()) -> Heat {

@@ -1,5 +1,5 @@
 import ./daytime { minute }
-import ./testing/helpers { mixed_block, equinox, walk_of, world_of }
+import ./testing/helpers { equinox, mixed_block, walk_of, world_of }
 
 expect ranks([30, 10, 30, 0, 10]) == [4, 2, 4, 1, 2]
 

@@ -5,10 +5,10 @@ import time { Date }
 import ./block { Block, Spot }
 import ./daytime
 import ./heat { Avoid, Sky }
-import ./testing/screens { arrows }
-import ./testing/helpers { walk_of }
 import ./plan { plan_rest }
 import ./sun { Almanac, Latitude }
+import ./testing/helpers { walk_of }
+import ./testing/screens { arrows }
 import ./walk { Walk, World }
 import ./way { Goal }
 import ./wording

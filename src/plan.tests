@@ -1,10 +1,10 @@
 import random
 import ./daytime { TimeOfDay, hour }
-import ./testing/sketches { lane, tower }
-import ./testing/helpers { Ground, app_of, moves_of, walk_of, walk_on, world_of }
 import ./sketch
 import ./sun { Almanac }
 import ./tally { Load }
+import ./testing/helpers { Ground, app_of, moves_of, walk_of, walk_on, world_of }
+import ./testing/sketches { lane, tower }
 import ./walk { Pace, World }
 import ./wording
 

@@ -1,5 +1,5 @@
 import ./daytime { TimeOfDay, day, hour, minute }
-import ./testing/helpers { mixed_block, equinox, walk_of, world_of }
+import ./testing/helpers { equinox, mixed_block, walk_of, world_of }
 
 test "a step takes one pace, and a pause takes a minute" {
   walk = walk_of(world_of(["H.."]), 9 * hour, "EPPE")

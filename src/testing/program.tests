@@ -30,3 +30,10 @@ pub fn quit(program: HostProcess) {
   program.type_text("q")
   expect program.wait_for_exit(1s) == 0
 }
+
+// What follows this name on the last row that has it.
+pub fn last_fact(program: HostProcess, name: Str) -> Text {
+  rows =
+    screen(program).lines().filter_map(row => row.cut_text(name).1.map(rest => copy rest.trim()))
+  rows.last() else panic("no row has {name}")
+}
