@@ -5,6 +5,7 @@
 import random
 import ./block { Block, Spot }
 import ./heat { Sky }
+import ./skies { sky_of_step }
 import ./walk { Walk }
 
 // A detour has at most this many steps, and stands in for at most as many.
@@ -62,7 +63,7 @@ fn Forecast.new(walk: Walk, length: Int) -> Forecast {
   moments = min(most_moments, length)
   skies = List.filled_by(moments, moment => {
     middle_step = 1 + (2 * moment + 1) * length / (2 * moments)
-    walk.world.sky(walk.time() + middle_step * walk.world.pace)
+    sky_of_step(walk, middle_step)
   })
 
   Forecast { block: walk.world.block, length, skies, known: Map() }

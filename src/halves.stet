@@ -4,8 +4,8 @@
 // Neither half steps onto a square twice or turns straight back. So a walk that's made of two can
 // only pace up and down where they meet, and each can be searched for without knowing the other.
 import ./block { Spot }
-import ./heat { Sky }
 import ./reach
+import ./skies { sky_of_step }
 import ./walk { Walk }
 
 // A way from the root of a half to `spot`. `before` is the trail that it adds a move to, and `heat`
@@ -117,10 +117,6 @@ fn thinned(take layer: List<Trail>, from_root: Map<Spot, Int>, room: Int) -> Lis
   }
 
   kept
-}
-
-fn sky_of_step(walk: Walk, step: Int) -> Sky {
-  walk.world.sky(walk.time() + step * walk.world.pace)
 }
 
 // Two trails whose ends are a step apart: the longest pair that fits, and of those the coolest.

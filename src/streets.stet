@@ -3,8 +3,8 @@
 // A walk only has a choice at a junction, or where it makes its one turn straight back. So it's
 // searched for a leg at a time, and long streets take no more tries than short ones.
 import ./block { Spot }
-import ./heat { Sky }
 import ./reach
+import ./skies { Skies }
 import ./walk { Walk }
 
 // Each junction makes about three times as many walks to try.
@@ -89,29 +89,19 @@ fn Streets.steps_of(self, stretch: Stretch) -> Size {
 
 // Many walks take the same stretch at the same time, so its heat is only worked out once.
 type Heats {
-  walk: Walk,
-  // For the first step, the second, and so on.
-  skies: List<Sky> = [],
+  skies: Skies,
   of_squares: Map<(Spot, Int), Int> = Map(),
   of_stretches: Map<(Stretch, Int), Int> = Map(),
 }
 
-fn Heats.of_square(edit self, spot: Spot, steps_before: Int) -> Int {
-  world = @walk.world
-  while @skies.size <= steps_before {
-    @skies.push(world.sky(@walk.time() + (@skies.size + 1) * world.pace))
-  }
-
-  @of_squares.get_or_insert_by(
-    (spot, steps_before),
-    () => @skies[steps_before].heat(world.block, spot),
-  )
+fn Heats.of_square(edit self, spot: Spot, step: Int) -> Int {
+  @of_squares.get_or_insert_by((spot, step), () => @skies.heat(spot, step))
 }
 
 fn Heats.of_stretch(edit self, stretch: Stretch, steps_before: Int, streets: Streets) -> Int {
   if @of_stretches.get((stretch, steps_before)) is some(known) { return known }
   var total = 0
-  for at, spot in streets.spots_of(stretch) { total += @of_square(spot, steps_before + at) }
+  for at, spot in streets.spots_of(stretch) { total += @of_square(spot, steps_before + at + 1) }
   @of_stretches[(stretch, steps_before)] = total
   total
 }
@@ -211,7 +201,7 @@ pub fn best_path(walk: Walk, length: Int) -> List<Spot>? {
   streets = try Streets.around(walk, length)
   var search = Search {
     length,
-    heats: Heats { walk },
+    heats: Heats { skies: Skies(walk) },
     times_at_stop: List.filled(streets.stops.size, 0),
     times_on_leg: List.filled(streets.legs.size, 0),
   }

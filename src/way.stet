@@ -2,7 +2,8 @@
 part proofs/way
 
 import ./block { Spot, Square }
-import ./heat { Avoid, Heat, Sky, is_hot }
+import ./heat { Avoid, is_hot }
+import ./skies { Skies, heat_of_step }
 import ./tally { Load, exact_hot_steps, exact_load, hot_steps_of, load_of }
 import ./walk { Move, Walk, leads }
 
@@ -231,7 +232,7 @@ fn search(walk: Walk, goal: Goal, priority: Priority, avoid: Avoid? = none) -> W
 
   world = walk.world
   var reached = Map<Spot, Entry>()
-  var skies = List<Sky>()  // For the first step, the second, and so on.
+  var skies = Skies(walk)
   var frontier = Heap<Arrival>()
   first = Arrival {
     spot: walk.spot(),
@@ -246,7 +247,7 @@ fn search(walk: Walk, goal: Goal, priority: Priority, avoid: Avoid? = none) -> W
   frontier.push(first, (a, b) => priority.prefers(a, b))
 
   loop {
-    invariant are_skies_of(skies, walk)
+    invariant identical(skies.walk, walk)
     invariant is_tree(reached, walk)
     invariant every arrival in frontier.items() { is_traced(arrival, reached, walk) }
     invariant is_heap(frontier.items(), (a, b) => priority.prefers(a, b))
@@ -289,14 +290,11 @@ fn search(walk: Walk, goal: Goal, priority: Priority, avoid: Avoid? = none) -> W
     }
 
     steps = here.steps + 1
-    if skies.size < steps {
-      skies.push(world.sky(walk.time() + (skies.size + 1) * world.pace))
-    }
-
     spec rest = frontier.items()
     for at, move in directions {
       invariant every arrival in frontier.items() { is_traced(arrival, reached, walk) }
       invariant is_heap(frontier.items(), (a, b) => priority.prefers(a, b))
+      invariant identical(skies.walk, walk)
       invariant every arrival in rest { is_among(arrival, frontier.items()) }
       invariant if priority is :fewest_steps {
         every arrival in frontier.items() { is_no_later(here, arrival) }
@@ -308,7 +306,7 @@ fn search(walk: Walk, goal: Goal, priority: Priority, avoid: Avoid? = none) -> W
 
       spot = move.from(here.spot)
       if not world.block.is_walkable(spot) or reached.has(spot) { continue }
-      heat = skies[here.steps].heat(world.block, spot)
+      heat = skies.heat(spot, steps)
       load = here.load + heat * world.pace
       next = Arrival {
         spot,

@@ -5,21 +5,6 @@
 // to reach the goal, since it would have to pass an arrival that's still waiting.
 part of way
 
-// The heat of this square, if it's the given step of a way on from the walk.
-fn heat_of_step(walk: Walk, spot: Spot, step: Size) -> Heat? {
-  walk.world.known_heat(spot, walk.time() + step * walk.world.pace)
-}
-
-fn sky_of_step(walk: Walk, step: Size) -> Sky? {
-  walk.world.sky(walk.time() + step * walk.world.pace)
-}
-
-spec fn are_skies_of(skies: [Sky], walk: Walk) -> Bool {
-  skies.size <= 1 << 48 and every i, sky in skies {
-    sky_of_step(walk, i + 1) is some(right) and identical(sky, right)
-  }
-}
-
 spec fn is_step_on(next: Arrival, before: Arrival, walk: Walk) -> Bool {
   next.move is not :pause
     and leads(next.move, before.spot, next.spot)
