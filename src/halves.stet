@@ -4,7 +4,7 @@
 // Neither half steps onto a square twice or turns straight back. So a walk that's made of two can
 // only pace up and down where they meet, and each can be searched for without knowing the other.
 import ./block { Spot }
-import ./reach
+import ./reach { Reach }
 import ./skies { sky_of_step }
 import ./walk { Walk }
 
@@ -22,21 +22,18 @@ const band_count = 16
 // `length` steps, or else as many as were found. It's none if the dog can't take a step.
 //
 // `wanderers` is how many trails each band may keep, over all of a half's moves.
-pub fn coolest_path(walk: Walk, length: Int, wanderers: Int = 4000) -> List<Spot>? {
-  path = try longest_path(walk, length, wanderers)
+pub fn coolest_path(walk: Walk, length: Int, reach: Reach, wanderers: Int = 4000) -> List<Spot>? {
+  path = try longest_path(walk, length, reach, wanderers)
   if path.size - 1 == length { return path }
 
   // The way home was judged as if it ended later than it does.
-  timed = longest_path(walk, path.size - 1, wanderers) else return path
+  timed = longest_path(walk, path.size - 1, reach, wanderers) else return path
   if timed.size == path.size { timed } else { path }
 }
 
-fn longest_path(walk: Walk, length: Int, wanderers: Int) -> List<Spot>? {
-  block = walk.world.block
-  from_dog = reach.steps_from(walk.spot(), block, length)
-  from_home = reach.steps_from(block.home, block, length)
-  outward = trails(walk, length, wanderers, :outward, from_dog, from_home)
-  homeward = trails(walk, length, wanderers, :homeward, from_home, from_dog)
+fn longest_path(walk: Walk, length: Int, reach: Reach, wanderers: Int) -> List<Spot>? {
+  outward = trails(walk, length, wanderers, :outward, reach.from_dog, reach.from_home)
+  homeward = trails(walk, length, wanderers, :homeward, reach.from_home, reach.from_dog)
   (last_out, first_back) = try best_meeting(outward, homeward, length)
   spots_back(outward, last_out).reversed() + spots_back(homeward, first_back)
 }

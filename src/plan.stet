@@ -3,7 +3,7 @@ import ./block { Spot }
 import ./daytime { Time, minute }
 import ./detours
 import ./halves
-import ./reach
+import ./reach { Reach, steps_from }
 import ./streets
 import ./tally { load_of }
 import ./walk { Minutes, Move, Visit, Walk }
@@ -49,8 +49,10 @@ pub fn plan_rest(walk: Walk, minutes: Minutes) -> Walk {
   block = walk.world.block
   due = walk.start + minutes * minute
   needed = (due - walk.time()).ceil_div(walk.world.pace)
-  steps_home =
-    reach.steps_from(block.home, block, needed).get(walk.spot()) else fail NoPlan.time_to_go_home
+
+  // The full length, below, can be a step more than is needed.
+  from_home = steps_from(block.home, block, needed + 1)
+  steps_home = from_home.get(walk.spot()) else fail NoPlan.time_to_go_home
   if steps_home >= needed { fail NoPlan.time_to_go_home }
   if not walk.spot().neighbors().any(spot => block.is_walkable(spot)) { fail NoPlan.no_walk }
 
@@ -58,15 +60,16 @@ pub fn plan_rest(walk: Walk, minutes: Minutes) -> Walk {
   full_length = needed + (needed - steps_home) % 2
   if full_length > most_steps { fail NoPlan.too_long }
 
-  plan = streets.best_path(walk, full_length).map(path => walk_along(path, walk))
-    else good_plan(walk, full_length)
+  reach = Reach { from_dog: steps_from(walk.spot(), block, full_length), from_home }
+  plan = streets.best_path(walk, full_length, reach).map(path => walk_along(path, walk))
+    else good_plan(walk, full_length, reach)
   if not keeps_the_rules(plan, due) { panic("the search broke a rule") }
   plan
 }
 
 // This is for where there are too many walks to try them all.
-fn good_plan(walk: Walk, length: Int) -> Walk {
-  path = halves.coolest_path(walk, length) else panic("a dog that can step has a walk")
+fn good_plan(walk: Walk, length: Int, reach: Reach) -> Walk {
+  path = halves.coolest_path(walk, length, reach) else panic("a dog that can step has a walk")
   first = walk_along(path, walk)
   second = walk_along(detours.improved(path, walk, length), walk)
   if is_better(second, first) { second } else { first }

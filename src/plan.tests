@@ -8,6 +8,19 @@ import ./testing/sketches { lane, tower }
 import ./walk { Pace, World }
 import ./wording
 
+fn reach_of(walk: Walk, length: Int) -> Reach {
+  block = walk.world.block
+  Reach {
+    from_dog: steps_from(walk.spot(), block, length),
+    from_home: steps_from(block.home, block, length),
+  }
+}
+
+// The plan that a map with many junctions would get, however few this one has.
+fn by_halves_and_detours(walk: Walk, length: Int) -> Walk {
+  good_plan(walk, length, reach_of(walk, length))
+}
+
 test "five steps can't end at home, so the plan has six" {
   plan = plan_rest(walk_on(lane, 15 * hour, ""), 5)
   expect plan.moves() == moves_of("WWWEEE") and wording.load(load_of(plan)) == "146"
@@ -43,13 +56,14 @@ test "twenty minutes on the sample have a load of 445 at most" {
 test "a plan turns round in a yard at each end of a lane, without turning straight back" {
   yards = world_of(["..=====..", "....H....", "=======.."], pace: 60)
   walk = walk_of(yards, 15 * hour, "")
-  expect plan_rest(walk, 24).visits.size == 24 and good_plan(walk, 24).visits.size == 24
+  expect plan_rest(walk, 24).visits.size == 24 and by_halves_and_detours(walk, 24).visits.size == 24
 }
 
 test "a plan goes twice round a block, which no plain walk does" {
   ring = world_of(["H...", ".99.", "...."], pace: 60)
   (walk, minutes) = (walk_of(ring, 15 * hour, ""), each(20, 30))
-  expect plan_rest(walk, minutes).visits.size == 20 and good_plan(walk, minutes).visits.size == 20
+  expect plan_rest(walk, minutes).visits.size == 20
+    and by_halves_and_detours(walk, minutes).visits.size == 20
 }
 
 // Blocks of two storeys in a row, with a street round each. Home is the top row's fourth square.
@@ -86,14 +100,14 @@ test "junctions that are too far away to use don't count toward the eight" {
   walk = walk_of(far_yard, 15 * hour, "")
   plan = plan_rest(walk, 10)
   expect plan.visits.size == 60 and wording.load(load_of(plan)) == "489"
-  expect wording.load(load_of(good_plan(walk, 60))) == "513"
+  expect wording.load(load_of(by_halves_and_detours(walk, 60))) == "513"
   check_against_every_walk(walk, 10)
 }
 
 test "a plan crosses asphalt to wander in a park" {
   world = world_of([",,,,=======", ",,,,###H###", ",,,,======="], pace: 60)
   walk = walk_of(world, 13 * hour, "")
-  plan = each(plan_rest(walk, 24), good_plan(walk, 24))
+  plan = each(plan_rest(walk, 24), by_halves_and_detours(walk, 24))
   expect plan.visits.count(visit => world.block.at(visit.spot) == :open(:grass)) == 17
 }
 
@@ -105,7 +119,7 @@ test "detours that only seem cooler by their estimate aren't taken" {
   check_against_model(walk, 120)
 
   // If a change to heat makes these detours cooler, this test needs a map on which they aren't.
-  path = halves.coolest_path(walk, 16) else panic("there's a walk")
+  path = halves.coolest_path(walk, 16, reach_of(walk, 16)) else panic("there's a walk")
   with_detours = walk_along(detours.improved(path, walk, 16), walk)
   expect with_detours.visits.size == 16 and wording.load(load_of(with_detours)) == "813"
 }
@@ -113,8 +127,9 @@ test "detours that only seem cooler by their estimate aren't taken" {
 test "between two streets, a plan is no hotter than it was before its detours" {
   world = world_of(["#########", "9999H9999", "#########"], pace: 400)
   walk = walk_of(world, each(16..=18) * hour / 2, "")
-  path = halves.coolest_path(walk, 18) else panic("there's a walk")
-  (plan, first) = (each(plan_rest(walk, 120), good_plan(walk, 18)), walk_along(path, walk))
+  path = halves.coolest_path(walk, 18, reach_of(walk, 18)) else panic("there's a walk")
+  (plan, first) =
+    (each(plan_rest(walk, 120), by_halves_and_detours(walk, 18)), walk_along(path, walk))
   expect plan.visits.size == first.visits.size and load_of(plan) <= load_of(first)
 }
 
@@ -216,8 +231,8 @@ fn check_against_model(walk: Walk, minutes: Minutes) {
 
   if not squares_after(length, walk.spot(), world).has(home) { length += 1 }
 
-  // Few of these maps have enough junctions for the second kind, so it's asked for by name.
-  plans = [plan_rest(walk, minutes), good_plan(walk, length)]
+  // Few of these maps have enough junctions to get the second kind by themselves.
+  plans = [plan_rest(walk, minutes), by_halves_and_detours(walk, length)]
   for plan in plans {
     expect plan.origin == walk.spot() and plan.start == walk.time() and plan.spot() == home
     expect not plan.moves().has(:pause) and not paces(plan) and plan.visits.size <= length
@@ -229,7 +244,8 @@ fn check_against_model(walk: Walk, minutes: Minutes) {
 
     // That holds however many wandering trails a large map crowds out.
     for wanderers in [0, length] {
-      path = halves.coolest_path(walk, length, wanderers) else panic("there's a plain walk")
+      path = halves.coolest_path(walk, length, reach_of(walk, length), wanderers)
+        else panic("there's a plain walk")
       crowded = walk_along(path, walk)
       expect crowded.visits.size == length and load_of(crowded) <= coolest_plain
     }
@@ -298,7 +314,7 @@ test "on every map of three by three, a plan of up to 12 steps is as long as any
   walk = walk_of(world, 15 * hour, "")
   steps = plan_rest(walk, 12).visits.size catch :no_walk { 0 }
   expect steps == longest_home([world.block.home], 12, world)
-  if steps > 0 { expect good_plan(walk, 12).visits.size == steps }
+  if steps > 0 { expect by_halves_and_detours(walk, 12).visits.size == steps }
 }
 
 // Tries every walk on from the dog's, a square at a time.

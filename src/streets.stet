@@ -3,7 +3,7 @@
 // A walk only has a choice at a junction, or where it makes its one turn straight back. So it's
 // searched for a leg at a time, and long streets take no more tries than short ones.
 import ./block { Spot }
-import ./reach
+import ./reach { Reach }
 import ./skies { Skies }
 import ./walk { Walk }
 
@@ -27,10 +27,9 @@ type Streets { stops: List<Stop>, legs: List<Leg> }
 
 // Only the squares that a walk of this length can get to count. Returns none if they have too many
 // junctions.
-fn Streets.around(walk: Walk, length: Int) -> Streets? {
-  block = walk.world.block
-  from_home = reach.steps_from(block.home, block, length)
-  var squares = reach.steps_from(walk.spot(), block, length)
+fn Streets.around(walk: Walk, length: Int, reach: Reach) -> Streets? {
+  (block, from_home) = (walk.world.block, reach.from_home)
+  var squares = copy reach.from_dog
   squares.retain((spot, steps) => from_home.get(spot) is some(more) and steps + more <= length)
 
   var ends: List<Spot> = [walk.spot()], junctions = 0
@@ -197,8 +196,8 @@ fn Search.judge(edit self, streets: Streets, steps_taken: Int) {
 // Returns the squares of a walk on from this one to home, beginning with the dog's own. No walk of
 // up to `length` steps that doesn't pace up and down is longer, or as long and cooler. It's none if
 // there are too many junctions.
-pub fn best_path(walk: Walk, length: Int) -> List<Spot>? {
-  streets = try Streets.around(walk, length)
+pub fn best_path(walk: Walk, length: Int, reach: Reach) -> List<Spot>? {
+  streets = try Streets.around(walk, length, reach)
   var search = Search {
     length,
     heats: Heats { skies: Skies(walk) },
