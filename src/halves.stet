@@ -22,16 +22,18 @@ const band_count = 16
 // `length` steps, or else as many as were found. It's none if the dog can't take a step.
 //
 // `wanderers` is how many trails each band may keep, over all of a half's moves.
-pub fn coolest_path(walk: Walk, length: Int, reach: Reach, wanderers: Int = 4000) -> List<Spot>? {
-  path = try longest_path(walk, length, reach, wanderers)
+pub fn joined_path(walk: Walk, length: Int, reach: Reach, wanderers: Int = 4000) -> List<Spot>? {
+  path = try join_timed_for(walk, length, reach, wanderers)
   if path.size - 1 == length { return path }
 
   // The way home was judged as if it ended later than it does.
-  timed = longest_path(walk, path.size - 1, reach, wanderers) else return path
+  timed = join_timed_for(walk, path.size - 1, reach, wanderers) else return path
   if timed.size == path.size { timed } else { path }
 }
 
-fn longest_path(walk: Walk, length: Int, reach: Reach, wanderers: Int) -> List<Spot>? {
+// The longest path of up to `length` steps that two halves make. The half from home is judged as
+// if the walk had all of those steps.
+fn join_timed_for(walk: Walk, length: Int, reach: Reach, wanderers: Int) -> List<Spot>? {
   outward = trails(walk, length, wanderers, :outward, reach.from_dog, reach.from_home)
   homeward = trails(walk, length, wanderers, :homeward, reach.from_home, reach.from_dog)
   (last_out, first_back) = try best_meeting(outward, homeward, length)

@@ -61,18 +61,19 @@ pub fn plan_rest(walk: Walk, minutes: Minutes) -> Walk {
   if full_length > most_steps { fail NoPlan.too_long }
 
   reach = Reach { from_dog: steps_from(walk.spot(), block, full_length), from_home }
-  plan = streets.best_path(walk, full_length, reach).map(path => walk_along(path, walk))
-    else good_plan(walk, full_length, reach)
+  plan = streets.exhaustive_path(walk, full_length, reach).map(path => walk_of_path(path, walk))
+    else heuristic_plan(walk, full_length, reach)
   if not keeps_the_rules(plan, due) { panic("the search broke a rule") }
   plan
 }
 
-// This is for where there are too many walks to try them all.
-fn good_plan(walk: Walk, length: Int, reach: Reach) -> Walk {
-  path = halves.coolest_path(walk, length, reach) else panic("a dog that can step has a walk")
-  first = walk_along(path, walk)
-  second = walk_along(detours.improved(path, walk, length), walk)
-  if is_better(second, first) { second } else { first }
+// Where there are too many walks to try them all, this joins two halves and then tries detours.
+// Those are chosen by an estimate, so they're only taken if the real walk is the better for them.
+fn heuristic_plan(walk: Walk, length: Int, reach: Reach) -> Walk {
+  path = halves.joined_path(walk, length, reach) else panic("a dog that can step has a walk")
+  joined = walk_of_path(path, walk)
+  with_detours = walk_of_path(detours.improved(path, walk, length), walk)
+  if is_better(with_detours, joined) { with_detours } else { joined }
 }
 
 // It's longer, or as long and cooler.
@@ -81,7 +82,7 @@ fn is_better(plan: Walk, other: Walk) -> Bool {
 }
 
 // A path is judged as any other walk is, so the search's own sums are never shown.
-fn walk_along(path: [Spot], walk: Walk) -> Walk {
+fn walk_of_path(path: [Spot], walk: Walk) -> Walk {
   moves = List.filled_by(path.size - 1, at => {
     Move.all.first_where(move => move.from(path[at]) == path[at + 1])
       else panic("a path has no gaps")

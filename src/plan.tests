@@ -18,7 +18,7 @@ fn reach_of(walk: Walk, length: Int) -> Reach {
 
 // The plan that a map with many junctions would get, however few this one has.
 fn by_halves_and_detours(walk: Walk, length: Int) -> Walk {
-  good_plan(walk, length, reach_of(walk, length))
+  heuristic_plan(walk, length, reach_of(walk, length))
 }
 
 test "five steps can't end at home, so the plan has six" {
@@ -119,17 +119,17 @@ test "detours that only seem cooler by their estimate aren't taken" {
   check_against_model(walk, 120)
 
   // If a change to heat makes these detours cooler, this test needs a map on which they aren't.
-  path = halves.coolest_path(walk, 16, reach_of(walk, 16)) else panic("there's a walk")
-  with_detours = walk_along(detours.improved(path, walk, 16), walk)
+  path = halves.joined_path(walk, 16, reach_of(walk, 16)) else panic("there's a walk")
+  with_detours = walk_of_path(detours.improved(path, walk, 16), walk)
   expect with_detours.visits.size == 16 and wording.load(load_of(with_detours)) == "813"
 }
 
 test "between two streets, a plan is no hotter than it was before its detours" {
   world = world_of(["#########", "9999H9999", "#########"], pace: 400)
   walk = walk_of(world, each(16..=18) * hour / 2, "")
-  path = halves.coolest_path(walk, 18, reach_of(walk, 18)) else panic("there's a walk")
+  path = halves.joined_path(walk, 18, reach_of(walk, 18)) else panic("there's a walk")
   (plan, first) =
-    (each(plan_rest(walk, 120), by_halves_and_detours(walk, 18)), walk_along(path, walk))
+    (each(plan_rest(walk, 120), by_halves_and_detours(walk, 18)), walk_of_path(path, walk))
   expect plan.visits.size == first.visits.size and load_of(plan) <= load_of(first)
 }
 
@@ -244,9 +244,9 @@ fn check_against_model(walk: Walk, minutes: Minutes) {
 
     // That holds however many wandering trails a large map crowds out.
     for wanderers in [0, length] {
-      path = halves.coolest_path(walk, length, reach_of(walk, length), wanderers)
+      path = halves.joined_path(walk, length, reach_of(walk, length), wanderers)
         else panic("there's a plain walk")
-      crowded = walk_along(path, walk)
+      crowded = walk_of_path(path, walk)
       expect crowded.visits.size == length and load_of(crowded) <= coolest_plain
     }
   }

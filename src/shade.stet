@@ -50,7 +50,7 @@ pub fn Beam.toward(sun: Sun, block: Block) -> Beam {
 
 fn Crossing.from(self, spot: Spot) -> Spot { Spot { x: spot.x + @dx, y: spot.y + @dy } }
 
-// The line only climbs, so a stretch of it that begins above all that's near can be passed over.
+// The line only climbs, so a part of it that begins above all that's near can be passed over.
 pub fn Beam.reaches(self, block: Block, spot: Spot) -> Bool {
   if not @is_day { return false }
   for start in 0..@crossings.size by tile_side {

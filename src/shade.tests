@@ -98,7 +98,8 @@ type FarIndex = Int where 0 <= it < 100
 type LowElevation = Int where 0 <= it < 20
 type Towers = List<(FarIndex, FarIndex, Storeys)> where it.size <= 4
 
-// These lines are long enough to be passed over in stretches. The rows end at their last building.
+// These lines are long enough to be passed over a tile at a time. The rows end at their last
+// building.
 test "long shadows agree with testing the line to the sun against every building" (
   buildings: Towers,
   azimuth: Azimuth,

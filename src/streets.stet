@@ -20,7 +20,7 @@ fn Leg.steps(self) -> Size { @spots.size - 1 }
 
 // A part of a walk. A spur goes this many steps along the leg, and turns straight back to its
 // start.
-type Stretch = whole(Size) | spur(Size, Size)
+type Segment = whole(Size) | spur(Size, Size)
 
 // The dog's stop is the first.
 type Streets { stops: List<Stop>, legs: List<Leg> }
@@ -72,36 +72,36 @@ fn path_on(take spots: List<Spot>, ends: [Spot], squares: Map<Spot, Int>) -> Lis
 }
 
 // The squares that the dog steps onto.
-fn Streets.spots_of(self, stretch: Stretch) -> List<Spot> {
-  match stretch {
+fn Streets.spots_of(self, segment: Segment) -> List<Spot> {
+  match segment {
     :whole(leg) => @legs[leg].spots[1..]
     :spur(leg, depth) => @legs[leg].spots[1..depth + 1] + @legs[leg].spots[..depth].reversed()
   }
 }
 
-fn Streets.steps_of(self, stretch: Stretch) -> Size {
-  match stretch {
+fn Streets.steps_of(self, segment: Segment) -> Size {
+  match segment {
     :whole(leg) => @legs[leg].steps()
     :spur(_, depth) => 2 * depth
   }
 }
 
-// Many walks take the same stretch at the same time, so its heat is only worked out once.
+// Many walks take the same segment at the same time, so its heat is only worked out once.
 type Heats {
   skies: Skies,
   of_squares: Map<(Spot, Int), Int> = Map(),
-  of_stretches: Map<(Stretch, Int), Int> = Map(),
+  of_segments: Map<(Segment, Int), Int> = Map(),
 }
 
 fn Heats.of_square(edit self, spot: Spot, step: Int) -> Int {
   @of_squares.get_or_insert_by((spot, step), () => @skies.heat(spot, step))
 }
 
-fn Heats.of_stretch(edit self, stretch: Stretch, steps_before: Int, streets: Streets) -> Int {
-  if @of_stretches.get((stretch, steps_before)) is some(known) { return known }
+fn Heats.of_segment(edit self, segment: Segment, steps_before: Int, streets: Streets) -> Int {
+  if @of_segments.get((segment, steps_before)) is some(known) { return known }
   var total = 0
-  for at, spot in streets.spots_of(stretch) { total += @of_square(spot, steps_before + at + 1) }
-  @of_stretches[(stretch, steps_before)] = total
+  for at, spot in streets.spots_of(segment) { total += @of_square(spot, steps_before + at + 1) }
+  @of_segments[(segment, steps_before)] = total
   total
 }
 
@@ -109,10 +109,10 @@ type Search {
   length: Int,
   heats: Heats,
   // The walk so far. Its spur, if it has one, is a step deep until the rest is known.
-  taken: List<Stretch> = [],
+  taken: List<Segment> = [],
   times_at_stop: List<Int>,
   times_on_leg: List<Int>,
-  best: List<Stretch> = [],
+  best: List<Segment> = [],
   best_steps: Int = 0,
   best_heat: Int = 0,
 }
@@ -132,12 +132,12 @@ fn Search.go_on(
     turns = behind == at
     if turns and has_turned { continue }
 
-    // Any stretch steps onto the squares between the leg's ends, if there are any.
+    // Any segment steps onto the squares between the leg's ends, if there are any.
     if leg.steps() > 1 and @times_along(streets, at) == 2 { continue }
     @times_on_leg[at] += 1
-    @try_stretch(streets, :whole(at), leg.to, leg.back, steps, turns or has_turned)
+    @try_segment(streets, :whole(at), leg.to, leg.back, steps, turns or has_turned)
     if leg.steps() > 1 and not turns and not has_turned {
-      @try_stretch(streets, :spur(at, 1), stop, at, steps, has_turned: true)
+      @try_segment(streets, :spur(at, 1), stop, at, steps, has_turned: true)
     }
 
     @times_on_leg[at] -= 1
@@ -148,19 +148,19 @@ fn Search.times_along(self, streets: Streets, leg: Size) -> Int {
   @times_on_leg[leg] + @times_on_leg[streets.legs[leg].back]
 }
 
-fn Search.try_stretch(
+fn Search.try_segment(
   edit self,
   streets: Streets,
-  stretch: Stretch,
+  segment: Segment,
   end: Size,
   behind: Size,
   steps_before: Int,
   has_turned: Bool,
 ) {
-  steps = steps_before + streets.steps_of(stretch)
+  steps = steps_before + streets.steps_of(segment)
   if @times_at_stop[end] == 2 or steps + streets.stops[end].steps_home > @length { return }
   @times_at_stop[end] += 1
-  @taken.push(stretch)
+  @taken.push(segment)
   @go_on(streets, end, behind, steps, has_turned)
   _ = @taken.pop()
   @times_at_stop[end] -= 1
@@ -168,35 +168,35 @@ fn Search.try_stretch(
 
 // A spur goes as deep as the `spare` steps allow. But a deeper one steps onto its first square
 // twice, so it needs the street to itself.
-fn Search.deepened(self, streets: Streets, stretch: Stretch, spare: Int) -> Stretch {
-  if stretch is :spur(leg, _) and @times_along(streets, leg) == 1 {
+fn Search.deepened(self, streets: Streets, segment: Segment, spare: Int) -> Segment {
+  if segment is :spur(leg, _) and @times_along(streets, leg) == 1 {
     :spur(leg, min(1 + spare / 2, streets.legs[leg].steps() - 1))
   } else {
-    stretch
+    segment
   }
 }
 
 // Keeps the walk so far, which is at home, if it's the longest yet, or as long and cooler.
 fn Search.judge(edit self, streets: Streets, steps_taken: Int) {
   spare = @length - steps_taken
-  steps = @taken.sum(stretch => streets.steps_of(@deepened(streets, stretch, spare)))
+  steps = @taken.sum(segment => streets.steps_of(@deepened(streets, segment, spare)))
   if steps < @best_steps { return }
 
-  stretches = @taken.map(stretch => @deepened(streets, stretch, spare))
+  segments = @taken.map(segment => @deepened(streets, segment, spare))
   var heat = 0, done = 0
-  for stretch in stretches {
-    heat += @heats.of_stretch(stretch, done, streets)
-    done += streets.steps_of(stretch)
+  for segment in segments {
+    heat += @heats.of_segment(segment, done, streets)
+    done += streets.steps_of(segment)
     if steps == @best_steps and heat >= @best_heat { return }
   }
 
-  (@best, @best_steps, @best_heat) = (stretches, steps, heat)
+  (@best, @best_steps, @best_heat) = (segments, steps, heat)
 }
 
 // Returns the squares of a walk on from this one to home, beginning with the dog's own. No walk of
 // up to `length` steps that doesn't pace up and down is longer, or as long and cooler. It's none if
 // there are too many junctions.
-pub fn best_path(walk: Walk, length: Int, reach: Reach) -> List<Spot>? {
+pub fn exhaustive_path(walk: Walk, length: Int, reach: Reach) -> List<Spot>? {
   streets = try Streets.around(walk, length, reach)
   var search = Search {
     length,
@@ -206,5 +206,5 @@ pub fn best_path(walk: Walk, length: Int, reach: Reach) -> List<Spot>? {
   }
 
   search.go_on(streets, stop: 0, behind: none, steps: 0, has_turned: false)
-  [walk.spot()] + search.best.flat_map(stretch => streets.spots_of(stretch))
+  [walk.spot()] + search.best.flat_map(segment => streets.spots_of(segment))
 }
