@@ -2,6 +2,8 @@
 part proofs/app
 
 import time { Date }
+import ./ahead { Ahead, carries_on }
+import ./block { Square }
 import ./daytime { TimeOfDay, day, hour }
 import ./hours { Outing }
 import ./plan { plan_rest }
@@ -12,8 +14,6 @@ import ./sun { Almanac, Degrees, Latitude }
 import ./tally { exact_hot_steps, exact_load }
 import ./walk { Minutes, Move, Visit, Walk, fewest_minutes, most_minutes, same_moves_keep_together }
 import ./way { Goal }
-import ./ahead { Ahead, carries_on }
-import ./block { Square }
 
 const usual_latitude: Latitude = 40
 const usual_start = 15 * hour

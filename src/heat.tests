@@ -102,15 +102,16 @@ test "building something never makes the ground hotter" (when: Almanac, time: Ti
 
 // Warms and cools the ground ten seconds at a time, from cold at midnight.
 test "the samples stay close to a simulation of the whole day" {
-  // The margin is 5% of the surface's own scale. Grass's is 8%, since it forgets so soon that a
-  // sample of two minutes is a sixth of its heat, and a shadow can arrive halfway through one.
-  (symbol, gain, lag_minutes, margin) = each(
-    ("#", 1.00, 50.0, 50.0),
-    ("%", 0.85, 55.0, 42.5),
-    (".", 0.70, 60.0, 35.0),
-    ("_", 0.55, 30.0, 27.5),
-    (",", 0.25, 10.0, 20.0),
+  (symbol, gain, lag_minutes) = each(
+    ("#", 1.00, 50.0),
+    ("%", 0.85, 55.0),
+    (".", 0.70, 60.0),
+    ("_", 0.55, 30.0),
+    (",", 0.25, 10.0),
   )
+
+  // This is 5% of the most heat that the surface can have.
+  margin = 0.05 * gain * 1000.0
   block = Block.from_rows(["a.{symbol}.4H", ".T.6.."])
   spot = Spot { x: 2, y: 0 }
   var simulated = 0.0

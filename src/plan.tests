@@ -162,7 +162,7 @@ test "the check refuses a walk that breaks any one rule" {
   expect not keeps_the_rules(walk_of(yard, 0, "ESWN"), 20)
 }
 
-// What follows is a slow model, written from the ticket's words.
+// What follows is a slow model, written from the rules of a plan in README.md and NOTES.md.
 
 // The squares that the dog can be on after exactly this many steps.
 fn squares_after(steps: Int, from: Spot, world: World) -> Set<Spot> {

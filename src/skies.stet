@@ -23,8 +23,8 @@ pub fn Skies.heat(edit self, spot: Spot, step: Size) -> Heat {
   @known[step - 1].heat(@walk.world.block, spot)
 }
 
-// These two are for claims, and say which time a step has apart from the code above. See
-// `World.known_heat` for why they're optional.
+// These two are only for claims. They work out a step's time for themselves, so that a slip in the
+// code above is caught. See `World.known_heat` for why they're optional.
 fn known_sky(walk: Walk, step: Size) -> Sky? {
   walk.world.sky(walk.time() + step * walk.world.pace)
 }

@@ -42,7 +42,8 @@ pub fn World.sky(self, time: Time) -> Sky { Sky.at(@block, @almanac, time) }
 
 pub fn World.reading(self, spot: Spot, time: Time) -> Reading { @sky(time).reading(@block, spot) }
 
-// For claims, to which this is none if the heat can't be worked out.
+// This is only for claims, and is never none when it runs. But `Sky.heat` can panic, so the prover
+// won't assume that a call of it has an answer. Being optional lets a claim say that it has one.
 pub fn World.known_heat(self, spot: Spot, time: Time) -> Heat? { @sky(time).heat(@block, spot) }
 
 // Where and when a move ends, and what the dog finds there.
@@ -67,6 +68,8 @@ pub type Walk {
   }
   // Each square is judged at the time that the dog reaches it.
   claim every visit in @visits { visit.reading == @world.reading(visit.spot, visit.time) }
+  // This adds that working out the heat alone has an answer there, which the prover can't tell from
+  // the claim above. The searches only ask for heat, and their proofs fail without it.
   claim every visit in @visits {
     @world.known_heat(visit.spot, visit.time) == visit.reading.heat
   }

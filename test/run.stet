@@ -1,4 +1,4 @@
-// Walks, saves and quits in the built program. Whole screens are tested in src/view.tests.
+// Walks, saves and quits in the built program. Whole screens are tested in src/.
 import io
 import ./session { Session }
 

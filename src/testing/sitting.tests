@@ -1,5 +1,5 @@
 // Runs the view and main's reading and saving, with no terminal. That's quick enough for random
-// scripts. A file of tests gets its fake disk by saying `with sitting`.
+// scripts. A test gets the fake disk by saying `with sitting`.
 import io
 import extra/term_ui as ui
 import ../app { App }
