@@ -1,7 +1,41 @@
 // The command line, the terminal, and plans in the real main. AGENTS.md says where other tests are.
 import server/scenarios { read_file, run_command, write_file }
 import ./testing/program { last_fact, on_a_machine, open, press, quit, screen }
-import ./testing/screens { reassurances }
+import ./testing/screens { arrows, reassurances, shows }
+
+test "README.md's example runs as shown" with scenarios {
+  on_a_machine(() => {
+    text = """
+      ; A semicolon begins a comment.
+      date: 2027-07-15
+      latitude: 34
+      start: 15:30
+      noon: 13:00
+
+      333.##.,Y,
+      333H##T,,W
+      cc2.##.__,
+
+      """
+    write_file("block.txt", text)
+    program = open("block.txt")
+    press(program, arrows("EEEEEE") + "h\r", "You're home.")
+    for row in ["12 steps 60 m, 2m 00s", "sunny + shaded 3 + 9", "61 at 15:31", "heat load 49"] {
+      expect shows(screen(program), row)
+    }
+
+    press(program, "s", "Saved.")
+    expect read_file("block.txt") == text + "route: EEEEEEWWWWWW\n"
+    press(program, "c", "Your saved route of 12 steps")
+    for row in ["08:30 15 5 14", "13:30 24 10 101", ">15:30 20 3 49", "17:30 16 0 23"] {
+      expect shows(screen(program), row)
+    }
+
+    press(program, arrows("SSSS") + "\r", "start 19:30")
+    expect last_fact(program, "heat load") == "7"
+    quit(program)
+  })
+}
 
 test "the command line's choices come before the map's" with scenarios {
   on_a_machine(() => {
